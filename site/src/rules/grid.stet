@@ -28,8 +28,10 @@ pub fn Heading.right(self) -> Heading {
 
 pub fn Heading.left(self) -> Heading { @right().right().right() }
 
+// The grid wraps round at the ends of Int, far beyond any garden, so that every square has
+// neighbors and no proof has an edge to think about.
 pub fn Square.toward(self, heading: Heading, distance: Int = 1) -> Square {
-  Square { x: @x + heading.dx * distance, y: @y + heading.dy * distance }
+  Square { x: @x +% heading.dx * distance, y: @y +% heading.dy * distance }
 }
 
 // How many steps apart two squares would be, if there were no hedges and no rules.
@@ -52,7 +54,7 @@ pub fn Pose.before(self, step: Step) -> Pose {
 // lands on the next square of path, facing the way that it went, and that way is either the old
 // heading or a quarter turn clockwise from it.
 pub spec fn is_legal_step(paved: Set<Square>, from: Pose, to: Pose) -> Bool {
-  (dx, dy) = (to.square.x - from.square.x, to.square.y - from.square.y)
+  (dx, dy) = (to.square.x -% from.square.x, to.square.y -% from.square.y)
   is_straight = dx == from.heading.dx and dy == from.heading.dy
   is_right_turn = dx == -from.heading.dy and dy == from.heading.dx
   paved.has(to.square)
