@@ -16,8 +16,17 @@ pub const window = """
   #####
   """
 
-// A walker who goes north past the side road meets a corner that only turns left.
+// A walker who keeps going east meets a corner that only turns left.
 pub const wrong_corner = """
+  ..###
+  ..# #
+  #####
+  ^ #
+  ###
+  """
+
+// It would take a left turn to get into the small loop.
+pub const out_of_reach = """
   ###
   ^ #
   # ###
@@ -28,17 +37,6 @@ pub const wrong_corner = """
 // A walker can get into the small loop, and then has to circle it for ever.
 pub const whirlpool = """
   #####
-  ^ # #
-  # ###
-  # #
-  ###
-  """
-
-// It would take a left turn to get into the upper loop.
-pub const out_of_reach = """
-  ..###
-  ..# #
-  ### #
   ^ # #
   # ###
   # #

@@ -1,0 +1,113 @@
+// The maze and its pile of stones. Other modules can't write a Maze's fields, so whatever they
+// propose, they can't break its rules.
+import ./grid { Pose, Square, is_walk }
+import ./survey { Survey }
+
+// A trap is a pose that a walker could get to, and couldn't get home from. A path that nobody could
+// get to would be no danger, but it would waste stones, and no lantern could be sent there.
+pub type Refusal = too_few_stones | trap(Pose) | out_of_reach(Square)
+
+pub type Maze { pub readonly survey: Survey, pub readonly pile: Int, pub readonly delivered: Int }
+  // Every square of path has used one stone, and the rest are in the pile.
+  claim @pile >= 0 and @pile + @survey.paved.size == @delivered
+  claim has_no_trap(@survey) and is_all_in_reach(@survey)
+  // Finished paths are never removed, and home never moves.
+  claim every method {
+    @survey.entrance == old @survey.entrance
+      and every square in old @survey.paved { @survey.paved.has(square) }
+  }
+
+spec fn has_no_trap(paths: Survey) -> Bool {
+  every pose, _ in paths.steps_out { paths.steps_home.has(pose) }
+}
+
+spec fn is_all_in_reach(paths: Survey) -> Bool {
+  every square in paths.paved { paths.first_arrival(square) is not none }
+}
+
+// The first of the stones goes under the entrance.
+pub fn Maze.new(entrance: Pose, stones: Int) -> Maze {
+  require stones >= 1
+  claim result.survey.entrance == entrance and result.delivered == stones
+
+  var paved = Set<Square>()
+  paved.add(entrance.square)
+  Maze { survey: Survey(paved, entrance), pile: stones - 1, delivered: stones }
+}
+
+pub fn Maze.is_paved(self, square: Square) -> Bool { @survey.paved.has(square) }
+
+pub fn Maze.deliver(edit self, stones: u16) {
+  claim @pile == old @pile + stones and identical(@survey, old @survey)
+
+  @pile += stones
+  @delivered += stones
+}
+
+// Paves all of these squares or none of them. Those that are paved already cost nothing.
+pub fn Maze.pave(edit self, squares: [Square]) {
+  claim if fails { identical(self, old self) }
+  claim @delivered == old @delivered
+  claim if succeeds {
+    every square: Square {
+      @is_paved(square) == ((old self).is_paved(square) or squares.has(square))
+    }
+  }
+
+  paved = joined(@survey.paved, squares)
+  if paved.size > @delivered { fail Refusal.too_few_stones }
+  proposed = Survey(paved, @survey.entrance)
+  if find_trap(proposed) is some(pose) { fail Refusal.trap(pose) }
+  if find_out_of_reach(proposed) is some(square) { fail Refusal.out_of_reach(square) }
+  @pile -= proposed.paved.size - @survey.paved.size
+  @survey = proposed
+}
+
+fn joined(paved: Set<Square>, squares: [Square]) -> Set<Square> {
+  claim every square: Square {
+    result.has(square) == (paved.has(square) or squares.has(square))
+  }
+
+  var all = copy paved
+  for at, added in squares {
+    invariant every square: Square {
+      all.has(square) == (paved.has(square) or squares[..at].has(square))
+    }
+
+    all.add(added)
+  }
+
+  all
+}
+
+// Of all the traps, this finds the last that a walker would come to, which is where it gets stuck.
+fn find_trap(paths: Survey) -> Pose? {
+  claim (result is none) == has_no_trap(paths)
+  claim if result is some(pose) { paths.steps_out.has(pose) and not paths.steps_home.has(pose) }
+
+  paths.steps_out.keys().last_where(pose => not paths.steps_home.has(pose))
+}
+
+fn find_out_of_reach(paths: Survey) -> Square? {
+  claim (result is none) == is_all_in_reach(paths)
+
+  for square in paths.paved {
+    if paths.first_arrival(square) is none { return square }
+  }
+
+  none
+}
+
+// However a walker has wandered from the entrance, there's a legal walk home from where it stands,
+// facing as it does.
+pub proof fn every_walker_can_get_home(maze: Maze, wandering: [Pose], end: Square) {
+  require is_walk(maze.survey.paved, wandering, maze.survey.entrance, end)
+
+  spec stands = wandering[wandering.size - 1]
+  claim maze.survey.steps_home.has(stands)
+  claim if maze.survey.route_home(stands) returns found {
+    found is some(route) and is_walk(maze.survey.paved, route, stands, maze.survey.entrance.square)
+  }
+
+  survey.counts_bound_walks_out(maze.survey, wandering, end, wandering.size - 1)
+}
