@@ -1,0 +1,85 @@
+// The garden's shape. It's an island, which is painted on a lake.
+import ../rules/grid { Square }
+
+// The part of the lake that can be painted has the square (0, 0) in its middle.
+pub const half_width = 56
+pub const half_height = 44
+pub const width = 2 * half_width + 1
+pub const height = 2 * half_height + 1
+
+// The shore makes no difference to anything that's farther from it than this.
+pub const far: F32 = 9.0
+
+// `inland` is how far each square is from the shore, and is negative in the water. Both lists go in
+// rows from the top.
+pub type Island { is_land: List<Bool>, pub readonly inland: List<F32> }
+
+pub fn index_of(square: Square) -> Int? {
+  if square.x.abs() > half_width or square.y.abs() > half_height { return none }
+  (square.y + half_height) * width + square.x + half_width
+}
+
+pub fn square_at(index: Int) -> Square {
+  Square { x: index % width - half_width, y: index / width - half_height }
+}
+
+// The edge is always water, so that the island has a shore all the way round.
+pub fn can_be_land(square: Square, margin: Int = 0) -> Bool {
+  square.x.abs() + margin <= half_width - 4 and square.y.abs() + margin <= half_height - 4
+}
+
+pub fn Island.new(covers: fn(Square) -> Bool) -> Island {
+  is_land = List.filled_by(width * height, i => can_be_land(square_at(i)) and covers(square_at(i)))
+  Island { inland: measure_shore(is_land), is_land }
+}
+
+pub fn Island.inland_at(self, square: Square) -> F32 {
+  if index_of(square) is some(index) { @inland[index] } else { -far }
+}
+
+// Makes land or water of some squares, and returns whether that changed anything.
+pub fn Island.paint(edit self, squares: [Square], is_land: Bool) -> Bool {
+  changing = squares
+    .filter(square => can_be_land(square))
+    .filter_map(index_of)
+    .filter(i => @is_land[i] != is_land)
+  if changing.is_empty() { return false }
+  for index in changing { @is_land[index] = is_land }
+  @inland = measure_shore(@is_land)
+  true
+}
+
+// The squares under a round brush.
+pub fn disc(center: Square, radius: Int) -> List<Square> {
+  var squares = List<Square>()
+  for y in -radius..=radius {
+    for x in -radius..=radius {
+      if x * x + y * y <= radius * (radius + 1) {
+        squares.push(Square { x: center.x + x, y: center.y + y })
+      }
+    }
+  }
+
+  squares
+}
+
+fn measure_shore(is_land: [Bool]) -> List<F32> {
+  (to_water, to_land) = (distances_to(is_land, false), distances_to(is_land, true))
+  List.filled_by(is_land.size, i => if is_land[i] { to_water[i] - 0.5 } else { 0.5 - to_land[i] })
+}
+
+// One sweep carries distances down and to the right, and a second carries them back.
+fn distances_to(is_land: [Bool], wanted: Bool) -> List<F32> {
+  var distances: List<F32> = is_land.map(it => if it == wanted { 0.0 } else { far + 0.5 })
+  (first, end) = (width + 1, distances.size - width - 1)
+  for index in first..end { carry(edit distances, index, -1) }
+  for index in reverse first..end { carry(edit distances, index, 1) }
+  distances
+}
+
+fn carry(edit distances: [F32], index: Int, side: Int) {
+  next_row = index + side * width
+  straight = min(distances[index + side], distances[next_row]) + 1.0
+  diagonal = min(distances[next_row - 1], distances[next_row + 1]) + 1.4
+  distances[index] = min(distances[index], min(straight, diagonal))
+}

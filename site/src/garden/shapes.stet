@@ -1,0 +1,31 @@
+// Islands to start from.
+import shading { Vec2, cos, sin, sqrt, vec2 }
+import ../rules/grid { Square }
+import ./island { Island }
+
+pub table Shape | label: Str {
+  cloud         | "Cloud"
+  heart         | "Heart"
+  atoll         | "Atoll"
+  open_water    | "Open water"
+}
+
+// The island reaches about this many squares from the middle of the lake, across and down.
+pub fn Shape.island(self, reach: Vec2) -> Island {
+  Island(square => @covers(vec2(F32(square.x), F32(square.y)) / reach))
+}
+
+pub fn Shape.place_for_entrance(self, reach: Vec2) -> Square {
+  Square { x: if self == :atoll { (reach.x * -0.7).to_int_clamped() } else { -2 }, y: 1 }
+}
+
+// Each shape fits between -1 and 1.
+fn Shape.covers(self, at: Vec2) -> Bool {
+  angle = at.y.atan2(at.x)
+  match self {
+    :cloud => at.length() < 0.95 + 0.06 * cos(angle * 6 + 2.6) + 0.03 * sin(angle * 3)
+    :heart => vec2(at.x, at.y * 1.25 + sqrt(at.x.abs()) * 0.7 - 0.25).length() < 1.05
+    :atoll => 0.27 < at.length() < 1.03
+    :open_water => false
+  }
+}
