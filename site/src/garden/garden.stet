@@ -1,0 +1,55 @@
+// A maze that's made of loops, and stands on an island.
+import ../rules/grid { Pose, Square }
+import ../rules/maze { Maze }
+import ./island { Island }
+import ./loops { Loop }
+
+// A path keeps this far from the shore, so that there's land for a hedge beside it.
+pub const least_clearance: F32 = 2.2
+
+// `enclosed` has the plots that are inside loops.
+pub type Garden {
+  pub readonly maze: Maze,
+  pub readonly loops: List<Loop> = [],
+  enclosed: Set<Square> = Set(),
+}
+
+// Plants an entrance on a first loop, as near to a square as there's room for.
+pub fn Garden.plant(ground: Island, near: Square, stones: Int) -> Garden? {
+  square = try island.disc(near, 7)
+    .filter(it => it.x % 2 == 0 and it.y % 2 != 0)
+    .filter(it => first_loop(it).clearance(ground) >= least_clearance)
+    .min_by(it => it.distance_to(near))
+  var garden = Garden { maze: Maze(Pose { square, heading: :north }, stones) }
+  garden.add([first_loop(square)]) catch _ { return none }
+  garden
+}
+
+fn first_loop(entrance: Square) -> Loop {
+  Loop { left: entrance.x, top: entrance.y - 3, right: entrance.x + 6, bottom: entrance.y + 3 }
+}
+
+// Adds all of these loops, or fails with the maze's refusal.
+pub fn Garden.add(edit self, added: [Loop]) {
+  @maze.pave(added.flat_map(it => it.path()))
+  @loops.extend(added)
+  for plot in added.flat_map(it => it.plots()) { @enclosed.add(plot) }
+}
+
+pub fn Garden.deliver(edit self, stones: u16) { @maze.deliver(stones) }
+
+pub fn Garden.encloses(self, plot: Square) -> Bool { @enclosed.has(plot) }
+
+// Whether a path or its hedge needs this square to stay land.
+pub fn Garden.stands_on(self, square: Square) -> Bool {
+  island.disc(square, 2).any(near => @maze.is_paved(near))
+}
+
+pub fn Garden.nearest_path(self, to: Square) -> Square {
+  var nearest = @maze.survey.entrance.square
+  for square in @maze.survey.paved {
+    if square.distance_to(to) < nearest.distance_to(to) { nearest = square }
+  }
+
+  nearest
+}
