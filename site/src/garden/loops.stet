@@ -69,3 +69,8 @@ pub fn Loop.plots(self) -> List<Square> {
 pub fn Loop.clearance(self, ground: Island) -> F32 {
   @path().map(square => ground.inland_at(square)).min() else panic("a loop has squares")
 }
+
+// Whether a square is on its path or inside it.
+pub fn Loop.covers(self, square: Square) -> Bool {
+  @left <= square.x <= @right and @top <= square.y <= @bottom
+}
