@@ -1,0 +1,107 @@
+// The gardener chooses where the maze grows. It works a little at a time, so that no frame has to
+// wait for more than one survey.
+import random { Rng }
+import ../rules/grid { Pose, Square }
+import ../rules/maze { Refusal }
+import ./garden { Garden, least_clearance }
+import ./island { Island }
+import ./sprouts { Sprout }
+
+// A bud gets bolder each time that nothing grows from it. The maze can only widen from its corners,
+// so a corner that reached the shore too soon would shut off the land beyond it. That's why a
+// bolder bud has to wait, as if it were `delay` squares farther off.
+table Daring | clearance: F32  | delay: Int {
+  inland     | 5.6             | 0
+  nearer     | 3.8             | 30
+  shore      | least_clearance | 60
+  afloat     | -island.far     | 0
+  spent      | 0               | 0
+}
+
+pub type Work = resting | planning | grew(Sprout) | refused(Sprout, Refusal)
+
+// `untried` has the sprouts that are left to try at one bud, with the best last.
+pub type Gardener {
+  buds: Map<Pose, Daring> = Map(),
+  untried: List<Sprout> = [],
+  rng: Rng,
+  pub readonly wants_stones: Bool = false,
+}
+
+pub fn Gardener.new(seed: Int) -> Gardener { Gardener { rng: random.new(seed) } }
+
+// Call this for a new garden, and whenever its island or its pile changes.
+pub fn Gardener.start_over(edit self, garden: Garden) {
+  @buds = Map.of(sprouts.find_buds(garden), bud => (bud, Daring.inland))
+  @untried.clear()
+  @wants_stones = false
+}
+
+// Does one piece of work, as near to the focus as it can. If it `is_reaching`, it heads straight
+// there, and raises whatever land it needs on the way.
+pub fn Gardener.tend(
+  edit self,
+  edit garden: Garden,
+  edit ground: Island,
+  focus: Square,
+  is_reaching: Bool = false,
+) -> Work {
+  sprout = @untried.pop() else return @plan(garden, ground, focus, is_reaching)
+  garden.add(sprout.loops) catch refusal {
+    if refusal == :too_few_stones { @wants_stones = true }
+    return :refused(sprout, refusal)
+  }
+
+  raise_land(edit ground, sprout)
+  @untried.clear()
+  @wake_buds_near(garden, sprout.bud.square)
+  :grew(sprout)
+}
+
+fn Gardener.plan(
+  edit self,
+  garden: Garden,
+  ground: Island,
+  focus: Square,
+  is_reaching: Bool,
+) -> Work {
+  choice = if is_reaching { @bud_facing(focus) } else { @bud_near(garden, focus) }
+  (bud, daring) = choice else return :resting
+  @untried = sprouts.propose(garden, ground, bud, daring.clearance, edit @rng).reversed()
+  @buds[bud] = Daring.all[Int(daring) + 1]
+  :planning
+}
+
+// A bud where a path meets a side of the maze goes before one at a corner. It makes a crossing,
+// which lets walkers both in and out, and so leaves more ways to grow.
+fn Gardener.bud_near(self, garden: Garden, focus: Square) -> (Pose, Daring)? {
+  waiting = @buds.map((bud, daring) => (bud, daring)).filter(it => it.1 is not :afloat | :spent)
+  waiting.min_by(((bud, daring)) => {
+    is_corner = not garden.maze.is_paved(bud.square.toward(bud.heading.left()))
+    bud.square.distance_to(focus) + daring.delay + if is_corner { 12 } else { 0 }
+  })
+}
+
+// The maze spreads ahead of a bud and to its right. On the left, it gets only as far as one twin.
+fn Gardener.bud_facing(self, goal: Square) -> (Pose, Daring)? {
+  facing = @buds.keys().filter(bud => @buds.get(bud) != Daring.spent and faces(bud, goal))
+  (try facing.min_by(bud => bud.square.distance_to(goal)), Daring.afloat)
+}
+
+fn faces(bud: Pose, goal: Square) -> Bool {
+  (dx, dy) = (goal.x - bud.square.x, goal.y - bud.square.y)
+  (ahead, right) = (bud.heading, bud.heading.right())
+  dx * ahead.dx + dy * ahead.dy > 0 and dx * right.dx + dy * right.dy >= -2 * sprouts.longest_side
+}
+
+fn Gardener.wake_buds_near(edit self, garden: Garden, change: Square) {
+  @buds = Map.of(sprouts.find_buds(garden), bud => {
+    is_near = bud.square.distance_to(change) <= 6 * sprouts.longest_side
+    (bud, if is_near { Daring.inland } else { @buds.get(bud) else Daring.inland })
+  })
+}
+
+fn raise_land(edit ground: Island, sprout: Sprout) {
+  wet = sprout.loops.flat_map(it => it.path()).filter(it => ground.inland_at(it) < least_clearance)
+  _ = ground.paint(wet.flat_map(square => island.disc(square, 3)), true)
+}

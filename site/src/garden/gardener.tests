@@ -1,0 +1,73 @@
+import shading { vec2 }
+import ./shapes { Shape }
+
+data Site { ground: Island, garden: Garden, gardener: Gardener }
+
+fn Site.new(shape: Shape, seed: Int, stones: Int = 5000) -> Site {
+  reach = vec2(32, 22)
+  ground = shape.island(reach)
+  garden = Garden.plant(ground, shape.place_for_entrance(reach), stones) else panic("there's room")
+  var gardener = Gardener(seed)
+  gardener.start_over(garden)
+  Site { ground, garden, gardener }
+}
+
+fn Site.finish(edit self, focus: Square = Square { x: 0, y: 0 }) {
+  while @gardener.tend(edit @garden, edit @ground, focus) != :resting {}
+}
+
+fn Site.percent_filled(self) -> Int {
+  lawn = island.disc(Square { x: 0, y: 0 }, 40)
+    .filter(it => it.x % 2 != 0 and it.y % 2 != 0 and @ground.inland_at(it) > 3.6)
+  100 * lawn.count(it => @garden.encloses(it)) / lawn.size
+}
+
+// Some lawn is always left over, where a corner of the maze has met the shore.
+test "the maze fills most of an island, and leaves its shape alone" {
+  set_time_limit(120s)
+  var site = Site(each(Shape.cloud, Shape.heart, Shape.atoll), each(1, 2))
+  painted = copy site.ground.inland
+  site.finish()
+  expect site.percent_filled() >= 60
+  expect site.ground.inland == painted
+  expect site.garden.loops.all(it => it.clearance(site.ground) >= 2.2)
+
+  plots = site.garden.loops.flat_map(it => it.plots())
+  expect Set.of(plots).size == plots.size
+}
+
+test "it grows toward the focus first" {
+  side = each(-1, 1)
+  var site = Site(:cloud, 3)
+  while site.garden.loops.size < 16 {
+    _ = site.gardener.tend(edit site.garden, edit site.ground, Square { x: 25 * side, y: 0 })
+  }
+
+  expect site.garden.loops.sum(it => it.left + it.right) * side > 16 * 8
+}
+
+test "it stops when the stones run out, and goes on when more come" {
+  var site = Site(:cloud, 1, stones: 120)
+  site.finish()
+  expect site.gardener.wants_stones and site.garden.maze.survey.paved.size > 100
+
+  site.garden.deliver(100)
+  site.gardener.start_over(site.garden)
+  expect not site.gardener.wants_stones
+  site.finish()
+  expect site.garden.maze.survey.paved.size > 200
+}
+
+test "a finished maze can reach out over the water, and raises land as it goes" {
+  set_time_limit(120s)
+  (x, y) = each((44, 3), (-3, -32), (-40, 28), (21, 31))
+  goal = Square { x, y }
+  var site = Site(:cloud, 1)
+  site.finish()
+  while site.garden.nearest_path(goal).distance_to(goal) > 4 {
+    expect site.gardener.tend(edit site.garden, edit site.ground, goal, is_reaching: true)
+      != :resting
+  }
+
+  expect site.garden.loops.all(it => it.clearance(site.ground) >= 2.2)
+}
