@@ -19,11 +19,11 @@ pub fn Shape.place_for_entrance(self, reach: Vec2) -> Square {
   Square { x: if self == :atoll { (reach.x * -0.7).to_int_clamped() } else { -2 }, y: 1 }
 }
 
-// Each shape fits between -1 and 1.
+// Each shape reaches from about -1 to 1.
 fn Shape.covers(self, at: Vec2) -> Bool {
   angle = at.y.atan2(at.x)
   match self {
-    :cloud => at.length() < 0.95 + 0.06 * cos(angle * 6 + 2.6) + 0.03 * sin(angle * 3)
+    :cloud => at.length() < 1 - 0.05 * cos(angle * 4) + 0.035 * sin(angle * 7 + 1)
     :heart => vec2(at.x, at.y * 1.25 + sqrt(at.x.abs()) * 0.7 - 0.25).length() < 1.05
     :atoll => 0.27 < at.length() < 1.03
     :open_water => false

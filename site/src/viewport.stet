@@ -1,0 +1,30 @@
+// Which part of the lake the window shows. The middle of the square (x, y) is the point (x, y).
+import shading { Camera2d, Vec2, vec2 }
+import extra/gestures { Placement }
+
+// The window's size is in CSS pixels.
+pub type Viewport { pub readonly width: F64, pub readonly height: F64, placement: Placement }
+
+// Any large window starts by showing about this many squares, and a small one shows fewer.
+const squares_in_view = 4000.0
+const least_square_pixels = 10.0
+
+pub fn Viewport.new(width: F64, height: F64) -> Viewport {
+  scale = max((width * height / squares_in_view).sqrt(), least_square_pixels)
+  Viewport { width, height, placement: Placement { x: width / 2.0, y: height / 2.0, scale } }
+}
+
+// How far from the middle a new island can reach, and still leave room for the page's controls.
+pub fn Viewport.island_reach(self) -> Vec2 {
+  (Viewport(@width, @height).camera().size * vec2(0.46, 0.41)).max(vec2(16, 12)).min(vec2(48, 36))
+}
+
+pub fn Viewport.point_under(self, x: F64, y: F64) -> Vec2 {
+  (across, down) = @placement.point_under(x, y)
+  vec2(F32(across), F32(down))
+}
+
+pub fn Viewport.camera(self) -> Camera2d {
+  top_left = @point_under(0.0, 0.0)
+  Camera2d { top_left, size: @point_under(@width, @height) - top_left }
+}
