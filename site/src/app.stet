@@ -31,7 +31,7 @@ task play {
     now = await Window.next_frame()
 
     // A hidden tab gets no frames, so the gap is limited.
-    world.step(F32(min(now - last_frame, 100.0) / 1000.0))
+    world.step(F32(min(now - last_frame, 100.0) / 1000.0), none)
     last_frame = now
     if @has_gpu == true {
       graphics.resize_to_display(canvas, most_pixels: 2_600_000)

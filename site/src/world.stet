@@ -7,15 +7,30 @@ import ./garden/island { Island }
 import ./garden/loops { Loop }
 import ./garden/shapes { Shape }
 import ./picture/tiles { Tiles }
+import ./places { square_under }
 import ./rules/grid { Square }
 
-const first_stones = 1200
+const first_stones = 1500
+pub const stones_per_delivery = 300
+
 const seconds_per_chore: F32 = 0.01
-const seconds_per_sprout: F32 = 0.55
+const seconds_per_sprout: F32 = 0.6
+const seconds_per_pulled_sprout: F32 = 0.15
+
+pub table Brush | radius: Int {
+  land          | 7
+  water         | 3
+}
+
+// A pointer that's held down pulls the maze toward it.
+pub data Pointer { at: Vec2, is_pulling: Bool = false }
+
+pub type Phase = unplanted | growing | out_of_stones | grown
 
 pub type World {
   pub readonly ground: Island,
   pub readonly garden: Garden? = none,
+  pub readonly phase: Phase = :unplanted,
   pub readonly tiles: Tiles,
   pub readonly time: F32 = 0.0,
   gardener: Gardener,
@@ -26,40 +41,74 @@ pub type World {
 pub fn World.new(shape: Shape, reach: Vec2, seed: Int) -> World {
   ground = shape.island(reach)
   var world = World { tiles: Tiles(ground), ground, gardener: Gardener(seed) }
-  world.plant(shape.place_for_entrance(reach))
+  _ = world.plant(shape.place_for_entrance(reach))
   world
 }
 
-fn World.plant(edit self, near: Square) {
-  garden = Garden.plant(@ground, near, first_stones) else return
+// ## What a person can do
+
+// Returns false if there's no room here, or there's an entrance already.
+pub fn World.plant(edit self, near: Square) -> Bool {
+  if @garden is not none { return false }
+  garden = Garden.plant(@ground, near, first_stones) else return false
   @gardener.start_over(garden)
-  @focus = near
   @show_loops(garden.loops, garden.maze.survey.entrance.square)
-  @garden = garden
+  (@garden, @phase, @focus) = (garden, :growing, near)
+  @next_work_at = @time + seconds_per_sprout
+  true
 }
 
-pub fn World.step(edit self, seconds: F32) {
+pub fn World.paint(edit self, brush: Brush, from: Vec2, to: Vec2) {
+  dabs = ((to - from).length() / 2).to_int_clamped(0, 200) + 1
+  var squares = List<Square>()
+  for dab in 1..=dabs {
+    squares.extend(island.disc(square_under(from.mix(to, F32(dab) / F32(dabs))), brush.radius))
+  }
+
+  if brush == :water and @garden is some(garden) { squares.retain(it => not garden.stands_on(it)) }
+  if not @ground.paint(squares, brush == :land) { return }
+  @tiles.reshape(@ground)
+  if @garden is some(garden) { @gardener.start_over(garden) }
+}
+
+pub fn World.order_stones(edit self) {
+  edit garden = @garden else return
+  garden.deliver(stones_per_delivery)
+  @gardener.start_over(garden)
+}
+
+// ## Time
+
+pub fn World.step(edit self, seconds: F32, pointer: Pointer?) {
   @time += seconds
   @tiles.follow_shore(seconds)
-  while @next_work_at <= @time {
-    @next_work_at += seconds_per_chore
-    @grow()
+  if pointer is some(it) { @focus = square_under(it.at) }
+  for _ in 0..(seconds / seconds_per_chore).ceil().to_int_clamped(0, 20) {
+    if @time >= @next_work_at { @grow(pointer?.is_pulling == true) }
   }
 }
 
-fn World.grow(edit self) {
+fn World.grow(edit self, is_pulled: Bool) {
   edit garden = @garden else return
-  if @gardener.tend(edit garden, edit @ground, @focus) is :grew(sprout) {
-    @show_loops(sprout.loops, sprout.bud.square)
+  is_reaching = is_pulled and garden.nearest_path(@focus).distance_to(@focus) > 4
+  work = @gardener.tend(edit garden, edit @ground, @focus, is_reaching: is_reaching)
+  match work {
+    :resting if is_reaching => {}
+    :resting => @phase = if @gardener.wants_stones { :out_of_stones } else { :grown }
+    :grew(sprout) => {
+      @phase = :growing
+      @next_work_at = @time + if is_pulled { seconds_per_pulled_sprout } else { seconds_per_sprout }
+      @show_loops(sprout.loops, sprout.bud.square)
+    }
+    :planning | :refused(_, _) => {}
   }
 }
 
 // The stones of new loops land one after another, spreading from where they sprouted.
 fn World.show_loops(edit self, added: [Loop], from: Square) {
+  @tiles.reshape(@ground)
   for square in added.flat_map(it => it.path()) {
     if @tiles.is_paved(square) { continue }
     @tiles.pave(square, @time + 0.6 + F32(square.distance_to(from)) * 0.04)
   }
-
-  @next_work_at = @time + seconds_per_sprout
 }

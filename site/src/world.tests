@@ -3,8 +3,8 @@ import ./garden/island
 
 fn opened(shape: Shape = :cloud) -> World { World(shape, vec2(30, 20), 1) }
 
-fn World.run(edit self, seconds: Int) {
-  for _ in 0..seconds * 30 { @step(1.0 / 30.0) }
+fn World.run(edit self, seconds: Int, pointer: Pointer? = none) {
+  for _ in 0..seconds * 10 { @step(0.1, pointer) }
 }
 
 fn World.paved(self) -> Set<Square> { @garden?.maze.survey.paved else Set() }
@@ -17,5 +17,54 @@ test "the maze grows by itself, and the tiles show just the squares that are pav
   for index in 0..world.tiles.all.size {
     square = island.square_at(index)
     expect world.tiles.is_paved(square) == paved.has(square)
+  }
+}
+
+test "an entrance needs land, and there's only ever one" {
+  var world = opened(shape: :open_water)
+  spot = Square { x: 10, y: 5 }
+  expect not world.plant(spot) and world.phase == :unplanted
+  world.paint(:land, vec2(-20, 5), vec2(20, 5))
+  expect world.plant(spot) and world.phase == :growing
+  expect not world.plant(Square { x: -10, y: 5 })
+}
+
+test "holding the pointer over the lake brings the maze there, and hovering doesn't" {
+  (at, is_pulling) = (vec2(-38, -24), each(true, false))
+  var world = opened()
+  world.run(8, pointer: Pointer { at, is_pulling })
+  expect world.paved().any(it => it.distance_to(square_under(at)) <= 4) == is_pulling
+}
+
+test "a large island uses up the pile, and a delivery starts it growing again" {
+  set_time_limit(120s)
+  var world = World(:cloud, vec2(48, 36), 1)
+  world.run(150)
+  expect world.phase == :out_of_stones and 1490 < world.paved().size <= 1500
+  world.order_stones()
+  world.run(3)
+  expect world.phase == :growing and world.paved().size > 1500
+}
+
+type Coordinate = Int where -60 <= it <= 60
+type Deed = paint(Brush) | pull | order
+
+test "whatever a person does, every path stays, on dry land" (
+  deeds: [(Deed, Coordinate, Coordinate); 3],
+) {
+  set_time_limit(120s)
+  var world = opened()
+  for (deed, x, y) in deeds {
+    (at, before) = (vec2(F32(x), F32(y)), world.paved())
+    match deed {
+      :paint(brush) => world.paint(brush, at, at * -0.5)
+      :order => world.order_stones()
+      :pull => {}
+    }
+
+    world.run(1, pointer: Pointer { at, is_pulling: deed == :pull })
+    after = world.paved()
+    expect before.all(square => after.has(square))
+    expect after.all(square => world.ground.inland_at(square) >= 2.2)
   }
 }
