@@ -1,13 +1,21 @@
-// The page, which steps the world and draws it on each frame.
+// The page. On each frame it passes a person's requests to the world, steps it, and draws it.
 import browser
 import gpu
 import graphics
+import widgets/toasts
+import widgets/tooltips
+import ./controls { Request }
+import ./garden/shapes { Shape }
+import ./panels { Tally, Title, Toolbar }
 import ./picture/picture
-import ./viewport { Viewport }
+import ./places { square_under }
+import ./rules/grid { Square }
+import ./status { Status }
 import ./world { World }
 
 var screen: HTMLCanvasElement? = none
 var has_gpu: Bool? = none
+var status = Status {}
 
 // A browser may take its GPU away, as after a long sleep, and then have none for a while.
 task find_gpu {
@@ -26,33 +34,74 @@ task play {
   run while @screen is some(canvas)
 
   var last_frame = await Window.next_frame()
-  var world = World(:cloud, viewport_of(canvas).island_reach(), Random.below(1_000_000))
+  var world = new_world(:cloud, canvas)
   loop {
     now = await Window.next_frame()
+    (width, height) = size_of(canvas)
+    controls.resize(width, height)
+    for request in controls.take_requests() { obey(edit world, request, canvas) }
 
     // A hidden tab gets no frames, so the gap is limited.
-    world.step(F32(min(now - last_frame, 100.0) / 1000.0), none)
+    world.step(F32(min(now - last_frame, 100.0) / 1000.0), controls.pointer())
     last_frame = now
+    @status = Status.of(world)
     if @has_gpu == true {
       graphics.resize_to_display(canvas, most_pixels: 2_600_000)
-      picture.draw(world, canvas, viewport_of(canvas).camera())
+      picture.draw(world, canvas, controls.viewport.camera())
     }
   }
 }
 
-fn viewport_of(canvas: HTMLCanvasElement) -> Viewport {
-  Viewport(F64(max(canvas.client_width, 1)), F64(max(canvas.client_height, 1)))
+fn size_of(canvas: HTMLCanvasElement) -> (F64, F64) {
+  (F64(max(canvas.client_width, 1)), F64(max(canvas.client_height, 1)))
+}
+
+fn new_world(shape: Shape, canvas: HTMLCanvasElement) -> World {
+  (width, height) = size_of(canvas)
+  controls.reset_view(width, height)
+  World(shape, controls.viewport.island_reach(), Random.below(1_000_000))
+}
+
+fn obey(edit world: World, request: Request, canvas: HTMLCanvasElement) {
+  match request {
+    :start(shape) => world = new_world(shape, canvas)
+    :tap(at) => tap(edit world, square_under(at))
+    :stroke(brush, from, to) => world.paint(brush, from, to)
+    :order_stones => world.order_stones()
+  }
+}
+
+fn tap(edit world: World, square: Square) {
+  if world.phase == :unplanted {
+    if not world.plant(square) { toasts.show("An entrance needs more lawn than that.") }
+  }
 }
 
 view Page() {
-  <main>
+  <main class="dark">
     <canvas
       role="img"
       aria-label="A hedge maze that's growing on an island"
       on.mount={@screen = element}
+      on.pointerdown={controls.press(event)}
+      on.pointermove={controls.move(event)}
+      on.pointerup={controls.lift(event)}
+      on.pointercancel={controls.cancel(event)}
+      on.pointerleave={controls.leave()}
+      on.wheel.prevent={controls.turn_wheel(event)}
+      on.contextmenu={event.prevent_default()}
     ></canvas>
-    if @has_gpu == false {
-      <p role="alert">"This page needs a browser that has WebGPU."</p>
-    }
+    <header class="overlay">
+      <Title status={@status}/>
+      if @status.phase != :unplanted { <Tally status={@status}/> }
+    </header>
+    <footer class="overlay">
+      if @has_gpu == false {
+        <p class="caption" role="alert">"This page needs a browser that has WebGPU."</p>
+      }
+      <Toolbar status={@status}/>
+    </footer>
+    <toasts.ToastList/>
+    <tooltips.Tooltips/>
   </main>
 }

@@ -27,6 +27,28 @@ fn color_of(tab: BrowserTab, x: F64, y: F64) -> TestColor {
   tab.color_at(css("canvas"), 360.0 + x * 10.0, 260.0 + y * 10.0)
 }
 
+fn point_at(tab: BrowserTab, x: F64, y: F64) {
+  tab.point_at(css("canvas"), 360.0 + x * 10.0, 260.0 + y * 10.0)
+}
+
+fn tap_at(tab: BrowserTab, x: F64, y: F64) {
+  point_at(tab, x, y)
+  tab.pointer_down()
+  tab.pointer_up()
+}
+
+fn figure(tab: BrowserTab, id: Str) -> Int {
+  tab.texts(css("#{id}"))[0].replace(",", "").to_int() else panic("it's a number")
+}
+
+fn open_water() -> BrowserTab {
+  tab = open_garden()
+  tab.click("New garden")
+  tab.click("Open water")
+  wait(200ms)
+  tab
+}
+
 type Ground = water | lawn | hedge | stone | unknown(TestColor)
 
 fn ground_at(tab: BrowserTab, x: F64, y: F64) -> Ground {
@@ -64,4 +86,56 @@ test "the garden outlasts the loss of the GPU" {
 test "a browser with no GPU is told what it needs" {
   tab = open_tab("/")
   expect tab.has_text(role(:alert), "This page needs a browser that has WebGPU.")
+}
+
+test "a person paints an island, floods part of it, and plants an entrance" {
+  set_time_limit(120s)
+  tab = open_water()
+  expect tab.has_text(css("#advice"), "Paint an island.")
+  point_at(tab, -15.0, 0.0)
+  tab.pointer_down()
+  point_at(tab, 20.0, 0.0)
+  tab.pointer_up()
+  tab.click("Flood")
+  tap_at(tab, 15.0, 0.0)
+  look_after(tab, 1s)
+  expect [ground_at(tab, 0.0, 0.0), ground_at(tab, 15.0, 0.0), ground_at(tab, 0.0, -16.0)]
+    == [:lawn, :water, :water]
+
+  tab.click("Entrance")
+  tap_at(tab, 0.0, -20.0)
+  wait(200ms)
+  expect tab.is_visible("An entrance needs more lawn than that.")
+  tap_at(tab, -10.0, 1.0)
+  wait(200ms)
+  expect ["pile", "paved", "loops"].map(id => figure(tab, id)) == [1476, 24, 1]
+}
+
+test "holding the pointer pulls the maze out over the lake" {
+  set_time_limit(120s)
+  tab = open_garden()
+  point_at(tab, 31.0, -21.0)
+  look_after(tab, 100ms)
+  expect ground_at(tab, 30.0, -20.0) == :water
+  tab.pointer_down()
+  look_after(tab, 7s)
+  expect ground_at(tab, 30.0, -20.0) != :water
+}
+
+test "the wheel zooms in" {
+  set_time_limit(120s)
+  tab = open_garden()
+  for _ in 0..4 { tab.scroll_by(css("canvas"), 0.0, -100.0) }
+  look_after(tab, 100ms)
+  expect ground_at(tab, 30.0, -23.0) == :lawn
+}
+
+test "the stones that are laid and the pile add up to what was delivered" {
+  tab = open_tab("/")
+  tab.set_frame_rate(10)
+  wait(3s)
+  expect figure(tab, "paved") > 24 and figure(tab, "pile") + figure(tab, "paved") == 1500
+  tab.click("More stones")
+  wait(200ms)
+  expect figure(tab, "pile") + figure(tab, "paved") == 1800
 }

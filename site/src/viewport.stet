@@ -1,9 +1,10 @@
 // Which part of the lake the window shows. The middle of the square (x, y) is the point (x, y).
 import shading { Camera2d, Vec2, vec2 }
-import extra/gestures { Placement }
+import extra/gestures { Motion, Placement }
+import ./garden/island
 
 // The window's size is in CSS pixels.
-pub type Viewport { pub readonly width: F64, pub readonly height: F64, placement: Placement }
+pub type Viewport { width: F64, height: F64, placement: Placement }
 
 // Any large window starts by showing about this many squares, and a small one shows fewer.
 const squares_in_view = 4000.0
@@ -14,9 +15,28 @@ pub fn Viewport.new(width: F64, height: F64) -> Viewport {
   Viewport { width, height, placement: Placement { x: width / 2.0, y: height / 2.0, scale } }
 }
 
+pub fn Viewport.resize(edit self, width: F64, height: F64) {
+  growth = min(width, height) / min(@width, @height)
+  @placement = Placement {
+    x: width / 2.0 + (@placement.x - @width / 2.0) * growth,
+    y: height / 2.0 + (@placement.y - @height / 2.0) * growth,
+    scale: @placement.scale * growth,
+  }
+
+  (@width, @height) = (width, height)
+}
+
+// Pans and zooms, but keeps the middle of the window over the part of the lake that can be painted.
+pub fn Viewport.follow(edit self, motion: Motion) {
+  @placement.follow(motion, min_scale: 4.0, max_scale: 70.0)
+  (across, down) = (@placement.scale * island.half_width, @placement.scale * island.half_height)
+  @placement.x = @placement.x.clamp(@width / 2.0 - across, @width / 2.0 + across)
+  @placement.y = @placement.y.clamp(@height / 2.0 - down, @height / 2.0 + down)
+}
+
 // How far from the middle a new island can reach, and still leave room for the page's controls.
 pub fn Viewport.island_reach(self) -> Vec2 {
-  (Viewport(@width, @height).camera().size * vec2(0.46, 0.41)).max(vec2(16, 12)).min(vec2(48, 36))
+  (@camera().size * vec2(0.46, 0.41)).max(vec2(16, 12)).min(vec2(48, 36))
 }
 
 pub fn Viewport.point_under(self, x: F64, y: F64) -> Vec2 {

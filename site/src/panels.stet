@@ -1,0 +1,69 @@
+// The words and buttons that lie over the picture.
+import icons { Icon }
+import widgets/menus
+import ./controls { Tool }
+import ./garden/shapes { Shape }
+import ./status { Status, advice }
+import ./world { stones_per_delivery }
+
+pub view Title(status: Status) {
+  <hgroup class="title">
+    <h1>"Right Turns Only"</h1>
+    <p id="advice">{advice(status.phase)}</p>
+  </hgroup>
+}
+
+pub view Tally(status: Status) {
+  <dl class="tally">
+    <div><dt>"in the pile"</dt><dd id="pile">{status.pile.with_commas()}</dd></div>
+    <div><dt>"stones laid"</dt><dd id="paved">{status.paved.with_commas()}</dd></div>
+    <div><dt>"loops"</dt><dd id="loops">"{status.loops}"</dd></div>
+  </dl>
+}
+
+pub view Toolbar(status: Status) {
+  <div class="toolbar" role="group" aria-label="Tools">
+    for tool in Tool.all {
+      <ToolButton tool={tool} is_planted={status.phase != :unplanted}/>
+    }
+    <hr/>
+    <button
+      class={if status.phase == :out_of_stones { "primary" } else { "ghost" }}
+      data-tip="Add {stones_per_delivery} stones to the pile"
+      disabled={status.phase == :unplanted}
+      on.click={controls.ask(:order_stones)}
+    >
+      <Icon name={icons.layers}/>"More stones"
+    </button>
+    <menus.Menu class="ghost">
+      view label() { <Icon name={icons.sprout}/>"New garden" }
+      for shape in Shape.all {
+        <menus.MenuItem on.click={start_garden(shape)}>{shape.label}</menus.MenuItem>
+      }
+    </menus.Menu>
+  </div>
+}
+
+// Until there's an entrance, the tool that sends lanterns plants one.
+view ToolButton(tool: Tool, is_planted: Bool) {
+  is_planter = tool == :lantern and not is_planted
+
+  <button
+    class="ghost"
+    aria-pressed={controls.tool == tool}
+    data-tip={if is_planter { "Tap the lawn to plant the entrance" } else { tool.tip }}
+    on.click={controls.choose(tool)}
+  >
+    match tool {
+      :lantern => <Icon name={if is_planter { icons.door_open } else { icons.flame }}/>
+      :paint => <Icon name={icons.paintbrush}/>
+      :flood => <Icon name={icons.droplets}/>
+    }
+    if is_planter { "Entrance" } else { {tool.label} }
+  </button>
+}
+
+fn start_garden(shape: Shape) {
+  controls.choose(if shape == :open_water { :paint } else { :lantern })
+  controls.ask(:start(shape))
+}

@@ -1,0 +1,19 @@
+test "zooming keeps the same point under the pointer" {
+  var viewport = Viewport(1000.0, 400.0)
+  expect viewport.point_under(700.0, 100.0) == vec2(20, -10)
+  viewport.follow(Motion { x: 700.0, y: 100.0, scale: 2.0 })
+  expect viewport.point_under(700.0, 100.0) == vec2(20, -10)
+  expect viewport.camera().size == vec2(50, 20)
+}
+
+test "the lake can't be dragged out of sight" {
+  var viewport = Viewport(1000.0, 400.0)
+  viewport.follow(Motion { x: 0.0, y: 0.0, dx: 1e6, dy: -1e6 })
+  expect viewport.point_under(500.0, 200.0) == vec2(-56, 44)
+}
+
+test "a larger window shows the same garden, larger" {
+  var viewport = Viewport(1000.0, 400.0)
+  viewport.resize(2000.0, 800.0)
+  expect viewport.camera() == Viewport(1000.0, 400.0).camera()
+}
