@@ -74,6 +74,8 @@ fn obey(edit world: World, request: Request, canvas: HTMLCanvasElement) {
 fn tap(edit world: World, square: Square) {
   if world.phase == :unplanted {
     if not world.plant(square) { toasts.show("An entrance needs more lawn than that.") }
+  } else {
+    world.send_lantern(square)
   }
 }
 
@@ -99,6 +101,7 @@ view Page() {
       if @has_gpu == false {
         <p class="caption" role="alert">"This page needs a browser that has WebGPU."</p>
       }
+      if @status.caption is some(caption) { <p id="caption" class="caption">{caption}</p> }
       <Toolbar status={@status}/>
     </footer>
     <toasts.ToastList/>

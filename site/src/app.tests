@@ -49,6 +49,19 @@ fn open_water() -> BrowserTab {
   tab
 }
 
+// An island that has room for just the first loop, so that every route is known.
+fn open_one_loop() -> BrowserTab {
+  tab = open_water()
+  tap_at(tab, 1.0, 1.0)
+  tab.click("Entrance")
+  tap_at(tab, -2.0, 1.0)
+  wait(2s)
+  expect figure(tab, "loops") == 1
+  tab
+}
+
+fn is_fiery(color: TestColor) -> Bool { color.r > 200 and color.g < 185 and color.b < 125 }
+
 type Ground = water | lawn | hedge | stone | unknown(TestColor)
 
 fn ground_at(tab: BrowserTab, x: F64, y: F64) -> Ground {
@@ -138,4 +151,20 @@ test "the stones that are laid and the pile add up to what was delivered" {
   tab.click("More stones")
   wait(200ms)
   expect figure(tab, "pile") + figure(tab, "paved") == 1800
+}
+
+test "a lantern goes all the way round to the spot behind the gate, and leaves a ribbon" {
+  set_time_limit(120s)
+  tab = open_one_loop()
+  tap_at(tab, -2.0, 3.0)
+  look_after(tab, 1500ms)
+  expect tab.texts(css("#caption"))
+    == ["That spot is 2 squares from the gate. The shortest way takes 22 steps and 4 right turns."]
+
+  // After twelve steps it's halfway down the east side.
+  flame = color_of(tab, 3.83, 0.55)
+  expect flame.r > 245 and flame.g > 235
+  expect is_fiery(color_of(tab, 1.0, -1.83))
+  expect not is_fiery(color_of(tab, 1.0, 3.83))
+  expect is_fiery(color_of(tab, -2.0, 3.6))
 }

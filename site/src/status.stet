@@ -1,7 +1,14 @@
 // What the page says about the world.
+import ./walkers/walk { Walk }
 import ./world { Phase, World }
 
-pub data Status { phase: Phase = :growing, pile: Int = 0, paved: Int = 0, loops: Int = 0 }
+pub data Status {
+  phase: Phase = :growing,
+  pile: Int = 0,
+  paved: Int = 0,
+  loops: Int = 0,
+  caption: Text? = none,
+}
 
 pub fn Status.of(world: World) -> Status {
   garden = world.garden else return Status { phase: world.phase }
@@ -10,7 +17,20 @@ pub fn Status.of(world: World) -> Status {
     pile: garden.maze.pile,
     paved: garden.maze.survey.paved.size,
     loops: garden.loops.size,
+    caption: caption(world),
   }
+}
+
+fn caption(world: World) -> Text? {
+  lantern = try world.lanterns.last()
+  describe_route(lantern.out)
+}
+
+fn describe_route(walk: Walk) -> Text {
+  distance = walk.route[0].square.distance_to(walk.end().square).with_noun("square", "squares")
+  steps = walk.steps().with_noun("step", "steps")
+  turns = walk.turns().with_noun("right turn", "right turns")
+  "That spot is {distance} from the gate. The shortest way takes {steps} and {turns}."
 }
 
 pub table advice(phase: Phase) -> Str {

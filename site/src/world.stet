@@ -1,5 +1,6 @@
 // Everything that's on the lake, and how it changes as time passes. None of it is kept on the GPU,
 // so a garden outlasts the loss of one.
+import random { Rng }
 import shading { Vec2 }
 import ./garden/garden { Garden }
 import ./garden/gardener { Gardener }
@@ -9,6 +10,7 @@ import ./garden/shapes { Shape }
 import ./picture/tiles { Tiles }
 import ./places { square_under }
 import ./rules/grid { Square }
+import ./walkers/lanterns { Lantern, find_detour }
 
 const first_stones = 1500
 pub const stones_per_delivery = 300
@@ -16,6 +18,9 @@ pub const stones_per_delivery = 300
 const seconds_per_chore: F32 = 0.01
 const seconds_per_sprout: F32 = 0.6
 const seconds_per_pulled_sprout: F32 = 0.15
+
+const most_lanterns = 12
+const seconds_between_lanterns: F32 = 5.0
 
 pub table Brush | radius: Int {
   land          | 7
@@ -33,14 +38,24 @@ pub type World {
   pub readonly phase: Phase = :unplanted,
   pub readonly tiles: Tiles,
   pub readonly time: F32 = 0.0,
+  pub readonly lanterns: List<Lantern> = [],
   gardener: Gardener,
+  rng: Rng,
+  lanterns_sent: Int = 0,
+  next_lantern_at: F32 = 10.0,
   focus: Square = Square { x: 0, y: 0 },
   next_work_at: F32 = 0.0,
 }
 
 pub fn World.new(shape: Shape, reach: Vec2, seed: Int) -> World {
   ground = shape.island(reach)
-  var world = World { tiles: Tiles(ground), ground, gardener: Gardener(seed) }
+  var world = World {
+    tiles: Tiles(ground),
+    ground,
+    gardener: Gardener(seed),
+    rng: random.stream(seed, 1),
+  }
+
   _ = world.plant(shape.place_for_entrance(reach))
   world
 }
@@ -77,6 +92,15 @@ pub fn World.order_stones(edit self) {
   @gardener.start_over(garden)
 }
 
+// A spot that isn't on a path gets its lantern at the nearest square that is.
+pub fn World.send_lantern(edit self, spot: Square) {
+  garden = @garden else return
+  lantern = Lantern.send(garden.maze, garden.nearest_path(spot), @lanterns_sent)
+  @lanterns.push(lantern else panic("every path can be reached"))
+  @lanterns_sent += 1
+  if @lanterns.size > most_lanterns { _ = @lanterns.remove(0) }
+}
+
 // ## Time
 
 pub fn World.step(edit self, seconds: F32, pointer: Pointer?) {
@@ -85,6 +109,19 @@ pub fn World.step(edit self, seconds: F32, pointer: Pointer?) {
   if pointer is some(it) { @focus = square_under(it.at) }
   for _ in 0..(seconds / seconds_per_chore).ceil().to_int_clamped(0, 20) {
     if @time >= @next_work_at { @grow(pointer?.is_pulling == true) }
+  }
+
+  @move_lanterns(seconds)
+}
+
+// When nobody has sent a lantern for a while, the garden sends one of its own.
+fn World.move_lanterns(edit self, seconds: F32) {
+  for edit lantern in @lanterns { lantern.step(seconds) }
+  @lanterns.retain(lantern => not lantern.is_home())
+  if @lanterns.any(lantern => not lantern.out.is_done()) {
+    @next_lantern_at = @time + seconds_between_lanterns
+  } else if @time > @next_lantern_at and @garden is some(garden) {
+    @send_lantern(find_detour(garden.maze, edit @rng))
   }
 }
 

@@ -68,3 +68,15 @@ test "whatever a person does, every path stays, on dry land" (
     expect after.all(square => world.ground.inland_at(square) >= 2.2)
   }
 }
+
+test "a tap on a hedge or on the lake sends a lantern to the nearest path" {
+  var world = opened()
+  world.send_lantern(Square { x: 1, y: 3 })
+  world.send_lantern(Square { x: 500, y: -500 })
+  expect world.lanterns.map(it => it.out.end().square)
+    == [Square { x: 1, y: 4 }, Square { x: 4, y: -2 }]
+  world.run(6)
+  expect world.lanterns.is_empty()
+  world.run(2)
+  expect world.lanterns.size == 1
+}

@@ -32,16 +32,16 @@ pub fn Relief.seen_at(self, screen: Vec2) -> Vec2 {
   screen + vec2(0, max(level - drop / 2, 0.0) * lean)
 }
 
-pub fn Relief.shade(self, at: Vec2, sky: Sky) -> Rgb {
+pub fn Relief.shade(self, at: Vec2, sky: Sky, lamplight: Rgb) -> Rgb {
   texel = @texel(at)
   normal = @normal(at)
   to_sun = Vec3.of(sky.toward_sun, sky.slope).normalize_or_zero()
   sunlight = sky.sun * @unshadowed(at, texel.a, sky)
-  light =
-    sunlight * saturate(normal.dot(to_sun) * 0.85 + 0.2) + sky.ambient * @openness(at, texel.a)
+  light = sunlight * saturate(normal.dot(to_sun) * 0.85 + 0.2)
+    + (sky.ambient + lamplight) * @openness(at, texel.a)
   glint =
     smoothstep(0.02, 0.16, normal.xy().dot(sky.toward_sun)) * smoothstep(-0.02, -0.05, texel.a)
-  texel.rgb() * light + sunlight * (glint * (0.1 + sky.night * 0.3))
+  texel.rgb() * light + sunlight * (glint * (0.07 + sky.night * 0.1))
 }
 
 fn Relief.normal(self, at: Vec2) -> Vec3 {

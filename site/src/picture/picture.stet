@@ -1,28 +1,46 @@
 // Draws the world, one pass after another.
 import browser
 import gpu
-import graphics { Frame }
+import graphics { Frame, Texture }
 import shading { Camera2d, black, transparent }
 import ../world { World }
-import ./lighting { Relief }
-import ./sky { Sky }
+import ./lighting { Relief, develop }
+import ./scene { Scene }
 import ./terrain
 
 pub fn draw(world: World, canvas: HTMLCanvasElement, camera: Camera2d) {
   var frame = Frame.new(canvas)
-  sky = Sky.at(world.time)
+  scene = Scene.of(world)
+  (sky, blur) = (scene.sky, pixel_width(frame, camera))
   relief = draw_relief(edit frame, world, camera)
+  lamplight = draw_lamplight(edit frame, scene, camera)
+  glows = draw_glows(edit frame, scene, camera)
   frame.render_to_screen(black, (edit pass) => {
     pass.camera = camera
     pass.fill(pixel => {
       at = relief.seen_at(pixel.position_2d())
-      lighting.develop(relief.shade(at, sky), pixel.uv)
+      lit = relief.shade(at, sky, lamplight.sample(relief.uv(at)).rgb())
+      glow = glows.sample(pixel.uv)
+      develop(lit * (1 - glow.a) + glow.rgb(), pixel.uv)
     })
+
+    pass.draw_quads(
+      gpu.Buffer.of(scene.figures),
+      :alpha,
+      figure => figure.quad(),
+      (pixel, figure) => {
+        at = pixel.position_2d()
+        color = figure.color_at(at, blur)
+        develop(color.rgb() / max(color.a, 0.001), relief.uv(at)).with_alpha(color.a)
+      },
+    )
   })
 }
 
+fn pixel_width(frame: Frame, camera: Camera2d) -> F32 { camera.size.y / F32(frame.height) }
+
 fn draw_relief(edit frame: Frame, world: World, camera: Camera2d) -> Relief {
-  (time, blur) = (world.time, camera.size.y / F32(frame.height))
+  (time, blur) = (world.time, pixel_width(frame, camera))
   tiles = gpu.Buffer.of(world.tiles.all)
   texture = frame.render_to_texture(frame.width, frame.height, transparent, (edit pass) => {
     pass.camera = camera
@@ -33,4 +51,36 @@ fn draw_relief(edit frame: Frame, world: World, camera: Camera2d) -> Relief {
   })
 
   Relief { texture, camera }
+}
+
+// Pools of light are soft, so a small texture does for them.
+fn draw_lamplight(edit frame: Frame, scene: Scene, camera: Camera2d) -> Texture {
+  frame.render_to_texture(
+    frame.width.ceil_div(3),
+    frame.height.ceil_div(3),
+    transparent,
+    (edit pass) => {
+      pass.camera = camera
+      pass.draw_quads(
+        gpu.Buffer.of(scene.lamps),
+        :add,
+        lamp => lamp.quad(),
+        (pixel, lamp) => lamp.color_at(pixel.position_2d()),
+      )
+    },
+  )
+}
+
+// Keeping the brighter of two strokes lets them overlap without a visible joint.
+fn draw_glows(edit frame: Frame, scene: Scene, camera: Camera2d) -> Texture {
+  blur = pixel_width(frame, camera)
+  frame.render_to_texture(frame.width, frame.height, transparent, (edit pass) => {
+    pass.camera = camera
+    pass.draw_quads(
+      gpu.Buffer.of(scene.glows),
+      :max,
+      glow => glow.quad(),
+      (pixel, glow) => glow.color_at(pixel.position_2d(), blur),
+    )
+  })
 }
