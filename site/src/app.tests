@@ -1,4 +1,6 @@
 import test_tabs { BrowserTab, TestColor, css, open_blank_tab, open_tab, role, wait }
+import ./picture/scene { Scene }
+import ./viewport { Viewport }
 
 with test_tabs
 
@@ -167,4 +169,23 @@ test "a lantern goes all the way round to the spot behind the gate, and leaves a
   expect is_fiery(color_of(tab, 1.0, -1.83))
   expect not is_fiery(color_of(tab, 1.0, 3.83))
   expect is_fiery(color_of(tab, -2.0, 3.6))
+}
+
+test "the gate stands at the entrance, with a fountain in the first loop" {
+  set_time_limit(120s)
+  tab = open_one_loop()
+  look_after(tab, 2s)
+  expect is_fiery(color_of(tab, -2.65, 0.5)) and is_fiery(color_of(tab, -1.4, 0.5))
+  expect ground_at(tab, 1.7, 1.3) == :water
+}
+
+test "trees blossom on the lawn" {
+  set_time_limit(120s)
+  tab = open_garden()
+  look_after(tab, 100ms)
+  scene = Scene.of(World(:cloud, Viewport(720.0, 520.0).island_reach(), 0))
+  cherries = scene.figures.filter(it => it.kind == :tree and it.color.b > 0.4)
+  crown = (cherries.last() else panic("there's a cherry tree")).at
+  color = color_of(tab, F64(crown.x), F64(crown.y) - 0.3)
+  expect color.r > color.g + 15 and color.b > 150
 }

@@ -28,7 +28,7 @@ pub fn Viewport.resize(edit self, width: F64, height: F64) {
 
 // Pans and zooms, but keeps the middle of the window over the part of the lake that can be painted.
 pub fn Viewport.follow(edit self, motion: Motion) {
-  @placement.follow(motion, min_scale: 4.0, max_scale: 70.0)
+  @placement.follow(motion, min_scale: 4.0, max_scale: 56.0)
   (across, down) = (@placement.scale * island.half_width, @placement.scale * island.half_height)
   @placement.x = @placement.x.clamp(@width / 2.0 - across, @width / 2.0 + across)
   @placement.y = @placement.y.clamp(@height / 2.0 - down, @height / 2.0 + down)

@@ -144,6 +144,7 @@ fn World.grow(edit self, is_pulled: Bool) {
 // The stones of new loops land one after another, spreading from where they sprouted.
 fn World.show_loops(edit self, added: [Loop], from: Square) {
   @tiles.reshape(@ground)
+  for it in added { @tiles.clear(it, @time) }
   for square in added.flat_map(it => it.path()) {
     if @tiles.is_paved(square) { continue }
     @tiles.pave(square, @time + 0.6 + F32(square.distance_to(from)) * 0.04)

@@ -1,6 +1,8 @@
 // Turns a texture of colors and heights into a lit picture, with shadows and the sides of things.
 import graphics { Texture }
-import shading { Camera2d, Rgb, Rgba, Vec2, Vec3, direction, exp, saturate, smoothstep, vec2, vec3 }
+import shading {
+  Camera2d, Rgb, Rgba, Vec2, Vec3, direction, exp, noise, saturate, smoothstep, vec2, vec3,
+}
 import ./sky { Sky }
 
 // The garden is seen a little from the south, so a thing is drawn this far up the screen for each
@@ -50,9 +52,9 @@ fn Relief.normal(self, at: Vec2) -> Vec3 {
     .normalize_or_zero()
 }
 
-// A shadow's edge gets softer with distance from what casts it.
+// A shadow's edge gets softer with distance from what casts it. The noise hides the steps.
 fn Relief.unshadowed(self, at: Vec2, height: F32, sky: Sky) -> F32 {
-  var lit: F32 = 1, distance: F32 = 0.14
+  var lit: F32 = 1, distance = 0.12 + noise(at * 23) * 0.05
   for _ in 0..11 {
     overhead = @height(at + sky.toward_sun * distance) - height - distance * sky.slope
     lit = min(lit, smoothstep(0.25 * distance, -0.25 * distance, overhead))

@@ -12,7 +12,7 @@ pub fn draw(world: World, canvas: HTMLCanvasElement, camera: Camera2d) {
   var frame = Frame.new(canvas)
   scene = Scene.of(world)
   (sky, blur) = (scene.sky, pixel_width(frame, camera))
-  relief = draw_relief(edit frame, world, camera)
+  relief = draw_relief(edit frame, world, scene, camera)
   lamplight = draw_lamplight(edit frame, scene, camera)
   glows = draw_glows(edit frame, scene, camera)
   frame.render_to_screen(black, (edit pass) => {
@@ -30,7 +30,7 @@ pub fn draw(world: World, canvas: HTMLCanvasElement, camera: Camera2d) {
       figure => figure.quad(),
       (pixel, figure) => {
         at = pixel.position_2d()
-        color = figure.color_at(at, blur)
+        color = figure.color_at(at, blur, sky)
         develop(color.rgb() / max(color.a, 0.001), relief.uv(at)).with_alpha(color.a)
       },
     )
@@ -39,7 +39,7 @@ pub fn draw(world: World, canvas: HTMLCanvasElement, camera: Camera2d) {
 
 fn pixel_width(frame: Frame, camera: Camera2d) -> F32 { camera.size.y / F32(frame.height) }
 
-fn draw_relief(edit frame: Frame, world: World, camera: Camera2d) -> Relief {
+fn draw_relief(edit frame: Frame, world: World, scene: Scene, camera: Camera2d) -> Relief {
   (time, blur) = (world.time, pixel_width(frame, camera))
   tiles = gpu.Buffer.of(world.tiles.all)
   texture = frame.render_to_texture(frame.width, frame.height, transparent, (edit pass) => {
@@ -47,6 +47,12 @@ fn draw_relief(edit frame: Frame, world: World, camera: Camera2d) -> Relief {
     pass.fill_with_alpha(
       :replace,
       pixel => terrain.surface_at(tiles, pixel.position_2d(), time, blur).texel(),
+    )
+    pass.draw_quads(
+      gpu.Buffer.of(scene.props),
+      :replace,
+      prop => prop.quad(),
+      (pixel, prop) => prop.surface_at(pixel.position_2d(), time).texel(),
     )
   })
 

@@ -6,6 +6,8 @@ import ../walkers/walk { Walk }
 import ../world { World }
 import ./figures { Figure }
 import ./glows { Glow, Lamp }
+import ./props { Prop }
+import ./scenery
 import ./sky { Sky }
 
 const papers: List<Rgb> = [
@@ -18,6 +20,7 @@ const papers: List<Rgb> = [
 pub data Scene {
   time: F32,
   sky: Sky,
+  props: List<Prop> = [],
   glows: List<Glow> = [],
   lamps: List<Lamp> = [],
   figures: List<Figure> = [],
@@ -25,6 +28,10 @@ pub data Scene {
 
 pub fn Scene.of(world: World) -> Scene {
   var scene = Scene { time: world.time, sky: Sky.at(world.time) }
+  scenery.add_trees(edit scene, world.tiles)
+  garden = world.garden else return scene
+  for i, around in garden.loops { scenery.add_court(edit scene, world.tiles, around, i == 0) }
+  scenery.add_gate(edit scene, garden.maze.survey.entrance.square)
   for lantern in world.lanterns { scene.add_journey(lantern) }
   scene
 }

@@ -2,6 +2,7 @@
 // picture catch up gracefully.
 import shading { mix, smoothstep }
 import ../garden/island { Island }
+import ../garden/loops { Loop }
 import ../rules/grid { Square }
 
 const not_yet: F32 = 1e9
@@ -14,11 +15,15 @@ pub fn Tile.hedge(self, time: F32) -> F32 {
 }
 
 // `shore` is what each tile's `inland` is on its way to.
-pub type Tiles { pub readonly all: List<Tile>, shore: List<F32> }
+pub type Tiles { pub readonly all: List<Tile>, shore: List<F32>, cleared_at: List<F32> }
 
 pub fn Tiles.new(ground: Island) -> Tiles {
   shore = smoothed(ground.inland)
-  Tiles { all: shore.map(inland => Tile { inland }), shore }
+  Tiles {
+    all: shore.map(inland => Tile { inland }),
+    cleared_at: List.filled(shore.size, not_yet),
+    shore,
+  }
 }
 
 pub fn Tiles.reshape(edit self, ground: Island) { @shore = smoothed(ground.inland) }
@@ -39,7 +44,7 @@ fn blurred(values: [F32], stride: Int) -> List<F32> {
 // Lays a stone at this time, and then raises a hedge on each side that isn't a path.
 pub fn Tiles.pave(edit self, square: Square, time: F32) {
   for near in island.disc(square, 1) {
-    edit tile = @all[island.index_of(near) else panic("paths stay on the island")]
+    edit tile = @all[index_of(near)]
     if near == square {
       tile.paved_at = time
     } else {
@@ -48,9 +53,22 @@ pub fn Tiles.pave(edit self, square: Square, time: F32) {
   }
 }
 
-pub fn Tiles.is_paved(self, square: Square) -> Bool {
-  island.index_of(square) is some(index) and @all[index].paved_at < not_yet
+pub fn Tiles.at(self, square: Square) -> Tile { @all[index_of(square)] }
+
+fn index_of(square: Square) -> Int {
+  island.index_of(square) else panic("nothing stands beyond the part that can be painted")
 }
+
+pub fn Tiles.is_paved(self, square: Square) -> Bool { @at(square).paved_at < not_yet }
+
+// Fells any tree that stands in a loop, or just outside its hedge.
+pub fn Tiles.clear(edit self, added: Loop, time: F32) {
+  for square in added.plots().flat_map(plot => island.disc(plot, 3)) {
+    @cleared_at[index_of(square)] = min(@clearing_time(square), time)
+  }
+}
+
+pub fn Tiles.clearing_time(self, square: Square) -> F32 { @cleared_at[index_of(square)] }
 
 // Painted land wells up out of the lake.
 pub fn Tiles.follow_shore(edit self, seconds: F32) {
