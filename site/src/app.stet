@@ -2,6 +2,7 @@
 import browser
 import gpu
 import graphics
+import router
 import widgets/toasts
 import widgets/tooltips
 import ./controls { Request }
@@ -59,7 +60,12 @@ fn size_of(canvas: HTMLCanvasElement) -> (F64, F64) {
 fn new_world(shape: Shape, canvas: HTMLCanvasElement) -> World {
   (width, height) = size_of(canvas)
   controls.reset_view(width, height)
-  World(shape, controls.viewport.island_reach(), Random.below(1_000_000))
+  World(shape, controls.viewport.island_reach(), seed())
+}
+
+// An address that ends in ?seed=7 grows the same maze each time, if it's left alone.
+fn seed() -> Int {
+  (router.query("seed") else "").to_int() else Random.below(1_000_000)
 }
 
 fn obey(edit world: World, request: Request, canvas: HTMLCanvasElement) {

@@ -10,7 +10,7 @@ fn open_garden() -> BrowserTab {
   tab = open_blank_tab()
   tab.add_gpu()
   tab.resize(720, 520)
-  tab.visit("/")
+  tab.visit("/?seed=1")
   tab.set_frame_rate(10)
   tab.set_gpu_drawing(false)
   wait(300ms)
@@ -49,6 +49,24 @@ fn open_water() -> BrowserTab {
   tab.click("Open water")
   wait(200ms)
   tab
+}
+
+// Starts the page's garden again, and returns a twin that says where things ought to be drawn.
+fn restart(tab: BrowserTab) -> World {
+  tab.click("New garden")
+  tab.click("Cloud")
+  World(:cloud, Viewport(720.0, 520.0).island_reach(), 1)
+}
+
+fn look_when(tab: BrowserTab, edit twin: World, is_ready: fn(World) -> Bool) {
+  var frames = 0
+  while not is_ready(twin) {
+    twin.step(0.1, none)
+    frames += 1
+    expect frames < 1000
+  }
+
+  look_after(tab, 100ms * frames)
 }
 
 // An island that has room for just the first loop, so that every route is known.
@@ -129,12 +147,12 @@ test "a person paints an island, floods part of it, and plants an entrance" {
 test "holding the pointer pulls the maze out over the lake" {
   set_time_limit(120s)
   tab = open_garden()
-  point_at(tab, 31.0, -21.0)
+  point_at(tab, -31.0, -21.0)
   look_after(tab, 100ms)
-  expect ground_at(tab, 30.0, -20.0) == :water
+  expect ground_at(tab, -30.0, -20.0) == :water
   tab.pointer_down()
   look_after(tab, 7s)
-  expect ground_at(tab, 30.0, -20.0) != :water
+  expect ground_at(tab, -30.0, -20.0) != :water
 }
 
 test "the wheel zooms in" {
@@ -188,4 +206,27 @@ test "trees blossom on the lawn" {
   crown = (cherries.last() else panic("there's a cherry tree")).at
   color = color_of(tab, F64(crown.x), F64(crown.y) - 0.3)
   expect color.r > color.g + 15 and color.b > 150
+}
+
+test "stones fly from the pile on the barge" {
+  set_time_limit(120s)
+  tab = open_garden()
+  var twin = restart(tab)
+  look_when(tab, edit twin, it => it.time > 0.45)
+  stack = twin.works.barge.to_f64()
+  expect ground_at(tab, stack.x - 0.33, stack.y - 0.2) == :stone
+  stone =
+    Scene.of(twin).figures.filter(it => it.kind == :stone).min_by(it => it.at.x.to_int_clamped())
+  flying = (stone else panic("a stone is in the air")).at.to_f64()
+  expect flying.x > 8.0 and ground_at(tab, flying.x, flying.y) == :stone
+}
+
+test "a loop that would make a trap is crossed out in red, and counted" {
+  set_time_limit(120s)
+  tab = open_garden()
+  var twin = restart(tab)
+  look_when(tab, edit twin, it => it.works.rejection is not none)
+  trap = twin.works.rejection?.trap else panic("there's a rejection")
+  expect is_fiery(color_of(tab, F64(trap.x), F64(trap.y)))
+  expect figure(tab, "traps") == 1
 }

@@ -18,6 +18,7 @@ pub view Tally(status: Status) {
     <div><dt>"in the pile"</dt><dd id="pile">{status.pile.with_commas()}</dd></div>
     <div><dt>"stones laid"</dt><dd id="paved">{status.paved.with_commas()}</dd></div>
     <div><dt>"loops"</dt><dd id="loops">"{status.loops}"</dd></div>
+    <div><dt>"traps refused"</dt><dd id="traps">{status.traps.with_commas()}</dd></div>
   </dl>
 }
 

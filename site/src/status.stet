@@ -7,6 +7,7 @@ pub data Status {
   pile: Int = 0,
   paved: Int = 0,
   loops: Int = 0,
+  traps: Int = 0,
   caption: Text? = none,
 }
 
@@ -17,6 +18,7 @@ pub fn Status.of(world: World) -> Status {
     pile: garden.maze.pile,
     paved: garden.maze.survey.paved.size,
     loops: garden.loops.size,
+    traps: world.works.traps_refused,
     caption: caption(world),
   }
 }

@@ -1,7 +1,7 @@
 // Everything that's on the lake, and how it changes as time passes. None of it is kept on the GPU,
 // so a garden outlasts the loss of one.
 import random { Rng }
-import shading { Vec2 }
+import shading { Vec2, vec2 }
 import ./garden/garden { Garden }
 import ./garden/gardener { Gardener }
 import ./garden/island { Island }
@@ -11,12 +11,13 @@ import ./picture/tiles { Tiles }
 import ./places { square_under }
 import ./rules/grid { Square }
 import ./walkers/lanterns { Lantern, find_detour }
+import ./works { Flight, Rejection, Works, flight_seconds }
 
 const first_stones = 1500
 pub const stones_per_delivery = 300
 
 const seconds_per_chore: F32 = 0.01
-const seconds_per_sprout: F32 = 0.6
+const seconds_per_sprout: F32 = 0.8
 const seconds_per_pulled_sprout: F32 = 0.15
 
 const most_lanterns = 12
@@ -37,6 +38,7 @@ pub type World {
   pub readonly garden: Garden? = none,
   pub readonly phase: Phase = :unplanted,
   pub readonly tiles: Tiles,
+  pub readonly works: Works,
   pub readonly time: F32 = 0.0,
   pub readonly lanterns: List<Lantern> = [],
   gardener: Gardener,
@@ -51,6 +53,7 @@ pub fn World.new(shape: Shape, reach: Vec2, seed: Int) -> World {
   ground = shape.island(reach)
   var world = World {
     tiles: Tiles(ground),
+    works: Works { barge: vec2(reach.x - 4, reach.y * -0.85) },
     ground,
     gardener: Gardener(seed),
     rng: random.stream(seed, 1),
@@ -106,6 +109,7 @@ pub fn World.send_lantern(edit self, spot: Square) {
 pub fn World.step(edit self, seconds: F32, pointer: Pointer?) {
   @time += seconds
   @tiles.follow_shore(seconds)
+  @works.step(@time, seconds, @ground)
   if pointer is some(it) { @focus = square_under(it.at) }
   for _ in 0..(seconds / seconds_per_chore).ceil().to_int_clamped(0, 20) {
     if @time >= @next_work_at { @grow(pointer?.is_pulling == true) }
@@ -137,6 +141,11 @@ fn World.grow(edit self, is_pulled: Bool) {
       @next_work_at = @time + if is_pulled { seconds_per_pulled_sprout } else { seconds_per_sprout }
       @show_loops(sprout.loops, sprout.bud.square)
     }
+    :refused(sprout, :trap(pose)) => {
+      // A pause lets a refusal be seen before something else is built in its place.
+      if @works.rejection is none and not is_pulled { @next_work_at = @time + seconds_per_sprout }
+      @works.reject(Rejection { loops: sprout.loops, trap: pose.square, made_at: @time })
+    }
     :planning | :refused(_, _) => {}
   }
 }
@@ -147,6 +156,8 @@ fn World.show_loops(edit self, added: [Loop], from: Square) {
   for it in added { @tiles.clear(it, @time) }
   for square in added.flat_map(it => it.path()) {
     if @tiles.is_paved(square) { continue }
-    @tiles.pave(square, @time + 0.6 + F32(square.distance_to(from)) * 0.04)
+    lands_at = @time + flight_seconds + F32(square.distance_to(from)) * 0.04
+    @tiles.pave(square, lands_at)
+    @works.flights.push(Flight { to: square, lands_at })
   }
 }

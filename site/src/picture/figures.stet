@@ -3,7 +3,7 @@ import shading { Quad, Rgb, Rgba, Vec2, direction, noise, rgb, sin, smoothstep, 
 import ./sky { Sky }
 import ./surface { outside_box }
 
-pub type Kind = lantern | gate | tree
+pub type Kind = lantern | gate | tree | stone
 
 // A figure fits in a square that reaches `size` each way from `at`.
 pub data Figure { kind: Kind, at: Vec2, size: F32, color: Rgb, phase: F32 = 0.0 }
@@ -17,6 +17,7 @@ pub fn Figure.color_at(self, at: Vec2, blur: F32, sky: Sky) -> Rgba {
     :lantern => sketch.lantern(@color, @phase)
     :gate => sketch.gate(@color)
     :tree => sketch.tree(@color, @phase, sky)
+    :stone => sketch.stone(@color * (sky.ambient + sky.sun * 0.8 + 0.1), @phase)
   }
 
   sketch.color
@@ -80,4 +81,10 @@ fn Sketch.tree(edit self, foliage: Rgb, phase: F32, sky: Sky) {
       foliage * (sky.ambient + sky.sun * sunny * 0.9),
     )
   }
+}
+
+fn Sketch.stone(edit self, color: Rgb, spin: F32) {
+  outside = outside_box(@at.rotate(direction(spin)), vec2(0.66, 0.66), 0.17)
+  @layer(outside, color * 0.45)
+  @layer(outside + 0.1, color)
 }

@@ -52,7 +52,7 @@ fn draw_relief(edit frame: Frame, world: World, scene: Scene, camera: Camera2d) 
       gpu.Buffer.of(scene.props),
       :replace,
       prop => prop.quad(),
-      (pixel, prop) => prop.surface_at(pixel.position_2d(), time).texel(),
+      (pixel, prop) => (try prop.surface_at(pixel.position_2d(), time)).texel(),
     )
   })
 

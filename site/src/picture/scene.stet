@@ -4,6 +4,7 @@ import ../places { middle_of }
 import ../walkers/lanterns { Lantern, seconds_to_linger }
 import ../walkers/walk { Walk }
 import ../world { World }
+import ./building
 import ./figures { Figure }
 import ./glows { Glow, Lamp }
 import ./props { Prop }
@@ -32,6 +33,7 @@ pub fn Scene.of(world: World) -> Scene {
   garden = world.garden else return scene
   for i, around in garden.loops { scenery.add_court(edit scene, world.tiles, around, i == 0) }
   scenery.add_gate(edit scene, garden.maze.survey.entrance.square)
+  building.add_works(edit scene, world.works, garden.maze.pile)
   for lantern in world.lanterns { scene.add_journey(lantern) }
   scene
 }

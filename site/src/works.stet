@@ -1,0 +1,37 @@
+// The building work that's on show: the barge that holds the pile, the stones that are in the air,
+// and the loop that was last turned down.
+import shading { Vec2, vec2 }
+import ./garden/island { Island }
+import ./garden/loops { Loop }
+import ./places { square_under }
+import ./rules/grid { Square }
+
+pub const flight_seconds: F32 = 1.0
+pub const rejection_seconds: F32 = 1.8
+
+pub data Flight { to: Square, lands_at: F32 }
+pub data Rejection { loops: List<Loop>, trap: Square, made_at: F32 }
+
+pub data Works {
+  barge: Vec2,
+  flights: List<Flight> = [],
+  rejection: Rejection? = none,
+  traps_refused: Int = 0,
+}
+
+// Several loops may be refused in a moment, and only the first of them is shown.
+pub fn Works.reject(edit self, rejection: Rejection) {
+  @traps_refused += 1
+  if @rejection is none { @rejection = rejection }
+}
+
+pub fn Works.step(edit self, time: F32, seconds: F32, ground: Island) {
+  @flights.retain(flight => flight.lands_at > time)
+  if @rejection is some(shown) and time > shown.made_at + rejection_seconds { @rejection = none }
+
+  // The barge backs away from land that's painted near it.
+  hull = [@barge - vec2(3, 0), @barge, @barge + vec2(3, 0)]
+  if hull.any(part => ground.inland_at(square_under(part)) > -2) {
+    @barge += @barge.normalize_or_zero() * seconds * 9
+  }
+}
