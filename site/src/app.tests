@@ -1,3 +1,4 @@
+import shading
 import test_tabs { BrowserTab, TestColor, css, open_blank_tab, open_tab, role, wait }
 import ./picture/scene { Scene }
 import ./viewport { Viewport }
@@ -229,4 +230,36 @@ test "a loop that would make a trap is crossed out in red, and counted" {
   trap = twin.works.rejection?.trap else panic("there's a rejection")
   expect is_fiery(color_of(tab, F64(trap.x), F64(trap.y)))
   expect figure(tab, "traps") == 1
+}
+
+test "a visitor walks the paths" {
+  set_time_limit(120s)
+  tab = open_garden()
+  var twin = restart(tab)
+  look_when(tab, edit twin, it => it.crowd.visitors.any(visitor => visitor.walk.along > 5))
+  person = Scene.of(twin).figures.first_where(it => it.kind == :person) else panic("there's one")
+  expect twin.garden?.maze.is_paved(square_under(person.at + shading.vec2(0, 0.4))) == true
+
+  // Its coat is a strong color, which the paving isn't.
+  coat = color_of(tab, F64(person.at.x), F64(person.at.y) + 0.15)
+  expect (coat.r - coat.b).abs() > 70 or coat.g < min(coat.r, coat.b) - 50
+}
+
+test "night falls, and brings out fireflies and floating candles" {
+  set_time_limit(300s)
+  tab = open_garden()
+  var twin = restart(tab)
+  look_when(tab, edit twin, it => it.time > 52)
+  expect color_of(tab, -34.0, 24.0).g < 60
+
+  scene = Scene.of(twin)
+  firefly =
+    scene.glows.first_where(it => it.color.g > 1 and it.strength > 0.9 and it.from.length() < 20)
+  spark = (firefly else panic("one is lit")).from.to_f64()
+  expect color_of(tab, spark.x, spark.y).g > 180
+  candle = scene.figures.first_where(
+    it => it.kind == :lantern and it.at.x.abs() < 34 and it.at.y.abs() < 25
+  )
+  flame = (candle else panic("one is in view")).at.to_f64()
+  expect color_of(tab, flame.x, flame.y).r > 230
 }

@@ -11,6 +11,7 @@ import ./picture/tiles { Tiles }
 import ./places { square_under }
 import ./rules/grid { Square }
 import ./walkers/lanterns { Lantern, find_detour }
+import ./walkers/visitors { Crowd }
 import ./works { Flight, Rejection, Works, flight_seconds }
 
 const first_stones = 1500
@@ -41,6 +42,7 @@ pub type World {
   pub readonly works: Works,
   pub readonly time: F32 = 0.0,
   pub readonly lanterns: List<Lantern> = [],
+  pub readonly crowd: Crowd = Crowd(),
   gardener: Gardener,
   rng: Rng,
   lanterns_sent: Int = 0,
@@ -116,6 +118,7 @@ pub fn World.step(edit self, seconds: F32, pointer: Pointer?) {
   }
 
   @move_lanterns(seconds)
+  if @garden is some(garden) { @crowd.step(garden.maze, seconds, edit @rng) }
 }
 
 // When nobody has sent a lantern for a while, the garden sends one of its own.

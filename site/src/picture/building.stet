@@ -14,7 +14,7 @@ const warning = rgb(1, 0.01, 0.02)
 pub fn add_works(edit scene: Scene, works: Works, pile: Int) {
   at = works.barge + vec2(0, sin(scene.time * 0.9) * 0.07)
   scene.props.push(Prop { kind: :barge, at, half_size: vec2(4.4, 1.6), stones: F32(pile) })
-  scene.lamps.push(Lamp { at, reach: 9, color: candlelight * (scene.sky.night * 1.2) })
+  scene.lamps.push(Lamp { at, reach: 7, color: candlelight * scene.sky.night })
   for flight in works.flights { add_flight(edit scene, works, flight) }
   if works.rejection is some(rejection) { add_rejection(edit scene, rejection) }
 }

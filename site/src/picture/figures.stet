@@ -3,7 +3,7 @@ import shading { Quad, Rgb, Rgba, Vec2, direction, noise, rgb, sin, smoothstep, 
 import ./sky { Sky }
 import ./surface { outside_box }
 
-pub type Kind = lantern | gate | tree | stone
+pub type Kind = lantern | gate | tree | stone | person
 
 // A figure fits in a square that reaches `size` each way from `at`.
 pub data Figure { kind: Kind, at: Vec2, size: F32, color: Rgb, phase: F32 = 0.0 }
@@ -12,12 +12,14 @@ pub fn Figure.quad(self) -> Quad { Quad.square(@at, @size) }
 
 // The color is premultiplied.
 pub fn Figure.color_at(self, at: Vec2, blur: F32, sky: Sky) -> Rgba {
+  light = sky.ambient + sky.sun * 0.8 + rgb(0.5, 0.3, 0.12) * sky.night
   var sketch = Sketch { at: (at - @at) / @size, blur: blur / @size }
   match @kind {
     :lantern => sketch.lantern(@color, @phase)
     :gate => sketch.gate(@color)
     :tree => sketch.tree(@color, @phase, sky)
-    :stone => sketch.stone(@color * (sky.ambient + sky.sun * 0.8 + 0.1), @phase)
+    :stone => sketch.stone(@color * light, @phase)
+    :person => sketch.person(@color, @phase, light)
   }
 
   sketch.color
@@ -34,7 +36,7 @@ fn Sketch.lantern(edit self, paper: Rgb, phase: F32) {
   at = @at + vec2(sin(phase) * 0.14 * (@at.y + 0.6), 0)
   radius = (at / vec2(1, 0.92)).length()
   ribs = 0.88 + 0.12 * sin(at.y * 24)
-  flame = rgb(2.6, 2.1, 1) * smoothstep(0.65, 0, radius)
+  flame = rgb(2.6, 2.1, 1) * smoothstep(0.65, 0, radius).powi(2)
   @layer(outside_box(at - vec2(0, 0.8), vec2(0.05, 0.17), 0.04), paper)
   @layer(min(outside_box(at, vec2(0.28, 0.74), 0.06), radius - 0.73), rgb(0.05, 0.015, 0.01))
   @layer(radius - 0.66, paper * ribs * 1.6 + flame)
@@ -87,4 +89,16 @@ fn Sketch.stone(edit self, color: Rgb, spin: F32) {
   outside = outside_box(@at.rotate(direction(spin)), vec2(0.66, 0.66), 0.17)
   @layer(outside, color * 0.45)
   @layer(outside + 0.1, color)
+}
+
+// Everyone wears a straw hat, and carries a little light.
+fn Sketch.person(edit self, coat: Rgb, stride: F32, light: Rgb) {
+  @shadow(vec2(0, 0.68), vec2(0.55, 0.26))
+  at = @at + vec2(sin(stride) * 0.07 * (@at.y - 0.6), sin(stride).abs() * 0.08)
+  @layer(outside_box(at - vec2(0, 0.24), vec2(0.24 + at.y * 0.18, 0.44), 0.16), coat * light)
+  @layer((at - vec2(0, -0.33)).length() - 0.22, rgb(0.62, 0.33, 0.2) * light)
+  hat = max(at.x.abs() * 0.55 - at.y * 0.83 - 0.66, at.y + 0.44)
+  @layer(hat - 0.06, rgb(0.1, 0.05, 0.02) * light)
+  @layer(hat, rgb(0.9, 0.62, 0.2) * light)
+  @layer((at - vec2(0.45, 0.22)).length() - 0.13, rgb(3, 1.7, 0.5))
 }

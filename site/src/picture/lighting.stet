@@ -41,9 +41,9 @@ pub fn Relief.shade(self, at: Vec2, sky: Sky, lamplight: Rgb) -> Rgb {
   sunlight = sky.sun * @unshadowed(at, texel.a, sky)
   light = sunlight * saturate(normal.dot(to_sun) * 0.85 + 0.2)
     + (sky.ambient + lamplight) * @openness(at, texel.a)
-  glint =
-    smoothstep(0.02, 0.16, normal.xy().dot(sky.toward_sun)) * smoothstep(-0.02, -0.05, texel.a)
-  texel.rgb() * light + sunlight * (glint * (0.07 + sky.night * 0.1))
+  glint = smoothstep(0.02, 0.16, normal.xy().dot(sky.toward_sun))
+  reflection = sunlight * (glint * (0.07 + sky.night * 0.1)) + lamplight * (0.13 + glint * 0.15)
+  texel.rgb() * light + reflection * smoothstep(-0.02, -0.05, texel.a)
 }
 
 fn Relief.normal(self, at: Vec2) -> Vec3 {

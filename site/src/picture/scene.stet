@@ -7,6 +7,7 @@ import ../world { World }
 import ./building
 import ./figures { Figure }
 import ./glows { Glow, Lamp }
+import ./life
 import ./props { Prop }
 import ./scenery
 import ./sky { Sky }
@@ -30,8 +31,10 @@ pub data Scene {
 pub fn Scene.of(world: World) -> Scene {
   var scene = Scene { time: world.time, sky: Sky.at(world.time) }
   scenery.add_trees(edit scene, world.tiles)
+  life.add_night_lights(edit scene, world.tiles)
   garden = world.garden else return scene
   for i, around in garden.loops { scenery.add_court(edit scene, world.tiles, around, i == 0) }
+  for visitor in world.crowd.visitors { life.add_visitor(edit scene, visitor) }
   scenery.add_gate(edit scene, garden.maze.survey.entrance.square)
   building.add_works(edit scene, world.works, garden.maze.pile)
   for lantern in world.lanterns { scene.add_journey(lantern) }
@@ -41,8 +44,12 @@ pub fn Scene.of(world: World) -> Scene {
 // The whole way out stays lit until the lantern turns for home, so that its curls can be admired.
 fn Scene.add_journey(edit self, lantern: Lantern) {
   color = papers[lantern.number % papers.size]
-  steps_to_go = F32(lantern.back.steps()) - lantern.back.along
-  presence: F32 = if lantern.is_returning() { smoothstep(0, 2, steps_to_go) } else { 1 }
+  presence: F32 = if lantern.is_returning() {
+    smoothstep(0, 2, lantern.back.steps_left())
+  } else {
+    1
+  }
+
   strength = smoothstep(seconds_to_linger + 2, seconds_to_linger, lantern.since_arriving) * presence
   @add_ribbon(lantern.out, color, strength, 1000)
   @add_ribbon(lantern.back, color, presence, 9)

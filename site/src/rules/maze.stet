@@ -1,6 +1,6 @@
 // The maze and its pile of stones. Other modules can't write a Maze's fields, so whatever they
 // propose, they can't break its rules.
-import ./grid { Pose, Square, is_walk }
+import ./grid { Pose, Square, Step, is_walk }
 import ./survey { Survey }
 
 // A trap is a pose that a walker could get to, and couldn't get home from. A path that nobody could
@@ -36,6 +36,18 @@ pub fn Maze.new(entrance: Pose, stones: Int) -> Maze {
 }
 
 pub fn Maze.is_paved(self, square: Square) -> Bool { @survey.paved.has(square) }
+
+pub fn Maze.open_steps(self, from: Pose) -> List<Step> {
+  Step.all.filter(step => @is_paved(from.after(step).square))
+}
+
+// The shortest way home, for a walker who has come from the entrance.
+pub fn Maze.way_home(self, from: Pose) -> List<Pose> {
+  require @survey.steps_out.has(from)
+  claim is_walk(@survey.paved, result, from, @survey.entrance.square)
+
+  @survey.route_home(from) else panic("a maze has no traps")
+}
 
 pub fn Maze.deliver(edit self, stones: u16) {
   claim @pile == old @pile + stones and identical(@survey, old @survey)

@@ -14,7 +14,7 @@ pub data Lantern { number: Int, out: Walk, back: Walk, since_arriving: F32 = 0.0
 // This is none unless the goal is a square of path.
 pub fn Lantern.send(maze: Maze, goal: Square, number: Int) -> Lantern? {
   out = Walk { route: try maze.survey.route_to(goal) }
-  back = Walk { route: maze.survey.route_home(out.end()) else panic("a maze has no traps") }
+  back = Walk { route: maze.way_home(out.end()) }
   Lantern { number, out, back }
 }
 

@@ -22,7 +22,9 @@ pub fn Walk.turns(self) -> Int {
 
 pub fn Walk.end(self) -> Pose { @route[@steps()] }
 
-pub fn Walk.is_done(self) -> Bool { @along >= F32(@steps()) }
+pub fn Walk.steps_left(self) -> F32 { F32(@steps()) - @along }
+
+pub fn Walk.is_done(self) -> Bool { @steps_left() <= 0 }
 
 pub fn Walk.advance(edit self, steps: F32) { @along = min(@along + steps, F32(@steps())) }
 

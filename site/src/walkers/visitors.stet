@@ -1,0 +1,50 @@
+// Visitors wander wherever the rules let them, with no plan. When they're tired they ask the way
+// home, and there always is one.
+import random { Rng }
+import ../rules/grid { Step }
+import ../rules/maze { Maze }
+import ./walk { Walk }
+
+const squares_per_visitor = 18
+const most_visitors = 80
+const seconds_between_arrivals: F32 = 1.1
+
+// `looks` runs from 0.0 to 1.0. `stamina` is how many steps a visitor takes before turning for
+// home.
+pub data Visitor { walk: Walk, pace: F32, looks: F32, stamina: Int }
+
+pub type Crowd { pub readonly visitors: List<Visitor> = [], until_arrival: F32 = 2.0 }
+
+pub fn Crowd.new() -> Crowd { Crowd {} }
+
+pub fn Crowd.step(edit self, maze: Maze, seconds: F32, edit rng: Rng) {
+  @until_arrival -= seconds
+  room = min(maze.survey.paved.size / squares_per_visitor, most_visitors)
+  if @until_arrival <= 0 and @visitors.size < room {
+    @until_arrival = seconds_between_arrivals
+    (pace, looks) = rng.float32_pair()
+    walk = Walk { route: [maze.survey.entrance] }
+    @visitors.push(Visitor { walk, pace: 1.7 + pace * 1.2, looks, stamina: 60 + rng.below(400) })
+  }
+
+  for edit visitor in @visitors {
+    visitor.look_ahead(maze, edit rng)
+    visitor.walk.advance(visitor.pace * seconds)
+  }
+
+  @visitors.retain(visitor => not visitor.walk.is_done())
+}
+
+// A visitor decides a little in advance, so that it can lean into a corner.
+fn Visitor.look_ahead(edit self, maze: Maze, edit rng: Rng) {
+  while @walk.steps() < @stamina and @walk.steps_left() < 2 {
+    next = @walk.end().after(choose_step(maze.open_steps(@walk.end()), edit rng))
+    @walk.route.push(next)
+    if @walk.steps() == @stamina { @walk.route.extend(maze.way_home(next)[1..]) }
+  }
+}
+
+// Mostly going straight on spreads the crowd out. With even odds, it would circle near the gate.
+fn choose_step(open: [Step], edit rng: Rng) -> Step {
+  if open.size == 1 { open[0] } else if rng.chance(0.7) { :straight } else { :right }
+}
