@@ -7,10 +7,11 @@ import widgets/toasts
 import widgets/tooltips
 import ./controls { Request }
 import ./garden/shapes { Shape }
-import ./panels { Tally, Title, Toolbar }
+import ./keys
+import ./panels { Tally, Title, Toolbar, TrialBar }
 import ./picture/picture
 import ./places { square_under }
-import ./rules/grid { Square }
+import ./rules/grid { Heading, Square }
 import ./status { Status }
 import ./world { World }
 
@@ -74,6 +75,20 @@ fn obey(edit world: World, request: Request, canvas: HTMLCanvasElement) {
     :tap(at) => tap(edit world, square_under(at))
     :stroke(brush, from, to) => world.paint(brush, from, to)
     :order_stones => world.order_stones()
+    :start_trial => world.start_trial()
+    :steer(step) => world.steer(step)
+    :head(heading) => head(edit world, heading)
+    :end_trial => world.end_trial()
+  }
+}
+
+fn head(edit world: World, heading: Heading) {
+  trial = world.trial else return
+  if trial.ends_at_goal() { return }
+  if trial.step_toward(heading) is some(step) {
+    world.steer(step)
+  } else {
+    toasts.show("No left turns, and no turning back.", duration: 2s)
   }
 }
 
@@ -86,7 +101,7 @@ fn tap(edit world: World, square: Square) {
 }
 
 view Page() {
-  <main class="dark">
+  <main class="dark" on.keydown={if @status.mode != :gardening { keys.press(event) }}>
     <canvas
       role="img"
       aria-label="A hedge maze that's growing on an island"
@@ -108,7 +123,11 @@ view Page() {
         <p class="caption" role="alert">"This page needs a browser that has WebGPU."</p>
       }
       if @status.caption is some(caption) { <p id="caption" class="caption">{caption}</p> }
-      <Toolbar status={@status}/>
+      if @status.mode == :gardening {
+        <Toolbar status={@status}/>
+      } else {
+        <TrialBar is_solved={@status.mode == :solved}/>
+      }
     </footer>
     <toasts.ToastList/>
     <tooltips.Tooltips/>

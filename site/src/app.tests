@@ -1,7 +1,8 @@
 import shading
-import test_tabs { BrowserTab, TestColor, css, open_blank_tab, open_tab, role, wait }
+import test_tabs { BrowserTab, TestColor, becomes_true, css, open_blank_tab, open_tab, role, wait }
 import ./picture/scene { Scene }
 import ./viewport { Viewport }
+import ./walkers/walk { Walk }
 
 with test_tabs
 
@@ -262,4 +263,51 @@ test "night falls, and brings out fireflies and floating candles" {
   )
   flame = (candle else panic("one is in view")).at.to_f64()
   expect color_of(tab, flame.x, flame.y).r > 230
+}
+
+test "a person solves a trial with the keys and the buttons, and isn't allowed to turn left" {
+  set_time_limit(180s)
+  tab = open_garden()
+  var twin = restart(tab)
+  for _ in 0..50 { twin.step(0.1, none) }
+  wait(5s)
+  twin.start_trial()
+  tab.click("Try it")
+  look_after(tab, 2s)
+  (some(trial), some(garden)) = (twin.trial, twin.garden) else panic("a trial has begun")
+  feet = (Walk { ..trial.walk, along: F32(trial.walk.steps()) }).place().to_f64()
+  coat = color_of(tab, feet.x, feet.y - 0.3)
+  expect coat.b > coat.r + 120
+
+  tab.press(arrow_key(trial.walk.end().heading.left()))
+  wait(100ms)
+  expect tab.is_visible("No left turns, and no turning back.")
+  expect tab.texts(css("#caption")) == [
+    "The lantern can be reached in {trial.fewest_steps} steps. You've taken {trial.walk.steps()}.",
+  ]
+
+  route = garden.maze.survey.route_to(trial.goal) else panic("the goal is on a path")
+  choices = List
+    .filled_by(route.size - 1, i => (route[i], route[i + 1]))
+    .filter(it => garden.maze.open_steps(it.0).size == 2)
+  for i, (from, to) in choices {
+    if i % 2 == 0 {
+      tab.press(arrow_key(to.heading))
+    } else {
+      tab.click(if to.heading == from.heading { "Straight on" } else { "Turn right" })
+    }
+  }
+
+  praise = "Perfect! There's no shorter way than your {route.size - 1} steps."
+  expect becomes_true(15s, () => tab.is_visible(praise))
+  tab.press("escape")
+  wait(100ms)
+  expect tab.is_visible("Try it")
+}
+
+table arrow_key(heading: Heading) -> Str {
+  :north => "up"
+  :east  => "right"
+  :south => "down"
+  :west  => "left"
 }

@@ -2,6 +2,7 @@
 import shading { Vec2 }
 import extra/gestures
 import ./garden/shapes { Shape }
+import ./rules/grid { Heading, Step }
 import ./viewport { Viewport }
 import ./world { Brush, Pointer }
 
@@ -16,6 +17,10 @@ pub type Request =
   | tap(Vec2)
   | stroke(brush: Brush, from: Vec2, to: Vec2)
   | order_stones
+  | start_trial
+  | steer(Step)
+  | head(Heading)
+  | end_trial
 
 // A press that lasts longer than this isn't a tap.
 const hold_time = 350ms

@@ -9,7 +9,7 @@ import ./world { stones_per_delivery }
 pub view Title(status: Status) {
   <hgroup class="title">
     <h1>"Right Turns Only"</h1>
-    <p id="advice">{advice(status.phase)}</p>
+    <p id="advice">{advice(status.mode, status.phase)}</p>
   </hgroup>
 }
 
@@ -28,6 +28,14 @@ pub view Toolbar(status: Status) {
       <ToolButton tool={tool} is_planted={status.phase != :unplanted}/>
     }
     <hr/>
+    <button
+      class="ghost"
+      data-tip="Find the shortest way yourself"
+      disabled={status.phase == :unplanted}
+      on.click={start_trial()}
+    >
+      <Icon name={icons.footprints}/>"Try it"
+    </button>
     <button
       class={if status.phase == :out_of_stones { "primary" } else { "ghost" }}
       data-tip="Add {stones_per_delivery} stones to the pile"
@@ -62,6 +70,25 @@ view ToolButton(tool: Tool, is_planted: Bool) {
     }
     if is_planter { "Entrance" } else { {tool.label} }
   </button>
+}
+
+pub view TrialBar(is_solved: Bool) {
+  <div class="toolbar" role="group" aria-label="Steering">
+    <button class="primary" disabled={is_solved} on.click={controls.ask(:steer(:straight))}>
+      <Icon name={icons.arrow_up}/>"Straight on"
+    </button>
+    <button class="primary" disabled={is_solved} on.click={controls.ask(:steer(:right))}>
+      <Icon name={icons.corner_up_right}/>"Turn right"
+    </button>
+    <hr/>
+    <button class="ghost" on.click={start_trial()}><Icon name={icons.shuffle}/>"Another"</button>
+    <button class="ghost" on.click={controls.ask(:end_trial)}><Icon name={icons.x}/>"Leave"</button>
+  </div>
+}
+
+fn start_trial() {
+  controls.choose(:lantern)
+  controls.ask(:start_trial)
 }
 
 fn start_garden(shape: Shape) {

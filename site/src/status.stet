@@ -1,8 +1,12 @@
 // What the page says about the world.
+import ./walkers/trial { Trial }
 import ./walkers/walk { Walk }
 import ./world { Phase, World }
 
+pub type Mode = gardening | solving | solved
+
 pub data Status {
+  mode: Mode = :gardening,
   phase: Phase = :growing,
   pile: Int = 0,
   paved: Int = 0,
@@ -14,6 +18,10 @@ pub data Status {
 pub fn Status.of(world: World) -> Status {
   garden = world.garden else return Status { phase: world.phase }
   Status {
+    mode: match world.trial {
+      none => :gardening
+      some(trial) => if trial.is_solved() { :solved } else { :solving }
+    },
     phase: world.phase,
     pile: garden.maze.pile,
     paved: garden.maze.survey.paved.size,
@@ -24,6 +32,7 @@ pub fn Status.of(world: World) -> Status {
 }
 
 fn caption(world: World) -> Text? {
+  if world.trial is some(trial) { return describe_trial(trial) }
   lantern = try world.lanterns.last()
   describe_route(lantern.out)
 }
@@ -35,9 +44,20 @@ fn describe_route(walk: Walk) -> Text {
   "That spot is {distance} from the gate. The shortest way takes {steps} and {turns}."
 }
 
-pub table advice(phase: Phase) -> Str {
-  :unplanted     => "Paint an island. Then choose Entrance, and tap to plant it."
-  :growing       => "The maze grows toward your pointer. Tap any spot to send a lantern there."
-  :out_of_stones => "The pile is too small for another loop. Order more stones to go on."
-  :grown         => "No more loops fit without a trap. Paint more garden, or hold to pull the maze."
+fn describe_trial(trial: Trial) -> Text {
+  (taken, fewest) = (trial.walk.steps(), trial.fewest_steps.with_noun("step", "steps"))
+  if not trial.is_solved() {
+    return "The lantern can be reached in {fewest}. You've taken {taken}."
+  }
+
+  if taken == trial.fewest_steps { return "Perfect! There's no shorter way than your {fewest}." }
+  "You got there in {taken}. The shortest way takes {fewest}."
+}
+
+pub table advice(mode: Mode, phase: Phase) -> Str {
+  :solving or :solved | _              => "Choose a way at each junction, with the buttons or the arrow keys."
+  _                   | :unplanted     => "Paint an island. Then choose Entrance, and tap to plant it."
+  _                   | :growing       => "The maze grows toward your pointer. Tap any spot to send a lantern."
+  _                   | :out_of_stones => "The pile is running out. Order more stones to go on."
+  _                   | :grown         => "The gardener is resting. Paint more lawn, or hold to pull the maze."
 }

@@ -9,8 +9,9 @@ import ./garden/loops { Loop }
 import ./garden/shapes { Shape }
 import ./picture/tiles { Tiles }
 import ./places { square_under }
-import ./rules/grid { Square }
+import ./rules/grid { Square, Step }
 import ./walkers/lanterns { Lantern, find_detour }
+import ./walkers/trial { Trial }
 import ./walkers/visitors { Crowd }
 import ./works { Flight, Rejection, Works, flight_seconds }
 
@@ -43,6 +44,7 @@ pub type World {
   pub readonly time: F32 = 0.0,
   pub readonly lanterns: List<Lantern> = [],
   pub readonly crowd: Crowd = Crowd(),
+  pub readonly trial: Trial? = none,
   gardener: Gardener,
   rng: Rng,
   lanterns_sent: Int = 0,
@@ -106,6 +108,18 @@ pub fn World.send_lantern(edit self, spot: Square) {
   if @lanterns.size > most_lanterns { _ = @lanterns.remove(0) }
 }
 
+pub fn World.start_trial(edit self) {
+  garden = @garden else return
+  @trial = Trial(garden.maze, find_detour(garden.maze, edit @rng))
+  @lanterns.clear()
+}
+
+pub fn World.steer(edit self, step: Step) {
+  if edit @trial is some(trial) and @garden is some(garden) { trial.steer(garden.maze, step) }
+}
+
+pub fn World.end_trial(edit self) { @trial = none }
+
 // ## Time
 
 pub fn World.step(edit self, seconds: F32, pointer: Pointer?) {
@@ -117,15 +131,24 @@ pub fn World.step(edit self, seconds: F32, pointer: Pointer?) {
     if @time >= @next_work_at { @grow(pointer?.is_pulling == true) }
   }
 
+  @move_trial(seconds)
   @move_lanterns(seconds)
   if @garden is some(garden) { @crowd.step(garden.maze, seconds, edit @rng) }
+}
+
+// After a longer way than was needed, a lantern shows the shortest.
+fn World.move_trial(edit self, seconds: F32) {
+  edit trial = @trial else return
+  if trial.is_solved() { return }
+  trial.step(seconds)
+  if trial.is_solved() and trial.walk.steps() > trial.fewest_steps { @send_lantern(trial.goal) }
 }
 
 // When nobody has sent a lantern for a while, the garden sends one of its own.
 fn World.move_lanterns(edit self, seconds: F32) {
   for edit lantern in @lanterns { lantern.step(seconds) }
   @lanterns.retain(lantern => not lantern.is_home())
-  if @lanterns.any(lantern => not lantern.out.is_done()) {
+  if @trial is not none or @lanterns.any(lantern => not lantern.out.is_done()) {
     @next_lantern_at = @time + seconds_between_lanterns
   } else if @time > @next_lantern_at and @garden is some(garden) {
     @send_lantern(find_detour(garden.maze, edit @rng))
@@ -133,6 +156,8 @@ fn World.move_lanterns(edit self, seconds: F32) {
 }
 
 fn World.grow(edit self, is_pulled: Bool) {
+  // The maze holds still for a trial, so that its shortest route stays the same.
+  if @trial is not none { return }
   edit garden = @garden else return
   is_reaching = is_pulled and garden.nearest_path(@focus).distance_to(@focus) > 4
   work = @gardener.tend(edit garden, edit @ground, @focus, is_reaching: is_reaching)

@@ -80,3 +80,20 @@ test "a tap on a hedge or on the lake sends a lantern to the nearest path" {
   world.run(2)
   expect world.lanterns.size == 1
 }
+
+test "the maze holds still for a trial, and a lantern corrects a long way round" {
+  var world = opened(), rng = random.new(5)
+  world.run(8)
+  world.start_trial()
+  before = world.paved()
+  while world.trial?.is_solved() == false {
+    world.steer(Step.all[rng.below(2)])
+    world.run(1)
+  }
+
+  expect world.paved() == before
+  expect world.lanterns.size == 1 and world.lanterns[0].out.steps() == world.trial?.fewest_steps
+  world.end_trial()
+  world.run(3)
+  expect world.paved().size > before.size
+}

@@ -1,0 +1,14 @@
+import ../rules/plans
+
+test "a walker stops at each choice, and a wrong one costs steps but never the puzzle" {
+  var maze = Maze(plans.entrance_of(plans.window), 100)
+  maze.pave(plans.squares_of(plans.window))
+  var trial = Trial(maze, Square { x: 2, y: 1 })
+  expect trial.fewest_steps == 6 and trial.walk.end().square == Square { x: 0, y: 2 }
+  expect Heading.all.map(it => trial.step_toward(it)) == [Step.straight, Step.right, none, none]
+
+  for step in [Step.right, :right, :straight, :right, :right] { trial.steer(maze, step) }
+  expect trial.walk.steps() == 14 and not trial.is_solved()
+  trial.step(2)
+  expect trial.is_solved()
+}
