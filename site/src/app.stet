@@ -49,7 +49,7 @@ task play {
     @status = Status.of(world)
     if @has_gpu == true {
       graphics.resize_to_display(canvas, most_pixels: 2_600_000)
-      picture.draw(world, canvas, controls.viewport.camera())
+      picture.draw(world, controls.pointer(), canvas, controls.viewport.camera())
     }
   }
 }

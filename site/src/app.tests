@@ -136,6 +136,8 @@ test "a person paints an island, floods part of it, and plants an entrance" {
   look_after(tab, 1s)
   expect [ground_at(tab, 0.0, 0.0), ground_at(tab, 15.0, 0.0), ground_at(tab, 0.0, -16.0)]
     == [:lawn, :water, :water]
+  brush_edge = color_of(tab, 15.0, 3.5)
+  expect min(brush_edge.r, brush_edge.b) > 205
 
   tab.click("Entrance")
   tap_at(tab, 0.0, -20.0)

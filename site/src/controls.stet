@@ -42,7 +42,11 @@ pub fn ask(request: Request) { @requests.push(request) }
 pub fn take_requests() -> List<Request> { replace(edit @requests, []) }
 
 pub fn pointer() -> Pointer? {
-  Pointer { at: try @pointing_at, is_pulling: @tool == :lantern and is_holding() }
+  Pointer {
+    at: try @pointing_at,
+    is_pulling: @tool == :lantern and is_holding(),
+    brush: @tool.brush,
+  }
 }
 
 fn is_holding() -> Bool {

@@ -31,7 +31,7 @@ pub table Brush | radius: Int {
 }
 
 // A pointer that's held down pulls the maze toward it.
-pub data Pointer { at: Vec2, is_pulling: Bool = false }
+pub data Pointer { at: Vec2, is_pulling: Bool = false, brush: Brush? = none }
 
 pub type Phase = unplanted | growing | out_of_stones | grown
 

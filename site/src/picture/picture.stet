@@ -3,14 +3,15 @@ import browser
 import gpu
 import graphics { Frame, Texture }
 import shading { Camera2d, black, transparent }
-import ../world { World }
+import ../world { Pointer, World }
 import ./lighting { Relief, develop }
 import ./scene { Scene }
 import ./terrain
 
-pub fn draw(world: World, canvas: HTMLCanvasElement, camera: Camera2d) {
+pub fn draw(world: World, pointer: Pointer?, canvas: HTMLCanvasElement, camera: Camera2d) {
   var frame = Frame.new(canvas)
-  scene = Scene.of(world)
+  var scene = Scene.of(world)
+  if pointer is some(it) { scene.add_pointer(it) }
   (sky, blur) = (scene.sky, pixel_width(frame, camera))
   relief = draw_relief(edit frame, world, scene, camera)
   lamplight = draw_lamplight(edit frame, scene, camera)

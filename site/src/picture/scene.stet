@@ -1,5 +1,6 @@
 // Lists what there is to draw in this frame, apart from the terrain.
-import ../world { World }
+import shading { rgb, sin }
+import ../world { Pointer, World }
 import ./building
 import ./figures { Figure }
 import ./glows { Glow, Lamp }
@@ -36,4 +37,13 @@ pub fn Scene.of(world: World) -> Scene {
   building.add_works(edit scene, world.works, garden.maze.pile)
   for lantern in world.lanterns { journeys.add_journey(edit scene, lantern) }
   scene
+}
+
+// A ring shows the size of a brush, or that the maze is being pulled.
+pub fn Scene.add_pointer(edit self, pointer: Pointer) {
+  if pointer.brush is some(brush) {
+    @glows.push(Glow.ring(pointer.at, F32(brush.radius) + 0.5, rgb(1.5, 1.5, 1.5), 0.5))
+  } else if pointer.is_pulling {
+    @glows.push(Glow.ring(pointer.at, 2 + sin(@time * 7) * 0.25, rgb(1.5, 0.8, 0.1), 1))
+  }
 }
