@@ -14,7 +14,7 @@ canvas { position: fixed; inset: 0; width: 100%; height: 100%; touch-action: non
 
 /* Only the buttons take the pointer, so that the lake can be painted under the words. */
 .overlay { position: fixed; inset-inline: 0; display: flex; gap: 0.5rem 2rem; color: var(--cream); pointer-events: none; user-select: none; }
-header.overlay { top: 0; padding: 1rem 1.4rem; justify-content: space-between; align-items: start; text-shadow: 0 1px 6px #04141c; }
+header.overlay { top: 0; padding: 1rem 1.4rem; justify-content: space-between; align-items: start; text-shadow: 0 1px 6px #04141c; background: linear-gradient(rgb(4 20 28 / 0.45), transparent); }
 footer.overlay { bottom: 0; padding: 0.6rem; flex-direction: column; align-items: center; }
 
 .title h1 { margin: 0; font-size: 1.75rem; font-style: italic; font-weight: 500; color: inherit; }

@@ -252,7 +252,7 @@ test "night falls, and brings out fireflies and floating candles" {
   set_time_limit(300s)
   tab = open_garden()
   var twin = restart(tab)
-  look_when(tab, edit twin, it => it.time > 52)
+  look_when(tab, edit twin, it => it.time > 60)
   expect color_of(tab, -34.0, 24.0).g < 60
 
   scene = Scene.of(twin)
@@ -312,4 +312,20 @@ table arrow_key(heading: Heading) -> Str {
   :east  => "right"
   :south => "down"
   :west  => "left"
+}
+
+test "the controls fit a phone, and a finger can send a lantern" {
+  tab = open_blank_tab()
+  tab.add_touch_screen()
+  tab.resize(360, 700)
+  tab.visit("/")
+  wait(200ms)
+  for part in [css(".toolbar"), css(".tally")] {
+    box = tab.bounding_box(part)
+    expect box.x >= 0.0 and box.x + box.width <= 360.0
+  }
+
+  tab.tap(css("canvas"))
+  wait(100ms)
+  expect tab.has_text(css("#caption"), "The shortest way takes")
 }

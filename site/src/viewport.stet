@@ -36,7 +36,8 @@ pub fn Viewport.follow(edit self, motion: Motion) {
 
 // How far from the middle a new island can reach, and still leave room for the page's controls.
 pub fn Viewport.island_reach(self) -> Vec2 {
-  (@camera().size * vec2(0.46, 0.41)).max(vec2(16, 12)).min(vec2(48, 36))
+  share = if @height > @width { vec2(0.48, 0.33) } else { vec2(0.46, 0.41) }
+  (@camera().size * share).max(vec2(16, 12)).min(vec2(48, 36))
 }
 
 pub fn Viewport.point_under(self, x: F64, y: F64) -> Vec2 {

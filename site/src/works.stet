@@ -29,9 +29,7 @@ pub fn Works.step(edit self, time: F32, seconds: F32, ground: Island) {
   @flights.retain(flight => flight.lands_at > time)
   if @rejection is some(shown) and time > shown.made_at + rejection_seconds { @rejection = none }
 
-  // The barge backs away from land that's painted near it.
+  // The barge moves north, away from land that's painted near it.
   hull = [@barge - vec2(3, 0), @barge, @barge + vec2(3, 0)]
-  if hull.any(part => ground.inland_at(square_under(part)) > -2) {
-    @barge += @barge.normalize_or_zero() * seconds * 9
-  }
+  if hull.any(part => ground.inland_at(square_under(part)) > -2) { @barge.y -= seconds * 9 }
 }

@@ -72,7 +72,7 @@ fn add_candle(edit scene: Scene, home: Vec2) {
     phase: scene.time + home.x,
   })
 
-  scene.lamps.push(Lamp { at: at + vec2(0, 0.3), reach: 2.6, color: rgb(3.2, 0.65, 0.05) * lit })
+  scene.lamps.push(Lamp { at: at + vec2(0, 0.3), reach: 2.2, color: rgb(3.2, 0.65, 0.05) * lit })
 }
 
 fn wandering(home: Vec2, time: F32) -> Vec2 {

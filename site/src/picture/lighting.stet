@@ -42,7 +42,7 @@ pub fn Relief.shade(self, at: Vec2, sky: Sky, lamplight: Rgb) -> Rgb {
   light = sunlight * saturate(normal.dot(to_sun) * 0.85 + 0.2)
     + (sky.ambient + lamplight) * @openness(at, texel.a)
   glint = smoothstep(0.02, 0.16, normal.xy().dot(sky.toward_sun))
-  reflection = sunlight * (glint * (0.07 + sky.night * 0.1)) + lamplight * (0.13 + glint * 0.15)
+  reflection = sunlight * (glint * (0.07 + sky.night * 0.1)) + lamplight * (0.05 + glint * 0.2)
   texel.rgb() * light + reflection * smoothstep(-0.02, -0.05, texel.a)
 }
 

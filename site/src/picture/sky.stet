@@ -1,4 +1,4 @@
-// The light, which goes from a golden evening through the night and back again.
+// The light, which goes from afternoon through a golden evening and a night, and round again.
 import math { tau }
 import shading { Rgb, Vec2, cos, direction, mix, rgb, sin, smoothstep }
 
@@ -10,8 +10,8 @@ pub data Sky { toward_sun: Vec2, slope: F32, sun: Rgb, ambient: Rgb, night: F32 
 
 pub fn Sky.at(time: F32) -> Sky {
   // This angle is 0.0 at noon, and the world begins in the afternoon.
-  hour = (time / day_seconds + 0.07) * tau
-  (day, night) = (smoothstep(0.1, 1.1, cos(hour)), smoothstep(0.3, -0.55, cos(hour)))
+  hour = (time / day_seconds + 0.05) * tau
+  (day, night) = (smoothstep(-0.1, 1.1, cos(hour)), smoothstep(0, -0.65, cos(hour)))
   Sky {
     toward_sun: direction(-1.57 - 1.5 * sin(hour)),
     slope: mix(mix(0.5, 1.2, day), 0.9, night),
