@@ -5,6 +5,7 @@ import ../rules/grid { Pose, Square }
 import ../rules/maze { Refusal }
 import ./garden { Garden, least_clearance }
 import ./island { Island }
+import ./meadows
 import ./sprouts { Sprout }
 
 // A bud gets bolder each time that nothing grows from it. The maze can only widen from its corners,
@@ -14,6 +15,7 @@ table Daring | clearance: F32  | delay: Int {
   inland     | 5.6             | 0
   nearer     | 3.8             | 30
   shore      | least_clearance | 60
+  wading     | 0.4             | 0
   afloat     | -island.far     | 0
   spent      | 0               | 0
 }
@@ -25,6 +27,7 @@ pub type Gardener {
   buds: Map<Pose, Daring> = Map(),
   untried: List<Sprout> = [],
   rng: Rng,
+  is_finished: Bool = false,
   pub readonly wants_stones: Bool = false,
 }
 
@@ -34,7 +37,7 @@ pub fn Gardener.new(seed: Int) -> Gardener { Gardener { rng: random.new(seed) } 
 pub fn Gardener.start_over(edit self, garden: Garden) {
   @buds = Map.of(sprouts.find_buds(garden), bud => (bud, Daring.inland))
   @untried.clear()
-  @wants_stones = false
+  (@is_finished, @wants_stones) = (false, false)
 }
 
 // Does one piece of work, as near to the focus as it can. If it `is_reaching`, it heads straight
@@ -65,27 +68,39 @@ fn Gardener.plan(
   focus: Square,
   is_reaching: Bool,
 ) -> Work {
-  choice = if is_reaching { @bud_facing(focus) } else { @bud_near(garden, focus) }
+  if @is_finished and not is_reaching { return :resting }
+  choice = if is_reaching { @bud_facing(focus, :afloat) } else { @next_bud(garden, ground, focus) }
+  @is_finished = choice is none and not is_reaching
   (bud, daring) = choice else return :resting
   @untried = sprouts.propose(garden, ground, bud, daring.clearance, edit @rng).reversed()
   @buds[bud] = Daring.all[Int(daring) + 1]
   :planning
 }
 
+// When nothing more fits and a whole meadow has been shut off, the gardener widens the shore a
+// little to get there.
+fn Gardener.next_bud(self, garden: Garden, ground: Island, focus: Square) -> (Pose, Daring)? {
+  if @bud_near(garden, focus) is some(choice) { return choice }
+  @bud_facing(try meadows.find_meadow(garden, ground), :wading)
+}
+
 // A bud where a path meets a side of the maze goes before one at a corner. It makes a crossing,
 // which lets walkers both in and out, and so leaves more ways to grow.
 fn Gardener.bud_near(self, garden: Garden, focus: Square) -> (Pose, Daring)? {
-  waiting = @buds.map((bud, daring) => (bud, daring)).filter(it => it.1 is not :afloat | :spent)
-  waiting.min_by(((bud, daring)) => {
+  @buds_up_to(:shore).min_by(((bud, daring)) => {
     is_corner = not garden.maze.is_paved(bud.square.toward(bud.heading.left()))
     bud.square.distance_to(focus) + daring.delay + if is_corner { 12 } else { 0 }
   })
 }
 
 // The maze spreads ahead of a bud and to its right. On the left, it gets only as far as one twin.
-fn Gardener.bud_facing(self, goal: Square) -> (Pose, Daring)? {
-  facing = @buds.keys().filter(bud => @buds.get(bud) != Daring.spent and faces(bud, goal))
-  (try facing.min_by(bud => bud.square.distance_to(goal)), Daring.afloat)
+fn Gardener.bud_facing(self, goal: Square, daring: Daring) -> (Pose, Daring)? {
+  facing = @buds_up_to(daring).map(it => it.0).filter(bud => faces(bud, goal))
+  (try facing.min_by(bud => bud.square.distance_to(goal)), daring)
+}
+
+fn Gardener.buds_up_to(self, boldest: Daring) -> List<(Pose, Daring)> {
+  @buds.map((bud, daring) => (bud, daring)).filter(it => Int(it.1) <= Int(boldest))
 }
 
 fn faces(bud: Pose, goal: Square) -> Bool {

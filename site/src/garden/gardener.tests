@@ -5,12 +5,28 @@ data Site { ground: Island, garden: Garden, gardener: Gardener }
 
 fn Site.new(shape: Shape, seed: Int, stones: Int = 5000) -> Site {
   reach = vec2(32, 22)
-  ground = shape.island(reach)
-  garden = Garden.plant(ground, shape.place_for_entrance(reach), stones) else panic("there's room")
+  Site.on(shape.island(reach), shape.place_for_entrance(reach), seed, stones)
+}
+
+fn Site.on(take ground: Island, entrance: Square, seed: Int, stones: Int) -> Site {
+  garden = Garden.plant(ground, entrance, stones) else panic("there's room")
   var gardener = Gardener(seed)
   gardener.start_over(garden)
   Site { ground, garden, gardener }
 }
+
+// One wavy stroke of the brush.
+fn winding(seed: Int) -> Site {
+  var ground = Island(_ => false)
+  for x in -30..=30 {
+    y = ((F64(x) / 8.0).sin() * 13.0).to_int_clamped()
+    _ = ground.paint(island.disc(Square { x, y }, 7), true)
+  }
+
+  Site.on(ground, Square { x: -2, y: 1 }, seed, 5000)
+}
+
+fn Site.land(self) -> Int { @ground.inland.count(it => it > 0) }
 
 fn Site.finish(edit self, focus: Square = Square { x: 0, y: 0 }) {
   while @gardener.tend(edit @garden, edit @ground, focus) != :resting {}
@@ -70,4 +86,12 @@ test "a finished maze can reach out over the water, and raises land as it goes" 
   }
 
   expect site.garden.loops.all(it => it.clearance(site.ground) >= 2.2)
+}
+
+test "it gets round the bends of a winding island, by widening it here and there" {
+  var site = winding(each(0..4))
+  painted = site.land()
+  site.finish()
+  expect meadows.find_meadow(site.garden, site.ground) is none
+  expect site.percent_filled() >= 60 and site.land() < painted * 140 / 100
 }
