@@ -102,8 +102,7 @@ pub fn World.order_stones(edit self) {
 // A spot that isn't on a path gets its lantern at the nearest square that is.
 pub fn World.send_lantern(edit self, spot: Square) {
   garden = @garden else return
-  lantern = Lantern.send(garden.maze, garden.nearest_path(spot), @lanterns_sent)
-  @lanterns.push(lantern else panic("every path can be reached"))
+  @lanterns.push(Lantern.send(garden.maze, garden.nearest_path(spot), @lanterns_sent))
   @lanterns_sent += 1
   if @lanterns.size > most_lanterns { _ = @lanterns.remove(0) }
 }

@@ -41,6 +41,14 @@ pub fn Maze.open_steps(self, from: Pose) -> List<Step> {
   Step.all.filter(step => @is_paved(from.after(step).square))
 }
 
+// The shortest way from the entrance to a square of path.
+pub fn Maze.way_to(self, square: Square) -> List<Pose> {
+  require @is_paved(square)
+  claim is_walk(@survey.paved, result, @survey.entrance, square)
+
+  @survey.route_to(square) else panic("every path can be reached")
+}
+
 // The shortest way home, for a walker who has come from the entrance.
 pub fn Maze.way_home(self, from: Pose) -> List<Pose> {
   require @survey.steps_out.has(from)
@@ -122,4 +130,11 @@ pub proof fn every_walker_can_get_home(maze: Maze, wandering: [Pose], end: Squar
   }
 
   survey.counts_bound_walks_out(maze.survey, wandering, end, wandering.size - 1)
+}
+
+pub proof fn every_path_can_be_reached(maze: Maze, square: Square) {
+  require maze.survey.paved.has(square)
+  claim if maze.survey.route_to(square) returns found {
+    found is some(route) and is_walk(maze.survey.paved, route, maze.survey.entrance, square)
+  }
 }

@@ -11,9 +11,9 @@ pub const seconds_to_linger: F32 = 2.0
 // Lanterns are numbered in the order that they're sent, which gives each its color.
 pub data Lantern { number: Int, out: Walk, back: Walk, since_arriving: F32 = 0.0 }
 
-// This is none unless the goal is a square of path.
-pub fn Lantern.send(maze: Maze, goal: Square, number: Int) -> Lantern? {
-  out = Walk { route: try maze.survey.route_to(goal) }
+// The goal has to be a square of path.
+pub fn Lantern.send(maze: Maze, goal: Square, number: Int) -> Lantern {
+  out = Walk { route: maze.way_to(goal) }
   back = Walk { route: maze.way_home(out.end()) }
   Lantern { number, out, back }
 }

@@ -13,6 +13,17 @@ const seconds_between_arrivals: F32 = 1.1
 // home.
 pub data Visitor { walk: Walk, pace: F32, looks: F32, stamina: Int }
 
+// Half of them make for some spot before they start to wander, or the far corners would be empty.
+fn Visitor.new(maze: Maze, edit rng: Rng) -> Visitor {
+  (pace, looks) = rng.float32_pair()
+  var walk = Walk { route: [maze.survey.entrance] }
+  if rng.chance(0.5) and rng.choice(maze.survey.steps_out.keys()) is some(sight) {
+    walk.route = maze.way_to(sight.square)
+  }
+
+  Visitor { pace: 1.7 + pace * 1.2, looks, stamina: walk.steps() + 60 + rng.below(300), walk }
+}
+
 pub type Crowd { pub readonly visitors: List<Visitor> = [], until_arrival: F32 = 2.0 }
 
 pub fn Crowd.new() -> Crowd { Crowd {} }
@@ -22,9 +33,7 @@ pub fn Crowd.step(edit self, maze: Maze, seconds: F32, edit rng: Rng) {
   room = min(maze.survey.paved.size / squares_per_visitor, most_visitors)
   if @until_arrival <= 0 and @visitors.size < room {
     @until_arrival = seconds_between_arrivals
-    (pace, looks) = rng.float32_pair()
-    walk = Walk { route: [maze.survey.entrance] }
-    @visitors.push(Visitor { walk, pace: 1.7 + pace * 1.2, looks, stamina: 60 + rng.below(400) })
+    @visitors.push(Visitor(maze, edit rng))
   }
 
   for edit visitor in @visitors {
