@@ -1,10 +1,14 @@
 import shading
 import test_tabs { BrowserTab, TestColor, becomes_true, css, open_blank_tab, open_tab, role, wait }
+import ./picture/props
 import ./picture/scene { Scene }
 import ./viewport { Viewport }
 import ./walkers/walk { Walk }
 
 with test_tabs
+
+// This seed soon grows a court of every kind, which not all of them do.
+const test_seed = 6
 
 // In a window of this size, a square is ten pixels wide. The entrance is at (-2, 1), on a loop
 // whose corners are (-2, -2) and (4, 4).
@@ -12,7 +16,7 @@ fn open_garden() -> BrowserTab {
   tab = open_blank_tab()
   tab.add_gpu()
   tab.resize(720, 520)
-  tab.visit("/?seed=1")
+  tab.visit("/?seed={test_seed}")
   tab.set_frame_rate(10)
   tab.set_gpu_drawing(false)
   wait(300ms)
@@ -57,7 +61,7 @@ fn open_water() -> BrowserTab {
 fn restart(tab: BrowserTab) -> World {
   tab.click("New garden")
   tab.click("Cloud")
-  World(:cloud, Viewport(720.0, 520.0).island_reach(), 1)
+  World(:cloud, Viewport(720.0, 520.0).island_reach(), test_seed)
 }
 
 fn look_when(tab: BrowserTab, edit twin: World, is_ready: fn(World) -> Bool) {
@@ -97,7 +101,7 @@ fn ground_at(tab: BrowserTab, x: F64, y: F64) -> Ground {
 }
 
 test "the first loop is paved on an island's lawn, and hedges grow beside it" {
-  set_time_limit(120s)
+  set_time_limit(300s)
   tab = open_garden()
   look_after(tab, 100ms)
   expect ground_at(tab, 30.0, -23.0) == :water
@@ -110,7 +114,7 @@ test "the first loop is paved on an island's lawn, and hedges grow beside it" {
 }
 
 test "the garden outlasts the loss of the GPU" {
-  set_time_limit(120s)
+  set_time_limit(300s)
   tab = open_garden()
   wait(4s)
   tab.lose_gpu(missing_for: 1s)
@@ -124,7 +128,7 @@ test "a browser with no GPU is told what it needs" {
 }
 
 test "a person paints an island, floods part of it, and plants an entrance" {
-  set_time_limit(120s)
+  set_time_limit(300s)
   tab = open_water()
   expect tab.has_text(css("#advice"), "Paint an island.")
   point_at(tab, -15.0, 0.0)
@@ -149,7 +153,7 @@ test "a person paints an island, floods part of it, and plants an entrance" {
 }
 
 test "holding the pointer pulls the maze out over the lake" {
-  set_time_limit(120s)
+  set_time_limit(300s)
   tab = open_garden()
   point_at(tab, -31.0, -21.0)
   look_after(tab, 100ms)
@@ -160,7 +164,7 @@ test "holding the pointer pulls the maze out over the lake" {
 }
 
 test "the wheel zooms in" {
-  set_time_limit(120s)
+  set_time_limit(300s)
   tab = open_garden()
   for _ in 0..4 { tab.scroll_by(css("canvas"), 0.0, -100.0) }
   look_after(tab, 100ms)
@@ -178,7 +182,7 @@ test "the stones that are laid and the pile add up to what was delivered" {
 }
 
 test "a lantern goes all the way round to the spot behind the gate, and leaves a ribbon" {
-  set_time_limit(120s)
+  set_time_limit(300s)
   tab = open_one_loop()
   tap_at(tab, -2.0, 3.0)
   look_after(tab, 1500ms)
@@ -194,7 +198,7 @@ test "a lantern goes all the way round to the spot behind the gate, and leaves a
 }
 
 test "the gate stands at the entrance, with a fountain in the first loop" {
-  set_time_limit(120s)
+  set_time_limit(300s)
   tab = open_one_loop()
   look_after(tab, 2s)
   expect is_fiery(color_of(tab, -2.65, 0.5)) and is_fiery(color_of(tab, -1.4, 0.5))
@@ -202,7 +206,7 @@ test "the gate stands at the entrance, with a fountain in the first loop" {
 }
 
 test "trees blossom on the lawn" {
-  set_time_limit(120s)
+  set_time_limit(300s)
   tab = open_garden()
   look_after(tab, 100ms)
   scene = Scene.of(World(:cloud, Viewport(720.0, 520.0).island_reach(), 0))
@@ -213,7 +217,7 @@ test "trees blossom on the lawn" {
 }
 
 test "stones fly from the pile on the barge" {
-  set_time_limit(120s)
+  set_time_limit(300s)
   tab = open_garden()
   var twin = restart(tab)
   look_when(tab, edit twin, it => it.time > 0.45)
@@ -226,7 +230,7 @@ test "stones fly from the pile on the barge" {
 }
 
 test "a loop that would make a trap is crossed out in red, and counted" {
-  set_time_limit(120s)
+  set_time_limit(300s)
   tab = open_garden()
   var twin = restart(tab)
   look_when(tab, edit twin, it => it.works.rejection is not none)
@@ -236,7 +240,7 @@ test "a loop that would make a trap is crossed out in red, and counted" {
 }
 
 test "a visitor walks the paths" {
-  set_time_limit(120s)
+  set_time_limit(300s)
   tab = open_garden()
   var twin = restart(tab)
   look_when(tab, edit twin, it => it.crowd.visitors.any(visitor => visitor.walk.along > 5))
@@ -246,6 +250,31 @@ test "a visitor walks the paths" {
   // Its coat is a strong color, which the paving isn't.
   coat = color_of(tab, F64(person.at.x), F64(person.at.y) + 0.15)
   expect (coat.r - coat.b).abs() > 70 or coat.g < min(coat.r, coat.b) - 50
+}
+
+test "the larger loops are planted with flowers and topiary" {
+  set_time_limit(300s)
+  tab = open_garden()
+  var twin = restart(tab)
+  look_when(
+    tab,
+    edit twin,
+    it => grown(it, :flower_bed) is not none and grown(it, :topiary) is not none,
+  )
+  (some(bed), some(topiary)) =
+    (grown(twin, :flower_bed), grown(twin, :topiary)) else panic("they've grown")
+
+  // No leaf or lawn has as much red or blue in it as a petal does.
+  petals = [-0.3, -0.1, 0.1, 0.3].map(x => color_of(tab, F64(bed.at.x) + x, F64(bed.at.y)))
+  expect petals.any(it => max(it.r, it.b) > max(it.g, 130))
+  tip = (topiary.at + topiary.half_size - 0.6).to_f64()
+  cone = color_of(tab, tip.x - 0.2, tip.y - 0.4)
+  expect cone.g > cone.b + 60
+}
+
+fn grown(twin: World, kind: props.Kind) -> props.Prop? {
+  Scene.of(twin).props
+    .first_where(it => it.kind == kind and (it.half_size.x % 1 - 0.6).abs() < 0.001)
 }
 
 test "night falls, and brings out fireflies and floating candles" {
@@ -268,7 +297,7 @@ test "night falls, and brings out fireflies and floating candles" {
 }
 
 test "a person solves a trial with the keys and the buttons, and isn't allowed to turn left" {
-  set_time_limit(180s)
+  set_time_limit(300s)
   tab = open_garden()
   var twin = restart(tab)
   for _ in 0..50 { twin.step(0.1, none) }

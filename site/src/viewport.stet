@@ -10,13 +10,18 @@ pub type Viewport { width: F64, height: F64, placement: Placement }
 const squares_in_view = 4000.0
 const least_square_pixels = 10.0
 
+// A scale is the width of a square, in pixels.
+const least_scale = 4.0
+const most_scale = 56.0
+
 pub fn Viewport.new(width: F64, height: F64) -> Viewport {
   scale = max((width * height / squares_in_view).sqrt(), least_square_pixels)
   Viewport { width, height, placement: Placement { x: width / 2.0, y: height / 2.0, scale } }
 }
 
 pub fn Viewport.resize(edit self, width: F64, height: F64) {
-  growth = min(width, height) / min(@width, @height)
+  wanted = @placement.scale * (min(width, height) / min(@width, @height))
+  growth = wanted.clamp(least_scale, most_scale) / @placement.scale
   @placement = Placement {
     x: width / 2.0 + (@placement.x - @width / 2.0) * growth,
     y: height / 2.0 + (@placement.y - @height / 2.0) * growth,
@@ -28,7 +33,7 @@ pub fn Viewport.resize(edit self, width: F64, height: F64) {
 
 // Pans and zooms, but keeps the middle of the window over the part of the lake that can be painted.
 pub fn Viewport.follow(edit self, motion: Motion) {
-  @placement.follow(motion, min_scale: 4.0, max_scale: 56.0)
+  @placement.follow(motion, min_scale: least_scale, max_scale: most_scale)
   (across, down) = (@placement.scale * island.half_width, @placement.scale * island.half_height)
   @placement.x = @placement.x.clamp(@width / 2.0 - across, @width / 2.0 + across)
   @placement.y = @placement.y.clamp(@height / 2.0 - down, @height / 2.0 + down)

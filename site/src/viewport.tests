@@ -17,3 +17,9 @@ test "a larger window shows the same garden, larger" {
   viewport.resize(2000.0, 800.0)
   expect viewport.camera() == Viewport(1000.0, 400.0).camera()
 }
+
+test "a page that opens in a tiny window isn't blown up past the closest zoom" {
+  var viewport = Viewport(1.0, 1.0)
+  viewport.resize(1120.0, 560.0)
+  expect viewport.camera().size == vec2(20, 10)
+}

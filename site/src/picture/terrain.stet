@@ -39,6 +39,9 @@ fn blend(top_left: F32, top_right: F32, bottom_left: F32, bottom_right: F32, by:
   mix(mix(top_left, top_right, by.x), mix(bottom_left, bottom_right, by.x), by.y)
 }
 
+// Wild things are scattered on a slant, so that they don't seem to be planted in rows.
+fn askew(at: Vec2) -> Vec2 { at.rotate(vec2(0.85, 0.53)) }
+
 fn lake(at: Vec2, depth: F32, time: F32, blur: F32) -> Surface {
   swell = noise(at * vec2(0.3, 0.7) + vec2(time * 0.13, time * 0.1))
   ripple = noise(at * vec2(0.8, 2.2) + swell * 2 - vec2(time * 0.2, time * 0.45))
@@ -53,14 +56,14 @@ fn lake(at: Vec2, depth: F32, time: F32, blur: F32) -> Surface {
 }
 
 fn lily_cover(at: Vec2, depth: F32, blur: F32) -> F32 {
-  (offset, chance) = scatter(at * 0.9)
+  (offset, chance) = scatter(askew(at) * 0.9)
   patch = smoothstep(0.6, 0.75, noise(at * 0.16 + 7.0)) * smoothstep(2.2, 1.4, (depth - 2.6).abs())
   notch = smoothstep(0.03, 0, offset.y.abs() - offset.x * 0.3)
   smoothstep(0, blur, patch * (0.18 + chance * 0.14) - offset.length()) * (1 - notch)
 }
 
 fn lily_pad(at: Vec2) -> Surface {
-  (offset, chance) = scatter(at * 0.9)
+  (offset, chance) = scatter(askew(at) * 0.9)
   flower = step(0.8, chance) * smoothstep(0.17, 0.1, offset.length())
   Surface { color: rgb(0.1, 0.3, 0.07).mix(rgb(1, 0.55, 0.7), flower), height: 0.01 }
 }
@@ -71,7 +74,7 @@ fn lawn(at: Vec2, inland: F32, blur: F32) -> Surface {
   grass =
     rgb(0.1, 0.25, 0.045).mix(rgb(0.2, 0.35, 0.06), patches) * (0.8 + stripe * 0.13 + blades * 0.25)
 
-  (offset, chance) = scatter(at * 2.2)
+  (offset, chance) = scatter(askew(at) * 2.2)
   is_flower = step(chance, smoothstep(0.55, 0.95, noise(at * 0.3 + 40.0)))
   meadow = grass.mix(
     petal_color(fract(chance * 53)),
@@ -110,7 +113,7 @@ fn hedge(under: Surface, at: Vec2, thickness: F32, age: F32) -> Surface {
   mature = rgb(0.02, 0.115, 0.035).mix(rgb(0.07, 0.19, 0.025), noise(at * 0.11 + 3.0))
   green = rgb(0.25, 0.45, 0.04).mix(mature, smoothstep(0.5, 7, age)) * (0.55 + leaves * 0.9)
 
-  (offset, chance) = scatter(at * 3.1)
+  (offset, chance) = scatter(askew(at) * 3.1)
   bloom = smoothstep(0.62, 0.9, noise(at * 0.17 + 20.0)) * smoothstep(15, 70, age)
   flower = step(chance, bloom * 0.8) * smoothstep(0.28, 0.14, offset.length())
   rise = smoothstep(0.52, 0.92, thickness + (leaves - 0.5) * 0.14)
