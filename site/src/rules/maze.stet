@@ -89,13 +89,7 @@ fn joined(paved: Set<Square>, squares: [Square]) -> Set<Square> {
   }
 
   var all = copy paved
-  for at, added in squares {
-    invariant every square: Square {
-      all.has(square) == (paved.has(square) or squares[..at].has(square))
-    }
-
-    all.add(added)
-  }
+  for added in squares { all.add(added) }
 
   all
 }

@@ -148,10 +148,6 @@ proof fn counts_bound_walks_home(survey: Survey, walk: [Pose], start: Pose, i: I
 
   if i + 1 < walk.size {
     counts_bound_walks_home(survey, walk, start, i + 1)
-    grid.steps_match_the_law(survey.paved, walk[i], walk[i + 1])
-    prove survey.paved.has(walk[i].square)
     prove walk[i] == walk[i + 1].before(:straight) or walk[i] == walk[i + 1].before(:right)
-  } else {
-    prove poses_on(survey.entrance.square).has(walk[i])
   }
 }
