@@ -269,7 +269,8 @@ test "the larger loops are planted with flowers and topiary" {
   expect petals.any(it => max(it.r, it.b) > max(it.g, 130))
   tip = (topiary.at + topiary.half_size - 0.6).to_f64()
   cone = color_of(tab, tip.x - 0.2, tip.y - 0.4)
-  expect cone.g > cone.b + 60
+  gravel = color_of(tab, tip.x + 0.35, tip.y - 0.55)
+  expect cone.g > cone.b + 60 and gravel.g < gravel.b + 40 and gravel.b > 90
 }
 
 fn grown(twin: World, kind: props.Kind) -> props.Prop? {
@@ -294,6 +295,9 @@ test "night falls, and brings out fireflies and floating candles" {
   )
   flame = (candle else panic("one is in view")).at.to_f64()
   expect color_of(tab, flame.x, flame.y).r > 230
+
+  // The fountain is lit from within.
+  expect color_of(tab, 1.7, 1.3).b > 160
 }
 
 test "a person solves a trial with the keys and the buttons, and isn't allowed to turn left" {

@@ -1,5 +1,5 @@
-// The gardener chooses where the maze grows. It works a little at a time, so that no frame has to
-// wait for more than one survey.
+// The gardener chooses where the maze grows. It works a little at a time, so that a long search
+// can be spread over many frames.
 import random { Rng }
 import ../rules/grid { Pose, Square }
 import ../rules/maze { Refusal }
