@@ -2,6 +2,9 @@ import shading
 import test_tabs { BrowserTab, TestColor, becomes_true, css, open_blank_tab, open_tab, role, wait }
 import ./picture/props
 import ./picture/scene { Scene }
+import ./rules/grid { Pose, Step }
+import ./rules/maze { Maze }
+import ./rules/survey { Survey }
 import ./viewport { Viewport }
 import ./walkers/walk { Walk }
 
@@ -12,11 +15,11 @@ const test_seed = 6
 
 // In a window of this size, a square is ten pixels wide. The entrance is at (-2, 1), on a loop
 // whose corners are (-2, -2) and (4, 4).
-fn open_garden() -> BrowserTab {
+fn open_garden(seed: Int = test_seed) -> BrowserTab {
   tab = open_blank_tab()
   tab.add_gpu()
   tab.resize(720, 520)
-  tab.visit("/?seed={test_seed}")
+  tab.visit("/?seed={seed}")
   tab.set_frame_rate(10)
   tab.set_gpu_drawing(false)
   wait(300ms)
@@ -322,9 +325,76 @@ test "a person solves a trial with the keys and the buttons, and isn't allowed t
   ]
 
   route = garden.maze.survey.route_to(trial.goal) else panic("the goal is on a path")
+  steer_along(tab, garden.maze, route)
+  praise = "Perfect! There's no shorter way than your {route.size - 1} steps."
+  expect becomes_true(15s, () => tab.is_visible(praise))
+  tab.press("escape")
+  wait(100ms)
+  expect tab.is_visible("Try it")
+}
+
+// Paints a slanting island, plants its entrance at (x, 9), lets it grow, and starts a trial.
+// Returns a twin of the page's world.
+fn try_slanting_island(tab: BrowserTab, x: Int) -> World {
+  tab.click("New garden")
+  tab.click("Open water")
+  point_at(tab, -14.0, 10.0)
+  tab.pointer_down()
+  point_at(tab, 14.0, -12.0)
+  tab.pointer_up()
+  tab.click("Entrance")
+  tap_at(tab, F64(x), 9.0)
+  wait(60s)
+  tab.click("Try it")
+
+  var twin = World(:open_water, Viewport(720.0, 520.0).island_reach(), 1)
+  (from, to) = (shading.vec2(-14, 10), shading.vec2(14, -12))
+  twin.paint(:land, from, from)
+  twin.paint(:land, from, to)
+  expect twin.plant(Square { x, y: 9 })
+  for _ in 0..600 { twin.step(0.1, none) }
+  twin.start_trial()
+  twin
+}
+
+fn steer_both(tab: BrowserTab, edit twin: World, steps: [Step]) {
+  for step in steps {
+    tab.click(if step == :straight { "Straight on" } else { "Turn right" })
+    twin.steer(step)
+  }
+}
+
+test "after a wrong turn beside the gate, the page goes on and the lantern can still be reached" {
+  set_time_limit(300s)
+  tab = open_garden(seed: 1)
+  var twin = try_slanting_island(tab, each(-14, -16))
+  steer_both(tab, edit twin, [:right, :right, :straight])
+  wait(100ms)
+  expect figure(tab, "paved") >= 150
+
+  (some(trial), some(garden)) = (twin.trial, twin.garden) else panic("a trial has begun")
+  var paved = copy garden.maze.survey.paved
+  paved.add(trial.walk.end().square)
+  route = Survey(paved, trial.walk.end()).route_to(trial.goal) else panic("the puzzle is lost")
+  steer_along(tab, garden.maze, route)
+  taken = trial.walk.steps() + route.size - 1
+  verdict = "You got there in {taken}. The shortest way takes {trial.fewest_steps} steps."
+  expect becomes_true(30s, () => tab.is_visible(verdict))
+}
+
+test "left alone, the opening garden comes to rest with 772 stones laid" {
+  set_time_limit(300s)
+  tab = open_garden(seed: 1)
+  wait(150s)
+  expect tab.has_text(css("#advice"), "The gardener is resting.")
+  expect (figure(tab, "paved"), figure(tab, "pile")) == (772, 728)
+}
+
+// Makes each choice on a route, with the keys and the buttons by turns.
+fn steer_along(tab: BrowserTab, maze: Maze, route: [Pose]) {
   choices = List
     .filled_by(route.size - 1, i => (route[i], route[i + 1]))
-    .filter(it => garden.maze.open_steps(it.0).size == 2)
+    .filter(it => maze.open_steps(it.0).size == 2)
   for i, (from, to) in choices {
     if i % 2 == 0 {
       tab.press(arrow_key(to.heading))
@@ -332,12 +402,6 @@ test "a person solves a trial with the keys and the buttons, and isn't allowed t
       tab.click(if to.heading == from.heading { "Straight on" } else { "Turn right" })
     }
   }
-
-  praise = "Perfect! There's no shorter way than your {route.size - 1} steps."
-  expect becomes_true(15s, () => tab.is_visible(praise))
-  tab.press("escape")
-  wait(100ms)
-  expect tab.is_visible("Try it")
 }
 
 table arrow_key(heading: Heading) -> Str {

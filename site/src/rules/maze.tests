@@ -27,6 +27,19 @@ test "a square that's paved twice takes one stone" {
   expect (maze.pile, maze.delivered) == (102, 110)
 }
 
+test "an addition is a trap if it lets a walker get home, but not back to the rest" {
+  plan = each(plans.treadmill, plans.one_way_wing)
+  var maze = maze_of(plan)
+  expect maze.pave(plans.squares_of(plan, marks: "+")) fails Refusal.trap(_)
+  expect (maze.survey.paved.size, maze.pile) == (24, 76)
+}
+
+test "a loop beside the gate is accepted if a walker can leave it again" {
+  var maze = maze_of(plans.two_way_wing)
+  maze.pave(plans.squares_of(plans.two_way_wing, marks: "+"))
+  expect (maze.survey.paved.size, maze.pile) == (33, 67)
+}
+
 // A slow model of the rules. A walker is its place and its last step, as (x, y, dx, dy).
 fn wander(paved: [Square], start: (Int, Int, Int, Int)) -> List<(Int, Int, Int, Int)> {
   var seen: List<(Int, Int, Int, Int)> = [start], done = 0

@@ -1,4 +1,5 @@
-// Mazes for the tests, drawn as text. A # is a square of path, and ^ is the entrance.
+// Mazes for the tests, drawn as text. A # is a square of path, ^ is the entrance, and + is a square
+// that's offered as an addition.
 import ./grid { Pose, Square }
 
 pub const ring = """
@@ -41,6 +42,39 @@ pub const whirlpool = """
   # ###
   # #
   ###
+  """
+
+// A walker who enters the small loop passes under the gate for ever, and never has another choice.
+pub const treadmill = """
+  ..#######
+  ..#.....#
+  ++#.....#
+  +.^.....#
+  +.#.....#
+  +.#.....#
+  ++#######
+  """
+
+// A walker on the west side has choices, but none of them leads back to the east.
+pub const one_way_wing = """
+  ....#######
+  ....#.....#
+  ++++#.....#
+  +.+.^.....#
+  +.+.#.....#
+  +.+.#.....#
+  ++++#######
+  """
+
+// This wing lets a walker out again, along the top.
+pub const two_way_wing = """
+  ++#######
+  +.#.....#
+  +.#.....#
+  +.^.....#
+  +.#.....#
+  +.#.....#
+  ++#######
   """
 
 pub fn squares_of(plan: Str, marks: Str = "#^") -> List<Square> {
