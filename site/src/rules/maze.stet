@@ -1,6 +1,7 @@
 // The maze and its pile of stones. Other modules can't write a Maze's fields, so whatever they
 // propose, they can't break its rules.
 import ./grid { Pose, Square, Step, is_walk }
+import ./reach { can_reach }
 import ./survey { Survey }
 
 // A trap is a pose that a walker could get to, and couldn't get home from. A path that nobody could
@@ -11,6 +12,7 @@ pub type Maze { pub readonly survey: Survey, pub readonly pile: Int, pub readonl
   // Every square of path has used one stone, and the rest are in the pile.
   claim @pile >= 0 and @pile + @survey.paved.size == @delivered
   claim has_no_trap(@survey) and is_all_in_reach(@survey)
+  claim cuts_nobody_off(@survey)
   // Finished paths are never removed, and home never moves.
   claim every method {
     @survey.entrance == old @survey.entrance
@@ -23,6 +25,14 @@ spec fn has_no_trap(paths: Survey) -> Bool {
 
 spec fn is_all_in_reach(paths: Survey) -> Bool {
   every square in paths.paved { paths.first_arrival(square) is not none }
+}
+
+// Wherever a walker has got to, and whichever way it faces, it can still get to every square of
+// path.
+spec fn cuts_nobody_off(paths: Survey) -> Bool {
+  every pose, _ in paths.steps_out {
+    every square in paths.paved { can_reach(paths.paved, pose, square) }
+  }
 }
 
 // The first of the stones goes under the entrance.
@@ -121,6 +131,16 @@ pub proof fn every_walker_can_get_home(maze: Maze, wandering: [Pose], end: Squar
   claim maze.survey.steps_home.has(stands)
   claim if maze.survey.route_home(stands) returns found {
     found is some(route) and is_walk(maze.survey.paved, route, stands, maze.survey.entrance.square)
+  }
+
+  survey.counts_bound_walks_out(maze.survey, wandering, end, wandering.size - 1)
+}
+
+// A wrong choice costs steps, and never the puzzle.
+pub proof fn every_walker_can_reach_every_path(maze: Maze, wandering: [Pose], end: Square) {
+  require is_walk(maze.survey.paved, wandering, maze.survey.entrance, end)
+  claim every goal in maze.survey.paved {
+    can_reach(maze.survey.paved, wandering[wandering.size - 1], goal)
   }
 
   survey.counts_bound_walks_out(maze.survey, wandering, end, wandering.size - 1)

@@ -8,6 +8,7 @@ fn maze_of(plan: Str, stones: Int = 100) -> Maze {
 
 expect maze_of(plans.ring).pile == 92
 expect maze_of(plans.window).pile == 79
+expect maze_of(plans.pinwheel).pile == 64
 expect maze_of(plans.ring, stones: 8).pile == 0
 expect maze_of(plans.ring, stones: 7) fails Refusal.too_few_stones
 expect maze_of("#\n^") fails Refusal.trap(Pose { square: Square { x: 0, y: 0 }, heading: :north })
@@ -55,24 +56,39 @@ fn wander(paved: [Square], start: (Int, Int, Int, Int)) -> List<(Int, Int, Int, 
   seen
 }
 
-fn is_fair(paved: [Square]) -> Bool {
-  walkers = wander(paved, (0, 1, 0, -1))
-  paved.all(square => walkers.any(walker => walker.0 == square.x and walker.1 == square.y))
-    and walkers.all(walker => wander(paved, walker).any(end => end.0 == 0 and end.1 == 1))
+// Every walker can get to every square of path, and the gate is one of those.
+fn is_fair(paved: [Square], gate: Square) -> Bool {
+  wander(paved, (gate.x, gate.y, 0, -1)).all(walker => {
+    Set.of(wander(paved, walker).map(end => Square { x: end.0, y: end.1 })) == Set.of(paved)
+  })
+}
+
+fn expect_model_agrees(plan: Str, additions: [List<Square>]) {
+  var maze = maze_of(plan), paved = plans.squares_of(plan)
+  for squares in additions {
+    var is_accepted = true
+    maze.pave(squares) catch _ { is_accepted = false }
+    expect is_accepted == is_fair(paved + squares, plans.entrance_of(plan).square)
+    if is_accepted { paved.extend(squares) }
+    expect maze.survey.paved == Set.of(paved)
+  }
 }
 
 type Small = Int where 0 <= it <= 2
 data Frame { left: Small, top: Small, width: Small, height: Small }
 
 fn Frame.squares(self) -> List<Square> {
-  (right, bottom) = (@left + @width + 2, @top + @height + 2)
+  outline(@left, @top, @left + @width + 2, @top + @height + 2)
+}
+
+fn outline(left: Int, top: Int, right: Int, bottom: Int) -> List<Square> {
   var squares = List<Square>()
-  for x in @left..=right {
-    squares.extend([Square { x, y: @top }, Square { x, y: bottom }])
+  for x in left..=right {
+    squares.extend([Square { x, y: top }, Square { x, y: bottom }])
   }
 
-  for y in @top..=bottom {
-    squares.extend([Square { x: @left, y }, Square { x: right, y }])
+  for y in top..=bottom {
+    squares.extend([Square { x: left, y }, Square { x: right, y }])
   }
 
   squares
@@ -81,13 +97,15 @@ fn Frame.squares(self) -> List<Square> {
 test "an addition is accepted just when a slow model finds it fair" (
   additions: [(Frame, Frame?); 4],
 ) {
-  var maze = maze_of(plans.ring), paved = plans.squares_of(plans.ring)
-  for (first, second) in additions {
-    squares = first.squares() + (second else first).squares()
-    var is_accepted = true
-    maze.pave(squares) catch _ { is_accepted = false }
-    expect is_accepted == is_fair(paved + squares)
-    if is_accepted { paved.extend(squares) }
-    expect maze.survey.paved == Set.of(paved)
-  }
+  expect_model_agrees(
+    plans.ring,
+    additions.map(((first, second)) => first.squares() + (second else first).squares()),
+  )
+}
+
+// Only a loop on the west of the gate brings a walker home facing south.
+test "the slow model agrees about every pair of wings on the west of the gate" {
+  inner = outline(0, each(0, 2, 3), 2, each(3, 4, 6))
+  outer = outline(each(-2, 0), each(-2, 0, 2), each(0, 2), each(2, 4, 6))
+  expect_model_agrees(plans.treadmill, [inner, outer, inner + outer])
 }

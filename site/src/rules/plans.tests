@@ -44,6 +44,18 @@ pub const whirlpool = """
   ###
   """
 
+// A walker who leaves the middle loop can still walk on each of its squares, though only the other
+// way round.
+pub const pinwheel = """
+  #######
+  # #   #
+  # #####
+  # ^ # #
+  ##### #
+  #   # #
+  #######
+  """
+
 // A walker who enters the small loop passes under the gate for ever, and never has another choice.
 pub const treadmill = """
   ..#######

@@ -2,6 +2,7 @@
 // can.
 import ../rules/grid { Heading, Square, Step }
 import ../rules/maze { Maze }
+import ../rules/reach { is_within, most_steps }
 import ./walk { Walk }
 
 const steps_per_second: F32 = 9.0
@@ -14,6 +15,8 @@ pub type Trial {
 }
 
 pub fn Trial.new(maze: Maze, goal: Square) -> Trial {
+  claim terminates
+
   (_, fewest_steps) = maze.survey.first_arrival(goal) else panic("the goal is on a path")
   var trial = Trial { walk: Walk { route: [maze.survey.entrance] }, goal, fewest_steps }
   trial.go_to_next_choice(maze)
@@ -21,6 +24,8 @@ pub fn Trial.new(maze: Maze, goal: Square) -> Trial {
 }
 
 pub fn Trial.steer(edit self, maze: Maze, step: Step) {
+  claim terminates
+
   if @ends_at_goal() { return }
   @walk.route.push(@walk.end().after(step))
   @go_to_next_choice(maze)
@@ -31,10 +36,18 @@ pub fn Trial.step_toward(self, heading: Heading) -> Step? {
   Step.all.first_where(step => @walk.end().after(step).heading == heading)
 }
 
-// This ends, because a walker can always get home, and from there to the goal.
+// This ends, because the goal is always in reach, and so a step that's the only one brings it nearer.
 fn Trial.go_to_next_choice(edit self, maze: Maze) {
+  require maze.survey.steps_out.has(@walk.end()) and maze.is_paved(@goal)
+  claim terminates
+
+  spec var steps_left = most_steps()
   while not @ends_at_goal() and maze.open_steps(@walk.end()) is [only] {
+    invariant is_within(maze.survey.paved, @walk.end(), @goal, steps_left)
+    decreases steps_left
+
     @walk.route.push(@walk.end().after(only))
+    spec steps_left -= 1
   }
 }
 
