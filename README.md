@@ -24,14 +24,17 @@ A step goes to the next square of path, either straight ahead or to the right. A
 These are **proved** of every `Maze`, in site/src/rules:
 
 - **Everyone can get home.** From every position and heading that a walker can reach, there's a route home with no left turn or U-turn. The maze keeps this by checking each addition and refusing any that fails. That check is proved to miss no trap, and a refused addition changes nothing.
-- **Every square of path can be reached** from the gate, which is checked in the same way.
+- **A wrong choice costs steps, and never the puzzle.** From every position and heading that a walker can reach, every square of path can still be reached, at every stage of growth. That's checked in the same way. An addition that would cut a walker off from some path is a trap, even if the walker could get home, so it's refused and takes no stones.
 - **Finished paths are never removed,** and the gate never moves.
 - **Every square of path uses one stone.** The paths and the pile add up to the stones that were delivered, and the pile never goes below zero.
 - **The routes that it gives are legal, and none is shorter,** both from the gate and back to it. That's in the maze as it stands when they're asked for, so a loop that's added later may open a short cut.
 
+It's also proved, in site/src/walkers/trial.stet, that **no choice in Try it sends the walker round for ever** without coming to a junction or the lantern. That the walker stands somewhere that can be reached from the gate is checked on every choice.
+
 These are only **tested**:
 
 - A fair addition is accepted, as a slow model of the rules judges it.
+- A trap of either kind is crossed out and counted. If a walker could get home but not to every path, the cross is at the gate.
 - The maze does grow. It grows toward the pointer, fills most of an island and stays on dry land.
 - Lanterns, visitors and the person who's steering keep to legal routes, and a tap finds the nearest path.
 - The page's figures are right, and the picture has the lake, lawn, paving, hedges, gate, courts, trees, barge, flying stones, refusals, lanterns, people and night lights where they should be. It has only been run on Chromium's software GPU.

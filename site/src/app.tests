@@ -353,6 +353,9 @@ fn try_slanting_island(tab: BrowserTab, x: Int) -> World {
   twin.paint(:land, from, to)
   expect twin.plant(Square { x, y: 9 })
   for _ in 0..600 { twin.step(0.1, none) }
+
+  // A test's click runs a frame that takes no time, in which visitors still draw random numbers.
+  twin.step(0, none)
   twin.start_trial()
   twin
 }

@@ -69,6 +69,29 @@ test "whatever a person does, every path stays, on dry land" (
   }
 }
 
+// An island that's one stroke of the brush, with an entrance near where the stroke begins.
+fn slanting(entrance: Square, seed: Int = 1) -> World {
+  var world = World(:open_water, vec2(30, 20), seed)
+  (from, to) = (vec2(-14, 10), vec2(14, -12))
+  world.paint(:land, from, from)
+  world.paint(:land, from, to)
+  expect world.plant(entrance)
+  world
+}
+
+test "a loop that would cut a walker off is shown and counted as a trap" {
+  var world = slanting(Square { x: -16, y: 9 })
+  gate = world.garden?.maze.survey.entrance.square
+  while world.works.rejection?.trap != gate {
+    expect world.time < 60
+    (before, counted) = (world.garden?.maze.pile, world.works.traps_refused)
+    world.step(0.005, none)
+    if world.works.rejection?.trap == gate {
+      expect world.garden?.maze.pile == before and world.works.traps_refused == counted + 1
+    }
+  }
+}
+
 test "a tap on a hedge or on the lake sends a lantern to the nearest path" {
   var world = opened()
   world.send_lantern(Square { x: 1, y: 3 })

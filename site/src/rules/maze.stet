@@ -1,17 +1,18 @@
 // The maze and its pile of stones. Other modules can't write a Maze's fields, so whatever they
 // propose, they can't break its rules.
 import ./grid { Pose, Square, Step, is_walk }
-import ./reach { can_reach }
+import ./reach { can_reach, find_cut_off }
 import ./survey { Survey }
 
-// A trap is a pose that a walker could get to, and couldn't get home from. A path that nobody could
-// get to would be no danger, but it would waste stones, and no lantern could be sent there.
+// A trap is a pose that a walker could get to, and then couldn't get home from, or to some other
+// square of path. A path that nobody could get to would be no danger, but it would waste stones,
+// and no lantern could be sent there.
 pub type Refusal = too_few_stones | trap(Pose) | out_of_reach(Square)
 
 pub type Maze { pub readonly survey: Survey, pub readonly pile: Int, pub readonly delivered: Int }
   // Every square of path has used one stone, and the rest are in the pile.
   claim @pile >= 0 and @pile + @survey.paved.size == @delivered
-  claim has_no_trap(@survey) and is_all_in_reach(@survey)
+  claim lets_everyone_home(@survey) and is_all_in_reach(@survey)
   claim cuts_nobody_off(@survey)
   // Finished paths are never removed, and home never moves.
   claim every method {
@@ -19,7 +20,7 @@ pub type Maze { pub readonly survey: Survey, pub readonly pile: Int, pub readonl
       and every square in old @survey.paved { @survey.paved.has(square) }
   }
 
-spec fn has_no_trap(paths: Survey) -> Bool {
+spec fn lets_everyone_home(paths: Survey) -> Bool {
   every pose, _ in paths.steps_out { paths.steps_home.has(pose) }
 }
 
@@ -87,8 +88,10 @@ pub fn Maze.pave(edit self, squares: [Square]) {
   paved = joined(@survey.paved, squares)
   if paved.size > @delivered { fail Refusal.too_few_stones }
   proposed = Survey(paved, @survey.entrance)
-  if find_trap(proposed) is some(pose) { fail Refusal.trap(pose) }
+  if find_no_way_home(proposed) is some(pose) { fail Refusal.trap(pose) }
   if find_out_of_reach(proposed) is some(square) { fail Refusal.out_of_reach(square) }
+  if find_cut_off(proposed) is some(pose) { fail Refusal.trap(pose) }
+  proof home_is_enough(proposed)
   @pile -= proposed.paved.size - @survey.paved.size
   @survey = proposed
 }
@@ -104,9 +107,9 @@ fn joined(paved: Set<Square>, squares: [Square]) -> Set<Square> {
   all
 }
 
-// Of all the traps, this finds the last that a walker would come to, which is where it gets stuck.
-fn find_trap(paths: Survey) -> Pose? {
-  claim (result is none) == has_no_trap(paths)
+// Of all such poses, this finds the last that a walker would come to, which is where it gets stuck.
+fn find_no_way_home(paths: Survey) -> Pose? {
+  claim (result is none) == lets_everyone_home(paths)
   claim if result is some(pose) { paths.steps_out.has(pose) and not paths.steps_home.has(pose) }
 
   paths.steps_out.keys().last_where(pose => not paths.steps_home.has(pose))
@@ -120,6 +123,20 @@ fn find_out_of_reach(paths: Survey) -> Square? {
   }
 
   none
+}
+
+// Every walker can get home, so it's enough to check where one can go from there.
+proof fn home_is_enough(paths: Survey) {
+  require lets_everyone_home(paths) and reach.is_all_in_reach_of_home(paths)
+  claim cuts_nobody_off(paths)
+
+  prove every pose, count in paths.steps_home {
+    every goal in paths.paved {
+      if paths.steps_out.has(pose) { can_reach(paths.paved, pose, goal) }
+    }
+  } by {
+    reach.home_leads_there(paths, pose, count, goal, reach.most_steps())
+  }
 }
 
 // However a walker has wandered from the entrance, there's a legal walk home from where it stands,

@@ -36,7 +36,8 @@ pub fn Trial.step_toward(self, heading: Heading) -> Step? {
   Step.all.first_where(step => @walk.end().after(step).heading == heading)
 }
 
-// This ends, because the goal is always in reach, and so a step that's the only one brings it nearer.
+// This ends, because the goal is always in reach, and so a step that's the only one brings it
+// nearer.
 fn Trial.go_to_next_choice(edit self, maze: Maze) {
   require maze.survey.steps_out.has(@walk.end()) and maze.is_paved(@goal)
   claim terminates
