@@ -1,5 +1,6 @@
 import shading { vec2 }
 import ./garden/island
+import ./garden/meadows
 
 fn opened(shape: Shape = :cloud) -> World { World(shape, vec2(30, 20), 1) }
 
@@ -70,9 +71,9 @@ test "whatever a person does, every path stays, on dry land" (
 }
 
 // An island that's one stroke of the brush, with an entrance near where the stroke begins.
-fn slanting(entrance: Square, seed: Int = 1) -> World {
+fn slanting(entrance: Square, to: Vec2 = vec2(14, -12), seed: Int = 1) -> World {
   var world = World(:open_water, vec2(30, 20), seed)
-  (from, to) = (vec2(-14, 10), vec2(14, -12))
+  from = vec2(-14, 10)
   world.paint(:land, from, from)
   world.paint(:land, from, to)
   expect world.plant(entrance)
@@ -90,6 +91,16 @@ test "a loop that would cut a walker off is shown and counted as a trap" {
       expect world.garden?.maze.pile == before and world.works.traps_refused == counted + 1
     }
   }
+}
+
+test "a slanting island fills with maze, even if its first loops all stand in one row" {
+  set_time_limit(120s)
+  entrance = Square { x: each(-18, -16, -14), y: each(5, 7, 9) }
+  var world = slanting(entrance, to: vec2(14, each<F32>(-10, -12)), seed: each(1, 2))
+  while world.phase == :growing { world.run(1) }
+  garden = world.garden else panic("it's planted")
+  expect world.paved().size >= 150 and meadows.find_meadow(garden, world.ground) is none
+  expect world.paved().all(square => world.ground.inland_at(square) >= 2.2)
 }
 
 test "a tap on a hedge or on the lake sends a lantern to the nearest path" {
