@@ -6,18 +6,19 @@ import ../rules/maze { Refusal }
 import ./garden { Garden, least_clearance }
 import ./island { Island }
 import ./meadows
-import ./sprouts { Sprout }
+import ./sprouts { Breadth, Sprout }
 
 // A bud gets bolder each time that nothing grows from it. The maze can only widen from its corners,
 // so a corner that reached the shore too soon would shut off the land beyond it. That's why a
 // bolder bud has to wait, as if it were `delay` squares farther off.
-table Daring | clearance: F32  | delay: Int {
-  inland     | 5.6             | 0
-  nearer     | 3.8             | 30
-  shore      | least_clearance | 60
-  wading     | 0.4             | 0
-  afloat     | -island.far     | 0
-  spent      | 0               | 0
+table Daring | clearance: F32  | delay: Int | breadth: Breadth {
+  inland     | 5.6             | 0          | :modest
+  nearer     | 3.8             | 30         | :modest
+  shore      | least_clearance | 60         | :modest
+  wading     | 0.4             | 0          | :modest
+  spanning   | 0.4             | 0          | :whole_side
+  afloat     | -island.far     | 0          | :modest
+  spent      | 0               | 0          | :modest
 }
 
 pub type Work = resting | planning | grew(Sprout) | refused(Sprout, Refusal)
@@ -72,16 +73,26 @@ fn Gardener.plan(
   choice = if is_reaching { @bud_facing(focus, :afloat) } else { @next_bud(garden, ground, focus) }
   @is_finished = choice is none and not is_reaching
   (bud, daring) = choice else return :resting
-  @untried = sprouts.propose(garden, ground, bud, daring.clearance, edit @rng).reversed()
+  @untried = sprouts.propose(
+    garden,
+    ground,
+    bud,
+    daring.clearance,
+    edit @rng,
+    breadth: daring.breadth,
+  ).reversed()
   @buds[bud] = Daring.all[Int(daring) + 1]
   :planning
 }
 
 // When nothing more fits and a whole meadow has been shut off, the gardener widens the shore a
-// little to get there.
+// little to get there. A long row of narrow loops can only widen all at once, so its last resort is
+// to span a whole side of the maze.
 fn Gardener.next_bud(self, garden: Garden, ground: Island, focus: Square) -> (Pose, Daring)? {
   if @bud_near(garden, focus) is some(choice) { return choice }
-  @bud_facing(try meadows.find_meadow(garden, ground), :wading)
+  meadow = try meadows.find_meadow(garden, ground)
+  if @bud_facing(meadow, :wading) is some(choice) { return choice }
+  @bud_facing(meadow, :spanning)
 }
 
 // A bud where a path meets a side of the maze goes before one at a corner. It makes a crossing,

@@ -10,8 +10,10 @@ import ./garden { Garden }
 import ./island { Island }
 import ./loops { Loop, plot_ahead_right }
 
-// No side of a loop is longer than this many plots.
+// No side of a loop is longer than this many plots, unless it runs along a whole side of the maze.
 pub const longest_side = 4
+
+pub type Breadth = modest | whole_side
 
 pub data Sprout { bud: Pose, loops: List<Loop> }
 
@@ -34,10 +36,11 @@ pub fn propose(
   bud: Pose,
   clearance: F32,
   edit rng: Rng,
+  breadth: Breadth = :modest,
 ) -> List<Sprout> {
-  twins = loops_beside(garden, ground, bud, clearance, -1)
+  twins = loops_beside(garden, ground, bud, clearance, breadth, -1)
   var raffle = List<(F64, Sprout)>()
-  for first in loops_beside(garden, ground, bud, clearance, 1) {
+  for first in loops_beside(garden, ground, bud, clearance, breadth, 1) {
     var choices: List<List<Loop>> = [[first]]
     for twin in twins { choices.push([first, twin]) }
     for choice in choices {
@@ -57,11 +60,20 @@ fn loops_beside(
   ground: Island,
   bud: Pose,
   clearance: F32,
+  breadth: Breadth,
   side: Int,
 ) -> List<Loop> {
+  (narrowest, widest) = match breadth {
+    :modest => (1, longest_side)
+    :whole_side => {
+      plots = plots_along_path(garden, bud, side)
+      (max(plots, 1), plots)
+    }
+  }
+
   var found = List<Loop>()
   for ahead in 1..=longest_side {
-    for aside in 1..=longest_side {
+    for aside in narrowest..=widest {
       candidate = Loop.from_corner(bud, ahead, aside * side)
       if candidate.plots().any(plot => garden.encloses(plot)) { break }
       if candidate.clearance(ground) < clearance { break }
@@ -71,6 +83,17 @@ fn loops_beside(
   }
 
   found
+}
+
+// How far the path runs to one side of a bud.
+fn plots_along_path(garden: Garden, bud: Pose, side: Int) -> Int {
+  right = bud.heading.right()
+  var squares = 0
+  while garden.maze.is_paved(bud.square.toward(right, distance: (squares + 1) * side)) {
+    squares += 1
+  }
+
+  squares / 2
 }
 
 // Long thin hedges make it look like a maze, and a few courts make it look like a garden.
