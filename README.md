@@ -37,6 +37,7 @@ These are only **tested**:
 - A trap of either kind is crossed out and counted. If a walker could get home but not to every path, the cross is at the gate.
 - The maze does grow. It grows toward the pointer, fills most of an island and stays on dry land.
 - Lanterns, visitors and the person who's steering keep to legal routes, and a tap finds the nearest path.
+- No grown tree covers a finished path or a steering arrow. A tree that's in a new loop's way is felled, and one that would hide its path is cut back, both within a second. Trees on the open lawn stay.
 - The page's figures are right, and the picture has the lake, lawn, paving, hedges, gate, courts, trees, barge, flying stones, refusals, lanterns, people and night lights where they should be. It has only been run on Chromium's software GPU.
 
 ## Why it looks as it does

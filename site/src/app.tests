@@ -333,9 +333,8 @@ test "a person solves a trial with the keys and the buttons, and isn't allowed t
   expect tab.is_visible("Try it")
 }
 
-// Paints a slanting island, plants its entrance at (x, 9), lets it grow, and starts a trial.
-// Returns a twin of the page's world.
-fn try_slanting_island(tab: BrowserTab, x: Int) -> World {
+// Paints a slanting island, and plants its entrance at (x, 9).
+fn plant_slanting_island(tab: BrowserTab, x: Int) {
   tab.click("New garden")
   tab.click("Open water")
   point_at(tab, -14.0, 10.0)
@@ -344,6 +343,21 @@ fn try_slanting_island(tab: BrowserTab, x: Int) -> World {
   tab.pointer_up()
   tab.click("Entrance")
   tap_at(tab, F64(x), 9.0)
+}
+
+test "the cherry trees on the south shore leave the path behind them in view" {
+  set_time_limit(300s)
+  tab = open_garden(seed: 1)
+  plant_slanting_island(tab, -16)
+  look_after(tab, 3s)
+  for x in -16..=-10 { expect ground_at(tab, F64(x), 12.0) == :stone }
+  blossom = color_of(tab, -11.4, 13.8)
+  expect blossom.r > blossom.g + 15 and blossom.b > 150
+}
+
+// Lets that island grow, and starts a trial. Returns a twin of the page's world.
+fn try_slanting_island(tab: BrowserTab, x: Int) -> World {
+  plant_slanting_island(tab, x)
   wait(60s)
   tab.click("Try it")
 

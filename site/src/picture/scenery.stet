@@ -1,5 +1,5 @@
 // Places the gate, the trees, and the ornaments inside the larger loops. They're only for show.
-import shading { Rgb, Vec2, fract, random, rgb, smoothstep, vec2 }
+import shading { Rgb, Vec2, fract, mix, random, rgb, smoothstep, vec2 }
 import ../garden/island
 import ../garden/loops { Loop }
 import ../places { middle_of, square_under }
@@ -13,6 +13,10 @@ import ./tiles { Tiles }
 pub const candlelight = rgb(1, 0.55, 0.2)
 
 const tree_spacing = 3
+const felling_seconds: F32 = 0.7
+
+// The middle of a tree is drawn this far above its foot, for each square of its size.
+const tree_lift: F32 = 0.7
 
 const foliage: List<Rgb> = [
   rgb(0.05, 0.22, 0.06),
@@ -51,17 +55,43 @@ pub fn add_trees(edit scene: Scene, tiles: Tiles) {
 }
 
 fn add_tree(edit scene: Scene, tiles: Tiles, foot: Vec2, vigor: F32, variety: F32) {
-  standing = smoothstep(0.7, 0, scene.time - tiles.clearing_time(square_under(foot)))
-  size = (1.4 + fract(variety * 13) * 0.8) * vigor * standing
+  standing = smoothstep(felling_seconds, 0, scene.time - tiles.clearing_time(square_under(foot)))
+  size = pruned(tiles, scene.time, foot, (1.4 + fract(variety * 13) * 0.8) * vigor * standing)
   if size < 0.1 { return }
   color = foliage[(variety * F32(foliage.size)).to_int_clamped(0, foliage.size - 1)]
   scene.figures.push(Figure {
     kind: :tree,
-    at: foot - vec2(0, size * 0.7),
+    at: foot - vec2(0, size * tree_lift),
     size,
     color,
     phase: scene.time + foot.x,
   })
+}
+
+// A crown reaches well beyond its foot, so a tree is cut back to the largest size that hides no
+// path.
+fn pruned(tiles: Tiles, time: F32, foot: Vec2, full_size: F32) -> F32 {
+  middle = foot - vec2(0, full_size * tree_lift)
+  (first, last) = (square_under(middle - full_size), square_under(middle + full_size))
+  var size = full_size
+  for y in first.y..=last.y {
+    for x in first.x..=last.x {
+      square = Square { x, y }
+      cut = smoothstep(0, felling_seconds, time - tiles.planning_time(square))
+      if cut > 0 {
+        size = min(size, mix(full_size, room_beside(square, foot), cut))
+      }
+    }
+  }
+
+  size
+}
+
+// The size at which a tree stops just short of a square, whether that's beside, above or below it.
+fn room_beside(square: Square, foot: Vec2) -> F32 {
+  apart = middle_of(square) - foot
+  gap = apart.abs() - 0.6
+  max(gap.x, gap.y / if apart.y < 0 { 1 + tree_lift } else { 1 - tree_lift })
 }
 
 // A court is the open space that's left inside a loop's hedge. The first always has a fountain.
