@@ -14,8 +14,14 @@ pub fn Tile.hedge(self, time: F32) -> F32 {
   smoothstep(-0.8, 1.6, time - @hedged_at) * smoothstep(0.0, 0.5, @paved_at - time)
 }
 
-// `shore` is what each tile's `inland` is on its way to. `planned_at` is when a square became a path, which is before its stone lands.
-pub type Tiles { pub readonly all: List<Tile>, shore: List<F32>, cleared_at: List<F32>, planned_at: List<F32> }
+// `shore` is what each tile's `inland` is on its way to. `planned_at` is when a square became a
+// path, which is before its stone lands.
+pub type Tiles {
+  pub readonly all: List<Tile>,
+  shore: List<F32>,
+  cleared_at: List<F32>,
+  planned_at: List<F32>,
+}
 
 pub fn Tiles.new(ground: Island) -> Tiles {
   shore = smoothed(ground.inland)
@@ -62,13 +68,16 @@ fn index_of(square: Square) -> Int {
 
 pub fn Tiles.is_paved(self, square: Square) -> Bool { @at(square).paved_at < not_yet }
 
-// Fells any tree that stands in a loop, or just outside its hedge, and prunes any that would hide its path.
+// Fells any tree that stands in a loop, or just outside its hedge, and prunes any that would hide
+// its path.
 pub fn Tiles.clear(edit self, added: Loop, time: F32) {
   for square in added.plots().flat_map(plot => island.disc(plot, 3)) {
     @cleared_at[index_of(square)] = min(@clearing_time(square), time)
   }
 
-  for square in added.path() { @planned_at[index_of(square)] = min(@planning_time(square), time) }
+  for square in added.path() {
+    @planned_at[index_of(square)] = min(@planning_time(square), time)
+  }
 }
 
 pub fn Tiles.clearing_time(self, square: Square) -> F32 { @cleared_at[index_of(square)] }

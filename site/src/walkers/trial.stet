@@ -36,14 +36,13 @@ pub fn Trial.step_toward(self, heading: Heading) -> Step? {
   Step.all.first_where(step => @walk.end().after(step).heading == heading)
 }
 
-// This ends, because the goal is always in reach, and so a step that's the only one brings it
-// nearer.
 fn Trial.go_to_next_choice(edit self, maze: Maze) {
   require maze.survey.steps_out.has(@walk.end()) and maze.is_paved(@goal)
   claim terminates
 
   spec var steps_left = most_steps()
   while not @ends_at_goal() and maze.open_steps(@walk.end()) is [only] {
+    // The goal is always in reach, so a step that's the only one must bring it nearer.
     invariant is_within(maze.survey.paved, @walk.end(), @goal, steps_left)
     decreases steps_left
 
