@@ -46,10 +46,17 @@ pub fn Garden.stands_on(self, square: Square) -> Bool {
 }
 
 pub fn Garden.nearest_path(self, to: Square) -> Square {
+  claim @maze.is_paved(result)
+  claim every square in @maze.survey.paved { steps_apart(result, to) <= steps_apart(square, to) }
+
   var nearest = @maze.survey.entrance.square
   for square in @maze.survey.paved {
     if square.distance_to(to) < nearest.distance_to(to) { nearest = square }
   }
 
   nearest
+}
+
+spec fn steps_apart(a: Square, b: Square) -> Int {
+  max(a.x - b.x, b.x - a.x) + max(a.y - b.y, b.y - a.y)
 }

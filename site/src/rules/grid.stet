@@ -71,6 +71,13 @@ pub spec fn is_walk(paved: Set<Square>, route: [Pose], start: Pose, end: Square)
     and every i in 1..route.size { is_legal_step(paved, route[i - 1], route[i]) }
 }
 
+// Whether a route is such a walk, and no other takes fewer steps.
+pub spec fn is_shortest_walk(paved: Set<Square>, route: [Pose], start: Pose, end: Square) -> Bool {
+  is_walk(paved, route, start, end) and every other: List<Pose> {
+    if is_walk(paved, other, start, end) { route.size <= other.size }
+  }
+}
+
 // The two kinds of Step are all that the law allows, and it allows both wherever there's a path.
 pub proof fn steps_match_the_law(paved: Set<Square>, from: Pose, to: Pose) {
   claim is_legal_step(paved, from, to)

@@ -1,6 +1,6 @@
 // The maze and its pile of stones. Other modules can't write a Maze's fields, so whatever they
 // propose, they can't break its rules.
-import ./grid { Pose, Square, Step, is_walk }
+import ./grid { Pose, Square, Step, is_shortest_walk, is_walk }
 import ./reach { can_reach, find_cut_off }
 import ./survey { Survey }
 
@@ -55,7 +55,11 @@ pub fn Maze.open_steps(self, from: Pose) -> List<Step> {
 // The shortest way from the entrance to a square of path.
 pub fn Maze.way_to(self, square: Square) -> List<Pose> {
   require @is_paved(square)
-  claim is_walk(@survey.paved, result, @survey.entrance, square)
+  claim is_shortest_walk(@survey.paved, result, @survey.entrance, square)
+
+  // There always is one. All that the exception allows is a route that's too long to count.
+  claim never panics except [Survey.route_to]
+  claim terminates
 
   @survey.route_to(square) else panic("every path can be reached")
 }
@@ -63,7 +67,9 @@ pub fn Maze.way_to(self, square: Square) -> List<Pose> {
 // The shortest way home, for a walker who has come from the entrance.
 pub fn Maze.way_home(self, from: Pose) -> List<Pose> {
   require @survey.steps_out.has(from)
-  claim is_walk(@survey.paved, result, from, @survey.entrance.square)
+  claim is_shortest_walk(@survey.paved, result, from, @survey.entrance.square)
+  claim never panics
+  claim terminates
 
   @survey.route_home(from) else panic("a maze has no traps")
 }

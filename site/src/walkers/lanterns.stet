@@ -1,8 +1,9 @@
 // A lantern floats from the entrance to a square by the shortest legal route, lingers there, and
 // comes home by the shortest route too.
 import random { Rng }
-import ../rules/grid { Square }
+import ../rules/grid { Square, is_shortest_walk }
 import ../rules/maze { Maze }
+import ../rules/survey { Survey }
 import ./walk { Walk }
 
 const steps_per_second: F32 = 8.0
@@ -11,11 +12,22 @@ pub const seconds_to_linger: F32 = 2.0
 // Lanterns are numbered in the order that they're sent, which gives each its color.
 pub data Lantern { number: Int, out: Walk, back: Walk, since_arriving: F32 = 0.0 }
 
-// The goal has to be a square of path.
 pub fn Lantern.send(maze: Maze, goal: Square, number: Int) -> Lantern {
+  proved require maze.is_paved(goal)
+  claim result.is_shortest_trip(maze, goal)
+  claim never panics except [Survey.route_to]
+
   out = Walk { route: maze.way_to(goal) }
+  proof survey.counts_bound_walks_out(maze.survey, out.route, goal, out.steps())
   back = Walk { route: maze.way_home(out.end()) }
   Lantern { number, out, back }
+}
+
+// It comes back from where it arrived, facing as it did, so it doesn't turn round at the goal.
+pub spec fn Lantern.is_shortest_trip(self, maze: Maze, goal: Square) -> Bool {
+  (paved, gate) = (maze.survey.paved, maze.survey.entrance)
+  is_shortest_walk(paved, @out.route, gate, goal)
+    and is_shortest_walk(paved, @back.route, @out.route[@out.route.size - 1], gate.square)
 }
 
 pub fn Lantern.step(edit self, seconds: F32) {
@@ -29,6 +41,8 @@ pub fn Lantern.is_home(self) -> Bool { @is_returning() and @back.is_done() }
 
 // Of a handful of squares, this picks the one whose route is most out of proportion.
 pub fn find_detour(maze: Maze, edit rng: Rng) -> Square {
+  claim maze.is_paved(result)
+
   home = maze.survey.entrance.square
   squares = rng.sample(maze.survey.steps_out.keys(), min(maze.survey.steps_out.size, 25))
     .map(pose => pose.square)
