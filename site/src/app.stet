@@ -6,14 +6,21 @@ import router
 import widgets/toasts
 import widgets/tooltips
 import ./controls { Request }
+import ./garden/garden { Garden }
 import ./garden/shapes { Shape }
 import ./keys
 import ./panels { Tally, Title, Toolbar, TrialBar }
 import ./picture/picture
 import ./places { square_under }
 import ./rules/grid { Heading, Square }
+import ./rules/maze { Maze }
 import ./status { Status }
 import ./world { World }
+
+// Only a new garden has a new maze, and only the page's opening or a request starts one.
+claim never uses Maze.new except [Garden.plant]
+claim never uses Garden.plant except [World.plant]
+claim never uses World.new except [new_world]
 
 var screen: HTMLCanvasElement? = none
 var has_gpu: Bool? = none
@@ -70,6 +77,11 @@ fn seed() -> Int {
 }
 
 fn obey(edit world: World, request: Request, canvas: HTMLCanvasElement) {
+  claim if request is not :start(_) { world.keeps_garden_of(old world) }
+  claim if request is not (:start(_) | :order_stones) and old world.garden is not none {
+    world.stones() == old world.stones()
+  }
+
   match request {
     :start(shape) => world = new_world(shape, canvas)
     :tap(at) => tap(edit world, square_under(at))

@@ -16,6 +16,9 @@ pub data Status {
 }
 
 pub fn Status.of(world: World) -> Status {
+  claim result.pile + result.paved == world.stones()
+  claim if world.garden is some(garden) { result.paved == garden.maze.survey.paved.size }
+
   garden = world.garden else return Status { phase: world.phase }
   Status {
     mode: match world.trial {

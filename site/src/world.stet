@@ -52,8 +52,26 @@ pub type World {
   focus: Square = Square { x: 0, y: 0 },
   next_work_at: F32 = 0.0,
 }
+  claim every method { @keeps_garden_of(old self) }
+  // Stones come with the entrance and with an order, and in no other way.
+  claim every method except [plant, order_stones] { @stones() == old @stones() }
+
+// Once a garden is planted it stays, with its gate and all of its paths.
+pub spec fn World.keeps_garden_of(self, earlier: World) -> Bool {
+  if earlier.garden is some(before) {
+    @garden is some(garden) and garden.maze.has_grown_from(before.maze)
+  }
+}
+
+// All the stones that there are, whether they're in the pile or in a path.
+pub spec fn World.stones(self) -> Int {
+  garden = @garden else return 0
+  garden.maze.pile + garden.maze.survey.paved.size
+}
 
 pub fn World.new(shape: Shape, reach: Vec2, seed: Int) -> World {
+  claim result.stones() == if result.garden is none { 0 } else { first_stones }
+
   ground = shape.island(reach)
   var world = World {
     tiles: Tiles(ground),
@@ -71,6 +89,12 @@ pub fn World.new(shape: Shape, reach: Vec2, seed: Int) -> World {
 
 // Returns false if there's no room here, or there's an entrance already.
 pub fn World.plant(edit self, near: Square) -> Bool {
+  claim if result {
+    old @garden is none and @stones() == first_stones
+  } else {
+    identical(self, old self)
+  }
+
   if @garden is not none { return false }
   garden = Garden.plant(@ground, near, first_stones) else return false
   @gardener.start_over(garden)
@@ -94,6 +118,8 @@ pub fn World.paint(edit self, brush: Brush, from: Vec2, to: Vec2) {
 }
 
 pub fn World.order_stones(edit self) {
+  claim @stones() == if old @garden is none { 0 } else { old @stones() + stones_per_delivery }
+
   edit garden = @garden else return
   garden.deliver(stones_per_delivery)
   @gardener.start_over(garden)

@@ -13,9 +13,16 @@ pub type Garden {
   pub readonly loops: List<Loop> = [],
   enclosed: Set<Square> = Set(),
 }
+  // A garden keeps its maze. Swapping in another would get round the maze's own rules.
+  claim every method { @maze.has_grown_from(old @maze) }
+  claim every method except [deliver] { @maze.delivered == old @maze.delivered }
 
 // Plants an entrance on a first loop, as near to a square as there's room for.
 pub fn Garden.plant(ground: Island, near: Square, stones: Int) -> Garden? {
+  claim if result is some(planted) {
+    planted.maze.delivered == stones and planted.maze.survey.entrance.heading == :north
+  }
+
   square = try island.disc(near, 7)
     .filter(it => it.x % 2 == 0 and it.y % 2 != 0)
     .filter(it => first_loop(it).clearance(ground) >= least_clearance)
@@ -31,12 +38,18 @@ fn first_loop(entrance: Square) -> Loop {
 
 // Adds all of these loops, or fails with the maze's refusal.
 pub fn Garden.add(edit self, added: [Loop]) {
+  claim if fails { identical(self, old self) }
+
   @maze.pave(added.flat_map(it => it.path()))
   @loops.extend(added)
   for plot in added.flat_map(it => it.plots()) { @enclosed.add(plot) }
 }
 
-pub fn Garden.deliver(edit self, stones: u16) { @maze.deliver(stones) }
+pub fn Garden.deliver(edit self, stones: u16) {
+  claim @maze.pile == old @maze.pile + stones and identical(@maze.survey, old @maze.survey)
+
+  @maze.deliver(stones)
+}
 
 pub fn Garden.encloses(self, plot: Square) -> Bool { @enclosed.has(plot) }
 

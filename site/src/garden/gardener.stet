@@ -50,6 +50,10 @@ pub fn Gardener.tend(
   focus: Square,
   is_reaching: Bool = false,
 ) -> Work {
+  claim garden.maze.has_grown_from(old garden.maze)
+  claim garden.maze.delivered == old garden.maze.delivered
+  claim if result is not :grew(_) { identical(garden, old garden) }
+
   sprout = @untried.pop() else return @plan(garden, ground, focus, is_reaching)
   garden.add(sprout.loops) catch refusal {
     if refusal == :too_few_stones { @wants_stones = true }

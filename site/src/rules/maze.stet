@@ -14,11 +14,13 @@ pub type Maze { pub readonly survey: Survey, pub readonly pile: Int, pub readonl
   claim @pile >= 0 and @pile + @survey.paved.size == @delivered
   claim lets_everyone_home(@survey) and is_all_in_reach(@survey)
   claim cuts_nobody_off(@survey)
-  // Finished paths are never removed, and home never moves.
-  claim every method {
-    @survey.entrance == old @survey.entrance
-      and every square in old @survey.paved { @survey.paved.has(square) }
-  }
+  claim every method { @has_grown_from(old self) }
+
+// Finished paths are never removed, and home never moves.
+pub spec fn Maze.has_grown_from(self, earlier: Maze) -> Bool {
+  @survey.entrance == earlier.survey.entrance
+    and every square in earlier.survey.paved { @survey.paved.has(square) }
+}
 
 spec fn lets_everyone_home(paths: Survey) -> Bool {
   every pose, _ in paths.steps_out { paths.steps_home.has(pose) }
