@@ -1,5 +1,6 @@
 // What the page says about the world.
-import ./walkers/trial { Trial }
+import ./rules/grid { is_shortest_walk }
+import ./walkers/trial { Trial, fewest_steps_is_right }
 import ./walkers/walk { Walk }
 import ./world { Phase, World }
 
@@ -19,6 +20,21 @@ pub fn Status.of(world: World) -> Status {
   claim result.pile + result.paved == world.stones()
   claim if world.garden is some(garden) { result.paved == garden.maze.survey.paved.size }
 
+  // Nobody is praised for a walk that could be beaten, and nobody who matches a lantern goes
+  // without.
+  claim if world.trial is some(trial) and world.garden is some(garden) {
+    paths = garden.maze.survey
+    if is_praise(result.caption) {
+      is_shortest_walk(paths.paved, trial.walk.route, paths.entrance, trial.goal)
+    } else if trial.is_solved() {
+      if garden.maze.way_to(trial.goal) returns route { route.size < trial.walk.route.size }
+    }
+  }
+
+  proof if world.trial is some(it) and world.garden is some(garden) {
+    fewest_steps_is_right(it, garden.maze)
+  }
+
   garden = world.garden else return Status { phase: world.phase }
   Status {
     mode: match world.trial {
@@ -34,6 +50,8 @@ pub fn Status.of(world: World) -> Status {
   }
 }
 
+spec fn is_praise(words: Text?) -> Bool { words is some(text) and text.starts_with("Perfect!") }
+
 fn caption(world: World) -> Text? {
   if world.trial is some(trial) { return describe_trial(trial) }
   lantern = try world.lanterns.last()
@@ -48,6 +66,9 @@ fn describe_route(walk: Walk) -> Text {
 }
 
 fn describe_trial(trial: Trial) -> Text {
+  claim result.starts_with("Perfect!")
+    == (trial.is_solved() and trial.walk.steps() == trial.fewest_steps)
+
   (taken, fewest) = (trial.walk.steps(), trial.fewest_steps.with_noun("step", "steps"))
   if not trial.is_solved() {
     return "The lantern can be reached in {fewest}. You've taken {taken}."

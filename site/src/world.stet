@@ -52,6 +52,13 @@ pub type World {
   focus: Square = Square { x: 0, y: 0 },
   next_work_at: F32 = 0.0,
 }
+  // The maze holds still for a trial, or the trial's route and its target would go out of date.
+  claim every method {
+    if old @trial is not none and old @garden is some(before) {
+      @garden is some(garden) and identical(garden.maze.survey, before.maze.survey)
+    }
+  }
+  claim if @trial is some(trial) { @garden is some(garden) and trial.is_in(garden.maze.survey) }
   claim every method { @keeps_garden_of(old self) }
   // Stones come with the entrance and with an order, and in no other way.
   claim every method except [plant, order_stones] { @stones() == old @stones() }
@@ -140,6 +147,9 @@ pub fn World.start_trial(edit self) {
 }
 
 pub fn World.steer(edit self, step: Step) {
+  claim never panics
+  claim terminates
+
   if edit @trial is some(trial) and @garden is some(garden) { trial.steer(garden.maze, step) }
 }
 

@@ -51,6 +51,7 @@ pub fn Survey.first_arrival(self, square: Square) -> (Pose, Int)? {
 pub fn Survey.route_to(self, square: Square) -> List<Pose>? {
   claim (result is none) == (@first_arrival(square) is none)
   claim if result is some(route) { is_walk(@paved, route, @entrance, square) }
+  claim if @first_arrival(square) is some((_, count)) { result?.size == count + 1 }
 
   // If any walk gets there, then this finds one that's no longer.
   claim every walk: List<Pose> {

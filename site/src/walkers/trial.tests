@@ -12,3 +12,13 @@ test "a walker stops at each choice, and a wrong one costs steps but never the p
   trial.step(2)
   expect trial.is_solved()
 }
+
+test "a trial with no choice to make is over at once, even if its goal is the gate" {
+  var maze = Maze(plans.entrance_of(plans.ring), 100)
+  maze.pave(plans.squares_of(plans.ring))
+  (y, steps) = each((1, 0), (2, 7))
+  var trial = Trial(maze, Square { x: 0, y })
+  trial.steer(maze, :right)
+  trial.step(1)
+  expect trial.is_solved() and (trial.walk.steps(), trial.fewest_steps) == (steps, steps)
+}
