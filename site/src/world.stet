@@ -59,6 +59,9 @@ pub type World {
     }
   }
   claim if @trial is some(trial) { @garden is some(garden) and trial.is_in(garden.maze.survey) }
+  claim every lantern in @lanterns {
+    @garden is some(garden) and lantern.is_in(garden.maze.survey)
+  }
   claim every method { @keeps_garden_of(old self) }
   // Stones come with the entrance and with an order, and in no other way.
   claim every method except [plant, order_stones] { @stones() == old @stones() }
@@ -134,6 +137,13 @@ pub fn World.order_stones(edit self) {
 
 // A spot that isn't on a path gets its lantern at the nearest square that is.
 pub fn World.send_lantern(edit self, spot: Square) {
+  claim if @garden is some(garden) {
+    @lanterns.last() is some(sent)
+      and sent.out.route.last() is some(arrival)
+      and garden.is_nearest_path(arrival.square, spot)
+      and sent.is_shortest_trip(garden.maze, arrival.square)
+  }
+
   garden = @garden else return
   @lanterns.push(Lantern.send(garden.maze, garden.nearest_path(spot), @lanterns_sent))
   @lanterns_sent += 1

@@ -59,8 +59,7 @@ pub fn Garden.stands_on(self, square: Square) -> Bool {
 }
 
 pub fn Garden.nearest_path(self, to: Square) -> Square {
-  claim @maze.is_paved(result)
-  claim every square in @maze.survey.paved { steps_apart(result, to) <= steps_apart(square, to) }
+  claim @is_nearest_path(result, to)
 
   var nearest = @maze.survey.entrance.square
   for square in @maze.survey.paved {
@@ -68,6 +67,11 @@ pub fn Garden.nearest_path(self, to: Square) -> Square {
   }
 
   nearest
+}
+
+pub spec fn Garden.is_nearest_path(self, found: Square, to: Square) -> Bool {
+  @maze.is_paved(found)
+    and every square in @maze.survey.paved { steps_apart(found, to) <= steps_apart(square, to) }
 }
 
 spec fn steps_apart(a: Square, b: Square) -> Int {

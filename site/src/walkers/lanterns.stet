@@ -1,7 +1,7 @@
 // A lantern floats from the entrance to a square by the shortest legal route, lingers there, and
 // comes home by the shortest route too.
 import random { Rng }
-import ../rules/grid { Square, is_shortest_walk }
+import ../rules/grid { Square, is_shortest_walk, is_walk }
 import ../rules/maze { Maze }
 import ../rules/survey { Survey }
 import ./walk { Walk }
@@ -10,7 +10,22 @@ const steps_per_second: F32 = 8.0
 pub const seconds_to_linger: F32 = 2.0
 
 // Lanterns are numbered in the order that they're sent, which gives each its color.
-pub data Lantern { number: Int, out: Walk, back: Walk, since_arriving: F32 = 0.0 }
+pub type Lantern {
+  pub readonly number: Int,
+  pub readonly out: Walk,
+  pub readonly back: Walk,
+  pub readonly since_arriving: F32 = 0.0,
+}
+  claim every method {
+    @out.route == old @out.route and @back.route == old @back.route
+  }
+
+// Unlike being the shortest, this stays true as the maze grows.
+pub spec fn Lantern.is_in(self, paths: Survey) -> Bool {
+  @out.route.last() is some(arrival)
+    and is_walk(paths.paved, @out.route, paths.entrance, arrival.square)
+    and is_walk(paths.paved, @back.route, arrival, paths.entrance.square)
+}
 
 pub fn Lantern.send(maze: Maze, goal: Square, number: Int) -> Lantern {
   proved require maze.is_paved(goal)
