@@ -62,6 +62,11 @@ pub type World {
   claim every lantern in @lanterns {
     @garden is some(garden) and lantern.is_in(garden.maze.survey)
   }
+  claim if @garden is some(garden) {
+    @crowd.is_in(garden.maze.survey)
+  } else {
+    @crowd.visitors.is_empty()
+  }
   claim every method { @keeps_garden_of(old self) }
   // Stones come with the entrance and with an order, and in no other way.
   claim every method except [plant, order_stones] { @stones() == old @stones() }

@@ -177,3 +177,18 @@ pub proof fn every_path_can_be_reached(maze: Maze, square: Square) {
     found is some(route) and is_walk(maze.survey.paved, route, maze.survey.entrance, square)
   }
 }
+
+pub spec fn is_more_than_a_gate(paths: Survey) -> Bool {
+  any square in paths.paved { square != paths.entrance.square }
+}
+
+// Unless the maze is only its gate, a walker always has a step to take.
+pub proof fn no_dead_ends(maze: Maze, wandering: [Pose], end: Square) {
+  require is_walk(maze.survey.paved, wandering, maze.survey.entrance, end)
+  require is_more_than_a_gate(maze.survey)
+
+  spec stands = wandering[wandering.size - 1]
+  claim maze.is_paved(stands.after(:straight).square) or maze.is_paved(stands.after(:right).square)
+
+  every_walker_can_reach_every_path(maze, wandering, end)
+}
