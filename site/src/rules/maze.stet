@@ -12,14 +12,17 @@ pub type Refusal = too_few_stones | trap(Pose) | out_of_reach(Square)
 pub type Maze { pub readonly survey: Survey, pub readonly pile: Int, pub readonly delivered: Int }
   // Every square of path has used one stone, and the rest are in the pile.
   claim @pile >= 0 and @pile + @survey.paved.size == @delivered
-  claim lets_everyone_home(@survey) and is_all_in_reach(@survey)
-  claim cuts_nobody_off(@survey)
+  claim is_sound(@survey)
   claim every method { @has_grown_from(old self) }
 
 // Finished paths are never removed, and home never moves.
 pub spec fn Maze.has_grown_from(self, earlier: Maze) -> Bool {
   @survey.entrance == earlier.survey.entrance
     and every square in earlier.survey.paved { @survey.paved.has(square) }
+}
+
+spec fn is_sound(paths: Survey) -> Bool {
+  lets_everyone_home(paths) and is_all_in_reach(paths) and cuts_nobody_off(paths)
 }
 
 spec fn lets_everyone_home(paths: Survey) -> Bool {
@@ -91,6 +94,11 @@ pub fn Maze.pave(edit self, squares: [Square]) {
     every square: Square {
       @is_paved(square) == ((old self).is_paved(square) or squares.has(square))
     }
+  }
+
+  // A maze that refused everything would keep its rules too, so it has to accept all that it can.
+  claim if Survey(joined(old @survey.paved, squares), @survey.entrance) returns offered {
+    succeeds == (offered.paved.size <= @delivered and is_sound(offered))
   }
 
   paved = joined(@survey.paved, squares)

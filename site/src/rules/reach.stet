@@ -23,12 +23,19 @@ pub spec fn is_within(paved: Set<Square>, from: Pose, goal: Square, steps: Int) 
 // Of the poses in which a walker can come home, this finds one that's cut off from some path.
 pub fn find_cut_off(paths: Survey) -> Pose? {
   claim if result is none { is_all_in_reach_of_home(paths) }
+  claim if result is some(found) {
+    paths.steps_out.has(found) and is_cut_off(paths.paved, found)
+  }
 
   for pose in poses_on(paths.entrance.square) {
     if paths.steps_out.has(pose) and not reaches_every_path(paths, pose) { return pose }
   }
 
   none
+}
+
+pub spec fn is_cut_off(paved: Set<Square>, from: Pose) -> Bool {
+  any goal in paved { not can_reach(paved, from, goal) }
 }
 
 pub spec fn is_all_in_reach_of_home(paths: Survey) -> Bool {
@@ -43,6 +50,8 @@ fn reaches_every_path(paths: Survey, from: Pose) -> Bool {
   proved require paths.paved.has(from.square)
   claim if result {
     every goal in paths.paved { is_within(paths.paved, from, goal, Int.max_value()) }
+  } else {
+    is_cut_off(paths.paved, from)
   }
 
   if from == paths.entrance { return covers(paths.paved, paths.steps_out, from) }
@@ -53,6 +62,14 @@ fn covers(paved: Set<Square>, counts: Map<Pose, Int>, start: Pose) -> Bool {
   proved require is_complete(paved, counts, :forward, [start])
   claim if result {
     every goal in paved { is_within(paved, start, goal, Int.max_value()) }
+  } else {
+    is_cut_off(paved, start)
+  }
+
+  prove every goal in paved {
+    if can_reach(paved, start, goal) { is_found(counts, goal) }
+  } by {
+    search_misses_nothing(paved, counts, start, start, goal, most_steps())
   }
 
   prove every pose, count in counts { is_within(paved, start, pose.square, Int.max_value()) } by {
@@ -60,6 +77,29 @@ fn covers(paved: Set<Square>, counts: Map<Pose, Int>, start: Pose) -> Bool {
   }
 
   paved.all(square => poses_on(square).any(pose => counts.has(pose)))
+}
+
+spec fn is_found(counts: Map<Pose, Int>, square: Square) -> Bool {
+  any pose in poses_on(square) { counts.has(pose) }
+}
+
+// Wherever a walker can go from a pose that a search found, the search went too.
+proof fn search_misses_nothing(
+  paved: Set<Square>,
+  counts: Map<Pose, Int>,
+  start: Pose,
+  pose: Pose,
+  goal: Square,
+  steps: Int,
+) {
+  require is_complete(paved, counts, :forward, [start])
+  claim if counts.has(pose) and is_within(paved, pose, goal, steps) { is_found(counts, goal) }
+  decreases steps
+
+  if steps > 0 {
+    search_misses_nothing(paved, counts, start, pose.after(:straight), goal, steps - 1)
+    search_misses_nothing(paved, counts, start, pose.after(:right), goal, steps - 1)
+  }
 }
 
 // From where a search started, a walker can go to any pose that it found, and on from there.
