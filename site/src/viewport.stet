@@ -14,6 +14,9 @@ const least_square_pixels = 10.0
 const least_scale = 4.0
 const most_scale = 56.0
 
+// On a narrower island, the atoll's ring would have no room for the first loop.
+const least_reach = vec2(17, 12)
+
 pub fn Viewport.new(width: F64, height: F64) -> Viewport {
   scale = max((width * height / squares_in_view).sqrt(), least_square_pixels)
   Viewport { width, height, placement: Placement { x: width / 2.0, y: height / 2.0, scale } }
@@ -42,7 +45,7 @@ pub fn Viewport.follow(edit self, motion: Motion) {
 // How far from the middle a new island can reach, and still leave room for the page's controls.
 pub fn Viewport.island_reach(self) -> Vec2 {
   share = if @height > @width { vec2(0.48, 0.33) } else { vec2(0.46, 0.41) }
-  (@camera().size * share).max(vec2(16, 12)).min(vec2(48, 36))
+  (@camera().size * share).max(least_reach).min(vec2(48, 36))
 }
 
 pub fn Viewport.point_under(self, x: F64, y: F64) -> Vec2 {
