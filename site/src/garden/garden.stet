@@ -25,7 +25,9 @@ pub fn Garden.plant(ground: Island, near: Square, stones: Int) -> Garden? {
 
   square = try island.disc(near, 7)
     .filter(it => it.x % 2 == 0 and it.y % 2 != 0)
-    .filter(it => first_loop(it).clearance(ground) >= least_clearance)
+    .filter(
+      it => first_loop(it).is_in_bounds() and first_loop(it).clearance(ground) >= least_clearance
+    )
     .min_by(it => it.distance_to(near))
   var garden = Garden { maze: Maze(Pose { square, heading: :north }, stones) }
   garden.add([first_loop(square)]) catch _ { return none }

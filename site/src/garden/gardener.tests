@@ -95,3 +95,76 @@ test "it gets round the bends of a winding island, by widening it here and there
   expect meadows.find_meadow(site.garden, site.ground) is none
   expect site.percent_filled() >= 60 and site.land() < painted * 140 / 100
 }
+
+type Across = Int where -50 <= it <= 50
+type Down = Int where -38 <= it <= 38
+type Nudge = Int where -5 <= it <= 5
+
+// Two strokes of the brush that meet at a bend, with the entrance somewhere near the way along
+// them.
+data Drawing { corners: [(Across, Down); 3], entrance_along: u8, nudge: (Nudge, Nudge) }
+
+fn Drawing.site(self, seed: Int) -> Site {
+  var dabs = List<Square>()
+  for leg in 0..2 {
+    ((x, y), (to_x, to_y)) = (@corners[leg], @corners[leg + 1])
+    for i in 0..64 {
+      dabs.push(Square { x: x + (to_x - x) * i / 63, y: y + (to_y - y) * i / 63 })
+    }
+  }
+
+  // A short stroke may have no room for an entrance, so the lawn is made a little wider there.
+  along = dabs[Int(@entrance_along) % dabs.size]
+  spot = Square { x: along.x.clamp(-43, 43), y: along.y.clamp(-31, 31) }
+  var ground = Island(_ => false)
+  _ = ground.paint(dabs.flat_map(it => island.disc(it, 7)) + island.disc(spot, 9), true)
+  Site.on(ground, Square { x: spot.x + @nudge.0, y: spot.y + @nudge.1 }, seed, 1500)
+}
+
+test "wherever the entrance is, on any island, the maze grows on dry land and comes to rest" (
+  drawing: Drawing,
+  seed: u8,
+) {
+  set_time_limit(120s)
+  var site = drawing.site(seed), chores = 0
+  gate = site.garden.maze.survey.entrance.square
+  has_a_meadow = meadows.find_meadow(site.garden, site.ground) is not none
+  while site.gardener.tend(edit site.garden, edit site.ground, gate) != :resting {
+    chores += 1
+    expect chores < 30_000
+  }
+
+  expect site.garden.loops.size > 1 or not has_a_meadow
+  paths = site.garden.loops.flat_map(it => it.path())
+  expect Set.of(paths) == site.garden.maze.survey.paved
+  expect paths.all(square => site.ground.inland_at(square) >= 2.2)
+  plots = site.garden.loops.flat_map(it => it.plots())
+  expect Set.of(plots).size == plots.size
+}
+
+test "the maze fills most of a broad island from an entrance in any part of it" {
+  set_time_limit(120s)
+  ground = each(Shape.cloud, Shape.heart, Shape.atoll).island(vec2(32, 22))
+  (x, y) = each((-24, -3), (-16, -13), (14, -13), (20, -1), (6, 11), (-12, 9))
+  var site = Site.on(ground, Square { x, y }, 1, 5000)
+  site.finish(focus: Square { x, y })
+  expect site.percent_filled() >= 60
+}
+
+// These were the worst of some 3,500 entrances and seeds. Each leaves lawn in a pocket between two
+// wings of the maze, where the gardener finds no loop that's safe.
+test "an unlucky maze still fills a third of a broad island" {
+  set_time_limit(120s)
+  (shape, x, y, seed) =
+    each((Shape.atoll, -10, -12, 110), (Shape.heart, -18, 12, 181), (Shape.heart, 12, 1, 201))
+  var site = Site.on(shape.island(vec2(32, 22)), Square { x, y }, seed, 5000)
+  site.finish(focus: Square { x, y })
+  expect site.percent_filled() >= 33
+}
+
+test "a maze that's planted in a corner of the lake grows out of it" {
+  spot = Square { x: each(-50, 44), y: each(-35, 35) }
+  var site = Site.on(Island(_ => true), spot, 0, 200)
+  site.finish(focus: spot)
+  expect site.garden.maze.survey.paved.size > 150
+}

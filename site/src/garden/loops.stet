@@ -70,6 +70,11 @@ pub fn Loop.clearance(self, ground: Island) -> F32 {
   @path().map(square => ground.inland_at(square)).min() else panic("a loop has squares")
 }
 
+// Whether it's far enough from the edge of the lake for land to be raised beside it.
+pub fn Loop.is_in_bounds(self) -> Bool {
+  @corners().all(corner => island.can_be_land(corner, margin: 4))
+}
+
 // Whether a square is on its path or inside it.
 pub fn Loop.covers(self, square: Square) -> Bool {
   @left <= square.x <= @right and @top <= square.y <= @bottom

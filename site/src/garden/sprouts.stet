@@ -77,7 +77,7 @@ fn loops_beside(
       candidate = Loop.from_corner(bud, ahead, aside * side)
       if candidate.plots().any(plot => garden.encloses(plot)) { break }
       if candidate.clearance(ground) < clearance { break }
-      if not candidate.corners().all(corner => island.can_be_land(corner, margin: 4)) { break }
+      if not candidate.is_in_bounds() { break }
       found.push(candidate)
     }
   }
