@@ -1,0 +1,194 @@
+// Plays whole sessions at random, and checks the world after each deed against a plain account of
+// the rules, which has its own steps and its own search.
+import shading { Vec2, vec2 }
+import ./garden/island
+import ./garden/shapes { Shape }
+import ./picture/scene { Scene }
+import ./rules/grid { Pose, Square, Step }
+import ./status { Status }
+import ./world { Brush, Pointer, World }
+
+// Some of these are beyond the part of the lake that can be painted.
+type Coordinate = Int where -60 <= it <= 60
+data Spot { x: Coordinate, y: Coordinate }
+
+fn Spot.square(self) -> Square { Square { x: @x, y: @y } }
+
+fn Spot.point(self) -> Vec2 { vec2(F32(@x), F32(@y)) }
+
+type Deed =
+  | paint(Brush, Spot, Spot)
+  | plant(Spot)
+  | tap(Spot)
+  | point(Spot)
+  | pull(Spot)
+  | order
+  | try_it(choices: [Step; 4])
+  | steer(Step)
+  | leave
+
+// ## The rules, plainly
+
+// A walker is its place and its last step, as (x, y, dx, dy).
+type Walker = (Int, Int, Int, Int)
+
+fn walker_at(pose: Pose) -> Walker {
+  (pose.square.x, pose.square.y, pose.heading.dx, pose.heading.dy)
+}
+
+fn moves(paved: Set<Square>, walker: Walker) -> List<Walker> {
+  (x, y, dx, dy) = walker
+  [(x + dx, y + dy, dx, dy), (x - dy, y + dx, -dy, dx)].filter(it => paved.has(Square {
+    x: it.0,
+    y: it.1,
+  }))
+}
+
+fn fewest_steps(paved: Set<Square>, from: Pose, goal: Square) -> Int {
+  var walkers = Set.of([walker_at(from)]), steps = 0
+  while not walkers.any(it => (it.0, it.1) == (goal.x, goal.y)) {
+    var next = Set<Walker>()
+    for walker in walkers {
+      for moved in moves(paved, walker) { next.add(moved) }
+    }
+
+    walkers = next
+    steps += 1
+    expect steps <= 4 * paved.size
+  }
+
+  steps
+}
+
+fn is_legal(paved: Set<Square>, route: [Pose], from: Pose) -> Bool {
+  for i in 1..route.size {
+    if not moves(paved, walker_at(route[i - 1])).has(walker_at(route[i])) { return false }
+  }
+
+  route[0] == from
+}
+
+// ## A session
+
+// `gate`, `paved` and `stones` are what the person has seen so far.
+data Session { world: World, gate: Pose? = none, paved: Set<Square> = Set(), stones: Int = 0 }
+
+fn Session.new(shape: Shape, seed: Int) -> Session {
+  var session = Session { world: World(shape, vec2(30, 20), seed) }
+  if shape != :open_water { session.note_entrance() }
+  session
+}
+
+fn Session.note_entrance(edit self) {
+  expect @gate is none
+  (@gate, @stones) = (@world.garden?.maze.survey.entrance, 1500)
+  expect @gate?.heading == :north
+  @check()
+}
+
+fn Session.perform(edit self, deed: Deed) {
+  var pointer: Pointer? = none
+  match deed {
+    :paint(brush, from, to) => @world.paint(brush, from.point(), to.point())
+    :plant(spot) => if @world.plant(spot.square()) { @note_entrance() }
+    :tap(spot) => @tap(spot.square())
+    :point(spot) => pointer = Pointer { at: spot.point() }
+    :pull(spot) => pointer = Pointer { at: spot.point(), is_pulling: true }
+    :order => {
+      @world.order_stones()
+      if @gate is not none { @stones += 300 }
+    }
+    :try_it(choices) => {
+      @world.start_trial()
+      expect (@world.trial is none) == (@gate is none)
+      for step in choices { @steer(step) }
+    }
+    :steer(step) => @steer(step)
+    :leave => @world.end_trial()
+  }
+
+  @check()
+  for _ in 0..10 { @world.step(0.1, pointer) }
+  expect @world.trial is none or @world.garden?.maze.survey.paved == @paved
+  @check()
+
+  // Listing what there is to draw would panic at anything that stood off the map.
+  _ = Scene.of(@world)
+}
+
+fn Session.tap(edit self, spot: Square) {
+  @world.send_lantern(spot)
+  gate = @gate else return
+  lantern = @world.lanterns.last() else panic("one was sent")
+  goal = lantern.out.end().square
+  expect @paved.all(square => square.distance_to(spot) >= goal.distance_to(spot))
+  expect lantern.out.steps() == fewest_steps(@paved, gate, goal)
+  expect lantern.back.steps() == fewest_steps(@paved, lantern.out.end(), gate.square)
+}
+
+fn Session.steer(edit self, step: Step) {
+  before = copy @world.trial
+  @world.steer(step)
+  (some(was), some(now)) = (before, @world.trial) else return
+  if was.ends_at_goal() {
+    expect now.walk.route == was.walk.route
+  } else {
+    is_straight = now.walk.route[was.walk.route.size].heading == was.walk.end().heading
+    expect now.walk.route.starts_with(was.walk.route) and is_straight == (step == :straight)
+  }
+}
+
+fn Session.check(edit self) {
+  expect (@world.garden is none) == (@gate is none)
+  (some(garden), some(gate)) = (@world.garden, @gate) else return
+  paved = garden.maze.survey.paved
+  expect garden.maze.survey.entrance == gate and @paved.all(square => paved.has(square))
+  expect paved.all(square => @world.ground.inland_at(square) >= 2.2)
+  expect paved.all(square => @world.tiles.is_paved(square))
+  expect @world.tiles.all.count(tile => tile.paved_at < 1e6) == paved.size
+
+  status = Status.of(@world)
+  expect (status.paved, status.pile) == (paved.size, @stones - paved.size)
+  @paved = paved
+  @check_walkers(gate)
+}
+
+fn Session.check_walkers(self, gate: Pose) {
+  for visitor in @world.crowd.visitors { expect is_legal(@paved, visitor.walk.route, gate) }
+  for lantern in @world.lanterns {
+    expect is_legal(@paved, lantern.out.route, gate)
+    expect is_legal(@paved, lantern.back.route, lantern.out.end())
+    expect lantern.back.end().square == gate.square
+  }
+
+  trial = @world.trial else return
+  expect is_legal(@paved, trial.walk.route, gate)
+  expect trial.fewest_steps == fewest_steps(@paved, gate, trial.goal)
+  expect (fewest_steps(@paved, trial.walk.end(), trial.goal) == 0) == trial.ends_at_goal()
+  expect trial.ends_at_goal() or moves(@paved, walker_at(trial.walk.end())).size == 2
+}
+
+test "whatever a person does to any garden, its rules hold" (
+  shape: Shape,
+  seed: u8,
+  deeds: [Deed; 12],
+) {
+  set_time_limit(120s)
+  var session = Session(shape, seed)
+  for deed in deeds { session.perform(deed) }
+}
+
+// Deeds that are all drawn at random would seldom plant an entrance on the lawn that they painted.
+test "whatever a person does to an island of her own, its rules hold" (
+  stroke: (Spot, Spot),
+  entrance: Spot,
+  seed: u8,
+  deeds: [Deed; 12],
+) {
+  set_time_limit(120s)
+  var session = Session(:open_water, seed)
+  session.perform(:paint(:land, stroke.0, entrance))
+  session.perform(:paint(:land, entrance, stroke.1))
+  session.perform(:plant(entrance))
+  for deed in deeds { session.perform(deed) }
+}
