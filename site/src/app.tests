@@ -174,6 +174,71 @@ test "the wheel zooms in" {
   expect ground_at(tab, 30.0, -23.0) == :lawn
 }
 
+// Puts down two fingers, slides each to its end, and lifts them. The points are as for `point_at`.
+fn slide_fingers(tab: BrowserTab, from: [(F64, F64); 2], to: [(F64, F64); 2]) {
+  for i, (x, y) in from {
+    tab.finger_down(css("canvas"), 360.0 + x * 10.0, 260.0 + y * 10.0, finger: i + 1)
+  }
+
+  for i, (x, y) in to {
+    tab.finger_move(css("canvas"), 360.0 + x * 10.0, 260.0 + y * 10.0, finger: i + 1)
+  }
+
+  for finger in 1..=2 { tab.finger_up(finger: finger) }
+  wait(100ms)
+}
+
+fn touch_at(tab: BrowserTab, x: F64, y: F64) {
+  tab.finger_down(css("canvas"), 360.0 + x * 10.0, 260.0 + y * 10.0)
+  tab.finger_up()
+  wait(100ms)
+}
+
+// On the first loop, these are what a tap on (1, -2) and on (4, 2) say, and no other square does.
+const top_side =
+  "That spot is 6 squares from the gate. The shortest way takes 6 steps and 1 right turn."
+
+const east_side =
+  "That spot is 7 squares from the gate. The shortest way takes 13 steps and 2 right turns."
+
+test "a pinch zooms about the fingers and sends no lantern, and the next tap finds what's under it" {
+  set_time_limit(300s)
+  tab = open_one_loop()
+
+  // This doubles each distance from (10, 0).
+  slide_fingers(tab, [(5.0, 0.0), (15.0, 0.0)], [(0.0, 0.0), (20.0, 0.0)])
+  expect tab.texts(css("#caption")) == []
+  touch_at(tab, -8.0, -4.0)
+  expect tab.texts(css("#caption")) == [top_side]
+  touch_at(tab, -2.0, 4.0)
+  expect tab.texts(css("#caption")) == [east_side]
+}
+
+test "two fingers pan and send no lantern, and the picture and the next tap both follow" {
+  set_time_limit(300s)
+  tab = open_one_loop()
+  slide_fingers(tab, [(-10.0, 0.0), (10.0, 0.0)], [(5.0, 6.0), (25.0, 6.0)])
+  look_after(tab, 2s)
+  expect tab.texts(css("#caption")) == []
+  expect [ground_at(tab, 16.0, 4.1), ground_at(tab, 1.0, -1.9)] == [:stone, :water]
+  touch_at(tab, 16.0, 4.0)
+  expect tab.texts(css("#caption")) == [top_side]
+}
+
+test "the right button and a touch that's interrupted send no lantern, and the next tap does" {
+  set_time_limit(300s)
+  tab = open_one_loop()
+  point_at(tab, 1.0, -2.0)
+  tab.right_click(css("canvas"))
+  tab.finger_down(css("canvas"), 370.0, 240.0)
+  tab.cancel_touch()
+  wait(100ms)
+  expect tab.texts(css("#caption")) == []
+  tap_at(tab, 4.0, 2.0)
+  wait(100ms)
+  expect tab.texts(css("#caption")) == [east_side]
+}
+
 test "the stones that are laid and the pile add up to what was delivered" {
   tab = open_tab("/")
   tab.set_frame_rate(10)
