@@ -2,6 +2,7 @@
 import shading { Vec2 }
 import extra/gestures
 import ./garden/shapes { Shape }
+import ./hand { Hand, Mark }
 import ./rules/grid { Heading, Step }
 import ./viewport { Viewport }
 import ./world { Brush, Pointer }
@@ -22,18 +23,11 @@ pub type Request =
   | head(Heading)
   | end_trial
 
-// A press that lasts longer than this isn't a tap.
-const hold_time = 350ms
-
 pub var tool = Tool.lantern
 pub var viewport = Viewport(1.0, 1.0)
 
 var requests: List<Request> = []
-var pointers = gestures.Pointers()
-var pointing_at: Vec2? = none
-
-// A pinch or a pan doesn't count as a press.
-var pressed_at: Moment? = none
+var hand = Hand()
 
 pub fn choose(chosen: Tool) { @tool = chosen }
 
@@ -43,14 +37,10 @@ pub fn take_requests() -> List<Request> { replace(edit @requests, []) }
 
 pub fn pointer() -> Pointer? {
   Pointer {
-    at: try @pointing_at,
-    is_pulling: @tool == :lantern and is_holding(),
+    at: try @hand.pointing_at,
+    is_pulling: @tool == :lantern and @hand.is_holding(),
     brush: @tool.brush,
   }
-}
-
-fn is_holding() -> Bool {
-  @pressed_at is some(start) and Clock.now() - start > hold_time
 }
 
 // ## The view
@@ -65,36 +55,20 @@ pub fn turn_wheel(event: PointerEvent) {
 
 // ## The pointer
 
-pub fn press(event: PointerEvent) {
-  @pointers.press(event)
-  @pressed_at = if event.button == 0 and @pointers.count() == 1 { Clock.now() } else { none }
-  @pointing_at = none
-  point(event)
-}
+pub fn press(event: PointerEvent) { ask_for(@hand.press(event, @viewport, @tool.brush)) }
 
-pub fn move(event: PointerEvent) {
-  if @pointers.move(event) is some(motion) and @pressed_at is none { @viewport.follow(motion) }
-  point(event)
-}
+pub fn move(event: PointerEvent) { ask_for(@hand.move(event, edit @viewport, @tool.brush)) }
 
-pub fn lift(event: PointerEvent) {
-  is_tap = @pointers.lift(event) and @pressed_at is not none and not is_holding()
-  if is_tap and @tool.brush is none { ask(:tap(@viewport.point_under(event.x, event.y))) }
-  @pressed_at = none
-}
+pub fn lift(event: PointerEvent) { ask_for(@hand.lift(event, @viewport, @tool.brush)) }
 
-pub fn cancel(event: PointerEvent) {
-  @pointers.cancel(event)
-  @pressed_at = none
-}
+pub fn cancel(event: PointerEvent) { @hand.cancel(event) }
 
-pub fn leave() { @pointing_at = none }
+pub fn leave() { @hand.leave() }
 
-fn point(event: PointerEvent) {
-  at = @viewport.point_under(event.x, event.y)
-  if @pressed_at is not none and @tool.brush is some(brush) {
-    ask(:stroke(brush, @pointing_at else at, at))
+fn ask_for(mark: Mark?) {
+  match mark {
+    some(:tap(at)) => ask(:tap(at))
+    some(:stroke(brush, from, to)) => ask(:stroke(brush, from, to))
+    none => {}
   }
-
-  @pointing_at = at
 }

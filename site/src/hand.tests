@@ -1,0 +1,73 @@
+import shading { vec2 }
+import tasks
+
+// In this window a square is ten pixels wide, and the point (0, 0) is at (500, 200).
+data Screen {
+  hand: Hand = Hand(),
+  viewport: Viewport = Viewport(1000.0, 400.0),
+  brush: Brush? = none,
+  marks: List<Mark> = [],
+}
+
+fn Screen.press(edit self, event: PointerEvent) { @note(@hand.press(event, @viewport, @brush)) }
+
+fn Screen.move(edit self, event: PointerEvent) { @note(@hand.move(event, edit @viewport, @brush)) }
+
+fn Screen.lift(edit self, event: PointerEvent) { @note(@hand.lift(event, @viewport, @brush)) }
+
+fn Screen.note(edit self, mark: Mark?) {
+  if mark is some(made) { @marks.push(made) }
+}
+
+fn Screen.middle(self) -> Vec2 { @viewport.point_under(500.0, 200.0) }
+
+// Drags the mouse from the middle of the window, ten squares east and five south.
+fn Screen.drag(edit self, button: Int) {
+  @press(PointerEvent { x: 500.0, y: 200.0, button })
+  @move(PointerEvent { x: 600.0, y: 250.0, button: -1, pressure: 0.5 })
+  @lift(PointerEvent { x: 600.0, y: 250.0, button })
+}
+
+fn Screen.click(edit self, time: Duration = 50ms) {
+  @press(PointerEvent { x: 600.0, y: 250.0 })
+  _ = tasks.sleep(time)
+  @lift(PointerEvent { x: 600.0, y: 250.0 })
+}
+
+test "the right button pans with any tool, and neither paints nor taps" {
+  var screen = Screen { brush: each<Brush?>(none, Brush.land, Brush.water) }
+  screen.drag(2)
+  expect screen.middle() == vec2(-10, -5) and screen.marks == []
+
+  // Once the button is up, the lake stays where it was put.
+  screen.move(PointerEvent { x: 0.0, y: 0.0, button: -1 })
+  expect screen.middle() == vec2(-10, -5)
+}
+
+test "a tap after a pan finds the point that was dragged there" {
+  var screen = Screen {}
+  screen.drag(2)
+  screen.click()
+  expect screen.marks == [Mark.tap(vec2(0, 0))]
+}
+
+test "the left button doesn't pan, and it paints if there's a brush" {
+  var screen = Screen {}
+  screen.drag(0)
+  expect screen.middle() == vec2(0, 0) and screen.marks == []
+  screen.brush = :water
+  screen.drag(0)
+  expect screen.middle() == vec2(0, 0)
+  expect screen.marks
+    == [Mark.stroke(:water, vec2(0, 0), vec2(0, 0)), Mark.stroke(:water, vec2(0, 0), vec2(10, 5))]
+}
+
+test "a long press isn't a tap, and only the left button's is a hold" {
+  var screen = Screen {}
+  screen.click(time: 400ms)
+  expect screen.marks == [] and not screen.hand.is_holding()
+  button = each(0, 2)
+  screen.press(PointerEvent { button })
+  _ = tasks.sleep(400ms)
+  expect screen.hand.is_holding() == (button == 0)
+}
