@@ -225,6 +225,17 @@ test "two fingers pan and send no lantern, and the picture and the next tap both
   expect tab.texts(css("#caption")) == [top_side]
 }
 
+test "a pinch paints nothing, and a finger that taps after it does" {
+  set_time_limit(300s)
+  tab = open_water()
+
+  // This halves each distance from (0, 0).
+  slide_fingers(tab, [(-20.0, 0.0), (20.0, 0.0)], [(-10.0, 0.0), (10.0, 0.0)])
+  touch_at(tab, 10.0, 0.0)
+  look_after(tab, 1s)
+  expect [-10.0, 10.0, 15.0].map(x => ground_at(tab, x, 0.0)) == [:water, :lawn, :water]
+}
+
 test "the right button and a touch that's interrupted send no lantern, and the next tap does" {
   set_time_limit(300s)
   tab = open_one_loop()

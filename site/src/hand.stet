@@ -27,18 +27,32 @@ pub fn Hand.press(edit self, event: PointerEvent, viewport: Viewport, brush: Bru
   @pointers.press(event)
   @pressed_at = if event.button == 0 and @pointers.count() == 1 { Clock.now() } else { none }
   @pointing_at = none
-  @point(viewport.point_under(event.x, event.y), brush)
+
+  // A finger may be the first of a pinch, so it doesn't paint until it moves or lifts.
+  @point(viewport.point_under(event.x, event.y), if event.touch { none } else { brush })
 }
 
 pub fn Hand.move(edit self, event: PointerEvent, edit viewport: Viewport, brush: Brush?) -> Mark? {
-  if @pointers.move(event) is some(motion) and @pressed_at is none { viewport.follow(motion) }
+  match @pointers.move(event) {
+    some(motion) if @pressed_at is none => viewport.follow(motion)
+    none if event.touch => return none
+    else => {}
+  }
+
   @point(viewport.point_under(event.x, event.y), brush)
 }
 
 pub fn Hand.lift(edit self, event: PointerEvent, viewport: Viewport, brush: Brush?) -> Mark? {
-  is_tap = @pointers.lift(event) and @pressed_at is not none and not @is_holding()
+  went_nowhere = @pointers.lift(event) and @pressed_at is not none
+  was_holding = @is_holding()
   @pressed_at = none
-  if is_tap and brush is none { Mark.tap(viewport.point_under(event.x, event.y)) } else { none }
+  if not went_nowhere { return none }
+  at = viewport.point_under(event.x, event.y)
+  match brush {
+    none if not was_holding => Mark.tap(at)
+    some(held) if event.touch => Mark.stroke(held, at, at)
+    else => none
+  }
 }
 
 pub fn Hand.cancel(edit self, event: PointerEvent) {

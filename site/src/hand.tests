@@ -71,3 +71,30 @@ test "a long press isn't a tap, and only the left button's is a hold" {
   _ = tasks.sleep(400ms)
   expect screen.hand.is_holding() == (button == 0)
 }
+
+fn finger(id: Int, x: F64) -> PointerEvent { PointerEvent { id, x, y: 200.0, touch: true } }
+
+test "a pinch leaves no mark with any tool, even if its first finger trembles" {
+  var screen = Screen { brush: each<Brush?>(none, Brush.land, Brush.water) }
+  screen.press(finger(1, 401.0))
+  screen.move(finger(1, 400.0))
+  screen.press(finger(2, 600.0))
+  screen.move(finger(2, 800.0))
+  screen.lift(finger(2, 800.0))
+  screen.move(finger(1, 300.0))
+  screen.lift(finger(1, 300.0))
+  expect screen.marks == [] and screen.viewport.camera().size.x < 51
+}
+
+test "one finger paints from where it came down, or a dab if it goes nowhere" {
+  var screen = Screen { brush: :land }
+  screen.press(finger(1, 500.0))
+  screen.move(finger(1, 501.0))
+  screen.move(finger(1, 600.0))
+  screen.lift(finger(1, 600.0))
+  screen.press(finger(2, 300.0))
+  _ = tasks.sleep(each(50ms, 1s))
+  screen.lift(finger(2, 300.0))
+  expect screen.marks
+    == [Mark.stroke(:land, vec2(0, 0), vec2(10, 0)), Mark.stroke(:land, vec2(-20, 0), vec2(-20, 0))]
+}
