@@ -21,28 +21,46 @@ Nothing is saved. A new garden replaces the old one, and has its own pile. An ad
 
 A step goes to the next square of path, either straight ahead or to the right. A bend counts as a turn, and nobody turns on the spot. Walkers start under the gate facing north, and home is that square, whichever way they face.
 
-These are **proved** of every `Maze`, in site/src/rules:
+### Proved
+
+Of the maze, in site/src/rules:
 
 - **Everyone can get home.** From every position and heading that a walker can reach, there's a route home with no left turn or U-turn. The maze keeps this by checking each addition and refusing any that fails. That check is proved to miss no trap, and a refused addition changes nothing.
 - **A wrong choice costs steps, and never the puzzle.** From every position and heading that a walker can reach, every square of path can still be reached, at every stage of growth. That's checked in the same way. An addition that would cut a walker off from some path is a trap, even if the walker could get home, so it's refused and takes no stones.
-- **Finished paths are never removed,** and the gate never moves.
-- **Every square of path uses one stone.** The paths and the pile add up to the stones that were delivered, and the pile never goes below zero.
-- **The routes that it gives are legal, and none is shorter,** both from the gate and back to it. That's in the maze as it stands when they're asked for, so a loop that's added later may open a short cut.
+- **A fair addition is accepted,** if it keeps those two rules and there are stones for it.
 
-It's also proved, in site/src/walkers/trial.stet, that **no choice in Try it sends the walker round for ever** without coming to a junction or the lantern. That the walker stands somewhere that can be reached from the gate is checked on every choice.
+Of the whole `World`, whatever is done to it and however much time passes:
 
-These are only **tested**:
+- **Finished paths are never removed,** and the gate never moves. Of the requests that the page obeys, only New garden replaces the maze.
+- **Every square of path uses one stone.** The paths and the pile add up to the first 1,500 stones and 300 for each order, and the pile never goes below zero. The figures that are handed to the page add up in the same way.
+- **A tap sends a lantern to the nearest path, by the shortest legal route.** It comes home by the shortest too, from where it arrives and facing as it does. That's in the maze as it stands when it's sent, so a loop that's added later may open a short cut. Nearest is counted in squares across and down.
+- **A visitor's route is legal,** and once the visitor is tired, that route ends at the gate.
+- **In Try it, the walk is legal, and stops just at the lantern or where both ways are open.** A choice takes the step that was chosen, and can't panic or send the walker round for ever. The maze holds still meanwhile.
+- **"Perfect!" is only said of a walk that nothing could beat,** and is said to everyone who finishes in as few steps as a lantern would take.
 
-- A fair addition is accepted, as a slow model of the rules judges it.
+### Where the proofs stop
+
+- They're about routes and figures, and not about what's drawn or how far along its route someone has got.
+- They begin at a request. Turning the pointer, the buttons and the keys into requests is only tested, and so is the loop in app.stet that keeps the world from one frame to the next.
+- Apart from a choice in Try it, they're about calls that finish. Indexes and sums are checked at run time where they aren't proved safe.
+
+### Only tested
+
+- The maze does grow. It grows toward the pointer, stays on dry land and comes to rest, from generated entrances on generated islands. Each ready-made island has room for its entrance in any window.
+- It fills most of an island, for the islands, entrances and seeds that the tests list. That can fail for others, as the next section says.
 - A trap of either kind is crossed out and counted. If a walker could get home but not to every path, the cross is at the gate.
-- The maze does grow. It grows toward the pointer, fills most of an island and stays on dry land.
-- Lanterns, visitors and the person who's steering keep to legal routes, and a tap finds the nearest path.
+- A lantern gets home, and a visitor only leaves by the gate.
+- Taps, holds, strokes, pinches and pans do what's said above, and a pinch or a pan neither paints nor sends a lantern. A test's browser can't drag with the right button, so that's tested on made-up events, in hand.tests.
 - No grown tree covers a finished path or a steering arrow. A tree that's in a new loop's way is felled, and one that would hide its path is cut back, both within a second. Trees on the open lawn stay.
-- The page's figures are right, and the picture has the lake, lawn, paving, hedges, gate, courts, trees, barge, flying stones, refusals, lanterns, people and night lights where they should be. It has only been run on Chromium's software GPU.
+- The page shows the right figures and captions, and the picture has the lake, lawn, paving, hedges, gate, courts, trees, barge, flying stones, refusals, lanterns, people and night lights where they should be. It has only been run on Chromium's software GPU.
+
+A claim can be wrong too, so slow models check the proved rules a second way. The one in maze.tests judges additions, and the one in deeds.tests follows whole sessions of generated deeds.
 
 ## Why it looks as it does
 
 A walker who turns right at every chance goes round the block on its right, and would be stuck at a corner that bent the other way. So each loop is a rectangle, and the maze can only widen from its corners. That leaves some lawn over. Where a narrow neck would shut off a whole meadow, the gardener widens the shore to get through, so a thin island may end up fatter than it was painted. If that isn't enough, it lays a long loop down a whole side of the maze.
+
+Even so, lawn in a pocket between two wings of the maze can stay bare, and holding the pointer there seldom helps. Of about 3,500 mazes that were planted at random on broad islands, 48 left such a meadow, and three filled less than half of their island. The worst filled a third.
 
 ## The code
 
@@ -51,10 +69,10 @@ It's all in site/src.
 | | |
 |-|-|
 | rules/ | The law of right turns, a breadth-first search over positions and headings, and the `Maze`. Start with maze.stet. |
-| garden/ | The island, and the gardener who proposes loops. It needs no proof, since the maze has the last word. |
+| garden/ | The island, and the gardener who proposes loops. What it proposes needs no proof, since the maze has the last word. |
 | walkers/ | Lanterns, visitors and the trial. |
 | world.stet | Puts those together, and moves them on as time passes. |
 | picture/ | The shaders. The garden is drawn as colors and heights, which a later pass lights. There are no images or meshes. |
-| app.stet | The page, with controls.stet for the pointer and panels.stet for the buttons. |
+| app.stet | The page, with controls.stet and hand.stet for the pointer and panels.stet for the buttons. |
 
 The page uses Stet's look, icons, menus, tooltips, toasts, shortcuts and gestures. It leaves out extra/zoomable, which pans on a plain drag and enlarges finished markup. Here a drag paints, and zooming has to move the shaders' camera.

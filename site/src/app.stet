@@ -17,7 +17,7 @@ import ./rules/maze { Maze }
 import ./status { Status }
 import ./world { World }
 
-// Only a new garden has a new maze, and only the page's opening or a request starts one.
+// A new maze only comes with a new garden, so nothing else can start one over.
 claim never uses Maze.new except [Garden.plant]
 claim never uses Garden.plant except [World.plant]
 claim never uses World.new except [new_world]

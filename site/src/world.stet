@@ -52,12 +52,16 @@ pub type World {
   focus: Square = Square { x: 0, y: 0 },
   next_work_at: F32 = 0.0,
 }
+  claim every method { @keeps_garden_of(old self) }
+  // Stones come with the entrance and with an order, and in no other way.
+  claim every method except [plant, order_stones] { @stones() == old @stones() }
   // The maze holds still for a trial, or the trial's route and its target would go out of date.
   claim every method {
     if old @trial is not none and old @garden is some(before) {
       @garden is some(garden) and identical(garden.maze.survey, before.maze.survey)
     }
   }
+  // Everyone who's on the move has a route that's legal in this world's maze.
   claim if @trial is some(trial) { @garden is some(garden) and trial.is_in(garden.maze.survey) }
   claim every lantern in @lanterns {
     @garden is some(garden) and lantern.is_in(garden.maze.survey)
@@ -67,9 +71,6 @@ pub type World {
   } else {
     @crowd.visitors.is_empty()
   }
-  claim every method { @keeps_garden_of(old self) }
-  // Stones come with the entrance and with an order, and in no other way.
-  claim every method except [plant, order_stones] { @stones() == old @stones() }
 
 // Once a garden is planted it stays, with its gate and all of its paths.
 pub spec fn World.keeps_garden_of(self, earlier: World) -> Bool {
