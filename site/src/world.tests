@@ -37,6 +37,15 @@ test "holding the pointer over the lake brings the maze there, and hovering does
   expect world.paved().any(it => it.distance_to(square_under(at)) <= 4) == is_pulling
 }
 
+test "holding the pointer pulls the maze from a long side that has no junction" {
+  set_time_limit(120s)
+  at = vec2(44, 0)
+  var world = World(:atoll, vec2(30, 20), 3)
+  while world.phase == :growing { world.run(1) }
+  world.run(8, pointer: Pointer { at, is_pulling: true })
+  expect world.paved().any(it => it.distance_to(square_under(at)) <= 4)
+}
+
 test "a large island uses up the pile, and a delivery starts it growing again" {
   set_time_limit(120s)
   var world = World(:cloud, vec2(48, 36), 1)
