@@ -1,4 +1,5 @@
 import shading { vec2 }
+import ../rules/grid { Heading }
 import ./shapes { Shape }
 
 data Site { ground: Island, garden: Garden, gardener: Gardener }
@@ -140,6 +141,44 @@ test "wherever the entrance is, on any island, the maze grows on dry land and co
   expect paths.all(square => site.ground.inland_at(square) >= 2.2)
   plots = site.garden.loops.flat_map(it => it.plots())
   expect Set.of(plots).size == plots.size
+}
+
+fn Site.farthest_path(self, side: Heading) -> Square {
+  corners = @garden.loops.flat_map(it => it.corners())
+  corners.max_by(it => it.x * side.dx + it.y * side.dy) else panic("there's a loop")
+}
+
+// Holds the pointer straight out from one side of a copy of the maze, unless that's off the lake.
+// The maze may send out a wing that passes beside the pointer, but it mustn't stop short.
+fn Site.expect_to_reach_out(self, side: Heading) {
+  goal = @farthest_path(side).toward(side, distance: 12)
+  if not island.can_be_land(goal, margin: 4) { return }
+
+  var site = copy self
+  while site.garden.nearest_path(goal).distance_to(goal) > 4 {
+    work = site.gardener.tend(edit site.garden, edit site.ground, goal, is_reaching: true)
+    if work == :resting { break }
+  }
+
+  front = site.farthest_path(side)
+  expect (goal.x - front.x) * side.dx + (goal.y - front.y) * side.dy <= 4
+  expect site.garden.loops.all(it => it.clearance(site.ground) >= 2.2)
+}
+
+test "any maze, as it grows, comes out to a pointer that's held beyond any side" (
+  drawing: Drawing,
+  seed: u8,
+) {
+  set_time_limit(120s)
+  var site = drawing.site(seed), work = Work.planning
+  gate = site.garden.maze.survey.entrance.square
+  site.garden.deliver(3500)
+  while work != :resting {
+    work = site.gardener.tend(edit site.garden, edit site.ground, gate)
+    if work == :resting or (work is :grew(_) and site.garden.loops.size % 8 == 0) {
+      for side in Heading.all { site.expect_to_reach_out(side) }
+    }
+  }
 }
 
 test "the maze fills most of a broad island from an entrance in any part of it" {
