@@ -18,6 +18,7 @@ table Daring | clearance: F32  | delay: Int | breadth: Breadth {
   wading     | 0.4             | 0          | :modest
   spanning   | 0.4             | 0          | :whole_side
   afloat     | -island.far     | 0          | :modest
+  bridging   | -island.far     | 0          | :whole_side
   spent      | 0               | 0          | :modest
 }
 
@@ -74,7 +75,7 @@ fn Gardener.plan(
   is_reaching: Bool,
 ) -> Work {
   if @is_finished and not is_reaching { return :resting }
-  choice = if is_reaching { @bud_facing(focus, :afloat) } else { @next_bud(garden, ground, focus) }
+  choice = if is_reaching { @bud_to_reach(focus) } else { @next_bud(garden, ground, focus) }
   @is_finished = choice is none and not is_reaching
   (bud, daring) = choice else return :resting
   @untried = sprouts.propose(
@@ -97,6 +98,12 @@ fn Gardener.next_bud(self, garden: Garden, ground: Island, focus: Square) -> (Po
   meadow = try meadows.find_meadow(garden, ground)
   if @bud_facing(meadow, :wading) is some(choice) { return choice }
   @bud_facing(meadow, :spanning)
+}
+
+// A small loop would be a trap on a side that has no junctions, so a pull may span the side too.
+fn Gardener.bud_to_reach(self, goal: Square) -> (Pose, Daring)? {
+  if @bud_facing(goal, :afloat) is some(choice) { return choice }
+  @bud_facing(goal, :bridging)
 }
 
 // A bud where a path meets a side of the maze goes before one at a corner. It makes a crossing,
