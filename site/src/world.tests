@@ -56,6 +56,16 @@ test "a large island uses up the pile, and a delivery starts it growing again" {
   expect world.phase == :growing and world.paved().size > 1500
 }
 
+test "a pile that runs out while the pointer is held is reported before it's let go" {
+  set_time_limit(120s)
+  var world = World(:cloud, vec2(42, 28), 1)
+  world.run(120)
+  expect world.phase == :growing
+  world.run(20, pointer: Pointer { at: vec2(48, 36), is_pulling: true })
+  world.run(20, pointer: Pointer { at: vec2(-48, -36), is_pulling: true })
+  expect world.paved().size > 1490 and world.phase == :out_of_stones
+}
+
 type Coordinate = Int where -60 <= it <= 60
 type Deed = paint(Brush) | pull | order
 
