@@ -66,6 +66,27 @@ test "a pile that runs out while the pointer is held is reported before it's let
   expect world.paved().size > 1490 and world.phase == :out_of_stones
 }
 
+type FewStones = Int where 24 <= it <= 200
+type Across = Int where -46 <= it <= 46
+type Down = Int where -34 <= it <= 34
+
+test "a maze that has stopped short of the pointer for want of stones says so" (
+  stones: FewStones,
+  x: Across,
+  y: Down,
+  is_pulling: Bool,
+) {
+  set_time_limit(120s)
+  (start, at) = (opened(), vec2(F32(x), F32(y)))
+  var world = World { ..start, garden: Garden.plant(start.ground, Square { x: -2, y: 1 }, stones) }
+  expect world.phase == :growing
+  while world.phase != :out_of_stones {
+    if world.paved().any(it => it.distance_to(Square { x, y }) <= 8) { break }
+    expect world.time < 45
+    world.run(1, pointer: Pointer { at, is_pulling })
+  }
+}
+
 type Coordinate = Int where -60 <= it <= 60
 type Deed = paint(Brush) | pull | order
 
