@@ -213,8 +213,8 @@ fn World.grow(edit self, is_pulled: Bool) {
   is_reaching = is_pulled and garden.nearest_path(@focus).distance_to(@focus) > 4
   work = @gardener.tend(edit garden, edit @ground, @focus, is_reaching: is_reaching)
   match work {
-    :resting if is_reaching => {}
-    :resting => @phase = if @gardener.wants_stones { :out_of_stones } else { :grown }
+    :resting if @gardener.wants_stones => @phase = :out_of_stones
+    :resting => if not is_reaching { @phase = :grown }
     :grew(sprout) => {
       @phase = :growing
       @next_work_at = @time + if is_pulled { seconds_per_pulled_sprout } else { seconds_per_sprout }
