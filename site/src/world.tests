@@ -171,3 +171,11 @@ test "the maze holds still for a trial, and a lantern corrects a long way round"
   world.run(3)
   expect world.paved().size > before.size
 }
+
+test "a garden that has been on a 144 Hz screen for two days still grows" {
+  set_time_limit(120s)
+  var world = opened()
+  world.step(2 * 24 * 3600, none)
+  for _ in 0..5 * 144 { world.step(1.0 / 144.0, none) }
+  expect world.paved().size > 24
+}
