@@ -179,3 +179,15 @@ test "a garden that has been on a 144 Hz screen for two days still grows" {
   for _ in 0..5 * 144 { world.step(1.0 / 144.0, none) }
   expect world.paved().size > 24
 }
+
+type Days = Int where 0 <= it <= 60
+type FrameRate = Int where 10 <= it <= 360
+
+test "a garden of any age keeps time at any frame rate" (days: Days, rate: FrameRate) {
+  set_time_limit(120s)
+  var world = opened(shape: :open_water)
+  world.step(F32(days * 24 * 3600), none)
+  before = world.time
+  for _ in 0..rate { world.step(1 / F32(rate), none) }
+  expect 0.9 < world.time - before < 1.1
+}
