@@ -35,6 +35,8 @@ pub data Pointer { at: Vec2, is_pulling: Bool = false, brush: Brush? = none }
 
 pub type Phase = unplanted | growing | out_of_stones | grown
 
+// `time` is `age` rounded for the shaders. After a day or two, a frame is too short to add to an
+// F32.
 pub type World {
   pub readonly ground: Island,
   pub readonly garden: Garden? = none,
@@ -45,6 +47,7 @@ pub type World {
   pub readonly lanterns: List<Lantern> = [],
   pub readonly crowd: Crowd = Crowd(),
   pub readonly trial: Trial? = none,
+  age: F64 = 0.0,
   gardener: Gardener,
   rng: Rng,
   lanterns_sent: Int = 0,
@@ -174,7 +177,8 @@ pub fn World.end_trial(edit self) { @trial = none }
 // ## Time
 
 pub fn World.step(edit self, seconds: F32, pointer: Pointer?) {
-  @time += seconds
+  @age += F64(seconds)
+  @time = F32(@age)
   @tiles.follow_shore(seconds)
   @works.step(@time, seconds, @ground)
   if pointer is some(it) { @focus = square_under(it.at) }
