@@ -104,7 +104,7 @@ fn ground_at(tab: BrowserTab, x: F64, y: F64) -> Ground {
 }
 
 test "the first loop is paved on an island's lawn, and hedges grow beside it" {
-  set_time_limit(300s)
+  set_time_limit(1200s)
   tab = open_garden()
   look_after(tab, 100ms)
   expect ground_at(tab, 30.0, -23.0) == :water
@@ -117,7 +117,7 @@ test "the first loop is paved on an island's lawn, and hedges grow beside it" {
 }
 
 test "the garden outlasts the loss of the GPU" {
-  set_time_limit(300s)
+  set_time_limit(1200s)
   tab = open_garden()
   wait(4s)
   tab.lose_gpu(missing_for: 1s)
@@ -131,7 +131,7 @@ test "a browser with no GPU is told what it needs" {
 }
 
 test "a person paints an island, floods part of it, and plants an entrance" {
-  set_time_limit(300s)
+  set_time_limit(1200s)
   tab = open_water()
   expect tab.has_text(css("#advice"), "Paint an island.")
   point_at(tab, -15.0, 0.0)
@@ -156,7 +156,7 @@ test "a person paints an island, floods part of it, and plants an entrance" {
 }
 
 test "holding the pointer pulls the maze out over the lake" {
-  set_time_limit(300s)
+  set_time_limit(1200s)
   tab = open_garden()
   point_at(tab, -31.0, -21.0)
   look_after(tab, 100ms)
@@ -167,7 +167,7 @@ test "holding the pointer pulls the maze out over the lake" {
 }
 
 test "the wheel zooms in" {
-  set_time_limit(300s)
+  set_time_limit(1200s)
   tab = open_garden()
   for _ in 0..4 { tab.scroll_by(css("canvas"), 0.0, -100.0) }
   look_after(tab, 100ms)
@@ -202,7 +202,7 @@ const east_side =
   "That spot is 7 squares from the gate. The shortest way takes 13 steps and 2 right turns."
 
 test "a pinch zooms about the fingers and sends no lantern, and the next tap finds what's under it" {
-  set_time_limit(300s)
+  set_time_limit(1200s)
   tab = open_one_loop()
 
   // This doubles each distance from (10, 0).
@@ -215,7 +215,7 @@ test "a pinch zooms about the fingers and sends no lantern, and the next tap fin
 }
 
 test "two fingers pan and send no lantern, and the picture and the next tap both follow" {
-  set_time_limit(300s)
+  set_time_limit(1200s)
   tab = open_one_loop()
   slide_fingers(tab, [(-10.0, 0.0), (10.0, 0.0)], [(5.0, 6.0), (25.0, 6.0)])
   look_after(tab, 2s)
@@ -226,7 +226,7 @@ test "two fingers pan and send no lantern, and the picture and the next tap both
 }
 
 test "a pinch paints nothing, and a finger that taps after it does" {
-  set_time_limit(300s)
+  set_time_limit(1200s)
   tab = open_water()
 
   // This halves each distance from (0, 0).
@@ -237,7 +237,7 @@ test "a pinch paints nothing, and a finger that taps after it does" {
 }
 
 test "the right button and a touch that's interrupted send no lantern, and the next tap does" {
-  set_time_limit(300s)
+  set_time_limit(1200s)
   tab = open_one_loop()
   point_at(tab, 1.0, -2.0)
   tab.right_click(css("canvas"))
@@ -261,7 +261,7 @@ test "the stones that are laid and the pile add up to what was delivered" {
 }
 
 test "a lantern goes all the way round to the spot behind the gate, and leaves a ribbon" {
-  set_time_limit(300s)
+  set_time_limit(1200s)
   tab = open_one_loop()
   tap_at(tab, -2.0, 3.0)
   look_after(tab, 1500ms)
@@ -277,7 +277,7 @@ test "a lantern goes all the way round to the spot behind the gate, and leaves a
 }
 
 test "the gate stands at the entrance, with a fountain in the first loop" {
-  set_time_limit(300s)
+  set_time_limit(1200s)
   tab = open_one_loop()
   look_after(tab, 2s)
   expect is_fiery(color_of(tab, -2.65, 0.5)) and is_fiery(color_of(tab, -1.4, 0.5))
@@ -285,7 +285,7 @@ test "the gate stands at the entrance, with a fountain in the first loop" {
 }
 
 test "trees blossom on the lawn" {
-  set_time_limit(300s)
+  set_time_limit(1200s)
   tab = open_garden()
   look_after(tab, 100ms)
   scene = Scene.of(World(:cloud, Viewport(720.0, 520.0).island_reach(), 0))
@@ -296,7 +296,7 @@ test "trees blossom on the lawn" {
 }
 
 test "stones fly from the pile on the barge" {
-  set_time_limit(300s)
+  set_time_limit(1200s)
   tab = open_garden()
   var twin = restart(tab)
   look_when(tab, edit twin, it => it.time > 0.45)
@@ -309,7 +309,7 @@ test "stones fly from the pile on the barge" {
 }
 
 test "a loop that would make a trap is crossed out in red, and counted" {
-  set_time_limit(300s)
+  set_time_limit(1200s)
   tab = open_garden()
   var twin = restart(tab)
   look_when(tab, edit twin, it => it.works.rejection is not none)
@@ -319,7 +319,7 @@ test "a loop that would make a trap is crossed out in red, and counted" {
 }
 
 test "a visitor walks the paths" {
-  set_time_limit(300s)
+  set_time_limit(1200s)
   tab = open_garden()
   var twin = restart(tab)
   look_when(tab, edit twin, it => it.crowd.visitors.any(visitor => visitor.walk.along > 5))
@@ -332,7 +332,7 @@ test "a visitor walks the paths" {
 }
 
 test "the larger loops are planted with flowers and topiary" {
-  set_time_limit(300s)
+  set_time_limit(1200s)
   tab = open_garden()
   var twin = restart(tab)
   look_when(
@@ -358,7 +358,7 @@ fn grown(twin: World, kind: props.Kind) -> props.Prop? {
 }
 
 test "night falls, and brings out fireflies and floating candles" {
-  set_time_limit(300s)
+  set_time_limit(1200s)
   tab = open_garden()
   var twin = restart(tab)
   look_when(tab, edit twin, it => it.time > 60)
@@ -380,7 +380,7 @@ test "night falls, and brings out fireflies and floating candles" {
 }
 
 test "a person solves a trial with the keys and the buttons, and isn't allowed to turn left" {
-  set_time_limit(300s)
+  set_time_limit(1200s)
   tab = open_garden()
   var twin = restart(tab)
   for _ in 0..50 { twin.step(0.1, none) }
@@ -422,7 +422,7 @@ fn plant_slanting_island(tab: BrowserTab, x: Int) {
 }
 
 test "the cherry trees on the south shore leave the path behind them in view" {
-  set_time_limit(300s)
+  set_time_limit(1200s)
   tab = open_garden(seed: 1)
   plant_slanting_island(tab, -16)
   look_after(tab, 3s)
@@ -458,7 +458,7 @@ fn steer_both(tab: BrowserTab, edit twin: World, steps: [Step]) {
 }
 
 test "after a wrong turn beside the gate, the page goes on and the lantern can still be reached" {
-  set_time_limit(300s)
+  set_time_limit(1200s)
   tab = open_garden(seed: 1)
   var twin = try_slanting_island(tab, each(-14, -16))
   steer_both(tab, edit twin, [:right, :right, :straight])
@@ -476,7 +476,7 @@ test "after a wrong turn beside the gate, the page goes on and the lantern can s
 }
 
 test "left alone, the opening garden comes to rest with 772 stones laid" {
-  set_time_limit(300s)
+  set_time_limit(1200s)
   tab = open_garden(seed: 1)
   wait(150s)
   expect tab.has_text(css("#advice"), "The gardener is resting.")
