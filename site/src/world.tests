@@ -30,6 +30,13 @@ test "an entrance needs land, and there's only ever one" {
   expect not world.plant(Square { x: -10, y: 5 })
 }
 
+test "a stroke begins with the whole brush, where the finger came down" {
+  var world = opened(shape: :open_water)
+  world.paint(:land, vec2(0, 0), vec2(1.9, 0))
+  expect [-8, -7, 9, 10].map(x => world.ground.inland_at(Square { x, y: 0 }) > 0)
+    == [false, true, true, false]
+}
+
 test "holding the pointer over the lake brings the maze there, and hovering doesn't" {
   (at, is_pulling) = (vec2(-38, -24), each(true, false))
   var world = opened()
