@@ -1,6 +1,7 @@
 import shading { vec2 }
 import ./garden/island
 import ./garden/meadows
+import ./places { middle_of }
 
 fn opened(shape: Shape = :cloud) -> World { World(shape, vec2(30, 20), 1) }
 
@@ -91,6 +92,19 @@ test "a maze that has stopped short of the pointer for want of stones says so" (
     if world.paved().any(it => it.distance_to(Square { x, y }) <= 8) { break }
     expect world.time < 45
     world.run(1, pointer: Pointer { at, is_pulling })
+  }
+}
+
+test "a stroke covers all that the brush stood on, at both of its ends" (
+  brush: Brush,
+  ends: [(Across, Down); 2],
+) {
+  var world = opened(shape: if brush == :land { :open_water } else { :cloud })
+  spots = ends.map(((x, y)) => Square { x, y })
+  world.paint(brush, middle_of(spots[0]), middle_of(spots[1]))
+  for square in spots.flat_map(it => island.disc(it, brush.radius)) {
+    if not island.can_be_land(square) or world.garden?.stands_on(square) == true { continue }
+    expect (world.ground.inland_at(square) > 0) == (brush == :land)
   }
 }
 
