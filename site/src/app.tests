@@ -439,7 +439,6 @@ fn try_slanting_island(tab: BrowserTab, x: Int) -> World {
 
   var twin = World(:open_water, Viewport(720.0, 520.0).island_reach(), 1)
   (from, to) = (shading.vec2(-14, 10), shading.vec2(14, -12))
-  twin.paint(:land, from, from)
   twin.paint(:land, from, to)
   expect twin.plant(Square { x, y: 9 })
   for _ in 0..600 { twin.step(0.1, none) }

@@ -126,7 +126,7 @@ pub fn World.plant(edit self, near: Square) -> Bool {
 pub fn World.paint(edit self, brush: Brush, from: Vec2, to: Vec2) {
   dabs = ((to - from).length() / 2).to_int_clamped(0, 200) + 1
   var squares = List<Square>()
-  for dab in 1..=dabs {
+  for dab in 0..=dabs {
     squares.extend(island.disc(square_under(from.mix(to, F32(dab) / F32(dabs))), brush.radius))
   }
 

@@ -135,7 +135,6 @@ test "whatever a person does, every path stays, on dry land" (
 fn slanting(entrance: Square, to: Vec2 = vec2(14, -12), seed: Int = 1) -> World {
   var world = World(:open_water, vec2(30, 20), seed)
   from = vec2(-14, 10)
-  world.paint(:land, from, from)
   world.paint(:land, from, to)
   expect world.plant(entrance)
   world

@@ -6,7 +6,6 @@ import ./journeys
 // An island that's one stroke of the brush.
 fn painted(from: Vec2, to: Vec2, entrance: Square, seed: Int) -> World {
   var world = World(:open_water, vec2(30, 20), seed)
-  world.paint(:land, from, from)
   world.paint(:land, from, to)
   expect world.plant(entrance)
   world
