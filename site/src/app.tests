@@ -518,3 +518,12 @@ test "the controls fit a phone, and a finger can send a lantern" {
   wait(100ms)
   expect tab.has_text(css("#caption"), "The shortest way takes")
 }
+
+test "New garden fits on a phone that's 320 pixels wide" {
+  tab = open_blank_tab()
+  tab.resize(320, 568)
+  tab.visit("/")
+  wait(200ms)
+  box = tab.bounding_box("New garden")
+  expect box.x + box.width <= 320.0
+}
