@@ -527,3 +527,33 @@ test "New garden fits on a phone that's 320 pixels wide" {
   box = tab.bounding_box("New garden")
   expect box.x + box.width <= 320.0
 }
+
+fn expect_buttons_to_fit(tab: BrowserTab, width: Int) {
+  wait(200ms)
+  bar = tab.bounding_box(css(".toolbar"))
+  expect bar.x >= 0.0 and bar.x + bar.width <= F64(width)
+  labels = tab.texts(css(".toolbar > button"))
+  expect labels.size >= 4
+  for label in labels {
+    box = tab.bounding_box(css(".toolbar > button", text: label))
+    expect box.x >= bar.x and box.x + box.width <= bar.x + bar.width
+  }
+}
+
+// The style sheet changes above 600 and 820 pixels.
+test "every button of every toolbar fits, from the smallest phone up" {
+  set_time_limit(1200s)
+  tab = open_blank_tab()
+  tab.add_touch_screen()
+  width = each(280, 320, 360, 601, 821)
+  tab.resize(width, 600)
+  tab.visit("/")
+  expect_buttons_to_fit(tab, width)
+  tab.click("Try it")
+  expect_buttons_to_fit(tab, width)
+  tab.click("Leave")
+  wait(200ms)
+  tab.click("New garden")
+  tab.click("Open water")
+  expect_buttons_to_fit(tab, width)
+}
