@@ -44,3 +44,10 @@ footer.overlay { bottom: 0; padding: 0.6rem; flex-direction: column; align-items
   .title h1 { font-size: 1.35rem; }
   .tally dd { font-size: 1.1rem; }
 }
+
+@media (max-width: 359px) {
+  footer.overlay { padding-inline: 0.2rem; }
+  .toolbar { gap: 0; }
+  .toolbar hr { margin-inline: 0.1rem; }
+  .toolbar > button { flex: 0 1 auto; min-width: min-content; padding-inline: 0.3rem; }
+}
