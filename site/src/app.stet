@@ -15,7 +15,7 @@ import ./places { square_under }
 import ./rules/grid { Heading, Square }
 import ./rules/maze { Maze }
 import ./status { Status }
-import ./world { World }
+import ./world { World, stones_per_delivery }
 
 // A new maze only comes with a new garden, so nothing else can start one over.
 claim never uses Maze.new except [Garden.plant]
@@ -82,6 +82,21 @@ fn obey(edit world: World, request: Request, canvas: HTMLCanvasElement) {
     world.stones() == old world.stones()
   }
 
+  // Those would hold if it ignored every request, so it has to do what's asked too.
+  claim if old world.garden is not none {
+    match request {
+      :tap(at) => world.has_sent_lantern_to(square_under(at))
+      :order_stones => world.stones() == old world.stones() + stones_per_delivery
+      :steer(step) => world.follows_choice(old world, step)
+      :head(heading) => if (old world).trial?.step_toward(heading) is some(step) {
+        world.follows_choice(old world, step)
+      } else {
+        identical(world, old world)
+      }
+      else => true
+    }
+  }
+
   match request {
     :start(shape) => world = new_world(shape, canvas)
     :tap(at) => tap(edit world, square_under(at))
@@ -105,7 +120,7 @@ fn head(edit world: World, heading: Heading) {
 }
 
 fn tap(edit world: World, square: Square) {
-  if world.phase == :unplanted {
+  if world.garden is none {
     if not world.plant(square) { toasts.show("An entrance needs more lawn than that.") }
   } else {
     world.send_lantern(square)

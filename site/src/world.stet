@@ -64,6 +64,12 @@ pub type World {
       @garden is some(garden) and identical(garden.maze.survey, before.maze.survey)
     }
   }
+  // Nothing but a person's choice takes a trial any farther.
+  claim every method except [start_trial, steer, end_trial] {
+    if old @trial is some(before) {
+      @trial is some(trial) and trial.goal == before.goal and trial.walk.route == before.walk.route
+    }
+  }
   // Everyone who's on the move has a route that's legal in this world's maze.
   claim if @trial is some(trial) { @garden is some(garden) and trial.is_in(garden.maze.survey) }
   claim every lantern in @lanterns {
@@ -146,12 +152,7 @@ pub fn World.order_stones(edit self) {
 
 // A spot that isn't on a path gets its lantern at the nearest square that is.
 pub fn World.send_lantern(edit self, spot: Square) {
-  claim if @garden is some(garden) {
-    @lanterns.last() is some(sent)
-      and sent.out.route.last() is some(arrival)
-      and garden.is_nearest_path(arrival.square, spot)
-      and sent.is_shortest_trip(garden.maze, arrival.square)
-  }
+  claim @has_sent_lantern_to(spot)
 
   garden = @garden else return
   @lanterns.push(Lantern.send(garden.maze, garden.nearest_path(spot), @lanterns_sent))
@@ -159,17 +160,37 @@ pub fn World.send_lantern(edit self, spot: Square) {
   if @lanterns.size > most_lanterns { _ = @lanterns.remove(0) }
 }
 
+pub spec fn World.has_sent_lantern_to(self, spot: Square) -> Bool {
+  if @garden is some(garden) {
+    @lanterns.last() is some(sent)
+      and sent.out.route.last() is some(arrival)
+      and garden.is_nearest_path(arrival.square, spot)
+      and sent.is_shortest_trip(garden.maze, arrival.square)
+  }
+}
+
 pub fn World.start_trial(edit self) {
+  claim if @garden is some(garden) {
+    @trial is some(trial) and trial.has_made_no_choice(garden.maze.survey)
+  }
+
   garden = @garden else return
   @trial = Trial(garden.maze, find_detour(garden.maze, edit @rng))
   @lanterns.clear()
 }
 
 pub fn World.steer(edit self, step: Step) {
+  claim @follows_choice(old self, step)
   claim never panics
   claim terminates
 
   if edit @trial is some(trial) and @garden is some(garden) { trial.steer(garden.maze, step) }
+}
+
+pub spec fn World.follows_choice(self, earlier: World, step: Step) -> Bool {
+  if earlier.trial is some(before) and @garden is some(garden) {
+    @trial is some(trial) and trial.follows_choice(before, step, garden.maze.survey)
+  }
 }
 
 pub fn World.end_trial(edit self) { @trial = none }

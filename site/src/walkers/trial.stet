@@ -36,10 +36,14 @@ spec fn skips_nothing(paved: Set<Square>, route: [Pose], first: Size, goal: Squa
   every i in first..route.size - 1 { route[i].square != goal and not is_junction(paved, route[i]) }
 }
 
+pub spec fn Trial.has_made_no_choice(self, paths: Survey) -> Bool {
+  skips_nothing(paths.paved, @walk.route, 0, @goal)
+}
+
 pub fn Trial.new(maze: Maze, goal: Square) -> Trial {
   proved require maze.is_paved(goal)
   claim result.is_in(maze.survey) and result.goal == goal
-  claim skips_nothing(maze.survey.paved, result.walk.route, 0, goal)
+  claim result.has_made_no_choice(maze.survey)
   claim never panics
   claim terminates
 
@@ -51,21 +55,22 @@ pub fn Trial.new(maze: Maze, goal: Square) -> Trial {
 
 pub fn Trial.steer(edit self, maze: Maze, step: Step) {
   proved require @is_in(maze.survey)
-  spec before = old @walk.route
-  claim @is_in(maze.survey)
-  claim if old @ends_at_goal() {
-    identical(self, old self)
-  } else {
-    @walk.route.starts_with(before + [before[before.size - 1].after(step)])
-      and skips_nothing(maze.survey.paved, @walk.route, before.size, @goal)
-  }
-
+  claim @is_in(maze.survey) and @follows_choice(old self, step, maze.survey)
   claim never panics
   claim terminates
 
   if @ends_at_goal() { return }
   @walk.route.push(@walk.end().after(step))
   @go_to_next_choice(maze)
+}
+
+// The walk has gone on by the step that was chosen, unless it was over already.
+pub spec fn Trial.follows_choice(self, earlier: Trial, step: Step, paths: Survey) -> Bool {
+  if earlier.ends_at_goal() { return identical(self, earlier) }
+  before = earlier.walk.route
+  @goal == earlier.goal
+    and @walk.route.starts_with(before + [before[before.size - 1].after(step)])
+    and skips_nothing(paths.paved, @walk.route, before.size, @goal)
 }
 
 // The step that leaves the junction this way. It's none for a left turn or a U-turn.
