@@ -9,7 +9,7 @@ A hedge maze grows on an island, a whole loop at a time, for walkers who can nev
 ## What you can do
 
 - **Point,** and the maze grows there first. **Hold,** and it hurries to you, even across the water.
-- **Tap** any spot. A lantern goes from the gate to the nearest path by the shortest legal route, and then comes home.
+- **Tap** any spot. A lantern goes from the gate to the nearest path by the shortest legal route, and then comes home. Twelve can be out at once, and another puts out the oldest.
 - **Paint** more lawn, or **Flood** some. For a garden of your own, choose **New garden**, then **Open water**, paint an island and plant its **Entrance**.
 - **Try it** yourself, with the buttons or the arrow keys, and see whether you can match the shortest route.
 - Order **More stones** when the pile runs out.
@@ -35,7 +35,7 @@ Of the whole `World`, whatever is done to it and however much time passes:
 - **Every square of path uses one stone.** The paths and the pile add up to the first 1,500 stones and 300 for each order, and the pile never goes below zero. The figures that are handed to the page add up in the same way.
 - **A tap sends a lantern to the nearest path, by the shortest legal route.** It comes home by the shortest too, from where it arrives and facing as it does. That's in the maze as it stands when it's sent, so a loop that's added later may open a short cut. Nearest is counted in squares across and down.
 - **A visitor's route is legal,** and once the visitor is tired, that route ends at the gate.
-- **In Try it, the walk is legal, and stops just at the lantern or where both ways are open.** A choice takes the step that was chosen, and can't panic or send the walker round for ever. The maze holds still meanwhile.
+- **In Try it, the walk is legal, and stops just at the lantern or where both ways are open.** Only a choice takes it past a junction. A choice takes the step that was chosen, and can't panic or send the walker round for ever. The maze holds still meanwhile.
 - **"Perfect!" is only said of a walk that nothing could beat,** and is said to everyone who finishes in as few steps as a lantern would take.
 
 ### Where the proofs stop
@@ -46,12 +46,15 @@ Of the whole `World`, whatever is done to it and however much time passes:
 
 ### Only tested
 
-- The maze does grow. It grows toward the pointer, stays on dry land and comes to rest, from generated entrances on generated islands. Each ready-made island has room for its entrance in any window.
+- An entrance can be planted, and the maze does grow. It grows toward the pointer, has land under every path and comes to rest, from generated entrances on generated islands. Each ready-made island has room for its entrance in any window.
+- A maze comes out as far as a pointer that's held straight out from any side, and the page says so if the stones run out first.
 - It fills most of an island, for the islands, entrances and seeds that the tests list. That can fail for others, as the next section says.
 - A trap of either kind is crossed out and counted. If a walker could get home but not to every path, the cross is at the gate.
-- A lantern gets home, and a visitor only leaves by the gate.
+- A garden keeps time at any frame rate, for two months at least. After a week or so of being on screen, its picture moves less smoothly.
+- A lantern that isn't put out gets home, and a visitor only leaves by the gate.
 - Taps, holds, strokes, pinches and pans do what's said above, and a pinch or a pan neither paints nor sends a lantern. A test's browser can't drag with the right button, so that's tested on made-up events, in hand.tests.
 - No grown tree covers a finished path or a steering arrow. A tree that's in a new loop's way is felled, and one that would hide its path is cut back, both within a second. Trees on the open lawn stay.
+- Every button fits in a window that's 280 pixels wide or more.
 - The page shows the right figures and captions, and the picture has the lake, lawn, paving, hedges, gate, courts, trees, barge, flying stones, refusals, lanterns, people and night lights where they should be. It has only been run on Chromium's software GPU.
 
 A claim can be wrong too, so slow models check the proved rules a second way. The one in maze.tests judges additions, and the one in deeds.tests follows whole sessions of generated deeds.
@@ -60,7 +63,16 @@ A claim can be wrong too, so slow models check the proved rules a second way. Th
 
 A walker who turns right at every chance goes round the block on its right, and would be stuck at a corner that bent the other way. So each loop is a rectangle, and the maze can only widen from its corners. That leaves some lawn over. Where a narrow neck would shut off a whole meadow, the gardener widens the shore to get through, so a thin island may end up fatter than it was painted. If that isn't enough, it lays a long loop down a whole side of the maze.
 
-Even so, lawn in a pocket between two wings of the maze can stay bare, and holding the pointer there seldom helps. Of about 3,500 mazes that were planted at random on broad islands, 48 left such a meadow, and three filled less than half of their island. The worst filled a third.
+Even so, a pocket between two wings of the maze can stay bare, and holding the pointer there doesn't always help. Of about 3,500 mazes that were planted at random on broad islands, 48 left such a meadow, and three filled less than half of their island. The worst filled a third. Narrow islands fare worse: on a phone, one Atoll in ten fills less than half.
+
+## Open questions
+
+The spec doesn't settle these.
+
+- **Are bare pockets acceptable?** To avoid them, the gardener would have to plan several loops ahead, or change the painted shape more than it does.
+- **Should New garden ask first, and should a garden outlast a reload?** Today either one loses the garden for good.
+- **Should the keyboard be able to do all that the pointer does?** Today it can press the buttons and steer in Try it. It can't paint, flood, plant, pull, send a lantern, zoom or pan.
+- **Should a lantern take a short cut that opens after it's sent?** Today it keeps its route, and its caption keeps the old count. While a maze is young, one opens for about one lantern in eight.
 
 ## The code
 
