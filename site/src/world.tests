@@ -1,7 +1,9 @@
 import shading { vec2 }
 import ./garden/island
+import ./garden/lawns
 import ./garden/meadows
 import ./places { middle_of }
+import ./viewport { Viewport }
 
 fn opened(shape: Shape = :cloud) -> World { World(shape, vec2(30, 20), 1) }
 
@@ -20,6 +22,24 @@ test "the maze grows by itself, and the tiles show just the squares that are pav
     square = island.square_at(index)
     expect world.tiles.is_paved(square) == paved.has(square)
   }
+}
+
+// The garden that the page offers in a window of this size.
+fn offered(shape: Shape, window: (F64, F64), seed: Int) -> World {
+  World(shape, Viewport(window.0, window.1).island_reach(), seed)
+}
+
+fn World.percent_filled(self, lawn: [Square]) -> Int {
+  lawns.percent_filled(lawn, @garden else panic("it's planted"))
+}
+
+test "these untouched Atolls fill at least half of their lawn" {
+  set_time_limit(120s)
+  (window, seed) = each(((390.0, 844.0), 42), ((720.0, 520.0), 43), ((320.0, 568.0), 51))
+  var world = offered(:atoll, window, seed)
+  lawn = lawns.lawn_of(world.ground)
+  while world.phase == :growing { world.run(1) }
+  expect world.percent_filled(lawn) >= 50
 }
 
 test "an entrance needs land, and there's only ever one" {

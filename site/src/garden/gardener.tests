@@ -1,5 +1,6 @@
 import shading { vec2 }
 import ../rules/grid { Heading }
+import ./lawns
 import ./shapes { Shape }
 
 data Site { ground: Island, garden: Garden, gardener: Gardener }
@@ -33,11 +34,7 @@ fn Site.finish(edit self, focus: Square = Square { x: 0, y: 0 }) {
   while @gardener.tend(edit @garden, edit @ground, focus) != :resting {}
 }
 
-fn Site.percent_filled(self) -> Int {
-  lawn = island.disc(Square { x: 0, y: 0 }, 40)
-    .filter(it => it.x % 2 != 0 and it.y % 2 != 0 and @ground.inland_at(it) > 3.6)
-  100 * lawn.count(it => @garden.encloses(it)) / lawn.size
-}
+fn Site.percent_filled(self) -> Int { lawns.percent_filled(lawns.lawn_of(@ground), @garden) }
 
 // Some lawn is always left over, where a corner of the maze has met the shore.
 test "the maze fills most of an island, and leaves its shape alone" {
