@@ -42,6 +42,29 @@ test "these untouched Atolls fill at least half of their lawn" {
   expect world.percent_filled(lawn) >= 50
 }
 
+// A maze only gains plots, so it needn't be watched past the half.
+fn fills_half(take world: World) -> Bool {
+  lawn = lawns.lawn_of(world.ground)
+  while world.percent_filled(lawn) < 50 {
+    if world.phase != :growing { return false }
+    for _ in 0..20 { world.grow(false) }
+  }
+
+  true
+}
+
+test "each ready-made island fills half of its lawn, for all but one of 200 seeds" {
+  set_time_limit(1200s)
+  shape = each(Shape.cloud, Shape.heart, Shape.atoll)
+  window = each((390.0, 844.0), (320.0, 568.0), (720.0, 520.0))
+  var misses = List<Int>()
+  for seed in 1..=200 {
+    if not fills_half(offered(shape, window, seed)) { misses.push(seed) }
+  }
+
+  expect misses.size <= 1
+}
+
 test "an entrance needs land, and there's only ever one" {
   var world = opened(shape: :open_water)
   spot = Square { x: 10, y: 5 }
