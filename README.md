@@ -48,6 +48,7 @@ Of the whole `World`, whatever is done to it and however much time passes:
 
 - An entrance can be planted, and the maze does grow. It grows toward the pointer, has land under every path and comes to rest, from generated entrances on generated islands. Each ready-made island has room for its entrance in any window.
 - A maze comes out as far as a pointer that's held straight out from any side, and the page says so if the stones run out first.
+- Left untouched, Cloud, Heart and Atoll each fill at least half of the lawn that they began with, for all but one at most of seeds 1 to 200, at 390 by 844, 320 by 568 and 720 by 520.
 - It fills most of an island, for the islands, entrances and seeds that the tests list. That can fail for others, as the next section says.
 - A trap of either kind is crossed out and counted. If a walker could get home but not to every path, the cross is at the gate.
 - A garden keeps time at any frame rate, for two months at least. After a week or so of being on screen, its picture moves less smoothly.
@@ -63,7 +64,7 @@ A claim can be wrong too, so slow models check the proved rules a second way. Th
 
 A walker who turns right at every chance goes round the block on its right, and would be stuck at a corner that bent the other way. So each loop is a rectangle, and the maze can only widen from its corners. That leaves some lawn over. Where a narrow neck would shut off a whole meadow, the gardener widens the shore to get through, so a thin island may end up fatter than it was painted. If that isn't enough, it lays a long loop down a whole side of the maze.
 
-Even so, a pocket between two wings of the maze can stay bare, and holding the pointer there doesn't always help. Of about 3,500 mazes that were planted at random on broad islands, 48 left such a meadow, and three filled less than half of their island. The worst filled a third. Narrow islands fare worse: on a phone, one Atoll in ten fills less than half.
+Even so, a pocket between two wings of the maze can stay bare, and holding the pointer there doesn't always help. Of about 3,500 mazes that were planted at random on broad islands, 48 left such a meadow, and three filled less than half of their island. The worst filled a third. Narrow islands fare worse. The Atoll's entrance is placed to avoid that, and in the three windows above none of the 200 seeds misses. In 40 other windows, 6 of 1,600 Atolls still filled less than half, and the worst filled 39%.
 
 ## Open questions
 

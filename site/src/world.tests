@@ -90,8 +90,9 @@ test "holding the pointer over the lake brings the maze there, and hovering does
 
 test "holding the pointer pulls the maze from a long side that has no junction" {
   set_time_limit(120s)
-  at = vec2(44, 0)
-  var world = World(:atoll, vec2(30, 20), 3)
+  (at, reach) = (vec2(44, 0), vec2(30, 20))
+  var world = World { ..World(:open_water, reach, 3), ground: Shape.atoll.island(reach) }
+  expect world.plant(Square { x: -21, y: 1 })
   while world.phase == :growing { world.run(1) }
   world.run(8, pointer: Pointer { at, is_pulling: true })
   expect world.paved().any(it => it.distance_to(square_under(at)) <= 4)

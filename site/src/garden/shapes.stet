@@ -15,8 +15,11 @@ pub fn Shape.island(self, reach: Vec2) -> Island {
   Island(square => @covers(vec2(F32(square.x), F32(square.y)) / reach))
 }
 
+// The atoll's entrance was found by trial. From most other places on its ring, the maze is more
+// often shut in early.
 pub fn Shape.place_for_entrance(self, reach: Vec2) -> Square {
-  Square { x: if self == :atoll { (reach.x * -0.7).to_int_clamped() } else { -2 }, y: 1 }
+  if self != :atoll { return Square { x: -2, y: 1 } }
+  Square { x: (reach.x * -0.6).to_int_clamped(), y: (reach.y * 0.3).to_int_clamped() }
 }
 
 // Each shape reaches from about -1 to 1.
