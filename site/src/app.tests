@@ -52,6 +52,8 @@ fn figure(tab: BrowserTab, id: Str) -> Int {
   tab.texts(css("#{id}"))[0].replace(",", "").to_int() else panic("it's a number")
 }
 
+fn advice_in(tab: BrowserTab) -> Text { tab.texts(css("#advice"))[0] }
+
 fn open_water() -> BrowserTab {
   tab = open_garden()
   tab.click("New garden")
@@ -478,8 +480,17 @@ test "left alone, the opening garden comes to rest with 772 stones laid" {
   set_time_limit(1200s)
   tab = open_garden(seed: 1)
   wait(150s)
-  expect tab.has_text(css("#advice"), "The gardener is resting.")
+  expect advice_in(tab) == "The gardener is resting. Paint more lawn, or hold to pull the maze."
   expect (figure(tab, "paved"), figure(tab, "pile")) == (772, 728)
+}
+
+test "a maze that rests beside a meadow says that the gardener can't reach it" {
+  set_time_limit(1200s)
+  tab = open_garden(seed: 5)
+  wait(150s)
+  expect figure(tab, "paved") == 666
+  expect advice_in(tab)
+    == "The gardener can't reach the bare lawn. Hold to pull the maze, or reshape the shore."
 }
 
 // Makes each choice on a route, with the keys and the buttons by turns.
