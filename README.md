@@ -47,6 +47,7 @@ Of the whole `World`, whatever is done to it and however much time passes:
 ### Only tested
 
 - An entrance can be planted, and the maze does grow. It grows toward the pointer, has land under every path and comes to rest, from generated entrances on generated islands. Each ready-made island has room for its entrance in any window.
+- When the maze rests, the page says that the gardener can't reach the bare lawn just if a meadow is left. That's lawn that's far from both the paths and the shore, and is joined to the maze by land.
 - A maze comes out as far as a pointer that's held straight out from any side, and the page says so if the stones run out first.
 - Left untouched, Cloud, Heart and Atoll each fill at least half of the lawn that they began with, for all but one at most of seeds 1 to 200, at 390 by 844, 320 by 568 and 720 by 520.
 - It fills most of an island, for the islands, entrances and seeds that the tests list. That can fail for others, as the next section says.

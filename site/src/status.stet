@@ -84,4 +84,5 @@ pub table advice(mode: Mode, phase: Phase) -> Str {
   _                   | :growing       => "The maze grows toward your pointer. Tap any spot to send a lantern."
   _                   | :out_of_stones => "The pile is running out. Order more stones to go on."
   _                   | :grown         => "The gardener is resting. Paint more lawn, or hold to pull the maze."
+  _                   | :shut_out      => "The gardener can't reach the bare lawn. Hold to pull the maze, or reshape the shore."
 }

@@ -1,6 +1,5 @@
 import shading { vec2 }
 import ./garden/meadows
-import ./garden/shapes { Shape }
 import ./places { middle_of }
 import ./rules/grid { Square }
 import ./world { Brush }

@@ -6,6 +6,7 @@ import ./garden/garden { Garden }
 import ./garden/gardener { Gardener }
 import ./garden/island { Island }
 import ./garden/loops { Loop }
+import ./garden/meadows
 import ./garden/shapes { Shape }
 import ./picture/tiles { Tiles }
 import ./places { square_under }
@@ -33,7 +34,8 @@ pub table Brush | radius: Int {
 // A pointer that's held down pulls the maze toward it.
 pub data Pointer { at: Vec2, is_pulling: Bool = false, brush: Brush? = none }
 
-pub type Phase = unplanted | growing | out_of_stones | grown
+// A maze that's at rest is `shut_out` if a meadow is left, and otherwise `grown`.
+pub type Phase = unplanted | growing | out_of_stones | grown | shut_out
 
 // `time` is `age` rounded for the shaders. After a day or two, a frame is too short to add to an
 // F32.
@@ -139,7 +141,9 @@ pub fn World.paint(edit self, brush: Brush, from: Vec2, to: Vec2) {
   if brush == :water and @garden is some(garden) { squares.retain(it => not garden.stands_on(it)) }
   if not @ground.paint(squares, brush == :land) { return }
   @tiles.reshape(@ground)
-  if @garden is some(garden) { @gardener.start_over(garden) }
+  garden = @garden else return
+  @gardener.start_over(garden)
+  if @phase == :shut_out { @phase = phase_at_rest(garden, @ground) }
 }
 
 pub fn World.order_stones(edit self) {
@@ -236,10 +240,13 @@ fn World.grow(edit self, is_pulled: Bool) {
   if @trial is not none { return }
   edit garden = @garden else return
   is_reaching = is_pulled and garden.nearest_path(@focus).distance_to(@focus) > 4
+
+  // Looking for a meadow is slow, so it's done once for each rest.
+  if @gardener.is_finished and not is_reaching { return }
   work = @gardener.tend(edit garden, edit @ground, @focus, is_reaching: is_reaching)
   match work {
     :resting if @gardener.wants_stones => @phase = :out_of_stones
-    :resting => if not is_reaching { @phase = :grown }
+    :resting => if not is_reaching { @phase = phase_at_rest(garden, @ground) }
     :grew(sprout) => {
       @phase = :growing
       @next_work_at = @time + if is_pulled { seconds_per_pulled_sprout } else { seconds_per_sprout }
@@ -252,6 +259,10 @@ fn World.grow(edit self, is_pulled: Bool) {
     }
     :planning | :refused(_, _) => {}
   }
+}
+
+fn phase_at_rest(garden: Garden, ground: Island) -> Phase {
+  if meadows.find_meadow(garden, ground) is none { :grown } else { :shut_out }
 }
 
 // The stones of new loops land one after another, spreading from where they sprouted.

@@ -29,7 +29,7 @@ pub type Gardener {
   buds: Map<Pose, Daring> = Map(),
   untried: List<Sprout> = [],
   rng: Rng,
-  is_finished: Bool = false,
+  pub readonly is_finished: Bool = false,
   pub readonly wants_stones: Bool = false,
 }
 
