@@ -493,6 +493,24 @@ test "a maze that rests beside a meadow says that the gardener can't reach it" {
     == "The gardener can't reach the bare lawn. Hold to pull the maze, or reshape the shore."
 }
 
+test "a hold that the maze can't get any nearer to is told so, until it's let go" {
+  set_time_limit(1200s)
+  tab = open_garden(seed: 1)
+  wait(150s)
+  for _ in 0..5 { tab.click("More stones") }
+
+  // This halves each distance from (0, 0), so the hold is on the square (62, 0).
+  slide_fingers(tab, [(-20.0, 0.0), (20.0, 0.0)], [(-10.0, 0.0), (10.0, 0.0)])
+  point_at(tab, 31.0, 0.0)
+  tab.pointer_down()
+  wait(20s)
+  expect figure(tab, "paved") > 772
+  expect advice_in(tab) == "The maze can't get any nearer. Try holding somewhere else."
+  tab.pointer_up()
+  wait(100ms)
+  expect advice_in(tab) == "The gardener is resting. Paint more lawn, or hold to pull the maze."
+}
+
 // Makes each choice on a route, with the keys and the buttons by turns.
 fn steer_along(tab: BrowserTab, maze: Maze, route: [Pose]) {
   choices = List
