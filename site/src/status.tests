@@ -2,12 +2,15 @@ import shading { vec2 }
 import ./garden/meadows
 import ./places { middle_of }
 import ./rules/grid { Square }
-import ./world { Brush }
+import ./world { Brush, Pointer }
 
 const resting = "The gardener is resting. Paint more lawn, or hold to pull the maze."
 
 const shut_out =
   "The gardener can't reach the bare lawn. Hold to pull the maze, or reshape the shore."
+
+const growing = "The maze grows toward your pointer. Tap any spot to send a lantern."
+const stuck = "The maze can't get any nearer. Try holding somewhere else."
 
 fn advice_for(world: World) -> Text {
   shown = Status.of(world)
@@ -16,12 +19,17 @@ fn advice_for(world: World) -> Text {
 
 fn find_meadow(world: World) -> Square? { meadows.find_meadow(try world.garden, world.ground) }
 
+fn advice_at_rest(world: World) -> Text {
+  if find_meadow(world) is none { resting } else { shut_out }
+}
+
 // Waits until nothing has been built or refused for five seconds.
-fn settle(edit world: World) {
+fn settle(edit world: World, pointer: Pointer? = none) {
   var quiet_frames = 0
   while quiet_frames < 50 {
     before = (world.garden?.loops.size, world.works.traps_refused)
-    world.step(0.1, none)
+    world.step(0.1, pointer)
+    if before.0 != world.garden?.loops.size { expect advice_for(world) == growing }
     is_quiet = before == (world.garden?.loops.size, world.works.traps_refused)
     quiet_frames = if is_quiet { quiet_frames + 1 } else { 0 }
   }
@@ -44,6 +52,31 @@ test "a maze at rest tells of bare lawn just when a meadow is left, however the 
     )
     expect advice_for(world) != shut_out or find_meadow(world) is not none
     settle(edit world)
-    expect advice_for(world) == if find_meadow(world) is none { resting } else { shut_out }
+    expect advice_for(world) == advice_at_rest(world)
   }
+}
+
+// Some of these are beyond the part of the lake that can be painted.
+type Coordinate = Int where -64 <= it <= 64
+
+test "wherever the pointer is held, the page says why the maze has stopped" (
+  seed: u8,
+  has_rested: Bool,
+  spots: [(Coordinate, Coordinate); 2],
+) {
+  set_time_limit(120s)
+  var world = World(:cloud, vec2(17, 12), seed)
+  if has_rested { settle(edit world) }
+  for _ in 0..20 { world.order_stones() }
+  for (x, y) in spots {
+    spot = Square { x, y }
+    settle(edit world, pointer: Pointer { at: middle_of(spot), is_pulling: true })
+    is_near = world.garden?.maze.survey.paved.any(it => it.distance_to(spot) <= 4) == true
+    expect advice_for(world) == if is_near { advice_at_rest(world) } else { stuck }
+  }
+
+  world.step(0, none)
+  expect advice_for(world) != stuck
+  settle(edit world)
+  expect advice_for(world) == advice_at_rest(world)
 }

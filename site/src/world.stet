@@ -236,6 +236,9 @@ fn World.move_lanterns(edit self, seconds: F32) {
 }
 
 fn World.grow(edit self, is_pulled: Bool) {
+  // Once the gardener has given up, for whatever reason, the maze isn't said to be growing.
+  claim if Gardener.tend returned :resting { @phase != :growing }
+
   // The maze holds still for a trial, so that its shortest route stays the same.
   if @trial is not none { return }
   edit garden = @garden else return
