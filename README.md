@@ -36,6 +36,7 @@ Of the whole `World`, whatever is done to it and however much time passes:
 - **A tap sends a lantern to the nearest path, by the shortest legal route.** It comes home by the shortest too, from where it arrives and facing as it does. That's in the maze as it stands when it's sent, so a loop that's added later may open a short cut. Nearest is counted in squares across and down.
 - **A visitor's route is legal,** and once the visitor is tired, that route ends at the gate.
 - **In Try it, the walk is legal, and stops just at the lantern or where both ways are open.** Only a choice takes it past a junction. A choice takes the step that was chosen, and can't panic or send the walker round for ever. The maze holds still meanwhile.
+- **When the gardener gives up, the maze stops being counted as growing,** whether the pointer is held or not. Which advice the page gives then, and how long it lasts, is only tested.
 - **"Perfect!" is only said of a walk that nothing could beat,** and is said to everyone who finishes in as few steps as a lantern would take.
 
 ### Where the proofs stop
@@ -49,6 +50,7 @@ Of the whole `World`, whatever is done to it and however much time passes:
 - An entrance can be planted, and the maze does grow. It grows toward the pointer, has land under every path and comes to rest, from generated entrances on generated islands. Each ready-made island has room for its entrance in any window.
 - When the maze rests, the page says that the gardener can't reach the bare lawn just if a meadow is left. That's lawn that's far from both the paths and the shore, and is joined to the maze by land.
 - A maze comes out as far as a pointer that's held straight out from any side, and the page says so if the stones run out first.
+- If the gardener has nothing left to try for a hold that's more than four squares from any path, the page says that the maze can't get any nearer. That goes when the maze grows, or the hold ends or comes near a path. A maze that had rested before the hold is then said to rest until it does grow. The advice to order stones, and Try it's, come before this and before the advice on bare lawn.
 - Left untouched, Cloud, Heart and Atoll each fill at least half of the lawn that they began with, for all but one at most of seeds 1 to 200, at 390 by 844, 320 by 568 and 720 by 520.
 - It fills most of an island, for the islands, entrances and seeds that the tests list. That can fail for others, as the next section says.
 - A trap of either kind is crossed out and counted. If a walker could get home but not to every path, the cross is at the gate.

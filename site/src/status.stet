@@ -85,4 +85,5 @@ pub table advice(mode: Mode, phase: Phase) -> Str {
   _                   | :out_of_stones => "The pile is running out. Order more stones to go on."
   _                   | :grown         => "The gardener is resting. Paint more lawn, or hold to pull the maze."
   _                   | :shut_out      => "The gardener can't reach the bare lawn. Hold to pull the maze, or reshape the shore."
+  _                   | :stuck         => "The maze can't get any nearer. Try holding somewhere else."
 }

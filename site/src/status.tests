@@ -11,6 +11,7 @@ const shut_out =
 
 const growing = "The maze grows toward your pointer. Tap any spot to send a lantern."
 const stuck = "The maze can't get any nearer. Try holding somewhere else."
+const short_of_stones = "The pile is running out. Order more stones to go on."
 
 fn advice_for(world: World) -> Text {
   shown = Status.of(world)
@@ -79,4 +80,58 @@ test "wherever the pointer is held, the page says why the maze has stopped" (
   expect advice_for(world) != stuck
   settle(edit world)
   expect advice_for(world) == advice_at_rest(world)
+}
+
+fn hold_at(x: F32, y: F32) -> Pointer { Pointer { at: vec2(x, y), is_pulling: true } }
+
+fn stuck_in_the_east(has_rested: Bool) -> World {
+  var world = World(:cloud, vec2(30, 20), 1)
+  if has_rested { settle(edit world) }
+  settle(edit world, pointer: hold_at(62, 0))
+  expect advice_for(world) == stuck
+  world
+}
+
+test "after a stuck hold, a maze that had rested isn't said to grow until it does" {
+  set_time_limit(120s)
+  var world = stuck_in_the_east(true)
+  loops = world.garden?.loops.size
+  for _ in 0..100 {
+    world.step(0.1, none)
+    if world.garden?.loops.size != loops { break }
+    expect advice_for(world) == advice_at_rest(world)
+  }
+}
+
+test "a young maze goes on growing when a stuck hold is let go, or is moved" {
+  set_time_limit(120s)
+  var world = stuck_in_the_east(false)
+  loops = world.garden?.loops.size
+  pointer = each<Pointer?>(none, hold_at(0, 0), hold_at(-30, 0))
+  world.step(0.1, pointer)
+  expect advice_for(world) == growing
+  for _ in 0..30 { world.step(0.1, pointer) }
+  expect world.garden?.loops.size != loops
+}
+
+test "Try it's advice comes before that of a stuck hold" {
+  set_time_limit(120s)
+  var world = stuck_in_the_east(false)
+  world.start_trial()
+  world.step(0.1, hold_at(62, 0))
+  expect advice_for(world) == "Choose a way at each junction, with the buttons or the arrow keys."
+}
+
+test "a hold that uses up the pile is told to order stones, and that goes once they've come" {
+  set_time_limit(120s)
+  var world = World(:cloud, vec2(42, 28), 1)
+  for _ in 0..1200 { world.step(0.1, none) }
+  for pointer in [hold_at(48, 36), hold_at(-62, -50)] {
+    for _ in 0..200 { world.step(0.1, pointer) }
+  }
+
+  expect advice_for(world) == short_of_stones
+  for _ in 0..5 { world.order_stones() }
+  settle(edit world, pointer: hold_at(-62, -50))
+  expect advice_for(world) == stuck
 }

@@ -34,11 +34,12 @@ pub table Brush | radius: Int {
 // A pointer that's held down pulls the maze toward it.
 pub data Pointer { at: Vec2, is_pulling: Bool = false, brush: Brush? = none }
 
-// A maze that's at rest is `shut_out` if a meadow is left, and otherwise `grown`.
-pub type Phase = unplanted | growing | out_of_stones | grown | shut_out
+// A maze that's at rest is `shut_out` if a meadow is left, and otherwise `grown`. It's `stuck` if it
+// can get no nearer to a pointer that's held.
+pub type Phase = unplanted | growing | out_of_stones | grown | shut_out | stuck
 
 // `time` is `age` rounded for the shaders. After a day or two, a frame is too short to add to an
-// F32.
+// F32. A maze that `has_rested` has only grown since then by reaching for a hold.
 pub type World {
   pub readonly ground: Island,
   pub readonly garden: Garden? = none,
@@ -56,6 +57,7 @@ pub type World {
   next_lantern_at: F32 = 10.0,
   focus: Square = Square { x: 0, y: 0 },
   next_work_at: F32 = 0.0,
+  has_rested: Bool = false,
 }
   claim every method { @keeps_garden_of(old self) }
   // Stones come with the entrance and with an order, and in no other way.
@@ -207,8 +209,10 @@ pub fn World.step(edit self, seconds: F32, pointer: Pointer?) {
   @tiles.follow_shore(seconds)
   @works.step(@time, seconds, @ground)
   if pointer is some(it) { @focus = square_under(it.at) }
+  is_pulled = pointer?.is_pulling == true
+  @notice_release(is_pulled)
   for _ in 0..(seconds / seconds_per_chore).ceil().to_int_clamped(0, 20) {
-    if @time >= @next_work_at { @grow(pointer?.is_pulling == true) }
+    if @time >= @next_work_at { @grow(is_pulled) }
   }
 
   @move_trial(seconds)
@@ -235,6 +239,14 @@ fn World.move_lanterns(edit self, seconds: F32) {
   }
 }
 
+// When a hold that was stuck is over, the maze goes back to what it was doing before.
+fn World.notice_release(edit self, is_pulled: Bool) {
+  if @phase != :stuck { return }
+  garden = @garden else return
+  if is_pulled and is_far_from_paths(garden, @focus) { return }
+  @phase = if @has_rested { phase_at_rest(garden, @ground) } else { :growing }
+}
+
 fn World.grow(edit self, is_pulled: Bool) {
   // Once the gardener has given up, for whatever reason, the maze isn't said to be growing.
   claim if Gardener.tend returned :resting { @phase != :growing }
@@ -242,16 +254,18 @@ fn World.grow(edit self, is_pulled: Bool) {
   // The maze holds still for a trial, so that its shortest route stays the same.
   if @trial is not none { return }
   edit garden = @garden else return
-  is_reaching = is_pulled and garden.nearest_path(@focus).distance_to(@focus) > 4
+  is_reaching = is_pulled and is_far_from_paths(garden, @focus)
 
   // Looking for a meadow is slow, so it's done once for each rest.
   if @gardener.is_finished and not is_reaching { return }
   work = @gardener.tend(edit garden, edit @ground, @focus, is_reaching: is_reaching)
   match work {
     :resting if @gardener.wants_stones => @phase = :out_of_stones
-    :resting => if not is_reaching { @phase = phase_at_rest(garden, @ground) }
+    :resting if is_reaching => @phase = :stuck
+    :resting => (@phase, @has_rested) = (phase_at_rest(garden, @ground), true)
     :grew(sprout) => {
       @phase = :growing
+      if not is_reaching { @has_rested = false }
       @next_work_at = @time + if is_pulled { seconds_per_pulled_sprout } else { seconds_per_sprout }
       @show_loops(sprout.loops, sprout.bud.square)
     }
@@ -262,6 +276,10 @@ fn World.grow(edit self, is_pulled: Bool) {
     }
     :planning | :refused(_, _) => {}
   }
+}
+
+fn is_far_from_paths(garden: Garden, spot: Square) -> Bool {
+  garden.nearest_path(spot).distance_to(spot) > 4
 }
 
 fn phase_at_rest(garden: Garden, ground: Island) -> Phase {
