@@ -71,7 +71,13 @@ fn is_legal(paved: Set<Square>, route: [Pose], from: Pose) -> Bool {
 // ## A session
 
 // `gate`, `paved` and `stones` are what the person has seen so far.
-data Session { world: World, gate: Pose? = none, paved: Set<Square> = Set(), stones: Int = 0 }
+data Session {
+  world: World,
+  gate: Pose? = none,
+  paved: Set<Square> = Set(),
+  stones: Int = 0,
+  has_worked: Bool = false,
+}
 
 fn Session.new(shape: Shape, seed: Int) -> Session {
   var session = Session { world: World(shape, vec2(30, 20), seed) }
@@ -89,14 +95,21 @@ fn Session.note_entrance(edit self) {
 fn Session.perform(edit self, deed: Deed) {
   var pointer: Pointer? = none
   match deed {
-    :paint(brush, from, to) => @world.paint(brush, from.point(), to.point())
-    :plant(spot) => if @world.plant(spot.square()) { @note_entrance() }
+    :paint(brush, from, to) => {
+      before = @land()
+      @world.paint(brush, from.point(), to.point())
+      if @land() != before { @has_worked = true }
+    }
+    :plant(spot) => if @world.plant(spot.square()) {
+      @has_worked = true
+      @note_entrance()
+    }
     :tap(spot) => @tap(spot.square())
     :point(spot) => pointer = Pointer { at: spot.point() }
     :pull(spot) => pointer = Pointer { at: spot.point(), is_pulling: true }
     :order => {
       @world.order_stones()
-      if @gate is not none { @stones += 300 }
+      if @gate is not none { (@stones, @has_worked) = (@stones + 300, true) }
     }
     :try_it(choices) => {
       @world.start_trial()
@@ -108,13 +121,17 @@ fn Session.perform(edit self, deed: Deed) {
   }
 
   @check()
+  loops = @world.garden?.loops.size
   for _ in 0..10 { @world.step(0.1, pointer) }
+  if deed is :pull(_) and @world.garden?.loops.size != loops { @has_worked = true }
   expect @world.trial is none or @world.garden?.maze.survey.paved == @paved
   @check()
 
   // Listing what there is to draw would panic at anything that stood off the map.
   _ = Scene.of(@world)
 }
+
+fn Session.land(self) -> List<Bool> { @world.ground.inland.map(it => it > 0) }
 
 fn Session.tap(edit self, spot: Square) {
   @world.send_lantern(spot)
@@ -139,6 +156,7 @@ fn Session.steer(edit self, step: Step) {
 }
 
 fn Session.check(edit self) {
+  expect @world.is_worked_on == @has_worked
   expect (@world.garden is none) == (@gate is none)
   (some(garden), some(gate)) = (@world.garden, @gate) else return
   paved = garden.maze.survey.paved

@@ -34,8 +34,8 @@ pub table Brush | radius: Int {
 // A pointer that's held down pulls the maze toward it.
 pub data Pointer { at: Vec2, is_pulling: Bool = false, brush: Brush? = none }
 
-// A maze that's at rest is `shut_out` if a meadow is left, and otherwise `grown`. It's `stuck` if it
-// can get no nearer to a pointer that's held.
+// A maze that's at rest is `shut_out` if a meadow is left, and otherwise `grown`. It's `stuck` if
+// it can get no nearer to a pointer that's held.
 pub type Phase = unplanted | growing | out_of_stones | grown | shut_out | stuck
 
 // `time` is `age` rounded for the shaders. After a day or two, a frame is too short to add to an
@@ -50,6 +50,7 @@ pub type World {
   pub readonly lanterns: List<Lantern> = [],
   pub readonly crowd: Crowd = Crowd(),
   pub readonly trial: Trial? = none,
+  pub readonly is_worked_on: Bool = false,
   age: F64 = 0.0,
   gardener: Gardener,
   rng: Rng,
@@ -60,6 +61,13 @@ pub type World {
   has_rested: Bool = false,
 }
   claim every method { @keeps_garden_of(old self) }
+  // A person's work is never forgotten, and only these can count as work.
+  claim every method {
+    if old @is_worked_on { @is_worked_on }
+  }
+  claim every method except [plant, paint, order_stones, step, grow] {
+    @is_worked_on == old @is_worked_on
+  }
   // Stones come with the entrance and with an order, and in no other way.
   claim every method except [plant, order_stones] { @stones() == old @stones() }
   // The maze holds still for a trial, or the trial's route and its target would go out of date.
@@ -100,6 +108,7 @@ pub spec fn World.stones(self) -> Int {
 
 pub fn World.new(shape: Shape, reach: Vec2, seed: Int) -> World {
   claim result.stones() == if result.garden is none { 0 } else { first_stones }
+  claim not result.is_worked_on
 
   ground = shape.island(reach)
   var world = World {
@@ -110,8 +119,9 @@ pub fn World.new(shape: Shape, reach: Vec2, seed: Int) -> World {
     rng: random.stream(seed, 1),
   }
 
+  // The entrance that comes with an island is nobody's work.
   _ = world.plant(shape.place_for_entrance(reach))
-  world
+  World { ..world, is_worked_on: false }
 }
 
 // ## What a person can do
@@ -119,7 +129,7 @@ pub fn World.new(shape: Shape, reach: Vec2, seed: Int) -> World {
 // Returns false if there's no room here, or there's an entrance already.
 pub fn World.plant(edit self, near: Square) -> Bool {
   claim if result {
-    old @garden is none and @stones() == first_stones
+    old @garden is none and @stones() == first_stones and @is_worked_on
   } else {
     identical(self, old self)
   }
@@ -128,7 +138,7 @@ pub fn World.plant(edit self, near: Square) -> Bool {
   garden = Garden.plant(@ground, near, first_stones) else return false
   @gardener.start_over(garden)
   @show_loops(garden.loops, garden.maze.survey.entrance.square)
-  (@garden, @phase, @focus) = (garden, :growing, near)
+  (@garden, @phase, @focus, @is_worked_on) = (garden, :growing, near, true)
   @next_work_at = @time + seconds_per_sprout
   true
 }
@@ -142,6 +152,7 @@ pub fn World.paint(edit self, brush: Brush, from: Vec2, to: Vec2) {
 
   if brush == :water and @garden is some(garden) { squares.retain(it => not garden.stands_on(it)) }
   if not @ground.paint(squares, brush == :land) { return }
+  @is_worked_on = true
   @tiles.reshape(@ground)
   garden = @garden else return
   @gardener.start_over(garden)
@@ -150,10 +161,12 @@ pub fn World.paint(edit self, brush: Brush, from: Vec2, to: Vec2) {
 
 pub fn World.order_stones(edit self) {
   claim @stones() == if old @garden is none { 0 } else { old @stones() + stones_per_delivery }
+  claim @is_worked_on == (old @is_worked_on or @garden is not none)
 
   edit garden = @garden else return
   garden.deliver(stones_per_delivery)
   @gardener.start_over(garden)
+  @is_worked_on = true
 }
 
 // A spot that isn't on a path gets its lantern at the nearest square that is.
@@ -265,6 +278,7 @@ fn World.grow(edit self, is_pulled: Bool) {
     :resting => (@phase, @has_rested) = (phase_at_rest(garden, @ground), true)
     :grew(sprout) => {
       @phase = :growing
+      if is_pulled { @is_worked_on = true }
       if not is_reaching { @has_rested = false }
       @next_work_at = @time + if is_pulled { seconds_per_pulled_sprout } else { seconds_per_sprout }
       @show_loops(sprout.loops, sprout.bud.square)

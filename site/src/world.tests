@@ -74,6 +74,27 @@ test "an entrance needs land, and there's only ever one" {
   expect not world.plant(Square { x: -10, y: 5 })
 }
 
+test "a stroke is work only if it changes a square" {
+  (brush, x, is_work) = each(
+    (Brush.land, 0, false),
+    (Brush.land, 30, true),
+    (Brush.water, 45, false),
+    (Brush.water, 15, true),
+    (Brush.water, -2, true),
+  )
+  var world = opened()
+  world.paint(brush, vec2(F32(x), 0), vec2(F32(x), 0))
+  expect world.is_worked_on == is_work
+}
+
+test "a hold is work only if a loop is built meanwhile, and pointing never is" {
+  (has_rested, is_pulling) = (each(true, false), each(true, false))
+  var world = World(:cloud, vec2(17, 12), 1)
+  while has_rested and world.phase == :growing { world.run(1) }
+  world.run(3, pointer: Pointer { at: vec2(0, 0), is_pulling })
+  expect world.is_worked_on == (is_pulling and not has_rested)
+}
+
 test "a stroke begins with the whole brush, where the finger came down" {
   var world = opened(shape: :open_water)
   world.paint(:land, vec2(0, 0), vec2(1.9, 0))
