@@ -15,7 +15,9 @@ A hedge maze grows on an island, a whole loop at a time, for walkers who can nev
 - Order **More stones** when the pile runs out.
 - Zoom with the wheel or a pinch, and pan with the right button or two fingers.
 
-Nothing is saved. A new garden replaces the old one, and has its own pile. An address that ends in `?seed=7` fixes the random choices.
+A new garden replaces the old one, and has its own pile. If you've worked on the old one, the page asks first, and the garden carries on behind the question. Work is painting or flooding that changes a square, planting the entrance, ordering stones, or having a loop built while you hold.
+
+An address that ends in `?seed=7` fixes the random choices.
 
 ## Its rules
 
@@ -32,6 +34,7 @@ Of the maze, in site/src/rules:
 Of the whole `World`, whatever is done to it and however much time passes:
 
 - **Finished paths are never removed,** and the gate never moves. Of the requests that the page obeys, only New garden replaces the maze.
+- **A garden that's marked as worked on is only replaced after a yes to the question.** The mark is never lost, a new garden doesn't have it, and planting and ordering stones both set it. That a stroke or a hold sets it is only tested, and so is which button means yes.
 - **Every square of path uses one stone.** The paths and the pile add up to the first 1,500 stones and 300 for each order, and the pile never goes below zero. The figures that are handed to the page add up in the same way.
 - **A tap sends a lantern to the nearest path, by the shortest legal route.** It comes home by the shortest too, from where it arrives and facing as it does. That's in the maze as it stands when it's sent, so a loop that's added later may open a short cut. Nearest is counted in squares across and down.
 - **A visitor's route is legal,** and once the visitor is tired, that route ends at the gate.
@@ -58,7 +61,8 @@ Of the whole `World`, whatever is done to it and however much time passes:
 - A lantern that isn't put out gets home, and a visitor only leaves by the gate.
 - Taps, holds, strokes, pinches and pans do what's said above, and a pinch or a pan neither paints nor sends a lantern. A test's browser can't drag with the right button, so that's tested on made-up events, in hand.tests.
 - No grown tree covers a finished path or a steering arrow. A tree that's in a new loop's way is felled, and one that would hide its path is cut back, both within a second. Trees on the open lawn stay.
-- Every button fits in a window that's 280 pixels wide or more.
+- Nothing paints, pulls or sends a lantern while the question is open, even a press that began before it. Keeping the garden keeps the view and the tool too.
+- The question and every button fit in a window that's 280 pixels wide or more.
 - The page shows the right figures and captions, and the picture has the lake, lawn, paving, hedges, gate, courts, trees, barge, flying stones, refusals, lanterns, people and night lights where they should be. It has only been run on Chromium's software GPU.
 
 A claim can be wrong too, so slow models check the proved rules a second way. The one in maze.tests judges additions, and the one in deeds.tests follows whole sessions of generated deeds.
@@ -91,4 +95,4 @@ It's all in site/src.
 | picture/ | The shaders. The garden is drawn as colors and heights, which a later pass lights. There are no images or meshes. |
 | app.stet | The page, with controls.stet and hand.stet for the pointer and panels.stet for the buttons. |
 
-The page uses Stet's look, icons, menus, tooltips, toasts, shortcuts and gestures. It leaves out extra/zoomable, which pans on a plain drag and enlarges finished markup. Here a drag paints, and zooming has to move the shaders' camera.
+The page uses Stet's look, icons, dialog, menus, tooltips, toasts, shortcuts and gestures. It leaves out extra/zoomable, which pans on a plain drag and enlarges finished markup. Here a drag paints, and zooming has to move the shaders' camera.

@@ -45,6 +45,12 @@ footer.overlay { bottom: 0; padding: 0.6rem; flex-direction: column; align-items
   .tally dd { font-size: 1.1rem; }
 }
 
+/* In a short window, a second tap on New garden's menu would otherwise land on "Start over". */
+@media (max-height: 700px) {
+  dialog.confirm { margin-top: 0.5rem; }
+  .confirm-buttons { justify-content: start; }
+}
+
 @media (max-width: 359px) {
   footer.overlay { padding-inline: 0.2rem; }
   .toolbar { gap: 0; }

@@ -3,6 +3,7 @@ import browser
 import gpu
 import graphics
 import router
+import widgets/dialog
 import widgets/toasts
 import widgets/tooltips
 import ./controls { Request }
@@ -21,6 +22,11 @@ import ./world { World, stones_per_delivery }
 claim never uses Maze.new except [Garden.plant]
 claim never uses Garden.plant except [World.plant]
 claim never uses World.new except [new_world]
+
+// Only a yes to the question asks for a garden that has been worked on to be replaced.
+claim before controls.ask(request) {
+  if request is :start_over(_) { dialog.confirm returned true }
+}
 
 var screen: HTMLCanvasElement? = none
 var has_gpu: Bool? = none
@@ -68,6 +74,7 @@ fn size_of(canvas: HTMLCanvasElement) -> (F64, F64) {
 fn new_world(shape: Shape, canvas: HTMLCanvasElement) -> World {
   (width, height) = size_of(canvas)
   controls.reset_view(width, height)
+  controls.choose(if shape == :open_water { :paint } else { :lantern })
   World(shape, controls.viewport.island_reach(), seed())
 }
 
@@ -77,8 +84,12 @@ fn seed() -> Int {
 }
 
 fn obey(edit world: World, request: Request, canvas: HTMLCanvasElement) {
-  claim if request is not :start(_) { world.keeps_garden_of(old world) }
-  claim if request is not (:start(_) | :order_stones) and old world.garden is not none {
+  spec may_replace =
+    request is :start_over(_) or (request is :start(_) and not old world.is_worked_on)
+  claim if may_replace { not world.is_worked_on } else { world.keeps_garden_of(old world) }
+  claim if old world.is_worked_on and request is not :start_over(_) { world.is_worked_on }
+  claim if old world.is_worked_on and request is :start(_) { identical(world, old world) }
+  claim if not may_replace and request is not :order_stones and old world.garden is not none {
     world.stones() == old world.stones()
   }
 
@@ -98,7 +109,8 @@ fn obey(edit world: World, request: Request, canvas: HTMLCanvasElement) {
   }
 
   match request {
-    :start(shape) => world = new_world(shape, canvas)
+    :start(shape) if world.is_worked_on => ask_to_start_over(shape)
+    :start(shape) | :start_over(shape) => world = new_world(shape, canvas)
     :tap(at) => tap(edit world, square_under(at))
     :stroke(brush, from, to) => world.paint(brush, from, to)
     :order_stones => world.order_stones()
@@ -107,6 +119,20 @@ fn obey(edit world: World, request: Request, canvas: HTMLCanvasElement) {
     :head(heading) => head(edit world, heading)
     :end_trial => world.end_trial()
   }
+}
+
+action ask_to_start_over(shape: Shape) {
+  skip if running
+
+  // The question shuts out new presses, but a finger may be down already.
+  controls.let_go()
+  is_sure = await dialog.confirm(
+    "Start a new garden? This one will be lost.",
+    accept: "Start over",
+    decline: "Keep this one",
+    is_destructive: true,
+  )
+  if is_sure { controls.ask(:start_over(shape)) }
 }
 
 fn head(edit world: World, heading: Heading) {
@@ -156,6 +182,7 @@ view Page() {
         <TrialBar is_solved={@status.mode == :solved}/>
       }
     </footer>
+    <dialog.ConfirmDialog/>
     <toasts.ToastList/>
     <tooltips.Tooltips/>
   </main>

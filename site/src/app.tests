@@ -586,3 +586,166 @@ test "every button of every toolbar fits, from the smallest phone up" {
   tab.click("Open water")
   expect_buttons_to_fit(tab, width)
 }
+
+// ## Asking before a garden is lost
+
+const question = "Start a new garden? This one will be lost."
+
+fn choose_garden(tab: BrowserTab, shape: Str) {
+  tab.click("New garden")
+  tab.click(shape)
+  wait(100ms)
+}
+
+fn chosen_tool(tab: BrowserTab) -> List<Text> { tab.texts(css(`[aria-pressed="true"]`)) }
+
+fn stones_in(tab: BrowserTab) -> Int { figure(tab, "pile") + figure(tab, "paved") }
+
+test "a garden that was only looked at and played in is replaced at once" {
+  set_time_limit(1200s)
+  tab = open_garden()
+  point_at(tab, 10.0, 5.0)
+  wait(3s)
+  tap_at(tab, 4.0, 2.0)
+  slide_fingers(tab, [(5.0, 0.0), (15.0, 0.0)], [(0.0, 0.0), (20.0, 0.0)])
+  tab.click("Try it")
+  tab.click("Leave")
+  expect figure(tab, "paved") > 24
+  choose_garden(tab, "Heart")
+  expect not tab.is_visible(question)
+  expect (figure(tab, "pile"), figure(tab, "paved")) == (1476, 24)
+}
+
+test "a garden that was worked on is kept, until Start over is pressed" {
+  set_time_limit(1200s)
+  tab = open_garden()
+  wait(3s)
+  tab.click("More stones")
+  tab.click("Flood")
+  paved = figure(tab, "paved")
+  choose_garden(tab, "Open water")
+  expect tab.is_visible(question) and tab.is_focused("Keep this one")
+  if each(true, false) { tab.press("escape") } else { tab.click("Keep this one") }
+  wait(100ms)
+  expect not tab.is_visible(question) and chosen_tool(tab) == ["Flood"]
+  expect figure(tab, "paved") >= paved > 24 and stones_in(tab) == 1800
+
+  choose_garden(tab, "Open water")
+  tab.click("Start over")
+  wait(100ms)
+  expect tab.has_text(css("#advice"), "Paint an island.") and chosen_tool(tab) == ["Paint"]
+  choose_garden(tab, "Cloud")
+  expect not tab.is_visible(question) and chosen_tool(tab) == ["Lantern"]
+  expect (figure(tab, "pile"), figure(tab, "paved")) == (1476, 24)
+}
+
+test "flooding the lake isn't work, and one dab of paint is" {
+  set_time_limit(1200s)
+  tab = open_water()
+  tab.click("Flood")
+  point_at(tab, -15.0, 0.0)
+  tab.pointer_down()
+  point_at(tab, 20.0, 0.0)
+  tab.pointer_up()
+  choose_garden(tab, "Open water")
+  expect not tab.is_visible(question) and chosen_tool(tab) == ["Paint"]
+  tap_at(tab, 0.0, 0.0)
+  choose_garden(tab, "Cloud")
+  expect tab.is_visible(question)
+}
+
+test "a hold that built a loop is work, whichever shape is chosen next" {
+  set_time_limit(1200s)
+  tab = open_garden()
+  point_at(tab, 20.0, 0.0)
+  tab.pointer_down()
+  wait(2s)
+  tab.pointer_up()
+  for shape in Shape.all {
+    choose_garden(tab, shape.label)
+    expect tab.is_visible(question)
+    tab.press("escape")
+  }
+}
+
+test "the garden grows behind the question" {
+  set_time_limit(1200s)
+  tab = open_garden()
+  tab.click("More stones")
+  choose_garden(tab, "Heart")
+  paved = figure(tab, "paved")
+  wait(3s)
+  expect tab.is_visible(question) and figure(tab, "paved") > paved
+}
+
+// Opens the question with the keyboard, which leaves the pointer as it is.
+fn ask_by_keys(tab: BrowserTab) {
+  tab.press_in("New garden", "enter")
+  tab.press("enter")
+  wait(100ms)
+  expect tab.is_visible(question)
+}
+
+// A test can't name the canvas while it's behind a dialog.
+fn point_past_question(tab: BrowserTab, x: F64, y: F64) {
+  frame = tab.bounding_box(css("dialog"))
+  tab.point_at(css("dialog"), 360.0 + x * 10.0 - frame.x, 260.0 + y * 10.0 - frame.y)
+}
+
+test "no press paints, pulls or sends a lantern behind the question, even one that began before it" {
+  set_time_limit(1200s)
+  tab = open_one_loop()
+  tab.click(each("Lantern", "Paint"))
+  was_down = each(false, true)
+  point_at(tab, 1.0, 1.0)
+  if was_down { tab.pointer_down() }
+  ask_by_keys(tab)
+  point_past_question(tab, 25.0, 12.0)
+  if not was_down { tab.pointer_down() }
+  point_past_question(tab, 23.0, 12.0)
+  wait(2s)
+  tab.pointer_up()
+  point_past_question(tab, -25.0, 12.0)
+  tab.pointer_down()
+  tab.pointer_up()
+  wait(100ms)
+  expect tab.is_visible(question)
+  tab.press("escape")
+  look_after(tab, 1s)
+  expect figure(tab, "loops") == 1 and tab.texts(css("#caption")) == []
+  expect [ground_at(tab, 23.0, 12.0), ground_at(tab, -25.0, 12.0)] == [:water, :water]
+}
+
+test "keeping a garden keeps the view" {
+  set_time_limit(1200s)
+  tab = open_one_loop()
+  slide_fingers(tab, [(5.0, 0.0), (15.0, 0.0)], [(0.0, 0.0), (20.0, 0.0)])
+  choose_garden(tab, "Cloud")
+  tab.click("Keep this one")
+  touch_at(tab, -8.0, -4.0)
+  expect tab.texts(css("#caption")) == [top_side]
+}
+
+test "the question fits a small window, and Start over isn't where the menu was" {
+  set_time_limit(1200s)
+  (width, height) = each((280, 500), (280, 653), (280, 701), (568, 320), (844, 390))
+  tab = open_blank_tab()
+  tab.add_touch_screen()
+  tab.resize(width, height)
+  tab.visit("/")
+  wait(200ms)
+  tab.click("More stones")
+  tab.click("New garden")
+  wait(300ms)
+  menu = tab.bounding_box(role(:menu))
+  tab.click("Cloud")
+  wait(300ms)
+  frame = tab.bounding_box(css("dialog"))
+  expect frame.x >= 0.0 and frame.x + frame.width <= F64(width) and frame.y >= 0.0
+  expect not tab.overflows_horizontally(css("dialog"))
+  for label in ["Keep this one", "Start over"] {
+    box = tab.bounding_box(label)
+    expect box.x >= frame.x and box.x + box.width <= frame.x + frame.width
+    expect box.y + box.height <= menu.y or box.x + box.width <= menu.x
+  }
+}

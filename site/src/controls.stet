@@ -13,8 +13,10 @@ pub table Tool | label: Str | tip: Str                             | brush: Brus
   flood        | "Flood"    | "Drag to give lawn back to the lake" | Brush.water
 }
 
+// `start` spares a garden that has been worked on, and `start_over` doesn't.
 pub type Request =
   | start(Shape)
+  | start_over(Shape)
   | tap(Vec2)
   | stroke(brush: Brush, from: Vec2, to: Vec2)
   | order_stones
@@ -64,6 +66,9 @@ pub fn lift(event: PointerEvent) { ask_for(@hand.lift(event, @viewport, @tool.br
 pub fn cancel(event: PointerEvent) { @hand.cancel(event) }
 
 pub fn leave() { @hand.leave() }
+
+// Ends any press that's under way.
+pub fn let_go() { @hand = Hand() }
 
 fn ask_for(mark: Mark?) {
   match mark {

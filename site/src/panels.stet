@@ -47,7 +47,7 @@ pub view Toolbar(status: Status) {
     <menus.Menu class="ghost">
       view label() { <Icon name={icons.sprout}/>"New garden" }
       for shape in Shape.all {
-        <menus.MenuItem on.click={start_garden(shape)}>{shape.label}</menus.MenuItem>
+        <menus.MenuItem on.click={controls.ask(:start(shape))}>{shape.label}</menus.MenuItem>
       }
     </menus.Menu>
   </div>
@@ -89,9 +89,4 @@ pub view TrialBar(is_solved: Bool) {
 fn start_trial() {
   controls.choose(:lantern)
   controls.ask(:start_trial)
-}
-
-fn start_garden(shape: Shape) {
-  controls.choose(if shape == :open_water { :paint } else { :lantern })
-  controls.ask(:start(shape))
 }
