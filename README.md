@@ -55,7 +55,7 @@ Of the whole `World`, whatever is done to it and however much time passes:
 - A maze comes out as far as a pointer that's held straight out from any side, and the page says so if the stones run out first.
 - If the gardener has nothing left to try for a hold that's more than four squares from any path, the page says that the maze can't get any nearer. That goes when the maze grows, or the hold ends or comes near a path. A maze that had rested before the hold is then said to rest until it does grow. The advice to order stones, and Try it's, come before this and before the advice on bare lawn.
 - Left untouched, Cloud, Heart and Atoll each fill at least half of the lawn that they began with, for all but one at most of seeds 1 to 200, at 390 by 844, 320 by 568 and 720 by 520.
-- It fills most of an island, for the islands, entrances and seeds that the tests list. That can fail for others, as the next section says.
+- It fills most of an island, for the islands, entrances and seeds that the tests list. That can fail for others, as "Limits" says.
 - A trap of either kind is crossed out and counted. If a walker could get home but not to every path, the cross is at the gate.
 - A garden keeps time at any frame rate, for two months at least. After a week or so of being on screen, its picture moves less smoothly.
 - A lantern that isn't put out gets home, and a visitor only leaves by the gate.
@@ -69,18 +69,15 @@ A claim can be wrong too, so slow models check the proved rules a second way. Th
 
 ## Why it looks as it does
 
-A walker who turns right at every chance goes round the block on its right, and would be stuck at a corner that bent the other way. So each loop is a rectangle, and the maze can only widen from its corners. That leaves some lawn over. Where a narrow neck would shut off a whole meadow, the gardener widens the shore to get through, so a thin island may end up fatter than it was painted. If that isn't enough, it lays a long loop down a whole side of the maze.
+A walker who turns right at every chance goes round the block on its right, and would be stuck at a corner that bent the other way. So each loop is a rectangle, and the maze can only widen from its corners. That leaves some lawn over. Where a narrow neck would shut off a whole meadow, the gardener widens the shore to get through, so a thin island may end up fatter than it was painted. If that isn't enough, it lays a long loop down a whole side of the maze. It lays a path on water only for a hold.
 
-Even so, a pocket between two wings of the maze can stay bare, and holding the pointer there doesn't always help. Of about 3,500 mazes that were planted at random on broad islands, 48 left such a meadow, and three filled less than half of their island. The worst filled a third. Narrow islands fare worse. The Atoll's entrance is placed to avoid that, and in the three windows above none of the 200 seeds misses. In 40 other windows, 6 of 1,600 Atolls still filled less than half, and the worst filled 39%.
+## Limits
 
-## Open questions
-
-The spec doesn't settle these.
-
-- **Are bare pockets acceptable?** To avoid them, the gardener would have to plan several loops ahead, or change the painted shape more than it does.
-- **Should New garden ask first, and should a garden outlast a reload?** Today either one loses the garden for good.
-- **Should the keyboard be able to do all that the pointer does?** Today it can press the buttons and steer in Try it. It can't paint, flood, plant, pull, send a lantern, zoom or pan.
-- **Should a lantern take a short cut that opens after it's sent?** Today it keeps its route, and its caption keeps the old count. While a maze is young, one opens for about one lantern in eight.
+- **A pocket between two wings of the maze can stay bare,** and holding the pointer there doesn't always help. Of about 3,500 mazes that were planted at random on broad islands, 48 left such a meadow, and three filled less than half of their island. The worst filled a third. Narrow islands fare worse.
+- **A ready-made island can still fill less than half, though seldom.** With seeds 1 to 200, none does in the three windows that are tested. In 40 other windows, 6 of 1,600 Atolls did, and the worst filled 39%.
+- **A reload loses the garden.** Nothing is saved.
+- **The keyboard presses buttons and steers in Try it, and no more.** It can't paint, flood, plant, pull, send a lantern, zoom or pan.
+- **A lantern keeps the route that it was sent on,** and its caption keeps the count, even if a short cut opens. While a maze is young, one opens for about one lantern in eight.
 
 ## The code
 
