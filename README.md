@@ -12,12 +12,26 @@ A hedge maze grows on an island, a whole loop at a time, for walkers who can nev
 - **Tap** any spot. A lantern goes from the gate to the nearest path by the shortest legal route, and then comes home. Twelve can be out at once, and another puts out the oldest.
 - **Paint** more lawn, or **Flood** some. For a garden of your own, choose **New garden**, then **Open water**, paint an island and plant its **Entrance**.
 - **Try it** yourself, with the buttons or the arrow keys, and see whether you can match the shortest route.
+- Set a **Puzzle,** and hand it out on paper or as a link.
 - Order **More stones** when the pile runs out.
 - Zoom with the wheel or a pinch, and pan with the right button or two fingers.
 
-A new garden replaces the old one, and has its own pile. If you've worked on the old one, the page asks first, and the garden carries on behind the question. Work is painting or flooding that changes a square, planting the entrance, ordering stones, or having a loop built while you hold.
+A new garden replaces the old one, and has its own pile. If you've worked on the old one, the page asks first, and the garden carries on behind the question. Work is painting or flooding that changes a square, planting the entrance, ordering stones, having a loop built while you hold, or placing the flag with a tap.
 
 An address that ends in `?seed=7` fixes the random choices.
+
+### Setting a puzzle
+
+**Puzzle** puts out the lanterns, plants a flag and fits the maze between the words and the buttons. Until **Back,** the maze holds still, nothing paints or floods, and the garden sends no lantern of its own. The caption says how long the shortest way to the flag is, and how many ways are that short.
+
+- **Hardest** puts the flag on the square with the longest shortest route, among those that have only one. Ties go to the northmost, and then the westmost.
+- **Tap** to send a lantern and move the flag to its square, which can't be the gate. Puzzle starts as Hardest does, unless the flag was last placed by a tap, and then it returns there.
+- **Try it** goes to the flag, which stays put meanwhile. **Again** starts over, and **Leave** returns to the puzzle.
+- **Share** has **Sheet,** which downloads the puzzle as one A4 page, **Answer,** which adds the caption and a lantern's route, and **Copy link.**
+
+### Links keep gardens
+
+A link holds the whole garden, with no server: its island, paths, gate, pile, loops and flag. It opens in Try it, and after Leave and Back it's a garden like any other. It begins as not worked on, with its flag counted as tapped and no traps refused. If a link is cut short or unreadable, or its garden breaks a rule of the maze, the stones or the flag, the page says so, uses none of it and opens as usual.
 
 ## Its rules
 
@@ -75,7 +89,7 @@ A walker who turns right at every chance goes round the block on its right, and 
 
 - **A pocket between two wings of the maze can stay bare,** and holding the pointer there doesn't always help. Of about 3,500 mazes that were planted at random on broad islands, 48 left such a meadow, and three filled less than half of their island. The worst filled a third. Narrow islands fare worse.
 - **A ready-made island can still fill less than half, though seldom.** With seeds 1 to 200, none does in the three windows that are tested. In 40 other windows, 6 of 1,600 Atolls did, and the worst filled 39%.
-- **A reload loses the garden.** Nothing is saved.
+- **Only a link keeps a garden.** Nothing else is saved, so a reload loses whatever isn't in one.
 - **The keyboard presses buttons and steers in Try it, and no more.** It can't paint, flood, plant, pull, send a lantern, zoom or pan.
 - **A lantern keeps the route that it was sent on,** and its caption keeps the count, even if a short cut opens. While a maze is young, one opens for about one lantern in eight.
 
