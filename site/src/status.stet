@@ -1,7 +1,7 @@
 // What the page says about the world.
 import ./rules/grid { is_shortest_walk }
+import ./walkers/lanterns { Lantern }
 import ./walkers/trial { Trial, fewest_steps_is_right }
-import ./walkers/walk { Walk }
 import ./world { Phase, World }
 
 pub type Mode = gardening | solving | solved
@@ -54,15 +54,16 @@ spec fn is_praise(words: Text?) -> Bool { words is some(text) and text.starts_wi
 
 fn caption(world: World) -> Text? {
   if world.trial is some(trial) { return describe_trial(trial) }
-  lantern = try world.lanterns.last()
-  describe_route(lantern.out)
+  describe_route(try world.lanterns.last())
 }
 
-fn describe_route(walk: Walk) -> Text {
+// A ring marks where each lantern is going.
+fn describe_route(lantern: Lantern) -> Text {
+  (walk, goal) = (lantern.out, if lantern.sender == :person { "That spot" } else { "The ring" })
   distance = walk.route[0].square.distance_to(walk.end().square).with_noun("square", "squares")
   steps = walk.steps().with_noun("step", "steps")
   turns = walk.turns().with_noun("right turn", "right turns")
-  "That spot is {distance} from the gate. The shortest way takes {steps} and {turns}."
+  "{goal} is {distance} from the gate. The shortest way takes {steps} and {turns}."
 }
 
 fn describe_trial(trial: Trial) -> Text {

@@ -1,3 +1,4 @@
+import random
 import shading { vec2 }
 import ./garden/meadows
 import ./places { middle_of }
@@ -134,4 +135,28 @@ test "a hold that uses up the pile is told to order stones, and that goes once t
   for _ in 0..5 { world.order_stones() }
   settle(edit world, pointer: hold_at(-62, -50))
   expect advice_for(world) == stuck
+}
+
+fn caption_for(world: World) -> Text { Status.of(world).caption else "" }
+
+test "the garden's own lantern goes to the ring, and a person's to that spot" {
+  var world = World(:cloud, vec2(30, 20), 1)
+  while world.lanterns.is_empty() { world.step(0.1, none) }
+  expect caption_for(world).starts_with("The ring is ")
+  world.send_lantern(Square { x: -2, y: -1 })
+  expect caption_for(world)
+    == "That spot is 2 squares from the gate. The shortest way takes 2 steps and 0 right turns."
+}
+
+test "the lantern that corrects a long way round is the garden's own" {
+  var world = World(:cloud, vec2(30, 20), 1), rng = random.new(5)
+  for _ in 0..80 { world.step(0.1, none) }
+  world.start_trial()
+  while world.trial?.is_solved() == false {
+    world.steer(if rng.chance(0.5) { :straight } else { :right })
+    world.step(1, none)
+  }
+
+  world.end_trial()
+  expect caption_for(world).starts_with("The ring is ")
 }

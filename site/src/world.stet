@@ -11,7 +11,7 @@ import ./garden/shapes { Shape }
 import ./picture/tiles { Tiles }
 import ./places { square_under }
 import ./rules/grid { Square, Step }
-import ./walkers/lanterns { Lantern, find_detour }
+import ./walkers/lanterns { Lantern, Sender, find_detour }
 import ./walkers/trial { Trial }
 import ./walkers/visitors { Crowd }
 import ./works { Flight, Rejection, Works, flight_seconds }
@@ -170,11 +170,11 @@ pub fn World.order_stones(edit self) {
 }
 
 // A spot that isn't on a path gets its lantern at the nearest square that is.
-pub fn World.send_lantern(edit self, spot: Square) {
+pub fn World.send_lantern(edit self, spot: Square, sender: Sender = :person) {
   claim @has_sent_lantern_to(spot)
 
   garden = @garden else return
-  @lanterns.push(Lantern.send(garden.maze, garden.nearest_path(spot), @lanterns_sent))
+  @lanterns.push(Lantern.send(garden.maze, garden.nearest_path(spot), @lanterns_sent, sender))
   @lanterns_sent += 1
   if @lanterns.size > most_lanterns { _ = @lanterns.remove(0) }
 }
@@ -238,7 +238,9 @@ fn World.move_trial(edit self, seconds: F32) {
   edit trial = @trial else return
   if trial.is_solved() { return }
   trial.step(seconds)
-  if trial.is_solved() and trial.walk.steps() > trial.fewest_steps { @send_lantern(trial.goal) }
+  if trial.is_solved() and trial.walk.steps() > trial.fewest_steps {
+    @send_lantern(trial.goal, sender: :garden)
+  }
 }
 
 // When nobody has sent a lantern for a while, the garden sends one of its own.
@@ -248,7 +250,7 @@ fn World.move_lanterns(edit self, seconds: F32) {
   if @trial is not none or @lanterns.any(lantern => not lantern.out.is_done()) {
     @next_lantern_at = @time + seconds_between_lanterns
   } else if @time > @next_lantern_at and @garden is some(garden) {
-    @send_lantern(find_detour(garden.maze, edit @rng))
+    @send_lantern(find_detour(garden.maze, edit @rng), sender: :garden)
   }
 }
 

@@ -9,9 +9,12 @@ import ./walk { Walk }
 const steps_per_second: F32 = 8.0
 pub const seconds_to_linger: F32 = 2.0
 
+pub type Sender = person | garden
+
 // Lanterns are numbered in the order that they're sent, which gives each its color.
 pub type Lantern {
   pub readonly number: Int,
+  pub readonly sender: Sender,
   pub readonly out: Walk,
   pub readonly back: Walk,
   pub readonly since_arriving: F32 = 0.0,
@@ -27,7 +30,7 @@ pub spec fn Lantern.is_in(self, paths: Survey) -> Bool {
     and is_walk(paths.paved, @back.route, arrival, paths.entrance.square)
 }
 
-pub fn Lantern.send(maze: Maze, goal: Square, number: Int) -> Lantern {
+pub fn Lantern.send(maze: Maze, goal: Square, number: Int, sender: Sender) -> Lantern {
   proved require maze.is_paved(goal)
   claim result.is_shortest_trip(maze, goal)
   claim never panics except [Survey.route_to]
@@ -35,7 +38,7 @@ pub fn Lantern.send(maze: Maze, goal: Square, number: Int) -> Lantern {
   out = Walk { route: maze.way_to(goal) }
   proof survey.counts_bound_walks_out(maze.survey, out.route, goal, out.steps())
   back = Walk { route: maze.way_home(out.end()) }
-  Lantern { number, out, back }
+  Lantern { number, sender, out, back }
 }
 
 // It comes back from where it arrived, facing as it did, so it doesn't turn round at the goal.
