@@ -5,6 +5,7 @@ import ./garden/island
 import ./garden/shapes { Shape }
 import ./picture/scene { Scene }
 import ./rules/grid { Pose, Square, Step }
+import ./rules/ways { walks_to }
 import ./status { Status }
 import ./world { Brush, Pointer, World }
 
@@ -26,6 +27,9 @@ type Deed =
   | try_it(choices: [Step; 4])
   | steer(Step)
   | leave
+  | puzzle(taps: [Spot; 2])
+  | hardest
+  | back
 
 // ## The rules, plainly
 
@@ -68,15 +72,28 @@ fn is_legal(paved: Set<Square>, route: [Pose], from: Pose) -> Bool {
   route[0] == from
 }
 
+// The squares are tried from the northwest, so the first of a tie is kept.
+fn hardest_square(paved: Set<Square>, gate: Pose) -> Square {
+  var hardest = gate.square, most_steps = 0
+  for square in paved.map(it => it).sorted_by(it => (it.y, it.x)) {
+    (steps, ways) = walks_to(paved, gate.square, square)
+    if ways == 1 and steps > most_steps { (hardest, most_steps) = (square, steps) }
+  }
+
+  hardest
+}
+
 // ## A session
 
-// `gate`, `paved` and `stones` are what the person has seen so far.
+// `gate`, `paved`, `stones` and `flag` are what the person has seen so far.
 data Session {
   world: World,
   gate: Pose? = none,
   paved: Set<Square> = Set(),
   stones: Int = 0,
   has_worked: Bool = false,
+  flag: Square? = none,
+  tapped_flag: Square? = none,
 }
 
 fn Session.new(shape: Shape, seed: Int) -> Session {
@@ -98,6 +115,7 @@ fn Session.perform(edit self, deed: Deed) {
     :paint(brush, from, to) => {
       before = @land()
       @world.paint(brush, from.point(), to.point())
+      expect @flag is none or @land() == before
       if @land() != before { @has_worked = true }
     }
     :plant(spot) => if @world.plant(spot.square()) {
@@ -118,13 +136,33 @@ fn Session.perform(edit self, deed: Deed) {
     }
     :steer(step) => @steer(step)
     :leave => @world.end_trial()
+    :puzzle(taps) => {
+      @world.start_puzzle()
+      if @gate is some(gate) and @world.trial is none {
+        @flag = @tapped_flag else hardest_square(@paved, gate)
+        expect @world.lanterns.is_empty()
+      }
+
+      @check()
+      for spot in taps { @tap(spot.square()) }
+    }
+    :hardest => {
+      @world.choose_hardest()
+      if @gate is some(gate) and @can_move_flag() {
+        (@flag, @tapped_flag) = (hardest_square(@paved, gate), none)
+      }
+    }
+    :back => {
+      @world.end_puzzle()
+      if @can_move_flag() { @flag = none }
+    }
   }
 
   @check()
   loops = @world.garden?.loops.size
   for _ in 0..10 { @world.step(0.1, pointer) }
   if deed is :pull(_) and @world.garden?.loops.size != loops { @has_worked = true }
-  expect @world.trial is none or @world.garden?.maze.survey.paved == @paved
+  expect (@world.trial is none and @flag is none) or @world.garden?.maze.survey.paved == @paved
   @check()
 
   // Listing what there is to draw would panic at anything that stood off the map.
@@ -133,11 +171,21 @@ fn Session.perform(edit self, deed: Deed) {
 
 fn Session.land(self) -> List<Bool> { @world.ground.inland.map(it => it > 0) }
 
+fn Session.can_move_flag(self) -> Bool { @flag is not none and @world.trial is none }
+
 fn Session.tap(edit self, spot: Square) {
-  @world.send_lantern(spot)
+  if not @world.is_setting_puzzle() {
+    @world.send_lantern(spot)
+  } else if not @world.move_flag(spot) {
+    gate = @gate else panic("a puzzle has a maze")
+    expect @paved.all(square => square.distance_to(spot) >= gate.square.distance_to(spot))
+    return
+  }
+
   gate = @gate else return
   lantern = @world.lanterns.last() else panic("one was sent")
   goal = lantern.out.end().square
+  if @can_move_flag() { (@flag, @tapped_flag, @has_worked) = (goal, goal, true) }
   expect @paved.all(square => square.distance_to(spot) >= goal.distance_to(spot))
   expect lantern.out.steps() == fewest_steps(@paved, gate, goal)
   expect lantern.back.steps() == fewest_steps(@paved, lantern.out.end(), gate.square)
@@ -169,6 +217,15 @@ fn Session.check(edit self) {
   expect (status.paved, status.pile) == (paved.size, @stones - paved.size)
   @paved = paved
   @check_walkers(gate)
+  @check_puzzle(gate)
+}
+
+fn Session.check_puzzle(self, gate: Pose) {
+  expect @world.puzzle?.flag == @flag
+  puzzle = @world.puzzle else return
+  (steps, ways) = walks_to(@paved, gate.square, puzzle.flag)
+  expect (puzzle.distance.steps, "{puzzle.distance.ways}") == (steps, "{ways}") and steps > 0
+  expect @world.trial is none or @world.trial?.goal == @flag
 }
 
 fn Session.check_walkers(self, gate: Pose) {

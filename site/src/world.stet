@@ -11,6 +11,7 @@ import ./garden/shapes { Shape }
 import ./picture/tiles { Tiles }
 import ./places { square_under }
 import ./rules/grid { Square, Step }
+import ./rules/puzzle { Puzzle }
 import ./walkers/lanterns { Lantern, Sender, find_detour }
 import ./walkers/trial { Trial }
 import ./walkers/visitors { Crowd }
@@ -39,7 +40,8 @@ pub data Pointer { at: Vec2, is_pulling: Bool = false, brush: Brush? = none }
 pub type Phase = unplanted | growing | out_of_stones | grown | shut_out | stuck
 
 // `time` is `age` rounded for the shaders. After a day or two, a frame is too short to add to an
-// F32. A maze that `has_rested` has only grown since then by reaching for a hold.
+// F32. A maze that `has_rested` has only grown since then by reaching for a hold. `tapped_flag`
+// is where the flag was last placed, if that was by a tap.
 pub type World {
   pub readonly ground: Island,
   pub readonly garden: Garden? = none,
@@ -50,6 +52,8 @@ pub type World {
   pub readonly lanterns: List<Lantern> = [],
   pub readonly crowd: Crowd = Crowd(),
   pub readonly trial: Trial? = none,
+  pub readonly puzzle: Puzzle? = none,
+  pub readonly tapped_flag: Square? = none,
   pub readonly is_worked_on: Bool = false,
   age: F64 = 0.0,
   gardener: Gardener,
@@ -65,7 +69,7 @@ pub type World {
   claim every method {
     if old @is_worked_on { @is_worked_on }
   }
-  claim every method except [plant, paint, order_stones, step, grow] {
+  claim every method except [plant, paint, order_stones, move_flag, step, grow] {
     @is_worked_on == old @is_worked_on
   }
   // Stones come with the entrance and with an order, and in no other way.
@@ -82,6 +86,20 @@ pub type World {
       @trial is some(trial) and trial.goal == before.goal and trial.walk.route == before.walk.route
     }
   }
+  // A puzzle holds the maze and its island still, and its figures are those of that maze.
+  claim every method {
+    if old @puzzle is not none and old @garden is some(before) {
+      @garden is some(garden)
+        and identical(garden.maze.survey, before.maze.survey)
+        and identical(@ground, old @ground)
+    }
+  }
+  claim if @puzzle is some(puzzle) { @garden is some(garden) and puzzle.is_in(garden.maze.survey) }
+  // Only a person moves the flag, and it stays put for a trial, which goes to it.
+  claim every method except [start_puzzle, choose_hardest, move_flag, end_puzzle] {
+    @puzzle == old @puzzle and @tapped_flag == old @tapped_flag
+  }
+  claim if @puzzle is some(puzzle) and @trial is some(trial) { trial.goal == puzzle.flag }
   // Everyone who's on the move has a route that's legal in this world's maze.
   claim if @trial is some(trial) { @garden is some(garden) and trial.is_in(garden.maze.survey) }
   claim every lantern in @lanterns {
@@ -144,6 +162,7 @@ pub fn World.plant(edit self, near: Square) -> Bool {
 }
 
 pub fn World.paint(edit self, brush: Brush, from: Vec2, to: Vec2) {
+  if @puzzle is not none { return }
   dabs = ((to - from).length() / 2).to_int_clamped(0, 200) + 1
   var squares = List<Square>()
   for dab in 0..=dabs {
@@ -194,7 +213,8 @@ pub fn World.start_trial(edit self) {
   }
 
   garden = @garden else return
-  @trial = Trial(garden.maze, find_detour(garden.maze, edit @rng))
+  goal = if @puzzle is some(puzzle) { puzzle.flag } else { find_detour(garden.maze, edit @rng) }
+  @trial = Trial(garden.maze, goal)
   @lanterns.clear()
 }
 
@@ -214,7 +234,83 @@ pub spec fn World.follows_choice(self, earlier: World, step: Step) -> Bool {
 
 pub fn World.end_trial(edit self) { @trial = none }
 
+// ## The puzzle
+
+// Whether there's a flag that may be moved.
+pub fn World.is_setting_puzzle(self) -> Bool { @puzzle is not none and @trial is none }
+
+pub fn World.start_puzzle(edit self) {
+  claim @tapped_flag == old @tapped_flag
+  claim if @garden is some(garden) and @trial is none {
+    @lanterns.is_empty() and @puzzle is some(puzzle) and match @tapped_flag {
+      some(flag) => puzzle.flag == flag
+      none => puzzle.is_hardest(garden.maze.survey)
+    }
+  }
+
+  if @trial is not none { return }
+  garden = @garden else return
+  @puzzle = match @tapped_flag {
+    some(flag) => Puzzle.at(garden.maze, flag) else panic("paths are never removed")
+    none => Puzzle.hardest(garden.maze)
+  }
+
+  @lanterns.clear()
+}
+
+pub fn World.choose_hardest(edit self) {
+  claim if (old self).is_setting_puzzle() { @has_hardest_flag() } else { identical(self, old self) }
+
+  if not @is_setting_puzzle() { return }
+  garden = @garden else return
+  (@puzzle, @tapped_flag) = (Puzzle.hardest(garden.maze), none)
+}
+
+pub spec fn World.has_hardest_flag(self) -> Bool {
+  @tapped_flag is none
+    and @garden is some(garden)
+    and @puzzle is some(puzzle)
+    and puzzle.is_hardest(garden.maze.survey)
+}
+
+// Sends a lantern, and moves the flag to its square. Returns false if that would be the gate.
+pub fn World.move_flag(edit self, spot: Square) -> Bool {
+  proved require @is_setting_puzzle()
+  claim if result { @has_moved_flag_to(spot) } else { identical(self, old self) }
+  claim result == not (old self).is_at_gate(spot)
+
+  garden = @garden else panic("a puzzle has a maze")
+  puzzle = Puzzle.at(garden.maze, garden.nearest_path(spot)) else return false
+  (@tapped_flag, @is_worked_on) = (puzzle.flag, true)
+  @puzzle = puzzle
+  @send_lantern(spot)
+  true
+}
+
+pub spec fn World.has_moved_flag_to(self, spot: Square) -> Bool {
+  @has_sent_lantern_to(spot)
+    and @is_worked_on
+    and @puzzle is some(puzzle)
+    and @tapped_flag == puzzle.flag
+    and @lanterns.last() is some(sent)
+    and sent.out.route.last()?.square == puzzle.flag
+}
+
+// Whether a lantern that's sent to this spot would stay at the gate.
+pub spec fn World.is_at_gate(self, spot: Square) -> Bool {
+  @garden is some(garden) and garden.nearest_path(spot) == garden.maze.survey.entrance.square
+}
+
+pub fn World.end_puzzle(edit self) {
+  claim @tapped_flag == old @tapped_flag and not @is_setting_puzzle()
+
+  if @is_setting_puzzle() { @puzzle = none }
+}
+
 // ## Time
+
+// The maze holds still for a trial or a puzzle, so that its shortest routes stay the same.
+fn World.holds_still(self) -> Bool { @trial is not none or @puzzle is not none }
 
 pub fn World.step(edit self, seconds: F32, pointer: Pointer?) {
   @age += F64(seconds)
@@ -247,7 +343,7 @@ fn World.move_trial(edit self, seconds: F32) {
 fn World.move_lanterns(edit self, seconds: F32) {
   for edit lantern in @lanterns { lantern.step(seconds) }
   @lanterns.retain(lantern => not lantern.is_home())
-  if @trial is not none or @lanterns.any(lantern => not lantern.out.is_done()) {
+  if @holds_still() or @lanterns.any(lantern => not lantern.out.is_done()) {
     @next_lantern_at = @time + seconds_between_lanterns
   } else if @time > @next_lantern_at and @garden is some(garden) {
     @send_lantern(find_detour(garden.maze, edit @rng), sender: :garden)
@@ -266,8 +362,7 @@ fn World.grow(edit self, is_pulled: Bool) {
   // Once the gardener has given up, for whatever reason, the maze isn't said to be growing.
   claim if Gardener.tend returned :resting { @phase != :growing }
 
-  // The maze holds still for a trial, so that its shortest route stays the same.
-  if @trial is not none { return }
+  if @holds_still() { return }
   edit garden = @garden else return
   is_reaching = is_pulled and is_far_from_paths(garden, @focus)
 

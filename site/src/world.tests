@@ -3,6 +3,7 @@ import ./garden/island
 import ./garden/lawns
 import ./garden/meadows
 import ./places { middle_of }
+import ./rules/ways { walks_to }
 import ./viewport { Viewport }
 
 fn opened(shape: Shape = :cloud) -> World { World(shape, vec2(30, 20), 1) }
@@ -275,4 +276,88 @@ test "a garden of any age keeps time at any frame rate" (days: Days, rate: Frame
   before = world.time
   for _ in 0..rate { world.step(1 / F32(rate), none) }
   expect 0.9 < world.time - before < 1.1
+}
+
+// ## The puzzle
+
+// The page's first Cloud, at rest.
+pub fn rested_cloud(seed: Int) -> World {
+  var world = offered(:cloud, (720.0, 520.0), seed)
+  while world.phase == :growing { world.run(1) }
+  world
+}
+
+// The flag's x and y, its steps and its ways.
+fn World.figures(self) -> (Int, Int, Int, Text) {
+  puzzle = @puzzle else panic("a puzzle is set")
+  (puzzle.flag.x, puzzle.flag.y, puzzle.distance.steps, "{puzzle.distance.ways}")
+}
+
+fn World.figures_at(edit self, x: Int, y: Int) -> (Int, Int, Int, Text) {
+  expect @move_flag(Square { x, y })
+  @figures()
+}
+
+test "the hardest square has only one way, and a tie goes to the north and then the west" {
+  set_time_limit(120s)
+  (seed, hardest, passed_over) = each(
+    (1, (-27, -8, 80, "1"), (-10, -18, 39, "4")),
+    (16, (-21, 8, 92, "1"), (13, 16, 102, "2")),
+    (16, (-21, 8, 92, "1"), (17, 12, 92, "1")),
+    (40, (3, 16, 80, "1"), (15, 16, 80, "1")),
+  )
+  var world = rested_cloud(seed)
+  world.start_puzzle()
+  expect world.figures() == hardest
+  expect world.figures_at(passed_over.0, passed_over.1) == passed_over
+  world.choose_hardest()
+  expect world.figures() == hardest
+}
+
+test "a puzzle puts out the lanterns, and then nothing grows, paints, floods or sets out" {
+  var world = opened()
+  world.send_lantern(Square { x: 4, y: 2 })
+  world.start_puzzle()
+  expect world.figures() == (-2, 2, 23, "1")
+  ground = copy world.ground
+  world.paint(:land, vec2(40, 0), vec2(40, 0))
+  world.paint(:water, vec2(20, 0), vec2(20, 0))
+  for second in 0..70 {
+    expect world.lanterns.is_empty()
+    world.run(1, pointer: Pointer { at: vec2(-33, 20), is_pulling: second >= 60 })
+  }
+
+  expect world.paved().size == 24 and world.ground == ground and not world.is_worked_on
+  world.end_puzzle()
+  world.run(3)
+  expect world.puzzle is none and world.paved().size > 24 and not world.is_worked_on
+}
+
+test "a tap whose lantern would stay at the gate changes nothing" {
+  var world = opened()
+  world.start_puzzle()
+  expect not world.move_flag(Square { x: each(-2, -9), y: 1 })
+  expect world.figures() == (-2, 2, 23, "1")
+  expect world.lanterns.is_empty() and not world.is_worked_on and world.tapped_flag is none
+}
+
+test "the flag returns to where it was tapped, with fresh figures, unless Hardest came after" {
+  set_time_limit(120s)
+  var world = offered(:cloud, (720.0, 520.0), 1)
+  world.run(20)
+  (gate, young, grown) = (Square { x: -2, y: 1 }, world.paved(), rested_cloud(1).paved())
+  spot = young
+      .map(it => it)
+      .first_where(it => walks_to(young, gate, it) != walks_to(grown, gate, it))
+    else panic("a short cut opens")
+  world.start_puzzle()
+  expect world.move_flag(spot) and world.is_worked_on
+  is_hardest = each(false, true)
+  if is_hardest { world.choose_hardest() }
+  world.end_puzzle()
+  while world.phase == :growing { world.run(1) }
+  world.start_puzzle()
+  (steps, ways) = walks_to(grown, gate, spot)
+  expect world.figures()
+    == if is_hardest { (-27, -8, 80, "1") } else { (spot.x, spot.y, steps, "{ways}") }
 }
