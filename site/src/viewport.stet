@@ -2,9 +2,10 @@
 import shading { Camera2d, Vec2, vec2 }
 import extra/gestures { Motion, Placement }
 import ./garden/island
+import ./garden/loops { Loop }
 
-// The window's size is in CSS pixels.
-pub type Viewport { width: F64, height: F64, placement: Placement }
+// The window's size is in CSS pixels. `farthest` is the least scale that can be zoomed out to.
+pub type Viewport { width: F64, height: F64, placement: Placement, farthest: F64 = least_scale }
 
 // Any large window starts by showing about this many squares, and a small one shows fewer.
 const squares_in_view = 4000.0
@@ -13,6 +14,9 @@ const least_square_pixels = 10.0
 // A scale is the width of a square, in pixels.
 const least_scale = 4.0
 const most_scale = 56.0
+
+// A maze that's fitted in view has this many squares round it, for its hedge, gate and flag.
+const fitting_margin = 2.5
 
 // On a narrower island, the atoll's ring would have no room for the first loop.
 const least_reach = vec2(17, 12)
@@ -24,7 +28,7 @@ pub fn Viewport.new(width: F64, height: F64) -> Viewport {
 
 pub fn Viewport.resize(edit self, width: F64, height: F64) {
   wanted = @placement.scale * (min(width, height) / min(@width, @height))
-  growth = wanted.clamp(least_scale, most_scale) / @placement.scale
+  growth = wanted.clamp(@farthest, most_scale) / @placement.scale
   @placement = Placement {
     x: width / 2.0 + (@placement.x - @width / 2.0) * growth,
     y: height / 2.0 + (@placement.y - @height / 2.0) * growth,
@@ -36,10 +40,27 @@ pub fn Viewport.resize(edit self, width: F64, height: F64) {
 
 // Pans and zooms, but keeps the middle of the window over the part of the lake that can be painted.
 pub fn Viewport.follow(edit self, motion: Motion) {
-  @placement.follow(motion, min_scale: least_scale, max_scale: most_scale)
+  @placement.follow(motion, min_scale: @farthest, max_scale: most_scale)
   (across, down) = (@placement.scale * island.half_width, @placement.scale * island.half_height)
   @placement.x = @placement.x.clamp(@width / 2.0 - across, @width / 2.0 + across)
   @placement.y = @placement.y.clamp(@height / 2.0 - down, @height / 2.0 + down)
+}
+
+// Shows all that's within some bounds, between two heights in the window. A large maze in a small
+// window needs smaller squares than a zoom would otherwise allow.
+pub fn Viewport.fit(edit self, bounds: Loop, top: F64, bottom: F64) {
+  across = F64(bounds.right - bounds.left) + 2.0 * fitting_margin
+  down = F64(bounds.bottom - bounds.top) + 2.0 * fitting_margin
+
+  // In the tiniest window, the words leave no room at all.
+  scale = min(min(@width / across, max(bottom - top, 1.0) / down), most_scale)
+  @placement = Placement {
+    x: (@width - F64(bounds.left + bounds.right) * scale) / 2.0,
+    y: (top + bottom - F64(bounds.top + bounds.bottom) * scale) / 2.0,
+    scale,
+  }
+
+  @farthest = min(scale, least_scale)
 }
 
 // How far from the middle a new island can reach, and still leave room for the page's controls.

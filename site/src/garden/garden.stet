@@ -53,6 +53,21 @@ pub fn Garden.deliver(edit self, stones: u16) {
   @maze.deliver(stones)
 }
 
+// The smallest rectangle that has every path on it or inside it.
+pub fn Garden.bounds(self) -> Loop {
+  var bounds = first_loop(@maze.survey.entrance.square)
+  for it in @loops {
+    bounds = Loop {
+      left: min(bounds.left, it.left),
+      top: min(bounds.top, it.top),
+      right: max(bounds.right, it.right),
+      bottom: max(bounds.bottom, it.bottom),
+    }
+  }
+
+  bounds
+}
+
 pub fn Garden.encloses(self, plot: Square) -> Bool { @enclosed.has(plot) }
 
 // Whether a path or its hedge needs this square to stay land.

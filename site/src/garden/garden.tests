@@ -19,3 +19,10 @@ test "an entrance moves in from the shore, and can't be planted out on the lake"
 expect planted(0, 3).nearest_path(Square { x: 30, y: 2 }) == Square { x: 6, y: 2 }
 expect planted(0, 3).stands_on(Square { x: 8, y: 2 })
 expect not planted(0, 3).stands_on(Square { x: 9, y: 2 })
+
+test "a garden's bounds take in each loop that's added" {
+  var garden = planted(-4, 3)
+  expect garden.bounds() == Loop { left: -4, top: 0, right: 2, bottom: 6 }
+  garden.add([Loop { left: -8, top: 0, right: -4, bottom: 6 }])
+  expect garden.bounds() == Loop { left: -8, top: 0, right: 2, bottom: 6 }
+}
