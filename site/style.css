@@ -32,6 +32,11 @@ footer.overlay { bottom: 0; padding: 0.6rem; flex-direction: column; align-items
 .toolbar > button.ghost { color: var(--cream); }
 .toolbar > button[aria-pressed="true"] { color: #2a1c04; background: var(--gold); }
 
+/* A puzzle is fitted between the header and the footer, so they keep room for their longest words.
+   Otherwise the maze would move under a finger whenever those changed. */
+.puzzle #advice { min-height: 2lh; }
+.puzzle footer.overlay { min-height: 7rem; justify-content: end; }
+
 .toasts { --toasts-inset: auto 1rem 5rem auto; }
 
 @media (max-width: 820px) {
@@ -51,9 +56,22 @@ footer.overlay { bottom: 0; padding: 0.6rem; flex-direction: column; align-items
   .confirm-buttons { justify-content: start; }
 }
 
-@media (max-width: 359px) {
+@media (max-height: 450px) {
+  .puzzle h1 { display: none; }
+  .puzzle header.overlay { padding-block: 0.4rem; }
+}
+
+@media (max-width: 480px) {
+  .puzzle footer.overlay { min-height: 8.2rem; }
+}
+
+@media (max-width: 400px) {
   footer.overlay { padding-inline: 0.2rem; }
   .toolbar { gap: 0; }
   .toolbar hr { margin-inline: 0.1rem; }
   .toolbar > button { flex: 0 1 auto; min-width: min-content; padding-inline: 0.3rem; }
+}
+
+@media (max-width: 319px) {
+  .toolbar > button { padding-inline: 0.22rem; }
 }

@@ -2,6 +2,7 @@
 import browser
 import gpu
 import graphics
+import page
 import router
 import widgets/dialog
 import widgets/toasts
@@ -10,7 +11,7 @@ import ./controls { Request }
 import ./garden/garden { Garden }
 import ./garden/shapes { Shape }
 import ./keys
-import ./panels { Tally, Title, Toolbar, TrialBar }
+import ./panels { PuzzleBar, Tally, Title, Toolbar, TrialBar }
 import ./picture/picture
 import ./places { square_under }
 import ./rules/grid { Heading, Square }
@@ -56,6 +57,9 @@ task play {
     controls.resize(width, height)
     for request in controls.take_requests() { obey(edit world, request, canvas) }
 
+    // The room for a puzzle changes with the window, and with the words that are in it.
+    if world.puzzle is not none and controls.viewport.is_fitted { fit_view(world) }
+
     // A hidden tab gets no frames, so the gap is limited.
     world.step(F32(min(now - last_frame, 100.0) / 1000.0), controls.pointer())
     last_frame = now
@@ -69,6 +73,12 @@ task play {
 
 fn size_of(canvas: HTMLCanvasElement) -> (F64, F64) {
   (F64(max(canvas.client_width, 1)), F64(max(canvas.client_height, 1)))
+}
+
+fn fit_view(world: World) {
+  (some(garden), some(header), some(footer)) =
+    (world.garden, page.rect("header.overlay"), page.rect("footer.overlay")) else return
+  controls.fit(garden.bounds(), header.y + header.height, footer.y)
 }
 
 fn new_world(shape: Shape, canvas: HTMLCanvasElement) -> World {
@@ -96,7 +106,10 @@ fn obey(edit world: World, request: Request, canvas: HTMLCanvasElement) {
   // Those would hold if it ignored every request, so it has to do what's asked too.
   claim if old world.garden is not none {
     match request {
-      :tap(at) => world.has_sent_lantern_to(square_under(at))
+      :tap(at) if not (old world).is_setting_puzzle() => world.has_sent_lantern_to(square_under(at))
+      :tap(at) if (old world).is_at_gate(square_under(at)) => identical(world, old world)
+      :tap(at) => world.has_moved_flag_to(square_under(at))
+      :choose_hardest if (old world).is_setting_puzzle() => world.has_hardest_flag()
       :order_stones => world.stones() == old world.stones() + stones_per_delivery
       :steer(step) => world.follows_choice(old world, step)
       :head(heading) => if (old world).trial?.step_toward(heading) is some(step) {
@@ -118,6 +131,12 @@ fn obey(edit world: World, request: Request, canvas: HTMLCanvasElement) {
     :steer(step) => world.steer(step)
     :head(heading) => head(edit world, heading)
     :end_trial => world.end_trial()
+    :start_puzzle => {
+      world.start_puzzle()
+      fit_view(world)
+    }
+    :choose_hardest => world.choose_hardest()
+    :end_puzzle => world.end_puzzle()
   }
 }
 
@@ -148,13 +167,19 @@ fn head(edit world: World, heading: Heading) {
 fn tap(edit world: World, square: Square) {
   if world.garden is none {
     if not world.plant(square) { toasts.show("An entrance needs more lawn than that.") }
+  } else if world.is_setting_puzzle() {
+    if not world.move_flag(square) { toasts.show("The flag can't stand at the gate.") }
   } else {
     world.send_lantern(square)
   }
 }
 
 view Page() {
-  <main class="dark" on.keydown={if @status.mode != :gardening { keys.press(event) }}>
+  <main
+    class="dark"
+    class.puzzle={@status.has_flag}
+    on.keydown={if @status.is_in_trial() { keys.press(event) }}
+  >
     <canvas
       role="img"
       aria-label="A hedge maze that's growing on an island"
@@ -176,10 +201,10 @@ view Page() {
         <p class="caption" role="alert">"This page needs a browser that has WebGPU."</p>
       }
       if @status.caption is some(caption) { <p id="caption" class="caption">{caption}</p> }
-      if @status.mode == :gardening {
-        <Toolbar status={@status}/>
-      } else {
-        <TrialBar is_solved={@status.mode == :solved}/>
+      match @status.mode {
+        :gardening => <Toolbar status={@status}/>
+        :setting => <PuzzleBar/>
+        else => <TrialBar is_solved={@status.mode == :solved} has_flag={@status.has_flag}/>
       }
     </footer>
     <dialog.ConfirmDialog/>

@@ -15,7 +15,7 @@ const test_seed = 6
 
 // In a window of this size, a square is ten pixels wide. The entrance is at (-2, 1), on a loop
 // whose corners are (-2, -2) and (4, 4).
-fn open_garden(seed: Int = test_seed) -> BrowserTab {
+pub fn open_garden(seed: Int = test_seed) -> BrowserTab {
   tab = open_blank_tab()
   tab.add_gpu()
   tab.resize(720, 520)
@@ -27,7 +27,7 @@ fn open_garden(seed: Int = test_seed) -> BrowserTab {
 }
 
 // Lets time pass, and draws only the last frame.
-fn look_after(tab: BrowserTab, time: Duration) {
+pub fn look_after(tab: BrowserTab, time: Duration) {
   wait(time - 100ms)
   tab.set_gpu_drawing(true)
   wait(100ms)
@@ -48,11 +48,11 @@ fn tap_at(tab: BrowserTab, x: F64, y: F64) {
   tab.pointer_up()
 }
 
-fn figure(tab: BrowserTab, id: Str) -> Int {
+pub fn figure(tab: BrowserTab, id: Str) -> Int {
   tab.texts(css("#{id}"))[0].replace(",", "").to_int() else panic("it's a number")
 }
 
-fn advice_in(tab: BrowserTab) -> Text { tab.texts(css("#advice"))[0] }
+pub fn advice_in(tab: BrowserTab) -> Text { tab.texts(css("#advice"))[0] }
 
 fn open_water() -> BrowserTab {
   tab = open_garden()
@@ -512,7 +512,7 @@ test "a hold that the maze can't get any nearer to is told so, until it's let go
 }
 
 // Makes each choice on a route, with the keys and the buttons by turns.
-fn steer_along(tab: BrowserTab, maze: Maze, route: [Pose]) {
+pub fn steer_along(tab: BrowserTab, maze: Maze, route: [Pose]) {
   choices = List
     .filled_by(route.size - 1, i => (route[i], route[i + 1]))
     .filter(it => maze.open_steps(it.0).size == 2)
@@ -569,12 +569,12 @@ fn expect_buttons_to_fit(tab: BrowserTab, width: Int) {
   }
 }
 
-// The style sheet changes above 600 and 820 pixels.
+// The style sheet changes above 319, 400, 600 and 820 pixels.
 test "every button of every toolbar fits, from the smallest phone up" {
   set_time_limit(1200s)
   tab = open_blank_tab()
   tab.add_touch_screen()
-  width = each(280, 320, 360, 601, 821)
+  width = each(280, 320, 360, 401, 601, 821)
   tab.resize(width, 600)
   tab.visit("/")
   expect_buttons_to_fit(tab, width)
@@ -589,17 +589,17 @@ test "every button of every toolbar fits, from the smallest phone up" {
 
 // ## Asking before a garden is lost
 
-const question = "Start a new garden? This one will be lost."
+pub const question = "Start a new garden? This one will be lost."
 
-fn choose_garden(tab: BrowserTab, shape: Str) {
+pub fn choose_garden(tab: BrowserTab, shape: Str) {
   tab.click("New garden")
   tab.click(shape)
   wait(100ms)
 }
 
-fn chosen_tool(tab: BrowserTab) -> List<Text> { tab.texts(css(`[aria-pressed="true"]`)) }
+pub fn chosen_tool(tab: BrowserTab) -> List<Text> { tab.texts(css(`[aria-pressed="true"]`)) }
 
-fn stones_in(tab: BrowserTab) -> Int { figure(tab, "pile") + figure(tab, "paved") }
+pub fn stones_in(tab: BrowserTab) -> Int { figure(tab, "pile") + figure(tab, "paved") }
 
 test "a garden that was only looked at and played in is replaced at once" {
   set_time_limit(1200s)

@@ -1,6 +1,7 @@
 // Turns the pointer and the buttons into requests, which wait here for the next frame.
 import shading { Vec2 }
 import extra/gestures
+import ./garden/loops { Loop }
 import ./garden/shapes { Shape }
 import ./hand { Hand, Mark }
 import ./rules/grid { Heading, Step }
@@ -24,6 +25,9 @@ pub type Request =
   | steer(Step)
   | head(Heading)
   | end_trial
+  | start_puzzle
+  | choose_hardest
+  | end_puzzle
 
 pub var tool = Tool.lantern
 pub var viewport = Viewport(1.0, 1.0)
@@ -50,6 +54,8 @@ pub fn pointer() -> Pointer? {
 pub fn reset_view(width: F64, height: F64) { @viewport = Viewport(width, height) }
 
 pub fn resize(width: F64, height: F64) { @viewport.resize(width, height) }
+
+pub fn fit(bounds: Loop, top: F64, bottom: F64) { @viewport.fit(bounds, top, bottom) }
 
 pub fn turn_wheel(event: PointerEvent) {
   @viewport.follow(gestures.wheel(event, always_zooms: true))

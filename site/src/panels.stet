@@ -1,7 +1,7 @@
 // The words and buttons that lie over the picture.
 import icons { Icon }
 import widgets/menus
-import ./controls { Tool }
+import ./controls { Request, Tool }
 import ./garden/shapes { Shape }
 import ./status { Status, advice }
 import ./world { stones_per_delivery }
@@ -32,9 +32,17 @@ pub view Toolbar(status: Status) {
       class="ghost"
       data-tip="Find the shortest way yourself"
       disabled={status.phase == :unplanted}
-      on.click={start_trial()}
+      on.click={ask_with_lantern(:start_trial)}
     >
       <Icon name={icons.footprints}/>"Try it"
+    </button>
+    <button
+      class="ghost"
+      data-tip="Plant a flag, and hand the maze out"
+      disabled={status.phase == :unplanted}
+      on.click={ask_with_lantern(:start_puzzle)}
+    >
+      <Icon name={icons.flag}/>"Puzzle"
     </button>
     <button
       class={if status.phase == :out_of_stones { "primary" } else { "ghost" }}
@@ -72,7 +80,30 @@ view ToolButton(tool: Tool, is_planted: Bool) {
   </button>
 }
 
-pub view TrialBar(is_solved: Bool) {
+pub view PuzzleBar() {
+  <div class="toolbar" role="group" aria-label="Puzzle">
+    <button
+      class="ghost"
+      data-tip="The farthest square that has only one shortest way"
+      on.click={controls.ask(:choose_hardest)}
+    >
+      <Icon name={icons.mountain}/>"Hardest"
+    </button>
+    <button
+      class="ghost"
+      data-tip="Find the shortest way to the flag yourself"
+      on.click={controls.ask(:start_trial)}
+    >
+      <Icon name={icons.footprints}/>"Try it"
+    </button>
+    <hr/>
+    <button class="ghost" data-tip="Let the maze grow on" on.click={controls.ask(:end_puzzle)}>
+      <Icon name={icons.arrow_left}/>"Back"
+    </button>
+  </div>
+}
+
+pub view TrialBar(is_solved: Bool, has_flag: Bool) {
   <div class="toolbar" role="group" aria-label="Steering">
     <button class="primary" disabled={is_solved} on.click={controls.ask(:steer(:straight))}>
       <Icon name={icons.arrow_up}/>"Straight on"
@@ -81,12 +112,19 @@ pub view TrialBar(is_solved: Bool) {
       <Icon name={icons.corner_up_right}/>"Turn right"
     </button>
     <hr/>
-    <button class="ghost" on.click={start_trial()}><Icon name={icons.shuffle}/>"Another"</button>
+    <button class="ghost" on.click={controls.ask(:start_trial)}>
+      if has_flag {
+        <Icon name={icons.rotate_ccw}/>"Again"
+      } else {
+        <Icon name={icons.shuffle}/>"Another"
+      }
+    </button>
     <button class="ghost" on.click={controls.ask(:end_trial)}><Icon name={icons.x}/>"Leave"</button>
   </div>
 }
 
-fn start_trial() {
+// The other toolbars have no tools to choose from, and a press would paint if a brush were kept.
+fn ask_with_lantern(request: Request) {
   controls.choose(:lantern)
-  controls.ask(:start_trial)
+  controls.ask(request)
 }

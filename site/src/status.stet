@@ -1,10 +1,12 @@
 // What the page says about the world.
 import ./rules/grid { is_shortest_walk }
+import ./rules/puzzle { Puzzle }
+import ./rules/ways { has_no_rivals, one_way_is_the_only_way }
 import ./walkers/lanterns { Lantern }
 import ./walkers/trial { Trial, fewest_steps_is_right }
 import ./world { Phase, World }
 
-pub type Mode = gardening | solving | solved
+pub type Mode = gardening | setting | solving | solved
 
 pub data Status {
   mode: Mode = :gardening,
@@ -14,7 +16,10 @@ pub data Status {
   loops: Int = 0,
   traps: Int = 0,
   caption: Text? = none,
+  has_flag: Bool = false,
 }
+
+pub fn Status.is_in_trial(self) -> Bool { @mode is :solving | :solved }
 
 pub fn Status.of(world: World) -> Status {
   claim result.pile + result.paved == world.stones()
@@ -31,6 +36,17 @@ pub fn Status.of(world: World) -> Status {
     }
   }
 
+  // A puzzle is said to have one answer just when it has.
+  claim if world.puzzle is some(puzzle) and world.garden is some(garden) and world.trial is none {
+    result.caption is some(words)
+      and denies_rivals(words)
+        == has_no_rivals(garden.maze.survey, puzzle.flag, puzzle.distance.steps)
+  }
+
+  proof if world.puzzle is some(it) and world.garden is some(garden) {
+    one_way_is_the_only_way(it.distance, garden.maze.survey, it.flag)
+  }
+
   proof if world.trial is some(it) and world.garden is some(garden) {
     fewest_steps_is_right(it, garden.maze)
   }
@@ -38,7 +54,7 @@ pub fn Status.of(world: World) -> Status {
   garden = world.garden else return Status { phase: world.phase }
   Status {
     mode: match world.trial {
-      none => :gardening
+      none => if world.puzzle is none { :gardening } else { :setting }
       some(trial) => if trial.is_solved() { :solved } else { :solving }
     },
     phase: world.phase,
@@ -47,6 +63,7 @@ pub fn Status.of(world: World) -> Status {
     loops: garden.loops.size,
     traps: world.works.traps_refused,
     caption: caption(world),
+    has_flag: world.puzzle is not none,
   }
 }
 
@@ -54,7 +71,18 @@ spec fn is_praise(words: Text?) -> Bool { words is some(text) and text.starts_wi
 
 fn caption(world: World) -> Text? {
   if world.trial is some(trial) { return describe_trial(trial) }
+  if world.puzzle is some(puzzle) { return describe_puzzle(puzzle) }
   describe_route(try world.lanterns.last())
+}
+
+spec fn denies_rivals(words: Str) -> Bool { words.ends_with("No other is as short.") }
+
+pub fn describe_puzzle(puzzle: Puzzle) -> Text {
+  claim denies_rivals(result) == puzzle.distance.has_one_way()
+
+  length = "The shortest way takes {puzzle.distance.steps.with_noun("step", "steps")}."
+  if puzzle.distance.has_one_way() { return "{length} No other is as short." }
+  "{length} {puzzle.distance.ways.decimal().with_commas()} ways are that short."
 }
 
 // A ring marks where each lantern is going.
@@ -81,6 +109,7 @@ fn describe_trial(trial: Trial) -> Text {
 
 pub table advice(mode: Mode, phase: Phase) -> Str {
   :solving or :solved | _              => "Choose a way at each junction, with the buttons or the arrow keys."
+  :setting            | _              => "Tap to move the flag."
   _                   | :unplanted     => "Paint an island. Then choose Entrance, and tap to plant it."
   _                   | :growing       => "The maze grows toward your pointer. Tap any spot to send a lantern."
   _                   | :out_of_stones => "The pile is running out. Order more stones to go on."

@@ -4,8 +4,15 @@ import extra/gestures { Motion, Placement }
 import ./garden/island
 import ./garden/loops { Loop }
 
-// The window's size is in CSS pixels. `farthest` is the least scale that can be zoomed out to.
-pub type Viewport { width: F64, height: F64, placement: Placement, farthest: F64 = least_scale }
+// The window's size is in CSS pixels. `farthest` is the least scale that can be zoomed out to. A
+// view `is_fitted` from a fit until the next pan or zoom.
+pub type Viewport {
+  width: F64,
+  height: F64,
+  placement: Placement,
+  farthest: F64 = least_scale,
+  pub readonly is_fitted: Bool = false,
+}
 
 // Any large window starts by showing about this many squares, and a small one shows fewer.
 const squares_in_view = 4000.0
@@ -40,6 +47,7 @@ pub fn Viewport.resize(edit self, width: F64, height: F64) {
 
 // Pans and zooms, but keeps the middle of the window over the part of the lake that can be painted.
 pub fn Viewport.follow(edit self, motion: Motion) {
+  @is_fitted = false
   @placement.follow(motion, min_scale: @farthest, max_scale: most_scale)
   (across, down) = (@placement.scale * island.half_width, @placement.scale * island.half_height)
   @placement.x = @placement.x.clamp(@width / 2.0 - across, @width / 2.0 + across)
@@ -60,7 +68,7 @@ pub fn Viewport.fit(edit self, bounds: Loop, top: F64, bottom: F64) {
     scale,
   }
 
-  @farthest = min(scale, least_scale)
+  (@farthest, @is_fitted) = (min(scale, least_scale), true)
 }
 
 // How far from the middle a new island can reach, and still leave room for the page's controls.

@@ -3,7 +3,7 @@ import shading { Quad, Rgb, Rgba, Vec2, direction, noise, rgb, sin, smoothstep, 
 import ./sky { Sky }
 import ./surface { outside_box }
 
-pub type Kind = lantern | gate | tree | stone | person
+pub type Kind = lantern | gate | flag | tree | stone | person
 
 // A figure fits in a square that reaches `size` each way from `at`.
 pub data Figure { kind: Kind, at: Vec2, size: F32, color: Rgb, phase: F32 = 0.0 }
@@ -17,6 +17,7 @@ pub fn Figure.color_at(self, at: Vec2, blur: F32, sky: Sky) -> Rgba {
   match @kind {
     :lantern => sketch.lantern(@color, @phase)
     :gate => sketch.gate(@color)
+    :flag => sketch.flag(@color, @phase)
     :tree => sketch.tree(@color, @phase, sky)
     :stone => sketch.stone(@color * light, @phase)
     :person => sketch.person(@color, @phase, light)
@@ -56,6 +57,16 @@ fn Sketch.gate(edit self, lacquer: Rgb) {
   @layer(outside_box(roof + vec2(0, 0.11), vec2(0.9, 0.055), 0.03), rgb(0.02, 0.02, 0.035))
   @layer(outside_box(at + vec2(0, 0.28), vec2(0.07, 0.1), 0.02), rgb(1.6, 0.9, 0.15))
   @layer((at - vec2(0.68, 0.06)).length() - 0.1, rgb(3, 1.7, 0.5))
+}
+
+// The pole stands in the middle, and the cloth ripples more toward its tip.
+fn Sketch.flag(edit self, cloth: Rgb, phase: F32) {
+  at = @at + vec2(0, 0.52 + sin(phase - @at.x * 6) * 0.07 * @at.x)
+  pennant = max(at.y.abs() * 0.93 + at.x * 0.37 - 0.32, -at.x)
+  pole = outside_box(@at, vec2(0.04, 0.9), 0.04)
+  @layer(min(pennant, pole) - 0.05, rgb(0.03, 0.01, 0.01))
+  @layer(pennant, cloth * (1 + sin(phase - at.x * 6) * 0.25))
+  @layer(pole, rgb(2, 1.9, 1.6))
 }
 
 fn Sketch.shadow(edit self, center: Vec2, radii: Vec2) {

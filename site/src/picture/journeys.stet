@@ -1,7 +1,7 @@
 // Places the lanterns and the person who's trying the maze, with the ribbons that they leave.
 import shading { Rgb, Vec2, fract, rgb, sin, smoothstep, vec2 }
 import ../places { forward, middle_of }
-import ../rules/grid { Pose, Step }
+import ../rules/grid { Pose, Square, Step }
 import ../walkers/lanterns { Lantern, seconds_to_linger }
 import ../walkers/trial { Trial }
 import ../walkers/walk { Walk }
@@ -11,6 +11,7 @@ import ./life
 import ./scene { Scene }
 
 const ink = rgb(0.005, 0.12, 0.9)
+const bunting = rgb(2.4, 1.2, 0.01)
 
 const papers: List<Rgb> = [
   rgb(1, 0.11, 0.01),
@@ -44,6 +45,19 @@ pub fn add_trial(edit scene: Scene, trial: Trial) {
   life.add_person(edit scene, trial.walk, ink, 0.95)
   if trial.ends_at_goal() { return }
   for step in Step.all { add_arrow(edit scene, trial.walk.end().after(step)) }
+}
+
+// A ring marks the flag's square, since its cloth flies over others.
+pub fn add_flag(edit scene: Scene, square: Square) {
+  foot = middle_of(square)
+  scene.glows.push(Glow.ring(foot, 0.6, bunting, 1))
+  scene.figures.push(Figure {
+    kind: :flag,
+    at: foot - vec2(0, 1.15),
+    size: 1.3,
+    color: bunting,
+    phase: scene.time * 5,
+  })
 }
 
 fn add_arrow(edit scene: Scene, pose: Pose) {

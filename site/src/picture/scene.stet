@@ -34,6 +34,7 @@ pub fn Scene.of(world: World) -> Scene {
   }
 
   scenery.add_gate(edit scene, garden.maze.survey.entrance.square)
+  if world.puzzle is some(puzzle) { journeys.add_flag(edit scene, puzzle.flag) }
   building.add_works(edit scene, world.works, garden.maze.pile)
   for lantern in world.lanterns { journeys.add_journey(edit scene, lantern) }
   scene

@@ -1,0 +1,191 @@
+// Sets puzzles on the page, and hands them out.
+import test_tabs { BrowserTab, becomes_true, css, open_blank_tab, wait }
+import ./app { advice_in, choose_garden, chosen_tool, figure, look_after, question, steer_along }
+import ./garden/garden { Garden }
+import ./garden/loops { Loop }
+import ./rules/grid { Pose, Square }
+import ./viewport { Viewport }
+import ./world { rested_cloud }
+
+with test_tabs
+
+// Only a test that looks at the picture has a GPU, which is slow.
+fn open_at(address: Str, width: Int = 720, height: Int = 520, has_gpu: Bool = false) -> BrowserTab {
+  tab = open_blank_tab()
+  if has_gpu { tab.add_gpu() }
+  tab.resize(width, height)
+  tab.visit(address)
+  tab.set_frame_rate(10)
+  if has_gpu { tab.set_gpu_drawing(false) }
+  wait(300ms)
+  tab
+}
+
+fn press(tab: BrowserTab, label: Str) {
+  tab.click(label)
+  wait(200ms)
+}
+
+fn caption_in(tab: BrowserTab) -> Text { tab.texts(css("#caption")).join("") }
+
+fn buttons_in(tab: BrowserTab) -> List<Text> { tab.texts(css(".toolbar > button")) }
+
+// Lets the page's first Cloud come to rest, and returns a twin of it.
+fn open_rested(seed: Int) -> (BrowserTab, Garden) {
+  tab = open_at("/?seed={seed}")
+  expect becomes_true(200s, () => advice_in(tab).starts_with("The gardener"))
+  (tab, rested_cloud(seed).garden else panic("it's planted"))
+}
+
+const first_loop = Loop { left: -2, top: -2, right: 4, bottom: 4 }
+
+// Where a square is in the window, when these bounds have been fitted between the words.
+fn fitted_place(tab: BrowserTab, bounds: Loop, x: F64, y: F64) -> (F64, F64) {
+  (canvas, header) = (tab.bounding_box(css("canvas")), tab.bounding_box(css("header.overlay")))
+  var viewport = Viewport(canvas.width, canvas.height)
+  viewport.fit(bounds, header.height, tab.bounding_box(css("footer.overlay")).y)
+  (corner, size) = (viewport.camera().top_left.to_f64(), viewport.camera().size.to_f64())
+  ((x - corner.x) / size.x * canvas.width, (y - corner.y) / size.y * canvas.height)
+}
+
+fn tap_square(tab: BrowserTab, bounds: Loop, x: Int, y: Int) {
+  (across, down) = fitted_place(tab, bounds, F64(x), F64(y))
+  tab.point_at(css("canvas"), across, down)
+  tab.pointer_down()
+  tab.pointer_up()
+  wait(200ms)
+}
+
+// ## Setting a puzzle
+
+test "the flag starts on the hardest square, and follows taps anywhere but to the gate" {
+  set_time_limit(1200s)
+  (tab, garden) = open_rested(1)
+  press(tab, "Paint")
+  press(tab, "Puzzle")
+  hardest = "The shortest way takes 80 steps. No other is as short."
+  expect (figure(tab, "paved"), caption_in(tab)) == (772, hardest)
+  expect advice_in(tab) == "Tap to move the flag."
+  expect buttons_in(tab) == ["Hardest", "Try it", "Back"]
+
+  tap_square(tab, garden.bounds(), 8, -4)
+  expect caption_in(tab) == "The shortest way takes 27 steps. 2 ways are that short."
+  tap_square(tab, garden.bounds(), -10, -18)
+  expect caption_in(tab) == "The shortest way takes 39 steps. 4 ways are that short."
+  tap_square(tab, garden.bounds(), -2, 0)
+  nearest = "The shortest way takes 1 step. No other is as short."
+  expect caption_in(tab) == nearest and not tab.is_visible("The flag can't stand at the gate.")
+  tap_square(tab, garden.bounds(), -2, 1)
+  expect caption_in(tab) == nearest and tab.is_visible("The flag can't stand at the gate.")
+  press(tab, "Hardest")
+  expect caption_in(tab) == hardest
+}
+
+test "a young maze holds still for a puzzle, which is work only if the flag was tapped" {
+  set_time_limit(1200s)
+  tab = open_at("/?seed=1")
+  press(tab, "Puzzle")
+  expect caption_in(tab) == "The shortest way takes 23 steps. No other is as short."
+  wait(1m)
+  tab.point_at(css("canvas"), 10.0, 250.0)
+  tab.pointer_down()
+  wait(10s)
+  tab.pointer_up()
+  expect figure(tab, "paved") == 24
+
+  is_tapped = each(false, true)
+  if is_tapped { tap_square(tab, first_loop, -2, 2) }
+  press(tab, "Back")
+  expect caption_in(tab).is_empty() != is_tapped and chosen_tool(tab) == ["Lantern"]
+  wait(10s)
+  expect figure(tab, "paved") > 24
+  press(tab, "Puzzle")
+  expect caption_in(tab).starts_with("The shortest way takes 23 steps.") == is_tapped
+  press(tab, "Back")
+  choose_garden(tab, "Heart")
+  expect tab.is_visible(question) == is_tapped
+}
+
+test "there's no puzzle until there's an entrance" {
+  tab = open_at("/")
+  expect tab.is_enabled("Puzzle")
+  choose_garden(tab, "Open water")
+  expect tab.is_disabled("Puzzle")
+}
+
+// The shortest route that ends in this pose.
+fn route_into(garden: Garden, end: Pose) -> List<Pose> {
+  counts = garden.maze.survey.steps_out
+  var route: List<Pose> = [end]
+  while counts.get(route[0]) is some(steps) and steps > 0 {
+    behind = route[0].before(:straight)
+    route.insert(0, if counts.get(behind) == steps - 1 { behind } else { route[0].before(:right) })
+  }
+
+  route
+}
+
+test "Try it goes to the flag, and either of two shortest ways is perfect" {
+  set_time_limit(1200s)
+  (tab, garden) = open_rested(1)
+  press(tab, "Puzzle")
+  tap_square(tab, garden.bounds(), 8, -4)
+  press(tab, "Try it")
+  start = caption_in(tab)
+  expect start.starts_with("The lantern can be reached in 27 steps.")
+  expect buttons_in(tab) == ["Straight on", "Turn right", "Again", "Leave"]
+  tap_square(tab, garden.bounds(), -10, -18)
+  flag = Square { x: 8, y: -4 }
+  for end in [Pose { square: flag, heading: :north }, Pose { square: flag, heading: :south }] {
+    expect caption_in(tab) == start
+    steer_along(tab, garden.maze, route_into(garden, end))
+    wait(4s)
+    expect caption_in(tab) == "Perfect! There's no shorter way than your 27 steps."
+    press(tab, "Again")
+  }
+
+  press(tab, "Leave")
+  expect caption_in(tab) == "The shortest way takes 27 steps. 2 ways are that short."
+  press(tab, "Back")
+  press(tab, "Try it")
+  expect tab.is_visible("Another") and caption_in(tab).starts_with("The lantern can be reached in")
+  expect not caption_in(tab).contains(" 27 steps")
+}
+
+fn shows_flag(tab: BrowserTab, x: F64, y: F64) -> Bool {
+  look_after(tab, 100ms)
+  color = tab.color_at(css("canvas"), x, y)
+  color.r > 230 and color.g > 200 and color.b < 80
+}
+
+test "the flag flies over its square until Back, and follows the fit when the window turns" {
+  set_time_limit(1200s)
+  tab = open_at("/?seed=1", width: 420, height: 360, has_gpu: true)
+  press(tab, "Puzzle")
+  tab.resize(300, 480)
+  wait(200ms)
+  (x, y) = fitted_place(tab, first_loop, -1.6, 0.2)
+  expect shows_flag(tab, x, y)
+
+  // Neither longer words nor other buttons move the maze.
+  press(tab, "Try it")
+  expect fitted_place(tab, first_loop, -1.6, 0.2) == (x, y)
+  press(tab, "Leave")
+  press(tab, "Back")
+  expect not shows_flag(tab, x, y)
+}
+
+test "a puzzle that's zoomed stays zoomed, until the next is fitted" {
+  set_time_limit(1200s)
+  tab = open_at("/?seed=1")
+  press(tab, "Puzzle")
+  for _ in 0..4 { tab.scroll_by(css("canvas"), 0.0, -100.0) }
+  wait(200ms)
+  thirteen = "The shortest way takes 13 steps. No other is as short."
+  tap_square(tab, first_loop, 4, 2)
+  expect caption_in(tab) != thirteen
+  press(tab, "Back")
+  press(tab, "Puzzle")
+  tap_square(tab, first_loop, 4, 2)
+  expect caption_in(tab) == thirteen
+}
