@@ -6,6 +6,7 @@
   --font-heading: "Iowan Old Style", "Palatino Linotype", Palatino, Georgia, serif;
   --cream: #fbf1da;
   --gold: #f6c765;
+  --night: rgb(8 24 33);
   --glass: rgb(8 24 33 / 0.8);
 }
 
@@ -20,7 +21,8 @@ footer.overlay { bottom: 0; padding: 0.6rem; flex-direction: column; align-items
 .title h1 { margin: 0; font-size: 1.75rem; font-style: italic; font-weight: 500; color: inherit; }
 .title p { margin: 0.15rem 0 0; max-width: 19rem; font-size: 0.85rem; color: inherit; opacity: 0.9; }
 
-.tally { display: flex; gap: 1.3rem; margin: 0; text-align: center; white-space: nowrap; }
+/* The figures have a solid ground, since a candle would show through glass. */
+.tally { display: flex; gap: 1.3rem; margin: 0; padding: 0.2rem 0.8rem 0.3rem; border-radius: 0.9rem; background: var(--night); text-align: center; white-space: nowrap; }
 .tally div { display: flex; flex-direction: column-reverse; }
 .tally dd { margin: 0; font: 1.4rem var(--font-heading); font-variant-numeric: lining-nums tabular-nums; color: var(--gold); }
 .tally dt { font-size: 0.72rem; color: inherit; opacity: 0.9; }
@@ -73,5 +75,6 @@ footer.overlay { bottom: 0; padding: 0.6rem; flex-direction: column; align-items
 }
 
 @media (max-width: 319px) {
+  .tally { gap: 0.9rem; padding-inline: 0.6rem; }
   .toolbar > button { padding-inline: 0.22rem; }
 }

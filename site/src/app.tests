@@ -578,6 +578,8 @@ test "every button of every toolbar fits, from the smallest phone up" {
   tab.resize(width, 600)
   tab.visit("/")
   expect_buttons_to_fit(tab, width)
+  tally = tab.bounding_box(css(".tally"))
+  expect tally.x >= 0.0 and tally.x + tally.width <= F64(width)
   tab.click("Try it")
   expect_buttons_to_fit(tab, width)
   tab.click("Leave")
