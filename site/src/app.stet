@@ -16,6 +16,7 @@ import ./picture/picture
 import ./places { square_under }
 import ./rules/grid { Heading, Square }
 import ./rules/maze { Maze }
+import ./share
 import ./status { Status }
 import ./world { World, stones_per_delivery }
 
@@ -55,7 +56,10 @@ task play {
     now = await Window.next_frame()
     (width, height) = size_of(canvas)
     controls.resize(width, height)
-    for request in controls.take_requests() { obey(edit world, request, canvas) }
+    for request in controls.take_requests() {
+      obey(edit world, request, canvas)
+      share.offer(world.handout())
+    }
 
     // The room for a puzzle changes with the window, and with the words that are in it.
     if world.puzzle is not none and controls.viewport.is_fitted { fit_view(world) }

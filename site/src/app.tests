@@ -584,6 +584,11 @@ test "every button of every toolbar fits, from the smallest phone up" {
   expect_buttons_to_fit(tab, width)
   tab.click("Leave")
   wait(200ms)
+  for label in ["Puzzle", "Try it", "Leave", "Back"] {
+    tab.click(label)
+    expect_buttons_to_fit(tab, width)
+  }
+
   tab.click("New garden")
   tab.click("Open water")
   expect_buttons_to_fit(tab, width)

@@ -3,6 +3,7 @@ import icons { Icon }
 import widgets/menus
 import ./controls { Request, Tool }
 import ./garden/shapes { Shape }
+import ./share
 import ./status { Status, advice }
 import ./world { stones_per_delivery }
 
@@ -80,24 +81,21 @@ view ToolButton(tool: Tool, is_planted: Bool) {
   </button>
 }
 
+// These have no tips, which would cover the caption.
 pub view PuzzleBar() {
   <div class="toolbar" role="group" aria-label="Puzzle">
-    <button
-      class="ghost"
-      data-tip="The farthest square that has only one shortest way"
-      on.click={controls.ask(:choose_hardest)}
-    >
+    <button class="ghost" on.click={controls.ask(:choose_hardest)}>
       <Icon name={icons.mountain}/>"Hardest"
     </button>
-    <button
-      class="ghost"
-      data-tip="Find the shortest way to the flag yourself"
-      on.click={controls.ask(:start_trial)}
-    >
+    <button class="ghost" on.click={controls.ask(:start_trial)}>
       <Icon name={icons.footprints}/>"Try it"
     </button>
+    <menus.Menu class="ghost">
+      view label() { <Icon name={icons.share_2}/>"Share" }
+      <menus.MenuItem on.click={share.download_sheet()}>"Sheet"</menus.MenuItem>
+    </menus.Menu>
     <hr/>
-    <button class="ghost" data-tip="Let the maze grow on" on.click={controls.ask(:end_puzzle)}>
+    <button class="ghost" on.click={controls.ask(:end_puzzle)}>
       <Icon name={icons.arrow_left}/>"Back"
     </button>
   </div>

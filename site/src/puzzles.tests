@@ -4,6 +4,7 @@ import ./app { advice_in, choose_garden, chosen_tool, figure, look_after, questi
 import ./garden/garden { Garden }
 import ./garden/loops { Loop }
 import ./rules/grid { Pose, Square }
+import ./sharing/paper { squares_in }
 import ./viewport { Viewport }
 import ./world { rested_cloud }
 
@@ -66,7 +67,7 @@ test "the flag starts on the hardest square, and follows taps anywhere but to th
   hardest = "The shortest way takes 80 steps. No other is as short."
   expect (figure(tab, "paved"), caption_in(tab)) == (772, hardest)
   expect advice_in(tab) == "Tap to move the flag."
-  expect buttons_in(tab) == ["Hardest", "Try it", "Back"]
+  expect buttons_in(tab) == ["Hardest", "Try it", "Share", "Back"]
 
   tap_square(tab, garden.bounds(), 8, -4)
   expect caption_in(tab) == "The shortest way takes 27 steps. 2 ways are that short."
@@ -188,4 +189,33 @@ test "a puzzle that's zoomed stays zoomed, until the next is fitted" {
   press(tab, "Puzzle")
   tap_square(tab, first_loop, 4, 2)
   expect caption_in(tab) == thirteen
+}
+
+// ## Handing it out
+
+fn download(tab: BrowserTab, label: Str, name: Str) -> Text {
+  press(tab, "Share")
+  press(tab, label)
+  file = tab.downloads().last() else panic("there's a download")
+  expect file.name == name
+  file.text()
+}
+
+test "the sheet has the puzzle that's set, whatever the lanterns, the hour or the zoom" {
+  set_time_limit(1200s)
+  (tab, garden) = open_rested(5)
+  press(tab, "Puzzle")
+  expect caption_in(tab) == "The shortest way takes 92 steps. No other is as short."
+  sheet = download(tab, "Sheet", "puzzle.svg")
+  expect Set.of(squares_in(sheet, "paths")) == garden.maze.survey.paved
+  expect squares_in(sheet, "flag") == [Square { x: 16, y: 13 }]
+
+  tap_square(tab, garden.bounds(), -2, 0)
+  expect squares_in(download(tab, "Sheet", "puzzle.svg"), "flag") == [Square { x: -2, y: 0 }]
+
+  // This is half a day.
+  wait(100s)
+  tap_square(tab, garden.bounds(), 16, 13)
+  tab.scroll_by(css("canvas"), 0.0, -100.0)
+  expect download(tab, "Sheet", "puzzle.svg") == sheet and tab.downloads().size == 3
 }

@@ -12,6 +12,7 @@ import ./picture/tiles { Tiles }
 import ./places { square_under }
 import ./rules/grid { Square, Step }
 import ./rules/puzzle { Puzzle }
+import ./sharing/handout { Handout }
 import ./walkers/lanterns { Lantern, Sender, find_detour }
 import ./walkers/trial { Trial }
 import ./walkers/visitors { Crowd }
@@ -305,6 +306,15 @@ pub fn World.end_puzzle(edit self) {
   claim @tapped_flag == old @tapped_flag and not @is_setting_puzzle()
 
   if @is_setting_puzzle() { @puzzle = none }
+}
+
+pub fn World.handout(self) -> Handout? {
+  claim (result is none) == (@puzzle is none)
+  claim if result is some(it) {
+    identical(it.ground, @ground) and identical(some(it.garden), @garden) and it.puzzle == @puzzle
+  }
+
+  Handout(@ground, try @garden, try @puzzle)
 }
 
 // ## Time

@@ -1,0 +1,73 @@
+// Draws a puzzle for a book, in black on white, on one A4 page.
+import ../garden/garden { Garden }
+import ../garden/loops { Loop }
+import ../rules/grid { Square }
+import ../rules/survey { Survey }
+
+const instructions =
+  "Start at the arrow and reach the flag. Never turn left or turn back. A bend counts as a turn."
+
+// These are in millimeters. The maze is centered in a frame above the words.
+const frame_middle = (105.0, 136.0)
+const frame_size = (180.0, 236.0)
+const largest_square = 12.0
+
+// These are in squares. Paths are drawn broad and walls thin, which leaves room for a pencil.
+const half_path: F32 = 0.8
+const wall: F32 = 0.4
+
+pub fn sheet(garden: Garden, flag: Square) -> Text {
+  claim never uses Survey.route_to
+
+  page(garden, flag)
+}
+
+// This is plain text, since an Html can't have the style that stops a browser from adding margins
+// and a second page. Only numbers and the program's own sentences go into it.
+fn page(garden: Garden, flag: Square) -> Text {
+  paved = garden.maze.survey.paved.map(it => it).sorted_by(it => (it.y, it.x))
+  gate = garden.maze.survey.entrance.square
+  """
+    <svg xmlns="http://www.w3.org/2000/svg" width="210mm" height="297mm" viewBox="0 0 210 297">
+    <style>@page \{ size: A4; margin: 0 }</style>
+    <defs>
+    <pattern id="hatch" width="0.5" height="0.5" patternUnits="userSpaceOnUse" patternTransform="rotate(45)">
+    <rect width="0.12" height="0.5" fill="black"/>
+    </pattern>
+    </defs>
+    <rect width="210" height="297" fill="white"/>
+    <g id="maze" transform="{placement(garden.bounds())}">
+    <path id="courts" fill="url(#hatch)" d="{courts(garden)}"/>
+    <path id="walls" fill="black" d="{blocks(paved, half_path + wall)}"/>
+    <path id="paths" fill="white" d="{blocks(paved, half_path)}"/>
+    <path id="arrow" fill="black" d="M{gate.x} {gate.y}m0.3 -0.85l0.42 0.75h-0.27v0.65h-0.3v-0.65h-0.27z"/>
+    <path id="flag" fill="black" d="M{flag.x} {flag.y}m-0.5 -0.65h0.16l1 0.38l-1 0.38v0.54h-0.16z"/>
+    </g>
+    <g font-family="Times New Roman, Times, Liberation Serif, serif" font-size="4.4" text-anchor="middle" fill="black">
+    <text x="105" y="268">{instructions}</text>
+    </g>
+    </svg>
+    """
+}
+
+fn placement(bounds: Loop) -> Text {
+  border = 2.0 * F64(half_path + wall)
+  (across, down) = (F64(bounds.right - bounds.left), F64(bounds.bottom - bounds.top))
+  scale = min(min(frame_size.0 / (across + border), frame_size.1 / (down + border)), largest_square)
+  (x, y) = ((bounds.left + bounds.right) / 2, (bounds.top + bounds.bottom) / 2)
+  "translate({frame_middle.0} {frame_middle.1}) scale({scale.to_fixed(3)}) translate({-x} {-y})"
+}
+
+// A court is shaded, or it could be taken for a path.
+fn courts(garden: Garden) -> Text {
+  garden.loops
+    .filter(it => it.sides().0 > 1)
+    .map(it => "M{it.left} {it.top}H{it.right}V{it.bottom}H{it.left}z")
+    .join("")
+}
+
+// A block for each square, which reaches so far each way from its middle.
+fn blocks(squares: [Square], reach: F32) -> Text {
+  (back, side) = ((-reach).to_fixed(1), (2 * reach).to_fixed(1))
+  squares.map(it => "M{it.x} {it.y}m{back} {back}h{side}v{side}h-{side}z").join("")
+}
