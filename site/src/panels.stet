@@ -93,6 +93,7 @@ pub view PuzzleBar() {
     <menus.Menu class="ghost">
       view label() { <Icon name={icons.share_2}/>"Share" }
       <menus.MenuItem on.click={share.download_sheet()}>"Sheet"</menus.MenuItem>
+      <menus.MenuItem on.click={share.download_answer()}>"Answer"</menus.MenuItem>
     </menus.Menu>
     <hr/>
     <button class="ghost" on.click={controls.ask(:end_puzzle)}>

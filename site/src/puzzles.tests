@@ -219,3 +219,11 @@ test "the sheet has the puzzle that's set, whatever the lanterns, the hour or th
   tab.scroll_by(css("canvas"), 0.0, -100.0)
   expect download(tab, "Sheet", "puzzle.svg") == sheet and tab.downloads().size == 3
 }
+
+test "the answer has the caption and the route" {
+  tab = open_at("/?seed=1")
+  press(tab, "Puzzle")
+  answer = download(tab, "Answer", "answer.svg")
+  expect answer.contains(">The shortest way takes 23 steps. No other is as short.<")
+  expect squares_in(answer, "flag") == [Square { x: -2, y: 2 }] and answer.contains(`id="route"`)
+}

@@ -3,6 +3,7 @@ import ../garden/garden { Garden }
 import ../garden/loops { Loop }
 import ../rules/grid { Square }
 import ../rules/survey { Survey }
+import ./trail
 
 const instructions =
   "Start at the arrow and reach the flag. Never turn left or turn back. A bend counts as a turn."
@@ -19,12 +20,17 @@ const wall: F32 = 0.4
 pub fn sheet(garden: Garden, flag: Square) -> Text {
   claim never uses Survey.route_to
 
-  page(garden, flag)
+  page(garden, flag, "", "")
+}
+
+pub fn answer(garden: Garden, flag: Square, caption: Str) -> Text {
+  route = trail.draw(garden.maze.way_to(flag))
+  page(garden, flag, route, "<text x=\"105\" y=\"276\">{caption}</text>")
 }
 
 // This is plain text, since an Html can't have the style that stops a browser from adding margins
 // and a second page. Only numbers and the program's own sentences go into it.
-fn page(garden: Garden, flag: Square) -> Text {
+fn page(garden: Garden, flag: Square, route: Str, caption: Str) -> Text {
   paved = garden.maze.survey.paved.map(it => it).sorted_by(it => (it.y, it.x))
   gate = garden.maze.survey.entrance.square
   """
@@ -41,10 +47,12 @@ fn page(garden: Garden, flag: Square) -> Text {
     <path id="walls" fill="black" d="{blocks(paved, half_path + wall)}"/>
     <path id="paths" fill="white" d="{blocks(paved, half_path)}"/>
     <path id="arrow" fill="black" d="M{gate.x} {gate.y}m0.3 -0.85l0.42 0.75h-0.27v0.65h-0.3v-0.65h-0.27z"/>
-    <path id="flag" fill="black" d="M{flag.x} {flag.y}m-0.5 -0.65h0.16l1 0.38l-1 0.38v0.54h-0.16z"/>
+    <path id="flag" fill="black" d="M{flag.x} {flag.y}m-0.22 -0.7h0.82l-0.2 0.33l0.2 0.33h-0.66v0.74h-0.16z"/>
+    {route}
     </g>
     <g font-family="Times New Roman, Times, Liberation Serif, serif" font-size="4.4" text-anchor="middle" fill="black">
     <text x="105" y="268">{instructions}</text>
+    {caption}
     </g>
     </svg>
     """
