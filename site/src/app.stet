@@ -17,12 +17,14 @@ import ./places { square_under }
 import ./rules/grid { Heading, Square }
 import ./rules/maze { Maze }
 import ./share
+import ./sharing/handout { Handout }
 import ./status { Status }
 import ./world { World, stones_per_delivery }
 
 // A new maze only comes with a new garden, so nothing else can start one over.
 claim never uses Maze.new except [Garden.plant]
-claim never uses Garden.plant except [World.plant]
+claim never uses Garden.plant except [World.plant, Garden.rebuild]
+claim never uses Garden.rebuild except [Handout.from_link]
 claim never uses World.new except [new_world]
 
 // Only a yes to the question asks for a garden that has been worked on to be replaced.

@@ -6,6 +6,8 @@ import ./garden/shapes { Shape }
 import ./picture/scene { Scene }
 import ./rules/grid { Pose, Square, Step }
 import ./rules/ways { walks_to }
+import ./sharing/handout { Handout }
+import ./sharing/paper { squares_in }
 import ./status { Status }
 import ./world { Brush, Pointer, World }
 
@@ -145,6 +147,7 @@ fn Session.perform(edit self, deed: Deed) {
 
       @check()
       for spot in taps { @tap(spot.square()) }
+      @check_handouts()
     }
     :hardest => {
       @world.choose_hardest()
@@ -226,6 +229,19 @@ fn Session.check_puzzle(self, gate: Pose) {
   (steps, ways) = walks_to(@paved, gate.square, puzzle.flag)
   expect (puzzle.distance.steps, "{puzzle.distance.ways}") == (steps, "{ways}") and steps > 0
   expect @world.trial is none or @world.trial?.goal == @flag
+}
+
+fn Session.check_handouts(self) {
+  (some(handout), some(gate), some(flag)) = (@world.handout(), @gate, @flag) else return
+  for svg in [paper.sheet(handout.garden, flag), paper.answer(handout.garden, flag, "")] {
+    expect Set.of(squares_in(svg, "paths")) == @paved
+    expect squares_in(svg, "arrow") + squares_in(svg, "flag") == [gate.square, flag]
+  }
+
+  opened = Handout.from_link(handout.to_link()) else panic("a garden that was grown is sound")
+  paths = opened.garden.maze.survey
+  expect (paths.paved, paths.entrance, opened.puzzle.flag) == (@paved, gate, flag)
+  expect opened.garden.maze.pile == @stones - @paved.size and opened.ground == @world.ground
 }
 
 fn Session.check_walkers(self, gate: Pose) {

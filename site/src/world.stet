@@ -18,7 +18,7 @@ import ./walkers/trial { Trial }
 import ./walkers/visitors { Crowd }
 import ./works { Flight, Rejection, Works, flight_seconds }
 
-const first_stones = 1500
+pub const first_stones = 1500
 pub const stones_per_delivery = 300
 
 const seconds_per_chore: F32 = 0.01

@@ -34,6 +34,40 @@ pub fn Garden.plant(ground: Island, near: Square, stones: Int) -> Garden? {
   garden
 }
 
+// Builds a whole garden at once, from loops that may have come from anywhere. It's none unless they
+// stand as a gardener would have laid them, and the maze accepts them.
+pub fn Garden.rebuild(ground: Island, gate: Square, loops: [Loop], pile: Int) -> Garden? {
+  claim if result is some(garden) {
+    garden.maze.survey.entrance == Pose { square: gate, heading: :north }
+      and garden.loops == loops
+      and garden.maze.pile == pile
+  }
+
+  if not island.is_on_lake(gate) or not are_well_laid(loops, ground) { return none }
+  stones = try pile.checked_add(Set.of(loops.flat_map(it => it.path())).size)
+  if pile < 0 or loops.is_empty() { return none }
+  var garden = try Garden.plant(ground, gate, stones)
+  garden.add(loops[1..]) catch _ { return none }
+  is_as_asked =
+    garden.maze.survey.entrance.square == gate and garden.loops == loops and garden.maze.pile == pile
+  if is_as_asked { garden } else { none }
+}
+
+// No two loops share a plot, so even a very long list is soon refused.
+fn are_well_laid(loops: [Loop], ground: Island) -> Bool {
+  var enclosed = Set<Square>()
+  for it in loops {
+    if not it.is_well_formed() or not it.is_in_bounds() { return false }
+    if it.clearance(ground) < least_clearance { return false }
+    for plot in it.plots() {
+      if enclosed.has(plot) { return false }
+      enclosed.add(plot)
+    }
+  }
+
+  true
+}
+
 fn first_loop(entrance: Square) -> Loop {
   Loop { left: entrance.x, top: entrance.y - 3, right: entrance.x + 6, bottom: entrance.y + 3 }
 }

@@ -12,11 +12,16 @@ pub const far: F32 = 9.0
 
 // `inland` is how far each square is from the shore, and is negative in the water. Both lists go in
 // rows from the top.
-pub type Island { is_land: List<Bool>, pub readonly inland: List<F32> }
+pub type Island { pub readonly is_land: List<Bool>, pub readonly inland: List<F32> }
 
 pub fn index_of(square: Square) -> Int? {
   if square.x.abs() > half_width or square.y.abs() > half_height { return none }
   (square.y + half_height) * width + square.x + half_width
+}
+
+// Unlike `index_of`, this takes any square at all.
+pub fn is_on_lake(square: Square) -> Bool {
+  -half_width <= square.x <= half_width and -half_height <= square.y <= half_height
 }
 
 pub fn square_at(index: Int) -> Square {
@@ -31,6 +36,14 @@ pub fn can_be_land(square: Square, margin: Int = 0) -> Bool {
 pub fn Island.new(covers: fn(Square) -> Bool) -> Island {
   is_land = List.filled_by(width * height, i => can_be_land(square_at(i)) and covers(square_at(i)))
   Island { inland: measure_shore(is_land), is_land }
+}
+
+// It's none if there's land at the edge.
+pub fn Island.of(is_land: [Bool]) -> Island? {
+  claim if result is some(ground) { ground.is_land == is_land }
+
+  ground = Island(square => index_of(square) is some(index) and is_land.get(index) == true)
+  if ground.is_land == is_land { ground } else { none }
 }
 
 pub fn Island.inland_at(self, square: Square) -> F32 {

@@ -70,6 +70,13 @@ pub fn Loop.clearance(self, ground: Island) -> F32 {
   @path().map(square => ground.inland_at(square)).min() else panic("a loop has squares")
 }
 
+// Whether it's a rectangle on the lake, with even corners and a plot inside it.
+pub fn Loop.is_well_formed(self) -> Bool {
+  @left < @right
+    and @top < @bottom
+    and @corners().all(it => island.is_on_lake(it) and it.x % 2 == 0 and it.y % 2 == 0)
+}
+
 // Whether it's far enough from the edge of the lake for land to be raised beside it.
 pub fn Loop.is_in_bounds(self) -> Bool {
   @corners().all(corner => island.can_be_land(corner, margin: 4))
