@@ -32,6 +32,7 @@ type Deed =
   | puzzle(taps: [Spot; 2])
   | hardest
   | back
+  | open_link
 
 // ## The rules, plainly
 
@@ -154,6 +155,10 @@ fn Session.perform(edit self, deed: Deed) {
       if @gate is some(gate) and @can_move_flag() {
         (@flag, @tapped_flag) = (hardest_square(@paved, gate), none)
       }
+    }
+    :open_link => if @world.handout() is some(handout) {
+      @world = World.open(Handout.from_link(handout.to_link()) else panic("it's sound"), 1)
+      (@tapped_flag, @has_worked) = (@flag, false)
     }
     :back => {
       @world.end_puzzle()

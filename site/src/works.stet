@@ -19,6 +19,17 @@ pub data Works {
   traps_refused: Int = 0,
 }
 
+// The northeast corner of the island's bounds, which is water unless the island is very square.
+pub fn mooring_off(ground: Island) -> Vec2 {
+  var east = -island.half_width, north = island.half_height
+  for index, is_land in ground.is_land {
+    square = island.square_at(index)
+    if is_land { (east, north) = (max(east, square.x), min(north, square.y)) }
+  }
+
+  vec2(F32(east - 4), F32(north + 2))
+}
+
 // Several loops may be refused in a moment, and only the first of them is shown.
 pub fn Works.reject(edit self, rejection: Rejection) {
   @traps_refused += 1

@@ -25,6 +25,8 @@ const seconds_per_chore: F32 = 0.01
 const seconds_per_sprout: F32 = 0.8
 const seconds_per_pulled_sprout: F32 = 0.15
 
+const long_ago: F32 = -100.0
+
 const most_lanterns = 12
 const seconds_between_lanterns: F32 = 5.0
 
@@ -141,6 +143,31 @@ pub fn World.new(shape: Shape, reach: Vec2, seed: Int) -> World {
   // The entrance that comes with an island is nobody's work.
   _ = world.plant(shape.place_for_entrance(reach))
   World { ..world, is_worked_on: false }
+}
+
+// A garden that was handed out opens in Try it, with its paths laid and its hedges grown.
+pub fn World.open(handout: Handout, seed: Int) -> World {
+  claim identical(result.handout(), some(handout)) and result.tapped_flag == handout.puzzle.flag
+  claim result.trial is not none and not result.is_worked_on and result.works.traps_refused == 0
+
+  (ground, garden, flag) = (handout.ground, handout.garden, handout.puzzle.flag)
+  var tiles = Tiles(ground), gardener = Gardener(seed)
+  for it in garden.loops { tiles.clear(it, long_ago) }
+  for square in garden.maze.survey.paved { tiles.pave(square, long_ago) }
+  gardener.start_over(garden)
+  World {
+    ground,
+    garden,
+    phase: :growing,
+    tiles,
+    works: Works { barge: works.mooring_off(ground) },
+    trial: Trial(garden.maze, flag),
+    puzzle: handout.puzzle,
+    tapped_flag: flag,
+    gardener,
+    rng: random.stream(seed, 1),
+    focus: garden.maze.survey.entrance.square,
+  }
 }
 
 // ## What a person can do

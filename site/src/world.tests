@@ -361,3 +361,40 @@ test "the flag returns to where it was tapped, with fresh figures, unless Hardes
   expect world.figures()
     == if is_hardest { (-27, -8, 80, "1") } else { (spot.x, spot.y, steps, "{ways}") }
 }
+
+// The world that a link to this one's puzzle opens.
+fn World.by_link(self) -> World {
+  link = (@handout() else panic("a puzzle is set")).to_link()
+  World.open(Handout.from_link(link) else panic("it's sound"), 2)
+}
+
+test "a painted garden that's been pulled across the water opens as it was, and grows on" {
+  set_time_limit(120s)
+  var world = opened(shape: :open_water)
+  world.paint(:land, vec2(-24, -6), vec2(-24, 8))
+  world.paint(:land, vec2(14, -6), vec2(20, 8))
+  world.paint(:water, vec2(18, 4), vec2(18, 4))
+  expect world.plant(Square { x: -26, y: 1 })
+  while not world.paved().any(it => it.x > 8) {
+    expect world.time < 20
+    world.step(0.1, Pointer { at: vec2(14, -6), is_pulling: true })
+  }
+
+  world.start_puzzle()
+
+  var theirs = world.by_link()
+  expect theirs.ground == world.ground and theirs.ground.inland_at(Square { x: 18, y: 4 }) < 0
+  expect theirs.paved() == world.paved() and theirs.figures() == world.figures()
+  expect theirs.trial?.goal == world.puzzle?.flag and theirs.tapped_flag == world.puzzle?.flag
+  expect not theirs.is_worked_on and theirs.works.traps_refused == 0
+  for index, tile in theirs.tiles.all {
+    expect (tile.paved_at < theirs.time) == world.paved().has(island.square_at(index))
+  }
+
+  theirs.end_trial()
+  theirs.end_puzzle()
+  theirs.paint(:land, vec2(-24, 8), vec2(-24, 26))
+  theirs.run(10, pointer: Pointer { at: vec2(-24, 26), is_pulling: true })
+  expect theirs.paved().any(it => it.y > 20)
+  expect theirs.garden?.maze.pile == 1500 - theirs.paved().size
+}
