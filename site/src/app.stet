@@ -7,7 +7,7 @@ import router
 import widgets/dialog
 import widgets/toasts
 import widgets/tooltips
-import ./controls { Request }
+import ./controls { Origin, Request }
 import ./garden/garden { Garden }
 import ./garden/shapes { Shape }
 import ./keys
@@ -16,16 +16,19 @@ import ./picture/picture
 import ./places { square_under }
 import ./rules/grid { Heading, Square }
 import ./rules/maze { Maze }
-import ./share
+import ./share { BrowserCopier, Copier }
 import ./sharing/handout { Handout }
 import ./status { Status }
 import ./world { World, stones_per_delivery }
+
+with Copier = BrowserCopier {}
 
 // A new maze only comes with a new garden, so nothing else can start one over.
 claim never uses Maze.new except [Garden.plant]
 claim never uses Garden.plant except [World.plant, Garden.rebuild]
 claim never uses Garden.rebuild except [Handout.from_link]
 claim never uses World.new except [new_world]
+claim never uses World.open except [open_world]
 
 // Only a yes to the question asks for a garden that has been worked on to be replaced.
 claim before controls.ask(request) {
@@ -47,6 +50,24 @@ task find_gpu {
 
     await sleep(2s)
   }
+}
+
+// A link that's pasted into an open page changes its address without loading it again.
+task follow_link {
+  restart on router.fragment()
+
+  if router.fragment().is_empty() { return }
+  if Handout.from_link(router.fragment()) is some(handout) {
+    controls.ask(:start(:link(handout)))
+  } else {
+    toasts.show("That link doesn't hold a sound garden.", kind: :warning, duration: 10s)
+    if not @status.is_worked_on { controls.ask(:start(:shape(:cloud))) }
+  }
+}
+
+// Otherwise a reload would bring back a garden that's gone, and pasting its link would do nothing.
+fn forget_link() {
+  if not router.fragment().is_empty() { router.replace(router.with_current_query("/")) }
 }
 
 task play {
@@ -94,6 +115,13 @@ fn new_world(shape: Shape, canvas: HTMLCanvasElement) -> World {
   World(shape, controls.viewport.island_reach(), seed())
 }
 
+fn open_world(handout: Handout) -> World {
+  world = World.open(handout, seed())
+  controls.choose(:lantern)
+  fit_view(world)
+  world
+}
+
 // An address that ends in ?seed=7 grows the same maze each time, if it's left alone.
 fn seed() -> Int {
   (router.query("seed") else "").to_int() else Random.below(1_000_000)
@@ -128,8 +156,12 @@ fn obey(edit world: World, request: Request, canvas: HTMLCanvasElement) {
   }
 
   match request {
-    :start(shape) if world.is_worked_on => ask_to_start_over(shape)
-    :start(shape) | :start_over(shape) => world = new_world(shape, canvas)
+    :start(origin) if world.is_worked_on => ask_to_start_over(origin)
+    :start(:shape(shape)) | :start_over(:shape(shape)) => {
+      world = new_world(shape, canvas)
+      forget_link()
+    }
+    :start(:link(handout)) | :start_over(:link(handout)) => world = open_world(handout)
     :tap(at) => tap(edit world, square_under(at))
     :stroke(brush, from, to) => world.paint(brush, from, to)
     :order_stones => world.order_stones()
@@ -146,7 +178,7 @@ fn obey(edit world: World, request: Request, canvas: HTMLCanvasElement) {
   }
 }
 
-action ask_to_start_over(shape: Shape) {
+action ask_to_start_over(origin: Origin) {
   skip if running
 
   // The question shuts out new presses, but a finger may be down already.
@@ -157,7 +189,7 @@ action ask_to_start_over(shape: Shape) {
     decline: "Keep this one",
     is_destructive: true,
   )
-  if is_sure { controls.ask(:start_over(shape)) }
+  if is_sure { controls.ask(:start_over(origin)) } else if origin is :link(_) { forget_link() }
 }
 
 fn head(edit world: World, heading: Heading) {
@@ -213,6 +245,7 @@ view Page() {
         else => <TrialBar is_solved={@status.mode == :solved} has_flag={@status.has_flag}/>
       }
     </footer>
+    <share.LinkToCopy/>
     <dialog.ConfirmDialog/>
     <toasts.ToastList/>
     <tooltips.Tooltips/>

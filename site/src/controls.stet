@@ -5,6 +5,7 @@ import ./garden/loops { Loop }
 import ./garden/shapes { Shape }
 import ./hand { Hand, Mark }
 import ./rules/grid { Heading, Step }
+import ./sharing/handout { Handout }
 import ./viewport { Viewport }
 import ./world { Brush, Pointer }
 
@@ -14,10 +15,13 @@ pub table Tool | label: Str | tip: Str                             | brush: Brus
   flood        | "Flood"    | "Drag to give lawn back to the lake" | Brush.water
 }
 
+// A new garden is an island to grow on, or a whole one that came in a link.
+pub type Origin = shape(Shape) | link(Handout)
+
 // `start` spares a garden that has been worked on, and `start_over` doesn't.
 pub type Request =
-  | start(Shape)
-  | start_over(Shape)
+  | start(Origin)
+  | start_over(Origin)
   | tap(Vec2)
   | stroke(brush: Brush, from: Vec2, to: Vec2)
   | order_stones

@@ -56,7 +56,7 @@ pub view Toolbar(status: Status) {
     <menus.Menu class="ghost">
       view label() { <Icon name={icons.sprout}/>"New garden" }
       for shape in Shape.all {
-        <menus.MenuItem on.click={controls.ask(:start(shape))}>{shape.label}</menus.MenuItem>
+        <menus.MenuItem on.click={controls.ask(:start(:shape(shape)))}>{shape.label}</menus.MenuItem>
       }
     </menus.Menu>
   </div>
@@ -94,6 +94,7 @@ pub view PuzzleBar() {
       view label() { <Icon name={icons.share_2}/>"Share" }
       <menus.MenuItem on.click={share.download_sheet()}>"Sheet"</menus.MenuItem>
       <menus.MenuItem on.click={share.download_answer()}>"Answer"</menus.MenuItem>
+      <menus.MenuItem on.click={share.copy_link()}>"Copy link"</menus.MenuItem>
     </menus.Menu>
     <hr/>
     <button class="ghost" on.click={controls.ask(:end_puzzle)}>

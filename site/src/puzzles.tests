@@ -1,9 +1,14 @@
 // Sets puzzles on the page, and hands them out.
-import test_tabs { BrowserTab, becomes_true, css, open_blank_tab, wait }
-import ./app { advice_in, choose_garden, chosen_tool, figure, look_after, question, steer_along }
+import test_tabs { BoundingBox, BrowserTab, becomes_true, css, open_blank_tab, wait }
+import ./app {
+  advice_in, choose_garden, chosen_tool, figure, look_after, question, steer_along, stones_in,
+}
 import ./garden/garden { Garden }
 import ./garden/loops { Loop }
 import ./rules/grid { Pose, Square }
+import ./share { Copier }
+import ./sharing/handout { sound_blueprint, unsound_blueprints }
+import ./sharing/link
 import ./sharing/paper { squares_in }
 import ./viewport { Viewport }
 import ./world { rested_cloud }
@@ -226,4 +231,128 @@ test "the answer has the caption and the route" {
   answer = download(tab, "Answer", "answer.svg")
   expect answer.contains(">The shortest way takes 23 steps. No other is as short.<")
   expect squares_in(answer, "flag") == [Square { x: -2, y: 2 }] and answer.contains(`id="route"`)
+}
+
+// ## Links
+
+// Returns the part of the link that a test's tab can visit.
+fn copy_link(tab: BrowserTab) -> Text {
+  press(tab, "Share")
+  press(tab, "Copy link")
+  address = tab.copied() else panic("it was copied")
+  expect tab.is_visible("Link copied.") and address.starts_with("http") and address.size < 2000
+  (_, some(garden)) = address.cut_text("/#") else panic("the garden follows the page's path")
+  "/#{garden}"
+}
+
+fn figures_in(tab: BrowserTab) -> List<Int> {
+  ["paved", "pile", "loops", "traps"].map(id => figure(tab, id))
+}
+
+test "a link opens the same puzzle on a phone, in Try it, and hands it on unchanged" {
+  set_time_limit(1200s)
+  (tab, garden) = open_rested(1)
+  press(tab, "More stones")
+  press(tab, "Puzzle")
+  tap_square(tab, garden.bounds(), -10, -18)
+  (address, sheet) = (copy_link(tab), download(tab, "Sheet", "puzzle.svg"))
+  tab.close()
+
+  phone = open_at(address, width: 390, height: 844)
+  expect caption_in(phone).starts_with("The lantern can be reached in 39 steps.")
+  expect phone.is_visible("Again") and figures_in(phone) == [772, 1028, 101, 0]
+  press(phone, "Leave")
+  expect copy_link(phone) == address and download(phone, "Sheet", "puzzle.svg") == sheet
+
+  // The flag counts as tapped, but not as work.
+  press(phone, "Back")
+  press(phone, "Puzzle")
+  expect caption_in(phone) == "The shortest way takes 39 steps. 4 ways are that short."
+  press(phone, "Back")
+  choose_garden(phone, "Heart")
+  expect not phone.is_visible(question) and figures_in(phone) == [24, 1476, 1, 0]
+  expect phone.address() == "/"
+}
+
+test "the whole of a link's maze is drawn at once, clear of the words and the buttons" {
+  set_time_limit(1200s)
+  blueprint = sound_blueprint()
+  tab = open_at("/#{link.write(blueprint)}", width: 390, height: 844, has_gpu: true)
+  look_after(tab, 100ms)
+  bounds = (rested_cloud(1).garden else panic("it's planted")).bounds()
+  words = tab.bounding_boxes(css(".title, .tally, .caption, .toolbar"))
+  var seen = 0
+  for corner in blueprint.loops.flat_map(it => it.corners()) {
+    if bounds.left < corner.x < bounds.right and bounds.top < corner.y < bounds.bottom { continue }
+    if corner.distance_to(blueprint.flag) < 4 { continue }
+    (x, y) = fitted_place(tab, bounds, F64(corner.x), F64(corner.y))
+    hedged = BoundingBox { x: x - 9.0, y: y - 9.0, width: 18.0, height: 18.0 }
+    expect 9.0 < x < 381.0 and not words.any(it => it.overlaps(hedged))
+
+    // Paving has more red in it than any hedge, lawn or water.
+    color = tab.color_at(css("canvas"), x, y)
+    expect color.r > 120 and color.b > 110
+    seen += 1
+  }
+
+  expect seen > 20
+}
+
+const refusal = "That link doesn't hold a sound garden."
+
+test "a link that's cut short, nonsense or unsound is refused, and a Cloud grows" {
+  set_time_limit(1200s)
+  whole = link.write(sound_blueprint())
+  broken: List<Text> = [whole.first_bytes(whole.size - 1), "nonsense", "%E0%A4%A"]
+  tab = open_at("/#{each(broken + unsound_blueprints().map(it => link.write(it)))}")
+  expect tab.is_visible(refusal) and tab.is_visible("New garden")
+  expect figures_in(tab) == [24, 1476, 1, 0]
+  wait(3s)
+  expect figure(tab, "paved") > 24 and advice_in(tab).starts_with("The maze grows")
+}
+
+fn paste_address(tab: BrowserTab, address: Str) {
+  tab.visit(address)
+  wait(300ms)
+}
+
+test "a link that's pasted into an open page asks before it replaces someone's work" {
+  set_time_limit(1200s)
+  address = "/#{link.write(sound_blueprint())}"
+  tab = open_at("/")
+  press(tab, "More stones")
+  press(tab, "More stones")
+  paste_address(tab, "/#nonsense")
+  expect tab.is_visible(refusal) and not tab.is_visible(question) and stones_in(tab) == 2100
+  paste_address(tab, address)
+  press(tab, "Keep this one")
+  expect stones_in(tab) == 2100 and tab.address() == "/"
+  paste_address(tab, address)
+  press(tab, "Start over")
+  expect tab.is_visible("Again") and figures_in(tab) == [772, 1028, 101, 0]
+
+  tab.reload()
+  wait(300ms)
+  expect tab.is_visible("Again") and figures_in(tab) == [772, 1028, 101, 0]
+  paste_address(tab, "/#nonsense")
+  expect tab.is_visible(refusal) and figures_in(tab) == [24, 1476, 1, 0]
+}
+
+type LockedClipboard {}
+
+LockedClipboard is Copier {
+  fn copy_text(self, _text: Str) -> Copier.copy_text { :refused }
+}
+
+test "a link that the browser won't copy is shown" with Copier = LockedClipboard {} {
+  set_time_limit(1200s)
+  tab = open_at("/?seed=1", width: 280, height: 500)
+  press(tab, "Puzzle")
+  press(tab, "Share")
+  press(tab, "Copy link")
+  expect tab.copied() is none and not tab.is_visible("Link copied.")
+  expect tab.is_focused(css("input")) and not tab.overflows_horizontally(css("dialog"))
+  expect link.read(tab.value(css("input")).cut('#').1 else "")?.flag == Square { x: -2, y: 2 }
+  press(tab, "Done")
+  expect tab.count(css("input")) == 0
 }

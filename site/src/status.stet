@@ -17,6 +17,7 @@ pub data Status {
   traps: Int = 0,
   caption: Text? = none,
   has_flag: Bool = false,
+  is_worked_on: Bool = false,
 }
 
 pub fn Status.is_in_trial(self) -> Bool { @mode is :solving | :solved }
@@ -51,7 +52,7 @@ pub fn Status.of(world: World) -> Status {
     fewest_steps_is_right(it, garden.maze)
   }
 
-  garden = world.garden else return Status { phase: world.phase }
+  garden = world.garden else return Status { phase: world.phase, is_worked_on: world.is_worked_on }
   Status {
     mode: match world.trial {
       none => if world.puzzle is none { :gardening } else { :setting }
@@ -64,6 +65,7 @@ pub fn Status.of(world: World) -> Status {
     traps: world.works.traps_refused,
     caption: caption(world),
     has_flag: world.puzzle is not none,
+    is_worked_on: world.is_worked_on,
   }
 }
 
