@@ -56,7 +56,9 @@ pub view Toolbar(status: Status) {
     <menus.Menu class="ghost">
       view label() { <Icon name={icons.sprout}/>"New garden" }
       for shape in Shape.all {
-        <menus.MenuItem on.click={controls.ask(:start(:shape(shape)))}>{shape.label}</menus.MenuItem>
+        <menus.MenuItem on.click={controls.ask(:start(:shape(shape)))}>
+          {shape.label}
+        </menus.MenuItem>
       }
     </menus.Menu>
   </div>

@@ -28,7 +28,9 @@ var uncopied: Text? = none
 pub fn offer(handout: Handout?) { (@on_offer, @uncopied) = (handout, none) }
 
 pub fn download_sheet() {
-  if @on_offer is some(it) { download("puzzle.svg", paper.sheet(it.garden, it.puzzle.flag)) }
+  if @on_offer is some(it) {
+    download("puzzle.svg", paper.sheet(it.garden, it.puzzle.flag))
+  }
 }
 
 pub fn download_answer() {

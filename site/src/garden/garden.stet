@@ -48,8 +48,9 @@ pub fn Garden.rebuild(ground: Island, gate: Square, loops: [Loop], pile: Int) ->
   if pile < 0 or loops.is_empty() { return none }
   var garden = try Garden.plant(ground, gate, stones)
   garden.add(loops[1..]) catch _ { return none }
-  is_as_asked =
-    garden.maze.survey.entrance.square == gate and garden.loops == loops and garden.maze.pile == pile
+  is_as_asked = garden.maze.survey.entrance.square == gate
+    and garden.loops == loops
+    and garden.maze.pile == pile
   if is_as_asked { garden } else { none }
 }
 

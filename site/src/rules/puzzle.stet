@@ -26,12 +26,17 @@ pub fn Puzzle.at(maze: Maze, flag: Square) -> Puzzle? {
 // Of the squares that have only one shortest route, this picks the farthest. Ties go to the
 // northmost, and then the westmost.
 pub spec fn Puzzle.is_hardest(self, paths: Survey) -> Bool {
-  has_no_rivals(paths, @flag, @distance.steps)
-    and every square in paths.paved { @is_no_easier_than(paths, square) }
+  has_no_rivals(paths, @flag, @distance.steps) and every square in paths.paved {
+    if has_one_way(paths, square) { @is_no_easier_than(paths, square) }
+  }
+}
+
+spec fn has_one_way(paths: Survey, square: Square) -> Bool {
+  paths.first_arrival(square) is some((_, steps)) and has_no_rivals(paths, square, steps)
 }
 
 spec fn Puzzle.is_no_easier_than(self, paths: Survey, square: Square) -> Bool {
-  if paths.first_arrival(square) is some((_, steps)) and has_no_rivals(paths, square, steps) {
+  if paths.first_arrival(square) is some((_, steps)) {
     steps <= @distance.steps
       and if steps == @distance.steps {
         @flag.y < square.y or (@flag.y == square.y and @flag.x <= square.x)
@@ -47,6 +52,16 @@ pub fn Puzzle.hardest(maze: Maze) -> Puzzle {
   gate = paths.entrance.square
   var hardest: Puzzle? = none
   for flag in paths.paved {
+    invariant if hardest is some(best) {
+      best.is_in(paths) and has_no_rivals(paths, best.flag, best.distance.steps)
+    }
+
+    invariant every square in paths.paved {
+      if not _rest.has(square) and square != gate and has_one_way(paths, square) {
+        hardest is some(best) and best.is_no_easier_than(paths, square)
+      }
+    }
+
     puzzle = Puzzle { flag, distance: distance_to(paths, counts, flag) }
     proof one_way_is_the_only_way(puzzle.distance, paths, flag)
     if flag == gate or not puzzle.distance.has_one_way() { continue }

@@ -21,7 +21,9 @@ pub fn draw(route: [Pose]) -> Text {
     """
 }
 
-fn in_lane(pose: Pose) -> Vec2 { middle_of(pose.square) + forward(pose.heading.right()) * lane }
+fn in_lane(pose: Pose) -> Vec2 {
+  middle_of(pose.square) + forward(pose.heading.right()) * lane
+}
 
 // A turn is at the inside of its corner, and the last step stops short of the flag.
 fn point_at(route: [Pose], i: Int) -> Vec2 {
@@ -33,7 +35,8 @@ fn point_at(route: [Pose], i: Int) -> Vec2 {
 
 // The poses from which a route goes straight on.
 fn straights(route: [Pose]) -> List<Pose> {
-  List.filled_by(route.size - 1, i => i)
+  List
+    .filled_by(route.size - 1, i => i)
     .filter(i => route[i].heading == route[i + 1].heading)
     .map(i => route[i])
 }
@@ -55,7 +58,8 @@ fn arrowheads(route: [Pose]) -> Text {
   last = route.size - 1
   between = route[1..last].filter(it => (it.square.x + it.square.y) % 2 != 0)
   heads = between.map(it => arrowhead(in_lane(it) + forward(it.heading) * 0.2, it.heading))
-  heads.join("") + arrowhead(point_at(route, last) + forward(route[last].heading) * 0.08, route[last].heading)
+  heads.join("")
+    + arrowhead(point_at(route, last) + forward(route[last].heading) * 0.08, route[last].heading)
 }
 
 fn arrowhead(tip: Vec2, heading: Heading) -> Text {
