@@ -138,6 +138,10 @@ fn obey(edit world: World, request: Request, canvas: HTMLCanvasElement) {
   }
 
   // Those would hold if it ignored every request, so it has to do what's asked too.
+  claim if may_replace and request is :start(:link(handout)) | :start_over(:link(handout)) {
+    identical(world.handout(), some(handout))
+  }
+
   claim if old world.garden is not none {
     match request {
       :tap(at) if not (old world).is_setting_puzzle() => world.has_sent_lantern_to(square_under(at))

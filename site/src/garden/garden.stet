@@ -16,6 +16,14 @@ pub type Garden {
   // A garden keeps its maze. Swapping in another would get round the maze's own rules.
   claim every method { @maze.has_grown_from(old @maze) }
   claim every method except [deliver] { @maze.delivered == old @maze.delivered }
+  // Its paths are just its gate and its loops, so a link need only list those.
+  claim every square: Square {
+    @maze.is_paved(square) == is_laid(@maze.survey.entrance.square, @loops, square)
+  }
+
+pub spec fn is_laid(gate: Square, loops: [Loop], square: Square) -> Bool {
+  square == gate or any it in loops { it.passes(square) }
+}
 
 // Plants an entrance on a first loop, as near to a square as there's room for.
 pub fn Garden.plant(ground: Island, near: Square, stones: Int) -> Garden? {

@@ -43,7 +43,14 @@ pub fn Loop.corners(self) -> [Square; 4] {
   ]
 }
 
+pub spec fn Loop.passes(self, square: Square) -> Bool {
+  (@left <= square.x <= @right and (square.y == @top or square.y == @bottom))
+    or (@top < square.y < @bottom and (square.x == @left or square.x == @right))
+}
+
 pub fn Loop.path(self) -> List<Square> {
+  claim every square: Square { result.has(square) == @passes(square) }
+
   var squares = List<Square>()
   for x in @left..=@right {
     squares.extend([Square { x, y: @top }, Square { x, y: @bottom }])

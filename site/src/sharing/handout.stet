@@ -1,6 +1,7 @@
 // All that's handed out with a puzzle.
 import ../garden/garden { Garden }
 import ../garden/island { Island }
+import ../rules/grid { Square }
 import ../rules/puzzle { Puzzle }
 import ../world { first_stones, stones_per_delivery }
 import ./link { Blueprint }
@@ -53,4 +54,15 @@ pub fn Handout.from_link(text: Str) -> Handout? {
 pub spec fn Handout.stones_add_up(self) -> Bool {
   stones = @garden.maze.survey.paved.size + @garden.maze.pile
   @garden.maze.pile >= 0 and stones >= 1500 and stones % 300 == 0
+}
+
+// A blueprint leaves out nothing, so two puzzles that have the same one are the same puzzle.
+pub proof fn blueprint_is_enough(mine: Handout, theirs: Handout) {
+  require mine.blueprint() == theirs.blueprint()
+  claim every square: Square {
+    mine.garden.maze.is_paved(square) == theirs.garden.maze.is_paved(square)
+  }
+
+  claim mine.garden.maze.survey.entrance.square == theirs.garden.maze.survey.entrance.square
+  claim mine.puzzle.flag == theirs.puzzle.flag and mine.garden.maze.pile == theirs.garden.maze.pile
 }

@@ -2,7 +2,6 @@ import shading { vec2 }
 import ../garden/island
 import ../garden/loops { Loop }
 import ../garden/shapes { Shape }
-import ../rules/grid { Square }
 import ../rules/maze { Refusal }
 import ../world { World, rested_cloud }
 
