@@ -128,8 +128,6 @@ proof fn ways_are_the_same(paths: Survey, one: [Pose], other: [Pose], goal: Squa
 
   survey.counts_bound_walks_out(paths, one, goal, steps)
   survey.counts_bound_walks_out(paths, other, goal, steps)
-  prove routes_to(paths, one[steps], steps) >= 1 and routes_to(paths, other[steps], steps) >= 1
-  prove one[steps] == other[steps] and routes_to(paths, one[steps], steps) == 1
   walks_agree(paths, one, other, goal, steps)
 }
 
@@ -181,7 +179,6 @@ proof fn tracing_finds_a_way(paths: Survey, pose: Pose, steps: Int, favorite: St
 
   if steps > 0 {
     from = parent(paths, pose, steps, favorite)
-    prove paths.steps_out.get(from) == steps - 1 and grid.is_legal_step(paths.paved, from, pose)
     tracing_finds_a_way(paths, from, steps - 1, favorite)
   }
 }
@@ -192,10 +189,6 @@ proof fn tracings_differ(paths: Survey, pose: Pose, steps: Int) {
   decreases steps
 
   (one, other) = (parent(paths, pose, steps, :straight), parent(paths, pose, steps, :right))
-  tracing_finds_a_way(paths, one, steps - 1, :straight)
-  tracing_finds_a_way(paths, other, steps - 1, :right)
-  prove traced(paths, pose, steps, :straight)[..steps] == traced(paths, one, steps - 1, :straight)
-  prove traced(paths, pose, steps, :right)[..steps] == traced(paths, other, steps - 1, :right)
   if one == other { tracings_differ(paths, one, steps - 1) }
 }
 
@@ -210,13 +203,4 @@ proof fn there_are_rivals(paths: Survey, goal: Square, steps: Int) {
   tracing_finds_a_way(paths, first, steps, :straight)
   tracing_finds_a_way(paths, last, steps, :right)
   if first == last { tracings_differ(paths, first, steps) }
-  one = Route { poses: traced(paths, first, steps, :straight) }
-  other = Route { poses: traced(paths, last, steps, :right) }
-  are_rivals(paths, one, other, goal, steps)
-}
-
-proof fn are_rivals(paths: Survey, one: Route, other: Route, goal: Square, steps: Int) {
-  require is_way(paths, one.poses, goal, steps) and is_way(paths, other.poses, goal, steps)
-  require one.poses != other.poses
-  claim not has_no_rivals(paths, goal, steps)
 }
