@@ -29,7 +29,8 @@ pub fn answer(garden: Garden, flag: Square, caption: Str) -> Text {
 }
 
 // This is plain text, since an Html can't have the style that stops a browser from adding margins
-// and a second page. Only numbers and the program's own sentences go into it.
+// and a second page. Only numbers and the program's own sentences go into it. A dotted ring makes
+// the flag easy to find among the walls.
 fn page(garden: Garden, flag: Square, route: Str, caption: Str) -> Text {
   paved = garden.maze.survey.paved.map(it => it).sorted_by(it => (it.y, it.x))
   gate = garden.maze.survey.entrance.square
@@ -48,6 +49,7 @@ fn page(garden: Garden, flag: Square, route: Str, caption: Str) -> Text {
     <path id="paths" fill="white" d="{blocks(paved, half_path)}"/>
     <path id="arrow" fill="black" d="M{gate.x} {gate.y}m0.3 -0.85l0.42 0.75h-0.27v0.65h-0.3v-0.65h-0.27z"/>
     <path id="flag" fill="black" d="M{flag.x} {flag.y}m-0.22 -0.7h0.82l-0.2 0.33l0.2 0.33h-0.66v0.74h-0.16z"/>
+    <path id="ring" fill="none" stroke="black" stroke-width="0.14" stroke-linecap="round" stroke-dasharray="0 0.35" d="M{flag.x} {flag.y}m-1.67 0a1.67 1.67 0 0 1 3.34 0a1.67 1.67 0 0 1 -3.34 0"/>
     {route}
     </g>
     <g font-family="Times New Roman, Times, Liberation Serif, serif" font-size="4.4" text-anchor="middle" fill="black">

@@ -28,7 +28,7 @@ test "a sheet has each square of path once, the gate, the flag and the instructi
   }
 
   expect squares_in(svg, "arrow") == [Square { x: -2, y: 1 }]
-  expect squares_in(svg, "flag") == [Square { x: 16, y: 13 }]
+  for id in ["flag", "ring"] { expect squares_in(svg, id) == [Square { x: 16, y: 13 }] }
   expect svg.contains(
     ">Start at the arrow and reach the flag. Never turn left or turn back. A bend counts as a turn.<"
   )
@@ -38,7 +38,10 @@ test "moving the flag changes nothing else on a sheet, so it has no trace of a r
   set_time_limit(120s)
   garden = grown(5)
   (far, near) = (sheet(garden, Square { x: 16, y: 13 }), sheet(garden, Square { x: -2, y: 0 }))
-  expect far.replace(outline_in(far, "flag"), outline_in(near, "flag")) == near
+  moved = far
+    .replace(outline_in(far, "flag"), outline_in(near, "flag"))
+    .replace(outline_in(far, "ring"), outline_in(near, "ring"))
+  expect moved == near
 }
 
 test placement {
@@ -104,10 +107,8 @@ test "an answer's line follows the lantern, and only touches itself to cross by 
       (lines_in(svg, "route"), lines_in(svg, "bridges")) else panic("it's one line")
     route = Lantern.send(garden.maze, flag, 0, :person).out.route
     last = route.size - 1
-    expect line.size == route.size
-    expect line[..last].map(it => it.square()) == route[..last].map(it => it.square)
-    tip = lines_in(svg, "arrowheads").last()?.first() else panic("it ends in an arrowhead")
-    expect max((tip.x - F64(flag.x)).abs(), (tip.y - F64(flag.y)).abs()) < 0.6
+    expect line.map(it => it.square()) == route.map(it => it.square)
+    expect lines_in(svg, "arrowheads").last()?.first()?.square() == flag
     for later in 2..last {
       for earlier in 0..later - 1 {
         (a, b) = (line[earlier..earlier + 2], line[later..later + 2])

@@ -28,7 +28,7 @@ fn in_lane(pose: Pose) -> Vec2 {
 // A turn is at the inside of its corner, and the last step stops short of the flag.
 fn point_at(route: [Pose], i: Int) -> Vec2 {
   pose = route[i]
-  next = route.get(i + 1) else return in_lane(pose) - forward(pose.heading) * 0.6
+  next = route.get(i + 1) else return in_lane(pose) - forward(pose.heading) * 0.4
   if next.heading == pose.heading { return in_lane(pose) }
   in_lane(pose) + forward(next.heading.right()) * lane
 }
