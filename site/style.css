@@ -70,6 +70,7 @@ footer.overlay { bottom: 0; padding: 0.6rem; flex-direction: column; align-items
 @media (max-width: 400px) {
   footer.overlay { padding-inline: 0.2rem; }
   .toolbar { gap: 0; }
+  .toolbar > .primary + .primary { margin-inline-start: 0.15rem; }
   .toolbar hr { margin-inline: 0.1rem; }
   .toolbar > button { flex: 0 1 auto; min-width: min-content; padding-inline: 0.3rem; }
 }
