@@ -9,7 +9,7 @@ A hedge maze grows on an island, a whole loop at a time, for walkers who can nev
 ## What you can do
 
 - **Point,** and the maze grows there first. **Hold,** and it hurries to you, even across the water.
-- **Tap** any spot. A lantern goes from the gate to the nearest path by the shortest legal route, and then comes home. Twelve can be out at once, and another puts out the oldest.
+- **Tap** any spot. A lantern goes from the gate to the nearest path by the shortest legal route, and then comes home. Twelve can be out at once, and another puts out the oldest. The caption says "That spot" of yours, and "The ring" of one that the garden sent itself.
 - **Paint** more lawn, or **Flood** some. For a garden of your own, choose **New garden**, then **Open water**, paint an island and plant its **Entrance**.
 - **Try it** yourself, with the buttons or the arrow keys, and see whether you can match the shortest route.
 - Set a **Puzzle,** and hand it out on paper or as a link.
@@ -22,16 +22,18 @@ An address that ends in `?seed=7` fixes the random choices.
 
 ### Setting a puzzle
 
-**Puzzle** puts out the lanterns, plants a flag and fits the maze between the words and the buttons. Until **Back,** the maze holds still, nothing paints or floods, and the garden sends no lantern of its own. The caption says how long the shortest way to the flag is, and how many ways are that short.
+**Puzzle** puts out the lanterns, plants a flag and fits the maze between the words and the buttons. It stays fitted if the window changes, until you zoom or pan. Until **Back,** the maze holds still, nothing paints or floods, and the garden sends no lantern of its own. The caption says how long the shortest way to the flag is, and how many ways are that short.
 
 - **Hardest** puts the flag on the square with the longest shortest route, among those that have only one. Ties go to the northmost, and then the westmost.
 - **Tap** to send a lantern and move the flag to its square, which can't be the gate. Puzzle starts as Hardest does, unless the flag was last placed by a tap, and then it returns there.
-- **Try it** goes to the flag, which stays put meanwhile. **Again** starts over, and **Leave** returns to the puzzle.
-- **Share** has **Sheet,** which downloads the puzzle as one A4 page, **Answer,** which adds the caption and a lantern's route, and **Copy link.**
+- **Try it** goes to the flag, which stays put meanwhile. **Again** starts over, and **Leave** returns to the puzzle. As in any Try it, a tap sends a lantern, and so does finishing by a longer way than was needed.
+- **Share** has **Sheet,** which downloads the puzzle as one A4 page, **Answer,** which adds the caption and a lantern's route, and **Copy link.** If the browser won't copy the link, it's shown to copy by hand.
 
 ### Links keep gardens
 
 A link holds the whole garden, with no server: its island, paths, gate, pile, loops and flag. It opens in Try it, and after Leave and Back it's a garden like any other. It begins as not worked on, with its flag counted as tapped and no traps refused. If a link is cut short or unreadable, or its garden breaks a rule of the maze, the stones or the flag, the page says so, uses none of it and opens as usual.
+
+The garden is in the part of the address after the `#`. It stays there until another garden replaces it, so a reload opens the link afresh. A link that's pasted into an open page asks before it replaces a garden that has been worked on, and an unsound one leaves such a garden alone.
 
 ## Its rules
 
@@ -47,14 +49,26 @@ Of the maze, in site/src/rules:
 
 Of the whole `World`, whatever is done to it and however much time passes:
 
-- **Finished paths are never removed,** and the gate never moves. Of the requests that the page obeys, only New garden replaces the maze.
-- **A garden that's marked as worked on is only replaced after a yes to the question.** The mark is never lost, a new garden doesn't have it, and planting and ordering stones both set it. That a stroke or a hold sets it is only tested, and so is which button means yes.
+- **Finished paths are never removed,** and the gate never moves. Of the requests that the page obeys, only New garden and a link replace the maze.
+- **A garden that's marked as worked on is only replaced after a yes to the question.** The mark is never lost, a new garden doesn't have it, and planting, ordering stones and tapping the flag into place all set it. That a stroke or a hold sets it is only tested, and so is which button means yes.
 - **Every square of path uses one stone.** The paths and the pile add up to the first 1,500 stones and 300 for each order, and the pile never goes below zero. The figures that are handed to the page add up in the same way.
-- **A tap sends a lantern to the nearest path, by the shortest legal route.** It comes home by the shortest too, from where it arrives and facing as it does. That's in the maze as it stands when it's sent, so a loop that's added later may open a short cut. Nearest is counted in squares across and down.
+- **A tap sends a lantern to the nearest path, by the shortest legal route,** unless it would put the flag at the gate. It comes home by the shortest too, from where it arrives and facing as it does. That's in the maze as it stands when it's sent, so a loop that's added later may open a short cut. Nearest is counted in squares across and down.
 - **A visitor's route is legal,** and once the visitor is tired, that route ends at the gate.
 - **In Try it, the walk is legal, and stops just at the lantern or where both ways are open.** Only a choice takes it past a junction. A choice takes the step that was chosen, and can't panic or send the walker round for ever. The maze holds still meanwhile.
 - **When the gardener gives up, the maze stops being counted as growing,** whether the pointer is held or not. Which advice the page gives then, and how long it lasts, is only tested.
 - **"Perfect!" is only said of a walk that nothing could beat,** and is said to everyone who finishes in as few steps as a lantern would take.
+
+Of a puzzle:
+
+- **"No other is as short" is said just when it's true.** The number of steps that's worked out is the fewest there can be. When there are several ways, their exact number is only tested, against a list of every walk.
+- **Hardest picks the farthest square that has only one shortest way,** and breaks ties as said above.
+- **The flag stands on a path, and never at the gate.** A tap moves it to its lantern's square, or else changes nothing. Try it goes to it, and time never moves it.
+- **The maze and its island hold still** while there's a flag.
+
+Of a link, whatever its text:
+
+- **It never opens a maze with a trap, or with stones that don't add up.** Its maze passes the same check as any addition. The paths and the pile come to 1,500 stones and 300 for each order, and the pile isn't below zero. A link that fails either check is refused.
+- **It opens with just the island, gate, loops, pile and flag that were read from it,** in Try it and not worked on. Those loops and that gate settle every square of path. That the text reads back as it was written, and that a sound link is accepted, are only tested.
 
 ### Where the proofs stop
 
@@ -76,10 +90,17 @@ Of the whole `World`, whatever is done to it and however much time passes:
 - Taps, holds, strokes, pinches and pans do what's said above, and a pinch or a pan neither paints nor sends a lantern. A test's browser can't drag with the right button, so that's tested on made-up events, in hand.tests.
 - No grown tree covers a finished path or a steering arrow. A tree that's in a new loop's way is felled, and one that would hide its path is cut back, both within a second. Trees on the open lawn stay.
 - Nothing paints, pulls or sends a lantern while the question is open, even a press that began before it. Keeping the garden keeps the view and the tool too.
+- The sheet, the answer and the link have exactly the paths, gate and flag that were set, for gardens from generated sessions. The sheet changes with nothing but the maze and the flag.
+- The answer's line follows a lantern's route, with arrowheads. It keeps to the right, so a path that's walked both ways has two lines, and it only touches itself to cross by a bridge.
+- A link that's cut short or changed in a letter is refused. So is one with loops that overlap or are out of line, a path on or beside water, or a flag on a hedge.
+- An untouched ready-made garden's link is under 2,000 characters, if the page's own address is under 200.
+- A puzzle is fitted clear of the words and the buttons, and no lantern sets out by itself meanwhile.
 - The question and every button fit in a window that's 280 pixels wide or more.
-- The page shows the right figures and captions, and the picture has the lake, lawn, paving, hedges, gate, courts, trees, barge, flying stones, refusals, lanterns, people and night lights where they should be. It has only been run on Chromium's software GPU.
+- The page shows the right figures and captions, and the picture has the lake, lawn, paving, hedges, gate, flag, courts, trees, barge, flying stones, refusals, lanterns, people and night lights where they should be. It has only been run on Chromium's software GPU.
 
-A claim can be wrong too, so slow models check the proved rules a second way. The one in maze.tests judges additions, and the one in deeds.tests follows whole sessions of generated deeds.
+That the figures can be read at night, and that a sheet prints on one A4 page, have only been looked at, in Chromium.
+
+A claim can be wrong too, so slow models check the proved rules a second way. The one in maze.tests judges additions, the one in ways.tests counts routes, and the one in deeds.tests follows whole sessions of generated deeds.
 
 ## Why it looks as it does
 
@@ -90,7 +111,9 @@ A walker who turns right at every chance goes round the block on its right, and 
 - **A pocket between two wings of the maze can stay bare,** and holding the pointer there doesn't always help. Of about 3,500 mazes that were planted at random on broad islands, 48 left such a meadow, and three filled less than half of their island. The worst filled a third. Narrow islands fare worse.
 - **A ready-made island can still fill less than half, though seldom.** With seeds 1 to 200, none does in the three windows that are tested. In 40 other windows, 6 of 1,600 Atolls did, and the worst filled 39%.
 - **Only a link keeps a garden.** Nothing else is saved, so a reload loses whatever isn't in one.
-- **The keyboard presses buttons and steers in Try it, and no more.** It can't paint, flood, plant, pull, send a lantern, zoom or pan.
+- **A link isn't signed.** Anyone can make one with a sound garden that was never grown, or with more orders of stones, up to a pile of 10^15.
+- **The link of a garden that fills the lake is longer,** at about 2,700 characters.
+- **The keyboard presses buttons and steers in Try it, and no more.** It can't paint, flood, plant, pull, send a lantern, tap the flag into place, zoom or pan.
 - **A lantern keeps the route that it was sent on,** and its caption keeps the count, even if a short cut opens. While a maze is young, one opens for about one lantern in eight.
 
 ## The code
@@ -99,11 +122,12 @@ It's all in site/src.
 
 | | |
 |-|-|
-| rules/ | The law of right turns, a breadth-first search over positions and headings, and the `Maze`. Start with maze.stet. |
+| rules/ | The law of right turns, a breadth-first search over positions and headings, the `Maze`, and the `Puzzle` with its count of ways. Start with maze.stet. |
 | garden/ | The island, and the gardener who proposes loops. What it proposes needs no proof, since the maze has the last word. |
 | walkers/ | Lanterns, visitors and the trial. |
 | world.stet | Puts those together, and moves them on as time passes. |
+| sharing/ | The sheet, the answer and the link. |
 | picture/ | The shaders. The garden is drawn as colors and heights, which a later pass lights. There are no images or meshes. |
-| app.stet | The page, with controls.stet and hand.stet for the pointer and panels.stet for the buttons. |
+| app.stet | The page, with controls.stet and hand.stet for the pointer, panels.stet for the buttons and share.stet for downloads and copying. |
 
 The page uses Stet's look, icons, dialog, menus, tooltips, toasts, shortcuts and gestures. It leaves out extra/zoomable, which pans on a plain drag and enlarges finished markup. Here a drag paints, and zooming has to move the shaders' camera.
