@@ -62,7 +62,7 @@ Of a puzzle:
 
 - **"No other is as short" is said just when it's true.** The number of steps that's worked out is the fewest there can be. When there are several ways, their exact number is only tested, against a list of every walk.
 - **Hardest picks the farthest square that has only one shortest way,** and breaks ties as said above.
-- **The flag stands on a path, and never at the gate.** A tap moves it to its lantern's square, or else changes nothing. Try it goes to it, and time never moves it.
+- **The flag stands on a path, and never at the gate.** While it's being set, a tap moves it to the lantern's square, or changes nothing if that's the gate. Try it goes to it, and time never moves it.
 - **The maze and its island hold still** while there's a flag.
 
 Of a link, whatever its text:
