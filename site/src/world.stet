@@ -42,6 +42,9 @@ pub data Pointer { at: Vec2, is_pulling: Bool = false, brush: Brush? = none }
 // it can get no nearer to a pointer that's held.
 pub type Phase = unplanted | growing | out_of_stones | grown | shut_out | stuck
 
+// What Undo would take back.
+pub type Change = order
+
 // `time` is `age` rounded for the shaders. After a day or two, a frame is too short to add to an
 // F32. A maze that `has_rested` has only grown since then by reaching for a hold. `tapped_flag`
 // is where the flag was last placed, if that was by a tap.
@@ -58,6 +61,7 @@ pub type World {
   pub readonly puzzle: Puzzle? = none,
   pub readonly tapped_flag: Square? = none,
   pub readonly is_worked_on: Bool = false,
+  pub readonly last_change: Change? = none,
   age: F64 = 0.0,
   gardener: Gardener,
   rng: Rng,
@@ -75,8 +79,8 @@ pub type World {
   claim every method except [plant, paint, order_stones, move_flag, step, grow] {
     @is_worked_on == old @is_worked_on
   }
-  // Stones come with the entrance and with an order, and in no other way.
-  claim every method except [plant, order_stones] { @stones() == old @stones() }
+  // Stones come with the entrance and with an order, and go with an Undo, and in no other way.
+  claim every method except [plant, order_stones, undo] { @stones() == old @stones() }
   // The maze holds still for a trial, or the trial's route and its target would go out of date.
   claim every method {
     if old @trial is not none and old @garden is some(before) {
@@ -213,7 +217,7 @@ pub fn World.order_stones(edit self) {
   edit garden = @garden else return
   garden.deliver(stones_per_delivery)
   @gardener.start_over(garden)
-  @is_worked_on = true
+  (@is_worked_on, @last_change) = (true, :order)
 }
 
 // A spot that isn't on a path gets its lantern at the nearest square that is.
@@ -261,6 +265,28 @@ pub spec fn World.follows_choice(self, earlier: World, step: Step) -> Bool {
 }
 
 pub fn World.end_trial(edit self) { @trial = none }
+
+// ## Undo
+
+// An order goes back whole or not at all, so that the stones still add up.
+pub fn World.can_undo(self) -> Bool {
+  if @holds_still() { return false }
+  match @last_change {
+    none => false
+    some(:order) => @garden is some(garden) and garden.maze.pile >= stones_per_delivery
+  }
+}
+
+pub fn World.undo(edit self) {
+  if not @can_undo() { return }
+  match @last_change.take() else panic("there's something to undo") {
+    :order => {
+      edit garden = @garden else panic("an order needs a garden")
+      garden.send_back(stones_per_delivery)
+      @gardener.start_over(garden)
+    }
+  }
+}
 
 // ## The puzzle
 

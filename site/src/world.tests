@@ -398,3 +398,61 @@ test "a painted garden that's been pulled across the water opens as it was, and 
   expect theirs.paved().any(it => it.y > 20)
   expect theirs.garden?.maze.pile == 1500 - theirs.paved().size
 }
+
+// ## Undo
+
+fn World.pile(self) -> Int { @garden?.maze.pile else panic("it's planted") }
+
+test "Undo takes back one order, and leaves the lanterns and the mark of work" {
+  var world = opened()
+  expect not world.can_undo()
+  for _ in 0..2 { world.order_stones() }
+  world.send_lantern(Square { x: 4, y: 2 })
+  for _ in 0..2 {
+    world.undo()
+    expect world.pile() == 1776 and not world.can_undo()
+  }
+
+  expect world.lanterns.size == 1 and world.is_worked_on
+}
+
+test "an order can go back while the pile has 300 stones, and not with 299" {
+  (start, is_spent) = (opened(), each(false, true))
+  stones = if is_spent { 32 } else { 33 }
+  var garden = Garden.plant(start.ground, Square { x: -2, y: 1 }, stones) else panic("there's room")
+  garden.deliver(300)
+  garden.add([Loop { left: -4, top: -2, right: -2, bottom: 4 }]) catch _ { panic("it's fair") }
+  var world = World { ..start, garden, last_change: :order }
+  expect world.can_undo() != is_spent
+  world.undo()
+  expect world.pile() == if is_spent { 299 } else { 0 }
+}
+
+test "a maze that was out of stones is so again after Undo, unless it has laid some of them" {
+  set_time_limit(120s)
+  var world = World(:cloud, vec2(48, 36), 1)
+  world.run(150)
+  pile = world.pile()
+  world.order_stones()
+  world.undo()
+  world.run(10)
+  expect world.phase == :out_of_stones and world.pile() == pile
+
+  world.order_stones()
+  world.run(3)
+  expect not world.can_undo()
+  world.undo()
+  expect world.pile() + world.paved().size == 1800
+}
+
+test "Undo waits for the end of a trial or a puzzle" {
+  var world = opened()
+  world.order_stones()
+  if each(true, false) { world.start_trial() } else { world.start_puzzle() }
+  world.undo()
+  expect world.pile() == 1776 and not world.can_undo()
+  world.end_trial()
+  world.end_puzzle()
+  world.undo()
+  expect world.pile() == 1476
+}

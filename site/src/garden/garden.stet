@@ -15,7 +15,7 @@ pub type Garden {
 }
   // A garden keeps its maze. Swapping in another would get round the maze's own rules.
   claim every method { @maze.has_grown_from(old @maze) }
-  claim every method except [deliver] { @maze.delivered == old @maze.delivered }
+  claim every method except [deliver, send_back] { @maze.delivered == old @maze.delivered }
   // Its paths are just its gate and its loops, so a link need only list those.
   claim every square: Square {
     @maze.is_paved(square) == is_laid(@maze.survey.entrance.square, @loops, square)
@@ -94,6 +94,13 @@ pub fn Garden.deliver(edit self, stones: u16) {
   claim @maze.pile == old @maze.pile + stones and identical(@maze.survey, old @maze.survey)
 
   @maze.deliver(stones)
+}
+
+pub fn Garden.send_back(edit self, stones: u16) {
+  proved require stones <= @maze.pile
+  claim @maze.pile == old @maze.pile - stones and identical(@maze.survey, old @maze.survey)
+
+  @maze.send_back(stones)
 }
 
 // The smallest rectangle that has every path on it or inside it.

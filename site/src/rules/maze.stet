@@ -86,6 +86,15 @@ pub fn Maze.deliver(edit self, stones: u16) {
   @delivered += stones
 }
 
+// Stones that have been laid can't go back.
+pub fn Maze.send_back(edit self, stones: u16) {
+  proved require stones <= @pile
+  claim @pile == old @pile - stones and identical(@survey, old @survey)
+
+  @pile -= stones
+  @delivered -= stones
+}
+
 // Paves all of these squares or none of them. Those that are paved already cost nothing.
 pub fn Maze.pave(edit self, squares: [Square]) {
   claim if fails { identical(self, old self) }
