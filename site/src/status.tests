@@ -58,6 +58,26 @@ test "a maze at rest tells of bare lawn just when a meadow is left, however the 
   }
 }
 
+test "the advice is true after a stroke is undone" (
+  seed: u8,
+  strokes: [(Brush, Across, Down); 2],
+  has_settled: Bool,
+) {
+  set_time_limit(120s)
+  var world = World(:atoll, vec2(18, 18), seed)
+  settle(edit world)
+  for (brush, x, y) in strokes {
+    from = find_meadow(world) else Square { x: 0, y: 0 }
+    world.paint(brush, middle_of(from), vec2(F32(x), F32(y)))
+    world.end_stroke()
+    if has_settled { settle(edit world) }
+    world.undo()
+    expect advice_for(world) != shut_out or find_meadow(world) is not none
+    settle(edit world)
+    expect advice_for(world) == advice_at_rest(world)
+  }
+}
+
 // Some of these are beyond the part of the lake that can be painted.
 type Coordinate = Int where -64 <= it <= 64
 

@@ -8,6 +8,7 @@ import ./garden/island { Island }
 import ./garden/loops { Loop }
 import ./garden/meadows
 import ./garden/shapes { Shape }
+import ./garden/stroke { Stroke }
 import ./picture/tiles { Tiles }
 import ./places { square_under }
 import ./rules/grid { Square, Step }
@@ -43,11 +44,11 @@ pub data Pointer { at: Vec2, is_pulling: Bool = false, brush: Brush? = none }
 pub type Phase = unplanted | growing | out_of_stones | grown | shut_out | stuck
 
 // What Undo would take back.
-pub type Change = order
+pub type Change = stroke(Stroke) | order
 
 // `time` is `age` rounded for the shaders. After a day or two, a frame is too short to add to an
 // F32. A maze that `has_rested` has only grown since then by reaching for a hold. `tapped_flag`
-// is where the flag was last placed, if that was by a tap.
+// is where the flag was last placed, if that was by a tap. `stroke` is the one that's under way.
 pub type World {
   pub readonly ground: Island,
   pub readonly garden: Garden? = none,
@@ -61,6 +62,7 @@ pub type World {
   pub readonly puzzle: Puzzle? = none,
   pub readonly tapped_flag: Square? = none,
   pub readonly is_worked_on: Bool = false,
+  pub readonly stroke: Stroke? = none,
   pub readonly last_change: Change? = none,
   age: F64 = 0.0,
   gardener: Gardener,
@@ -193,6 +195,11 @@ pub fn World.plant(edit self, near: Square) -> Bool {
   true
 }
 
+pub fn World.start_stroke(edit self) {
+  if @stroke is none { @stroke = Stroke() }
+}
+
+// Adds a line to the stroke that's under way, or starts a stroke with it.
 pub fn World.paint(edit self, brush: Brush, from: Vec2, to: Vec2) {
   if @puzzle is not none { return }
   dabs = ((to - from).length() / 2).to_int_clamped(0, 200) + 1
@@ -201,13 +208,34 @@ pub fn World.paint(edit self, brush: Brush, from: Vec2, to: Vec2) {
     squares.extend(island.disc(square_under(from.mix(to, F32(dab) / F32(dabs))), brush.radius))
   }
 
-  if brush == :water and @garden is some(garden) { squares.retain(it => not garden.stands_on(it)) }
-  if not @ground.paint(squares, brush == :land) { return }
-  @is_worked_on = true
+  changed = @reshape(squares, brush == :land)
+  if not changed.is_empty() { @is_worked_on = true }
+  var stroke = @stroke.take() else Stroke()
+  stroke.note(changed, brush == :land)
+  @stroke = stroke
+}
+
+pub fn World.end_stroke(edit self) {
+  stroke = @stroke.take() else return
+  if not stroke.was_land.is_empty() { @last_change = :stroke(stroke) }
+}
+
+// Whether this square isn't yet land, or water, and may become so.
+fn World.can_reshape(self, square: Square, is_land: Bool) -> Bool {
+  @ground.would_change(square, is_land) and (is_land or @garden?.stands_on(square) != true)
+}
+
+// Makes land or water of some squares, and returns those that changed.
+fn World.reshape(edit self, squares: [Square], is_land: Bool) -> List<Square> {
+  proved require @puzzle is none
+
+  changed = squares.filter(square => @can_reshape(square, is_land))
+  if not @ground.paint(changed, is_land) { return [] }
   @tiles.reshape(@ground)
-  garden = @garden else return
+  garden = @garden else return changed
   @gardener.start_over(garden)
   if @phase == :shut_out { @phase = phase_at_rest(garden, @ground) }
+  changed
 }
 
 pub fn World.order_stones(edit self) {
@@ -268,11 +296,14 @@ pub fn World.end_trial(edit self) { @trial = none }
 
 // ## Undo
 
-// An order goes back whole or not at all, so that the stones still add up.
+// A stroke goes back wherever the maze doesn't stand on it. An order goes back whole or not at all,
+// so that the stones still add up.
 pub fn World.can_undo(self) -> Bool {
-  if @holds_still() { return false }
+  if @holds_still() or @stroke is not none { return false }
   match @last_change {
     none => false
+    some(:stroke(stroke)) =>
+      stroke.was_land.any((square, was_land) => @can_reshape(square, was_land))
     some(:order) => @garden is some(garden) and garden.maze.pile >= stones_per_delivery
   }
 }
@@ -280,6 +311,10 @@ pub fn World.can_undo(self) -> Bool {
 pub fn World.undo(edit self) {
   if not @can_undo() { return }
   match @last_change.take() else panic("there's something to undo") {
+    :stroke(stroke) => {
+      _ = @reshape(stroke.found_as(true), true)
+      _ = @reshape(stroke.found_as(false), false)
+    }
     :order => {
       edit garden = @garden else panic("an order needs a garden")
       garden.send_back(stones_per_delivery)

@@ -456,3 +456,137 @@ test "Undo waits for the end of a trial or a puzzle" {
   world.undo()
   expect world.pile() == 1476
 }
+
+fn World.land(self) -> Int { @ground.is_land.count(it => it) }
+
+fn World.dab(edit self, brush: Brush, x: F32, y: F32) {
+  @paint(brush, vec2(x, y), vec2(x, y))
+  @end_stroke()
+}
+
+test "Undo takes back one dab, and leaves what the dab before it covered too" {
+  var world = opened(shape: :open_water)
+  expect not world.can_undo()
+  world.dab(:land, 0, 0)
+  first = copy world.ground
+  expect world.land() == 177
+  world.dab(:land, 6, 0)
+  expect world.land() == 265
+  for _ in 0..2 {
+    world.undo()
+    expect world.ground == first and not world.can_undo() and world.is_worked_on
+  }
+}
+
+test "Undo passes over a dab that changed nothing, and makes no lawn of what was water" {
+  var world = opened(shape: :open_water)
+  world.dab(:land, 0, 0)
+  first = copy world.ground
+  world.dab(:water, 7, 0)
+  world.dab(:water, 20, 0)
+  expect world.land() == 157
+  world.undo()
+  expect world.ground == first
+}
+
+test "Undo does nothing in the middle of a stroke, and then takes back all of it" {
+  var world = opened(shape: :open_water)
+  world.dab(:land, 0, -5)
+  first = copy world.ground
+  world.start_stroke()
+  expect not world.can_undo()
+  world.paint(:land, vec2(-20, 0), vec2(0, -10))
+  land = world.land()
+  world.run(2)
+  world.undo()
+  expect world.land() == land > 177
+  world.paint(each(Brush.land, Brush.water), vec2(-10, -5), vec2(20, 0))
+  world.end_stroke()
+  world.undo()
+  expect world.ground == first
+}
+
+test "Undo takes back the later of a dab and an order, however long ago" {
+  set_time_limit(120s)
+  var world = rested_cloud(1)
+  expect (world.land(), world.pile()) == (2214, 728) and not world.can_undo()
+  is_dab_last = each(true, false)
+  if is_dab_last { world.order_stones() }
+  world.dab(:land, -34, 22)
+  if not is_dab_last { world.order_stones() }
+  world.run(60)
+  for _ in 0..2 {
+    world.undo()
+    expect (world.land(), world.pile()) == if is_dab_last { (2214, 1028) } else { (2391, 728) }
+  }
+}
+
+test "Undo takes back the whole of a stroke that had an order in the middle of it" {
+  var world = opened()
+  ground = copy world.ground
+  world.paint(:land, vec2(-34, 22), vec2(-34, 22))
+  world.order_stones()
+  world.dab(:land, 34, 22)
+  world.undo()
+  expect world.ground == ground and world.pile() == 1776
+}
+
+test "Undo leaves the lawn that the maze has grown onto, so its link is still sound" {
+  var world = slanting(Square { x: -16, y: 9 })
+  world.end_stroke()
+  painted = copy world.ground.is_land
+  world.run(each(0, 5))
+
+  // The gardener may have widened the shore meanwhile, which was no part of the stroke.
+  (paved, land, widened) = (world.paved(), world.land(), copy world.ground.is_land)
+  world.undo()
+  garden = world.garden else panic("it's planted")
+  expect world.paved() == paved and world.land() < land
+  for index, is_land in world.ground.is_land {
+    expect is_land
+      == if painted[index] { garden.stands_on(island.square_at(index)) } else { widened[index] }
+  }
+
+  world.run(5)
+  expect world.phase == :grown
+  world.start_puzzle()
+  expect world.by_link().ground == world.ground and not world.by_link().can_undo()
+}
+
+test "Undo is disabled once the maze stands on all that was painted, and reaches no farther back" {
+  var world = opened()
+  world.dab(:water, 8, 0)
+  world.order_stones()
+  world.dab(:land, 8, 0)
+  expect world.can_undo()
+  while world.can_undo() {
+    expect world.time < 20
+    world.step(0.1, Pointer { at: vec2(8, 0) })
+  }
+
+  ground = copy world.ground
+  world.undo()
+  expect world.ground == ground and world.pile() + world.paved().size == 1800
+}
+
+test "Undo leaves the land that the gardener raised for a hold" {
+  var world = opened()
+  world.dab(:land, 34, 22)
+  (painted, at) = (world.land(), vec2(-38, -24))
+  world.run(8, pointer: Pointer { at, is_pulling: true })
+  raised = world.land() - painted
+  world.undo()
+  expect raised > 0 and world.land() == opened().land() + raised
+}
+
+test "after Undo, a maze that had rested grows onto the lawn that comes back" {
+  set_time_limit(120s)
+  var world = opened()
+  for y in -20..=20 by 4 { world.paint(:water, vec2(12, F32(y)), vec2(32, F32(y))) }
+  world.end_stroke()
+  while world.phase == :growing { world.run(1) }
+  expect not world.paved().any(it => it.x > 14)
+  world.undo()
+  world.run(10)
+  expect world.paved().any(it => it.x > 14)
+}

@@ -50,12 +50,17 @@ pub fn Island.inland_at(self, square: Square) -> F32 {
   if index_of(square) is some(index) { @inland[index] } else { -far }
 }
 
+pub fn Island.has_land(self, square: Square) -> Bool {
+  is_on_lake(square) and index_of(square) is some(index) and @is_land[index]
+}
+
+pub fn Island.would_change(self, square: Square, is_land: Bool) -> Bool {
+  can_be_land(square) and @has_land(square) != is_land
+}
+
 // Makes land or water of some squares, and returns whether that changed anything.
 pub fn Island.paint(edit self, squares: [Square], is_land: Bool) -> Bool {
-  changing = squares
-    .filter(square => can_be_land(square))
-    .filter_map(index_of)
-    .filter(i => @is_land[i] != is_land)
+  changing = squares.filter(square => @would_change(square, is_land)).filter_map(index_of)
   if changing.is_empty() { return false }
   for index in changing { @is_land[index] = is_land }
   @inland = measure_shore(@is_land)
