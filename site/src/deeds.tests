@@ -33,6 +33,7 @@ type Deed =
   | hardest
   | back
   | open_link
+  | undo
 
 // ## The rules, plainly
 
@@ -86,7 +87,15 @@ fn hardest_square(paved: Set<Square>, gate: Pose) -> Square {
   hardest
 }
 
+// Whether a square is within a hedge's reach of a path.
+fn is_beside_path(paved: Set<Square>, square: Square) -> Bool {
+  paved.any(it => (it.x - square.x).pow(2) + (it.y - square.y).pow(2) <= 5)
+}
+
 // ## A session
+
+// The last stroke, as the land before it and after it, or else the last order.
+type Slip = nothing | stroke(before: List<Bool>, after: List<Bool>) | order
 
 // `gate`, `paved`, `stones` and `flag` are what the person has seen so far.
 data Session {
@@ -97,6 +106,7 @@ data Session {
   has_worked: Bool = false,
   flag: Square? = none,
   tapped_flag: Square? = none,
+  slip: Slip = :nothing,
 }
 
 fn Session.new(shape: Shape, seed: Int) -> Session {
@@ -118,8 +128,9 @@ fn Session.perform(edit self, deed: Deed) {
     :paint(brush, from, to) => {
       before = @land()
       @world.paint(brush, from.point(), to.point())
+      @world.end_stroke()
       expect @flag is none or @land() == before
-      if @land() != before { @has_worked = true }
+      if @land() != before { (@has_worked, @slip) = (true, :stroke(before, @land())) }
     }
     :plant(spot) => if @world.plant(spot.square()) {
       @has_worked = true
@@ -130,7 +141,9 @@ fn Session.perform(edit self, deed: Deed) {
     :pull(spot) => pointer = Pointer { at: spot.point(), is_pulling: true }
     :order => {
       @world.order_stones()
-      if @gate is not none { (@stones, @has_worked) = (@stones + 300, true) }
+      if @gate is not none {
+        (@stones, @has_worked, @slip) = (@stones + 300, true, :order)
+      }
     }
     :try_it(choices) => {
       @world.start_trial()
@@ -158,12 +171,13 @@ fn Session.perform(edit self, deed: Deed) {
     }
     :open_link => if @world.handout() is some(handout) {
       @world = World.open(Handout.from_link(handout.to_link()) else panic("it's sound"), 1)
-      (@tapped_flag, @has_worked) = (@flag, false)
+      (@tapped_flag, @has_worked, @slip) = (@flag, false, :nothing)
     }
     :back => {
       @world.end_puzzle()
       if @can_move_flag() { @flag = none }
     }
+    :undo => @undo()
   }
 
   @check()
@@ -178,6 +192,33 @@ fn Session.perform(edit self, deed: Deed) {
 }
 
 fn Session.land(self) -> List<Bool> { @world.ground.inland.map(it => it > 0) }
+
+// The land and the stones that an Undo ought to leave.
+fn Session.undone(self) -> (List<Bool>, Int) {
+  var land = @land(), stones = @stones
+  if @flag is not none or @world.trial is not none { return (land, stones) }
+  match @slip {
+    :nothing => {}
+    :order => if stones - 300 >= @paved.size { stones -= 300 }
+    :stroke(before, after) => for i in 0..land.size {
+      if before[i] == after[i] { continue }
+      if before[i] or not is_beside_path(@paved, island.square_at(i)) { land[i] = before[i] }
+    }
+  }
+
+  (land, stones)
+}
+
+fn Session.undo(edit self) {
+  (land, stones) = @undone()
+  has_effect = (land, stones) != (@land(), @stones)
+  expect @world.can_undo() == has_effect
+  lanterns = copy @world.lanterns
+  @world.undo()
+  expect @land() == land and @world.lanterns == lanterns
+  @stones = stones
+  if has_effect { @slip = :nothing }
+}
 
 fn Session.can_move_flag(self) -> Bool { @flag is not none and @world.trial is none }
 
@@ -287,4 +328,21 @@ test "whatever a person does to an island of her own, its rules hold" (
   session.perform(:paint(:land, entrance, stroke.1))
   session.perform(:plant(entrance))
   for deed in deeds { session.perform(deed) }
+}
+
+// Nor would they often undo a stroke that the maze has since grown onto.
+test "whatever comes between a slip and its Undo, the rules hold" (
+  shape: Shape,
+  seed: u8,
+  slips: [(Brush, Spot, Deed); 3],
+) {
+  set_time_limit(120s)
+  var session = Session(shape, seed)
+  for (brush, spot, between) in slips {
+    session.perform(:paint(brush, Spot { x: 0, y: 0 }, spot))
+    for deed in [between, :pull(spot), :undo, :leave, :back, :undo] { session.perform(deed) }
+  }
+
+  session.world.start_puzzle()
+  if session.world.handout() is some(it) { expect Handout.from_link(it.to_link()) is not none }
 }
