@@ -29,9 +29,13 @@ footer.overlay { bottom: 0; padding: 0.6rem; flex-direction: column; align-items
 
 .caption { margin: 0; padding: 0.3rem 0.9rem; border-radius: 1rem; background: var(--glass); font-size: 0.85rem; text-align: center; }
 
-.toolbar { display: flex; gap: 0.15rem; padding: 0.3rem; border-radius: 0.9rem; background: var(--glass); pointer-events: auto; }
+/* Undo stands beside the toolbar, or above its end if there's no room. */
+.bars { display: flex; flex-wrap: wrap-reverse; justify-content: center; gap: 0.3rem 0.5rem; }
+.undo { margin-inline-start: auto; }
+
+.toolbar, .undo { display: flex; gap: 0.15rem; padding: 0.3rem; border-radius: 0.9rem; background: var(--glass); pointer-events: auto; }
 .toolbar hr { width: 1px; height: auto; margin: 0.35rem 0.25rem; border: 0; background: rgb(255 255 255 / 0.2); }
-.toolbar > button.ghost { color: var(--cream); }
+:is(.toolbar, .undo) > button.ghost { color: var(--cream); }
 .toolbar > button[aria-pressed="true"] { color: #2a1c04; background: var(--gold); }
 
 /* A puzzle is fitted between the header and the footer, so they keep room for their longest words.
@@ -40,6 +44,7 @@ footer.overlay { bottom: 0; padding: 0.6rem; flex-direction: column; align-items
 .puzzle footer.overlay { min-height: 7rem; justify-content: end; }
 
 .toasts { --toasts-inset: auto 1rem 5rem auto; }
+main:has(.undo) .toasts { --toasts-inset: auto 1rem 8rem auto; }
 
 @media (max-width: 820px) {
   .toolbar > button { flex-direction: column; gap: 0.1rem; height: auto; min-width: 0; padding: 0.35rem 0.4rem; font-size: 0.65rem; line-height: 1.1; white-space: normal; justify-content: start; }

@@ -11,7 +11,7 @@ import ./controls { Origin, Request }
 import ./garden/garden { Garden }
 import ./garden/shapes { Shape }
 import ./keys
-import ./panels { PuzzleBar, Tally, Title, Toolbar, TrialBar }
+import ./panels { PuzzleBar, Tally, Title, Toolbar, TrialBar, UndoButton }
 import ./picture/picture
 import ./places { square_under }
 import ./rules/grid { Heading, Square }
@@ -133,7 +133,9 @@ fn obey(edit world: World, request: Request, canvas: HTMLCanvasElement) {
   claim if may_replace { not world.is_worked_on } else { world.keeps_garden_of(old world) }
   claim if old world.is_worked_on and request is not :start_over(_) { world.is_worked_on }
   claim if old world.is_worked_on and request is :start(_) { identical(world, old world) }
-  claim if not may_replace and request is not :order_stones and old world.garden is not none {
+  claim if not may_replace
+      and request is not :order_stones | :undo
+      and old world.garden is not none {
     world.stones() == old world.stones()
   }
 
@@ -167,8 +169,11 @@ fn obey(edit world: World, request: Request, canvas: HTMLCanvasElement) {
     }
     :start(:link(handout)) | :start_over(:link(handout)) => world = open_world(handout)
     :tap(at) => tap(edit world, square_under(at))
+    :start_stroke => world.start_stroke()
     :stroke(brush, from, to) => world.paint(brush, from, to)
+    :end_stroke => world.end_stroke()
     :order_stones => world.order_stones()
+    :undo => world.undo()
     :start_trial => world.start_trial()
     :steer(step) => world.steer(step)
     :head(heading) => head(edit world, heading)
@@ -220,7 +225,7 @@ view Page() {
   <main
     class="dark"
     class.puzzle={@status.has_flag}
-    on.keydown={if @status.is_in_trial() { keys.press(event) }}
+    on.keydown={if not ask_to_start_over.running { keys.press(event, @status.is_in_trial()) }}
   >
     <canvas
       role="img"
@@ -244,7 +249,12 @@ view Page() {
       }
       if @status.caption is some(caption) { <p id="caption" class="caption">{caption}</p> }
       match @status.mode {
-        :gardening => <Toolbar status={@status}/>
+        :gardening => {
+          <div class="bars">
+            <Toolbar status={@status}/>
+            <UndoButton can_undo={@status.can_undo}/>
+          </div>
+        }
         :setting => <PuzzleBar/>
         else => <TrialBar is_solved={@status.mode == :solved} has_flag={@status.has_flag}/>
       }

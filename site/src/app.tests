@@ -38,11 +38,11 @@ fn color_of(tab: BrowserTab, x: F64, y: F64) -> TestColor {
   tab.color_at(css("canvas"), 360.0 + x * 10.0, 260.0 + y * 10.0)
 }
 
-fn point_at(tab: BrowserTab, x: F64, y: F64) {
+pub fn point_at(tab: BrowserTab, x: F64, y: F64) {
   tab.point_at(css("canvas"), 360.0 + x * 10.0, 260.0 + y * 10.0)
 }
 
-fn tap_at(tab: BrowserTab, x: F64, y: F64) {
+pub fn tap_at(tab: BrowserTab, x: F64, y: F64) {
   point_at(tab, x, y)
   tab.pointer_down()
   tab.pointer_up()
@@ -93,9 +93,9 @@ fn open_one_loop() -> BrowserTab {
 
 fn is_fiery(color: TestColor) -> Bool { color.r > 200 and color.g < 185 and color.b < 125 }
 
-type Ground = water | lawn | hedge | stone | unknown(TestColor)
+pub type Ground = water | lawn | hedge | stone | unknown(TestColor)
 
-fn ground_at(tab: BrowserTab, x: F64, y: F64) -> Ground {
+pub fn ground_at(tab: BrowserTab, x: F64, y: F64) -> Ground {
   color = color_of(tab, x, y)
   if color.b > color.r + 25 and color.g > color.r + 25 { return :water }
   if color.g > color.r and color.g > color.b + 30 {
@@ -177,7 +177,7 @@ test "the wheel zooms in" {
 }
 
 // Puts down two fingers, slides each to its end, and lifts them. The points are as for `point_at`.
-fn slide_fingers(tab: BrowserTab, from: [(F64, F64); 2], to: [(F64, F64); 2]) {
+pub fn slide_fingers(tab: BrowserTab, from: [(F64, F64); 2], to: [(F64, F64); 2]) {
   for i, (x, y) in from {
     tab.finger_down(css("canvas"), 360.0 + x * 10.0, 260.0 + y * 10.0, finger: i + 1)
   }
@@ -686,7 +686,7 @@ test "the garden grows behind the question" {
 }
 
 // Opens the question with the keyboard, which leaves the pointer as it is.
-fn ask_by_keys(tab: BrowserTab) {
+pub fn ask_by_keys(tab: BrowserTab) {
   tab.press_in("New garden", "enter")
   tab.press("enter")
   wait(100ms)
@@ -694,7 +694,7 @@ fn ask_by_keys(tab: BrowserTab) {
 }
 
 // A test can't name the canvas while it's behind a dialog.
-fn point_past_question(tab: BrowserTab, x: F64, y: F64) {
+pub fn point_past_question(tab: BrowserTab, x: F64, y: F64) {
   frame = tab.bounding_box(css("dialog"))
   tab.point_at(css("dialog"), 360.0 + x * 10.0 - frame.x, 260.0 + y * 10.0 - frame.y)
 }

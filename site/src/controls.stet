@@ -23,8 +23,11 @@ pub type Request =
   | start(Origin)
   | start_over(Origin)
   | tap(Vec2)
+  | start_stroke
   | stroke(brush: Brush, from: Vec2, to: Vec2)
+  | end_stroke
   | order_stones
+  | undo
   | start_trial
   | steer(Step)
   | head(Heading)
@@ -38,6 +41,7 @@ pub var viewport = Viewport(1.0, 1.0)
 
 var requests: List<Request> = []
 var hand = Hand()
+var is_stroking = false
 
 pub fn choose(chosen: Tool) { @tool = chosen }
 
@@ -67,23 +71,52 @@ pub fn turn_wheel(event: PointerEvent) {
 
 // ## The pointer
 
-pub fn press(event: PointerEvent) { ask_for(@hand.press(event, @viewport, @tool.brush)) }
+// A second finger ends a stroke. A first one starts it, though it paints nothing until it moves.
+pub fn press(event: PointerEvent) {
+  end_stroke()
+  mark = @hand.press(event, @viewport, @tool.brush)
+  if @hand.is_pressing() and @tool.brush is not none { start_stroke() }
+  ask_for(mark)
+}
 
 pub fn move(event: PointerEvent) { ask_for(@hand.move(event, edit @viewport, @tool.brush)) }
 
-pub fn lift(event: PointerEvent) { ask_for(@hand.lift(event, @viewport, @tool.brush)) }
+pub fn lift(event: PointerEvent) {
+  ask_for(@hand.lift(event, @viewport, @tool.brush))
+  end_stroke()
+}
 
-pub fn cancel(event: PointerEvent) { @hand.cancel(event) }
+pub fn cancel(event: PointerEvent) {
+  @hand.cancel(event)
+  end_stroke()
+}
 
 pub fn leave() { @hand.leave() }
 
 // Ends any press that's under way.
-pub fn let_go() { @hand = Hand() }
+pub fn let_go() {
+  @hand = Hand()
+  end_stroke()
+}
+
+fn start_stroke() {
+  if not @is_stroking { ask(:start_stroke) }
+  @is_stroking = true
+}
+
+fn end_stroke() {
+  if @is_stroking { ask(:end_stroke) }
+  @is_stroking = false
+}
 
 fn ask_for(mark: Mark?) {
   match mark {
     some(:tap(at)) => ask(:tap(at))
-    some(:stroke(brush, from, to)) => ask(:stroke(brush, from, to))
+    some(:stroke(brush, from, to)) => {
+      // The brush may have been chosen since the press.
+      start_stroke()
+      ask(:stroke(brush, from, to))
+    }
     none => {}
   }
 }

@@ -19,6 +19,8 @@ pub type Hand {
 
 pub fn Hand.new() -> Hand { Hand { pointers: gestures.Pointers() } }
 
+pub fn Hand.is_pressing(self) -> Bool { @pressed_at is not none }
+
 pub fn Hand.is_holding(self) -> Bool {
   @pressed_at is some(start) and Clock.now() - start > hold_time
 }

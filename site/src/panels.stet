@@ -64,6 +64,15 @@ pub view Toolbar(status: Status) {
   </div>
 }
 
+// A phone's toolbar has no room for it, so it stands apart. A tip would cover the caption.
+pub view UndoButton(can_undo: Bool) {
+  <div class="undo">
+    <button class="ghost" disabled={not can_undo} on.click={controls.ask(:undo)}>
+      <Icon name={icons.undo_2}/>"Undo"
+    </button>
+  </div>
+}
+
 // Until there's an entrance, the tool that sends lanterns plants one.
 view ToolButton(tool: Tool, is_planted: Bool) {
   is_planter = tool == :lantern and not is_planted

@@ -16,7 +16,7 @@ import ./world { rested_cloud }
 with test_tabs
 
 // Only a test that looks at the picture has a GPU, which is slow.
-fn open_at(address: Str, width: Int = 720, height: Int = 520, has_gpu: Bool = false) -> BrowserTab {
+pub fn open_at(address: Str, width: Int = 720, height: Int = 520, has_gpu: Bool = false) -> BrowserTab {
   tab = open_blank_tab()
   if has_gpu { tab.add_gpu() }
   tab.resize(width, height)
@@ -27,17 +27,17 @@ fn open_at(address: Str, width: Int = 720, height: Int = 520, has_gpu: Bool = fa
   tab
 }
 
-fn press(tab: BrowserTab, label: Str) {
+pub fn press(tab: BrowserTab, label: Str) {
   tab.click(label)
   wait(200ms)
 }
 
-fn caption_in(tab: BrowserTab) -> Text { tab.texts(css("#caption")).join("") }
+pub fn caption_in(tab: BrowserTab) -> Text { tab.texts(css("#caption")).join("") }
 
 fn buttons_in(tab: BrowserTab) -> List<Text> { tab.texts(css(".toolbar > button")) }
 
 // Lets the page's first Cloud come to rest, and returns a twin of it.
-fn open_rested(seed: Int) -> (BrowserTab, Garden) {
+pub fn open_rested(seed: Int) -> (BrowserTab, Garden) {
   tab = open_at("/?seed={seed}")
   expect becomes_true(200s, () => advice_in(tab).starts_with("The gardener"))
   (tab, rested_cloud(seed).garden else panic("it's planted"))
@@ -46,7 +46,7 @@ fn open_rested(seed: Int) -> (BrowserTab, Garden) {
 const first_loop = Loop { left: -2, top: -2, right: 4, bottom: 4 }
 
 // Where a square is in the window, when these bounds have been fitted between the words.
-fn fitted_place(tab: BrowserTab, bounds: Loop, x: F64, y: F64) -> (F64, F64) {
+pub fn fitted_place(tab: BrowserTab, bounds: Loop, x: F64, y: F64) -> (F64, F64) {
   (canvas, header) = (tab.bounding_box(css("canvas")), tab.bounding_box(css("header.overlay")))
   var viewport = Viewport(canvas.width, canvas.height)
   viewport.fit(bounds, header.height, tab.bounding_box(css("footer.overlay")).y)
@@ -236,7 +236,7 @@ test "the answer has the caption and the route" {
 // ## Links
 
 // Returns the part of the link that a test's tab can visit.
-fn copy_link(tab: BrowserTab) -> Text {
+pub fn copy_link(tab: BrowserTab) -> Text {
   press(tab, "Share")
   press(tab, "Copy link")
   address = tab.copied() else panic("it was copied")
@@ -311,7 +311,7 @@ test "a link that's cut short, nonsense or unsound is refused, and a Cloud grows
   expect figure(tab, "paved") > 24 and advice_in(tab).starts_with("The maze grows")
 }
 
-fn paste_address(tab: BrowserTab, address: Str) {
+pub fn paste_address(tab: BrowserTab, address: Str) {
   tab.visit(address)
   wait(300ms)
 }

@@ -18,6 +18,7 @@ pub data Status {
   caption: Text? = none,
   has_flag: Bool = false,
   is_worked_on: Bool = false,
+  can_undo: Bool = false,
 }
 
 pub fn Status.is_in_trial(self) -> Bool { @mode is :solving | :solved }
@@ -52,20 +53,22 @@ pub fn Status.of(world: World) -> Status {
     fewest_steps_is_right(it, garden.maze)
   }
 
-  garden = world.garden else return Status { phase: world.phase, is_worked_on: world.is_worked_on }
+  (phase, is_worked_on, can_undo) = (world.phase, world.is_worked_on, world.can_undo())
+  garden = world.garden else return Status { phase, is_worked_on, can_undo }
   Status {
     mode: match world.trial {
       none => if world.puzzle is none { :gardening } else { :setting }
       some(trial) => if trial.is_solved() { :solved } else { :solving }
     },
-    phase: world.phase,
+    phase,
     pile: garden.maze.pile,
     paved: garden.maze.survey.paved.size,
     loops: garden.loops.size,
     traps: world.works.traps_refused,
     caption: caption(world),
     has_flag: world.puzzle is not none,
-    is_worked_on: world.is_worked_on,
+    is_worked_on,
+    can_undo,
   }
 }
 

@@ -1,0 +1,260 @@
+// Undoes slips on the page.
+import test_tabs { BrowserTab, css, open_blank_tab, wait }
+import ./app {
+  ask_by_keys, choose_garden, chosen_tool, figure, ground_at, look_after, open_garden, point_at,
+  point_past_question, question, slide_fingers, stones_in, tap_at,
+}
+import ./puzzles { caption_in, copy_link, fitted_place, open_at, open_rested, paste_address, press }
+import ./sharing/link
+
+with test_tabs
+
+fn press_keys(tab: BrowserTab, keys: Str = "ctrl+z") {
+  tab.press(keys)
+  wait(200ms)
+}
+
+fn dab(tab: BrowserTab, tool: Str, x: F64, y: F64) {
+  tab.click(tool)
+  tap_at(tab, x, y)
+  wait(200ms)
+}
+
+fn open_lake() -> BrowserTab {
+  tab = open_at("/?seed=1")
+  choose_garden(tab, "Open water")
+  tab
+}
+
+fn land_of(address: Str) -> Int {
+  (link.read(address[2..]) else panic("it's a link")).land.count(it => it)
+}
+
+// Only a link tells how much land there is. Getting one changes the view and the tool.
+fn count_land(tab: BrowserTab) -> Int {
+  press(tab, "Puzzle")
+  address = copy_link(tab)
+  press(tab, "Back")
+  land_of(address)
+}
+
+// A link needs an entrance, so this plants one on an islet of 177 squares, and leaves those out.
+fn count_unplanted_land(tab: BrowserTab, zoom: F64 = 1.0) -> Int {
+  dab(tab, "Paint", -23.0 * zoom, 15.0 * zoom)
+  dab(tab, "Entrance", -26.0 * zoom, 15.0 * zoom)
+  count_land(tab) - 177
+}
+
+// Measuring the canvas moves a test to Chromium. The simulated browser's Cloud is a smaller one.
+fn open_rested_cloud() -> BrowserTab {
+  (tab, _) = open_rested(1)
+  expect tab.bounding_box(css("canvas")).width == 720.0
+  tab
+}
+
+test "Undo takes back the last dab alone, and New garden still asks" {
+  set_time_limit(1200s)
+  tab = open_lake()
+  expect tab.is_disabled("Undo")
+  dab(tab, "Paint", 0.0, 0.0)
+  dab(tab, "Paint", 6.0, 0.0)
+  press(tab, "Undo")
+  expect tab.is_disabled("Undo")
+  press_keys(tab)
+  choose_garden(tab, "Cloud")
+  expect tab.is_visible(question)
+  press(tab, "Keep this one")
+  expect count_unplanted_land(tab) == 177
+}
+
+test "Undo brings back what was flooded, past a dab that changed nothing, and keeps the tool" {
+  set_time_limit(1200s)
+  tab = open_lake()
+  dab(tab, "Paint", 0.0, 0.0)
+  dab(tab, "Flood", 7.0, 0.0)
+  dab(tab, "Flood", 20.0, 0.0)
+  (keys, land) = each(("ctrl+z", 177), ("meta+z", 177), ("ctrl+shift+z", 157), ("z", 157))
+  press_keys(tab, keys: keys)
+  expect chosen_tool(tab) == ["Flood"] and count_unplanted_land(tab) == land
+}
+
+type Pointing = mouse | finger
+
+fn Pointing.put_down(self, tab: BrowserTab, x: F64, y: F64) {
+  if self == :finger {
+    return tab.finger_down(css("canvas"), 360.0 + x * 10.0, 260.0 + y * 10.0)
+  }
+
+  point_at(tab, x, y)
+  tab.pointer_down()
+}
+
+fn Pointing.move(self, tab: BrowserTab, x: F64, y: F64) {
+  if self == :mouse { return point_at(tab, x, y) }
+  tab.finger_move(css("canvas"), 360.0 + x * 10.0, 260.0 + y * 10.0)
+}
+
+fn Pointing.lift(self, tab: BrowserTab) {
+  if self == :mouse { tab.pointer_up() } else { tab.finger_up() }
+  wait(200ms)
+}
+
+test "a drag with a rest in it goes back whole after a pinch, and the view stays zoomed" {
+  set_time_limit(1200s)
+  (tab, pointing) = (open_garden(), each(Pointing.mouse, Pointing.finger))
+  choose_garden(tab, "Open water")
+  pointing.put_down(tab, -20.0, 0.0)
+  pointing.move(tab, 0.0, -10.0)
+  wait(1s)
+  press_keys(tab)
+  wait(1s)
+  pointing.move(tab, 20.0, 0.0)
+  pointing.lift(tab)
+
+  // This halves each distance from (0, 0).
+  slide_fingers(tab, [(-20.0, 0.0), (20.0, 0.0)], [(-10.0, 0.0), (10.0, 0.0)])
+  spots = [(-10.0, 0.0), (0.0, -5.0), (10.0, 0.0)]
+  look_after(tab, 1s)
+  expect spots.all(((x, y)) => ground_at(tab, x, y) != :water)
+  press(tab, "Undo")
+  look_after(tab, 1s)
+  expect spots.all(((x, y)) => ground_at(tab, x, y) == :water)
+
+  // Flood takes 20 squares only if it falls on (7, 0), which is here while the view is zoomed.
+  dab(tab, "Paint", 0.0, 0.0)
+  tab.click("Flood")
+  tap_at(tab, 3.5, 0.0)
+  expect count_unplanted_land(tab, zoom: 0.5) == 157
+}
+
+test "Undo does nothing from the press of a brush, even one that has changed nothing yet" {
+  set_time_limit(1200s)
+  (tab, pointing) = (open_at("/?seed=1"), each(Pointing.mouse, Pointing.finger))
+  press(tab, "More stones")
+  press(tab, "Paint")
+  pointing.put_down(tab, 0.0, 0.0)
+  press_keys(tab)
+  expect stones_in(tab) == 1800 and tab.is_disabled("Undo")
+  pointing.lift(tab)
+  press(tab, "Undo")
+  expect stones_in(tab) == 1500
+}
+
+type Ending = over_toolbar | interrupted | pinched | asked
+
+test "a stroke can be undone however it ends" {
+  set_time_limit(1200s)
+  (tab, ending) = (open_lake(), each(Ending.all))
+  dab(tab, "Paint", 0.0, 0.0)
+  pointing: Pointing = if ending is :interrupted | :pinched { :finger } else { :mouse }
+  pointing.put_down(tab, 10.0, 0.0)
+  pointing.move(tab, 10.0, 22.0)
+  match ending {
+    :over_toolbar => pointing.lift(tab)
+    :interrupted => tab.cancel_touch()
+    :pinched => {
+      tab.finger_down(css("canvas"), 100.0, 100.0, finger: 2)
+      for finger in 1..=2 { tab.finger_up(finger: finger) }
+    }
+    :asked => {
+      ask_by_keys(tab)
+      tab.press("escape")
+    }
+  }
+
+  press_keys(tab)
+  if ending == :asked { pointing.lift(tab) }
+  expect count_unplanted_land(tab) == 177
+}
+
+test "Ctrl+Z takes back one of two orders, and the lantern goes on its way" {
+  set_time_limit(1200s)
+  tab = open_rested_cloud()
+  expect tab.is_disabled("Undo")
+  for _ in 0..2 { press(tab, "More stones") }
+  expect figure(tab, "pile") == 1328
+  dab(tab, "Lantern", -27.0, -8.0)
+  caption = caption_in(tab)
+  for _ in 0..2 {
+    press_keys(tab)
+    expect (figure(tab, "pile"), figure(tab, "paved")) == (1028, 772)
+    expect caption_in(tab) == caption and caption.starts_with("That spot is 34 squares")
+  }
+}
+
+test "a minute later, Undo takes back the later of an islet and an order" {
+  set_time_limit(1200s)
+  (tab, is_dab_last) = (open_rested_cloud(), each(true, false))
+  if is_dab_last { press(tab, "More stones") }
+  dab(tab, "Paint", -34.0, 22.0)
+  if not is_dab_last { press(tab, "More stones") }
+  wait(1m)
+  press(tab, "Undo")
+  expect (figure(tab, "pile"), count_land(tab))
+    == if is_dab_last { (1028, 2214) } else { (728, 2391) }
+}
+
+test "a stroke outlasts a puzzle and its Try it, but a link has nothing to undo" {
+  set_time_limit(1200s)
+  (tab, garden) = open_rested(1)
+  press(tab, "Puzzle")
+  (address, (x, y)) = (copy_link(tab), fitted_place(tab, garden.bounds(), -22.0, 12.0))
+  press(tab, "Back")
+  press(tab, "Flood")
+  tab.point_at(css("canvas"), x, y)
+  tab.pointer_down()
+  tab.pointer_up()
+  for label in ["Puzzle", "Try it"] {
+    press(tab, label)
+    press_keys(tab)
+    expect not tab.is_visible("Undo")
+  }
+
+  press(tab, "Leave")
+  expect land_of(copy_link(tab)) == 2214 - 23
+  for label in ["Back", "Undo", "Puzzle"] { press(tab, label) }
+  expect copy_link(tab) == address
+
+  for label in ["Back", "More stones"] { press(tab, label) }
+  paste_address(tab, "/?seed=1{address[1..]}")
+  for label in ["Start over", "Leave", "Back"] { press(tab, label) }
+  expect tab.is_disabled("Undo")
+}
+
+test "Ctrl+Z does nothing behind the question, and an order stays with its own garden" {
+  set_time_limit(1200s)
+  (tab, is_kept) = (open_rested_cloud(), each(true, false))
+  press(tab, "More stones")
+  choose_garden(tab, "Heart")
+  press_keys(tab)
+
+  // A press outside the question takes the focus from its buttons.
+  point_past_question(tab, -25.0, 12.0)
+  tab.pointer_down()
+  tab.pointer_up()
+  press_keys(tab)
+  expect tab.is_visible(question) and figure(tab, "pile") == 1028
+  press(tab, if is_kept { "Keep this one" } else { "Start over" })
+  expect tab.is_enabled("Undo") == is_kept
+  press_keys(tab)
+  expect stones_in(tab) == 1500 and (figure(tab, "pile") == 728) == is_kept
+}
+
+test "Undo fits any window, and is clear of the words, the toolbar and a toast" {
+  set_time_limit(1200s)
+  (width, height) = each((280, 500), (401, 600), (480, 320), (601, 600), (821, 600))
+  tab = open_blank_tab()
+  tab.add_touch_screen()
+  tab.resize(width, height)
+  tab.visit("/#nonsense")
+  wait(200ms)
+  tab.point_at(css("canvas"), 20.0, 130.0)
+  tab.pointer_down()
+  tab.pointer_up()
+  wait(500ms)
+  expect tab.is_visible(css("#caption")) and tab.has_text(css(".toasts"), "That link")
+  box = tab.bounding_box("Undo")
+  expect box.x >= 0.0 and box.x + box.width <= F64(width) and box.y + box.height <= F64(height)
+  others = tab.bounding_boxes(css(".title, .tally, .caption, .toolbar, .toasts"))
+  expect not others.any(it => it.overlaps(box))
+}
