@@ -144,6 +144,7 @@ fn obey(edit world: World, request: Request, canvas: HTMLCanvasElement) {
     identical(world.handout(), some(handout))
   }
 
+  claim if request is :undo { world.has_undone(old world) }
   claim if old world.garden is not none {
     match request {
       :tap(at) if not (old world).is_setting_puzzle() => world.has_sent_lantern_to(square_under(at))

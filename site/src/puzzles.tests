@@ -16,7 +16,12 @@ import ./world { rested_cloud }
 with test_tabs
 
 // Only a test that looks at the picture has a GPU, which is slow.
-pub fn open_at(address: Str, width: Int = 720, height: Int = 520, has_gpu: Bool = false) -> BrowserTab {
+pub fn open_at(
+  address: Str,
+  width: Int = 720,
+  height: Int = 520,
+  has_gpu: Bool = false,
+) -> BrowserTab {
   tab = open_blank_tab()
   if has_gpu { tab.add_gpu() }
   tab.resize(width, height)

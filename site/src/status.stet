@@ -24,7 +24,7 @@ pub data Status {
 pub fn Status.is_in_trial(self) -> Bool { @mode is :solving | :solved }
 
 pub fn Status.of(world: World) -> Status {
-  claim result.pile + result.paved == world.stones()
+  claim result.pile + result.paved == world.stones() and result.can_undo == world.can_undo()
   claim if world.garden is some(garden) { result.paved == garden.maze.survey.paved.size }
 
   // Nobody is praised for a walk that could be beaten, and nobody who matches a lantern goes

@@ -83,6 +83,15 @@ pub type World {
   }
   // Stones come with the entrance and with an order, and go with an Undo, and in no other way.
   claim every method except [plant, order_stones, undo] { @stones() == old @stones() }
+  // However orders and Undos are mixed, no stones go back that weren't ordered.
+  claim every method {
+    if (old self).stones_add_up() { @stones_add_up() }
+  }
+  // Nothing else takes the place of the last stroke or order, and only a brush adds to a stroke.
+  claim every method except [end_stroke, order_stones, undo] {
+    identical(@last_change, old @last_change)
+  }
+  claim every method except [start_stroke, paint, end_stroke] { identical(@stroke, old @stroke) }
   // The maze holds still for a trial, or the trial's route and its target would go out of date.
   claim every method {
     if old @trial is not none and old @garden is some(before) {
@@ -133,7 +142,17 @@ pub spec fn World.stones(self) -> Int {
   garden.maze.pile + garden.maze.survey.paved.size
 }
 
+// They come to the first 1,500 and 300 for each order, counting any that Undo could take back.
+pub spec fn World.stones_add_up(self) -> Bool {
+  if @garden is none {
+    @last_change is not some(:order)
+  } else {
+    @stones() % 300 == 0 and @stones() >= if @last_change is some(:order) { 1800 } else { 1500 }
+  }
+}
+
 pub fn World.new(shape: Shape, reach: Vec2, seed: Int) -> World {
+  claim result.stones_add_up() and result.last_change is none and result.stroke is none
   claim result.stones() == if result.garden is none { 0 } else { first_stones }
   claim not result.is_worked_on
 
@@ -155,6 +174,8 @@ pub fn World.new(shape: Shape, reach: Vec2, seed: Int) -> World {
 pub fn World.open(handout: Handout, seed: Int) -> World {
   claim identical(result.handout(), some(handout)) and result.tapped_flag == handout.puzzle.flag
   claim result.trial is not none and not result.is_worked_on and result.works.traps_refused == 0
+  claim result.last_change is none and result.stroke is none
+  claim if handout.stones_add_up() { result.stones_add_up() }
 
   (ground, garden, flag) = (handout.ground, handout.garden, handout.puzzle.flag)
   var tiles = Tiles(ground), gardener = Gardener(seed)
@@ -196,11 +217,27 @@ pub fn World.plant(edit self, near: Square) -> Bool {
 }
 
 pub fn World.start_stroke(edit self) {
+  claim @stroke is not none
+  claim every square: Square {
+    @found_by_stroke(square) == (old self).found_by_stroke(square)
+  }
+
   if @stroke is none { @stroke = Stroke() }
 }
 
 // Adds a line to the stroke that's under way, or starts a stroke with it.
 pub fn World.paint(edit self, brush: Brush, from: Vec2, to: Vec2) {
+  // A stroke has every square that it changed, as it found it, and no other.
+  claim every square: Square {
+    was_land = (old @ground).has_land(square)
+    is_new = (old self).found_by_stroke(square) is none and @ground.has_land(square) != was_land
+    if is_new {
+      @found_by_stroke(square) == was_land
+    } else {
+      @found_by_stroke(square) == (old self).found_by_stroke(square)
+    }
+  }
+
   if @puzzle is not none { return }
   dabs = ((to - from).length() / 2).to_int_clamped(0, 200) + 1
   var squares = List<Square>()
@@ -215,9 +252,26 @@ pub fn World.paint(edit self, brush: Brush, from: Vec2, to: Vec2) {
   @stroke = stroke
 }
 
+// Whether a square was land before the stroke that's under way, or none if that hasn't changed it.
+spec fn World.found_by_stroke(self, square: Square) -> Bool? {
+  stroke = @stroke else return none
+  stroke.was_land.get(square)
+}
+
 pub fn World.end_stroke(edit self) {
+  claim @stroke is none
+  claim if old @stroke is some(stroke) and not stroke.was_land.is_empty() {
+    @last_change is some(:stroke(last)) and identical(last, stroke)
+  } else {
+    identical(@last_change, old @last_change)
+  }
+
   stroke = @stroke.take() else return
   if not stroke.was_land.is_empty() { @last_change = :stroke(stroke) }
+}
+
+spec fn World.has_path_near(self, square: Square) -> Bool {
+  @garden is some(garden) and garden.has_path_near(square)
 }
 
 // Whether this square isn't yet land, or water, and may become so.
@@ -228,6 +282,13 @@ fn World.can_reshape(self, square: Square, is_land: Bool) -> Bool {
 // Makes land or water of some squares, and returns those that changed.
 fn World.reshape(edit self, squares: [Square], is_land: Bool) -> List<Square> {
   proved require @puzzle is none
+  claim identical(@garden, old @garden) and identical(@lanterns, old @lanterns)
+  claim every square: Square {
+    is_changed = squares.has(square) and (old self).can_reshape(square, is_land)
+    result.has(square) == is_changed
+      and @ground.has_land(square)
+        == if is_changed { is_land } else { (old @ground).has_land(square) }
+  }
 
   changed = squares.filter(square => @can_reshape(square, is_land))
   if not @ground.paint(changed, is_land) { return [] }
@@ -241,6 +302,7 @@ fn World.reshape(edit self, squares: [Square], is_land: Bool) -> List<Square> {
 pub fn World.order_stones(edit self) {
   claim @stones() == if old @garden is none { 0 } else { old @stones() + stones_per_delivery }
   claim @is_worked_on == (old @is_worked_on or @garden is not none)
+  claim if @garden is not none { @last_change is some(:order) }
 
   edit garden = @garden else return
   garden.deliver(stones_per_delivery)
@@ -309,6 +371,28 @@ pub fn World.can_undo(self) -> Bool {
 }
 
 pub fn World.undo(edit self) {
+  claim @has_undone(old self)
+  claim if old @holds_still() or old @stroke is not none { identical(self, old self) }
+
+  // There's one step, and the button is never enabled in vain.
+  claim not @can_undo() and identical(@lanterns, old @lanterns)
+  claim if (old self).can_undo() {
+    @last_change is none
+      and (@stones() != old @stones()
+        or any square: Square { @ground.has_land(square) != (old @ground).has_land(square) })
+  } else {
+    identical(self, old self)
+  }
+
+  // No path or hedge is left in the lake.
+  claim if @garden is some(garden) {
+    every square: Square {
+      if garden.has_path_near(square) and (old @ground).has_land(square) {
+        @ground.has_land(square)
+      }
+    }
+  }
+
   if not @can_undo() { return }
   match @last_change.take() else panic("there's something to undo") {
     :stroke(stroke) => {
@@ -320,6 +404,23 @@ pub fn World.undo(edit self) {
       garden.send_back(stones_per_delivery)
       @gardener.start_over(garden)
     }
+  }
+}
+
+// The last change has gone back as far as the maze allows, and no other square or stone has moved.
+pub spec fn World.has_undone(self, earlier: World) -> Bool {
+  is_free = earlier.trial is none and earlier.puzzle is none and earlier.stroke is none
+  match earlier.last_change {
+    some(:stroke(stroke)) if is_free => @stones() == earlier.stones() and every square: Square {
+      @ground.has_land(square) == match stroke.was_land.get(square) {
+        some(true) => true
+        some(false) if not earlier.has_path_near(square) => false
+        else => earlier.ground.has_land(square)
+      }
+    }
+    some(:order) if is_free and earlier.garden is some(garden) and garden.maze.pile >= 300 =>
+      @stones() == earlier.stones() - 300 and identical(@ground, earlier.ground)
+    else => identical(self, earlier)
   }
 }
 

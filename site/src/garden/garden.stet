@@ -122,7 +122,13 @@ pub fn Garden.encloses(self, plot: Square) -> Bool { @enclosed.has(plot) }
 
 // Whether a path or its hedge needs this square to stay land.
 pub fn Garden.stands_on(self, square: Square) -> Bool {
+  claim result == @has_path_near(square)
+
   island.disc(square, 2).any(near => @maze.is_paved(near))
+}
+
+pub spec fn Garden.has_path_near(self, square: Square) -> Bool {
+  any path in @maze.survey.paved { island.is_in_disc(path, square, 2) }
 }
 
 pub fn Garden.nearest_path(self, to: Square) -> Square {

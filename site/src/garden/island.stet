@@ -13,6 +13,7 @@ pub const far: F32 = 9.0
 // `inland` is how far each square is from the shore, and is negative in the water. Both lists go in
 // rows from the top.
 pub type Island { pub readonly is_land: List<Bool>, pub readonly inland: List<F32> }
+  claim @is_land.size == width * height
 
 pub fn index_of(square: Square) -> Int? {
   if square.x.abs() > half_width or square.y.abs() > half_height { return none }
@@ -60,18 +61,42 @@ pub fn Island.would_change(self, square: Square, is_land: Bool) -> Bool {
 
 // Makes land or water of some squares, and returns whether that changed anything.
 pub fn Island.paint(edit self, squares: [Square], is_land: Bool) -> Bool {
+  claim result == any square in squares { (old self).would_change(square, is_land) }
+  claim every square: Square {
+    is_painted = squares.has(square) and can_be_land(square)
+    @has_land(square) == if is_painted { is_land } else { (old self).has_land(square) }
+  }
+
   changing = squares.filter(square => @would_change(square, is_land)).filter_map(index_of)
   if changing.is_empty() { return false }
-  for index in changing { @is_land[index] = is_land }
+  for done, index in changing {
+    invariant @is_land.size == width * height and every i in 0..@is_land.size {
+      @is_land[i] == if changing[..done].has(i) { is_land } else { (old @is_land)[i] }
+    }
+
+    @is_land[index] = is_land
+  }
+
   @inland = measure_shore(@is_land)
   true
 }
 
 // The squares under a round brush.
 pub fn disc(center: Square, radius: Int) -> List<Square> {
+  claim every square: Square { result.has(square) == is_in_disc(square, center, radius) }
+
   var squares = List<Square>()
   for y in -radius..=radius {
+    invariant every square: Square {
+      squares.has(square) == (is_in_disc(square, center, radius) and square.y < center.y + y)
+    }
+
     for x in -radius..=radius {
+      invariant every square: Square {
+        is_done = square.y < center.y + y or (square.y == center.y + y and square.x < center.x + x)
+        squares.has(square) == (is_in_disc(square, center, radius) and is_done)
+      }
+
       if x * x + y * y <= radius * (radius + 1) {
         squares.push(Square { x: center.x + x, y: center.y + y })
       }
@@ -79,6 +104,11 @@ pub fn disc(center: Square, radius: Int) -> List<Square> {
   }
 
   squares
+}
+
+pub spec fn is_in_disc(square: Square, center: Square, radius: Int) -> Bool {
+  (x, y) = (square.x - center.x, square.y - center.y)
+  -radius <= x <= radius and -radius <= y <= radius and x * x + y * y <= radius * (radius + 1)
 }
 
 fn measure_shore(is_land: [Bool]) -> List<F32> {
