@@ -87,10 +87,6 @@ pub fn disc(center: Square, radius: Int) -> List<Square> {
 
   var squares = List<Square>()
   for y in -radius..=radius {
-    invariant every square: Square {
-      squares.has(square) == (is_in_disc(square, center, radius) and square.y < center.y + y)
-    }
-
     for x in -radius..=radius {
       invariant every square: Square {
         is_done = square.y < center.y + y or (square.y == center.y + y and square.x < center.x + x)
