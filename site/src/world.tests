@@ -590,3 +590,18 @@ test "after Undo, a maze that had rested grows onto the lawn that comes back" {
   world.run(10)
   expect world.paved().any(it => it.x > 14)
 }
+
+test "a stroke that fills the lake goes back, from round a maze that has used its whole pile" {
+  set_time_limit(120s)
+  var world = opened(shape: :open_water)
+  for y in -44..=44 by 4 { world.paint(:land, vec2(-60, F32(y)), vec2(60, F32(y))) }
+  world.end_stroke()
+  expect world.land() == 105 * 81 and world.plant(Square { x: -48, y: -35 })
+  while world.phase == :growing { world.run(1) }
+  expect world.phase == :out_of_stones
+  world.undo()
+  garden = world.garden else panic("it's planted")
+  for index, is_land in world.ground.is_land {
+    expect is_land == garden.stands_on(island.square_at(index))
+  }
+}
