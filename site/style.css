@@ -44,7 +44,7 @@ footer.overlay { bottom: 0; padding: 0.6rem; flex-direction: column; align-items
 .puzzle footer.overlay { min-height: 7rem; justify-content: end; }
 
 .toasts { --toasts-inset: auto 1rem 5rem auto; }
-main:has(.undo) .toasts { --toasts-inset: auto 1rem 8rem auto; }
+main:has(.undo) .toasts { --toasts-inset: auto 1rem 8.5rem auto; }
 
 @media (max-width: 820px) {
   .toolbar > button { flex-direction: column; gap: 0.1rem; height: auto; min-width: 0; padding: 0.35rem 0.4rem; font-size: 0.65rem; line-height: 1.1; white-space: normal; justify-content: start; }

@@ -253,7 +253,7 @@ test "Undo fits any window, and is clear of the words, the toolbar and a toast" 
   tab.pointer_up()
   wait(500ms)
   expect tab.is_visible(css("#caption")) and tab.has_text(css(".toasts"), "That link")
-  box = tab.bounding_box("Undo")
+  box = tab.bounding_box(css(".undo"))
   expect box.x >= 0.0 and box.x + box.width <= F64(width) and box.y + box.height <= F64(height)
   others = tab.bounding_boxes(css(".title, .tally, .caption, .toolbar, .toasts"))
   expect not others.any(it => it.overlaps(box))
