@@ -70,12 +70,19 @@ Of the whole `World`, whatever is done to it and however much time passes:
 
 - **Finished paths are never removed,** and the gate never moves. Of the requests that the page obeys, only New garden and a link replace the maze.
 - **A garden that's marked as worked on is only replaced after a yes to the question.** The mark is never lost, a new garden doesn't have it, and planting, ordering stones and tapping the flag into place all set it. That a stroke or a hold sets it is only tested, and so is which button means yes.
-- **Every square of path uses one stone.** The paths and the pile add up to the first 1,500 stones and 300 for each order, and the pile never goes below zero. The figures that are handed to the page add up in the same way.
+- **Every square of path uses one stone.** The paths and the pile add up to the first 1,500 stones and 300 for each order that wasn't undone, and the pile never goes below zero. The figures that are handed to the page add up in the same way.
 - **A tap sends a lantern to the nearest path, by the shortest legal route,** unless it would put the flag at the gate. It comes home by the shortest too, from where it arrives and facing as it does. That's in the maze as it stands when it's sent, so a loop that's added later may open a short cut. Nearest is counted in squares across and down.
 - **A visitor's route is legal,** and once the visitor is tired, that route ends at the gate.
 - **In Try it, the walk is legal, and stops just at the lantern or where both ways are open.** Only a choice takes it past a junction. A choice takes the step that was chosen, and can't panic or send the walker round for ever. The maze holds still meanwhile.
 - **When the gardener gives up, the maze stops being counted as growing,** whether the pointer is held or not. Which advice the page gives then, and how long it lasts, is only tested.
 - **"Perfect!" is only said of a walk that nothing could beat,** and is said to everyone who finishes in as few steps as a lantern would take.
+
+Of Undo:
+
+- **One Undo takes back one stroke or one order, and never more.** For an order, just 300 stones go back and no square changes, and that happens whenever the pile has 300. For a stroke, no stones go back. A second Undo changes nothing, and the lanterns stay as they are.
+- **It changes no square that the stroke didn't change.** Each one that the stroke did change goes back to what it was, except that land within a hedge's reach of a path is never sunk. That a stroke runs from a press to its lift is only tested.
+- **Only an order, or a stroke that changed a square, takes the place of the last.** A new garden and a link's have nothing to undo.
+- **The page is told that there's something to undo just when Undo would change something.** It changes nothing in Try it, in a puzzle or in the middle of a stroke. That it does nothing behind the question is only tested.
 
 Of a puzzle:
 
@@ -109,12 +116,13 @@ Of a link, whatever its text:
 - Taps, holds, strokes, pinches and pans do what's said above, and a pinch or a pan neither paints nor sends a lantern. A test's browser can't drag with the right button, so that's tested on made-up events, in hand.tests.
 - No grown tree covers a finished path or a steering arrow. A tree that's in a new loop's way is felled, and one that would hide its path is cut back, both within a second. Trees on the open lawn stay.
 - Nothing paints, pulls or sends a lantern while the question is open, even a press that began before it. Keeping the garden keeps the view and the tool too.
+- Undo's button and keys work, for a stroke by a mouse or a finger, even one that's interrupted. Afterwards the gardener carries on, the advice is true, the tool and the view stay, and the garden's link is still sound.
 - The sheet, the answer and the link have exactly the paths, gate and flag that were set, for gardens from generated sessions. The sheet changes with nothing but the maze and the flag.
 - The answer's line follows a lantern's route, with arrowheads. It keeps to the right, so a path that's walked both ways has two lines, and it only touches itself to cross by a bridge.
 - A link that's cut short or changed in a letter is refused. So is one with loops that overlap or are out of line, a path on or beside water, or a flag on a hedge.
 - An untouched ready-made garden's link is under 2,000 characters, if the page's own address is under 200.
 - A puzzle is fitted clear of the words and the buttons, and no lantern sets out by itself meanwhile.
-- The question and every button fit in a window that's 280 pixels wide or more.
+- The question and every button fit in a window that's 280 pixels wide or more. Undo stands beside the toolbar, or above it if there's no room, and covers no words.
 - The page shows the right figures and captions, and the picture has the lake, lawn, paving, hedges, gate, flag, courts, trees, barge, flying stones, refusals, lanterns, people and night lights where they should be. It has only been run on Chromium's software GPU.
 
 That the figures can be read at night, and that a sheet prints on one A4 page, have only been looked at, in Chromium.
@@ -132,7 +140,7 @@ A walker who turns right at every chance goes round the block on its right, and 
 - **Only a link keeps a garden.** Nothing else is saved, so a reload loses whatever isn't in one.
 - **A link isn't signed.** Anyone can make one with a sound garden that was never grown, or with more orders of stones, up to a pile of 10^15.
 - **The link of a garden that fills the lake is longer,** at about 2,700 characters.
-- **The keyboard presses buttons and steers in Try it, and no more.** It can't paint, flood, plant, pull, send a lantern, tap the flag into place, zoom or pan.
+- **The keyboard presses buttons, undoes and steers in Try it, and no more.** It can't paint, flood, plant, pull, send a lantern, tap the flag into place, zoom or pan.
 - **A lantern keeps the route that it was sent on,** and its caption keeps the count, even if a short cut opens. While a maze is young, one opens for about one lantern in eight.
 
 ## The code
@@ -142,9 +150,9 @@ It's all in site/src.
 | | |
 |-|-|
 | rules/ | The law of right turns, a breadth-first search over positions and headings, the `Maze`, and the `Puzzle` with its count of ways. Start with maze.stet. |
-| garden/ | The island, and the gardener who proposes loops. What it proposes needs no proof, since the maze has the last word. |
+| garden/ | The island, what a stroke has changed of it, and the gardener who proposes loops. What it proposes needs no proof, since the maze has the last word. |
 | walkers/ | Lanterns, visitors and the trial. |
-| world.stet | Puts those together, and moves them on as time passes. |
+| world.stet | Puts those together, moves them on as time passes, and keeps what Undo would take back. |
 | sharing/ | The sheet, the answer and the link. |
 | picture/ | The shaders. The garden is drawn as colors and heights, which a later pass lights. There are no images or meshes. |
 | app.stet | The page, with controls.stet and hand.stet for the pointer, panels.stet for the buttons and share.stet for downloads and copying. |
