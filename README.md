@@ -66,41 +66,42 @@ Of the maze, in site/src/rules:
 - **A wrong choice costs steps, and never the puzzle.** From every position and heading that a walker can reach, every square of path can still be reached, at every stage of growth. That's checked in the same way. An addition that would cut a walker off from some path is a trap, even if the walker could get home, so it's refused and takes no stones.
 - **A fair addition is accepted,** if it keeps those two rules and there are stones for it.
 
-Of the whole `World`, whatever is done to it and however much time passes:
+Of the whole garden, whatever is done to it and however much time passes:
 
-- **Finished paths are never removed,** and the gate never moves. Of the requests that the page obeys, only New garden and a link replace the maze.
-- **A garden that's marked as worked on is only replaced after a yes to the question.** The mark is never lost, a new garden doesn't have it, and planting, ordering stones and tapping the flag into place all set it. That a stroke or a hold sets it is only tested, and so is which button means yes.
-- **Every square of path uses one stone.** The paths and the pile add up to the first 1,500 stones and 300 for each order that wasn't undone, and the pile never goes below zero. The figures that are handed to the page add up in the same way.
-- **A tap sends a lantern to the nearest path, by the shortest legal route,** unless it would put the flag at the gate. It comes home by the shortest too, from where it arrives and facing as it does. That's in the maze as it stands when it's sent, so a loop that's added later may open a short cut. Nearest is counted in squares across and down.
+- **Finished paths are never removed,** and the gate never moves. Only New garden or a link replaces the maze.
+- **Once a garden counts as worked on, New garden and a pasted link only replace it after a yes to the question.** It never stops counting, and a new garden doesn't count. Planting the entrance, ordering stones and tapping the flag into place all make it count. That a stroke or a hold does is only tested, and so is which button means yes.
+- **Every square of path uses one stone.** The paths and the pile add up to the first 1,500 stones and 300 for each order that wasn't undone, and the pile never goes below zero.
+- **A tap sends a lantern to the nearest path, by the shortest legal route,** unless it would put the flag at the gate. Nearest is counted in squares across and down. The lantern comes home by the shortest route too, without turning round. Both routes are the shortest when it's sent, and a later loop may open a short cut.
 - **A visitor's route is legal,** and once the visitor is tired, that route ends at the gate.
-- **In Try it, the walk is legal, and stops just at the lantern or where both ways are open.** Only a choice takes it past a junction. A choice takes the step that was chosen, and can't panic or send the walker round for ever. The maze holds still meanwhile.
-- **When the gardener gives up, the maze stops being counted as growing,** whether the pointer is held or not. Which advice the page gives then, and how long it lasts, is only tested.
+- **In Try it, the walk is legal, and stops just at the lantern or where both ways are open.** Only your choice takes it past a junction, and it goes the way that you chose. No choice can crash the walk or send it round for ever. The maze holds still meanwhile.
 - **"Perfect!" is only said of a walk that nothing could beat,** and is said to everyone who finishes in as few steps as a lantern would take.
+- **At the moment that the gardener gives up, the maze stops counting as growing,** whether the pointer is held or not. That the advice then says so, and goes on saying so, is only tested.
 
 Of Undo:
 
-- **One Undo takes back one stroke or one order, and never more.** For an order, just 300 stones go back and no square changes, and that happens whenever the pile has 300. For a stroke, no stones go back. A second Undo changes nothing, and the lanterns stay as they are.
-- **It changes no square that the stroke didn't change.** Each one that the stroke did change goes back to what it was, except that land within a hedge's reach of a path is never sunk. That a stroke runs from a press to its lift is only tested.
-- **Only an order, or a stroke that changed a square, takes the place of the last.** A new garden and a link's have nothing to undo.
-- **The page is told that there's something to undo just when Undo would change something.** It changes nothing in Try it, in a puzzle or in the middle of a stroke. That it does nothing behind the question is only tested.
+- **One Undo takes back one stroke or one order, and never more.** A second Undo changes nothing, and the lanterns stay as they are.
+- **Undoing an order takes just 300 stones from the pile,** and changes no square. If the pile has fewer, nothing happens.
+- **Undoing a stroke puts back each square that it changed, and no other.** The exception is land under a path or its hedge, which is never sunk. No stones go back.
+- **Only a later order, or a later stroke that changed a square, replaces what Undo would take back.** There's nothing to undo in a new garden, or in one that was just opened from a link.
+- **Undo is on offer just when it would change something.** It changes nothing in Try it, in a puzzle or in the middle of a stroke. That it does nothing behind the question is only tested.
 
 Of a puzzle:
 
-- **"No other is as short" is said just when it's true.** The number of steps that's worked out is the fewest there can be. When there are several ways, their exact number is only tested, against a list of every walk.
-- **Hardest picks the farthest square that has only one shortest way,** and breaks ties as said above.
-- **The flag stands on a path, and never at the gate.** While it's being set, a tap moves it to the lantern's square, or changes nothing if that's the gate. Try it goes to it, and time never moves it.
+- **"No other is as short" is said just when it's true,** and no way is shorter than the number of steps that's worked out. When there are several shortest ways, their exact number is only tested, against a list of every walk.
+- **Hardest picks the farthest square that has only one shortest way.** Ties go to the northmost, and then the westmost.
+- **The flag stands on a path, and never at the gate.** While it's being set, a tap moves it to the lantern's square, or changes nothing if that's the gate. Try it goes to the flag, which never moves by itself.
 - **The maze and its island hold still** while there's a flag.
 
 Of a link, whatever its text:
 
-- **It never opens a maze with a trap, or with stones that don't add up.** Its maze passes the same check as any addition. The paths and the pile come to 1,500 stones and 300 for each order, and the pile isn't below zero. A link that fails either check is refused.
-- **It opens with just the island, gate, loops, pile and flag that were read from it,** in Try it and not worked on. Those loops and that gate settle every square of path. That the text reads back as it was written, and that a sound link is accepted, are only tested.
+- **It never opens a maze with a trap, or with stones that don't add up.** Each link is checked as it's opened. It's refused unless its maze passes the same check as any addition, and its paths and pile come to 1,500 stones and 300 for each order.
+- **It opens with just the island, gate, paths, pile and flag that were read from it,** in Try it and not worked on. That a link reads back as it was written, and that a sound one is accepted, are only tested.
 
 ### Where the proofs stop
 
-- They're about routes and figures, and not about what's drawn or how far along its route someone has got.
-- They begin at a request. Turning the pointer, the buttons and the keys into requests is only tested, and so is the loop in app.stet that keeps the world from one frame to the next.
-- Apart from a choice in Try it, they're about calls that finish. Indexes and sums are checked at run time where they aren't proved safe.
+- **What you see is only tested.** The proofs are about the routes and figures that are worked out. They don't cover the picture, the sheet, the numbers and buttons that the page shows, or how far along a route someone has got.
+- **Reading the pointer, the buttons, the keys and the address is only tested.** That includes which square you tapped, what counts as a stroke, where a stroke begins and ends, and that Try it, Leave, Puzzle and Back start and end what they should. So is the page's keeping the same garden from one frame to the next.
+- **They don't rule out a crash or a freeze,** apart from in a choice in Try it. Indexes and sums that aren't proved safe are checked as the page runs.
 
 ### Only tested
 
