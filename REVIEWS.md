@@ -48,3 +48,39 @@ These follow the ticket or README.md, or may be deliberate, but could hurt someo
 - **A slip of Paint beside the maze starts to become permanent within a second,** since the maze grows toward the pointer. Beside a maze of one loop, Undo left none of a slip after 0.3 seconds, 6 squares after one second, and 50 after four. This is the second open question.
 - **A double click on More stones orders 600,** and only 300 can go back.
 - **A pinch paints if its first finger slides before the second lands.** With a slide of 10 pixels it didn't, and with 12 it did. That dab then takes the place of the stroke that Undo would have taken back.
+
+## 2027-01-08, at adf964d
+
+This second review looked where the first didn't. I found one bug, again in handling input, and nothing that breaks a rule of the maze or the stones. The program hasn't changed, so the three bugs above still stand.
+
+### What I tried
+
+- **Pressing twice,** by mouse at 720 by 520 and 1,280 by 800: Try it, Puzzle, Leave, Back, Share's items, Open water and "Keep this one". I tried Sheet, Open water and "Keep this one" by finger too, at 390 by 844. A second press that lands on another button is ignored, and so is a press on the lake that closes a menu.
+- **The layout** of each toolbar, New garden's menu and the question, in 18 windows from 280 by 400 and 568 by 260 up to 3,840 by 2,160. No button was cut off or covered.
+- **Keys and addresses:** held arrow keys, Escape with the question over Try it, copying a link by hand, the browser's Back, bad percent signs, and seeds that are negative, huge or not numbers.
+- **Crashing Chromium's GPU process** with a link open. The picture came back, with the same garden.
+- **36 random sessions in the corners of the lake,** with strokes and holds beyond its edge, in a test that isn't committed. Each often went on from its own link. Nothing panicked, and all 576 links read back unchanged and gave the same Answer.
+
+All input was emulated, in Chromium on Linux.
+
+### Bug
+
+**A double click on a menu's item, or on "Keep this one", also presses the garden underneath. So the Answer can be for a different puzzle than the Sheet.**
+
+Both cases start from the rested Cloud of `?seed=1`, at 720 by 520. The two clicks are about 0.15 seconds apart, in the middle of the item or button.
+
+- Input: press Puzzle, which puts the flag at (-27, -8), 80 steps away. Open Share and double-click Sheet, at pixel (448, 379). Then choose Answer, and Copy link.
+  - Right: all three have the flag at (-27, -8). README.md says that they have exactly the flag that was set, and only Sheet was aimed at.
+  - Seen: puzzle.svg has it at (-27, -8), but answer.svg and the link have it at (10, 14), 39 steps away. The flag moves on the screen too, with a lantern and a new caption, but nothing says that the sheet no longer matches. Undo doesn't bring a flag back, and the garden now counts as worked on.
+  - It's the same with the clicks 0.3 seconds apart, at 1,280 by 800, and for a double tap at 390 by 844. A double click on Answer moves the flag too, as does one on Copy link at 1,280 by 800.
+- Input: press More stones, and choose Paint. Choose New garden, then Heart, and double-click "Keep this one", at pixel (224, 94). Press Undo.
+  - Right: the garden is kept as it was, with 2,214 squares of land, and Undo puts the pile back to 728, as in the ticket's case 7.
+  - Seen: the second click paints a dab, making 2,273 squares. Undo takes back that dab, and the pile stays at 1,028 for good. With Flood at 1,280 by 800, it floods a square instead.
+  - Likewise, a double click on Open water paints an islet on the new lake, and New garden then asks before replacing it.
+
+### For the owner to decide
+
+- **"Order more stones to go on" stays up after the order,** until the gardener next builds or rests. It stayed for 0.4 to 2.4 seconds in a maze of 1,500 to 2,700 stones, beside a pile of 300, and for up to 3.5 in a test. That invites a second order, and only one can be undone.
+- **A held arrow key makes a choice at each repeat,** at junctions that the walker hasn't come to yet. In the rested Cloud's puzzle, Up and seven repeats took "You've taken 3" to 25 in about a third of a second. Only Again takes that back. Should repeats count?
+- **"No left turns, and no turning back." overlaps Try it's caption** for its two seconds, in each window that I tried up to 900 pixels wide.
+- **The browser's Back, after a link is pasted, empties the address and leaves the link's garden open.** That's another way into the first review's bug 2.
