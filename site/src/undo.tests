@@ -140,6 +140,34 @@ test "Undo does nothing from the press of a brush, even one that has changed not
   expect stones_in(tab) == 1500
 }
 
+test "planting the entrance leaves nothing to undo, until the next stroke" {
+  set_time_limit(1200s)
+  tab = open_lake()
+  Pointing.mouse.put_down(tab, -20.0, 0.0)
+  Pointing.mouse.move(tab, 20.0, 0.0)
+  Pointing.mouse.lift(tab)
+  dab(tab, "Entrance", 0.0, 0.0)
+  expect tab.is_disabled("Undo")
+  press_keys(tab)
+  if each(false, true) {
+    dab(tab, "Paint", -23.0, 15.0)
+    press(tab, "Undo")
+    expect tab.is_disabled("Undo")
+  }
+
+  expect count_land(tab) == 777
+}
+
+test "a planting that's refused leaves Undo as it was" {
+  set_time_limit(1200s)
+  tab = open_lake()
+  dab(tab, "Paint", 0.0, 0.0)
+  dab(tab, "Entrance", 28.0, -12.0)
+  expect tab.is_visible("An entrance needs more lawn than that.")
+  press(tab, "Undo")
+  expect count_unplanted_land(tab) == 0
+}
+
 type Ending = over_toolbar | interrupted | pinched | asked
 
 test "a stroke can be undone however it ends" {
