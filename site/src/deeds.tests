@@ -133,7 +133,7 @@ fn Session.perform(edit self, deed: Deed) {
       if @land() != before { (@has_worked, @slip) = (true, :stroke(before, @land())) }
     }
     :plant(spot) => if @world.plant(spot.square()) {
-      @has_worked = true
+      (@has_worked, @slip) = (true, :nothing)
       @note_entrance()
     }
     :tap(spot) => @tap(spot.square())

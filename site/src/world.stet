@@ -87,6 +87,10 @@ pub type World {
   claim every method {
     if (old self).stones_add_up() { @stones_add_up() }
   }
+  // Undo can't reach back past the entrance, not even to a stroke that was still under way.
+  claim every method {
+    if old @garden is none and @garden is not none { @last_change is none and @stroke is none }
+  }
   // Nothing else takes the place of the last stroke or order, and only a brush adds to a stroke.
   claim every method except [end_stroke, order_stones, undo] {
     identical(@last_change, old @last_change)
