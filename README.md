@@ -6,13 +6,6 @@ A hedge maze grows on an island, a whole loop at a time, for walkers who can nev
     stet prove   # proves the rules
     stet test    # runs the tests, some of them in Chromium
 
-## Open questions
-
-Undo can't always do all that its ticket says, since the maze goes on growing. In both cases the older rule was kept.
-
-- **Should an order go back in part?** Once some of its stones are laid, taking back 300 would put the pile below zero, and taking back fewer would leave a count that no link accepts. So it isn't taken back at all.
-- **Should a stroke go back in part?** Sinking lawn that the maze has grown onto would leave paths in the lake. So that lawn stays, and the rest of the stroke is taken back.
-
 ## What you can do
 
 - **Point,** and the maze grows there first. **Hold,** and it hurries to you, even across the water.
@@ -33,9 +26,10 @@ An address that ends in `?seed=7` fixes the random choices.
 **Undo** takes back your last stroke of Paint or Flood, or your last order of stones, whichever came later. There's one step, with no redo and no time limit.
 
 - **A stroke** is everything from press to lift. The lawn that it painted goes back to the lake, and the lawn that it flooded comes back. Lawn that a path or its hedge now stands on stays, as it would under Flood. A stroke that changed no square doesn't count, and neither does a pinch or a pan. A stroke comes later than an order that's placed in the middle of it.
-- **An order's** 300 stones go back, as long as the pile still has 300.
-- **The button is disabled** when there's nothing that it can take back: in a new garden or one that was just opened from a link, straight after an Undo, when the maze stands on all that the stroke painted, or when the pile is too small. It never reaches past your last stroke or order to an earlier one.
-- **It does nothing** in Try it or a puzzle, while a question is open, or in the middle of a stroke. Taps, holds, Try it and Puzzle aren't undone, and don't take the place of your last stroke or order. That goes for planting the entrance too.
+- **An order's** 300 stones go back, as long as the pile still has 300. An order goes back whole or not at all.
+- **Planting the entrance** can't be undone, and leaves nothing to undo until your next stroke or order. A planting that's refused leaves Undo as it was.
+- **The button is disabled** when there's nothing that it can take back: in a new garden or one that was just opened from a link, straight after an Undo or planting the entrance, when the maze stands on all that the stroke painted, or when the pile is too small. It never reaches past your last stroke or order to an earlier one.
+- **It does nothing** in Try it or a puzzle, while a question is open, or in the middle of a stroke. Taps, holds, Try it and Puzzle aren't undone, and don't take the place of your last stroke or order.
 
 Afterwards the gardener carries on. The tool, the view and the lanterns stay as they are, and the garden still counts as worked on.
 
@@ -83,6 +77,7 @@ Of Undo:
 - **Undoing an order takes just 300 stones from the pile,** and changes no square. If the pile has fewer, nothing happens.
 - **Undoing a stroke puts back each square that it changed, and no other.** The exception is land under a path or its hedge, which is never sunk. No stones go back.
 - **Only a later order, or a later stroke that changed a square, replaces what Undo would take back.** There's nothing to undo in a new garden, or in one that was just opened from a link.
+- **Planting the entrance leaves nothing to undo,** not even a stroke that was under way. A planting that's refused changes nothing.
 - **Undo is on offer just when it would change something.** It changes nothing in Try it, in a puzzle or in the middle of a stroke. That it does nothing behind the question is only tested.
 
 Of a puzzle:

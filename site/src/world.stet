@@ -92,10 +92,12 @@ pub type World {
     if old @garden is none and @garden is not none { @last_change is none and @stroke is none }
   }
   // Nothing else takes the place of the last stroke or order, and only a brush adds to a stroke.
-  claim every method except [end_stroke, order_stones, undo] {
+  claim every method except [plant, end_stroke, order_stones, undo] {
     identical(@last_change, old @last_change)
   }
-  claim every method except [start_stroke, paint, end_stroke] { identical(@stroke, old @stroke) }
+  claim every method except [plant, start_stroke, paint, end_stroke] {
+    identical(@stroke, old @stroke)
+  }
   // The maze holds still for a trial, or the trial's route and its target would go out of date.
   claim every method {
     if old @trial is not none and old @garden is some(before) {
@@ -216,6 +218,7 @@ pub fn World.plant(edit self, near: Square) -> Bool {
   @gardener.start_over(garden)
   @show_loops(garden.loops, garden.maze.survey.entrance.square)
   (@garden, @phase, @focus, @is_worked_on) = (garden, :growing, near, true)
+  (@stroke, @last_change) = (none, none)
   @next_work_at = @time + seconds_per_sprout
   true
 }

@@ -531,10 +531,20 @@ test "Undo takes back the whole of a stroke that had an order in the middle of i
   expect world.ground == ground and world.pile() == 1776
 }
 
-test "Undo leaves the lawn that the maze has grown onto, so its link is still sound" {
+test "an entrance that's planted in the middle of a stroke leaves none of it to undo" {
   var world = slanting(Square { x: -16, y: 9 })
   world.end_stroke()
-  painted = copy world.ground.is_land
+  expect not world.can_undo()
+}
+
+test "Undo leaves the lawn that the maze has grown onto, so its link is still sound" {
+  var world = opened(shape: :open_water)
+  world.dab(:land, -13, 9)
+  islet = copy world.ground.is_land
+  expect world.plant(Square { x: -16, y: 9 })
+  world.paint(:land, vec2(-14, 10), vec2(14, -12))
+  world.end_stroke()
+  painted = List.filled_by(islet.size, index => world.ground.is_land[index] and not islet[index])
   world.run(each(0, 5))
 
   // The gardener may have widened the shore meanwhile, which was no part of the stroke.
@@ -594,14 +604,17 @@ test "after Undo, a maze that had rested grows onto the lawn that comes back" {
 test "a stroke that fills the lake goes back, from round a maze that has used its whole pile" {
   set_time_limit(120s)
   var world = opened(shape: :open_water)
+  world.dab(:land, -45, -33)
+  islet = copy world.ground.is_land
+  expect world.plant(Square { x: -48, y: -35 })
   for y in -44..=44 by 4 { world.paint(:land, vec2(-60, F32(y)), vec2(60, F32(y))) }
   world.end_stroke()
-  expect world.land() == 105 * 81 and world.plant(Square { x: -48, y: -35 })
+  expect world.land() == 105 * 81
   while world.phase == :growing { world.run(1) }
   expect world.phase == :out_of_stones
   world.undo()
   garden = world.garden else panic("it's planted")
   for index, is_land in world.ground.is_land {
-    expect is_land == garden.stands_on(island.square_at(index))
+    expect is_land == (islet[index] or garden.stands_on(island.square_at(index)))
   }
 }
