@@ -14,13 +14,13 @@ fn press_keys(tab: BrowserTab, keys: Str = "ctrl+z") {
   wait(200ms)
 }
 
-fn dab(tab: BrowserTab, tool: Str, x: F64, y: F64) {
+pub fn dab(tab: BrowserTab, tool: Str, x: F64, y: F64) {
   tab.click(tool)
   tap_at(tab, x, y)
   wait(200ms)
 }
 
-fn open_lake() -> BrowserTab {
+pub fn open_lake() -> BrowserTab {
   tab = open_at("/?seed=1")
   choose_garden(tab, "Open water")
   tab
@@ -39,7 +39,7 @@ fn count_land(tab: BrowserTab) -> Int {
 }
 
 // A link needs an entrance, so this plants one on an islet of 177 squares, and leaves those out.
-fn count_unplanted_land(tab: BrowserTab, zoom: F64 = 1.0) -> Int {
+pub fn count_unplanted_land(tab: BrowserTab, zoom: F64 = 1.0) -> Int {
   dab(tab, "Paint", -23.0 * zoom, 15.0 * zoom)
   dab(tab, "Entrance", -26.0 * zoom, 15.0 * zoom)
   count_land(tab) - 177
@@ -78,9 +78,9 @@ test "Undo brings back what was flooded, past a dab that changed nothing, and ke
   expect chosen_tool(tab) == ["Flood"] and count_unplanted_land(tab) == land
 }
 
-type Pointing = mouse | finger
+pub type Pointing = mouse | finger
 
-fn Pointing.put_down(self, tab: BrowserTab, x: F64, y: F64) {
+pub fn Pointing.put_down(self, tab: BrowserTab, x: F64, y: F64) {
   if self == :finger {
     return tab.finger_down(css("canvas"), 360.0 + x * 10.0, 260.0 + y * 10.0)
   }
@@ -94,7 +94,7 @@ fn Pointing.move(self, tab: BrowserTab, x: F64, y: F64) {
   tab.finger_move(css("canvas"), 360.0 + x * 10.0, 260.0 + y * 10.0)
 }
 
-fn Pointing.lift(self, tab: BrowserTab) {
+pub fn Pointing.lift(self, tab: BrowserTab) {
   if self == :mouse { tab.pointer_up() } else { tab.finger_up() }
   wait(200ms)
 }
