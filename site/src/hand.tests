@@ -98,3 +98,91 @@ test "one finger paints from where it came down, or a dab if it goes nowhere" {
   expect screen.marks
     == [Mark.stroke(:land, vec2(0, 0), vec2(10, 0)), Mark.stroke(:land, vec2(-20, 0), vec2(-20, 0))]
 }
+
+// ## Several pointers at once
+
+type Device = mouse | pen | thumb | forefinger
+
+fn Device.is_finger(self) -> Bool { self is :thumb | :forefinger }
+
+// A pointer that isn't down can still lift here, if it was pressed on something else.
+type Act = press | slide | lift | cancel | leave
+
+// A plain account of whose press is under way. Each device slides east, along a row of its own.
+data Account {
+  screen: Screen,
+  slides: [Int; 4] = [0; 4],
+  down: Set<Device> = Set(),
+  owner: Device? = none,
+  trail: List<Vec2> = [],
+  marks: List<Mark> = [],
+}
+
+fn Account.perform(edit self, device: Device, act: Act) {
+  if act is :press | :leave and @down.has(device) { return }
+  if act == :slide { @slides[Int(device)] += 1 }
+  event = PointerEvent {
+    id: Int(device),
+    x: 40.0 * F64(@slides[Int(device)]),
+    y: 100.0 * F64(Int(device)),
+    touch: device.is_finger(),
+    pen: device == :pen,
+  }
+
+  at = @screen.viewport.point_under(event.x, event.y)
+  match act {
+    :press => {
+      @screen.press(event)
+      (@owner, @trail) = (if @down.is_empty() { device } else { none }, [at])
+      @down.add(device)
+      if @owner == device and not device.is_finger() { @paint_to(at) }
+    }
+    :slide => {
+      @screen.move(event)
+      if @owner == device {
+        @paint_to(at)
+        @trail.push(at)
+      }
+    }
+    :lift => {
+      @screen.lift(event)
+      if @owner == device and @trail.size == 1 {
+        if @screen.brush is none { @marks.push(:tap(at)) }
+        if device.is_finger() { @paint_to(at) }
+      }
+
+      @release(device)
+    }
+    :cancel => {
+      @screen.hand.cancel(event)
+      @release(device)
+    }
+    :leave => @screen.hand.leave()
+  }
+}
+
+fn Account.paint_to(edit self, at: Vec2) {
+  from = @trail.last() else panic("a press has a place")
+  if @screen.brush is some(brush) { @marks.push(:stroke(brush, from, at)) }
+}
+
+fn Account.release(edit self, device: Device) {
+  _ = @down.swap_remove(device)
+  if @owner == device { @owner = none }
+}
+
+test "a tap, a stroke or a hold follows just the pointer that pressed, for as long as it's down" (
+  brush: Brush?,
+  first: Device,
+  acts: [(Device, Act); 12],
+) {
+  var account = Account { screen: Screen { brush } }
+  account.perform(first, :press)
+  for (device, act) in acts {
+    account.perform(device, act)
+    hand = account.screen.hand
+    expect account.screen.marks == account.marks
+    expect hand.is_pressing() == (account.owner is not none)
+    if hand.is_pressing() { expect hand.pointing_at == account.trail.last() }
+  }
+}
