@@ -21,6 +21,10 @@ A new garden replaces the old one, and has its own pile. If you've worked on the
 
 An address that ends in `?seed=7` fixes the random choices.
 
+### Stray presses
+
+- **A stroke or a hold follows only the pointer that pressed.** A pen or a mouse that hovers meanwhile adds nothing to it, and doesn't end it.
+
 ### Undoing a slip
 
 **Undo** takes back your last stroke of Paint or Flood, or your last order of stones, whichever came later. There's one step, with no redo and no time limit.

@@ -236,7 +236,7 @@ view Page() {
       on.pointermove={controls.move(event)}
       on.pointerup={controls.lift(event)}
       on.pointercancel={controls.cancel(event)}
-      on.pointerleave={controls.leave()}
+      on.pointerleave={controls.leave(event)}
       on.wheel.prevent={controls.turn_wheel(event)}
       on.contextmenu={event.prevent_default()}
     ></canvas>

@@ -83,15 +83,15 @@ pub fn move(event: PointerEvent) { ask_for(@hand.move(event, edit @viewport, @to
 
 pub fn lift(event: PointerEvent) {
   ask_for(@hand.lift(event, @viewport, @tool.brush))
-  end_stroke()
+  if not @hand.is_pressing() { end_stroke() }
 }
 
 pub fn cancel(event: PointerEvent) {
   @hand.cancel(event)
-  end_stroke()
+  if not @hand.is_pressing() { end_stroke() }
 }
 
-pub fn leave() { @hand.leave() }
+pub fn leave(event: PointerEvent) { @hand.leave(event) }
 
 // Ends any press that's under way.
 pub fn let_go() {

@@ -10,24 +10,32 @@ const hold_time = 350ms
 
 pub type Mark = tap(Vec2) | stroke(brush: Brush, from: Vec2, to: Vec2)
 
-// A pinch or a pan doesn't count as a press, and so has no `pressed_at`.
+// A pinch or a pan doesn't count as a press.
+data Press { pointer_id: Int, began_at: Moment }
+
 pub type Hand {
   pub readonly pointing_at: Vec2? = none,
   pointers: gestures.Pointers,
-  pressed_at: Moment? = none,
+  under_way: Press? = none,
 }
 
 pub fn Hand.new() -> Hand { Hand { pointers: gestures.Pointers() } }
 
-pub fn Hand.is_pressing(self) -> Bool { @pressed_at is not none }
+pub fn Hand.is_pressing(self) -> Bool { @under_way is not none }
 
 pub fn Hand.is_holding(self) -> Bool {
-  @pressed_at is some(start) and Clock.now() - start > hold_time
+  @under_way is some(it) and Clock.now() - it.began_at > hold_time
+}
+
+// A press belongs to one pointer. Any other can only end it, by coming down too.
+fn Hand.is_busy_with_another(self, event: PointerEvent) -> Bool {
+  @under_way is some(it) and it.pointer_id != event.id
 }
 
 pub fn Hand.press(edit self, event: PointerEvent, viewport: Viewport, brush: Brush?) -> Mark? {
   @pointers.press(event)
-  @pressed_at = if event.button == 0 and @pointers.count() == 1 { Clock.now() } else { none }
+  counts = event.button == 0 and @pointers.count() == 1
+  @under_way = if counts { Press { pointer_id: event.id, began_at: Clock.now() } } else { none }
   @pointing_at = none
 
   // A finger may be the first of a pinch, so it doesn't paint until it moves or lifts.
@@ -35,8 +43,9 @@ pub fn Hand.press(edit self, event: PointerEvent, viewport: Viewport, brush: Bru
 }
 
 pub fn Hand.move(edit self, event: PointerEvent, edit viewport: Viewport, brush: Brush?) -> Mark? {
+  if @is_busy_with_another(event) { return none }
   match @pointers.move(event) {
-    some(motion) if @pressed_at is none => viewport.follow(motion)
+    some(motion) if @under_way is none => viewport.follow(motion)
     none if event.touch => return none
     else => {}
   }
@@ -45,9 +54,10 @@ pub fn Hand.move(edit self, event: PointerEvent, edit viewport: Viewport, brush:
 }
 
 pub fn Hand.lift(edit self, event: PointerEvent, viewport: Viewport, brush: Brush?) -> Mark? {
-  went_nowhere = @pointers.lift(event) and @pressed_at is not none
+  if @is_busy_with_another(event) { return none }
+  went_nowhere = @pointers.lift(event) and @under_way is not none
   was_holding = @is_holding()
-  @pressed_at = none
+  @under_way = none
   if not went_nowhere { return none }
   at = viewport.point_under(event.x, event.y)
   match brush {
@@ -58,14 +68,17 @@ pub fn Hand.lift(edit self, event: PointerEvent, viewport: Viewport, brush: Brus
 }
 
 pub fn Hand.cancel(edit self, event: PointerEvent) {
+  if @is_busy_with_another(event) { return }
   @pointers.cancel(event)
-  @pressed_at = none
+  @under_way = none
 }
 
-pub fn Hand.leave(edit self) { @pointing_at = none }
+pub fn Hand.leave(edit self, event: PointerEvent) {
+  if not @is_busy_with_another(event) { @pointing_at = none }
+}
 
 fn Hand.point(edit self, at: Vec2, brush: Brush?) -> Mark? {
   from = replace(edit @pointing_at, at) else at
-  if @pressed_at is none { return none }
+  if @under_way is none { return none }
   Mark.stroke(try brush, from, at)
 }

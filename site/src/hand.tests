@@ -157,7 +157,7 @@ fn Account.perform(edit self, device: Device, act: Act) {
       @screen.hand.cancel(event)
       @release(device)
     }
-    :leave => @screen.hand.leave()
+    :leave => @screen.hand.leave(event)
   }
 }
 
