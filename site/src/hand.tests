@@ -105,60 +105,85 @@ type Device = mouse | pen | thumb | forefinger
 
 fn Device.is_finger(self) -> Bool { self is :thumb | :forefinger }
 
-// A pointer that isn't down can still lift here, if it was pressed on something else.
-type Act = press | slide | lift | cancel | leave
+// A pen's barrel button counts as the right one, and a finger has only the left.
+table Button | number: Int {
+  left       | 0
+  right      | 2
+}
 
-// A plain account of whose press is under way. Each device slides east, along a row of its own.
+// A pointer that isn't down can still lift here, if it was pressed on something else.
+type Act = press(Button) | slide | lift(Button) | cancel | leave
+
+// A plain account of whose press is under way. Each device slides east, along a row of its own. A
+// device is `down` from its first button's press until its last is let go, or its stroke ends.
 data Account {
   screen: Screen,
   slides: [Int; 4] = [0; 4],
+  held: Set<(Device, Button)> = Set(),
   down: Set<Device> = Set(),
   owner: Device? = none,
   trail: List<Vec2> = [],
   marks: List<Mark> = [],
 }
 
+fn Account.holds_any(self, device: Device) -> Bool { @held.any(it => it.0 == device) }
+
+// A browser only reports the first button down as a press, and the last one up as a lift. Any other
+// change is a move.
 fn Account.perform(edit self, device: Device, act: Act) {
-  if act is :press | :leave and @down.has(device) { return }
+  if device.is_finger() and act is :press(:right) | :lift(:right) { return }
   if act == :slide { @slides[Int(device)] += 1 }
   event = PointerEvent {
     id: Int(device),
     x: 40.0 * F64(@slides[Int(device)]),
     y: 100.0 * F64(Int(device)),
+    button: if act is :press(button) | :lift(button) { button.number } else { -1 },
     touch: device.is_finger(),
     pen: device == :pen,
   }
 
   at = @screen.viewport.point_under(event.x, event.y)
   match act {
-    :press => {
+    :press(button) if @held.has((device, button)) => {}
+    :press(button) if @holds_any(device) => {
+      @held.add((device, button))
+      @move(device, event, at)
+    }
+    :press(button) => {
       @screen.press(event)
-      (@owner, @trail) = (if @down.is_empty() { device } else { none }, [at])
+      (@owner, @trail) = (if @down.is_empty() and button == :left { device } else { none }, [at])
+      @held.add((device, button))
       @down.add(device)
       if @owner == device and not device.is_finger() { @paint_to(at) }
     }
     :slide => {
-      @screen.move(event)
-      if @owner == device {
-        @paint_to(at)
-        @trail.push(at)
-      }
+      @move(device, event, at)
+      if @owner == device { @trail.push(at) }
     }
-    :lift => {
-      @screen.lift(event)
-      if @owner == device and @trail.size == 1 {
-        if @screen.brush is none { @marks.push(:tap(at)) }
-        if device.is_finger() { @paint_to(at) }
+    :lift(button) => {
+      _ = @held.swap_remove((device, button))
+      if @owner == device and button == :left {
+        if @trail.size == 1 and @screen.brush is none { @marks.push(:tap(at)) }
+        if @trail.size == 1 and device.is_finger() { @paint_to(at) }
+        @release(device)
       }
 
+      if @holds_any(device) { return @move(device, event, at) }
+      @screen.lift(event)
       @release(device)
     }
     :cancel => {
       @screen.hand.cancel(event)
+      for button in Button.all { _ = @held.swap_remove((device, button)) }
       @release(device)
     }
-    :leave => @screen.hand.leave(event)
+    :leave => if not @holds_any(device) { @screen.hand.leave(event) }
   }
+}
+
+fn Account.move(edit self, device: Device, event: PointerEvent, at: Vec2) {
+  @screen.move(event)
+  if @owner == device { @paint_to(at) }
 }
 
 fn Account.paint_to(edit self, at: Vec2) {
@@ -171,13 +196,13 @@ fn Account.release(edit self, device: Device) {
   if @owner == device { @owner = none }
 }
 
-test "a tap, a stroke or a hold follows just the pointer that pressed, for as long as it's down" (
+test "a stroke or a hold follows just the pointer that pressed, until its left button is up" (
   brush: Brush?,
   first: Device,
   acts: [(Device, Act); 12],
 ) {
   var account = Account { screen: Screen { brush } }
-  account.perform(first, :press)
+  account.perform(first, :press(:left))
   for (device, act) in acts {
     account.perform(device, act)
     hand = account.screen.hand
