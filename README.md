@@ -24,6 +24,7 @@ An address that ends in `?seed=7` fixes the random choices.
 ### Stray presses
 
 - **A stroke or a hold follows only the pointer that pressed.** A pen or a mouse that hovers meanwhile adds nothing to it, and doesn't end it.
+- **It ends when the left button is let go,** whatever other button is down. The rest of that drag neither paints nor pans.
 
 ### Undoing a slip
 
@@ -114,6 +115,7 @@ Of a link, whatever its text:
 - A garden keeps time at any frame rate, for two months at least. After a week or so of being on screen, its picture moves less smoothly.
 - A lantern that isn't put out gets home, and a visitor only leaves by the gate.
 - Taps, holds, strokes, pinches and pans do what's said above, and a pinch or a pan neither paints nor sends a lantern. A test's browser can't drag with the right button, so that's tested on made-up events, in hand.tests.
+- A stroke paints or floods only where its own pointer went while it was pressed, for generated mixes of a mouse, a pen and two fingers. test/two_buttons.py holds both of a mouse's buttons in Chromium.
 - No grown tree covers a finished path or a steering arrow. A tree that's in a new loop's way is felled, and one that would hide its path is cut back, both within a second. Trees on the open lawn stay.
 - Nothing paints, pulls or sends a lantern while the question is open, even a press that began before it. Keeping the garden keeps the view and the tool too.
 - Undo's button and keys work, for a stroke by a mouse or a finger, even one that's interrupted. Afterwards the gardener carries on, the advice is true, the tool and the view stay, and the garden's link is still sound.

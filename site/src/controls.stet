@@ -1,4 +1,5 @@
 // Turns the pointer and the buttons into requests, which wait here for the next frame.
+import browser
 import shading { Vec2 }
 import extra/gestures
 import ./garden/loops { Loop }
@@ -79,7 +80,16 @@ pub fn press(event: PointerEvent) {
   ask_for(mark)
 }
 
-pub fn move(event: PointerEvent) { ask_for(@hand.move(event, edit @viewport, @tool.brush)) }
+pub fn move(event: PointerEvent) {
+  ask_for(@hand.move(event, is_left_down(event), edit @viewport, @tool.brush))
+  if not @hand.is_pressing() { end_stroke() }
+}
+
+// A finger or a pen's tip counts as the left button.
+fn is_left_down(event: PointerEvent) -> Bool {
+  mouse = browser.event_of(event.handle)?.as<MouseEvent>() else panic("a pointer has buttons")
+  (mouse.buttons & 1) == 1
+}
 
 pub fn lift(event: PointerEvent) {
   ask_for(@hand.lift(event, @viewport, @tool.brush))

@@ -42,8 +42,17 @@ pub fn Hand.press(edit self, event: PointerEvent, viewport: Viewport, brush: Bru
   @point(viewport.point_under(event.x, event.y), if event.touch { none } else { brush })
 }
 
-pub fn Hand.move(edit self, event: PointerEvent, edit viewport: Viewport, brush: Brush?) -> Mark? {
+pub fn Hand.move(
+  edit self,
+  event: PointerEvent,
+  is_left_down: Bool,
+  edit viewport: Viewport,
+  brush: Brush?,
+) -> Mark? {
   if @is_busy_with_another(event) { return none }
+
+  // If the left button is let go while another is down, a browser reports only a move.
+  if @is_pressing() and not is_left_down { return @lift(event, viewport, brush) }
   match @pointers.move(event) {
     some(motion) if @under_way is none => viewport.follow(motion)
     none if event.touch => return none

@@ -1,5 +1,6 @@
 import shading { vec2 }
 import tasks
+import ./world { World }
 
 // In this window a square is ten pixels wide, and the point (0, 0) is at (500, 200).
 data Screen {
@@ -11,7 +12,9 @@ data Screen {
 
 fn Screen.press(edit self, event: PointerEvent) { @note(@hand.press(event, @viewport, @brush)) }
 
-fn Screen.move(edit self, event: PointerEvent) { @note(@hand.move(event, edit @viewport, @brush)) }
+fn Screen.move(edit self, event: PointerEvent, is_left_down: Bool = true) {
+  @note(@hand.move(event, is_left_down, edit @viewport, @brush))
+}
 
 fn Screen.lift(edit self, event: PointerEvent) { @note(@hand.lift(event, @viewport, @brush)) }
 
@@ -24,7 +27,7 @@ fn Screen.middle(self) -> Vec2 { @viewport.point_under(500.0, 200.0) }
 // Drags the mouse from the middle of the window, ten squares east and five south.
 fn Screen.drag(edit self, button: Int) {
   @press(PointerEvent { x: 500.0, y: 200.0, button })
-  @move(PointerEvent { x: 600.0, y: 250.0, button: -1, pressure: 0.5 })
+  @move(PointerEvent { x: 600.0, y: 250.0, button: -1, pressure: 0.5 }, is_left_down: button == 0)
   @lift(PointerEvent { x: 600.0, y: 250.0, button })
 }
 
@@ -40,7 +43,7 @@ test "the right button pans with any tool, and neither paints nor taps" {
   expect screen.middle() == vec2(-10, -5) and screen.marks == []
 
   // Once the button is up, the lake stays where it was put.
-  screen.move(PointerEvent { x: 0.0, y: 0.0, button: -1 })
+  screen.move(PointerEvent { x: 0.0, y: 0.0, button: -1 }, is_left_down: false)
   expect screen.middle() == vec2(-10, -5)
 }
 
@@ -60,6 +63,27 @@ test "the left button doesn't pan, and it paints if there's a brush" {
   expect screen.middle() == vec2(0, 0)
   expect screen.marks
     == [Mark.stroke(:water, vec2(0, 0), vec2(0, 0)), Mark.stroke(:water, vec2(0, 0), vec2(10, 5))]
+}
+
+test "a drag that goes on with just the right button is one dab, and the next drag paints" {
+  var screen = Screen { brush: :land }
+  screen.press(PointerEvent { x: 500.0, y: 140.0 })
+  screen.move(PointerEvent { x: 500.0, y: 140.0, button: 2, pressure: 0.5 })
+  screen.move(PointerEvent { x: 500.0, y: 140.0, button: 0, pressure: 0.5 }, is_left_down: false)
+  screen.move(PointerEvent { x: 700.0, y: 140.0, button: -1, pressure: 0.5 }, is_left_down: false)
+  screen.lift(PointerEvent { x: 700.0, y: 140.0, button: 2 })
+
+  var world = World(:open_water, vec2(30, 20), 1)
+  for mark in screen.marks {
+    if mark is :stroke(brush, from, to) { world.paint(brush, from, to) }
+  }
+
+  world.end_stroke()
+  expect world.ground.is_land.count(it => it) == 177
+  world.undo()
+  expect not world.ground.is_land.has(true)
+  screen.drag(0)
+  expect screen.marks.last() == Mark.stroke(:land, vec2(0, 0), vec2(10, 5))
 }
 
 test "a long press isn't a tap, and only the left button's is a hold" {
@@ -182,7 +206,7 @@ fn Account.perform(edit self, device: Device, act: Act) {
 }
 
 fn Account.move(edit self, device: Device, event: PointerEvent, at: Vec2) {
-  @screen.move(event)
+  @screen.move(event, is_left_down: @held.has((device, :left)))
   if @owner == device { @paint_to(at) }
 }
 
