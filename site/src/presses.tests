@@ -1,10 +1,86 @@
 // Makes stray presses and moves on the page, which mustn't spoil anyone's work.
-import test_tabs { css }
-import ./app { point_at }
-import ./puzzles { press }
-import ./undo { Pointing, count_unplanted_land, dab, open_lake }
+import test_tabs { BrowserTab, css, wait }
+import ./app { choose_garden, figure, point_at, question }
+import ./puzzles { caption_in, copy_link, download, open_at, press, rested_link, tap_square }
+import ./rules/grid { Square }
+import ./sharing/link
+import ./sharing/paper { squares_in }
+import ./undo { Pointing, count_land, count_unplanted_land, dab, open_lake, open_rested_cloud }
+import ./world { rested_cloud }
 
 with test_tabs
+
+// ## Double clicks
+
+// Clicks the middle of a button, and then the garden at the same place.
+fn click_twice(tab: BrowserTab, label: Str, pointing: Pointing = :mouse, gap: Duration = 150ms) {
+  box = tab.bounding_box(label)
+  if pointing == :mouse { tab.click(label) } else { tab.tap(label) }
+  wait(gap)
+  (x, y) = (box.x + box.width / 2.0, box.y + box.height / 2.0)
+  pointing.put_down(tab, (x - 360.0) / 10.0, (y - 260.0) / 10.0)
+  pointing.lift(tab)
+}
+
+fn flag_in_link(tab: BrowserTab) -> Square? { link.read(copy_link(tab)[2..])?.flag }
+
+test "after a double click on Sheet, the sheet, the answer and the link have the same flag" {
+  set_time_limit(1200s)
+  tab = open_rested_cloud()
+  for label in ["Puzzle", "Share"] { press(tab, label) }
+  click_twice(tab, "Sheet", pointing: each(Pointing.all))
+  [sheet] = tab.downloads() else panic("one sheet is saved")
+  (answer, flag) = (download(tab, "Answer", "answer.svg"), Square { x: -27, y: -8 })
+  expect squares_in(sheet.text(), "flag") == [flag] and squares_in(answer, "flag") == [flag]
+  expect answer.contains("takes 80 steps.") and flag_in_link(tab) == flag
+
+  // A lantern that had set out would have a caption now.
+  press(tab, "Back")
+  expect caption_in(tab) == ""
+}
+
+test "a click that comes later after Sheet, or farther from it, moves the flag" {
+  set_time_limit(1200s)
+
+  // Without a GPU, the words that say so would move the maze.
+  tab = open_at("/#{rested_link()}", has_gpu: true)
+  garden = rested_cloud(1).garden else panic("it's planted")
+  for label in ["Leave", "Share"] { press(tab, label) }
+  click_twice(tab, "Sheet", gap: 700ms)
+  expect caption_in(tab).contains("takes 39 steps.")
+    and flag_in_link(tab) == Square { x: 10, y: 14 }
+
+  press(tab, "Share")
+  tab.click("Sheet")
+  wait(150ms)
+  tap_square(tab, garden.bounds(), 8, -4)
+  expect caption_in(tab).contains("takes 27 steps.") and flag_in_link(tab) == Square { x: 8, y: -4 }
+}
+
+test "a double click on Keep this one paints nothing, so Undo still takes back the order" {
+  set_time_limit(1200s)
+  tab = open_rested_cloud()
+  for label in ["More stones", "Paint"] { press(tab, label) }
+  choose_garden(tab, "Heart")
+  click_twice(tab, "Keep this one")
+  expect count_land(tab) == 2214
+  press(tab, "Undo")
+  expect figure(tab, "pile") == 728
+}
+
+test "a double click on Open water leaves no land, and no work to ask about" {
+  set_time_limit(1200s)
+  tab = open_at("/?seed=1")
+  press(tab, "New garden")
+  click_twice(tab, "Open water")
+  expect tab.is_disabled("Undo")
+  if each(true, false) {
+    choose_garden(tab, "Cloud")
+    expect not tab.is_visible(question) and figure(tab, "loops") == 1
+  } else {
+    expect count_unplanted_land(tab) == 0
+  }
+}
 
 // ## A pointer that hovers
 

@@ -8,7 +8,7 @@ import ./garden/loops { Loop }
 import ./rules/grid { Pose, Square }
 import ./share { Copier }
 import ./sharing/handout { sound_blueprint, unsound_blueprints }
-import ./sharing/link
+import ./sharing/link { Blueprint }
 import ./sharing/paper { squares_in }
 import ./viewport { Viewport }
 import ./world { rested_cloud }
@@ -59,7 +59,7 @@ pub fn fitted_place(tab: BrowserTab, bounds: Loop, x: F64, y: F64) -> (F64, F64)
   ((x - corner.x) / size.x * canvas.width, (y - corner.y) / size.y * canvas.height)
 }
 
-fn tap_square(tab: BrowserTab, bounds: Loop, x: Int, y: Int) {
+pub fn tap_square(tab: BrowserTab, bounds: Loop, x: Int, y: Int) {
   (across, down) = fitted_place(tab, bounds, F64(x), F64(y))
   tab.point_at(css("canvas"), across, down)
   tab.pointer_down()
@@ -203,7 +203,7 @@ test "a puzzle that's zoomed stays zoomed, until the next is fitted" {
 
 // ## Handing it out
 
-fn download(tab: BrowserTab, label: Str, name: Str) -> Text {
+pub fn download(tab: BrowserTab, label: Str, name: Str) -> Text {
   press(tab, "Share")
   press(tab, label)
   file = tab.downloads().last() else panic("there's a download")
@@ -248,6 +248,11 @@ pub fn copy_link(tab: BrowserTab) -> Text {
   expect tab.is_visible("Link copied.") and address.starts_with("http") and address.size < 2000
   (_, some(garden)) = address.cut_text("/#") else panic("the garden follows the page's path")
   "/#{garden}"
+}
+
+// What Copy link puts after the #, for the rested Cloud of seed 1 and its hardest flag.
+pub fn rested_link(pile: Int = 728) -> Text {
+  link.write(Blueprint { ..sound_blueprint(), pile, flag: Square { x: -27, y: -8 } })
 }
 
 fn figures_in(tab: BrowserTab) -> List<Int> {

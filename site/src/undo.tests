@@ -31,7 +31,7 @@ fn land_of(address: Str) -> Int {
 }
 
 // Only a link tells how much land there is. Getting one changes the view and the tool.
-fn count_land(tab: BrowserTab) -> Int {
+pub fn count_land(tab: BrowserTab) -> Int {
   press(tab, "Puzzle")
   address = copy_link(tab)
   press(tab, "Back")
@@ -46,7 +46,7 @@ pub fn count_unplanted_land(tab: BrowserTab, zoom: F64 = 1.0) -> Int {
 }
 
 // Measuring the canvas moves a test to Chromium. The simulated browser's Cloud is a smaller one.
-fn open_rested_cloud() -> BrowserTab {
+pub fn open_rested_cloud() -> BrowserTab {
   (tab, _) = open_rested(1)
   expect tab.bounding_box(css("canvas")).width == 720.0
   tab
@@ -89,7 +89,7 @@ pub fn Pointing.put_down(self, tab: BrowserTab, x: F64, y: F64) {
   tab.pointer_down()
 }
 
-fn Pointing.move(self, tab: BrowserTab, x: F64, y: F64) {
+pub fn Pointing.move(self, tab: BrowserTab, x: F64, y: F64) {
   if self == :mouse { return point_at(tab, x, y) }
   tab.finger_move(css("canvas"), 360.0 + x * 10.0, 260.0 + y * 10.0)
 }
