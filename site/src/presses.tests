@@ -1,6 +1,6 @@
 // Makes stray presses and moves on the page, which mustn't spoil anyone's work.
 import test_tabs { BrowserTab, css, wait }
-import ./app { choose_garden, figure, point_at, question }
+import ./app { choose_garden, figure, point_at, question, stones_in }
 import ./puzzles { caption_in, copy_link, download, open_at, press, rested_link, tap_square }
 import ./rules/grid { Square }
 import ./sharing/link
@@ -80,6 +80,88 @@ test "a double click on Open water leaves no land, and no work to ask about" {
   } else {
     expect count_unplanted_land(tab) == 0
   }
+}
+
+// Clicks a button near its top, and returns where, as a point for `put_down`.
+fn click_top_of(tab: BrowserTab, label: Str, pointing: Pointing) -> (F64, F64) {
+  box = tab.bounding_box(label)
+  (x, y) = ((box.x + box.width / 2.0).round(), (box.y + 4.0).round())
+
+  // A test can't point at a disabled button, but it can at what that stands in.
+  target = css(if tab.is_visible(question) { "dialog" } else { "html" })
+  frame = tab.bounding_box(target)
+  if pointing == :mouse {
+    tab.point_at(target, x - frame.x, y - frame.y)
+    tab.pointer_down()
+    tab.pointer_up()
+  } else {
+    tab.finger_down(target, x - frame.x, y - frame.y)
+    tab.finger_up()
+  }
+
+  ((x - 360.0) / 10.0, (y - 260.0) / 10.0)
+}
+
+// A press leaves a lantern or a stroke, which only shows once any trial or puzzle is over.
+fn was_pressed(tab: BrowserTab) -> Bool {
+  for label in ["Leave", "Back"] {
+    if tab.is_visible(label) { press(tab, label) }
+  }
+
+  has_order = tab.count(css("#pile")) > 0 and stones_in(tab) > 1500
+  caption_in(tab).starts_with("That spot") or (tab.is_enabled("Undo") and not has_order)
+}
+
+// The buttons are read from the page, so that any new one is tried too. One that opens a menu is
+// left out, since the menu would take the press.
+test "no press reaches the garden just after a click beside it, on any button or menu item" {
+  set_time_limit(1200s)
+  steps: List<Text> = each<List<Text>>(
+    [],
+    ["Puzzle"],
+    ["Try it"],
+    ["New garden"],
+    ["Puzzle", "Share"],
+    ["More stones", "New garden", "Heart"],
+  )
+
+  // In a narrower window, a toast would take the press after Copy link.
+  tab = open_at("/?seed=1", width: 1100)
+  for label in steps { press(tab, label) }
+  selectors = ["dialog button", `[role="menuitem"]`, "footer button:not([aria-haspopup])"]
+  labels = selectors.map(it => tab.texts(css(it))).first_where(it => not it.is_empty())
+  (label, pointing) = (each(labels else panic("there are buttons")), each(Pointing.all))
+  (x, y) = click_top_of(tab, label, pointing)
+  wait(150ms)
+  pointing.put_down(tab, x, y - 2.0)
+  pointing.lift(tab)
+  expect not was_pressed(tab)
+}
+
+test "a press is ignored until it lifts, just within half a second and 30 pixels of a click" {
+  set_time_limit(1200s)
+  (gap, across, up, is_ignored) = each(
+    (490ms, 0.0, 2.9, true),
+    (0ms, 2.0, 2.0, true),
+    (510ms, 0.0, 2.0, false),
+    (150ms, 0.0, 3.1, false),
+    (150ms, -2.2, 2.2, false),
+  )
+  (tab, pointing) = (open_lake(), each(Pointing.all))
+  (x, y) = click_top_of(tab, "Paint", pointing)
+
+  // A click on another button doesn't take its place.
+  _ = click_top_of(tab, "Undo", pointing)
+  wait(gap)
+  pointing.put_down(tab, x + across, y - up)
+  wait(1s)
+  pointing.move(tab, 0.0, 0.0)
+  pointing.lift(tab)
+  expect was_pressed(tab) != is_ignored
+
+  pointing.put_down(tab, x, y - 2.0)
+  pointing.lift(tab)
+  expect was_pressed(tab)
 }
 
 // ## A pointer that hovers
