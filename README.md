@@ -23,6 +23,7 @@ An address that ends in `?seed=7` fixes the random choices.
 
 ### Stray presses
 
+- **A press on the garden is ignored, until it lifts, if it comes within half a second and 30 pixels of a click or tap on any button or menu item.** So a double click on Sheet doesn't also move the flag underneath. A disabled button counts too, and one that's pressed with the keyboard doesn't.
 - **A stroke or a hold follows only the pointer that pressed.** A pen or a mouse that hovers meanwhile adds nothing to it, and doesn't end it.
 - **It ends when the left button is let go,** whatever other button is down. The rest of that drag neither paints nor pans.
 
@@ -116,6 +117,7 @@ Of a link, whatever its text:
 - A lantern that isn't put out gets home, and a visitor only leaves by the gate.
 - Taps, holds, strokes, pinches and pans do what's said above, and a pinch or a pan neither paints nor sends a lantern. A test's browser can't drag with the right button, so that's tested on made-up events, in hand.tests.
 - A stroke paints or floods only where its own pointer went while it was pressed, for generated mixes of a mouse, a pen and two fingers. test/two_buttons.py holds both of a mouse's buttons in Chromium.
+- A press that comes just after a click, and beside it, doesn't reach the garden. That's tried for every button of the toolbars and the question, and every menu item, by mouse and by finger.
 - No grown tree covers a finished path or a steering arrow. A tree that's in a new loop's way is felled, and one that would hide its path is cut back, both within a second. Trees on the open lawn stay.
 - Nothing paints, pulls or sends a lantern while the question is open, even a press that began before it. Keeping the garden keeps the view and the tool too.
 - Undo's button and keys work, for a stroke by a mouse or a finger, even one that's interrupted. Afterwards the gardener carries on, the advice is true, the tool and the view stay, and the garden's link is still sound.

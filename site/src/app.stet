@@ -227,6 +227,7 @@ view Page() {
     class="dark"
     class.puzzle={@status.has_flag}
     on.keydown={if not ask_to_start_over.running { keys.press(event, @status.is_in_trial()) }}
+    on.pointerup={controls.notice_click(event)}
   >
     <canvas
       role="img"
