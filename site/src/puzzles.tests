@@ -308,7 +308,7 @@ test "the whole of a link's maze is drawn at once, clear of the words and the bu
   expect seen > 20
 }
 
-const refusal = "That link doesn't hold a sound garden."
+pub const refusal = "That link doesn't hold a sound garden."
 
 test "a link that's cut short, nonsense or unsound is refused, and a Cloud grows" {
   set_time_limit(1200s)
