@@ -1,7 +1,10 @@
 // Pastes links into an open page, and goes Back and Forward, and checks what a reload would open.
+import random
+import shading { vec2 }
 import test_tabs { BrowserTab, wait }
-import ./app { choose_garden, figure, question }
+import ./app { choose_garden, figure, question, stones_in }
 import ./puzzles { open_at, paste_address, press, refusal, rested_link }
+import ./world { World }
 
 with test_tabs
 
@@ -69,4 +72,129 @@ test "the browser's Back leaves a link's garden and its address, and New garden 
   for label in ["Leave", "Back"] { press(tab, label) }
   choose_garden(tab, "Heart")
   expect tab.address() == "/"
+}
+
+// ## Generated visits
+
+// A garden can be told by its stones.
+table Link | orders: Int {
+  first    | 50
+  second   | 100
+}
+
+fn Link.address(self) -> Text {
+  var world = World(:cloud, vec2(17, 12), 1)
+  for _ in 0..@orders { world.order_stones() }
+  world.start_puzzle()
+  "/#{(world.handout() else panic("a puzzle is set")).to_link()}"
+}
+
+// A garden comes from a link, or from none.
+type Question = unasked | about(Link?)
+
+type Move =
+  | paste(Link)
+  | paste_broken
+  | back
+  | forward
+  | reload
+  | order
+  | new_garden
+  | answer(is_yes: Bool)
+
+// An order comes up more often, since there's no question without one.
+const moves: List<Move> = [
+  :paste(:first), :paste(:second), :paste_broken, :back, :forward, :reload, :order, :order, :order,
+  :new_garden, :answer(true), :answer(false),
+]
+
+// A plain account of a tab. `history` has the addresses that Back and Forward lead to.
+data Visit {
+  tab: BrowserTab,
+  history: List<Text>,
+  place: Int = 0,
+  origin: Link?,
+  orders: Int = 0,
+  asked: Question = :unasked,
+}
+
+fn link_at(address: Str) -> Link? { Link.all.first_where(it => it.address() == address) }
+
+fn Visit.open(edit self, origin: Link?) { (@origin, @orders, @asked) = (origin, 0, :unasked) }
+
+fn Visit.offer(edit self, origin: Link?) {
+  if @orders > 0 { @asked = :about(origin) } else { @open(origin) }
+}
+
+// Chromium adds to the history even if the address is the same.
+fn Visit.paste(edit self, address: Str) {
+  @tab.visit(address)
+  @place += 1
+  @history.truncate(@place)
+  @history.push(address)
+}
+
+fn Visit.travel(edit self, steps: Int) {
+  address = @history.get(@place + steps) else return
+  if steps < 0 { @tab.back() } else { @tab.forward() }
+  if link_at(address) is some(link) { @offer(link) } else { @asked = :unasked }
+  @place += steps
+}
+
+fn Visit.perform(edit self, move: Move) {
+  if move is :order | :new_garden {
+    if @asked != :unasked { return }
+    if @tab.is_visible("Leave") {
+      for label in ["Leave", "Back"] { press(@tab, label) }
+    }
+  }
+
+  match move {
+    :paste(link) => {
+      @paste(link.address())
+      @offer(link)
+    }
+    :paste_broken => {
+      @paste("/#nonsense")
+      if @asked == :about(none) { @asked = :unasked }
+    }
+    :back => @travel(-1)
+    :forward => @travel(1)
+    :reload => {
+      @tab.reload()
+      @open(link_at(@history[@place]))
+    }
+    :order => {
+      @tab.click("More stones")
+      @orders += 1
+    }
+    :new_garden => {
+      choose_garden(@tab, "Heart")
+      @offer(none)
+    }
+    :answer(is_yes) => if @asked is :about(origin) {
+      @tab.click(if is_yes { "Start over" } else { "Keep this one" })
+      if is_yes { @open(origin) } else { @asked = :unasked }
+    }
+  }
+
+  wait(600ms)
+  @history[@place] = @tab.address()
+}
+
+// A page is slow to open, so this makes a few long visits in place of hundreds of short ones.
+test "whenever no question is open, the address holds the open garden's link, or none" {
+  set_time_limit(1200s)
+  var rng = random.new(each(0..12))
+  origin = Link.all.get(rng.below(3))
+  address = origin?.address() else "/"
+  var visit = Visit { tab: open_at(address), history: [address], origin }
+  for _ in 0..40 {
+    visit.perform(moves[rng.below(moves.size)])
+    expect stones_in(visit.tab) == 1500 + 300 * ((visit.origin?.orders else 0) + visit.orders)
+    expect visit.tab.is_visible(question) == (visit.asked != :unasked)
+    if visit.asked == :unasked {
+      expect visit.tab.address() == (visit.origin?.address() else "/")
+    }
+  }
 }
