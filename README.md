@@ -52,7 +52,11 @@ Afterwards the gardener carries on. The tool, the view and the lanterns stay as 
 
 A link holds the whole garden, with no server: its island, paths, gate, pile, loops and flag. It opens in Try it, and after Leave and Back it's a garden like any other. It begins as not worked on, with its flag counted as tapped and no traps refused. If a link is cut short or unreadable, or its garden breaks a rule of the maze, the stones or the flag, the page says so, uses none of it and opens as usual.
 
-The garden is in the part of the address after the `#`. It stays there until another garden replaces it, so a reload opens the link afresh. A link that's pasted into an open page asks before it replaces a garden that has been worked on, and an unsound one leaves such a garden alone.
+The garden is in the part of the address after the `#`. **Whenever no question is open, the address holds the link that the open garden came from,** or none if it came from none. So a reload opens that link afresh.
+
+- **A link that's pasted into an open page** asks before it replaces a garden that has been worked on, even if it's that garden's own link. If you paste twice, the question is about the later sound link.
+- **A link that's declined or refused** puts the address back. A refused one leaves alone a garden that has been worked on or came from a link, and gives a new Cloud in place of any other.
+- **The browser's Back and Forward** close the question. Going to an address with no link puts the address back and leaves the garden alone, and going to one with a link is like pasting it.
 
 ## Its rules
 
@@ -124,6 +128,7 @@ Of a link, whatever its text:
 - The sheet, the answer and the link have exactly the paths, gate and flag that were set, for gardens from generated sessions. The sheet changes with nothing but the maze and the flag.
 - The answer's line follows a lantern's route, with arrowheads. It keeps to the right, so a path that's walked both ways has two lines, and it only touches itself to cross by a bridge.
 - A link that's cut short or changed in a letter is refused. So is one with loops that overlap or are out of line, a path on or beside water, or a flag on a hedge.
+- The address follows the open garden, through generated visits that paste, answer, reload and go Back and Forward.
 - An untouched ready-made garden's link is under 2,000 characters, if the page's own address is under 200.
 - A puzzle is fitted clear of the words and the buttons, and no lantern sets out by itself meanwhile.
 - The question and every button fit in a window that's 280 pixels wide or more. Undo stands beside the toolbar, or above it if there's no room, and covers no words.
@@ -142,9 +147,13 @@ A walker who turns right at every chance goes round the block on its right, and 
 - **A pocket between two wings of the maze can stay bare,** and holding the pointer there doesn't always help. Of about 3,500 mazes that were planted at random on broad islands, 48 left such a meadow, and three filled less than half of their island. The worst filled a third. Narrow islands fare worse.
 - **A ready-made island can still fill less than half, though seldom.** With seeds 1 to 200, none does in the three windows that are tested. In 40 other windows, 6 of 1,600 Atolls did, and the worst filled 39%.
 - **Only a link keeps a garden.** Nothing else is saved, so a reload loses whatever isn't in one.
+- **A browser may tell the page nothing when you paste the address that it already has.** If pasting the open garden's own link does nothing, reload instead. A browser that takes that paste for a reload opens the link without asking.
 - **A link isn't signed.** Anyone can make one with a sound garden that was never grown, or with more orders of stones, up to a pile of 10^15.
 - **The link of a garden that fills the lake is longer,** at about 2,700 characters.
 - **The keyboard presses buttons, undoes and steers in Try it, and no more.** It can't paint, flood, plant, pull, send a lantern, tap the flag into place, zoom or pan.
+- **Each click of More stones is an order.** So a double click orders 600, and Undo takes back 300.
+- **Each repeat of a held arrow key is a choice,** in Try it.
+- **A finger that slides before a pinch's second lands has begun a stroke,** with Paint or Flood.
 - **A lantern keeps the route that it was sent on,** and its caption keeps the count, even if a short cut opens. While a maze is young, one opens for about one lantern in eight.
 
 ## The code

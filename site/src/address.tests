@@ -74,6 +74,13 @@ test "the browser's Back leaves a link's garden and its address, and New garden 
   expect tab.address() == "/"
 }
 
+test "a broken link still gives a Cloud in place of an untouched garden that had no link" {
+  tab = open_at("/?seed=1")
+  choose_garden(tab, "Open water")
+  paste_address(tab, "/?seed=1#nonsense")
+  expect figure(tab, "paved") == 24 and tab.address() == "/?seed=1"
+}
+
 // ## Generated visits
 
 // A garden can be told by its stones.

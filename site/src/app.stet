@@ -39,6 +39,14 @@ var screen: HTMLCanvasElement? = none
 var has_gpu: Bool? = none
 var status = Status {}
 
+// The link that the open garden came from, and the one that's in the address. Each is what follows
+// the #, and is empty if there's none.
+var garden_link = ""
+var shown_link = ""
+
+// What the question is about. This lasts until the frame after it closes.
+var asked_about: Origin? = none
+
 // A browser may take its GPU away, as after a long sleep, and then have none for a while.
 task find_gpu {
   loop {
@@ -52,22 +60,37 @@ task find_gpu {
   }
 }
 
-// A link that's pasted into an open page changes its address without loading it again.
-task follow_link {
-  restart on router.fragment()
-
-  if router.fragment().is_empty() { return }
-  if Handout.from_link(router.fragment()) is some(handout) {
-    controls.ask(:start(:link(handout)))
-  } else {
-    toasts.show("That link doesn't hold a sound garden.", kind: :warning, duration: 10s)
-    if not @status.is_worked_on { controls.ask(:start(:shape(:cloud))) }
+// A link that's pasted into an open page doesn't load it again, and may not even change its address.
+task follow_address {
+  loop {
+    @shown_link = router.fragment()
+    if not @shown_link.is_empty() { follow_link(@shown_link) }
+    await Window.wait_for(["popstate"])
   }
 }
 
-// Otherwise a reload would bring back a garden that's gone, and pasting its link would do nothing.
-fn forget_link() {
-  if not router.fragment().is_empty() { router.replace(router.with_current_query("/")) }
+fn follow_link(link: Str) {
+  if Handout.from_link(link) is some(handout) {
+    return controls.ask(:start(:link(link, handout)))
+  }
+
+  toasts.show("That link doesn't hold a sound garden.", kind: :warning, duration: 10s)
+
+  // Any paste closes the question, so one that was about a sound link is asked again.
+  if @asked_about is some(origin) and origin is :link(_, _) {
+    controls.ask(:start(origin))
+  } else if not @status.is_worked_on and @garden_link.is_empty() {
+    controls.ask(:start(:shape(:cloud)))
+  }
+}
+
+// A reload has to open the garden's own link, unless the question is about another.
+fn mend_address() {
+  if not ask_to_start_over.running { @asked_about = none }
+  link = if @asked_about is some(:link(asked, _)) { asked } else { @garden_link }
+  if link == @shown_link { return }
+  router.replace(router.with_current_query(if link.is_empty() { "/" } else { "#{link}" }))
+  @shown_link = link
 }
 
 task play {
@@ -83,6 +106,8 @@ task play {
       obey(edit world, request, canvas)
       share.offer(world.handout())
     }
+
+    mend_address()
 
     // The room for a puzzle changes with the window, and with the words that are in it.
     if world.puzzle is not none and controls.viewport.is_fitted { fit_view(world) }
@@ -110,13 +135,15 @@ fn fit_view(world: World) {
 
 fn new_world(shape: Shape, canvas: HTMLCanvasElement) -> World {
   (width, height) = size_of(canvas)
+  @garden_link = ""
   controls.reset_view(width, height)
   controls.choose(if shape == :open_water { :paint } else { :lantern })
   World(shape, controls.viewport.island_reach(), seed())
 }
 
-fn open_world(handout: Handout) -> World {
+fn open_world(link: Str, handout: Handout) -> World {
   world = World.open(handout, seed())
+  @garden_link = link
   controls.choose(:lantern)
   fit_view(world)
   world
@@ -140,7 +167,7 @@ fn obey(edit world: World, request: Request, canvas: HTMLCanvasElement) {
   }
 
   // Those would hold if it ignored every request, so it has to do what's asked too.
-  claim if may_replace and request is :start(:link(handout)) | :start_over(:link(handout)) {
+  claim if may_replace and request is :start(:link(_, handout)) | :start_over(:link(_, handout)) {
     identical(world.handout(), some(handout))
   }
 
@@ -164,11 +191,8 @@ fn obey(edit world: World, request: Request, canvas: HTMLCanvasElement) {
 
   match request {
     :start(origin) if world.is_worked_on => ask_to_start_over(origin)
-    :start(:shape(shape)) | :start_over(:shape(shape)) => {
-      world = new_world(shape, canvas)
-      forget_link()
-    }
-    :start(:link(handout)) | :start_over(:link(handout)) => world = open_world(handout)
+    :start(:shape(shape)) | :start_over(:shape(shape)) => world = new_world(shape, canvas)
+    :start(:link(link, handout)) | :start_over(:link(link, handout)) => world = open_world(link, handout)
     :tap(at) => tap(edit world, square_under(at))
     :start_stroke => world.start_stroke()
     :stroke(brush, from, to) => world.paint(brush, from, to)
@@ -189,7 +213,9 @@ fn obey(edit world: World, request: Request, canvas: HTMLCanvasElement) {
 }
 
 action ask_to_start_over(origin: Origin) {
-  skip if running
+  restart if running
+
+  @asked_about = origin
 
   // The question shuts out new presses, but a finger may be down already.
   controls.let_go()
@@ -199,7 +225,7 @@ action ask_to_start_over(origin: Origin) {
     decline: "Keep this one",
     is_destructive: true,
   )
-  if is_sure { controls.ask(:start_over(origin)) } else if origin is :link(_) { forget_link() }
+  if is_sure { controls.ask(:start_over(origin)) }
 }
 
 fn head(edit world: World, heading: Heading) {

@@ -17,7 +17,7 @@ pub table Tool | label: Str | tip: Str                             | brush: Brus
 }
 
 // A new garden is an island to grow on, or a whole one that came in a link.
-pub type Origin = shape(Shape) | link(Handout)
+pub type Origin = shape(Shape) | link(text: Text, handout: Handout)
 
 // `start` spares a garden that has been worked on, and `start_over` doesn't.
 pub type Request =

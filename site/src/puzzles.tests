@@ -345,7 +345,8 @@ test "a link that's pasted into an open page asks before it replaces someone's w
   wait(300ms)
   expect tab.is_visible("Again") and figures_in(tab) == [772, 1028, 101, 0]
   paste_address(tab, "/#nonsense")
-  expect tab.is_visible(refusal) and figures_in(tab) == [24, 1476, 1, 0]
+  expect tab.is_visible(refusal) and figures_in(tab) == [772, 1028, 101, 0]
+  expect tab.address() == address
 }
 
 type LockedClipboard {}
