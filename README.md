@@ -4,7 +4,7 @@ A hedge maze grows on an island, a whole loop at a time, for walkers who can nev
 
     stet run     # serves it at http://127.0.0.1:8080, for a browser that has WebGPU
     stet prove   # proves the rules
-    stet test    # runs the tests, some of them in Chromium
+    stet test    # runs the tests, some of them in Chromium. With --scripts, it runs the one in test/ too
 
 ## What you can do
 
@@ -86,7 +86,7 @@ Of Undo:
 - **One Undo takes back one stroke or one order, and never more.** A second Undo changes nothing, and the lanterns stay as they are.
 - **Undoing an order takes just 300 stones from the pile,** and changes no square. If the pile has fewer, nothing happens.
 - **Undoing a stroke puts back each square that it changed, and no other.** The exception is land under a path or its hedge, which is never sunk. No stones go back.
-- **Only a later order, or a later stroke that changed a square, replaces what Undo would take back.** There's nothing to undo in a new garden, or in one that was just opened from a link.
+- **Only a later order, or a later stroke that changed a square, replaces what Undo would take back,** apart from planting. There's nothing to undo in a new garden, or in one that was just opened from a link.
 - **Planting the entrance leaves nothing to undo,** not even a stroke that was under way. A planting that's refused changes nothing.
 - **Undo is on offer just when it would change something.** It changes nothing in Try it, in a puzzle or in the middle of a stroke. That it does nothing behind the question is only tested.
 

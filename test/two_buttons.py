@@ -23,7 +23,8 @@ class Tab:
     """A tab in Chromium, whose DevTools read from descriptor 3 and write to 4."""
 
     def __init__(self, chromium, profile):
-        flags = ["--headless", "--disable-gpu", "--remote-debugging-pipe", f"--user-data-dir={profile}"]
+        flags = ["--headless", "--disable-gpu", "--remote-debugging-pipe"]
+        flags.append(f"--user-data-dir={profile}")
         if os.geteuid() == 0:
             flags.append("--no-sandbox")
         self.process = subprocess.Popen(
@@ -65,7 +66,8 @@ class Tab:
     def send_mouse(self, kind, button, **more):
         name = "left" if button & LEFT else "right" if button else "none"
         x, y = self.place
-        self.call("Input.dispatchMouseEvent", type=kind, x=x, y=y, button=name, buttons=self.buttons, **more)
+        event = {"type": kind, "x": x, "y": y, "button": name, "buttons": self.buttons}
+        self.call("Input.dispatchMouseEvent", **event, **more)
 
     def move(self, x, y):
         self.place = (x, y)
@@ -138,7 +140,8 @@ def main():
     with tempfile.TemporaryDirectory(ignore_cleanup_errors=True) as profile:
         tab = Tab(chromium, profile)
         try:
-            tab.call("Emulation.setDeviceMetricsOverride", width=720, height=520, deviceScaleFactor=1, mobile=False)
+            window = {"width": 720, "height": 520, "deviceScaleFactor": 1, "mobile": False}
+            tab.call("Emulation.setDeviceMetricsOverride", **window)
             tab.call("Page.navigate", url=f"http://127.0.0.1:{server.server_port}/?seed=1")
             check(tab)
         finally:

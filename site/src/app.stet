@@ -60,7 +60,8 @@ task find_gpu {
   }
 }
 
-// A link that's pasted into an open page doesn't load it again, and may not even change its address.
+// A link that's pasted into an open page doesn't load it again, and may not even change its
+// address.
 task follow_address {
   loop {
     @shown_link = router.fragment()
@@ -70,9 +71,7 @@ task follow_address {
 }
 
 fn follow_link(link: Str) {
-  if Handout.from_link(link) is some(handout) {
-    return controls.ask(:start(:link(link, handout)))
-  }
+  if Handout.from_link(link) is some(handout) { return controls.ask(:start(:link(link, handout))) }
 
   toasts.show("That link doesn't hold a sound garden.", kind: :warning, duration: 10s)
 
@@ -192,7 +191,8 @@ fn obey(edit world: World, request: Request, canvas: HTMLCanvasElement) {
   match request {
     :start(origin) if world.is_worked_on => ask_to_start_over(origin)
     :start(:shape(shape)) | :start_over(:shape(shape)) => world = new_world(shape, canvas)
-    :start(:link(link, handout)) | :start_over(:link(link, handout)) => world = open_world(link, handout)
+    :start(:link(link, handout)) | :start_over(:link(link, handout)) =>
+      world = open_world(link, handout)
     :tap(at) => tap(edit world, square_under(at))
     :start_stroke => world.start_stroke()
     :stroke(brush, from, to) => world.paint(brush, from, to)

@@ -80,7 +80,8 @@ pub fn turn_wheel(event: PointerEvent) {
 
 // ## The pointer
 
-// This takes each lift on the page, since no click comes from a menu, a dialog or a disabled button.
+// This takes each lift on the page, since no click comes from a menu, a dialog or a disabled
+// button.
 pub fn notice_click(event: PointerEvent) {
   target = browser.event_of(event.handle)?.target_element else return
   if event.button != 0 or target.closest(`button, [role="menuitem"]`) is none { return }
@@ -89,7 +90,9 @@ pub fn notice_click(event: PointerEvent) {
 }
 
 // A busy page may hear of a press late, so this goes by when each happened.
-fn Click.is_recent(self, event: PointerEvent) -> Bool { event.time_stamp - @time <= double_click_ms }
+fn Click.is_recent(self, event: PointerEvent) -> Bool {
+  event.time_stamp - @time <= double_click_ms
+}
 
 fn Click.is_near(self, event: PointerEvent) -> Bool {
   (event.client_x - @x).hypot(event.client_y - @y) <= double_click_pixels
