@@ -152,6 +152,8 @@ A walker who turns right at every chance goes round the block on its right, and 
 - **The link of a garden that fills the lake is longer,** at about 2,700 characters.
 - **The keyboard presses buttons, undoes and steers in Try it, and no more.** It can't paint, flood, plant, pull, send a lantern, tap the flag into place, zoom or pan.
 - **Each click of More stones is an order.** So a double click orders 600, and Undo takes back 300.
+- **"Order more stones" stays up for a few seconds after an order,** until the gardener next builds or rests.
+- **The "No left turns" notice can overlap Try it's caption** for its two seconds.
 - **Each repeat of a held arrow key is a choice,** in Try it.
 - **A finger that slides before a pinch's second lands has begun a stroke,** with Paint or Flood.
 - **A lantern keeps the route that it was sent on,** and its caption keeps the count, even if a short cut opens. While a maze is young, one opens for about one lantern in eight.
