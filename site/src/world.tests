@@ -1,6 +1,6 @@
 import shading { vec2 }
 import ./garden/island
-import ./garden/lawns
+import ./testing/lawns
 import ./garden/meadows
 import ./places { middle_of }
 import ./rules/ways { walks_to }

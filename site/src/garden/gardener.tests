@@ -1,6 +1,6 @@
 import shading { vec2 }
 import ../rules/grid { Heading }
-import ./lawns
+import ../testing/lawns
 import ./shapes { Shape }
 
 data Site { ground: Island, garden: Garden, gardener: Gardener }

@@ -1,10 +1,4 @@
-import ./plans
-
-fn maze_of(plan: Str, stones: Int = 100) -> Maze {
-  var maze = Maze(plans.entrance_of(plan), stones)
-  maze.pave(plans.squares_of(plan))
-  maze
-}
+import ../testing/plans { maze_of }
 
 expect maze_of(plans.ring).pile == 92
 expect maze_of(plans.window).pile == 79

@@ -1,10 +1,4 @@
-import ./plans
-
-fn maze_of(plan: Str) -> Maze {
-  var maze = Maze(plans.entrance_of(plan), 100)
-  maze.pave(plans.squares_of(plan))
-  maze
-}
+import ../testing/plans { maze_of }
 
 test "the hardest square of a ring is behind the gate" {
   puzzle = Puzzle.hardest(maze_of(plans.ring))

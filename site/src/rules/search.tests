@@ -1,10 +1,8 @@
-import ./plans
+import ../testing/plans { survey_of }
 
 fn counts_in(plan: Str, direction: Direction) -> Map<Pose, Int> {
-  entrance = plans.entrance_of(plan)
-  var paved = Set.of(plans.squares_of(plan))
-  paved.add(entrance.square)
-  count_steps(paved, direction, [entrance])
+  paths = survey_of(plan)
+  count_steps(paths.paved, direction, [paths.entrance])
 }
 
 test "a ring can only be walked clockwise" {

@@ -1,11 +1,4 @@
-import ./plans
-
-fn survey_of(plan: Str) -> Survey {
-  entrance = plans.entrance_of(plan)
-  var paved = Set.of(plans.squares_of(plan))
-  paved.add(entrance.square)
-  Survey(paved, entrance)
-}
+import ../testing/plans { survey_of }
 
 // The way that each step of a route goes, by its first letter.
 fn compass(route: List<Pose>?) -> Text {

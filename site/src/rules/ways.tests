@@ -1,4 +1,4 @@
-import ./plans
+import ../testing/plans { survey_of, survey_squares }
 
 fn distance_in(paths: Survey, x: Int, y: Int) -> (Int, Text) {
   goal = Square { x, y }
@@ -7,16 +7,7 @@ fn distance_in(paths: Survey, x: Int, y: Int) -> (Int, Text) {
   (found.steps, "{found.ways}")
 }
 
-fn survey_of(squares: [Square], entrance: Pose) -> Survey {
-  var paved = Set.of(squares)
-  paved.add(entrance.square)
-  Survey(paved, entrance)
-}
-
-test "there's one way round a ring" {
-  ring = survey_of(plans.squares_of(plans.ring), plans.entrance_of(plans.ring))
-  expect distance_in(ring, 0, 2) == (7, "1")
-}
+test "there's one way round a ring" { expect distance_in(survey_of(plans.ring), 0, 2) == (7, "1") }
 
 // The slow model lists every walk, a step at a time, until some are at the goal. A walk is its
 // place and its last step, and two that have come together are still two.
@@ -47,7 +38,7 @@ test "the count agrees with a list of every walk, on a square with holes in it" 
     .filled_by(49, i => Square { x: i % 7 - 3, y: i / 7 - 3 })
     .filter(it => not holes.has((it.x, it.y)))
   gate = Square { x: 0, y: 0 }
-  paths = survey_of(squares, Pose { square: gate, heading: :north })
+  paths = survey_squares(squares, Pose { square: gate, heading: :north })
   for goal in paths.paved {
     (steps, ways) = walks_to(paths.paved, gate, goal)
     if ways > 0 {
@@ -75,6 +66,6 @@ test "each fork doubles the count, even past the largest Int" {
     squares.extend(plans.squares_of(fork).map(it => Square { x: it.x + 2 * i, y: it.y - 8 * i }))
   }
 
-  paths = survey_of(squares, Pose { square: Square { x: 0, y: 7 }, heading: :north })
+  paths = survey_squares(squares, Pose { square: Square { x: 0, y: 7 }, heading: :north })
   expect distance_in(paths, 2 * forks, 8 - 8 * forks) == (18 * forks - 1, ways)
 }

@@ -1,8 +1,7 @@
-import ../rules/plans
+import ../testing/plans { maze_of }
 
 test "a lantern goes the long way round to the square behind the gate, waits, and comes home" {
-  var maze = Maze(plans.entrance_of(plans.ring), 100)
-  maze.pave(plans.squares_of(plans.ring))
+  maze = maze_of(plans.ring)
   var rng = random.new(1)
   behind = Square { x: 0, y: 2 }
   expect find_detour(maze, edit rng) == behind

@@ -1,8 +1,7 @@
-import ../rules/plans
+import ../testing/plans { maze_of }
 
 test "a walker stops at each choice, and a wrong one costs steps but never the puzzle" {
-  var maze = Maze(plans.entrance_of(plans.window), 100)
-  maze.pave(plans.squares_of(plans.window))
+  maze = maze_of(plans.window)
   var trial = Trial(maze, Square { x: 2, y: 1 })
   expect trial.fewest_steps == 6 and trial.walk.end().square == Square { x: 0, y: 2 }
   expect Heading.all.map(it => trial.step_toward(it)) == [Step.straight, Step.right, none, none]
@@ -14,8 +13,7 @@ test "a walker stops at each choice, and a wrong one costs steps but never the p
 }
 
 test "a trial with no choice to make is over at once, even if its goal is the gate" {
-  var maze = Maze(plans.entrance_of(plans.ring), 100)
-  maze.pave(plans.squares_of(plans.ring))
+  maze = maze_of(plans.ring)
   (y, steps) = each((1, 0), (2, 7))
   var trial = Trial(maze, Square { x: 0, y })
   trial.steer(maze, :right)

@@ -1,8 +1,7 @@
-import ../rules/plans
+import ../testing/plans { maze_of }
 
 test "a visitor never turns left or back, and only leaves by the gate" (seed: u8) {
-  var maze = Maze(plans.entrance_of(plans.window), 100)
-  maze.pave(plans.squares_of(plans.window))
+  maze = maze_of(plans.window)
   var crowd = Crowd(), rng = random.new(seed)
   while crowd.visitors.is_empty() { crowd.step(maze, 0.1, edit rng) }
   var last_seen = crowd.visitors[0].walk

@@ -1,7 +1,7 @@
 // How the tests measure a maze.
 import ../rules/grid { Square }
-import ./garden { Garden }
-import ./island { Island }
+import ../garden/garden { Garden }
+import ../garden/island { Island }
 
 // The plots that are far enough from the shore for a maze to be expected there.
 pub fn lawn_of(ground: Island) -> List<Square> {

@@ -1,6 +1,8 @@
 // Mazes for the tests, drawn as text. A # is a square of path, ^ is the entrance, and + is a square
 // that's offered as an addition.
-import ./grid { Pose, Square }
+import ../rules/grid { Pose, Square }
+import ../rules/maze { Maze }
+import ../rules/survey { Survey }
 
 pub const ring = """
   ###
@@ -102,4 +104,21 @@ pub fn squares_of(plan: Str, marks: Str = "#^") -> List<Square> {
 
 pub fn entrance_of(plan: Str) -> Pose {
   Pose { square: squares_of(plan, marks: "^")[0], heading: :north }
+}
+
+// It fails with the maze's refusal, if the plan breaks a rule.
+pub fn maze_of(plan: Str, stones: Int = 100) -> Maze {
+  var maze = Maze(entrance_of(plan), stones)
+  maze.pave(squares_of(plan))
+  maze
+}
+
+// Unlike a maze, a survey can have traps.
+pub fn survey_of(plan: Str) -> Survey { survey_squares(squares_of(plan), entrance_of(plan)) }
+
+// The entrance is paved, even if it isn't one of the squares.
+pub fn survey_squares(squares: [Square], entrance: Pose) -> Survey {
+  var paved = Set.of(squares)
+  paved.add(entrance.square)
+  Survey(paved, entrance)
 }
