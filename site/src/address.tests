@@ -3,7 +3,9 @@ import random
 import shading { vec2 }
 import test_tabs { BrowserTab, wait }
 import ./app { choose_garden, figure, question, stones_in }
-import ./puzzles { open_at, paste_address, press, refusal, rested_link }
+import ./puzzles { open_at, paste_address, press, refusal }
+import ./testing/blueprints { rested_link }
+import ./testing/worlds { handout_of }
 import ./world { World }
 
 with test_tabs
@@ -92,8 +94,7 @@ table Link | orders: Int {
 fn Link.address(self) -> Text {
   var world = World(:cloud, vec2(17, 12), 1)
   for _ in 0..@orders { world.order_stones() }
-  world.start_puzzle()
-  "/#{(world.handout() else panic("a puzzle is set")).to_link()}"
+  "/#{handout_of(world).to_link()}"
 }
 
 // A garden comes from a link, or from none.

@@ -5,7 +5,7 @@ import ./picture/scene { Scene }
 import ./rules/grid { Pose, Step }
 import ./rules/maze { Maze }
 import ./rules/survey { Survey }
-import ./viewport { Viewport }
+import ./testing/worlds { first_cloud, painted, run }
 import ./walkers/walk { Walk }
 
 with test_tabs
@@ -66,7 +66,7 @@ fn open_water() -> BrowserTab {
 fn restart(tab: BrowserTab) -> World {
   tab.click("New garden")
   tab.click("Cloud")
-  World(:cloud, Viewport(720.0, 520.0).island_reach(), test_seed)
+  first_cloud(test_seed)
 }
 
 fn look_when(tab: BrowserTab, edit twin: World, is_ready: fn(World) -> Bool) {
@@ -290,7 +290,7 @@ test "trees blossom on the lawn" {
   set_time_limit(1200s)
   tab = open_garden()
   look_after(tab, 100ms)
-  scene = Scene.of(World(:cloud, Viewport(720.0, 520.0).island_reach(), 0))
+  scene = Scene.of(first_cloud(0))
   cherries = scene.figures.filter(it => it.kind == :tree and it.color.b > 0.4)
   crown = (cherries.last() else panic("there's a cherry tree")).at
   color = color_of(tab, F64(crown.x), F64(crown.y) - 0.3)
@@ -385,7 +385,7 @@ test "a person solves a trial with the keys and the buttons, and isn't allowed t
   set_time_limit(1200s)
   tab = open_garden()
   var twin = restart(tab)
-  for _ in 0..50 { twin.step(0.1, none) }
+  run(edit twin, 5)
   wait(5s)
   twin.start_trial()
   tab.click("Try it")
@@ -439,11 +439,8 @@ fn try_slanting_island(tab: BrowserTab, x: Int) -> World {
   wait(60s)
   tab.click("Try it")
 
-  var twin = World(:open_water, Viewport(720.0, 520.0).island_reach(), 1)
-  (from, to) = (shading.vec2(-14, 10), shading.vec2(14, -12))
-  twin.paint(:land, from, to)
-  expect twin.plant(Square { x, y: 9 })
-  for _ in 0..600 { twin.step(0.1, none) }
+  var twin = painted(Square { x, y: 9 })
+  run(edit twin, 60)
 
   // A test's click runs a frame that takes no time, in which visitors still draw random numbers.
   twin.step(0, none)

@@ -7,8 +7,10 @@ import ./picture/scene { Scene }
 import ./rules/grid { Pose, Square, Step }
 import ./rules/ways { walks_to }
 import ./sharing/handout { Handout }
-import ./sharing/paper { squares_in }
+import ./sharing/paper
 import ./status { Status }
+import ./testing/sheets { squares_in }
+import ./testing/worlds { run, world_of }
 import ./world { Brush, Pointer, World }
 
 // Some of these are beyond the part of the lake that can be painted.
@@ -110,7 +112,7 @@ data Session {
 }
 
 fn Session.new(shape: Shape, seed: Int) -> Session {
-  var session = Session { world: World(shape, vec2(30, 20), seed) }
+  var session = Session { world: world_of(shape, seed: seed) }
   if shape != :open_water { session.note_entrance() }
   session
 }
@@ -182,7 +184,7 @@ fn Session.perform(edit self, deed: Deed) {
 
   @check()
   loops = @world.garden?.loops.size
-  for _ in 0..10 { @world.step(0.1, pointer) }
+  run(edit @world, 1, pointer: pointer)
   if deed is :pull(_) and @world.garden?.loops.size != loops { @has_worked = true }
   expect (@world.trial is none and @flag is none) or @world.garden?.maze.survey.paved == @paved
   @check()

@@ -1,6 +1,6 @@
 import shading { vec2 }
 import tasks
-import ./world { World }
+import ./testing/worlds { world_of }
 
 // In this window a square is ten pixels wide, and the point (0, 0) is at (500, 200).
 data Screen {
@@ -73,7 +73,7 @@ test "a drag that goes on with just the right button is one dab, and the next dr
   screen.move(PointerEvent { x: 700.0, y: 140.0, button: -1, pressure: 0.5 }, is_left_down: false)
   screen.lift(PointerEvent { x: 700.0, y: 140.0, button: 2 })
 
-  var world = World(:open_water, vec2(30, 20), 1)
+  var world = world_of(:open_water)
   for mark in screen.marks {
     if mark is :stroke(brush, from, to) { world.paint(brush, from, to) }
   }

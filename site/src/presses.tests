@@ -1,12 +1,13 @@
 // Makes stray presses and moves on the page, which mustn't spoil anyone's work.
 import test_tabs { BrowserTab, css, wait }
 import ./app { choose_garden, figure, point_at, question, stones_in }
-import ./puzzles { caption_in, copy_link, download, open_at, press, rested_link, tap_square }
+import ./puzzles { caption_in, copy_link, download, open_at, press, tap_square }
 import ./rules/grid { Square }
 import ./sharing/link
-import ./sharing/paper { squares_in }
+import ./testing/blueprints { rested_link }
+import ./testing/sheets { squares_in }
+import ./testing/worlds { garden_of, rested_cloud }
 import ./undo { Pointing, count_land, count_unplanted_land, dab, open_lake, open_rested_cloud }
-import ./world { rested_cloud }
 
 with test_tabs
 
@@ -44,7 +45,7 @@ test "a click that comes later after Sheet, or farther from it, moves the flag" 
 
   // Without a GPU, the words that say so would move the maze.
   tab = open_at("/#{rested_link()}", has_gpu: true)
-  garden = rested_cloud(1).garden else panic("it's planted")
+  garden = garden_of(rested_cloud(1))
   for label in ["Leave", "Share"] { press(tab, label) }
   click_twice(tab, "Sheet", gap: 700ms)
   expect caption_in(tab).contains("takes 39 steps.")

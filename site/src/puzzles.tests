@@ -7,11 +7,11 @@ import ./garden/garden { Garden }
 import ./garden/loops { Loop }
 import ./rules/grid { Pose, Square }
 import ./share { Copier }
-import ./sharing/handout { sound_blueprint, unsound_blueprints }
-import ./sharing/link { Blueprint }
-import ./sharing/paper { squares_in }
+import ./sharing/link
+import ./testing/blueprints { sound_blueprint, unsound_blueprints }
+import ./testing/sheets { squares_in }
+import ./testing/worlds { garden_of, rested_cloud }
 import ./viewport { Viewport }
-import ./world { rested_cloud }
 
 with test_tabs
 
@@ -45,7 +45,7 @@ fn buttons_in(tab: BrowserTab) -> List<Text> { tab.texts(css(".toolbar > button"
 pub fn open_rested(seed: Int) -> (BrowserTab, Garden) {
   tab = open_at("/?seed={seed}")
   expect becomes_true(200s, () => advice_in(tab).starts_with("The gardener"))
-  (tab, rested_cloud(seed).garden else panic("it's planted"))
+  (tab, garden_of(rested_cloud(seed)))
 }
 
 const first_loop = Loop { left: -2, top: -2, right: 4, bottom: 4 }
@@ -250,11 +250,6 @@ pub fn copy_link(tab: BrowserTab) -> Text {
   "/#{garden}"
 }
 
-// What Copy link puts after the #, for the rested Cloud of seed 1 and its hardest flag.
-pub fn rested_link(pile: Int = 728) -> Text {
-  link.write(Blueprint { ..sound_blueprint(), pile, flag: Square { x: -27, y: -8 } })
-}
-
 fn figures_in(tab: BrowserTab) -> List<Int> {
   ["paved", "pile", "loops", "traps"].map(id => figure(tab, id))
 }
@@ -289,7 +284,7 @@ test "the whole of a link's maze is drawn at once, clear of the words and the bu
   blueprint = sound_blueprint()
   tab = open_at("/#{link.write(blueprint)}", width: 390, height: 844, has_gpu: true)
   look_after(tab, 100ms)
-  bounds = (rested_cloud(1).garden else panic("it's planted")).bounds()
+  bounds = garden_of(rested_cloud(1)).bounds()
   words = tab.bounding_boxes(css(".title, .tally, .caption, .toolbar"))
   var seen = 0
   for corner in blueprint.loops.flat_map(it => it.corners()) {

@@ -3,6 +3,7 @@ import shading { vec2 }
 import ./garden/meadows
 import ./places { middle_of }
 import ./rules/grid { Square }
+import ./testing/worlds { run, world_of }
 import ./world { Brush, Pointer }
 
 const resting = "The gardener is resting. Paint more lawn, or hold to pull the maze."
@@ -106,7 +107,7 @@ test "wherever the pointer is held, the page says why the maze has stopped" (
 fn hold_at(x: F32, y: F32) -> Pointer { Pointer { at: vec2(x, y), is_pulling: true } }
 
 fn stuck_in_the_east(has_rested: Bool) -> World {
-  var world = World(:cloud, vec2(30, 20), 1)
+  var world = world_of(:cloud)
   if has_rested { settle(edit world) }
   settle(edit world, pointer: hold_at(62, 0))
   expect advice_for(world) == stuck
@@ -131,7 +132,7 @@ test "a young maze goes on growing when a stuck hold is let go, or is moved" {
   pointer = each<Pointer?>(none, hold_at(0, 0), hold_at(-30, 0))
   world.step(0.1, pointer)
   expect advice_for(world) == growing
-  for _ in 0..30 { world.step(0.1, pointer) }
+  run(edit world, 3, pointer: pointer)
   expect world.garden?.loops.size != loops
 }
 
@@ -146,10 +147,8 @@ test "Try it's advice comes before that of a stuck hold" {
 test "a hold that uses up the pile is told to order stones, and that goes once they've come" {
   set_time_limit(120s)
   var world = World(:cloud, vec2(42, 28), 1)
-  for _ in 0..1200 { world.step(0.1, none) }
-  for pointer in [hold_at(48, 36), hold_at(-62, -50)] {
-    for _ in 0..200 { world.step(0.1, pointer) }
-  }
+  run(edit world, 120)
+  for pointer in [hold_at(48, 36), hold_at(-62, -50)] { run(edit world, 20, pointer: pointer) }
 
   expect advice_for(world) == short_of_stones
   for _ in 0..5 { world.order_stones() }
@@ -160,7 +159,7 @@ test "a hold that uses up the pile is told to order stones, and that goes once t
 fn caption_for(world: World) -> Text { Status.of(world).caption else "" }
 
 test "the garden's own lantern goes to the ring, and a person's to that spot" {
-  var world = World(:cloud, vec2(30, 20), 1)
+  var world = world_of(:cloud)
   while world.lanterns.is_empty() { world.step(0.1, none) }
   expect caption_for(world).starts_with("The ring is ")
   world.send_lantern(Square { x: -2, y: -1 })
@@ -169,8 +168,8 @@ test "the garden's own lantern goes to the ring, and a person's to that spot" {
 }
 
 test "the lantern that corrects a long way round is the garden's own" {
-  var world = World(:cloud, vec2(30, 20), 1), rng = random.new(5)
-  for _ in 0..80 { world.step(0.1, none) }
+  var world = world_of(:cloud), rng = random.new(5)
+  run(edit world, 8)
   world.start_trial()
   while world.trial?.is_solved() == false {
     world.steer(if rng.chance(0.5) { :straight } else { :right })

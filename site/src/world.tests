@@ -4,19 +4,25 @@ import ./testing/lawns
 import ./garden/meadows
 import ./places { middle_of }
 import ./rules/ways { walks_to }
-import ./viewport { Viewport }
-
-fn opened(shape: Shape = :cloud) -> World { World(shape, vec2(30, 20), 1) }
-
-fn World.run(edit self, seconds: Int, pointer: Pointer? = none) {
-  for _ in 0..seconds * 10 { @step(0.1, pointer) }
+import ./testing/worlds {
+  first_cloud, garden_of, painted, reach_in, rested_cloud, run, run_to_rest, world_of,
 }
 
 fn World.paved(self) -> Set<Square> { @garden?.maze.survey.paved else Set() }
 
+fn World.pile(self) -> Int { garden_of(self).maze.pile }
+
+fn World.land(self) -> Int { @ground.is_land.count(it => it) }
+
+// The world that a link to this one's puzzle opens.
+fn World.by_link(self) -> World {
+  link = (@handout() else panic("a puzzle is set")).to_link()
+  World.open(Handout.from_link(link) else panic("it's sound"), 2)
+}
+
 test "the maze grows by itself, and the tiles show just the squares that are paved" {
-  var world = opened()
-  world.run(10)
+  var world = world_of(:cloud)
+  run(edit world, 10)
   paved = world.paved()
   expect paved.size > 100
   for index in 0..world.tiles.all.size {
@@ -25,28 +31,19 @@ test "the maze grows by itself, and the tiles show just the squares that are pav
   }
 }
 
-// The garden that the page offers in a window of this size.
-fn offered(shape: Shape, window: (F64, F64), seed: Int) -> World {
-  World(shape, Viewport(window.0, window.1).island_reach(), seed)
-}
-
-fn World.percent_filled(self, lawn: [Square]) -> Int {
-  lawns.percent_filled(lawn, @garden else panic("it's planted"))
-}
-
 test "these untouched Atolls fill at least half of their lawn" {
   set_time_limit(120s)
-  (window, seed) = each(((390.0, 844.0), 42), ((720.0, 520.0), 43), ((320.0, 568.0), 51))
-  var world = offered(:atoll, window, seed)
+  (reach, seed) = each((reach_in(390, 844), 42), (reach_in(720, 520), 43), (reach_in(320, 568), 51))
+  var world = World(:atoll, reach, seed)
   lawn = lawns.lawn_of(world.ground)
-  while world.phase == :growing { world.run(1) }
-  expect world.percent_filled(lawn) >= 50
+  run_to_rest(edit world)
+  expect lawns.percent_filled(lawn, garden_of(world)) >= 50
 }
 
 // A maze only gains plots, so it needn't be watched past the half.
 fn fills_half(take world: World) -> Bool {
   lawn = lawns.lawn_of(world.ground)
-  while world.percent_filled(lawn) < 50 {
+  while lawns.percent_filled(lawn, garden_of(world)) < 50 {
     if world.phase != :growing { return false }
     for _ in 0..20 { world.grow(false) }
   }
@@ -57,17 +54,17 @@ fn fills_half(take world: World) -> Bool {
 test "each ready-made island fills half of its lawn, for all but one of 200 seeds" {
   set_time_limit(1200s)
   shape = each(Shape.cloud, Shape.heart, Shape.atoll)
-  window = each((390.0, 844.0), (320.0, 568.0), (720.0, 520.0))
+  reach = each(reach_in(390, 844), reach_in(320, 568), reach_in(720, 520))
   var misses = List<Int>()
   for seed in 1..=200 {
-    if not fills_half(offered(shape, window, seed)) { misses.push(seed) }
+    if not fills_half(World(shape, reach, seed)) { misses.push(seed) }
   }
 
   expect misses.size <= 1
 }
 
 test "an entrance needs land, and there's only ever one" {
-  var world = opened(shape: :open_water)
+  var world = world_of(:open_water)
   spot = Square { x: 10, y: 5 }
   expect not world.plant(spot) and world.phase == :unplanted
   world.paint(:land, vec2(-20, 5), vec2(20, 5))
@@ -83,7 +80,7 @@ test "a stroke is work only if it changes a square" {
     (Brush.water, 15, true),
     (Brush.water, -2, true),
   )
-  var world = opened()
+  var world = world_of(:cloud)
   world.paint(brush, vec2(F32(x), 0), vec2(F32(x), 0))
   expect world.is_worked_on == is_work
 }
@@ -91,13 +88,13 @@ test "a stroke is work only if it changes a square" {
 test "a hold is work only if a loop is built meanwhile, and pointing never is" {
   (has_rested, is_pulling) = (each(true, false), each(true, false))
   var world = World(:cloud, vec2(17, 12), 1)
-  while has_rested and world.phase == :growing { world.run(1) }
-  world.run(3, pointer: Pointer { at: vec2(0, 0), is_pulling })
+  while has_rested and world.phase == :growing { run(edit world, 1) }
+  run(edit world, 3, pointer: Pointer { at: vec2(0, 0), is_pulling })
   expect world.is_worked_on == (is_pulling and not has_rested)
 }
 
 test "a stroke begins with the whole brush, where the finger came down" {
-  var world = opened(shape: :open_water)
+  var world = world_of(:open_water)
   world.paint(:land, vec2(0, 0), vec2(1.9, 0))
   expect [-8, -7, 9, 10].map(x => world.ground.inland_at(Square { x, y: 0 }) > 0)
     == [false, true, true, false]
@@ -105,8 +102,8 @@ test "a stroke begins with the whole brush, where the finger came down" {
 
 test "holding the pointer over the lake brings the maze there, and hovering doesn't" {
   (at, is_pulling) = (vec2(-38, -24), each(true, false))
-  var world = opened()
-  world.run(8, pointer: Pointer { at, is_pulling })
+  var world = world_of(:cloud)
+  run(edit world, 8, pointer: Pointer { at, is_pulling })
   expect world.paved().any(it => it.distance_to(square_under(at)) <= 4) == is_pulling
 }
 
@@ -115,28 +112,28 @@ test "holding the pointer pulls the maze from a long side that has no junction" 
   (at, reach) = (vec2(44, 0), vec2(30, 20))
   var world = World { ..World(:open_water, reach, 3), ground: Shape.atoll.island(reach) }
   expect world.plant(Square { x: -21, y: 1 })
-  while world.phase == :growing { world.run(1) }
-  world.run(8, pointer: Pointer { at, is_pulling: true })
+  run_to_rest(edit world)
+  run(edit world, 8, pointer: Pointer { at, is_pulling: true })
   expect world.paved().any(it => it.distance_to(square_under(at)) <= 4)
 }
 
 test "a large island uses up the pile, and a delivery starts it growing again" {
   set_time_limit(120s)
   var world = World(:cloud, vec2(48, 36), 1)
-  world.run(150)
+  run(edit world, 150)
   expect world.phase == :out_of_stones and 1490 < world.paved().size <= 1500
   world.order_stones()
-  world.run(3)
+  run(edit world, 3)
   expect world.phase == :growing and world.paved().size > 1500
 }
 
 test "a pile that runs out while the pointer is held is reported before it's let go" {
   set_time_limit(120s)
   var world = World(:cloud, vec2(42, 28), 1)
-  world.run(120)
+  run(edit world, 120)
   expect world.phase == :growing
-  world.run(20, pointer: Pointer { at: vec2(48, 36), is_pulling: true })
-  world.run(20, pointer: Pointer { at: vec2(-48, -36), is_pulling: true })
+  run(edit world, 20, pointer: Pointer { at: vec2(48, 36), is_pulling: true })
+  run(edit world, 20, pointer: Pointer { at: vec2(-48, -36), is_pulling: true })
   expect world.paved().size > 1490 and world.phase == :out_of_stones
 }
 
@@ -151,13 +148,13 @@ test "a maze that has stopped short of the pointer for want of stones says so" (
   is_pulling: Bool,
 ) {
   set_time_limit(120s)
-  (start, at) = (opened(), vec2(F32(x), F32(y)))
+  (start, at) = (world_of(:cloud), vec2(F32(x), F32(y)))
   var world = World { ..start, garden: Garden.plant(start.ground, Square { x: -2, y: 1 }, stones) }
   expect world.phase == :growing
   while world.phase != :out_of_stones {
     if world.paved().any(it => it.distance_to(Square { x, y }) <= 8) { break }
     expect world.time < 45
-    world.run(1, pointer: Pointer { at, is_pulling })
+    run(edit world, 1, pointer: Pointer { at, is_pulling })
   }
 }
 
@@ -165,7 +162,7 @@ test "a stroke covers all that the brush stood on, at both of its ends" (
   brush: Brush,
   ends: [(Across, Down); 2],
 ) {
-  var world = opened(shape: if brush == :land { :open_water } else { :cloud })
+  var world = world_of(if brush == :land { :open_water } else { :cloud })
   spots = ends.map(((x, y)) => Square { x, y })
   world.paint(brush, middle_of(spots[0]), middle_of(spots[1]))
   for square in spots.flat_map(it => island.disc(it, brush.radius)) {
@@ -181,7 +178,7 @@ test "whatever a person does, every path stays, on dry land" (
   deeds: [(Deed, Coordinate, Coordinate); 3],
 ) {
   set_time_limit(120s)
-  var world = opened()
+  var world = world_of(:cloud)
   for (deed, x, y) in deeds {
     (at, before) = (vec2(F32(x), F32(y)), world.paved())
     match deed {
@@ -190,24 +187,15 @@ test "whatever a person does, every path stays, on dry land" (
       :pull => {}
     }
 
-    world.run(1, pointer: Pointer { at, is_pulling: deed == :pull })
+    run(edit world, 1, pointer: Pointer { at, is_pulling: deed == :pull })
     after = world.paved()
     expect before.all(square => after.has(square))
     expect after.all(square => world.ground.inland_at(square) >= 2.2)
   }
 }
 
-// An island that's one stroke of the brush, with an entrance near where the stroke begins.
-fn slanting(entrance: Square, to: Vec2 = vec2(14, -12), seed: Int = 1) -> World {
-  var world = World(:open_water, vec2(30, 20), seed)
-  from = vec2(-14, 10)
-  world.paint(:land, from, to)
-  expect world.plant(entrance)
-  world
-}
-
 test "a loop that would cut a walker off is shown and counted as a trap" {
-  var world = slanting(Square { x: -16, y: 9 })
+  var world = painted(Square { x: -16, y: 9 })
   gate = world.garden?.maze.survey.entrance.square
   while world.works.rejection?.trap != gate {
     expect world.time < 60
@@ -222,45 +210,45 @@ test "a loop that would cut a walker off is shown and counted as a trap" {
 test "a slanting island fills with maze, even if its first loops all stand in one row" {
   set_time_limit(120s)
   entrance = Square { x: each(-18, -16, -14), y: each(5, 7, 9) }
-  var world = slanting(entrance, to: vec2(14, each<F32>(-10, -12)), seed: each(1, 2))
-  while world.phase == :growing { world.run(1) }
-  garden = world.garden else panic("it's planted")
+  var world = painted(entrance, to: vec2(14, each<F32>(-10, -12)), seed: each(1, 2))
+  run_to_rest(edit world)
+  garden = garden_of(world)
   expect world.paved().size >= 150 and meadows.find_meadow(garden, world.ground) is none
   expect world.paved().all(square => world.ground.inland_at(square) >= 2.2)
 }
 
 test "a tap on a hedge or on the lake sends a lantern to the nearest path" {
-  var world = opened()
+  var world = world_of(:cloud)
   world.send_lantern(Square { x: 1, y: 3 })
   world.send_lantern(Square { x: 500, y: -500 })
   expect world.lanterns.map(it => it.out.end().square)
     == [Square { x: 1, y: 4 }, Square { x: 4, y: -2 }]
-  world.run(6)
+  run(edit world, 6)
   expect world.lanterns.is_empty()
-  world.run(2)
+  run(edit world, 2)
   expect world.lanterns.size == 1
 }
 
 test "the maze holds still for a trial, and a lantern corrects a long way round" {
-  var world = opened(), rng = random.new(5)
-  world.run(8)
+  var world = world_of(:cloud), rng = random.new(5)
+  run(edit world, 8)
   world.start_trial()
   before = world.paved()
   while world.trial?.is_solved() == false {
     world.steer(Step.all[rng.below(2)])
-    world.run(1)
+    run(edit world, 1)
   }
 
   expect world.paved() == before
   expect world.lanterns.size == 1 and world.lanterns[0].out.steps() == world.trial?.fewest_steps
   world.end_trial()
-  world.run(3)
+  run(edit world, 3)
   expect world.paved().size > before.size
 }
 
 test "a garden that has been on a 144 Hz screen for two days still grows" {
   set_time_limit(120s)
-  var world = opened()
+  var world = world_of(:cloud)
   world.step(2 * 24 * 3600, none)
   for _ in 0..5 * 144 { world.step(1.0 / 144.0, none) }
   expect world.paved().size > 24
@@ -271,7 +259,7 @@ type FrameRate = Int where 10 <= it <= 360
 
 test "a garden of any age keeps time at any frame rate" (days: Days, rate: FrameRate) {
   set_time_limit(120s)
-  var world = opened(shape: :open_water)
+  var world = world_of(:open_water)
   world.step(F32(days * 24 * 3600), none)
   before = world.time
   for _ in 0..rate { world.step(1 / F32(rate), none) }
@@ -279,13 +267,6 @@ test "a garden of any age keeps time at any frame rate" (days: Days, rate: Frame
 }
 
 // ## The puzzle
-
-// The page's first Cloud, at rest.
-pub fn rested_cloud(seed: Int) -> World {
-  var world = offered(:cloud, (720.0, 520.0), seed)
-  while world.phase == :growing { world.run(1) }
-  world
-}
 
 // The flag's x and y, its steps and its ways.
 fn World.figures(self) -> (Int, Int, Int, Text) {
@@ -315,7 +296,7 @@ test "the hardest square has only one way, and a tie goes to the north and then 
 }
 
 test "a puzzle puts out the lanterns, and then nothing grows, paints, floods or sets out" {
-  var world = opened()
+  var world = world_of(:cloud)
   world.send_lantern(Square { x: 4, y: 2 })
   world.start_puzzle()
   expect world.figures() == (-2, 2, 23, "1")
@@ -324,17 +305,17 @@ test "a puzzle puts out the lanterns, and then nothing grows, paints, floods or 
   world.paint(:water, vec2(20, 0), vec2(20, 0))
   for second in 0..70 {
     expect world.lanterns.is_empty()
-    world.run(1, pointer: Pointer { at: vec2(-33, 20), is_pulling: second >= 60 })
+    run(edit world, 1, pointer: Pointer { at: vec2(-33, 20), is_pulling: second >= 60 })
   }
 
   expect world.paved().size == 24 and world.ground == ground and not world.is_worked_on
   world.end_puzzle()
-  world.run(3)
+  run(edit world, 3)
   expect world.puzzle is none and world.paved().size > 24 and not world.is_worked_on
 }
 
 test "a tap whose lantern would stay at the gate changes nothing" {
-  var world = opened()
+  var world = world_of(:cloud)
   world.start_puzzle()
   expect not world.move_flag(Square { x: each(-2, -9), y: 1 })
   expect world.figures() == (-2, 2, 23, "1")
@@ -343,8 +324,8 @@ test "a tap whose lantern would stay at the gate changes nothing" {
 
 test "the flag returns to where it was tapped, with fresh figures, unless Hardest came after" {
   set_time_limit(120s)
-  var world = offered(:cloud, (720.0, 520.0), 1)
-  world.run(20)
+  var world = first_cloud(1)
+  run(edit world, 20)
   (gate, young, grown) = (Square { x: -2, y: 1 }, world.paved(), rested_cloud(1).paved())
   spot = young
       .map(it => it)
@@ -355,22 +336,16 @@ test "the flag returns to where it was tapped, with fresh figures, unless Hardes
   is_hardest = each(false, true)
   if is_hardest { world.choose_hardest() }
   world.end_puzzle()
-  while world.phase == :growing { world.run(1) }
+  run_to_rest(edit world)
   world.start_puzzle()
   (steps, ways) = walks_to(grown, gate, spot)
   expect world.figures()
     == if is_hardest { (-27, -8, 80, "1") } else { (spot.x, spot.y, steps, "{ways}") }
 }
 
-// The world that a link to this one's puzzle opens.
-fn World.by_link(self) -> World {
-  link = (@handout() else panic("a puzzle is set")).to_link()
-  World.open(Handout.from_link(link) else panic("it's sound"), 2)
-}
-
 test "a painted garden that's been pulled across the water opens as it was, and grows on" {
   set_time_limit(120s)
-  var world = opened(shape: :open_water)
+  var world = world_of(:open_water)
   world.paint(:land, vec2(-24, -6), vec2(-24, 8))
   world.paint(:land, vec2(14, -6), vec2(20, 8))
   world.paint(:water, vec2(18, 4), vec2(18, 4))
@@ -394,17 +369,15 @@ test "a painted garden that's been pulled across the water opens as it was, and 
   theirs.end_trial()
   theirs.end_puzzle()
   theirs.paint(:land, vec2(-24, 8), vec2(-24, 26))
-  theirs.run(10, pointer: Pointer { at: vec2(-24, 26), is_pulling: true })
+  run(edit theirs, 10, pointer: Pointer { at: vec2(-24, 26), is_pulling: true })
   expect theirs.paved().any(it => it.y > 20)
   expect theirs.garden?.maze.pile == 1500 - theirs.paved().size
 }
 
 // ## Undo
 
-fn World.pile(self) -> Int { @garden?.maze.pile else panic("it's planted") }
-
 test "Undo takes back one order, and leaves the lanterns and the mark of work" {
-  var world = opened()
+  var world = world_of(:cloud)
   expect not world.can_undo()
   for _ in 0..2 { world.order_stones() }
   world.send_lantern(Square { x: 4, y: 2 })
@@ -417,7 +390,7 @@ test "Undo takes back one order, and leaves the lanterns and the mark of work" {
 }
 
 test "an order can go back while the pile has 300 stones, and not with 299" {
-  (start, is_spent) = (opened(), each(false, true))
+  (start, is_spent) = (world_of(:cloud), each(false, true))
   stones = if is_spent { 32 } else { 33 }
   var garden = Garden.plant(start.ground, Square { x: -2, y: 1 }, stones) else panic("there's room")
   garden.deliver(300)
@@ -431,22 +404,22 @@ test "an order can go back while the pile has 300 stones, and not with 299" {
 test "a maze that was out of stones is so again after Undo, unless it has laid some of them" {
   set_time_limit(120s)
   var world = World(:cloud, vec2(48, 36), 1)
-  world.run(150)
+  run(edit world, 150)
   pile = world.pile()
   world.order_stones()
   world.undo()
-  world.run(10)
+  run(edit world, 10)
   expect world.phase == :out_of_stones and world.pile() == pile
 
   world.order_stones()
-  world.run(3)
+  run(edit world, 3)
   expect not world.can_undo()
   world.undo()
   expect world.pile() + world.paved().size == 1800
 }
 
 test "Undo waits for the end of a trial or a puzzle" {
-  var world = opened()
+  var world = world_of(:cloud)
   world.order_stones()
   if each(true, false) { world.start_trial() } else { world.start_puzzle() }
   world.undo()
@@ -457,15 +430,13 @@ test "Undo waits for the end of a trial or a puzzle" {
   expect world.pile() == 1476
 }
 
-fn World.land(self) -> Int { @ground.is_land.count(it => it) }
-
 fn World.dab(edit self, brush: Brush, x: F32, y: F32) {
   @paint(brush, vec2(x, y), vec2(x, y))
   @end_stroke()
 }
 
 test "Undo takes back one dab, and leaves what the dab before it covered too" {
-  var world = opened(shape: :open_water)
+  var world = world_of(:open_water)
   expect not world.can_undo()
   world.dab(:land, 0, 0)
   first = copy world.ground
@@ -479,7 +450,7 @@ test "Undo takes back one dab, and leaves what the dab before it covered too" {
 }
 
 test "Undo passes over a dab that changed nothing, and makes no lawn of what was water" {
-  var world = opened(shape: :open_water)
+  var world = world_of(:open_water)
   world.dab(:land, 0, 0)
   first = copy world.ground
   world.dab(:water, 7, 0)
@@ -490,14 +461,14 @@ test "Undo passes over a dab that changed nothing, and makes no lawn of what was
 }
 
 test "Undo does nothing in the middle of a stroke, and then takes back all of it" {
-  var world = opened(shape: :open_water)
+  var world = world_of(:open_water)
   world.dab(:land, 0, -5)
   first = copy world.ground
   world.start_stroke()
   expect not world.can_undo()
   world.paint(:land, vec2(-20, 0), vec2(0, -10))
   land = world.land()
-  world.run(2)
+  run(edit world, 2)
   world.undo()
   expect world.land() == land > 177
   world.paint(each(Brush.land, Brush.water), vec2(-10, -5), vec2(20, 0))
@@ -514,7 +485,7 @@ test "Undo takes back the later of a dab and an order, however long ago" {
   if is_dab_last { world.order_stones() }
   world.dab(:land, -34, 22)
   if not is_dab_last { world.order_stones() }
-  world.run(60)
+  run(edit world, 60)
   for _ in 0..2 {
     world.undo()
     expect (world.land(), world.pile()) == if is_dab_last { (2214, 1028) } else { (2391, 728) }
@@ -522,7 +493,7 @@ test "Undo takes back the later of a dab and an order, however long ago" {
 }
 
 test "Undo takes back the whole of a stroke that had an order in the middle of it" {
-  var world = opened()
+  var world = world_of(:cloud)
   ground = copy world.ground
   world.paint(:land, vec2(-34, 22), vec2(-34, 22))
   world.order_stones()
@@ -532,39 +503,39 @@ test "Undo takes back the whole of a stroke that had an order in the middle of i
 }
 
 test "an entrance that's planted in the middle of a stroke leaves none of it to undo" {
-  var world = slanting(Square { x: -16, y: 9 })
+  var world = painted(Square { x: -16, y: 9 })
   world.end_stroke()
   expect not world.can_undo()
 }
 
 test "Undo leaves the lawn that the maze has grown onto, so its link is still sound" {
-  var world = opened(shape: :open_water)
+  var world = world_of(:open_water)
   world.dab(:land, -13, 9)
   islet = copy world.ground.is_land
   expect world.plant(Square { x: -16, y: 9 })
   world.paint(:land, vec2(-14, 10), vec2(14, -12))
   world.end_stroke()
   painted = List.filled_by(islet.size, index => world.ground.is_land[index] and not islet[index])
-  world.run(each(0, 5))
+  run(edit world, each(0, 5))
 
   // The gardener may have widened the shore meanwhile, which was no part of the stroke.
   (paved, land, widened) = (world.paved(), world.land(), copy world.ground.is_land)
   world.undo()
-  garden = world.garden else panic("it's planted")
+  garden = garden_of(world)
   expect world.paved() == paved and world.land() < land
   for index, is_land in world.ground.is_land {
     expect is_land
       == if painted[index] { garden.stands_on(island.square_at(index)) } else { widened[index] }
   }
 
-  world.run(5)
+  run(edit world, 5)
   expect world.phase == :grown
   world.start_puzzle()
   expect world.by_link().ground == world.ground and not world.by_link().can_undo()
 }
 
 test "Undo is disabled once the maze stands on all that was painted, and reaches no farther back" {
-  var world = opened()
+  var world = world_of(:cloud)
   world.dab(:water, 8, 0)
   world.order_stones()
   world.dab(:land, 8, 0)
@@ -580,40 +551,40 @@ test "Undo is disabled once the maze stands on all that was painted, and reaches
 }
 
 test "Undo leaves the land that the gardener raised for a hold" {
-  var world = opened()
+  var world = world_of(:cloud)
   world.dab(:land, 34, 22)
   (painted, at) = (world.land(), vec2(-38, -24))
-  world.run(8, pointer: Pointer { at, is_pulling: true })
+  run(edit world, 8, pointer: Pointer { at, is_pulling: true })
   raised = world.land() - painted
   world.undo()
-  expect raised > 0 and world.land() == opened().land() + raised
+  expect raised > 0 and world.land() == world_of(:cloud).land() + raised
 }
 
 test "after Undo, a maze that had rested grows onto the lawn that comes back" {
   set_time_limit(120s)
-  var world = opened()
+  var world = world_of(:cloud)
   for y in -20..=20 by 4 { world.paint(:water, vec2(12, F32(y)), vec2(32, F32(y))) }
   world.end_stroke()
-  while world.phase == :growing { world.run(1) }
+  run_to_rest(edit world)
   expect not world.paved().any(it => it.x > 14)
   world.undo()
-  world.run(10)
+  run(edit world, 10)
   expect world.paved().any(it => it.x > 14)
 }
 
 test "a stroke that fills the lake goes back, from round a maze that has used its whole pile" {
   set_time_limit(120s)
-  var world = opened(shape: :open_water)
+  var world = world_of(:open_water)
   world.dab(:land, -45, -33)
   islet = copy world.ground.is_land
   expect world.plant(Square { x: -48, y: -35 })
   for y in -44..=44 by 4 { world.paint(:land, vec2(-60, F32(y)), vec2(60, F32(y))) }
   world.end_stroke()
   expect world.land() == 105 * 81
-  while world.phase == :growing { world.run(1) }
+  run_to_rest(edit world)
   expect world.phase == :out_of_stones
   world.undo()
-  garden = world.garden else panic("it's planted")
+  garden = garden_of(world)
   for index, is_land in world.ground.is_land {
     expect is_land == (islet[index] or garden.stands_on(island.square_at(index)))
   }

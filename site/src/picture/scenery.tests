@@ -1,15 +1,8 @@
 import ../rules/grid { Step }
+import ../testing/worlds { garden_of, painted, run, world_of }
 import ../world { Pointer, World }
 import ./glows { Glow }
 import ./journeys
-
-// An island that's one stroke of the brush.
-fn painted(from: Vec2, to: Vec2, entrance: Square, seed: Int) -> World {
-  var world = World(:open_water, vec2(30, 20), seed)
-  world.paint(:land, from, to)
-  expect world.plant(entrance)
-  world
-}
 
 fn trees_in(world: World) -> List<Figure> { Scene.of(world).figures.filter(it => it.kind == :tree) }
 
@@ -20,7 +13,7 @@ fn overlaps(figure: Figure, at: Vec2, reach: F32) -> Bool {
 }
 
 fn covered_paths(world: World) -> List<Square> {
-  (garden, trees) = (world.garden else panic("it's planted"), trees_in(world))
+  (garden, trees) = (garden_of(world), trees_in(world))
   garden.loops
     .flat_map(it => it.path())
     .filter(square => world.tiles.at(square).paved_at <= world.time)
@@ -28,8 +21,8 @@ fn covered_paths(world: World) -> List<Square> {
 }
 
 test "a tree on the south shore doesn't hide the path behind it" {
-  var world = painted(vec2(-14, 10), vec2(14, -12), Square { x: each(-16, -14), y: 9 }, 1)
-  for _ in 0..600 { world.step(0.1, none) }
+  var world = painted(Square { x: each(-16, -14), y: 9 })
+  run(edit world, 60)
   expect covered_paths(world) == []
 }
 
@@ -56,7 +49,7 @@ test "no tree covers a finished path or an arrow, on any island, as the maze gro
 ) {
   set_time_limit(120s)
   at = vec2(F32(x), F32(y))
-  var world = painted(vec2(-8, 4), at, Square { x: -10, y: 5 }, seed)
+  var world = painted(Square { x: -10, y: 5 }, from: vec2(-8, 4), to: at, seed: seed)
   for frame in 0..150 {
     world.step(0.1, Pointer { at, is_pulling })
     if frame % 5 == 0 { expect covered_paths(world) == [] }
@@ -73,10 +66,10 @@ test "no tree covers a finished path or an arrow, on any island, as the maze gro
 }
 
 test "trees on the open lawn stay as they are" {
-  var world = World(:cloud, vec2(30, 20), 1)
+  var world = world_of(:cloud)
   before = trees_in(world)
-  for _ in 0..200 { world.step(0.1, none) }
-  (garden, after) = (world.garden else panic("it's planted"), trees_in(world))
+  run(edit world, 20)
+  (garden, after) = (garden_of(world), trees_in(world))
   in_the_open = before.filter(
     tree => not garden.maze.survey.paved.any(it => overlaps(tree, middle_of(it), 2.5))
   )

@@ -1,27 +1,18 @@
 import shading { vec2 }
-import ../garden/island
 import ../garden/loops { Loop }
 import ../garden/shapes { Shape }
 import ../rules/maze { Refusal }
-import ../world { World, rested_cloud }
-
-fn handout_of(take world: World) -> Handout {
-  world.start_puzzle()
-  world.handout() else panic("a puzzle is set")
+import ../testing/blueprints {
+  fair_wing, islet, laid_out, sound_blueprint, treadmill, unsound_blueprints, whirlpool, with_land,
 }
-
-// The garden of seed 1, with one order of stones and its flag on (-10, -18).
-pub fn sound_blueprint() -> Blueprint {
-  var world = rested_cloud(1)
-  world.order_stones()
-  Blueprint { ..handout_of(world).blueprint(), flag: Square { x: -10, y: -18 } }
-}
+import ../testing/worlds { garden_of, handout_of, rested_cloud, run_to_rest }
+import ../world { World }
 
 fn opened(blueprint: Blueprint) -> Handout? { Handout.from_link(link.write(blueprint)) }
 
 test "a link opens with the same island, paths, pile, loops and flag" {
   set_time_limit(120s)
-  (garden, blueprint) = (rested_cloud(1).garden else panic("it's planted"), sound_blueprint())
+  (garden, blueprint) = (garden_of(rested_cloud(1)), sound_blueprint())
   handout = opened(blueprint) else panic("it's sound")
   expect handout.garden.maze.survey.paved == garden.maze.survey.paved
   expect (handout.garden.maze.pile, handout.garden.loops.size) == (1028, 101)
@@ -32,28 +23,11 @@ test "a link opens with the same island, paths, pile, loops and flag" {
 test "the link of a ready-made garden is short, even in the largest window" {
   set_time_limit(1200s)
   var world = World(each(Shape.cloud, Shape.heart, Shape.atoll), vec2(48, 36), each(1, 2))
-  while world.phase == :growing { world.step(0.1, none) }
+  run_to_rest(edit world)
   expect handout_of(world).to_link().size < 1800
 }
 
 // ## Unsound gardens
-
-// A garden of these loops and the first, on a broad island, with stones that add up.
-fn laid_out(added: [Loop]) -> Blueprint {
-  loops = [Loop { left: -2, top: -2, right: 4, bottom: 4 }] + added
-  Blueprint {
-    gate: Square { x: -2, y: 1 },
-    flag: Square { x: 4, y: 2 },
-    pile: 1500 - Set.of(loops.flat_map(it => it.path())).size,
-    loops,
-    land: Island(_ => true).is_land,
-  }
-}
-
-const fair_wing = Loop { left: -6, top: -2, right: -2, bottom: 4 }
-const whirlpool = Loop { left: 4, top: -2, right: 6, bottom: 0 }
-const treadmill = Loop { left: -4, top: 0, right: -2, bottom: 4 }
-const islet = Loop { left: 10, top: 10, right: 12, bottom: 12 }
 
 fn add_to_first(added: Loop) {
   var garden = (opened(laid_out([])) else panic("one loop is sound")).garden
@@ -64,25 +38,6 @@ expect add_to_first(fair_wing) succeeds
 expect add_to_first(whirlpool) fails Refusal.trap(_)
 expect add_to_first(treadmill) fails Refusal.trap(_)
 expect add_to_first(islet) fails Refusal.out_of_reach(_)
-
-fn with_land(blueprint: Blueprint, x: Int, y: Int, is_land: Bool) -> Blueprint {
-  var land = copy blueprint.land
-  land[island.index_of(Square { x, y }) else panic("it's on the lake")] = is_land
-  Blueprint { ..blueprint, land }
-}
-
-// Each is well formed, and breaks one rule.
-pub fn unsound_blueprints() -> List<Blueprint> {
-  sound = laid_out([fair_wing])
-  [
-    laid_out([whirlpool]),
-    laid_out([islet]),
-    Blueprint { ..sound, pile: sound.pile + 1 },
-    with_land(sound, 4, 0, false),
-    Blueprint { ..sound, flag: Square { x: 3, y: 1 } },
-    Blueprint { ..sound, flag: sound.gate },
-  ]
-}
 
 test "a garden that breaks any rule of the maze, the stones or the flag isn't opened" {
   sound = laid_out([fair_wing])

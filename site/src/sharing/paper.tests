@@ -1,26 +1,10 @@
+import ../testing/sheets { outline_in, squares_in }
+import ../testing/worlds { garden_of, rested_cloud }
 import ../walkers/lanterns { Lantern }
-import ../world { rested_cloud }
-
-fn grown(seed: Int) -> Garden { rested_cloud(seed).garden else panic("it's planted") }
-
-// The outline of the shape that has this id.
-fn outline_in(svg: Str, id: Str) -> Text {
-  (_, some(element)) = svg.cut_text(`id="` + id + `"`) else panic("there's such a shape")
-  (_, some(rest)) = element.cut_text(` d="`) else panic("it has an outline")
-  rest.cut('"').0
-}
-
-// Each piece of a shape begins at the middle of its square.
-pub fn squares_in(svg: Str, id: Str) -> List<Square> {
-  outline_in(svg, id).split('M').list()[1..].map(piece => {
-    [x, y] = piece.cut('m').0.words().list() else panic("it's a point")
-    Square { x: x.to_int() else panic("it's whole"), y: y.to_int() else panic("it's whole") }
-  })
-}
 
 test "a sheet has each square of path once, the gate, the flag and the instructions" {
   set_time_limit(120s)
-  garden = grown(5)
+  garden = garden_of(rested_cloud(5))
   svg = sheet(garden, Square { x: 16, y: 13 })
   for id in ["paths", "walls"] {
     expect squares_in(svg, id).size == 666
@@ -36,7 +20,7 @@ test "a sheet has each square of path once, the gate, the flag and the instructi
 
 test "moving the flag changes nothing else on a sheet, so it has no trace of a route" {
   set_time_limit(120s)
-  garden = grown(5)
+  garden = garden_of(rested_cloud(5))
   (far, near) = (sheet(garden, Square { x: 16, y: 13 }), sheet(garden, Square { x: -2, y: 0 }))
   moved = far
     .replace(outline_in(far, "flag"), outline_in(near, "flag"))
@@ -76,7 +60,7 @@ fn arrowheads_on(svg: Str, x: Int, y: Int) -> List<(Str, Str)> {
 
 test "an answer is the sheet and more, and shows both passes of a path that's walked both ways" {
   set_time_limit(120s)
-  (garden, flag) = (grown(5), Square { x: 16, y: 13 })
+  (garden, flag) = (garden_of(rested_cloud(5)), Square { x: 16, y: 13 })
   svg = answer(garden, flag, "A caption.")
   expect sheet(garden, flag).lines().all(line => line.is_empty() or svg.lines().has(line))
   expect svg.contains(">A caption.<")
@@ -98,7 +82,7 @@ fn touch(a: [Point], b: [Point]) -> Bool {
 
 test "an answer's line follows the lantern, and only touches itself to cross by a bridge" {
   set_time_limit(120s)
-  garden = grown(each(1, 5))
+  garden = garden_of(rested_cloud(each(1, 5)))
   var crossings = 0
   for i, flag in garden.maze.survey.paved.map(it => it) {
     if i % 7 != 1 { continue }
