@@ -2,9 +2,10 @@
 import random
 import shading { vec2 }
 import test_tabs { BrowserTab, wait }
-import ./app { choose_garden, figure, question, stones_in }
-import ./puzzles { open_at, paste_address, press, refusal }
 import ./testing/blueprints { rested_link }
+import ./testing/tabs {
+  choose_garden, figure, open_page, paste_address, press, question, refusal, stones_in,
+}
 import ./testing/worlds { handout_of }
 import ./world { World }
 
@@ -12,12 +13,6 @@ with test_tabs
 
 // The rested Cloud with 728 stones in its pile, and after an order, with 1,028.
 fn two_addresses() -> (Text, Text) { ("/#{rested_link()}", "/#{rested_link(pile: 1028)}") }
-
-fn open_and_order(address: Str) -> BrowserTab {
-  tab = open_at(address)
-  for label in ["Leave", "Back", "More stones"] { press(tab, label) }
-  tab
-}
 
 // The pile of the link that a reload opens in Try it.
 fn pile_after_reload(tab: BrowserTab) -> Int {
@@ -30,7 +25,8 @@ fn pile_after_reload(tab: BrowserTab) -> Int {
 test "a link that's declined or refused puts the address back" {
   set_time_limit(1200s)
   ((first, second), is_sound) = (two_addresses(), each(true, false))
-  tab = open_and_order(first)
+  tab = open_page(first)
+  for label in ["Leave", "Back", "More stones"] { press(tab, label) }
   paste_address(tab, if is_sound { second } else { second.first_bytes(second.size - 1) })
   expect (tab.is_visible(question), tab.is_visible(refusal)) == (is_sound, not is_sound)
   if is_sound { press(tab, "Keep this one") }
@@ -41,7 +37,8 @@ test "a link that's declined or refused puts the address back" {
 test "pasting the garden's own link asks, and then opens it afresh" {
   set_time_limit(1200s)
   (address, _) = two_addresses()
-  tab = open_and_order(address)
+  tab = open_page(address)
+  for label in ["Leave", "Back", "More stones"] { press(tab, label) }
   paste_address(tab, address)
   expect tab.is_visible(question)
   press(tab, "Start over")
@@ -50,7 +47,7 @@ test "pasting the garden's own link asks, and then opens it afresh" {
 
 test "after two pastes, the question is about the later sound link" {
   set_time_limit(1200s)
-  ((first, second), tab) = (two_addresses(), open_at("/"))
+  ((first, second), tab) = (two_addresses(), open_page("/"))
   press(tab, "More stones")
   for address in each([first, second], [second, "/#nonsense"]) { paste_address(tab, address) }
   if each(true, false) {
@@ -65,7 +62,7 @@ test "after two pastes, the question is about the later sound link" {
 
 test "the browser's Back leaves a link's garden and its address, and New garden takes both" {
   set_time_limit(1200s)
-  ((address, _), tab) = (two_addresses(), open_at("/"))
+  ((address, _), tab) = (two_addresses(), open_page("/"))
   paste_address(tab, address)
   tab.back()
   wait(300ms)
@@ -77,7 +74,7 @@ test "the browser's Back leaves a link's garden and its address, and New garden 
 }
 
 test "a broken link still gives a Cloud in place of an untouched garden that had no link" {
-  tab = open_at("/?seed=1")
+  tab = open_page("/?seed=1")
   choose_garden(tab, "Open water")
   paste_address(tab, "/?seed=1#nonsense")
   expect figure(tab, "paved") == 24 and tab.address() == "/?seed=1"
@@ -196,7 +193,7 @@ test "whenever no question is open, the address holds the open garden's link, or
   var rng = random.new(each(0..12))
   origin = Link.all.get(rng.below(3))
   address = origin?.address() else "/"
-  var visit = Visit { tab: open_at(address), history: [address], origin }
+  var visit = Visit { tab: open_page(address), history: [address], origin }
   for _ in 0..40 {
     visit.perform(moves[rng.below(moves.size)])
     expect stones_in(visit.tab) == 1500 + 300 * ((visit.origin?.orders else 0) + visit.orders)

@@ -1,10 +1,13 @@
 import shading
-import test_tabs { BrowserTab, TestColor, becomes_true, css, open_blank_tab, open_tab, role, wait }
+import test_tabs { BrowserTab, TestColor, becomes_true, css, open_tab, role, wait }
 import ./picture/props
 import ./picture/scene { Scene }
-import ./rules/grid { Pose, Step }
-import ./rules/maze { Maze }
+import ./rules/grid { Step }
 import ./rules/survey { Survey }
+import ./testing/tabs {
+  advice_in, arrow_key, ask_by_keys, choose_garden, chosen_tool, figure, open_page, question,
+  steer_along, stones_in,
+}
 import ./testing/worlds { first_cloud, painted, run }
 import ./walkers/walk { Walk }
 
@@ -12,19 +15,6 @@ with test_tabs
 
 // This seed soon grows a court of every kind, which not all of them do.
 const test_seed = 6
-
-// In a window of this size, a square is ten pixels wide. The entrance is at (-2, 1), on a loop
-// whose corners are (-2, -2) and (4, 4).
-pub fn open_garden(seed: Int = test_seed) -> BrowserTab {
-  tab = open_blank_tab()
-  tab.add_gpu()
-  tab.resize(720, 520)
-  tab.visit("/?seed={seed}")
-  tab.set_frame_rate(10)
-  tab.set_gpu_drawing(false)
-  wait(300ms)
-  tab
-}
 
 // Lets time pass, and draws only the last frame.
 pub fn look_after(tab: BrowserTab, time: Duration) {
@@ -48,20 +38,6 @@ pub fn tap_at(tab: BrowserTab, x: F64, y: F64) {
   tab.pointer_up()
 }
 
-pub fn figure(tab: BrowserTab, id: Str) -> Int {
-  tab.texts(css("#{id}"))[0].replace(",", "").to_int() else panic("it's a number")
-}
-
-pub fn advice_in(tab: BrowserTab) -> Text { tab.texts(css("#advice"))[0] }
-
-fn open_water() -> BrowserTab {
-  tab = open_garden()
-  tab.click("New garden")
-  tab.click("Open water")
-  wait(200ms)
-  tab
-}
-
 // Starts the page's garden again, and returns a twin that says where things ought to be drawn.
 fn restart(tab: BrowserTab) -> World {
   tab.click("New garden")
@@ -81,14 +57,13 @@ fn look_when(tab: BrowserTab, edit twin: World, is_ready: fn(World) -> Bool) {
 }
 
 // An island that has room for just the first loop, so that every route is known.
-fn open_one_loop() -> BrowserTab {
-  tab = open_water()
+fn plant_one_loop(tab: BrowserTab) {
+  choose_garden(tab, "Open water")
   tap_at(tab, 1.0, 1.0)
   tab.click("Entrance")
   tap_at(tab, -2.0, 1.0)
   wait(2s)
   expect figure(tab, "loops") == 1
-  tab
 }
 
 fn is_fiery(color: TestColor) -> Bool { color.r > 200 and color.g < 185 and color.b < 125 }
@@ -107,7 +82,7 @@ pub fn ground_at(tab: BrowserTab, x: F64, y: F64) -> Ground {
 
 test "the first loop is paved on an island's lawn, and hedges grow beside it" {
   set_time_limit(1200s)
-  tab = open_garden()
+  tab = open_page("/?seed=6", has_gpu: true)
   look_after(tab, 100ms)
   expect ground_at(tab, 30.0, -23.0) == :water
   expect ground_at(tab, 20.0, 0.0) == :lawn
@@ -120,7 +95,7 @@ test "the first loop is paved on an island's lawn, and hedges grow beside it" {
 
 test "the garden outlasts the loss of the GPU" {
   set_time_limit(1200s)
-  tab = open_garden()
+  tab = open_page("/?seed=6", has_gpu: true)
   wait(4s)
   tab.lose_gpu(missing_for: 1s)
   look_after(tab, 4s)
@@ -134,7 +109,8 @@ test "a browser with no GPU is told what it needs" {
 
 test "a person paints an island, floods part of it, and plants an entrance" {
   set_time_limit(1200s)
-  tab = open_water()
+  tab = open_page("/?seed=6", has_gpu: true)
+  choose_garden(tab, "Open water")
   expect tab.has_text(css("#advice"), "Paint an island.")
   point_at(tab, -15.0, 0.0)
   tab.pointer_down()
@@ -159,7 +135,7 @@ test "a person paints an island, floods part of it, and plants an entrance" {
 
 test "holding the pointer pulls the maze out over the lake" {
   set_time_limit(1200s)
-  tab = open_garden()
+  tab = open_page("/?seed=6", has_gpu: true)
   point_at(tab, -31.0, -21.0)
   look_after(tab, 100ms)
   expect ground_at(tab, -30.0, -20.0) == :water
@@ -170,7 +146,7 @@ test "holding the pointer pulls the maze out over the lake" {
 
 test "the wheel zooms in" {
   set_time_limit(1200s)
-  tab = open_garden()
+  tab = open_page("/?seed=6", has_gpu: true)
   for _ in 0..4 { tab.scroll_by(css("canvas"), 0.0, -100.0) }
   look_after(tab, 100ms)
   expect ground_at(tab, 30.0, -23.0) == :lawn
@@ -205,7 +181,8 @@ const east_side =
 
 test "a pinch zooms about the fingers and sends no lantern, and the next tap finds what's under it" {
   set_time_limit(1200s)
-  tab = open_one_loop()
+  tab = open_page("/?seed=6", has_gpu: true)
+  plant_one_loop(tab)
 
   // This doubles each distance from (10, 0).
   slide_fingers(tab, [(5.0, 0.0), (15.0, 0.0)], [(0.0, 0.0), (20.0, 0.0)])
@@ -218,7 +195,8 @@ test "a pinch zooms about the fingers and sends no lantern, and the next tap fin
 
 test "two fingers pan and send no lantern, and the picture and the next tap both follow" {
   set_time_limit(1200s)
-  tab = open_one_loop()
+  tab = open_page("/?seed=6", has_gpu: true)
+  plant_one_loop(tab)
   slide_fingers(tab, [(-10.0, 0.0), (10.0, 0.0)], [(5.0, 6.0), (25.0, 6.0)])
   look_after(tab, 2s)
   expect tab.texts(css("#caption")) == []
@@ -229,7 +207,8 @@ test "two fingers pan and send no lantern, and the picture and the next tap both
 
 test "a pinch paints nothing, and a finger that taps after it does" {
   set_time_limit(1200s)
-  tab = open_water()
+  tab = open_page("/?seed=6", has_gpu: true)
+  choose_garden(tab, "Open water")
 
   // This halves each distance from (0, 0).
   slide_fingers(tab, [(-20.0, 0.0), (20.0, 0.0)], [(-10.0, 0.0), (10.0, 0.0)])
@@ -240,7 +219,8 @@ test "a pinch paints nothing, and a finger that taps after it does" {
 
 test "the right button and a touch that's interrupted send no lantern, and the next tap does" {
   set_time_limit(1200s)
-  tab = open_one_loop()
+  tab = open_page("/?seed=6", has_gpu: true)
+  plant_one_loop(tab)
   point_at(tab, 1.0, -2.0)
   tab.right_click(css("canvas"))
   tab.finger_down(css("canvas"), 370.0, 240.0)
@@ -264,7 +244,8 @@ test "the stones that are laid and the pile add up to what was delivered" {
 
 test "a lantern goes all the way round to the spot behind the gate, and leaves a ribbon" {
   set_time_limit(1200s)
-  tab = open_one_loop()
+  tab = open_page("/?seed=6", has_gpu: true)
+  plant_one_loop(tab)
   tap_at(tab, -2.0, 3.0)
   look_after(tab, 1500ms)
   expect tab.texts(css("#caption"))
@@ -280,7 +261,8 @@ test "a lantern goes all the way round to the spot behind the gate, and leaves a
 
 test "the gate stands at the entrance, with a fountain in the first loop" {
   set_time_limit(1200s)
-  tab = open_one_loop()
+  tab = open_page("/?seed=6", has_gpu: true)
+  plant_one_loop(tab)
   look_after(tab, 2s)
   expect is_fiery(color_of(tab, -2.65, 0.5)) and is_fiery(color_of(tab, -1.4, 0.5))
   expect ground_at(tab, 1.7, 1.3) == :water
@@ -288,7 +270,7 @@ test "the gate stands at the entrance, with a fountain in the first loop" {
 
 test "trees blossom on the lawn" {
   set_time_limit(1200s)
-  tab = open_garden()
+  tab = open_page("/?seed=6", has_gpu: true)
   look_after(tab, 100ms)
   scene = Scene.of(first_cloud(0))
   cherries = scene.figures.filter(it => it.kind == :tree and it.color.b > 0.4)
@@ -299,7 +281,7 @@ test "trees blossom on the lawn" {
 
 test "stones fly from the pile on the barge" {
   set_time_limit(1200s)
-  tab = open_garden()
+  tab = open_page("/?seed=6", has_gpu: true)
   var twin = restart(tab)
   look_when(tab, edit twin, it => it.time > 0.45)
   stack = twin.works.barge.to_f64()
@@ -312,7 +294,7 @@ test "stones fly from the pile on the barge" {
 
 test "a loop that would make a trap is crossed out in red, and counted" {
   set_time_limit(1200s)
-  tab = open_garden()
+  tab = open_page("/?seed=6", has_gpu: true)
   var twin = restart(tab)
   look_when(tab, edit twin, it => it.works.rejection is not none)
   trap = twin.works.rejection?.trap else panic("there's a rejection")
@@ -322,7 +304,7 @@ test "a loop that would make a trap is crossed out in red, and counted" {
 
 test "a visitor walks the paths" {
   set_time_limit(1200s)
-  tab = open_garden()
+  tab = open_page("/?seed=6", has_gpu: true)
   var twin = restart(tab)
   look_when(tab, edit twin, it => it.crowd.visitors.any(visitor => visitor.walk.along > 5))
   person = Scene.of(twin).figures.first_where(it => it.kind == :person) else panic("there's one")
@@ -335,7 +317,7 @@ test "a visitor walks the paths" {
 
 test "the larger loops are planted with flowers and topiary" {
   set_time_limit(1200s)
-  tab = open_garden()
+  tab = open_page("/?seed=6", has_gpu: true)
   var twin = restart(tab)
   look_when(
     tab,
@@ -361,7 +343,7 @@ fn grown(twin: World, kind: props.Kind) -> props.Prop? {
 
 test "night falls, and brings out fireflies and floating candles" {
   set_time_limit(1200s)
-  tab = open_garden()
+  tab = open_page("/?seed=6", has_gpu: true)
   var twin = restart(tab)
   look_when(tab, edit twin, it => it.time > 60)
   expect color_of(tab, -34.0, 24.0).g < 60
@@ -383,7 +365,7 @@ test "night falls, and brings out fireflies and floating candles" {
 
 test "a person solves a trial with the keys and the buttons, and isn't allowed to turn left" {
   set_time_limit(1200s)
-  tab = open_garden()
+  tab = open_page("/?seed=6", has_gpu: true)
   var twin = restart(tab)
   run(edit twin, 5)
   wait(5s)
@@ -425,7 +407,7 @@ fn plant_slanting_island(tab: BrowserTab, x: Int) {
 
 test "the cherry trees on the south shore leave the path behind them in view" {
   set_time_limit(1200s)
-  tab = open_garden(seed: 1)
+  tab = open_page("/?seed=1", has_gpu: true)
   plant_slanting_island(tab, -16)
   look_after(tab, 3s)
   for x in -16..=-10 { expect ground_at(tab, F64(x), 12.0) == :stone }
@@ -457,7 +439,7 @@ fn steer_both(tab: BrowserTab, edit twin: World, steps: [Step]) {
 
 test "after a wrong turn beside the gate, the page goes on and the lantern can still be reached" {
   set_time_limit(1200s)
-  tab = open_garden(seed: 1)
+  tab = open_page("/?seed=1", has_gpu: true)
   var twin = try_slanting_island(tab, each(-14, -16))
   steer_both(tab, edit twin, [:right, :right, :straight])
   wait(100ms)
@@ -475,7 +457,7 @@ test "after a wrong turn beside the gate, the page goes on and the lantern can s
 
 test "left alone, the opening garden comes to rest with 772 stones laid" {
   set_time_limit(1200s)
-  tab = open_garden(seed: 1)
+  tab = open_page("/?seed=1", has_gpu: true)
   wait(150s)
   expect advice_in(tab) == "The gardener is resting. Paint more lawn, or hold to pull the maze."
   expect (figure(tab, "paved"), figure(tab, "pile")) == (772, 728)
@@ -483,7 +465,7 @@ test "left alone, the opening garden comes to rest with 772 stones laid" {
 
 test "a maze that rests beside a meadow says that the gardener can't reach it" {
   set_time_limit(1200s)
-  tab = open_garden(seed: 5)
+  tab = open_page("/?seed=5", has_gpu: true)
   wait(150s)
   expect figure(tab, "paved") == 666
   expect advice_in(tab)
@@ -492,7 +474,7 @@ test "a maze that rests beside a meadow says that the gardener can't reach it" {
 
 test "a hold that the maze can't get any nearer to is told so, until it's let go" {
   set_time_limit(1200s)
-  tab = open_garden(seed: 1)
+  tab = open_page("/?seed=1", has_gpu: true)
   wait(150s)
   for _ in 0..5 { tab.click("More stones") }
 
@@ -508,33 +490,8 @@ test "a hold that the maze can't get any nearer to is told so, until it's let go
   expect advice_in(tab) == "The gardener is resting. Paint more lawn, or hold to pull the maze."
 }
 
-// Makes each choice on a route, with the keys and the buttons by turns.
-pub fn steer_along(tab: BrowserTab, maze: Maze, route: [Pose]) {
-  choices = List
-    .filled_by(route.size - 1, i => (route[i], route[i + 1]))
-    .filter(it => maze.open_steps(it.0).size == 2)
-  for i, (from, to) in choices {
-    if i % 2 == 0 {
-      tab.press(arrow_key(to.heading))
-    } else {
-      tab.click(if to.heading == from.heading { "Straight on" } else { "Turn right" })
-    }
-  }
-}
-
-table arrow_key(heading: Heading) -> Str {
-  :north => "up"
-  :east  => "right"
-  :south => "down"
-  :west  => "left"
-}
-
 test "the controls fit a phone, and a finger can send a lantern" {
-  tab = open_blank_tab()
-  tab.add_touch_screen()
-  tab.resize(360, 700)
-  tab.visit("/")
-  wait(200ms)
+  tab = open_page("/", width: 360, height: 700, has_touch_screen: true)
   for part in [css(".toolbar"), css(".tally")] {
     box = tab.bounding_box(part)
     expect box.x >= 0.0 and box.x + box.width <= 360.0
@@ -546,10 +503,7 @@ test "the controls fit a phone, and a finger can send a lantern" {
 }
 
 test "New garden fits on a phone that's 320 pixels wide" {
-  tab = open_blank_tab()
-  tab.resize(320, 568)
-  tab.visit("/")
-  wait(200ms)
+  tab = open_page("/", width: 320, height: 568)
   box = tab.bounding_box("New garden")
   expect box.x + box.width <= 320.0
 }
@@ -569,11 +523,8 @@ fn expect_buttons_to_fit(tab: BrowserTab, width: Int) {
 // The style sheet changes above 319, 400, 600 and 820 pixels.
 test "every button of every toolbar fits, from the smallest phone up" {
   set_time_limit(1200s)
-  tab = open_blank_tab()
-  tab.add_touch_screen()
   width = each(280, 320, 360, 401, 601, 821)
-  tab.resize(width, 600)
-  tab.visit("/")
+  tab = open_page("/", width: width, height: 600, has_touch_screen: true)
   expect_buttons_to_fit(tab, width)
   tally = tab.bounding_box(css(".tally"))
   expect tally.x >= 0.0 and tally.x + tally.width <= F64(width)
@@ -593,21 +544,9 @@ test "every button of every toolbar fits, from the smallest phone up" {
 
 // ## Asking before a garden is lost
 
-pub const question = "Start a new garden? This one will be lost."
-
-pub fn choose_garden(tab: BrowserTab, shape: Str) {
-  tab.click("New garden")
-  tab.click(shape)
-  wait(100ms)
-}
-
-pub fn chosen_tool(tab: BrowserTab) -> List<Text> { tab.texts(css(`[aria-pressed="true"]`)) }
-
-pub fn stones_in(tab: BrowserTab) -> Int { figure(tab, "pile") + figure(tab, "paved") }
-
 test "a garden that was only looked at and played in is replaced at once" {
   set_time_limit(1200s)
-  tab = open_garden()
+  tab = open_page("/?seed=6", has_gpu: true)
   point_at(tab, 10.0, 5.0)
   wait(3s)
   tap_at(tab, 4.0, 2.0)
@@ -622,7 +561,7 @@ test "a garden that was only looked at and played in is replaced at once" {
 
 test "a garden that was worked on is kept, until Start over is pressed" {
   set_time_limit(1200s)
-  tab = open_garden()
+  tab = open_page("/?seed=6", has_gpu: true)
   wait(3s)
   tab.click("More stones")
   tab.click("Flood")
@@ -645,7 +584,8 @@ test "a garden that was worked on is kept, until Start over is pressed" {
 
 test "flooding the lake isn't work, and one dab of paint is" {
   set_time_limit(1200s)
-  tab = open_water()
+  tab = open_page("/?seed=6", has_gpu: true)
+  choose_garden(tab, "Open water")
   tab.click("Flood")
   point_at(tab, -15.0, 0.0)
   tab.pointer_down()
@@ -660,7 +600,7 @@ test "flooding the lake isn't work, and one dab of paint is" {
 
 test "a hold that built a loop is work, whichever shape is chosen next" {
   set_time_limit(1200s)
-  tab = open_garden()
+  tab = open_page("/?seed=6", has_gpu: true)
   point_at(tab, 20.0, 0.0)
   tab.pointer_down()
   wait(2s)
@@ -674,20 +614,12 @@ test "a hold that built a loop is work, whichever shape is chosen next" {
 
 test "the garden grows behind the question" {
   set_time_limit(1200s)
-  tab = open_garden()
+  tab = open_page("/?seed=6", has_gpu: true)
   tab.click("More stones")
   choose_garden(tab, "Heart")
   paved = figure(tab, "paved")
   wait(3s)
   expect tab.is_visible(question) and figure(tab, "paved") > paved
-}
-
-// Opens the question with the keyboard, which leaves the pointer as it is.
-pub fn ask_by_keys(tab: BrowserTab) {
-  tab.press_in("New garden", "enter")
-  tab.press("enter")
-  wait(100ms)
-  expect tab.is_visible(question)
 }
 
 // A test can't name the canvas while it's behind a dialog.
@@ -698,7 +630,8 @@ pub fn point_past_question(tab: BrowserTab, x: F64, y: F64) {
 
 test "no press paints, pulls or sends a lantern behind the question, even one that began before it" {
   set_time_limit(1200s)
-  tab = open_one_loop()
+  tab = open_page("/?seed=6", has_gpu: true)
+  plant_one_loop(tab)
   tab.click(each("Lantern", "Paint"))
   was_down = each(false, true)
   point_at(tab, 1.0, 1.0)
@@ -722,7 +655,8 @@ test "no press paints, pulls or sends a lantern behind the question, even one th
 
 test "keeping a garden keeps the view" {
   set_time_limit(1200s)
-  tab = open_one_loop()
+  tab = open_page("/?seed=6", has_gpu: true)
+  plant_one_loop(tab)
   slide_fingers(tab, [(5.0, 0.0), (15.0, 0.0)], [(0.0, 0.0), (20.0, 0.0)])
   choose_garden(tab, "Cloud")
   tab.click("Keep this one")
@@ -733,11 +667,7 @@ test "keeping a garden keeps the view" {
 test "the question fits a small window, and Start over isn't where the menu was" {
   set_time_limit(1200s)
   (width, height) = each((280, 500), (280, 653), (280, 701), (568, 320), (844, 390))
-  tab = open_blank_tab()
-  tab.add_touch_screen()
-  tab.resize(width, height)
-  tab.visit("/")
-  wait(200ms)
+  tab = open_page("/", width: width, height: height, has_touch_screen: true)
   tab.click("More stones")
   tab.click("New garden")
   wait(300ms)

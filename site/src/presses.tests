@@ -1,13 +1,17 @@
 // Makes stray presses and moves on the page, which mustn't spoil anyone's work.
 import test_tabs { BrowserTab, css, wait }
-import ./app { choose_garden, figure, point_at, question, stones_in }
-import ./puzzles { caption_in, copy_link, download, open_at, press, tap_square }
+import ./app { point_at }
+import ./puzzles { tap_square }
 import ./rules/grid { Square }
 import ./sharing/link
 import ./testing/blueprints { rested_link }
 import ./testing/sheets { squares_in }
+import ./testing/tabs {
+  caption_in, choose_garden, copy_link, download, figure, open_page, press, question, stones_in,
+  wait_for_rest,
+}
 import ./testing/worlds { garden_of, rested_cloud }
-import ./undo { Pointing, count_land, count_unplanted_land, dab, open_lake, open_rested_cloud }
+import ./undo { Pointing, count_land, count_unplanted_land, dab }
 
 with test_tabs
 
@@ -27,7 +31,8 @@ fn flag_in_link(tab: BrowserTab) -> Square? { link.read(copy_link(tab)[2..])?.fl
 
 test "after a double click on Sheet, the sheet, the answer and the link have the same flag" {
   set_time_limit(1200s)
-  tab = open_rested_cloud()
+  tab = open_page("/?seed=1")
+  wait_for_rest(tab)
   for label in ["Puzzle", "Share"] { press(tab, label) }
   click_twice(tab, "Sheet", pointing: each(Pointing.all))
   [sheet] = tab.downloads() else panic("one sheet is saved")
@@ -44,7 +49,7 @@ test "a click that comes later after Sheet, or farther from it, moves the flag" 
   set_time_limit(1200s)
 
   // Without a GPU, the words that say so would move the maze.
-  tab = open_at("/#{rested_link()}", has_gpu: true)
+  tab = open_page("/#{rested_link()}", has_gpu: true)
   garden = garden_of(rested_cloud(1))
   for label in ["Leave", "Share"] { press(tab, label) }
   click_twice(tab, "Sheet", gap: 700ms)
@@ -60,7 +65,8 @@ test "a click that comes later after Sheet, or farther from it, moves the flag" 
 
 test "a double click on Keep this one paints nothing, so Undo still takes back the order" {
   set_time_limit(1200s)
-  tab = open_rested_cloud()
+  tab = open_page("/?seed=1")
+  wait_for_rest(tab)
   for label in ["More stones", "Paint"] { press(tab, label) }
   choose_garden(tab, "Heart")
   click_twice(tab, "Keep this one")
@@ -71,7 +77,7 @@ test "a double click on Keep this one paints nothing, so Undo still takes back t
 
 test "a double click on Open water leaves no land, and no work to ask about" {
   set_time_limit(1200s)
-  tab = open_at("/?seed=1")
+  tab = open_page("/?seed=1")
   press(tab, "New garden")
   click_twice(tab, "Open water")
   expect tab.is_disabled("Undo")
@@ -127,7 +133,7 @@ test "no press reaches the garden just after a click beside it, on any button or
   )
 
   // In a narrower window, a toast would take the press after Copy link.
-  tab = open_at("/?seed=1", width: 1100)
+  tab = open_page("/?seed=1", width: 1100)
   for label in steps { press(tab, label) }
   selectors = ["dialog button", `[role="menuitem"]`, "footer button:not([aria-haspopup])"]
   labels = selectors.map(it => tab.texts(css(it))).first_where(it => not it.is_empty())
@@ -148,7 +154,8 @@ test "a press is ignored until it lifts, just within half a second and 30 pixels
     (150ms, 0.0, 3.1, false),
     (150ms, -2.2, 2.2, false),
   )
-  (tab, pointing) = (open_lake(), each(Pointing.all))
+  (tab, pointing) = (open_page("/?seed=1"), each(Pointing.all))
+  choose_garden(tab, "Open water")
   (x, y) = click_top_of(tab, "Paint", pointing)
 
   // A click on another button doesn't take its place.
@@ -169,7 +176,8 @@ test "a press is ignored until it lifts, just within half a second and 30 pixels
 
 test "a mouse that hovers adds nothing to a finger's dab, or to a pinch" {
   set_time_limit(1200s)
-  (tab, is_pinch, is_undone) = (open_lake(), each(true, false), each(false, true))
+  (tab, is_pinch, is_undone) = (open_page("/?seed=1"), each(true, false), each(false, true))
+  choose_garden(tab, "Open water")
   dab(tab, "Paint", 0.0, -15.0)
   Pointing.finger.put_down(tab, 20.0, 9.0)
   point_at(tab, 0.1, -15.0)

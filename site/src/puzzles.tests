@@ -1,8 +1,6 @@
 // Sets puzzles on the page, and hands them out.
-import test_tabs { BoundingBox, BrowserTab, becomes_true, css, open_blank_tab, wait }
-import ./app {
-  advice_in, choose_garden, chosen_tool, figure, look_after, question, steer_along, stones_in,
-}
+import test_tabs { BoundingBox, BrowserTab, css, wait }
+import ./app { look_after }
 import ./garden/garden { Garden }
 import ./garden/loops { Loop }
 import ./rules/grid { Pose, Square }
@@ -10,43 +8,15 @@ import ./share { Copier }
 import ./sharing/link
 import ./testing/blueprints { sound_blueprint, unsound_blueprints }
 import ./testing/sheets { squares_in }
+import ./testing/tabs {
+  advice_in, buttons_in, caption_in, choose_garden, chosen_tool, copy_link, download, figure,
+  figures_in, open_page, paste_address, press, question, refusal, steer_along, stones_in,
+  wait_for_rest,
+}
 import ./testing/worlds { garden_of, rested_cloud }
 import ./viewport { Viewport }
 
 with test_tabs
-
-// Only a test that looks at the picture has a GPU, which is slow.
-pub fn open_at(
-  address: Str,
-  width: Int = 720,
-  height: Int = 520,
-  has_gpu: Bool = false,
-) -> BrowserTab {
-  tab = open_blank_tab()
-  if has_gpu { tab.add_gpu() }
-  tab.resize(width, height)
-  tab.visit(address)
-  tab.set_frame_rate(10)
-  if has_gpu { tab.set_gpu_drawing(false) }
-  wait(300ms)
-  tab
-}
-
-pub fn press(tab: BrowserTab, label: Str) {
-  tab.click(label)
-  wait(200ms)
-}
-
-pub fn caption_in(tab: BrowserTab) -> Text { tab.texts(css("#caption")).join("") }
-
-fn buttons_in(tab: BrowserTab) -> List<Text> { tab.texts(css(".toolbar > button")) }
-
-// Lets the page's first Cloud come to rest, and returns a twin of it.
-pub fn open_rested(seed: Int) -> (BrowserTab, Garden) {
-  tab = open_at("/?seed={seed}")
-  expect becomes_true(200s, () => advice_in(tab).starts_with("The gardener"))
-  (tab, garden_of(rested_cloud(seed)))
-}
 
 const first_loop = Loop { left: -2, top: -2, right: 4, bottom: 4 }
 
@@ -71,7 +41,8 @@ pub fn tap_square(tab: BrowserTab, bounds: Loop, x: Int, y: Int) {
 
 test "the flag starts on the hardest square, and follows taps anywhere but to the gate" {
   set_time_limit(1200s)
-  (tab, garden) = open_rested(1)
+  (tab, garden) = (open_page("/?seed=1"), garden_of(rested_cloud(1)))
+  wait_for_rest(tab)
   press(tab, "Paint")
   press(tab, "Puzzle")
   hardest = "The shortest way takes 80 steps. No other is as short."
@@ -94,7 +65,7 @@ test "the flag starts on the hardest square, and follows taps anywhere but to th
 
 test "a young maze holds still for a puzzle, which is work only if the flag was tapped" {
   set_time_limit(1200s)
-  tab = open_at("/?seed=1")
+  tab = open_page("/?seed=1")
   press(tab, "Puzzle")
   expect caption_in(tab) == "The shortest way takes 23 steps. No other is as short."
   wait(1m)
@@ -118,7 +89,7 @@ test "a young maze holds still for a puzzle, which is work only if the flag was 
 }
 
 test "there's no puzzle until there's an entrance" {
-  tab = open_at("/")
+  tab = open_page("/")
   expect tab.is_enabled("Puzzle")
   choose_garden(tab, "Open water")
   expect tab.is_disabled("Puzzle")
@@ -138,7 +109,8 @@ fn route_into(garden: Garden, end: Pose) -> List<Pose> {
 
 test "Try it goes to the flag, and either of two shortest ways is perfect" {
   set_time_limit(1200s)
-  (tab, garden) = open_rested(1)
+  (tab, garden) = (open_page("/?seed=1"), garden_of(rested_cloud(1)))
+  wait_for_rest(tab)
   press(tab, "Puzzle")
   tap_square(tab, garden.bounds(), 8, -4)
   press(tab, "Try it")
@@ -171,7 +143,7 @@ fn shows_flag(tab: BrowserTab, x: F64, y: F64) -> Bool {
 
 test "the flag flies over its square until Back, and follows the fit when the window turns" {
   set_time_limit(1200s)
-  tab = open_at("/?seed=1", width: 420, height: 360, has_gpu: true)
+  tab = open_page("/?seed=1", width: 420, height: 360, has_gpu: true)
   press(tab, "Puzzle")
   tab.resize(300, 480)
   wait(200ms)
@@ -188,7 +160,7 @@ test "the flag flies over its square until Back, and follows the fit when the wi
 
 test "a puzzle that's zoomed stays zoomed, until the next is fitted" {
   set_time_limit(1200s)
-  tab = open_at("/?seed=1")
+  tab = open_page("/?seed=1")
   press(tab, "Puzzle")
   for _ in 0..4 { tab.scroll_by(css("canvas"), 0.0, -100.0) }
   wait(200ms)
@@ -203,17 +175,10 @@ test "a puzzle that's zoomed stays zoomed, until the next is fitted" {
 
 // ## Handing it out
 
-pub fn download(tab: BrowserTab, label: Str, name: Str) -> Text {
-  press(tab, "Share")
-  press(tab, label)
-  file = tab.downloads().last() else panic("there's a download")
-  expect file.name == name
-  file.text()
-}
-
 test "the sheet has the puzzle that's set, whatever the lanterns, the hour or the zoom" {
   set_time_limit(1200s)
-  (tab, garden) = open_rested(5)
+  (tab, garden) = (open_page("/?seed=5"), garden_of(rested_cloud(5)))
+  wait_for_rest(tab)
   press(tab, "Puzzle")
   expect caption_in(tab) == "The shortest way takes 92 steps. No other is as short."
   sheet = download(tab, "Sheet", "puzzle.svg")
@@ -231,7 +196,7 @@ test "the sheet has the puzzle that's set, whatever the lanterns, the hour or th
 }
 
 test "the answer has the caption and the route" {
-  tab = open_at("/?seed=1")
+  tab = open_page("/?seed=1")
   press(tab, "Puzzle")
   answer = download(tab, "Answer", "answer.svg")
   expect answer.contains(">The shortest way takes 23 steps. No other is as short.<")
@@ -240,30 +205,17 @@ test "the answer has the caption and the route" {
 
 // ## Links
 
-// Returns the part of the link that a test's tab can visit.
-pub fn copy_link(tab: BrowserTab) -> Text {
-  press(tab, "Share")
-  press(tab, "Copy link")
-  address = tab.copied() else panic("it was copied")
-  expect tab.is_visible("Link copied.") and address.starts_with("http") and address.size < 2000
-  (_, some(garden)) = address.cut_text("/#") else panic("the garden follows the page's path")
-  "/#{garden}"
-}
-
-fn figures_in(tab: BrowserTab) -> List<Int> {
-  ["paved", "pile", "loops", "traps"].map(id => figure(tab, id))
-}
-
 test "a link opens the same puzzle on a phone, in Try it, and hands it on unchanged" {
   set_time_limit(1200s)
-  (tab, garden) = open_rested(1)
+  (tab, garden) = (open_page("/?seed=1"), garden_of(rested_cloud(1)))
+  wait_for_rest(tab)
   press(tab, "More stones")
   press(tab, "Puzzle")
   tap_square(tab, garden.bounds(), -10, -18)
   (address, sheet) = (copy_link(tab), download(tab, "Sheet", "puzzle.svg"))
   tab.close()
 
-  phone = open_at(address, width: 390, height: 844)
+  phone = open_page(address, width: 390, height: 844)
   expect caption_in(phone).starts_with("The lantern can be reached in 39 steps.")
   expect phone.is_visible("Again") and figures_in(phone) == [772, 1028, 101, 0]
   press(phone, "Leave")
@@ -282,7 +234,7 @@ test "a link opens the same puzzle on a phone, in Try it, and hands it on unchan
 test "the whole of a link's maze is drawn at once, clear of the words and the buttons" {
   set_time_limit(1200s)
   blueprint = sound_blueprint()
-  tab = open_at("/#{link.write(blueprint)}", width: 390, height: 844, has_gpu: true)
+  tab = open_page("/#{link.write(blueprint)}", width: 390, height: 844, has_gpu: true)
   look_after(tab, 100ms)
   bounds = garden_of(rested_cloud(1)).bounds()
   words = tab.bounding_boxes(css(".title, .tally, .caption, .toolbar"))
@@ -303,28 +255,21 @@ test "the whole of a link's maze is drawn at once, clear of the words and the bu
   expect seen > 20
 }
 
-pub const refusal = "That link doesn't hold a sound garden."
-
 test "a link that's cut short, nonsense or unsound is refused, and a Cloud grows" {
   set_time_limit(1200s)
   whole = link.write(sound_blueprint())
   broken: List<Text> = [whole.first_bytes(whole.size - 1), "nonsense", "%E0%A4%A"]
-  tab = open_at("/#{each(broken + unsound_blueprints().map(it => link.write(it)))}")
+  tab = open_page("/#{each(broken + unsound_blueprints().map(it => link.write(it)))}")
   expect tab.is_visible(refusal) and tab.is_visible("New garden")
   expect figures_in(tab) == [24, 1476, 1, 0]
   wait(3s)
   expect figure(tab, "paved") > 24 and advice_in(tab).starts_with("The maze grows")
 }
 
-pub fn paste_address(tab: BrowserTab, address: Str) {
-  tab.visit(address)
-  wait(300ms)
-}
-
 test "a link that's pasted into an open page asks before it replaces someone's work" {
   set_time_limit(1200s)
   address = "/#{link.write(sound_blueprint())}"
-  tab = open_at("/")
+  tab = open_page("/")
   press(tab, "More stones")
   press(tab, "More stones")
   paste_address(tab, "/#nonsense")
@@ -352,7 +297,7 @@ LockedClipboard is Copier {
 
 test "a link that the browser won't copy is shown" with Copier = LockedClipboard {} {
   set_time_limit(1200s)
-  tab = open_at("/?seed=1", width: 280, height: 500)
+  tab = open_page("/?seed=1", width: 280, height: 500)
   press(tab, "Puzzle")
   press(tab, "Share")
   press(tab, "Copy link")

@@ -1,29 +1,20 @@
 // Undoes slips on the page.
-import test_tabs { BrowserTab, css, open_blank_tab, wait }
-import ./app {
-  ask_by_keys, choose_garden, chosen_tool, figure, ground_at, look_after, open_garden, point_at,
-  point_past_question, question, slide_fingers, stones_in, tap_at,
-}
-import ./puzzles { caption_in, copy_link, fitted_place, open_at, open_rested, paste_address, press }
+import test_tabs { BrowserTab, css, wait }
+import ./app { ground_at, look_after, point_at, point_past_question, slide_fingers, tap_at }
+import ./puzzles { fitted_place }
 import ./sharing/link
+import ./testing/tabs {
+  ask_by_keys, caption_in, choose_garden, chosen_tool, copy_link, figure, open_page, paste_address,
+  press, press_keys, question, stones_in, wait_for_rest,
+}
+import ./testing/worlds { garden_of, rested_cloud }
 
 with test_tabs
-
-fn press_keys(tab: BrowserTab, keys: Str = "ctrl+z") {
-  tab.press(keys)
-  wait(200ms)
-}
 
 pub fn dab(tab: BrowserTab, tool: Str, x: F64, y: F64) {
   tab.click(tool)
   tap_at(tab, x, y)
   wait(200ms)
-}
-
-pub fn open_lake() -> BrowserTab {
-  tab = open_at("/?seed=1")
-  choose_garden(tab, "Open water")
-  tab
 }
 
 fn land_of(address: Str) -> Int {
@@ -45,22 +36,16 @@ pub fn count_unplanted_land(tab: BrowserTab, zoom: F64 = 1.0) -> Int {
   count_land(tab) - 177
 }
 
-// Measuring the canvas moves a test to Chromium. The simulated browser's Cloud is a smaller one.
-pub fn open_rested_cloud() -> BrowserTab {
-  (tab, _) = open_rested(1)
-  expect tab.bounding_box(css("canvas")).width == 720.0
-  tab
-}
-
 test "Undo takes back the last dab alone, and New garden still asks" {
   set_time_limit(1200s)
-  tab = open_lake()
+  tab = open_page("/?seed=1")
+  choose_garden(tab, "Open water")
   expect tab.is_disabled("Undo")
   dab(tab, "Paint", 0.0, 0.0)
   dab(tab, "Paint", 6.0, 0.0)
   press(tab, "Undo")
   expect tab.is_disabled("Undo")
-  press_keys(tab)
+  press_keys(tab, "ctrl+z")
   choose_garden(tab, "Cloud")
   expect tab.is_visible(question)
   press(tab, "Keep this one")
@@ -69,12 +54,13 @@ test "Undo takes back the last dab alone, and New garden still asks" {
 
 test "Undo brings back what was flooded, past a dab that changed nothing, and keeps the tool" {
   set_time_limit(1200s)
-  tab = open_lake()
+  tab = open_page("/?seed=1")
+  choose_garden(tab, "Open water")
   dab(tab, "Paint", 0.0, 0.0)
   dab(tab, "Flood", 7.0, 0.0)
   dab(tab, "Flood", 20.0, 0.0)
   (keys, land) = each(("ctrl+z", 177), ("meta+z", 177), ("ctrl+shift+z", 157), ("z", 157))
-  press_keys(tab, keys: keys)
+  press_keys(tab, keys)
   expect chosen_tool(tab) == ["Flood"] and count_unplanted_land(tab) == land
 }
 
@@ -101,12 +87,12 @@ pub fn Pointing.lift(self, tab: BrowserTab) {
 
 test "a drag with a rest in it goes back whole after a pinch, and the view stays zoomed" {
   set_time_limit(1200s)
-  (tab, pointing) = (open_garden(), each(Pointing.mouse, Pointing.finger))
+  (tab, pointing) = (open_page("/?seed=6", has_gpu: true), each(Pointing.mouse, Pointing.finger))
   choose_garden(tab, "Open water")
   pointing.put_down(tab, -20.0, 0.0)
   pointing.move(tab, 0.0, -10.0)
   wait(1s)
-  press_keys(tab)
+  press_keys(tab, "ctrl+z")
   wait(1s)
   pointing.move(tab, 20.0, 0.0)
   pointing.lift(tab)
@@ -129,11 +115,11 @@ test "a drag with a rest in it goes back whole after a pinch, and the view stays
 
 test "Undo does nothing from the press of a brush, even one that has changed nothing yet" {
   set_time_limit(1200s)
-  (tab, pointing) = (open_at("/?seed=1"), each(Pointing.mouse, Pointing.finger))
+  (tab, pointing) = (open_page("/?seed=1"), each(Pointing.mouse, Pointing.finger))
   press(tab, "More stones")
   press(tab, "Paint")
   pointing.put_down(tab, 0.0, 0.0)
-  press_keys(tab)
+  press_keys(tab, "ctrl+z")
   expect stones_in(tab) == 1800 and tab.is_disabled("Undo")
   pointing.lift(tab)
   press(tab, "Undo")
@@ -142,13 +128,14 @@ test "Undo does nothing from the press of a brush, even one that has changed not
 
 test "planting the entrance leaves nothing to undo, until the next stroke" {
   set_time_limit(1200s)
-  tab = open_lake()
+  tab = open_page("/?seed=1")
+  choose_garden(tab, "Open water")
   Pointing.mouse.put_down(tab, -20.0, 0.0)
   Pointing.mouse.move(tab, 20.0, 0.0)
   Pointing.mouse.lift(tab)
   dab(tab, "Entrance", 0.0, 0.0)
   expect tab.is_disabled("Undo")
-  press_keys(tab)
+  press_keys(tab, "ctrl+z")
   if each(false, true) {
     dab(tab, "Paint", -23.0, 15.0)
     press(tab, "Undo")
@@ -160,7 +147,8 @@ test "planting the entrance leaves nothing to undo, until the next stroke" {
 
 test "a planting that's refused leaves Undo as it was" {
   set_time_limit(1200s)
-  tab = open_lake()
+  tab = open_page("/?seed=1")
+  choose_garden(tab, "Open water")
   dab(tab, "Paint", 0.0, 0.0)
   dab(tab, "Entrance", 28.0, -12.0)
   expect tab.is_visible("An entrance needs more lawn than that.")
@@ -172,7 +160,8 @@ type Ending = over_toolbar | interrupted | pinched | asked
 
 test "a stroke can be undone however it ends" {
   set_time_limit(1200s)
-  (tab, ending) = (open_lake(), each(Ending.all))
+  (tab, ending) = (open_page("/?seed=1"), each(Ending.all))
+  choose_garden(tab, "Open water")
   dab(tab, "Paint", 0.0, 0.0)
   pointing: Pointing = if ending is :interrupted | :pinched { :finger } else { :mouse }
   pointing.put_down(tab, 10.0, 0.0)
@@ -190,21 +179,22 @@ test "a stroke can be undone however it ends" {
     }
   }
 
-  press_keys(tab)
+  press_keys(tab, "ctrl+z")
   if ending == :asked { pointing.lift(tab) }
   expect count_unplanted_land(tab) == 177
 }
 
 test "Ctrl+Z takes back one of two orders, and the lantern goes on its way" {
   set_time_limit(1200s)
-  tab = open_rested_cloud()
+  tab = open_page("/?seed=1")
+  wait_for_rest(tab)
   expect tab.is_disabled("Undo")
   for _ in 0..2 { press(tab, "More stones") }
   expect figure(tab, "pile") == 1328
   dab(tab, "Lantern", -27.0, -8.0)
   caption = caption_in(tab)
   for _ in 0..2 {
-    press_keys(tab)
+    press_keys(tab, "ctrl+z")
     expect (figure(tab, "pile"), figure(tab, "paved")) == (1028, 772)
     expect caption_in(tab) == caption and caption.starts_with("That spot is 34 squares")
   }
@@ -212,7 +202,8 @@ test "Ctrl+Z takes back one of two orders, and the lantern goes on its way" {
 
 test "a minute later, Undo takes back the later of an islet and an order" {
   set_time_limit(1200s)
-  (tab, is_dab_last) = (open_rested_cloud(), each(true, false))
+  (tab, is_dab_last) = (open_page("/?seed=1"), each(true, false))
+  wait_for_rest(tab)
   if is_dab_last { press(tab, "More stones") }
   dab(tab, "Paint", -34.0, 22.0)
   if not is_dab_last { press(tab, "More stones") }
@@ -224,7 +215,8 @@ test "a minute later, Undo takes back the later of an islet and an order" {
 
 test "a stroke outlasts a puzzle and its Try it, but a link has nothing to undo" {
   set_time_limit(1200s)
-  (tab, garden) = open_rested(1)
+  (tab, garden) = (open_page("/?seed=1"), garden_of(rested_cloud(1)))
+  wait_for_rest(tab)
   press(tab, "Puzzle")
   (address, (x, y)) = (copy_link(tab), fitted_place(tab, garden.bounds(), -22.0, 12.0))
   press(tab, "Back")
@@ -234,7 +226,7 @@ test "a stroke outlasts a puzzle and its Try it, but a link has nothing to undo"
   tab.pointer_up()
   for label in ["Puzzle", "Try it"] {
     press(tab, label)
-    press_keys(tab)
+    press_keys(tab, "ctrl+z")
     expect not tab.is_visible("Undo")
   }
 
@@ -251,31 +243,28 @@ test "a stroke outlasts a puzzle and its Try it, but a link has nothing to undo"
 
 test "Ctrl+Z does nothing behind the question, and an order stays with its own garden" {
   set_time_limit(1200s)
-  (tab, is_kept) = (open_rested_cloud(), each(true, false))
+  (tab, is_kept) = (open_page("/?seed=1"), each(true, false))
+  wait_for_rest(tab)
   press(tab, "More stones")
   choose_garden(tab, "Heart")
-  press_keys(tab)
+  press_keys(tab, "ctrl+z")
 
   // A press outside the question takes the focus from its buttons.
   point_past_question(tab, -25.0, 12.0)
   tab.pointer_down()
   tab.pointer_up()
-  press_keys(tab)
+  press_keys(tab, "ctrl+z")
   expect tab.is_visible(question) and figure(tab, "pile") == 1028
   press(tab, if is_kept { "Keep this one" } else { "Start over" })
   expect tab.is_enabled("Undo") == is_kept
-  press_keys(tab)
+  press_keys(tab, "ctrl+z")
   expect stones_in(tab) == 1500 and (figure(tab, "pile") == 728) == is_kept
 }
 
 test "Undo fits any window, and is clear of the words, the toolbar and a toast" {
   set_time_limit(1200s)
   (width, height) = each((280, 500), (401, 600), (480, 320), (601, 600), (821, 600))
-  tab = open_blank_tab()
-  tab.add_touch_screen()
-  tab.resize(width, height)
-  tab.visit("/#nonsense")
-  wait(200ms)
+  tab = open_page("/#nonsense", width: width, height: height, has_touch_screen: true)
   tab.point_at(css("canvas"), 20.0, 130.0)
   tab.pointer_down()
   tab.pointer_up()
