@@ -4,6 +4,9 @@ import ./picture/props
 import ./picture/scene { Scene }
 import ./rules/grid { Step }
 import ./rules/survey { Survey }
+import ./testing/islands { plant_one_loop }
+import ./testing/pixels { at, color_of, ground_of, look_after }
+import ./testing/pointers { drag, lift, move_to, put_down, slide_fingers, tap_on }
 import ./testing/tabs {
   advice_in, arrow_key, ask_by_keys, choose_garden, chosen_tool, figure, open_page, question,
   steer_along, stones_in,
@@ -15,28 +18,6 @@ with test_tabs
 
 // This seed soon grows a court of every kind, which not all of them do.
 const test_seed = 6
-
-// Lets time pass, and draws only the last frame.
-pub fn look_after(tab: BrowserTab, time: Duration) {
-  wait(time - 100ms)
-  tab.set_gpu_drawing(true)
-  wait(100ms)
-  tab.set_gpu_drawing(false)
-}
-
-fn color_of(tab: BrowserTab, x: F64, y: F64) -> TestColor {
-  tab.color_at(css("canvas"), 360.0 + x * 10.0, 260.0 + y * 10.0)
-}
-
-pub fn point_at(tab: BrowserTab, x: F64, y: F64) {
-  tab.point_at(css("canvas"), 360.0 + x * 10.0, 260.0 + y * 10.0)
-}
-
-pub fn tap_at(tab: BrowserTab, x: F64, y: F64) {
-  point_at(tab, x, y)
-  tab.pointer_down()
-  tab.pointer_up()
-}
 
 // Starts the page's garden again, and returns a twin that says where things ought to be drawn.
 fn restart(tab: BrowserTab) -> World {
@@ -56,41 +37,19 @@ fn look_when(tab: BrowserTab, edit twin: World, is_ready: fn(World) -> Bool) {
   look_after(tab, 100ms * frames)
 }
 
-// An island that has room for just the first loop, so that every route is known.
-fn plant_one_loop(tab: BrowserTab) {
-  choose_garden(tab, "Open water")
-  tap_at(tab, 1.0, 1.0)
-  tab.click("Entrance")
-  tap_at(tab, -2.0, 1.0)
-  wait(2s)
-  expect figure(tab, "loops") == 1
-}
-
 fn is_fiery(color: TestColor) -> Bool { color.r > 200 and color.g < 185 and color.b < 125 }
-
-pub type Ground = water | lawn | hedge | stone | unknown(TestColor)
-
-pub fn ground_at(tab: BrowserTab, x: F64, y: F64) -> Ground {
-  color = color_of(tab, x, y)
-  if color.b > color.r + 25 and color.g > color.r + 25 { return :water }
-  if color.g > color.r and color.g > color.b + 30 {
-    return if color.r > 85 { :lawn } else { :hedge }
-  }
-
-  if color.r > color.g > color.b > 110 { :stone } else { :unknown(color) }
-}
 
 test "the first loop is paved on an island's lawn, and hedges grow beside it" {
   set_time_limit(1200s)
   tab = open_page("/?seed=6", has_gpu: true)
   look_after(tab, 100ms)
-  expect ground_at(tab, 30.0, -23.0) == :water
-  expect ground_at(tab, 20.0, 0.0) == :lawn
-  expect ground_at(tab, 4.0, 4.0) == :lawn
+  expect ground_of(tab, at(30, -23)) == :water
+  expect ground_of(tab, at(20, 0)) == :lawn
+  expect ground_of(tab, at(4, 4)) == :lawn
 
   look_after(tab, 8s)
-  expect ground_at(tab, 1.0, -1.9) == :stone
-  expect ground_at(tab, 1.0, -1.3) == :hedge
+  expect ground_of(tab, at(1, -1.9)) == :stone
+  expect ground_of(tab, at(1, -1.3)) == :hedge
 }
 
 test "the garden outlasts the loss of the GPU" {
@@ -99,7 +58,7 @@ test "the garden outlasts the loss of the GPU" {
   wait(4s)
   tab.lose_gpu(missing_for: 1s)
   look_after(tab, 4s)
-  expect ground_at(tab, 1.0, -1.3) == :hedge
+  expect ground_of(tab, at(1, -1.3)) == :hedge
 }
 
 test "a browser with no GPU is told what it needs" {
@@ -112,36 +71,29 @@ test "a person paints an island, floods part of it, and plants an entrance" {
   tab = open_page("/?seed=6", has_gpu: true)
   choose_garden(tab, "Open water")
   expect tab.has_text(css("#advice"), "Paint an island.")
-  point_at(tab, -15.0, 0.0)
-  tab.pointer_down()
-  point_at(tab, 20.0, 0.0)
-  tab.pointer_up()
-  tab.click("Flood")
-  tap_at(tab, 15.0, 0.0)
+  drag(tab, at(-15, 0), at(20, 0))
+  tap_on(tab, at(15, 0), tool: "Flood")
   look_after(tab, 1s)
-  expect [ground_at(tab, 0.0, 0.0), ground_at(tab, 15.0, 0.0), ground_at(tab, 0.0, -16.0)]
+  expect [ground_of(tab, at(0, 0)), ground_of(tab, at(15, 0)), ground_of(tab, at(0, -16))]
     == [:lawn, :water, :water]
-  brush_edge = color_of(tab, 15.0, 3.5)
+  brush_edge = color_of(tab, at(15, 3.5))
   expect min(brush_edge.r, brush_edge.b) > 205
 
-  tab.click("Entrance")
-  tap_at(tab, 0.0, -20.0)
-  wait(200ms)
+  tap_on(tab, at(0, -20), tool: "Entrance")
   expect tab.is_visible("An entrance needs more lawn than that.")
-  tap_at(tab, -10.0, 1.0)
-  wait(200ms)
+  tap_on(tab, at(-10, 1))
   expect ["pile", "paved", "loops"].map(id => figure(tab, id)) == [1476, 24, 1]
 }
 
 test "holding the pointer pulls the maze out over the lake" {
   set_time_limit(1200s)
   tab = open_page("/?seed=6", has_gpu: true)
-  point_at(tab, -31.0, -21.0)
+  move_to(tab, at(-31, -21))
   look_after(tab, 100ms)
-  expect ground_at(tab, -30.0, -20.0) == :water
-  tab.pointer_down()
+  expect ground_of(tab, at(-30, -20)) == :water
+  put_down(tab, at(-31, -21))
   look_after(tab, 7s)
-  expect ground_at(tab, -30.0, -20.0) != :water
+  expect ground_of(tab, at(-30, -20)) != :water
 }
 
 test "the wheel zooms in" {
@@ -149,27 +101,7 @@ test "the wheel zooms in" {
   tab = open_page("/?seed=6", has_gpu: true)
   for _ in 0..4 { tab.scroll_by(css("canvas"), 0.0, -100.0) }
   look_after(tab, 100ms)
-  expect ground_at(tab, 30.0, -23.0) == :lawn
-}
-
-// Puts down two fingers, slides each to its end, and lifts them. The points are as for `point_at`.
-pub fn slide_fingers(tab: BrowserTab, from: [(F64, F64); 2], to: [(F64, F64); 2]) {
-  for i, (x, y) in from {
-    tab.finger_down(css("canvas"), 360.0 + x * 10.0, 260.0 + y * 10.0, finger: i + 1)
-  }
-
-  for i, (x, y) in to {
-    tab.finger_move(css("canvas"), 360.0 + x * 10.0, 260.0 + y * 10.0, finger: i + 1)
-  }
-
-  for finger in 1..=2 { tab.finger_up(finger: finger) }
-  wait(100ms)
-}
-
-fn touch_at(tab: BrowserTab, x: F64, y: F64) {
-  tab.finger_down(css("canvas"), 360.0 + x * 10.0, 260.0 + y * 10.0)
-  tab.finger_up()
-  wait(100ms)
+  expect ground_of(tab, at(30, -23)) == :lawn
 }
 
 // On the first loop, these are what a tap on (1, -2) and on (4, 2) say, and no other square does.
@@ -185,11 +117,11 @@ test "a pinch zooms about the fingers and sends no lantern, and the next tap fin
   plant_one_loop(tab)
 
   // This doubles each distance from (10, 0).
-  slide_fingers(tab, [(5.0, 0.0), (15.0, 0.0)], [(0.0, 0.0), (20.0, 0.0)])
+  slide_fingers(tab, [at(5, 0), at(15, 0)], [at(0, 0), at(20, 0)])
   expect tab.texts(css("#caption")) == []
-  touch_at(tab, -8.0, -4.0)
+  tap_on(tab, at(-8, -4), device: :finger)
   expect tab.texts(css("#caption")) == [top_side]
-  touch_at(tab, -2.0, 4.0)
+  tap_on(tab, at(-2, 4), device: :finger)
   expect tab.texts(css("#caption")) == [east_side]
 }
 
@@ -197,11 +129,11 @@ test "two fingers pan and send no lantern, and the picture and the next tap both
   set_time_limit(1200s)
   tab = open_page("/?seed=6", has_gpu: true)
   plant_one_loop(tab)
-  slide_fingers(tab, [(-10.0, 0.0), (10.0, 0.0)], [(5.0, 6.0), (25.0, 6.0)])
+  slide_fingers(tab, [at(-10, 0), at(10, 0)], [at(5, 6), at(25, 6)])
   look_after(tab, 2s)
   expect tab.texts(css("#caption")) == []
-  expect [ground_at(tab, 16.0, 4.1), ground_at(tab, 1.0, -1.9)] == [:stone, :water]
-  touch_at(tab, 16.0, 4.0)
+  expect [ground_of(tab, at(16, 4.1)), ground_of(tab, at(1, -1.9))] == [:stone, :water]
+  tap_on(tab, at(16, 4), device: :finger)
   expect tab.texts(css("#caption")) == [top_side]
 }
 
@@ -211,24 +143,23 @@ test "a pinch paints nothing, and a finger that taps after it does" {
   choose_garden(tab, "Open water")
 
   // This halves each distance from (0, 0).
-  slide_fingers(tab, [(-20.0, 0.0), (20.0, 0.0)], [(-10.0, 0.0), (10.0, 0.0)])
-  touch_at(tab, 10.0, 0.0)
+  slide_fingers(tab, [at(-20, 0), at(20, 0)], [at(-10, 0), at(10, 0)])
+  tap_on(tab, at(10, 0), device: :finger)
   look_after(tab, 1s)
-  expect [-10.0, 10.0, 15.0].map(x => ground_at(tab, x, 0.0)) == [:water, :lawn, :water]
+  expect [-10.0, 10.0, 15.0].map(x => ground_of(tab, at(x, 0))) == [:water, :lawn, :water]
 }
 
 test "the right button and a touch that's interrupted send no lantern, and the next tap does" {
   set_time_limit(1200s)
   tab = open_page("/?seed=6", has_gpu: true)
   plant_one_loop(tab)
-  point_at(tab, 1.0, -2.0)
+  move_to(tab, at(1, -2))
   tab.right_click(css("canvas"))
-  tab.finger_down(css("canvas"), 370.0, 240.0)
+  put_down(tab, at(1, -2), device: :finger)
   tab.cancel_touch()
   wait(100ms)
   expect tab.texts(css("#caption")) == []
-  tap_at(tab, 4.0, 2.0)
-  wait(100ms)
+  tap_on(tab, at(4, 2))
   expect tab.texts(css("#caption")) == [east_side]
 }
 
@@ -246,17 +177,17 @@ test "a lantern goes all the way round to the spot behind the gate, and leaves a
   set_time_limit(1200s)
   tab = open_page("/?seed=6", has_gpu: true)
   plant_one_loop(tab)
-  tap_at(tab, -2.0, 3.0)
+  tap_on(tab, at(-2, 3), pause: 0ms)
   look_after(tab, 1500ms)
   expect tab.texts(css("#caption"))
     == ["That spot is 2 squares from the gate. The shortest way takes 22 steps and 4 right turns."]
 
   // After twelve steps it's halfway down the east side.
-  flame = color_of(tab, 3.83, 0.55)
+  flame = color_of(tab, at(3.83, 0.55))
   expect flame.r > 245 and flame.g > 235
-  expect is_fiery(color_of(tab, 1.0, -1.83))
-  expect not is_fiery(color_of(tab, 1.0, 3.83))
-  expect is_fiery(color_of(tab, -2.0, 3.6))
+  expect is_fiery(color_of(tab, at(1, -1.83)))
+  expect not is_fiery(color_of(tab, at(1, 3.83)))
+  expect is_fiery(color_of(tab, at(-2, 3.6)))
 }
 
 test "the gate stands at the entrance, with a fountain in the first loop" {
@@ -264,8 +195,8 @@ test "the gate stands at the entrance, with a fountain in the first loop" {
   tab = open_page("/?seed=6", has_gpu: true)
   plant_one_loop(tab)
   look_after(tab, 2s)
-  expect is_fiery(color_of(tab, -2.65, 0.5)) and is_fiery(color_of(tab, -1.4, 0.5))
-  expect ground_at(tab, 1.7, 1.3) == :water
+  expect is_fiery(color_of(tab, at(-2.65, 0.5))) and is_fiery(color_of(tab, at(-1.4, 0.5)))
+  expect ground_of(tab, at(1.7, 1.3)) == :water
 }
 
 test "trees blossom on the lawn" {
@@ -275,7 +206,7 @@ test "trees blossom on the lawn" {
   scene = Scene.of(first_cloud(0))
   cherries = scene.figures.filter(it => it.kind == :tree and it.color.b > 0.4)
   crown = (cherries.last() else panic("there's a cherry tree")).at
-  color = color_of(tab, F64(crown.x), F64(crown.y) - 0.3)
+  color = color_of(tab, at(F64(crown.x), F64(crown.y) - 0.3))
   expect color.r > color.g + 15 and color.b > 150
 }
 
@@ -285,11 +216,11 @@ test "stones fly from the pile on the barge" {
   var twin = restart(tab)
   look_when(tab, edit twin, it => it.time > 0.45)
   stack = twin.works.barge.to_f64()
-  expect ground_at(tab, stack.x - 0.33, stack.y - 0.2) == :stone
+  expect ground_of(tab, at(stack.x - 0.33, stack.y - 0.2)) == :stone
   stone =
     Scene.of(twin).figures.filter(it => it.kind == :stone).min_by(it => it.at.x.to_int_clamped())
   flying = (stone else panic("a stone is in the air")).at.to_f64()
-  expect flying.x > 8.0 and ground_at(tab, flying.x, flying.y) == :stone
+  expect flying.x > 8.0 and ground_of(tab, at(flying.x, flying.y)) == :stone
 }
 
 test "a loop that would make a trap is crossed out in red, and counted" {
@@ -298,7 +229,7 @@ test "a loop that would make a trap is crossed out in red, and counted" {
   var twin = restart(tab)
   look_when(tab, edit twin, it => it.works.rejection is not none)
   trap = twin.works.rejection?.trap else panic("there's a rejection")
-  expect is_fiery(color_of(tab, F64(trap.x), F64(trap.y)))
+  expect is_fiery(color_of(tab, at(F64(trap.x), F64(trap.y))))
   expect figure(tab, "traps") == 1
 }
 
@@ -311,7 +242,7 @@ test "a visitor walks the paths" {
   expect twin.garden?.maze.is_paved(square_under(person.at + shading.vec2(0, 0.4))) == true
 
   // Its coat is a strong color, which the paving isn't.
-  coat = color_of(tab, F64(person.at.x), F64(person.at.y) + 0.15)
+  coat = color_of(tab, at(F64(person.at.x), F64(person.at.y) + 0.15))
   expect (coat.r - coat.b).abs() > 70 or coat.g < min(coat.r, coat.b) - 50
 }
 
@@ -328,11 +259,11 @@ test "the larger loops are planted with flowers and topiary" {
     (grown(twin, :flower_bed), grown(twin, :topiary)) else panic("they've grown")
 
   // No leaf or lawn has as much red or blue in it as a petal does.
-  petals = [-0.3, -0.1, 0.1, 0.3].map(x => color_of(tab, F64(bed.at.x) + x, F64(bed.at.y)))
+  petals = [-0.3, -0.1, 0.1, 0.3].map(x => color_of(tab, at(F64(bed.at.x) + x, F64(bed.at.y))))
   expect petals.any(it => max(it.r, it.b) > max(it.g, 130))
   tip = (topiary.at + topiary.half_size - 0.6).to_f64()
-  cone = color_of(tab, tip.x - 0.2, tip.y - 0.4)
-  gravel = color_of(tab, tip.x + 0.35, tip.y - 0.55)
+  cone = color_of(tab, at(tip.x - 0.2, tip.y - 0.4))
+  gravel = color_of(tab, at(tip.x + 0.35, tip.y - 0.55))
   expect cone.g > cone.b + 60 and gravel.g < gravel.b + 40 and gravel.b > 90
 }
 
@@ -346,21 +277,21 @@ test "night falls, and brings out fireflies and floating candles" {
   tab = open_page("/?seed=6", has_gpu: true)
   var twin = restart(tab)
   look_when(tab, edit twin, it => it.time > 60)
-  expect color_of(tab, -34.0, 24.0).g < 60
+  expect color_of(tab, at(-34, 24)).g < 60
 
   scene = Scene.of(twin)
   firefly =
     scene.glows.first_where(it => it.color.g > 1 and it.strength > 0.9 and it.from.length() < 20)
   spark = (firefly else panic("one is lit")).from.to_f64()
-  expect color_of(tab, spark.x, spark.y).g > 180
+  expect color_of(tab, at(spark.x, spark.y)).g > 180
   candle = scene.figures.first_where(
     it => it.kind == :lantern and it.at.x.abs() < 34 and it.at.y.abs() < 25
   )
   flame = (candle else panic("one is in view")).at.to_f64()
-  expect color_of(tab, flame.x, flame.y).r > 230
+  expect color_of(tab, at(flame.x, flame.y)).r > 230
 
   // The fountain is lit from within.
-  expect color_of(tab, 1.7, 1.3).b > 160
+  expect color_of(tab, at(1.7, 1.3)).b > 160
 }
 
 test "a person solves a trial with the keys and the buttons, and isn't allowed to turn left" {
@@ -374,7 +305,7 @@ test "a person solves a trial with the keys and the buttons, and isn't allowed t
   look_after(tab, 2s)
   (some(trial), some(garden)) = (twin.trial, twin.garden) else panic("a trial has begun")
   feet = (Walk { ..trial.walk, along: F32(trial.walk.steps()) }).place().to_f64()
-  coat = color_of(tab, feet.x, feet.y - 0.3)
+  coat = color_of(tab, at(feet.x, feet.y - 0.3))
   expect coat.b > coat.r + 120
 
   tab.press(arrow_key(trial.walk.end().heading.left()))
@@ -393,16 +324,13 @@ test "a person solves a trial with the keys and the buttons, and isn't allowed t
   expect tab.is_visible("Try it")
 }
 
-// Paints a slanting island, and plants its entrance at (x, 9).
+// Paints a slanting island, and plants its entrance at (x, 9). It takes no time, so that a twin
+// can keep in step.
 fn plant_slanting_island(tab: BrowserTab, x: Int) {
   tab.click("New garden")
   tab.click("Open water")
-  point_at(tab, -14.0, 10.0)
-  tab.pointer_down()
-  point_at(tab, 14.0, -12.0)
-  tab.pointer_up()
-  tab.click("Entrance")
-  tap_at(tab, F64(x), 9.0)
+  drag(tab, at(-14, 10), at(14, -12), pause: 0ms)
+  tap_on(tab, at(F64(x), 9), tool: "Entrance", pause: 0ms)
 }
 
 test "the cherry trees on the south shore leave the path behind them in view" {
@@ -410,8 +338,8 @@ test "the cherry trees on the south shore leave the path behind them in view" {
   tab = open_page("/?seed=1", has_gpu: true)
   plant_slanting_island(tab, -16)
   look_after(tab, 3s)
-  for x in -16..=-10 { expect ground_at(tab, F64(x), 12.0) == :stone }
-  blossom = color_of(tab, -11.4, 13.8)
+  for x in -16..=-10 { expect ground_of(tab, at(F64(x), 12)) == :stone }
+  blossom = color_of(tab, at(-11.4, 13.8))
   expect blossom.r > blossom.g + 15 and blossom.b > 150
 }
 
@@ -479,14 +407,12 @@ test "a hold that the maze can't get any nearer to is told so, until it's let go
   for _ in 0..5 { tab.click("More stones") }
 
   // This halves each distance from (0, 0), so the hold is on the square (62, 0).
-  slide_fingers(tab, [(-20.0, 0.0), (20.0, 0.0)], [(-10.0, 0.0), (10.0, 0.0)])
-  point_at(tab, 31.0, 0.0)
-  tab.pointer_down()
+  slide_fingers(tab, [at(-20, 0), at(20, 0)], [at(-10, 0), at(10, 0)])
+  put_down(tab, at(31, 0))
   wait(20s)
   expect figure(tab, "paved") > 772
   expect advice_in(tab) == "The maze can't get any nearer. Try holding somewhere else."
-  tab.pointer_up()
-  wait(100ms)
+  lift(tab, pause: 100ms)
   expect advice_in(tab) == "The gardener is resting. Paint more lawn, or hold to pull the maze."
 }
 
@@ -547,10 +473,10 @@ test "every button of every toolbar fits, from the smallest phone up" {
 test "a garden that was only looked at and played in is replaced at once" {
   set_time_limit(1200s)
   tab = open_page("/?seed=6", has_gpu: true)
-  point_at(tab, 10.0, 5.0)
+  move_to(tab, at(10, 5))
   wait(3s)
-  tap_at(tab, 4.0, 2.0)
-  slide_fingers(tab, [(5.0, 0.0), (15.0, 0.0)], [(0.0, 0.0), (20.0, 0.0)])
+  tap_on(tab, at(4, 2))
+  slide_fingers(tab, [at(5, 0), at(15, 0)], [at(0, 0), at(20, 0)])
   tab.click("Try it")
   tab.click("Leave")
   expect figure(tab, "paved") > 24
@@ -587,13 +513,10 @@ test "flooding the lake isn't work, and one dab of paint is" {
   tab = open_page("/?seed=6", has_gpu: true)
   choose_garden(tab, "Open water")
   tab.click("Flood")
-  point_at(tab, -15.0, 0.0)
-  tab.pointer_down()
-  point_at(tab, 20.0, 0.0)
-  tab.pointer_up()
+  drag(tab, at(-15, 0), at(20, 0))
   choose_garden(tab, "Open water")
   expect not tab.is_visible(question) and chosen_tool(tab) == ["Paint"]
-  tap_at(tab, 0.0, 0.0)
+  tap_on(tab, at(0, 0))
   choose_garden(tab, "Cloud")
   expect tab.is_visible(question)
 }
@@ -601,10 +524,9 @@ test "flooding the lake isn't work, and one dab of paint is" {
 test "a hold that built a loop is work, whichever shape is chosen next" {
   set_time_limit(1200s)
   tab = open_page("/?seed=6", has_gpu: true)
-  point_at(tab, 20.0, 0.0)
-  tab.pointer_down()
+  put_down(tab, at(20, 0))
   wait(2s)
-  tab.pointer_up()
+  lift(tab)
   for shape in Shape.all {
     choose_garden(tab, shape.label)
     expect tab.is_visible(question)
@@ -622,45 +544,36 @@ test "the garden grows behind the question" {
   expect tab.is_visible(question) and figure(tab, "paved") > paved
 }
 
-// A test can't name the canvas while it's behind a dialog.
-pub fn point_past_question(tab: BrowserTab, x: F64, y: F64) {
-  frame = tab.bounding_box(css("dialog"))
-  tab.point_at(css("dialog"), 360.0 + x * 10.0 - frame.x, 260.0 + y * 10.0 - frame.y)
-}
-
 test "no press paints, pulls or sends a lantern behind the question, even one that began before it" {
   set_time_limit(1200s)
   tab = open_page("/?seed=6", has_gpu: true)
   plant_one_loop(tab)
   tab.click(each("Lantern", "Paint"))
   was_down = each(false, true)
-  point_at(tab, 1.0, 1.0)
-  if was_down { tab.pointer_down() }
+  move_to(tab, at(1, 1))
+  if was_down { put_down(tab, at(1, 1)) }
   ask_by_keys(tab)
-  point_past_question(tab, 25.0, 12.0)
-  if not was_down { tab.pointer_down() }
-  point_past_question(tab, 23.0, 12.0)
+  move_to(tab, at(25, 12))
+  if not was_down { put_down(tab, at(25, 12)) }
+  move_to(tab, at(23, 12))
   wait(2s)
-  tab.pointer_up()
-  point_past_question(tab, -25.0, 12.0)
-  tab.pointer_down()
-  tab.pointer_up()
-  wait(100ms)
+  lift(tab)
+  tap_on(tab, at(-25, 12))
   expect tab.is_visible(question)
   tab.press("escape")
   look_after(tab, 1s)
   expect figure(tab, "loops") == 1 and tab.texts(css("#caption")) == []
-  expect [ground_at(tab, 23.0, 12.0), ground_at(tab, -25.0, 12.0)] == [:water, :water]
+  expect [ground_of(tab, at(23, 12)), ground_of(tab, at(-25, 12))] == [:water, :water]
 }
 
 test "keeping a garden keeps the view" {
   set_time_limit(1200s)
   tab = open_page("/?seed=6", has_gpu: true)
   plant_one_loop(tab)
-  slide_fingers(tab, [(5.0, 0.0), (15.0, 0.0)], [(0.0, 0.0), (20.0, 0.0)])
+  slide_fingers(tab, [at(5, 0), at(15, 0)], [at(0, 0), at(20, 0)])
   choose_garden(tab, "Cloud")
   tab.click("Keep this one")
-  touch_at(tab, -8.0, -4.0)
+  tap_on(tab, at(-8, -4), device: :finger)
   expect tab.texts(css("#caption")) == [top_side]
 }
 

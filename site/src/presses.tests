@@ -1,30 +1,28 @@
 // Makes stray presses and moves on the page, which mustn't spoil anyone's work.
 import test_tabs { BrowserTab, css, wait }
-import ./app { point_at }
-import ./puzzles { tap_square }
 import ./rules/grid { Square }
 import ./sharing/link
 import ./testing/blueprints { rested_link }
+import ./testing/islands { count_land, count_unplanted_land }
+import ./testing/pixels { Pixel, at, fitted, top_of }
+import ./testing/pointers { Device, lift, move_to, put_down, tap_on }
 import ./testing/sheets { squares_in }
 import ./testing/tabs {
   caption_in, choose_garden, copy_link, download, figure, open_page, press, question, stones_in,
   wait_for_rest,
 }
 import ./testing/worlds { garden_of, rested_cloud }
-import ./undo { Pointing, count_land, count_unplanted_land, dab }
 
 with test_tabs
 
 // ## Double clicks
 
 // Clicks the middle of a button, and then the garden at the same place.
-fn click_twice(tab: BrowserTab, label: Str, pointing: Pointing = :mouse, gap: Duration = 150ms) {
+fn click_twice(tab: BrowserTab, label: Str, device: Device = :mouse, gap: Duration = 150ms) {
   box = tab.bounding_box(label)
-  if pointing == :mouse { tab.click(label) } else { tab.tap(label) }
+  if device == :mouse { tab.click(label) } else { tab.tap(label) }
   wait(gap)
-  (x, y) = (box.x + box.width / 2.0, box.y + box.height / 2.0)
-  pointing.put_down(tab, (x - 360.0) / 10.0, (y - 260.0) / 10.0)
-  pointing.lift(tab)
+  tap_on(tab, Pixel { x: box.x + box.width / 2.0, y: box.y + box.height / 2.0 }, device: device)
 }
 
 fn flag_in_link(tab: BrowserTab) -> Square? { link.read(copy_link(tab)[2..])?.flag }
@@ -34,7 +32,7 @@ test "after a double click on Sheet, the sheet, the answer and the link have the
   tab = open_page("/?seed=1")
   wait_for_rest(tab)
   for label in ["Puzzle", "Share"] { press(tab, label) }
-  click_twice(tab, "Sheet", pointing: each(Pointing.all))
+  click_twice(tab, "Sheet", device: each(Device.mouse, Device.finger))
   [sheet] = tab.downloads() else panic("one sheet is saved")
   (answer, flag) = (download(tab, "Answer", "answer.svg"), Square { x: -27, y: -8 })
   expect squares_in(sheet.text(), "flag") == [flag] and squares_in(answer, "flag") == [flag]
@@ -59,7 +57,7 @@ test "a click that comes later after Sheet, or farther from it, moves the flag" 
   press(tab, "Share")
   tab.click("Sheet")
   wait(150ms)
-  tap_square(tab, garden.bounds(), 8, -4)
+  tap_on(tab, fitted(tab, garden.bounds(), 8, -4))
   expect caption_in(tab).contains("takes 27 steps.") and flag_in_link(tab) == Square { x: 8, y: -4 }
 }
 
@@ -87,26 +85,6 @@ test "a double click on Open water leaves no land, and no work to ask about" {
   } else {
     expect count_unplanted_land(tab) == 0
   }
-}
-
-// Clicks a button near its top, and returns where, as a point for `put_down`.
-fn click_top_of(tab: BrowserTab, label: Str, pointing: Pointing) -> (F64, F64) {
-  box = tab.bounding_box(label)
-  (x, y) = ((box.x + box.width / 2.0).round(), (box.y + 4.0).round())
-
-  // A test can't point at a disabled button, but it can at what that stands in.
-  target = css(if tab.is_visible(question) { "dialog" } else { "html" })
-  frame = tab.bounding_box(target)
-  if pointing == :mouse {
-    tab.point_at(target, x - frame.x, y - frame.y)
-    tab.pointer_down()
-    tab.pointer_up()
-  } else {
-    tab.finger_down(target, x - frame.x, y - frame.y)
-    tab.finger_up()
-  }
-
-  ((x - 360.0) / 10.0, (y - 260.0) / 10.0)
 }
 
 // A press leaves a lantern or a stroke, which only shows once any trial or puzzle is over.
@@ -137,38 +115,37 @@ test "no press reaches the garden just after a click beside it, on any button or
   for label in steps { press(tab, label) }
   selectors = ["dialog button", `[role="menuitem"]`, "footer button:not([aria-haspopup])"]
   labels = selectors.map(it => tab.texts(css(it))).first_where(it => not it.is_empty())
-  (label, pointing) = (each(labels else panic("there are buttons")), each(Pointing.all))
-  (x, y) = click_top_of(tab, label, pointing)
-  wait(150ms)
-  pointing.put_down(tab, x, y - 2.0)
-  pointing.lift(tab)
+  (label, device) =
+    (each(labels else panic("there are buttons")), each(Device.mouse, Device.finger))
+  clicked = top_of(tab, label)
+  tap_on(tab, clicked, device: device, pause: 150ms)
+  tap_on(tab, clicked.on_lake_beside(0, -20), device: device)
   expect not was_pressed(tab)
 }
 
 test "a press is ignored until it lifts, just within half a second and 30 pixels of a click" {
   set_time_limit(1200s)
   (gap, across, up, is_ignored) = each(
-    (490ms, 0.0, 2.9, true),
-    (0ms, 2.0, 2.0, true),
-    (510ms, 0.0, 2.0, false),
-    (150ms, 0.0, 3.1, false),
-    (150ms, -2.2, 2.2, false),
+    (490ms, 0.0, 29.0, true),
+    (0ms, 20.0, 20.0, true),
+    (510ms, 0.0, 20.0, false),
+    (150ms, 0.0, 31.0, false),
+    (150ms, -22.0, 22.0, false),
   )
-  (tab, pointing) = (open_page("/?seed=1"), each(Pointing.all))
+  (tab, device) = (open_page("/?seed=1"), each(Device.mouse, Device.finger))
   choose_garden(tab, "Open water")
-  (x, y) = click_top_of(tab, "Paint", pointing)
+  clicked = top_of(tab, "Paint")
+  tap_on(tab, clicked, device: device, pause: 0ms)
 
   // A click on another button doesn't take its place.
-  _ = click_top_of(tab, "Undo", pointing)
-  wait(gap)
-  pointing.put_down(tab, x + across, y - up)
+  tap_on(tab, top_of(tab, "Undo"), device: device, pause: gap)
+  put_down(tab, clicked.on_lake_beside(across, -up), device: device)
   wait(1s)
-  pointing.move(tab, 0.0, 0.0)
-  pointing.lift(tab)
+  move_to(tab, at(0, 0), device: device)
+  lift(tab, device: device)
   expect was_pressed(tab) != is_ignored
 
-  pointing.put_down(tab, x, y - 2.0)
-  pointing.lift(tab)
+  tap_on(tab, clicked.on_lake_beside(0, -20), device: device)
   expect was_pressed(tab)
 }
 
@@ -178,15 +155,12 @@ test "a mouse that hovers adds nothing to a finger's dab, or to a pinch" {
   set_time_limit(1200s)
   (tab, is_pinch, is_undone) = (open_page("/?seed=1"), each(true, false), each(false, true))
   choose_garden(tab, "Open water")
-  dab(tab, "Paint", 0.0, -15.0)
-  Pointing.finger.put_down(tab, 20.0, 9.0)
-  point_at(tab, 0.1, -15.0)
-  if is_pinch {
-    tab.finger_down(css("canvas"), 460.0, 350.0, finger: 2)
-    tab.finger_up(finger: 2)
-  }
+  tap_on(tab, at(0, -15), tool: "Paint")
+  put_down(tab, at(20, 9), device: :finger)
+  move_to(tab, at(0.1, -15))
+  if is_pinch { tap_on(tab, at(10, 9), device: :second_finger, pause: 0ms) }
 
-  Pointing.finger.lift(tab)
+  lift(tab, device: :finger)
   if is_undone { press(tab, "Undo") }
   dabs = (if is_pinch { 1 } else { 2 }) - (if is_undone { 1 } else { 0 })
   expect count_unplanted_land(tab) == 177 * dabs

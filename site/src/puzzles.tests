@@ -1,12 +1,13 @@
 // Sets puzzles on the page, and hands them out.
 import test_tabs { BoundingBox, BrowserTab, css, wait }
-import ./app { look_after }
 import ./garden/garden { Garden }
 import ./garden/loops { Loop }
 import ./rules/grid { Pose, Square }
 import ./share { Copier }
 import ./sharing/link
 import ./testing/blueprints { sound_blueprint, unsound_blueprints }
+import ./testing/pixels { Pixel, color_of, fitted, look_after }
+import ./testing/pointers { lift, put_down, tap_on }
 import ./testing/sheets { squares_in }
 import ./testing/tabs {
   advice_in, buttons_in, caption_in, choose_garden, chosen_tool, copy_link, download, figure,
@@ -14,28 +15,10 @@ import ./testing/tabs {
   wait_for_rest,
 }
 import ./testing/worlds { garden_of, rested_cloud }
-import ./viewport { Viewport }
 
 with test_tabs
 
 const first_loop = Loop { left: -2, top: -2, right: 4, bottom: 4 }
-
-// Where a square is in the window, when these bounds have been fitted between the words.
-pub fn fitted_place(tab: BrowserTab, bounds: Loop, x: F64, y: F64) -> (F64, F64) {
-  (canvas, header) = (tab.bounding_box(css("canvas")), tab.bounding_box(css("header.overlay")))
-  var viewport = Viewport(canvas.width, canvas.height)
-  viewport.fit(bounds, header.height, tab.bounding_box(css("footer.overlay")).y)
-  (corner, size) = (viewport.camera().top_left.to_f64(), viewport.camera().size.to_f64())
-  ((x - corner.x) / size.x * canvas.width, (y - corner.y) / size.y * canvas.height)
-}
-
-pub fn tap_square(tab: BrowserTab, bounds: Loop, x: Int, y: Int) {
-  (across, down) = fitted_place(tab, bounds, F64(x), F64(y))
-  tab.point_at(css("canvas"), across, down)
-  tab.pointer_down()
-  tab.pointer_up()
-  wait(200ms)
-}
 
 // ## Setting a puzzle
 
@@ -50,14 +33,14 @@ test "the flag starts on the hardest square, and follows taps anywhere but to th
   expect advice_in(tab) == "Tap to move the flag."
   expect buttons_in(tab) == ["Hardest", "Try it", "Share", "Back"]
 
-  tap_square(tab, garden.bounds(), 8, -4)
+  tap_on(tab, fitted(tab, garden.bounds(), 8, -4))
   expect caption_in(tab) == "The shortest way takes 27 steps. 2 ways are that short."
-  tap_square(tab, garden.bounds(), -10, -18)
+  tap_on(tab, fitted(tab, garden.bounds(), -10, -18))
   expect caption_in(tab) == "The shortest way takes 39 steps. 4 ways are that short."
-  tap_square(tab, garden.bounds(), -2, 0)
+  tap_on(tab, fitted(tab, garden.bounds(), -2, 0))
   nearest = "The shortest way takes 1 step. No other is as short."
   expect caption_in(tab) == nearest and not tab.is_visible("The flag can't stand at the gate.")
-  tap_square(tab, garden.bounds(), -2, 1)
+  tap_on(tab, fitted(tab, garden.bounds(), -2, 1))
   expect caption_in(tab) == nearest and tab.is_visible("The flag can't stand at the gate.")
   press(tab, "Hardest")
   expect caption_in(tab) == hardest
@@ -69,14 +52,13 @@ test "a young maze holds still for a puzzle, which is work only if the flag was 
   press(tab, "Puzzle")
   expect caption_in(tab) == "The shortest way takes 23 steps. No other is as short."
   wait(1m)
-  tab.point_at(css("canvas"), 10.0, 250.0)
-  tab.pointer_down()
+  put_down(tab, Pixel { x: 10, y: 250 })
   wait(10s)
-  tab.pointer_up()
+  lift(tab)
   expect figure(tab, "paved") == 24
 
   is_tapped = each(false, true)
-  if is_tapped { tap_square(tab, first_loop, -2, 2) }
+  if is_tapped { tap_on(tab, fitted(tab, first_loop, -2, 2)) }
   press(tab, "Back")
   expect caption_in(tab).is_empty() != is_tapped and chosen_tool(tab) == ["Lantern"]
   wait(10s)
@@ -112,12 +94,12 @@ test "Try it goes to the flag, and either of two shortest ways is perfect" {
   (tab, garden) = (open_page("/?seed=1"), garden_of(rested_cloud(1)))
   wait_for_rest(tab)
   press(tab, "Puzzle")
-  tap_square(tab, garden.bounds(), 8, -4)
+  tap_on(tab, fitted(tab, garden.bounds(), 8, -4))
   press(tab, "Try it")
   start = caption_in(tab)
   expect start.starts_with("The lantern can be reached in 27 steps.")
   expect buttons_in(tab) == ["Straight on", "Turn right", "Again", "Leave"]
-  tap_square(tab, garden.bounds(), -10, -18)
+  tap_on(tab, fitted(tab, garden.bounds(), -10, -18))
   flag = Square { x: 8, y: -4 }
   for end in [Pose { square: flag, heading: :north }, Pose { square: flag, heading: :south }] {
     expect caption_in(tab) == start
@@ -135,9 +117,9 @@ test "Try it goes to the flag, and either of two shortest ways is perfect" {
   expect not caption_in(tab).contains(" 27 steps")
 }
 
-fn shows_flag(tab: BrowserTab, x: F64, y: F64) -> Bool {
+fn shows_flag(tab: BrowserTab, pixel: Pixel) -> Bool {
   look_after(tab, 100ms)
-  color = tab.color_at(css("canvas"), x, y)
+  color = color_of(tab, pixel)
   color.r > 230 and color.g > 200 and color.b < 80
 }
 
@@ -147,15 +129,15 @@ test "the flag flies over its square until Back, and follows the fit when the wi
   press(tab, "Puzzle")
   tab.resize(300, 480)
   wait(200ms)
-  (x, y) = fitted_place(tab, first_loop, -1.6, 0.2)
-  expect shows_flag(tab, x, y)
+  pixel = fitted(tab, first_loop, -1.6, 0.2)
+  expect shows_flag(tab, pixel)
 
   // Neither longer words nor other buttons move the maze.
   press(tab, "Try it")
-  expect fitted_place(tab, first_loop, -1.6, 0.2) == (x, y)
+  expect fitted(tab, first_loop, -1.6, 0.2) == pixel
   press(tab, "Leave")
   press(tab, "Back")
-  expect not shows_flag(tab, x, y)
+  expect not shows_flag(tab, pixel)
 }
 
 test "a puzzle that's zoomed stays zoomed, until the next is fitted" {
@@ -165,11 +147,11 @@ test "a puzzle that's zoomed stays zoomed, until the next is fitted" {
   for _ in 0..4 { tab.scroll_by(css("canvas"), 0.0, -100.0) }
   wait(200ms)
   thirteen = "The shortest way takes 13 steps. No other is as short."
-  tap_square(tab, first_loop, 4, 2)
+  tap_on(tab, fitted(tab, first_loop, 4, 2))
   expect caption_in(tab) != thirteen
   press(tab, "Back")
   press(tab, "Puzzle")
-  tap_square(tab, first_loop, 4, 2)
+  tap_on(tab, fitted(tab, first_loop, 4, 2))
   expect caption_in(tab) == thirteen
 }
 
@@ -185,12 +167,12 @@ test "the sheet has the puzzle that's set, whatever the lanterns, the hour or th
   expect Set.of(squares_in(sheet, "paths")) == garden.maze.survey.paved
   expect squares_in(sheet, "flag") == [Square { x: 16, y: 13 }]
 
-  tap_square(tab, garden.bounds(), -2, 0)
+  tap_on(tab, fitted(tab, garden.bounds(), -2, 0))
   expect squares_in(download(tab, "Sheet", "puzzle.svg"), "flag") == [Square { x: -2, y: 0 }]
 
   // This is half a day.
   wait(100s)
-  tap_square(tab, garden.bounds(), 16, 13)
+  tap_on(tab, fitted(tab, garden.bounds(), 16, 13))
   tab.scroll_by(css("canvas"), 0.0, -100.0)
   expect download(tab, "Sheet", "puzzle.svg") == sheet and tab.downloads().size == 3
 }
@@ -211,7 +193,7 @@ test "a link opens the same puzzle on a phone, in Try it, and hands it on unchan
   wait_for_rest(tab)
   press(tab, "More stones")
   press(tab, "Puzzle")
-  tap_square(tab, garden.bounds(), -10, -18)
+  tap_on(tab, fitted(tab, garden.bounds(), -10, -18))
   (address, sheet) = (copy_link(tab), download(tab, "Sheet", "puzzle.svg"))
   tab.close()
 
@@ -242,12 +224,12 @@ test "the whole of a link's maze is drawn at once, clear of the words and the bu
   for corner in blueprint.loops.flat_map(it => it.corners()) {
     if bounds.left < corner.x < bounds.right and bounds.top < corner.y < bounds.bottom { continue }
     if corner.distance_to(blueprint.flag) < 4 { continue }
-    (x, y) = fitted_place(tab, bounds, F64(corner.x), F64(corner.y))
-    hedged = BoundingBox { x: x - 9.0, y: y - 9.0, width: 18.0, height: 18.0 }
-    expect 9.0 < x < 381.0 and not words.any(it => it.overlaps(hedged))
+    pixel = fitted(tab, bounds, F64(corner.x), F64(corner.y))
+    hedged = BoundingBox { x: pixel.x - 9.0, y: pixel.y - 9.0, width: 18.0, height: 18.0 }
+    expect 9.0 < pixel.x < 381.0 and not words.any(it => it.overlaps(hedged))
 
     // Paving has more red in it than any hedge, lawn or water.
-    color = tab.color_at(css("canvas"), x, y)
+    color = color_of(tab, pixel)
     expect color.r > 120 and color.b > 110
     seen += 1
   }
