@@ -2,12 +2,12 @@
 import random
 import shading { vec2 }
 import test_tabs { BrowserTab, wait }
-import ./testing/blueprints { rested_link }
-import ./testing/tabs {
+import ../testing/blueprints { rested_link }
+import ../testing/tabs {
   choose_garden, figure, open_page, paste_address, press, question, refusal, stones_in,
 }
-import ./testing/worlds { handout_of }
-import ./world { World }
+import ../testing/worlds { handout_of }
+import ../world { World }
 
 with test_tabs
 

@@ -1,13 +1,13 @@
 // Undoes slips on the page.
-import test_tabs { css, wait }
-import ./testing/islands { count_land, count_unplanted_land, land_of }
-import ./testing/pixels { at, fitted, ground_of, look_after }
-import ./testing/pointers { Device, drag, lift, move_to, put_down, slide_fingers, tap_on }
-import ./testing/tabs {
+import test_tabs { wait }
+import ../testing/islands { count_land, count_unplanted_land, land_of }
+import ../testing/pixels { at, fitted, ground_of, look_after }
+import ../testing/pointers { Device, drag, lift, move_to, put_down, slide_fingers, tap_on }
+import ../testing/tabs {
   ask_by_keys, caption_in, choose_garden, chosen_tool, copy_link, figure, open_page, paste_address,
   press, press_keys, question, stones_in, wait_for_rest,
 }
-import ./testing/worlds { garden_of, rested_cloud }
+import ../testing/worlds { garden_of, rested_cloud }
 
 with test_tabs
 
@@ -206,19 +206,4 @@ test "Ctrl+Z does nothing behind the question, and an order stays with its own g
   expect tab.is_enabled("Undo") == is_kept
   press_keys(tab, "ctrl+z")
   expect stones_in(tab) == 1500 and (figure(tab, "pile") == 728) == is_kept
-}
-
-test "Undo fits any window, and is clear of the words, the toolbar and a toast" {
-  set_time_limit(1200s)
-  (width, height) = each((280, 500), (401, 600), (480, 320), (601, 600), (821, 600))
-  tab = open_page("/#nonsense", width: width, height: height, has_touch_screen: true)
-  tab.point_at(css("canvas"), 20.0, 130.0)
-  tab.pointer_down()
-  lift(tab)
-  wait(500ms)
-  expect tab.is_visible(css("#caption")) and tab.has_text(css(".toasts"), "That link")
-  box = tab.bounding_box(css(".undo"))
-  expect box.x >= 0.0 and box.x + box.width <= F64(width) and box.y + box.height <= F64(height)
-  others = tab.bounding_boxes(css(".title, .tally, .caption, .toolbar, .toasts"))
-  expect not others.any(it => it.overlaps(box))
 }

@@ -1,17 +1,17 @@
 // Makes stray presses and moves on the page, which mustn't spoil anyone's work.
 import test_tabs { BrowserTab, css, wait }
-import ./rules/grid { Square }
-import ./sharing/link
-import ./testing/blueprints { rested_link }
-import ./testing/islands { count_land, count_unplanted_land }
-import ./testing/pixels { Pixel, at, fitted, top_of }
-import ./testing/pointers { Device, lift, move_to, put_down, tap_on }
-import ./testing/sheets { squares_in }
-import ./testing/tabs {
+import ../rules/grid { Square }
+import ../sharing/link
+import ../testing/blueprints { rested_link }
+import ../testing/islands { count_land, count_unplanted_land }
+import ../testing/pixels { Pixel, at, fitted, top_of }
+import ../testing/pointers { Device, lift, move_to, put_down, tap_on }
+import ../testing/sheets { squares_in }
+import ../testing/tabs {
   caption_in, choose_garden, copy_link, download, figure, open_page, press, question, stones_in,
   wait_for_rest,
 }
-import ./testing/worlds { garden_of, rested_cloud }
+import ../testing/worlds { garden_of, rested_cloud }
 
 with test_tabs
 
