@@ -1,9 +1,9 @@
 // Taps, holds, paints, zooms and pans on the page.
 import test_tabs { css, wait }
 import ../testing/islands { east_side, plant_one_loop, top_side }
-import ../testing/pixels { at, color_of, ground_of, look_after }
+import ../testing/pixels { Pixel, at, color_of, ground_of, look_after }
 import ../testing/pointers { drag, move_to, put_down, slide_fingers, tap_on }
-import ../testing/tabs { choose_garden, figure, open_page }
+import ../testing/tabs { caption_in, choose_garden, figure, open_page }
 
 with test_tabs
 
@@ -35,6 +35,12 @@ test "holding the pointer pulls the maze out over the lake" {
   put_down(tab, at(-31, -21))
   look_after(tab, 7s)
   expect ground_of(tab, at(-30, -20)) != :water
+}
+
+test "a finger sends a lantern on a phone" {
+  tab = open_page("/", width: 360, height: 700, has_touch_screen: true)
+  tap_on(tab, Pixel { x: 180, y: 350 }, device: :finger)
+  expect caption_in(tab).contains("The shortest way takes")
 }
 
 test "the wheel zooms in" {

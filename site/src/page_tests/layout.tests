@@ -1,33 +1,15 @@
 // Checks that the words and the buttons fit small windows.
 import test_tabs { BrowserTab, css, role, wait }
 import ../testing/pointers { lift }
-import ../testing/tabs { open_page }
+import ../testing/tabs { buttons_in, open_page }
 
 with test_tabs
-
-test "the controls fit a phone, and a finger can send a lantern" {
-  tab = open_page("/", width: 360, height: 700, has_touch_screen: true)
-  for part in [css(".toolbar"), css(".tally")] {
-    box = tab.bounding_box(part)
-    expect box.x >= 0.0 and box.x + box.width <= 360.0
-  }
-
-  tab.tap(css("canvas"))
-  wait(100ms)
-  expect tab.has_text(css("#caption"), "The shortest way takes")
-}
-
-test "New garden fits on a phone that's 320 pixels wide" {
-  tab = open_page("/", width: 320, height: 568)
-  box = tab.bounding_box("New garden")
-  expect box.x + box.width <= 320.0
-}
 
 fn expect_buttons_to_fit(tab: BrowserTab, width: Int) {
   wait(200ms)
   bar = tab.bounding_box(css(".toolbar"))
   expect bar.x >= 0.0 and bar.x + bar.width <= F64(width)
-  labels = tab.texts(css(".toolbar > button"))
+  labels = buttons_in(tab)
   expect labels.size >= 4
   for label in labels {
     box = tab.bounding_box(css(".toolbar > button", text: label))
@@ -38,8 +20,10 @@ fn expect_buttons_to_fit(tab: BrowserTab, width: Int) {
 // The style sheet changes above 319, 400, 600 and 820 pixels.
 test "every button of every toolbar fits, from the smallest phone up" {
   set_time_limit(1200s)
-  width = each(280, 320, 360, 401, 601, 821)
-  tab = open_page("/", width: width, height: 600, has_touch_screen: true)
+  touch_screens = [280, 320, 360, 401, 601, 821].map(it => (it, 600, true))
+  (width, height, is_touch) = each(touch_screens[..] + [(360, 700, true), (320, 568, false)])
+  tab = open_page("/", width: width, height: height, has_touch_screen: is_touch)
+  expect buttons_in(tab).has("New garden")
   expect_buttons_to_fit(tab, width)
   tally = tab.bounding_box(css(".tally"))
   expect tally.x >= 0.0 and tally.x + tally.width <= F64(width)
