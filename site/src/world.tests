@@ -229,6 +229,15 @@ test "a tap on a hedge or on the lake sends a lantern to the nearest path" {
   expect world.lanterns.size == 1
 }
 
+test "a thirteenth lantern puts out the oldest" {
+  var world = first_cloud(1)
+  squares = List.filled_by(7, i => Square { x: i - 2, y: -2 })
+    + List.filled_by(6, i => Square { x: 4, y: i - 1 })
+  for square in squares { world.send_lantern(square) }
+  goals = world.lanterns.map(it => it.out.end().square)
+  expect goals.size == 12 and goals[0] == Square { x: -1, y: -2 } and goals == squares[1..]
+}
+
 test "the maze holds still for a trial, and a lantern corrects a long way round" {
   var world = world_of(:cloud), rng = random.new(5)
   run(edit world, 8)

@@ -1,10 +1,10 @@
 // Pastes links into an open page, and goes Back and Forward, and checks what a reload would open.
 import random
 import shading { vec2 }
-import test_tabs { BrowserTab, wait }
+import test_tabs { BrowserTab, css, wait }
 import ../testing/blueprints { rested_link }
 import ../testing/tabs {
-  choose_garden, figure, open_page, paste_address, press, question, refusal, stones_in,
+  choose_garden, figure, figures_in, open_page, paste_address, press, question, refusal, stones_in,
 }
 import ../testing/worlds { handout_of }
 import ../world { World }
@@ -78,6 +78,14 @@ test "a broken link still gives a Cloud in place of an untouched garden that had
   choose_garden(tab, "Open water")
   paste_address(tab, "/?seed=1#nonsense")
   expect figure(tab, "paved") == 24 and tab.address() == "/?seed=1"
+}
+
+test "a seed that isn't a number gives a Cloud, with no warning" {
+  tab = open_page("/?seed=abc")
+  expect figures_in(tab) == [24, 1476, 1, 0]
+  expect tab.texts(css(".toasts")).all(it => it.is_empty())
+  wait(3s)
+  expect figure(tab, "paved") > 24
 }
 
 // ## Generated visits

@@ -149,6 +149,23 @@ test "a press is ignored until it lifts, just within half a second and 30 pixels
   expect was_pressed(tab)
 }
 
+test "a dab beside Undo paints just after the Enter key, and not just after a click" {
+  set_time_limit(1200s)
+  tab = open_page("/?seed=1")
+  choose_garden(tab, "Open water")
+  tap_on(tab, at(0, -15), tool: "Paint")
+  button = top_of(tab, "Undo")
+  tab.press_in("Undo", "enter")
+  wait(150ms)
+  expect tab.is_disabled("Undo")
+  tap_on(tab, button.on_lake_beside(0, -16))
+  expect tab.is_enabled("Undo")
+
+  tap_on(tab, button, pause: 150ms)
+  tap_on(tab, button.on_lake_beside(0, -16))
+  expect tab.is_disabled("Undo")
+}
+
 // ## A pointer that hovers
 
 test "a mouse that hovers adds nothing to a finger's dab, or to a pinch" {

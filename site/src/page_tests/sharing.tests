@@ -3,13 +3,13 @@ import test_tabs { BoundingBox, css, wait }
 import ../rules/grid { Square }
 import ../share { Copier }
 import ../sharing/link
-import ../testing/blueprints { sound_blueprint, unsound_blueprints }
-import ../testing/pixels { color_of, fitted, look_after }
-import ../testing/pointers { tap_on }
+import ../testing/blueprints { rested_link, sound_blueprint, unsound_blueprints }
+import ../testing/pixels { at, color_of, fitted, look_after }
+import ../testing/pointers { lift, put_down, tap_on }
 import ../testing/sheets { squares_in }
 import ../testing/tabs {
-  advice_in, caption_in, choose_garden, copy_link, download, figure, figures_in, open_page,
-  paste_address, press, question, refusal, stones_in, wait_for_rest,
+  advice_in, caption_in, choose_garden, chosen_tool, copy_link, download, figure, figures_in,
+  open_page, paste_address, press, question, refusal, stones_in, wait_for_rest,
 }
 import ../testing/worlds { garden_of, rested_cloud }
 
@@ -108,6 +108,27 @@ test "a link that's cut short, nonsense or unsound is refused, and a Cloud grows
   expect figure(tab, "paved") > 24 and advice_in(tab).starts_with("The maze grows")
 }
 
+test "a link opens with an enormous pile, but not with one that's past the limit" {
+  set_time_limit(1200s)
+  if each(true, false) {
+    tab = open_page("/#{rested_link(pile: 999_999_999_999_728)}")
+    expect tab.is_visible("Again") and tab.texts(css("#pile")) == ["999,999,999,999,728"]
+  } else {
+    tab = open_page("/#{rested_link(pile: 1_000_000_000_000_028)}")
+    expect tab.is_visible(refusal) and figures_in(tab) == [24, 1476, 1, 0]
+  }
+}
+
+test "a link that's pasted into an untouched page opens at once, and puts the brush away" {
+  set_time_limit(1200s)
+  tab = open_page("/")
+  press(tab, "Flood")
+  paste_address(tab, "/#{rested_link()}")
+  expect tab.is_visible("Again") and not tab.is_visible(question)
+  for label in ["Leave", "Back"] { press(tab, label) }
+  expect chosen_tool(tab) == ["Lantern"] and tab.is_disabled("Undo")
+}
+
 test "a link that's pasted into an open page asks before it replaces someone's work" {
   set_time_limit(1200s)
   address = "/#{link.write(sound_blueprint())}"
@@ -148,4 +169,16 @@ test "a link that the browser won't copy is shown" with Copier = LockedClipboard
   expect link.read(tab.value(css("input")).cut('#').1 else "")?.flag == Square { x: -2, y: 2 }
   press(tab, "Done")
   expect tab.count(css("input")) == 0
+}
+
+test "a link that's shown stays when a resting finger lifts" with Copier = LockedClipboard {} {
+  set_time_limit(1200s)
+  tab = open_page("/?seed=1")
+  press(tab, "Puzzle")
+  put_down(tab, at(-33, 0), device: :finger)
+  tab.press_in("Share", "enter")
+  tab.press_in("Copy link", "enter")
+  wait(1s)
+  lift(tab, device: :finger)
+  expect tab.count(css("input")) == 1
 }

@@ -2,9 +2,10 @@
 import test_tabs { BrowserTab, becomes_true, css, wait }
 import ../rules/grid { Square, Step }
 import ../rules/survey { Survey }
+import ../testing/blueprints { rested_link }
 import ../testing/islands { plant_slanting_island, restart_with_twin }
 import ../testing/pixels { at, color_of, look_after }
-import ../testing/tabs { arrow_key, figure, open_page, steer_along }
+import ../testing/tabs { arrow_key, caption_in, figure, open_page, press_keys, steer_along }
 import ../testing/worlds { painted, run }
 import ../walkers/walk { Walk }
 import ../world { World }
@@ -79,4 +80,29 @@ test "after a wrong turn beside the gate, the page goes on and the lantern can s
   taken = trial.walk.steps() + route.size - 1
   verdict = "You got there in {taken}. The shortest way takes {trial.fewest_steps} steps."
   expect becomes_true(30s, () => tab.is_visible(verdict))
+}
+
+test "each repeat of a held arrow key is a choice" {
+  set_time_limit(1200s)
+  tab = open_page("/#{rested_link()}")
+  expect caption_in(tab) == "The lantern can be reached in 80 steps. You've taken 3."
+  (repeats, taken) = each((0, 7), (7, 25))
+  tab.key_down("up")
+  for _ in 0..repeats { tab.key_repeat("up") }
+  tab.key_up("up")
+  wait(200ms)
+  expect caption_in(tab) == "The lantern can be reached in 80 steps. You've taken {taken}."
+}
+
+test "Escape goes from a link's Try it to its puzzle, where neither it nor an arrow does anything" {
+  set_time_limit(1200s)
+  tab = open_page("/#{rested_link()}")
+  press_keys(tab, "escape")
+  expect tab.is_enabled("Hardest")
+  expect caption_in(tab) == "The shortest way takes 80 steps. No other is as short."
+  puzzle = tab.screen()
+  for key in ["escape", "up"] {
+    press_keys(tab, key)
+    expect tab.screen() == puzzle
+  }
 }

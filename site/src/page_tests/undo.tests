@@ -107,6 +107,36 @@ test "a planting that's refused leaves Undo as it was" {
   expect count_unplanted_land(tab) == 0
 }
 
+test "a finger that slides before a pinch's second lands has made a stroke" {
+  set_time_limit(1200s)
+  (tab, is_undone) = (open_page("/?seed=1"), each(false, true))
+  choose_garden(tab, "Open water")
+  tap_on(tab, at(0, -15), tool: "Paint")
+  put_down(tab, at(20, 9), device: :finger)
+  move_to(tab, at(20, 9).on_lake_beside(12, 0), device: :finger)
+  put_down(tab, at(10, 9), device: :second_finger)
+  for finger in [Device.finger, :second_finger] { lift(tab, device: finger) }
+  if is_undone { press(tab, "Undo") }
+  expect count_unplanted_land(tab) == if is_undone { 177 } else { 369 }
+}
+
+test "a press that outlasts its garden makes a stroke in the next, whatever tool it began with" {
+  set_time_limit(1200s)
+  (tab, is_undone) = (open_page("/?seed=1"), each(false, true))
+  choose_garden(tab, "Open water")
+  press(tab, each("Entrance", "Flood"))
+  put_down(tab, at(0, 0))
+  tab.press_in("New garden", "enter")
+  tab.press_in("Open water", "enter")
+  wait(200ms)
+  move_to(tab, at(0.2, 0))
+  wait(200ms)
+  expect tab.is_disabled("Undo")
+  lift(tab)
+  if is_undone { press(tab, "Undo") }
+  expect count_unplanted_land(tab) == if is_undone { 0 } else { 177 }
+}
+
 type Ending = over_toolbar | interrupted | pinched | asked
 
 test "a stroke can be undone however it ends" {
