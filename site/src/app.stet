@@ -10,6 +10,7 @@ import widgets/tooltips
 import ./controls { Origin, Request }
 import ./garden/garden { Garden }
 import ./garden/shapes { Shape }
+import ./garden/stones { stones_per_delivery }
 import ./keys
 import ./panels { PuzzleBar, Tally, Title, Toolbar, TrialBar, UndoButton }
 import ./picture/picture
@@ -19,7 +20,7 @@ import ./rules/maze { Maze }
 import ./share { BrowserCopier, Copier }
 import ./sharing/handout { Handout }
 import ./status { Status }
-import ./world { World, stones_per_delivery }
+import ./world { World }
 
 with Copier = BrowserCopier {}
 

@@ -3,9 +3,9 @@ import icons { Icon }
 import widgets/menus
 import ./controls { Request, Tool }
 import ./garden/shapes { Shape }
+import ./garden/stones { stones_per_delivery }
 import ./share
 import ./status { Status, advice }
-import ./world { stones_per_delivery }
 
 pub view Title(status: Status) {
   <hgroup class="title">

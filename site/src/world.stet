@@ -8,6 +8,7 @@ import ./garden/island { Island }
 import ./garden/loops { Loop }
 import ./garden/meadows
 import ./garden/shapes { Shape }
+import ./garden/stones { first_stones, stones_per_delivery }
 import ./garden/stroke { Stroke }
 import ./picture/tiles { Tiles }
 import ./places { square_under }
@@ -18,9 +19,6 @@ import ./walkers/lanterns { Lantern, Sender, find_detour }
 import ./walkers/trial { Trial }
 import ./walkers/visitors { Crowd }
 import ./works { Flight, Rejection, Works, flight_seconds }
-
-pub const first_stones = 1500
-pub const stones_per_delivery = 300
 
 const seconds_per_chore: F32 = 0.01
 const seconds_per_sprout: F32 = 0.8

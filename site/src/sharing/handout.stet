@@ -1,9 +1,9 @@
 // All that's handed out with a puzzle.
 import ../garden/garden { Garden }
 import ../garden/island { Island }
+import ../garden/stones { first_stones, stones_per_delivery }
 import ../rules/grid { Square }
 import ../rules/puzzle { Puzzle }
-import ../world { first_stones, stones_per_delivery }
 import ./link { Blueprint }
 
 // Nobody could order this many, and a pile near the end of Int would overflow at the next order.
