@@ -20,7 +20,7 @@ import ./rules/maze { Maze }
 import ./share { BrowserCopier, Copier }
 import ./sharing/handout { Handout }
 import ./status { Status }
-import ./world { World }
+import ./world/world { World }
 
 with Copier = BrowserCopier {}
 

@@ -8,7 +8,7 @@ import ./hand { Hand, Mark }
 import ./rules/grid { Heading, Step }
 import ./sharing/handout { Handout }
 import ./viewport { Viewport }
-import ./world { Brush, Pointer }
+import ./world/world { Brush, Pointer }
 
 pub table Tool | label: Str | tip: Str                             | brush: Brush? {
   lantern      | "Lantern"  | "Tap to send a lantern, or hold to pull the maze" | none

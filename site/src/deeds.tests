@@ -11,7 +11,7 @@ import ./sharing/paper
 import ./status { Status }
 import ./testing/sheets { squares_in }
 import ./testing/worlds { run, world_of }
-import ./world { Brush, Pointer, World }
+import ./world/world { Brush, Pointer, World }
 
 // Some of these are beyond the part of the lake that can be painted.
 type Coordinate = Int where -60 <= it <= 60

@@ -3,7 +3,7 @@
 import shading { Vec2 }
 import extra/gestures
 import ./viewport { Viewport }
-import ./world { Brush }
+import ./world/world { Brush }
 
 // A press that lasts longer than this isn't a tap.
 const hold_time = 350ms

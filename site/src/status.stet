@@ -4,7 +4,7 @@ import ./rules/puzzle { Puzzle }
 import ./rules/ways { has_no_rivals, one_way_is_the_only_way }
 import ./walkers/lanterns { Lantern }
 import ./walkers/trial { Trial, fewest_steps_is_right }
-import ./world { Phase, World }
+import ./world/world { Phase, World }
 
 pub type Mode = gardening | setting | solving | solved
 

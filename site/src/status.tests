@@ -4,7 +4,7 @@ import ./garden/meadows
 import ./places { middle_of }
 import ./rules/grid { Square }
 import ./testing/worlds { run, world_of }
-import ./world { Brush, Pointer }
+import ./world/world { Brush, Pointer }
 
 const resting = "The gardener is resting. Paint more lawn, or hold to pull the maze."
 

@@ -7,7 +7,7 @@ import ../testing/tabs {
   choose_garden, figure, figures_in, open_page, paste_address, press, question, refusal, stones_in,
 }
 import ../testing/worlds { handout_of }
-import ../world { World }
+import ../world/world { World }
 
 with test_tabs
 

@@ -9,7 +9,7 @@ import ../testing/pixels { at, color_of, ground_of, look_after }
 import ../testing/pointers { tap_on }
 import ../testing/tabs { figure, open_page }
 import ../testing/worlds { first_cloud }
-import ../world { World }
+import ../world/world { World }
 
 with test_tabs
 

@@ -8,7 +8,7 @@ import ../testing/pixels { at, color_of, look_after }
 import ../testing/tabs { arrow_key, caption_in, figure, open_page, press_keys, steer_along }
 import ../testing/worlds { painted, run }
 import ../walkers/walk { Walk }
-import ../world { World }
+import ../world/world { World }
 
 with test_tabs
 

@@ -1,7 +1,7 @@
 // Places the barge, the flying stones and the outline of a refused loop.
 import shading { rgb, sin, smoothstep, vec2 }
 import ../places { middle_of }
-import ../works { Flight, Rejection, Works, flight_seconds, rejection_seconds }
+import ../world/works { Flight, Rejection, Works, flight_seconds, rejection_seconds }
 import ./figures { Figure }
 import ./glows { Glow, Lamp }
 import ./props { Prop }

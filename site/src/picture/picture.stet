@@ -3,7 +3,7 @@ import browser
 import gpu
 import graphics { Frame, Texture }
 import shading { Camera2d, black, transparent }
-import ../world { Pointer, World }
+import ../world/world { Pointer, World }
 import ./lighting { Relief, develop }
 import ./scene { Scene }
 import ./terrain

@@ -1,6 +1,6 @@
 // Lists what there is to draw in this frame, apart from the terrain.
 import shading { rgb, sin }
-import ../world { Pointer, World }
+import ../world/world { Pointer, World }
 import ./building
 import ./figures { Figure }
 import ./glows { Glow, Lamp }

@@ -1,6 +1,6 @@
 import ../rules/grid { Step }
 import ../testing/worlds { garden_of, painted, run, world_of }
-import ../world { Pointer, World }
+import ../world/world { Pointer, World }
 import ./glows { Glow }
 import ./journeys
 

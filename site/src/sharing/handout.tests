@@ -6,7 +6,7 @@ import ../testing/blueprints {
   fair_wing, islet, laid_out, sound_blueprint, treadmill, unsound_blueprints, whirlpool, with_land,
 }
 import ../testing/worlds { garden_of, handout_of, rested_cloud, run_to_rest }
-import ../world { World }
+import ../world/world { World }
 
 fn opened(blueprint: Blueprint) -> Handout? { Handout.from_link(link.write(blueprint)) }
 

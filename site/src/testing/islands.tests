@@ -1,7 +1,7 @@
 // Makes islands on the page, and measures them.
 import test_tabs { BrowserTab, wait }
 import ../sharing/link
-import ../world { World }
+import ../world/world { World }
 import ./pixels { at }
 import ./pointers { drag, tap_on }
 import ./tabs { choose_garden, copy_link, figure, press }

@@ -5,7 +5,7 @@ import ../garden/shapes { Shape }
 import ../rules/grid { Square }
 import ../sharing/handout { Handout }
 import ../viewport { Viewport }
-import ../world { Pointer, World }
+import ../world/world { Pointer, World }
 
 // A new world, for a test that needs no particular size of island.
 pub fn world_of(shape: Shape, seed: Int = 1) -> World { World(shape, vec2(30, 20), seed) }

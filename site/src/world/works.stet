@@ -1,10 +1,10 @@
 // The building work that's on show: the barge that holds the pile, the stones that are in the air,
 // and the loop that was last turned down.
 import shading { Vec2, vec2 }
-import ./garden/island { Island }
-import ./garden/loops { Loop }
-import ./places { square_under }
-import ./rules/grid { Square }
+import ../garden/island { Island }
+import ../garden/loops { Loop }
+import ../places { square_under }
+import ../rules/grid { Square }
 
 pub const flight_seconds: F32 = 1.0
 pub const rejection_seconds: F32 = 1.8

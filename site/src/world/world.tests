@@ -1,10 +1,10 @@
 import shading { vec2 }
-import ./garden/island
-import ./testing/lawns
-import ./garden/meadows
-import ./places { middle_of }
-import ./rules/ways { walks_to }
-import ./testing/worlds {
+import ../garden/island
+import ../testing/lawns
+import ../garden/meadows
+import ../places { middle_of }
+import ../rules/ways { walks_to }
+import ../testing/worlds {
   first_cloud, garden_of, painted, reach_in, rested_cloud, run, run_to_rest, world_of,
 }
 

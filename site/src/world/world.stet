@@ -2,22 +2,22 @@
 // so a garden outlasts the loss of one.
 import random { Rng }
 import shading { Vec2, vec2 }
-import ./garden/garden { Garden }
-import ./garden/gardener { Gardener }
-import ./garden/island { Island }
-import ./garden/loops { Loop }
-import ./garden/meadows
-import ./garden/shapes { Shape }
-import ./garden/stones { first_stones, stones_per_delivery }
-import ./garden/stroke { Stroke }
-import ./picture/tiles { Tiles }
-import ./places { square_under }
-import ./rules/grid { Square, Step }
-import ./rules/puzzle { Puzzle }
-import ./sharing/handout { Handout }
-import ./walkers/lanterns { Lantern, Sender, find_detour }
-import ./walkers/trial { Trial }
-import ./walkers/visitors { Crowd }
+import ../garden/garden { Garden }
+import ../garden/gardener { Gardener }
+import ../garden/island { Island }
+import ../garden/loops { Loop }
+import ../garden/meadows
+import ../garden/shapes { Shape }
+import ../garden/stones { first_stones, stones_per_delivery }
+import ../garden/stroke { Stroke }
+import ../picture/tiles { Tiles }
+import ../places { square_under }
+import ../rules/grid { Square, Step }
+import ../rules/puzzle { Puzzle }
+import ../sharing/handout { Handout }
+import ../walkers/lanterns { Lantern, Sender, find_detour }
+import ../walkers/trial { Trial }
+import ../walkers/visitors { Crowd }
 import ./works { Flight, Rejection, Works, flight_seconds }
 
 const seconds_per_chore: F32 = 0.01
