@@ -4,7 +4,8 @@ import ./rules/puzzle { Puzzle }
 import ./rules/ways { has_no_rivals, one_way_is_the_only_way }
 import ./walkers/lanterns { Lantern }
 import ./walkers/trial { Trial, fewest_steps_is_right }
-import ./world/world { Phase, World }
+import ./world/growth { Phase }
+import ./world/world { World }
 
 pub type Mode = gardening | setting | solving | solved
 
@@ -53,7 +54,7 @@ pub fn Status.of(world: World) -> Status {
     fewest_steps_is_right(it, garden.maze)
   }
 
-  (phase, is_worked_on, can_undo) = (world.phase, world.is_worked_on, world.can_undo())
+  (phase, is_worked_on, can_undo) = (world.growth.phase, world.is_worked_on, world.can_undo())
   garden = world.garden else return Status { phase, is_worked_on, can_undo }
   Status {
     mode: match world.trial {

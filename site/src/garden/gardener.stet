@@ -22,15 +22,19 @@ table Daring | clearance: F32  | delay: Int | breadth: Breadth {
   spent      | 0               | 0          | :modest
 }
 
-pub type Work = resting | planning | grew(Sprout) | refused(Sprout, Refusal)
+// Why the gardener has nothing left to try.
+pub type Reason = no_stones | no_way_nearer | no_room
+
+// Once it has given up, other than in a reach, it's `idle` until it reaches or starts over.
+pub type Work = planning | grew(Sprout) | refused(Sprout, Refusal) | gave_up(Reason) | idle
 
 // `untried` has the sprouts that are left to try at one bud, with the best last.
 pub type Gardener {
   buds: Map<Pose, Daring> = Map(),
   untried: List<Sprout> = [],
   rng: Rng,
-  pub readonly is_finished: Bool = false,
-  pub readonly wants_stones: Bool = false,
+  is_finished: Bool = false,
+  wants_stones: Bool = false,
 }
 
 pub fn Gardener.new(seed: Int) -> Gardener { Gardener { rng: random.new(seed) } }
@@ -54,7 +58,10 @@ pub fn Gardener.tend(
   claim garden.maze.has_grown_from(old garden.maze)
   claim garden.maze.delivered == old garden.maze.delivered
   claim if result is not :grew(_) { identical(garden, old garden) }
+  claim (result is :idle) == (old @is_finished and not is_reaching)
 
+  // Looking for a meadow is slow, so it's done once for each rest.
+  if @is_finished and not is_reaching { return :idle }
   sprout = @untried.pop() else return @plan(garden, ground, focus, is_reaching)
   garden.add(sprout.loops) catch refusal {
     if refusal == :too_few_stones { @wants_stones = true }
@@ -74,10 +81,9 @@ fn Gardener.plan(
   focus: Square,
   is_reaching: Bool,
 ) -> Work {
-  if @is_finished and not is_reaching { return :resting }
   choice = if is_reaching { @bud_to_reach(focus) } else { @next_bud(garden, ground, focus) }
   @is_finished = choice is none and not is_reaching
-  (bud, daring) = choice else return :resting
+  (bud, daring) = choice else return :gave_up(reason_to_give_up(@wants_stones, is_reaching))
   @untried = sprouts.propose(
     garden,
     ground,
@@ -88,6 +94,12 @@ fn Gardener.plan(
   ).reversed()
   @buds[bud] = Daring.all[Int(daring) + 1]
   :planning
+}
+
+table reason_to_give_up(wants_stones: Bool, is_reaching: Bool) -> Reason {
+  true  | _     => :no_stones
+  false | true  => :no_way_nearer
+  false | false => :no_room
 }
 
 // When nothing more fits and a whole meadow has been shut off, the gardener widens the shore a

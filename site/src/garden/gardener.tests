@@ -31,7 +31,7 @@ fn winding(seed: Int) -> Site {
 fn Site.land(self) -> Int { @ground.inland.count(it => it > 0) }
 
 fn Site.finish(edit self, focus: Square = Square { x: 0, y: 0 }) {
-  while @gardener.tend(edit @garden, edit @ground, focus) != :resting {}
+  while @gardener.tend(edit @garden, edit @ground, focus) is not :gave_up(_) {}
 }
 
 fn Site.percent_filled(self) -> Int { lawns.percent_filled(lawns.lawn_of(@ground), @garden) }
@@ -80,7 +80,7 @@ test "a finished maze can reach out over the water, and raises land as it goes" 
   site.finish()
   while site.garden.nearest_path(goal).distance_to(goal) > 4 {
     expect site.gardener.tend(edit site.garden, edit site.ground, goal, is_reaching: true)
-      != :resting
+      is not :gave_up(_)
   }
 
   expect site.garden.loops.all(it => it.clearance(site.ground) >= 2.2)
@@ -127,7 +127,7 @@ test "wherever the entrance is, on any island, the maze grows on dry land and co
   var site = drawing.site(seed), chores = 0
   gate = site.garden.maze.survey.entrance.square
   has_a_meadow = meadows.find_meadow(site.garden, site.ground) is not none
-  while site.gardener.tend(edit site.garden, edit site.ground, gate) != :resting {
+  while site.gardener.tend(edit site.garden, edit site.ground, gate) is not :gave_up(_) {
     chores += 1
     expect chores < 30_000
   }
@@ -154,7 +154,7 @@ fn Site.expect_to_reach_out(self, side: Heading) {
   var site = copy self
   while site.garden.nearest_path(goal).distance_to(goal) > 4 {
     work = site.gardener.tend(edit site.garden, edit site.ground, goal, is_reaching: true)
-    if work == :resting { break }
+    if work is :gave_up(_) { break }
   }
 
   front = site.farthest_path(side)
@@ -170,9 +170,9 @@ test "any maze, as it grows, comes out to a pointer that's held beyond any side"
   var site = drawing.site(seed), work = Work.planning
   gate = site.garden.maze.survey.entrance.square
   site.garden.deliver(3500)
-  while work != :resting {
+  while work is not :gave_up(_) {
     work = site.gardener.tend(edit site.garden, edit site.ground, gate)
-    if work == :resting or (work is :grew(_) and site.garden.loops.size % 8 == 0) {
+    if work is :gave_up(_) or (work is :grew(_) and site.garden.loops.size % 8 == 0) {
       for side in Heading.all { site.expect_to_reach_out(side) }
     }
   }

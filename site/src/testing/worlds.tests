@@ -43,7 +43,7 @@ pub fn run(edit world: World, seconds: Int, pointer: Pointer? = none) {
 }
 
 pub fn run_to_rest(edit world: World) {
-  while world.phase == :growing { run(edit world, 1) }
+  while world.growth.phase == :growing { run(edit world, 1) }
 }
 
 pub fn garden_of(world: World) -> Garden { world.garden else panic("it's planted") }

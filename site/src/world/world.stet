@@ -4,9 +4,9 @@ import random { Rng }
 import shading { Vec2, vec2 }
 import ../garden/garden { Garden }
 import ../garden/gardener { Gardener }
+import ./growth { Growth, chores_in }
 import ../garden/island { Island }
 import ../garden/loops { Loop }
-import ../garden/meadows
 import ../garden/shapes { Shape }
 import ../garden/stones { first_stones, stones_per_delivery }
 import ../garden/stroke { Stroke }
@@ -19,10 +19,6 @@ import ../walkers/lanterns { Lantern, Sender, find_detour }
 import ../walkers/trial { Trial }
 import ../walkers/visitors { Crowd }
 import ./works { Flight, Rejection, Works, flight_seconds }
-
-const seconds_per_chore: F32 = 0.01
-const seconds_per_sprout: F32 = 0.8
-const seconds_per_pulled_sprout: F32 = 0.15
 
 const long_ago: F32 = -100.0
 
@@ -37,20 +33,16 @@ pub table Brush | radius: Int {
 // A pointer that's held down pulls the maze toward it.
 pub data Pointer { at: Vec2, is_pulling: Bool = false, brush: Brush? = none }
 
-// A maze that's at rest is `shut_out` if a meadow is left, and otherwise `grown`. It's `stuck` if
-// it can get no nearer to a pointer that's held.
-pub type Phase = unplanted | growing | out_of_stones | grown | shut_out | stuck
-
 // What Undo would take back.
 pub type Change = stroke(Stroke) | order
 
 // `time` is `age` rounded for the shaders. After a day or two, a frame is too short to add to an
-// F32. A maze that `has_rested` has only grown since then by reaching for a hold. `tapped_flag`
-// is where the flag was last placed, if that was by a tap. `stroke` is the one that's under way.
+// F32. `tapped_flag` is where the flag was last placed, if that was by a tap.
+// `stroke` is the one that's under way.
 pub type World {
   pub readonly ground: Island,
   pub readonly garden: Garden? = none,
-  pub readonly phase: Phase = :unplanted,
+  pub readonly growth: Growth,
   pub readonly tiles: Tiles,
   pub readonly works: Works,
   pub readonly time: F32 = 0.0,
@@ -63,13 +55,9 @@ pub type World {
   pub readonly stroke: Stroke? = none,
   pub readonly last_change: Change? = none,
   age: F64 = 0.0,
-  gardener: Gardener,
   rng: Rng,
   lanterns_sent: Int = 0,
   next_lantern_at: F32 = 10.0,
-  focus: Square = Square { x: 0, y: 0 },
-  next_work_at: F32 = 0.0,
-  has_rested: Bool = false,
 }
   claim every method { @keeps_garden_of(old self) }
   // A person's work is never forgotten, and only these can count as work.
@@ -165,7 +153,7 @@ pub fn World.new(shape: Shape, reach: Vec2, seed: Int) -> World {
     tiles: Tiles(ground),
     works: Works { barge: vec2(reach.x - 4, reach.y * -0.85) },
     ground,
-    gardener: Gardener(seed),
+    growth: Growth(seed),
     rng: random.stream(seed, 1),
   }
 
@@ -182,22 +170,20 @@ pub fn World.open(handout: Handout, seed: Int) -> World {
   claim if handout.stones_add_up() { result.stones_add_up() }
 
   (ground, garden, flag) = (handout.ground, handout.garden, handout.puzzle.flag)
-  var tiles = Tiles(ground), gardener = Gardener(seed)
+  var tiles = Tiles(ground), growth = Growth(seed)
   for it in garden.loops { tiles.clear(it, long_ago) }
   for square in garden.maze.survey.paved { tiles.pave(square, long_ago) }
-  gardener.start_over(garden)
+  growth.begin(garden, ground, garden.maze.survey.entrance.square)
   World {
     ground,
     garden,
-    phase: :growing,
+    growth,
     tiles,
     works: Works { barge: works.mooring_off(ground) },
     trial: Trial(garden.maze, flag),
     puzzle: handout.puzzle,
     tapped_flag: flag,
-    gardener,
     rng: random.stream(seed, 1),
-    focus: garden.maze.survey.entrance.square,
   }
 }
 
@@ -213,11 +199,11 @@ pub fn World.plant(edit self, near: Square) -> Bool {
 
   if @garden is not none { return false }
   garden = Garden.plant(@ground, near, first_stones) else return false
-  @gardener.start_over(garden)
+  @growth.begin(garden, @ground, near)
+  @growth.pause(@time)
   @show_loops(garden.loops, garden.maze.survey.entrance.square)
-  (@garden, @phase, @focus, @is_worked_on) = (garden, :growing, near, true)
+  (@garden, @is_worked_on) = (garden, true)
   (@stroke, @last_change) = (none, none)
-  @next_work_at = @time + seconds_per_sprout
   true
 }
 
@@ -298,9 +284,7 @@ fn World.reshape(edit self, squares: [Square], is_land: Bool) -> List<Square> {
   changed = squares.filter(square => @can_reshape(square, is_land))
   if not @ground.paint(changed, is_land) { return [] }
   @tiles.reshape(@ground)
-  garden = @garden else return changed
-  @gardener.start_over(garden)
-  if @phase == :shut_out { @phase = phase_at_rest(garden, @ground) }
+  if @garden is some(garden) { @growth.follow_shore(garden, @ground) }
   changed
 }
 
@@ -311,7 +295,7 @@ pub fn World.order_stones(edit self) {
 
   edit garden = @garden else return
   garden.deliver(stones_per_delivery)
-  @gardener.start_over(garden)
+  @growth.follow_pile(garden)
   (@is_worked_on, @last_change) = (true, :order)
 }
 
@@ -407,7 +391,7 @@ pub fn World.undo(edit self) {
     :order => {
       edit garden = @garden else panic("an order needs a garden")
       garden.send_back(stones_per_delivery)
-      @gardener.start_over(garden)
+      @growth.follow_pile(garden)
     }
   }
 }
@@ -521,11 +505,10 @@ pub fn World.step(edit self, seconds: F32, pointer: Pointer?) {
   @time = F32(@age)
   @tiles.follow_shore(seconds)
   @works.step(@time, seconds, @ground)
-  if pointer is some(it) { @focus = square_under(it.at) }
-  is_pulled = pointer?.is_pulling == true
-  @notice_release(is_pulled)
-  for _ in 0..(seconds / seconds_per_chore).ceil().to_int_clamped(0, 20) {
-    if @time >= @next_work_at { @grow(is_pulled) }
+  (spot, is_pulled) = (pointer.map(it => square_under(it.at)), pointer?.is_pulling == true)
+  if @garden is some(garden) { @growth.follow_pointer(garden, @ground, spot, is_pulled) }
+  for _ in 0..chores_in(seconds) {
+    if @growth.is_due(@time) { @grow(is_pulled) }
   }
 
   @move_trial(seconds)
@@ -554,51 +537,24 @@ fn World.move_lanterns(edit self, seconds: F32) {
   }
 }
 
-// When a hold that was stuck is over, the maze goes back to what it was doing before.
-fn World.notice_release(edit self, is_pulled: Bool) {
-  if @phase != :stuck { return }
-  garden = @garden else return
-  if is_pulled and is_far_from_paths(garden, @focus) { return }
-  @phase = if @has_rested { phase_at_rest(garden, @ground) } else { :growing }
-}
-
 fn World.grow(edit self, is_pulled: Bool) {
   // Once the gardener has given up, for whatever reason, the maze isn't said to be growing.
-  claim if Gardener.tend returned :resting { @phase != :growing }
+  claim if Gardener.tend returned :gave_up(_) { @growth.phase != :growing }
 
   if @holds_still() { return }
   edit garden = @garden else return
-  is_reaching = is_pulled and is_far_from_paths(garden, @focus)
-
-  // Looking for a meadow is slow, so it's done once for each rest.
-  if @gardener.is_finished and not is_reaching { return }
-  work = @gardener.tend(edit garden, edit @ground, @focus, is_reaching: is_reaching)
-  match work {
-    :resting if @gardener.wants_stones => @phase = :out_of_stones
-    :resting if is_reaching => @phase = :stuck
-    :resting => (@phase, @has_rested) = (phase_at_rest(garden, @ground), true)
+  match @growth.tend(edit garden, edit @ground, is_pulled) {
     :grew(sprout) => {
-      @phase = :growing
       if is_pulled { @is_worked_on = true }
-      if not is_reaching { @has_rested = false }
-      @next_work_at = @time + if is_pulled { seconds_per_pulled_sprout } else { seconds_per_sprout }
+      @growth.pause(@time, is_pulled: is_pulled)
       @show_loops(sprout.loops, sprout.bud.square)
     }
     :refused(sprout, :trap(pose)) => {
-      // A pause lets a refusal be seen before something else is built in its place.
-      if @works.rejection is none and not is_pulled { @next_work_at = @time + seconds_per_sprout }
+      if @works.rejection is none and not is_pulled { @growth.pause(@time) }
       @works.reject(Rejection { loops: sprout.loops, trap: pose.square, made_at: @time })
     }
-    :planning | :refused(_, _) => {}
+    :planning | :refused(_, _) | :gave_up(_) | :idle => {}
   }
-}
-
-fn is_far_from_paths(garden: Garden, spot: Square) -> Bool {
-  garden.nearest_path(spot).distance_to(spot) > 4
-}
-
-fn phase_at_rest(garden: Garden, ground: Island) -> Phase {
-  if meadows.find_meadow(garden, ground) is none { :grown } else { :shut_out }
 }
 
 // The stones of new loops land one after another, spreading from where they sprouted.

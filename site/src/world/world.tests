@@ -44,7 +44,7 @@ test "these untouched Atolls fill at least half of their lawn" {
 fn fills_half(take world: World) -> Bool {
   lawn = lawns.lawn_of(world.ground)
   while lawns.percent_filled(lawn, garden_of(world)) < 50 {
-    if world.phase != :growing { return false }
+    if world.growth.phase != :growing { return false }
     for _ in 0..20 { world.grow(false) }
   }
 
@@ -66,9 +66,9 @@ test "each ready-made island fills half of its lawn, for all but one of 200 seed
 test "an entrance needs land, and there's only ever one" {
   var world = world_of(:open_water)
   spot = Square { x: 10, y: 5 }
-  expect not world.plant(spot) and world.phase == :unplanted
+  expect not world.plant(spot) and world.growth.phase == :unplanted
   world.paint(:land, vec2(-20, 5), vec2(20, 5))
-  expect world.plant(spot) and world.phase == :growing
+  expect world.plant(spot) and world.growth.phase == :growing
   expect not world.plant(Square { x: -10, y: 5 })
 }
 
@@ -88,7 +88,7 @@ test "a stroke is work only if it changes a square" {
 test "a hold is work only if a loop is built meanwhile, and pointing never is" {
   (has_rested, is_pulling) = (each(true, false), each(true, false))
   var world = World(:cloud, vec2(17, 12), 1)
-  while has_rested and world.phase == :growing { run(edit world, 1) }
+  while has_rested and world.growth.phase == :growing { run(edit world, 1) }
   run(edit world, 3, pointer: Pointer { at: vec2(0, 0), is_pulling })
   expect world.is_worked_on == (is_pulling and not has_rested)
 }
@@ -121,20 +121,20 @@ test "a large island uses up the pile, and a delivery starts it growing again" {
   set_time_limit(120s)
   var world = World(:cloud, vec2(48, 36), 1)
   run(edit world, 150)
-  expect world.phase == :out_of_stones and 1490 < world.paved().size <= 1500
+  expect world.growth.phase == :out_of_stones and 1490 < world.paved().size <= 1500
   world.order_stones()
   run(edit world, 3)
-  expect world.phase == :growing and world.paved().size > 1500
+  expect world.growth.phase == :growing and world.paved().size > 1500
 }
 
 test "a pile that runs out while the pointer is held is reported before it's let go" {
   set_time_limit(120s)
   var world = World(:cloud, vec2(42, 28), 1)
   run(edit world, 120)
-  expect world.phase == :growing
+  expect world.growth.phase == :growing
   run(edit world, 20, pointer: Pointer { at: vec2(48, 36), is_pulling: true })
   run(edit world, 20, pointer: Pointer { at: vec2(-48, -36), is_pulling: true })
-  expect world.paved().size > 1490 and world.phase == :out_of_stones
+  expect world.paved().size > 1490 and world.growth.phase == :out_of_stones
 }
 
 type FewStones = Int where 24 <= it <= 200
@@ -150,8 +150,8 @@ test "a maze that has stopped short of the pointer for want of stones says so" (
   set_time_limit(120s)
   (start, at) = (world_of(:cloud), vec2(F32(x), F32(y)))
   var world = World { ..start, garden: Garden.plant(start.ground, Square { x: -2, y: 1 }, stones) }
-  expect world.phase == :growing
-  while world.phase != :out_of_stones {
+  expect world.growth.phase == :growing
+  while world.growth.phase != :out_of_stones {
     if world.paved().any(it => it.distance_to(Square { x, y }) <= 8) { break }
     expect world.time < 45
     run(edit world, 1, pointer: Pointer { at, is_pulling })
@@ -418,7 +418,7 @@ test "a maze that was out of stones is so again after Undo, unless it has laid s
   world.order_stones()
   world.undo()
   run(edit world, 10)
-  expect world.phase == :out_of_stones and world.pile() == pile
+  expect world.growth.phase == :out_of_stones and world.pile() == pile
 
   world.order_stones()
   run(edit world, 3)
@@ -538,7 +538,7 @@ test "Undo leaves the lawn that the maze has grown onto, so its link is still so
   }
 
   run(edit world, 5)
-  expect world.phase == :grown
+  expect world.growth.phase == :grown
   world.start_puzzle()
   expect world.by_link().ground == world.ground and not world.by_link().can_undo()
 }
@@ -591,7 +591,7 @@ test "a stroke that fills the lake goes back, from round a maze that has used it
   world.end_stroke()
   expect world.land() == 105 * 81
   run_to_rest(edit world)
-  expect world.phase == :out_of_stones
+  expect world.growth.phase == :out_of_stones
   world.undo()
   garden = garden_of(world)
   for index, is_land in world.ground.is_land {
