@@ -158,7 +158,7 @@ fn Session.perform(edit self, deed: Deed) {
       @world.start_puzzle()
       if @gate is some(gate) and @world.trial is none {
         @flag = @tapped_flag else hardest_square(@paved, gate)
-        expect @world.lanterns.is_empty()
+        expect @world.fleet.lanterns.is_empty()
       }
 
       @check()
@@ -215,9 +215,9 @@ fn Session.undo(edit self) {
   (land, stones) = @undone()
   has_effect = (land, stones) != (@land(), @stones)
   expect @world.can_undo() == has_effect
-  lanterns = copy @world.lanterns
+  lanterns = copy @world.fleet.lanterns
   @world.undo()
-  expect @land() == land and @world.lanterns == lanterns
+  expect @land() == land and @world.fleet.lanterns == lanterns
   @stones = stones
   if has_effect { @slip = :nothing }
 }
@@ -234,7 +234,7 @@ fn Session.tap(edit self, spot: Square) {
   }
 
   gate = @gate else return
-  lantern = @world.lanterns.last() else panic("one was sent")
+  lantern = @world.fleet.lanterns.last() else panic("one was sent")
   goal = lantern.out.end().square
   if @can_move_flag() { (@flag, @tapped_flag, @has_worked) = (goal, goal, true) }
   expect @paved.all(square => square.distance_to(spot) >= goal.distance_to(spot))
@@ -294,7 +294,7 @@ fn Session.check_handouts(self) {
 
 fn Session.check_walkers(self, gate: Pose) {
   for visitor in @world.crowd.visitors { expect is_legal(@paved, visitor.walk.route, gate) }
-  for lantern in @world.lanterns {
+  for lantern in @world.fleet.lanterns {
     expect is_legal(@paved, lantern.out.route, gate)
     expect is_legal(@paved, lantern.back.route, lantern.out.end())
     expect lantern.back.end().square == gate.square

@@ -78,7 +78,7 @@ spec fn is_praise(words: Text?) -> Bool { words is some(text) and text.starts_wi
 fn caption(world: World) -> Text? {
   if world.trial is some(trial) { return describe_trial(trial) }
   if world.puzzle is some(puzzle) { return describe_puzzle(puzzle) }
-  describe_route(try world.lanterns.last())
+  describe_route(try world.fleet.lanterns.last())
 }
 
 spec fn denies_rivals(words: Str) -> Bool { words.ends_with("No other is as short.") }

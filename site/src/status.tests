@@ -160,7 +160,7 @@ fn caption_for(world: World) -> Text { Status.of(world).caption else "" }
 
 test "the garden's own lantern goes to the ring, and a person's to that spot" {
   var world = world_of(:cloud)
-  while world.lanterns.is_empty() { world.step(0.1, none) }
+  while world.fleet.lanterns.is_empty() { world.step(0.1, none) }
   expect caption_for(world).starts_with("The ring is ")
   world.send_lantern(Square { x: -2, y: -1 })
   expect caption_for(world)

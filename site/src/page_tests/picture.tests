@@ -90,7 +90,7 @@ test "stones fly from the pile on the barge" {
   set_time_limit(1200s)
   tab = open_page("/?seed=6", has_gpu: true)
   var twin = restart_with_twin(tab, 6)
-  look_when(tab, edit twin, it => it.time > 0.45)
+  look_when(tab, edit twin, it => it.time() > 0.45)
   stack = twin.works.barge.to_f64()
   expect ground_of(tab, at(stack.x - 0.33, stack.y - 0.2)) == :stone
   stone =
@@ -152,7 +152,7 @@ test "night falls, and brings out fireflies and floating candles" {
   set_time_limit(1200s)
   tab = open_page("/?seed=6", has_gpu: true)
   var twin = restart_with_twin(tab, 6)
-  look_when(tab, edit twin, it => it.time > 60)
+  look_when(tab, edit twin, it => it.time() > 60)
   expect color_of(tab, at(-34, 24)).g < 60
 
   scene = Scene.of(twin)

@@ -41,7 +41,7 @@ pub fn draw(world: World, pointer: Pointer?, canvas: HTMLCanvasElement, camera: 
 fn pixel_width(frame: Frame, camera: Camera2d) -> F32 { camera.size.y / F32(frame.height) }
 
 fn draw_relief(edit frame: Frame, world: World, scene: Scene, camera: Camera2d) -> Relief {
-  (time, blur) = (world.time, pixel_width(frame, camera))
+  (time, blur) = (world.time(), pixel_width(frame, camera))
   tiles = gpu.Buffer.of(world.tiles.all)
   texture = frame.render_to_texture(frame.width, frame.height, transparent, (edit pass) => {
     pass.camera = camera

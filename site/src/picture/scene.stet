@@ -20,7 +20,7 @@ pub data Scene {
 }
 
 pub fn Scene.of(world: World) -> Scene {
-  var scene = Scene { time: world.time, sky: Sky.at(world.time) }
+  var scene = Scene { time: world.time(), sky: Sky.at(world.time()) }
   scenery.add_trees(edit scene, world.tiles)
   life.add_night_lights(edit scene, world.tiles)
   garden = world.garden else return scene
@@ -36,7 +36,7 @@ pub fn Scene.of(world: World) -> Scene {
   scenery.add_gate(edit scene, garden.maze.survey.entrance.square)
   if world.puzzle is some(puzzle) { journeys.add_flag(edit scene, puzzle.flag) }
   building.add_works(edit scene, world.works, garden.maze.pile)
-  for lantern in world.lanterns { journeys.add_journey(edit scene, lantern) }
+  for lantern in world.fleet.lanterns { journeys.add_journey(edit scene, lantern) }
   scene
 }
 

@@ -16,7 +16,7 @@ fn covered_paths(world: World) -> List<Square> {
   (garden, trees) = (garden_of(world), trees_in(world))
   garden.loops
     .flat_map(it => it.path())
-    .filter(square => world.tiles.at(square).paved_at <= world.time)
+    .filter(square => world.tiles.at(square).paved_at <= world.time())
     .filter(square => trees.any(tree => overlaps(tree, middle_of(square), 0.5)))
 }
 

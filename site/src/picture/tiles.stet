@@ -1,11 +1,13 @@
 // What the shaders know of each square. The rules change in an instant, and these times let the
 // picture catch up gracefully.
 import shading { mix, smoothstep }
+import ../garden/garden { Garden }
 import ../garden/island { Island }
 import ../garden/loops { Loop }
 import ../rules/grid { Square }
 
 const not_yet: F32 = 1e9
+const long_ago: F32 = -100.0
 
 pub data Tile { inland: F32, paved_at: F32 = not_yet, hedged_at: F32 = not_yet }
 
@@ -31,6 +33,14 @@ pub fn Tiles.new(ground: Island) -> Tiles {
     planned_at: List.filled(shore.size, not_yet),
     shore,
   }
+}
+
+// The tiles of a garden whose paths are already laid, and whose hedges are grown.
+pub fn Tiles.grown(ground: Island, garden: Garden) -> Tiles {
+  var tiles = Tiles(ground)
+  for it in garden.loops { tiles.clear(it, long_ago) }
+  for square in garden.maze.survey.paved { tiles.pave(square, long_ago) }
+  tiles
 }
 
 pub fn Tiles.reshape(edit self, ground: Island) { @shore = smoothed(ground.inland) }

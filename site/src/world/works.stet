@@ -3,11 +3,15 @@
 import shading { Vec2, vec2 }
 import ../garden/island { Island }
 import ../garden/loops { Loop }
+import ../picture/tiles { Tiles }
 import ../places { square_under }
 import ../rules/grid { Square }
 
 pub const flight_seconds: F32 = 1.0
 pub const rejection_seconds: F32 = 1.8
+
+// A stone lands this much later for each square between it and its bud.
+const seconds_per_square: F32 = 0.04
 
 pub data Flight { to: Square, lands_at: F32 }
 pub data Rejection { loops: List<Loop>, trap: Square, made_at: F32 }
@@ -28,6 +32,17 @@ pub fn mooring_off(ground: Island) -> Vec2 {
   }
 
   vec2(F32(east - 4), F32(north + 2))
+}
+
+// The stones of new loops land one after another, spreading from where they sprouted.
+pub fn Works.lay(edit self, edit tiles: Tiles, added: [Loop], from: Square, time: F32) {
+  for it in added { tiles.clear(it, time) }
+  for square in added.flat_map(it => it.path()) {
+    if tiles.is_paved(square) { continue }
+    lands_at = time + flight_seconds + F32(square.distance_to(from)) * seconds_per_square
+    tiles.pave(square, lands_at)
+    @flights.push(Flight { to: square, lands_at })
+  }
 }
 
 // Several loops may be refused in a moment, and only the first of them is shown.

@@ -6,7 +6,6 @@ import ../garden/garden { Garden }
 import ../garden/gardener { Gardener }
 import ./growth { Growth, chores_in }
 import ../garden/island { Island }
-import ../garden/loops { Loop }
 import ../garden/shapes { Shape }
 import ../garden/stones { first_stones, stones_per_delivery }
 import ../garden/stroke { Stroke }
@@ -15,15 +14,11 @@ import ../places { square_under }
 import ../rules/grid { Square, Step }
 import ../rules/puzzle { Puzzle }
 import ../sharing/handout { Handout }
-import ../walkers/lanterns { Lantern, Sender, find_detour }
+import ../walkers/fleet { Fleet }
+import ../walkers/lanterns { Sender, find_detour }
 import ../walkers/trial { Trial }
 import ../walkers/visitors { Crowd }
-import ./works { Flight, Rejection, Works, flight_seconds }
-
-const long_ago: F32 = -100.0
-
-const most_lanterns = 12
-const seconds_between_lanterns: F32 = 5.0
+import ./works { Rejection, Works }
 
 pub table Brush | radius: Int {
   land          | 7
@@ -36,8 +31,7 @@ pub data Pointer { at: Vec2, is_pulling: Bool = false, brush: Brush? = none }
 // What Undo would take back.
 pub type Change = stroke(Stroke) | order
 
-// `time` is `age` rounded for the shaders. After a day or two, a frame is too short to add to an
-// F32. `tapped_flag` is where the flag was last placed, if that was by a tap.
+// `tapped_flag` is where the flag was last placed, if that was by a tap.
 // `stroke` is the one that's under way.
 pub type World {
   pub readonly ground: Island,
@@ -45,8 +39,7 @@ pub type World {
   pub readonly growth: Growth,
   pub readonly tiles: Tiles,
   pub readonly works: Works,
-  pub readonly time: F32 = 0.0,
-  pub readonly lanterns: List<Lantern> = [],
+  pub readonly fleet: Fleet = Fleet(),
   pub readonly crowd: Crowd = Crowd(),
   pub readonly trial: Trial? = none,
   pub readonly puzzle: Puzzle? = none,
@@ -56,8 +49,6 @@ pub type World {
   pub readonly last_change: Change? = none,
   age: F64 = 0.0,
   rng: Rng,
-  lanterns_sent: Int = 0,
-  next_lantern_at: F32 = 10.0,
 }
   claim every method { @keeps_garden_of(old self) }
   // A person's work is never forgotten, and only these can count as work.
@@ -112,7 +103,7 @@ pub type World {
   claim if @puzzle is some(puzzle) and @trial is some(trial) { trial.goal == puzzle.flag }
   // Everyone who's on the move has a route that's legal in this world's maze.
   claim if @trial is some(trial) { @garden is some(garden) and trial.is_in(garden.maze.survey) }
-  claim every lantern in @lanterns {
+  claim every lantern in @fleet.lanterns {
     @garden is some(garden) and lantern.is_in(garden.maze.survey)
   }
   claim if @garden is some(garden) {
@@ -170,15 +161,13 @@ pub fn World.open(handout: Handout, seed: Int) -> World {
   claim if handout.stones_add_up() { result.stones_add_up() }
 
   (ground, garden, flag) = (handout.ground, handout.garden, handout.puzzle.flag)
-  var tiles = Tiles(ground), growth = Growth(seed)
-  for it in garden.loops { tiles.clear(it, long_ago) }
-  for square in garden.maze.survey.paved { tiles.pave(square, long_ago) }
+  var growth = Growth(seed)
   growth.begin(garden, ground, garden.maze.survey.entrance.square)
   World {
+    tiles: Tiles.grown(ground, garden),
     ground,
     garden,
     growth,
-    tiles,
     works: Works { barge: works.mooring_off(ground) },
     trial: Trial(garden.maze, flag),
     puzzle: handout.puzzle,
@@ -199,9 +188,11 @@ pub fn World.plant(edit self, near: Square) -> Bool {
 
   if @garden is not none { return false }
   garden = Garden.plant(@ground, near, first_stones) else return false
+  time = @time()
   @growth.begin(garden, @ground, near)
-  @growth.pause(@time)
-  @show_loops(garden.loops, garden.maze.survey.entrance.square)
+  @growth.pause(time)
+  @tiles.reshape(@ground)
+  @works.lay(edit @tiles, garden.loops, garden.maze.survey.entrance.square, time)
   (@garden, @is_worked_on) = (garden, true)
   (@stroke, @last_change) = (none, none)
   true
@@ -273,7 +264,7 @@ fn World.can_reshape(self, square: Square, is_land: Bool) -> Bool {
 // Makes land or water of some squares, and returns those that changed.
 fn World.reshape(edit self, squares: [Square], is_land: Bool) -> List<Square> {
   proved require @puzzle is none
-  claim identical(@garden, old @garden) and identical(@lanterns, old @lanterns)
+  claim identical(@garden, old @garden) and identical(@fleet, old @fleet)
   claim every square: Square {
     is_changed = squares.has(square) and (old self).can_reshape(square, is_land)
     result.has(square) == is_changed
@@ -304,14 +295,12 @@ pub fn World.send_lantern(edit self, spot: Square, sender: Sender = :person) {
   claim @has_sent_lantern_to(spot)
 
   garden = @garden else return
-  @lanterns.push(Lantern.send(garden.maze, garden.nearest_path(spot), @lanterns_sent, sender))
-  @lanterns_sent += 1
-  if @lanterns.size > most_lanterns { _ = @lanterns.remove(0) }
+  @fleet.send(garden.maze, garden.nearest_path(spot), sender)
 }
 
 pub spec fn World.has_sent_lantern_to(self, spot: Square) -> Bool {
   if @garden is some(garden) {
-    @lanterns.last() is some(sent)
+    @fleet.lanterns.last() is some(sent)
       and sent.out.route.last() is some(arrival)
       and garden.is_nearest_path(arrival.square, spot)
       and sent.is_shortest_trip(garden.maze, arrival.square)
@@ -326,7 +315,7 @@ pub fn World.start_trial(edit self) {
   garden = @garden else return
   goal = if @puzzle is some(puzzle) { puzzle.flag } else { find_detour(garden.maze, edit @rng) }
   @trial = Trial(garden.maze, goal)
-  @lanterns.clear()
+  @fleet.put_out()
 }
 
 pub fn World.steer(edit self, step: Step) {
@@ -364,7 +353,7 @@ pub fn World.undo(edit self) {
   claim if old @holds_still() or old @stroke is not none { identical(self, old self) }
 
   // There's one step, and the button is never enabled in vain.
-  claim not @can_undo() and identical(@lanterns, old @lanterns)
+  claim not @can_undo() and identical(@fleet, old @fleet)
   claim if (old self).can_undo() {
     @last_change is none
       and (@stones() != old @stones()
@@ -421,7 +410,7 @@ pub fn World.is_setting_puzzle(self) -> Bool { @puzzle is not none and @trial is
 pub fn World.start_puzzle(edit self) {
   claim @tapped_flag == old @tapped_flag
   claim if @garden is some(garden) and @trial is none {
-    @lanterns.is_empty() and @puzzle is some(puzzle) and match @tapped_flag {
+    @fleet.lanterns.is_empty() and @puzzle is some(puzzle) and match @tapped_flag {
       some(flag) => puzzle.flag == flag
       none => puzzle.is_hardest(garden.maze.survey)
     }
@@ -434,7 +423,7 @@ pub fn World.start_puzzle(edit self) {
     none => Puzzle.hardest(garden.maze)
   }
 
-  @lanterns.clear()
+  @fleet.put_out()
 }
 
 pub fn World.choose_hardest(edit self) {
@@ -471,7 +460,7 @@ pub spec fn World.has_moved_flag_to(self, spot: Square) -> Bool {
     and @is_worked_on
     and @puzzle is some(puzzle)
     and @tapped_flag == puzzle.flag
-    and @lanterns.last() is some(sent)
+    and @fleet.lanterns.last() is some(sent)
     and sent.out.route.last()?.square == puzzle.flag
 }
 
@@ -500,20 +489,29 @@ pub fn World.handout(self) -> Handout? {
 // The maze holds still for a trial or a puzzle, so that its shortest routes stay the same.
 fn World.holds_still(self) -> Bool { @trial is not none or @puzzle is not none }
 
+// This is `age` rounded for the shaders. After a day or two, a frame is too short to add to an F32.
+pub fn World.time(self) -> F32 { F32(@age) }
+
 pub fn World.step(edit self, seconds: F32, pointer: Pointer?) {
   @age += F64(seconds)
-  @time = F32(@age)
+  time = @time()
   @tiles.follow_shore(seconds)
-  @works.step(@time, seconds, @ground)
+  @works.step(time, seconds, @ground)
   (spot, is_pulled) = (pointer.map(it => square_under(it.at)), pointer?.is_pulling == true)
   if @garden is some(garden) { @growth.follow_pointer(garden, @ground, spot, is_pulled) }
   for _ in 0..chores_in(seconds) {
-    if @growth.is_due(@time) { @grow(is_pulled) }
+    if @growth.is_due(time) { @grow(is_pulled) }
   }
 
+  @move_walkers(seconds)
+}
+
+fn World.move_walkers(edit self, seconds: F32) {
   @move_trial(seconds)
-  @move_lanterns(seconds)
-  if @garden is some(garden) { @crowd.step(garden.maze, seconds, edit @rng) }
+  garden = @garden else return
+  (time, may_send) = (@time(), not @holds_still())
+  @fleet.step(garden.maze, time, seconds, may_send, edit @rng)
+  @crowd.step(garden.maze, seconds, edit @rng)
 }
 
 // After a longer way than was needed, a lantern shows the shortest.
@@ -526,45 +524,24 @@ fn World.move_trial(edit self, seconds: F32) {
   }
 }
 
-// When nobody has sent a lantern for a while, the garden sends one of its own.
-fn World.move_lanterns(edit self, seconds: F32) {
-  for edit lantern in @lanterns { lantern.step(seconds) }
-  @lanterns.retain(lantern => not lantern.is_home())
-  if @holds_still() or @lanterns.any(lantern => not lantern.out.is_done()) {
-    @next_lantern_at = @time + seconds_between_lanterns
-  } else if @time > @next_lantern_at and @garden is some(garden) {
-    @send_lantern(find_detour(garden.maze, edit @rng), sender: :garden)
-  }
-}
-
 fn World.grow(edit self, is_pulled: Bool) {
   // Once the gardener has given up, for whatever reason, the maze isn't said to be growing.
   claim if Gardener.tend returned :gave_up(_) { @growth.phase != :growing }
 
   if @holds_still() { return }
+  time = @time()
   edit garden = @garden else return
   match @growth.tend(edit garden, edit @ground, is_pulled) {
     :grew(sprout) => {
       if is_pulled { @is_worked_on = true }
-      @growth.pause(@time, is_pulled: is_pulled)
-      @show_loops(sprout.loops, sprout.bud.square)
+      @growth.pause(time, is_pulled: is_pulled)
+      @tiles.reshape(@ground)
+      @works.lay(edit @tiles, sprout.loops, sprout.bud.square, time)
     }
     :refused(sprout, :trap(pose)) => {
-      if @works.rejection is none and not is_pulled { @growth.pause(@time) }
-      @works.reject(Rejection { loops: sprout.loops, trap: pose.square, made_at: @time })
+      if @works.rejection is none and not is_pulled { @growth.pause(time) }
+      @works.reject(Rejection { loops: sprout.loops, trap: pose.square, made_at: time })
     }
     :planning | :refused(_, _) | :gave_up(_) | :idle => {}
-  }
-}
-
-// The stones of new loops land one after another, spreading from where they sprouted.
-fn World.show_loops(edit self, added: [Loop], from: Square) {
-  @tiles.reshape(@ground)
-  for it in added { @tiles.clear(it, @time) }
-  for square in added.flat_map(it => it.path()) {
-    if @tiles.is_paved(square) { continue }
-    lands_at = @time + flight_seconds + F32(square.distance_to(from)) * 0.04
-    @tiles.pave(square, lands_at)
-    @works.flights.push(Flight { to: square, lands_at })
   }
 }

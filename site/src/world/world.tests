@@ -7,6 +7,7 @@ import ../rules/ways { walks_to }
 import ../testing/worlds {
   first_cloud, garden_of, painted, reach_in, rested_cloud, run, run_to_rest, world_of,
 }
+import ../garden/loops
 
 fn World.paved(self) -> Set<Square> { @garden?.maze.survey.paved else Set() }
 
@@ -153,7 +154,7 @@ test "a maze that has stopped short of the pointer for want of stones says so" (
   expect world.growth.phase == :growing
   while world.growth.phase != :out_of_stones {
     if world.paved().any(it => it.distance_to(Square { x, y }) <= 8) { break }
-    expect world.time < 45
+    expect world.time() < 45
     run(edit world, 1, pointer: Pointer { at, is_pulling })
   }
 }
@@ -198,7 +199,7 @@ test "a loop that would cut a walker off is shown and counted as a trap" {
   var world = painted(Square { x: -16, y: 9 })
   gate = world.garden?.maze.survey.entrance.square
   while world.works.rejection?.trap != gate {
-    expect world.time < 60
+    expect world.time() < 60
     (before, counted) = (world.garden?.maze.pile, world.works.traps_refused)
     world.step(0.005, none)
     if world.works.rejection?.trap == gate {
@@ -221,12 +222,12 @@ test "a tap on a hedge or on the lake sends a lantern to the nearest path" {
   var world = world_of(:cloud)
   world.send_lantern(Square { x: 1, y: 3 })
   world.send_lantern(Square { x: 500, y: -500 })
-  expect world.lanterns.map(it => it.out.end().square)
+  expect world.fleet.lanterns.map(it => it.out.end().square)
     == [Square { x: 1, y: 4 }, Square { x: 4, y: -2 }]
   run(edit world, 6)
-  expect world.lanterns.is_empty()
+  expect world.fleet.lanterns.is_empty()
   run(edit world, 2)
-  expect world.lanterns.size == 1
+  expect world.fleet.lanterns.size == 1
 }
 
 test "a thirteenth lantern puts out the oldest" {
@@ -234,7 +235,7 @@ test "a thirteenth lantern puts out the oldest" {
   squares = List.filled_by(7, i => Square { x: i - 2, y: -2 })
     + List.filled_by(6, i => Square { x: 4, y: i - 1 })
   for square in squares { world.send_lantern(square) }
-  goals = world.lanterns.map(it => it.out.end().square)
+  goals = world.fleet.lanterns.map(it => it.out.end().square)
   expect goals.size == 12 and goals[0] == Square { x: -1, y: -2 } and goals == squares[1..]
 }
 
@@ -249,7 +250,8 @@ test "the maze holds still for a trial, and a lantern corrects a long way round"
   }
 
   expect world.paved() == before
-  expect world.lanterns.size == 1 and world.lanterns[0].out.steps() == world.trial?.fewest_steps
+  expect world.fleet.lanterns.size == 1
+    and world.fleet.lanterns[0].out.steps() == world.trial?.fewest_steps
   world.end_trial()
   run(edit world, 3)
   expect world.paved().size > before.size
@@ -270,9 +272,9 @@ test "a garden of any age keeps time at any frame rate" (days: Days, rate: Frame
   set_time_limit(120s)
   var world = world_of(:open_water)
   world.step(F32(days * 24 * 3600), none)
-  before = world.time
+  before = world.time()
   for _ in 0..rate { world.step(1 / F32(rate), none) }
-  expect 0.9 < world.time - before < 1.1
+  expect 0.9 < world.time() - before < 1.1
 }
 
 // ## The puzzle
@@ -313,7 +315,7 @@ test "a puzzle puts out the lanterns, and then nothing grows, paints, floods or 
   world.paint(:land, vec2(40, 0), vec2(40, 0))
   world.paint(:water, vec2(20, 0), vec2(20, 0))
   for second in 0..70 {
-    expect world.lanterns.is_empty()
+    expect world.fleet.lanterns.is_empty()
     run(edit world, 1, pointer: Pointer { at: vec2(-33, 20), is_pulling: second >= 60 })
   }
 
@@ -328,7 +330,7 @@ test "a tap whose lantern would stay at the gate changes nothing" {
   world.start_puzzle()
   expect not world.move_flag(Square { x: each(-2, -9), y: 1 })
   expect world.figures() == (-2, 2, 23, "1")
-  expect world.lanterns.is_empty() and not world.is_worked_on and world.tapped_flag is none
+  expect world.fleet.lanterns.is_empty() and not world.is_worked_on and world.tapped_flag is none
 }
 
 test "the flag returns to where it was tapped, with fresh figures, unless Hardest came after" {
@@ -360,7 +362,7 @@ test "a painted garden that's been pulled across the water opens as it was, and 
   world.paint(:water, vec2(18, 4), vec2(18, 4))
   expect world.plant(Square { x: -26, y: 1 })
   while not world.paved().any(it => it.x > 8) {
-    expect world.time < 20
+    expect world.time() < 20
     world.step(0.1, Pointer { at: vec2(14, -6), is_pulling: true })
   }
 
@@ -372,7 +374,7 @@ test "a painted garden that's been pulled across the water opens as it was, and 
   expect theirs.trial?.goal == world.puzzle?.flag and theirs.tapped_flag == world.puzzle?.flag
   expect not theirs.is_worked_on and theirs.works.traps_refused == 0
   for index, tile in theirs.tiles.all {
-    expect (tile.paved_at < theirs.time) == world.paved().has(island.square_at(index))
+    expect (tile.paved_at < theirs.time()) == world.paved().has(island.square_at(index))
   }
 
   theirs.end_trial()
@@ -395,7 +397,7 @@ test "Undo takes back one order, and leaves the lanterns and the mark of work" {
     expect world.pile() == 1776 and not world.can_undo()
   }
 
-  expect world.lanterns.size == 1 and world.is_worked_on
+  expect world.fleet.lanterns.size == 1 and world.is_worked_on
 }
 
 test "an order can go back while the pile has 300 stones, and not with 299" {
@@ -403,7 +405,10 @@ test "an order can go back while the pile has 300 stones, and not with 299" {
   stones = if is_spent { 32 } else { 33 }
   var garden = Garden.plant(start.ground, Square { x: -2, y: 1 }, stones) else panic("there's room")
   garden.deliver(300)
-  garden.add([Loop { left: -4, top: -2, right: -2, bottom: 4 }]) catch _ { panic("it's fair") }
+  garden.add([loops.Loop { left: -4, top: -2, right: -2, bottom: 4 }]) catch _ {
+    panic("it's fair")
+  }
+
   var world = World { ..start, garden, last_change: :order }
   expect world.can_undo() != is_spent
   world.undo()
@@ -550,7 +555,7 @@ test "Undo is disabled once the maze stands on all that was painted, and reaches
   world.dab(:land, 8, 0)
   expect world.can_undo()
   while world.can_undo() {
-    expect world.time < 20
+    expect world.time() < 20
     world.step(0.1, Pointer { at: vec2(8, 0) })
   }
 
