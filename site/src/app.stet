@@ -7,6 +7,7 @@ import router
 import widgets/dialog
 import widgets/toasts
 import widgets/tooltips
+import ./clicks
 import ./controls { Origin, Request }
 import ./garden/garden { Garden }
 import ./garden/shapes { Shape }
@@ -254,13 +255,13 @@ view Page() {
     class="dark"
     class.puzzle={@status.has_flag}
     on.keydown={if not ask_to_start_over.running { keys.press(event, @status.is_in_trial()) }}
-    on.pointerup={controls.notice_click(event)}
+    on.pointerup={clicks.notice(event)}
   >
     <canvas
       role="img"
       aria-label="A hedge maze that's growing on an island"
       on.mount={@screen = element}
-      on.pointerdown={controls.press(event)}
+      on.pointerdown={if not clicks.is_second_half(event) { controls.press(event) }}
       on.pointermove={controls.move(event)}
       on.pointerup={controls.lift(event)}
       on.pointercancel={controls.cancel(event)}

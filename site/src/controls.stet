@@ -37,20 +37,12 @@ pub type Request =
   | choose_hardest
   | end_puzzle
 
-// Where and when a button was clicked or tapped, in the window's pixels and in milliseconds.
-data Click { x: F64, y: F64, time: F64 }
-
-// A press that's this close to a click may be the second half of a double click.
-const double_click_ms = 500.0
-const double_click_pixels = 30.0
-
 pub var tool = Tool.lantern
 pub var viewport = Viewport(1.0, 1.0)
 
 var requests: List<Request> = []
 var hand = Hand()
 var is_stroking = false
-var clicks: List<Click> = []
 
 pub fn choose(chosen: Tool) { @tool = chosen }
 
@@ -80,28 +72,8 @@ pub fn turn_wheel(event: PointerEvent) {
 
 // ## The pointer
 
-// This takes each lift on the page, since no click comes from a menu, a dialog or a disabled
-// button.
-pub fn notice_click(event: PointerEvent) {
-  target = browser.event_of(event.handle)?.target_element else return
-  if event.button != 0 or target.closest(`button, [role="menuitem"]`) is none { return }
-  @clicks.retain(click => click.is_recent(event))
-  @clicks.push(Click { x: event.client_x, y: event.client_y, time: event.time_stamp })
-}
-
-// A busy page may hear of a press late, so this goes by when each happened.
-fn Click.is_recent(self, event: PointerEvent) -> Bool {
-  event.time_stamp - @time <= double_click_ms
-}
-
-fn Click.is_near(self, event: PointerEvent) -> Bool {
-  (event.client_x - @x).hypot(event.client_y - @y) <= double_click_pixels
-}
-
 // A second finger ends a stroke. A first one starts it, though it paints nothing until it moves.
 pub fn press(event: PointerEvent) {
-  // The hand never hears of such a press, so until the lift it takes the pointer to be hovering.
-  if @clicks.any(click => click.is_recent(event) and click.is_near(event)) { return }
   end_stroke()
   mark = @hand.press(event, @viewport, @tool.brush)
   if @hand.is_pressing() and @tool.brush is not none { start_stroke() }
