@@ -104,6 +104,8 @@ task play {
     (width, height) = size_of(canvas)
     controls.resize(width, height)
     for request in controls.take_requests() {
+      // Any press asks for this when it ends, and a mere lift mustn't close a link that's on show.
+      if request is :end_stroke and not world.is_in_stroke() { continue }
       obey(edit world, request, canvas)
       share.offer(world.handout())
     }
@@ -196,8 +198,7 @@ fn obey(edit world: World, request: Request, canvas: HTMLCanvasElement) {
     :start(:link(link, handout)) | :start_over(:link(link, handout)) =>
       world = open_world(link, handout)
     :tap(at) => tap(edit world, square_under(at))
-    :start_stroke => world.start_stroke()
-    :stroke(brush, from, to) => world.paint(brush, from, to)
+    :paint(line) => world.paint(line)
     :end_stroke => world.end_stroke()
     :order_stones => world.order_stones()
     :undo => world.undo()

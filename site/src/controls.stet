@@ -2,13 +2,14 @@
 import browser
 import shading { Vec2 }
 import extra/gestures
+import ./garden/brush { Brush, Line }
 import ./garden/loops { Loop }
 import ./garden/shapes { Shape }
 import ./hand { Hand, Mark }
 import ./rules/grid { Heading, Step }
 import ./sharing/handout { Handout }
 import ./viewport { Viewport }
-import ./world/world { Brush, Pointer }
+import ./world/world { Pointer }
 
 pub table Tool | label: Str | tip: Str                             | brush: Brush? {
   lantern      | "Lantern"  | "Tap to send a lantern, or hold to pull the maze" | none
@@ -24,8 +25,7 @@ pub type Request =
   | start(Origin)
   | start_over(Origin)
   | tap(Vec2)
-  | start_stroke
-  | stroke(brush: Brush, from: Vec2, to: Vec2)
+  | paint(Line?)
   | end_stroke
   | order_stones
   | undo
@@ -42,7 +42,6 @@ pub var viewport = Viewport(1.0, 1.0)
 
 var requests: List<Request> = []
 var hand = Hand()
-var is_stroking = false
 
 pub fn choose(chosen: Tool) { @tool = chosen }
 
@@ -72,17 +71,10 @@ pub fn turn_wheel(event: PointerEvent) {
 
 // ## The pointer
 
-// A second finger ends a stroke. A first one starts it, though it paints nothing until it moves.
-pub fn press(event: PointerEvent) {
-  end_stroke()
-  mark = @hand.press(event, @viewport, @tool.brush)
-  if @hand.is_pressing() and @tool.brush is not none { start_stroke() }
-  ask_for(mark)
-}
+pub fn press(event: PointerEvent) { ask_for(@hand.press(event, @viewport, @tool.brush)) }
 
 pub fn move(event: PointerEvent) {
   ask_for(@hand.move(event, is_left_down(event), edit @viewport, @tool.brush))
-  if not @hand.is_pressing() { end_stroke() }
 }
 
 // A finger or a pen's tip counts as the left button.
@@ -91,42 +83,20 @@ fn is_left_down(event: PointerEvent) -> Bool {
   (mouse.buttons & 1) == 1
 }
 
-pub fn lift(event: PointerEvent) {
-  ask_for(@hand.lift(event, @viewport, @tool.brush))
-  if not @hand.is_pressing() { end_stroke() }
-}
+pub fn lift(event: PointerEvent) { ask_for(@hand.lift(event, @viewport, @tool.brush)) }
 
-pub fn cancel(event: PointerEvent) {
-  @hand.cancel(event)
-  if not @hand.is_pressing() { end_stroke() }
-}
+pub fn cancel(event: PointerEvent) { ask_for(@hand.cancel(event)) }
 
 pub fn leave(event: PointerEvent) { @hand.leave(event) }
 
-// Ends any press that's under way.
-pub fn let_go() {
-  @hand = Hand()
-  end_stroke()
-}
+pub fn let_go() { ask_for(@hand.let_go()) }
 
-fn start_stroke() {
-  if not @is_stroking { ask(:start_stroke) }
-  @is_stroking = true
-}
-
-fn end_stroke() {
-  if @is_stroking { ask(:end_stroke) }
-  @is_stroking = false
-}
-
-fn ask_for(mark: Mark?) {
-  match mark {
-    some(:tap(at)) => ask(:tap(at))
-    some(:stroke(brush, from, to)) => {
-      // The brush may have been chosen since the press.
-      start_stroke()
-      ask(:stroke(brush, from, to))
+fn ask_for(marks: [Mark]) {
+  for mark in marks {
+    match mark {
+      :tap(at) => ask(:tap(at))
+      :paint(line) => ask(:paint(line))
+      :release => ask(:end_stroke)
     }
-    none => {}
   }
 }

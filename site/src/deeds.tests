@@ -1,6 +1,7 @@
 // Plays whole sessions at random, and checks the world after each deed against a plain account of
 // the rules, which has its own steps and its own search.
 import shading { Vec2, vec2 }
+import ./garden/brush { Brush, Line }
 import ./garden/island
 import ./garden/shapes { Shape }
 import ./picture/scene { Scene }
@@ -11,7 +12,7 @@ import ./sharing/paper
 import ./status { Status }
 import ./testing/sheets { squares_in }
 import ./testing/worlds { run, world_of }
-import ./world/world { Brush, Pointer, World }
+import ./world/world { Pointer, World }
 
 // Some of these are beyond the part of the lake that can be painted.
 type Coordinate = Int where -60 <= it <= 60
@@ -129,7 +130,7 @@ fn Session.perform(edit self, deed: Deed) {
   match deed {
     :paint(brush, from, to) => {
       before = @land()
-      @world.paint(brush, from.point(), to.point())
+      @world.paint(Line(brush, from.point(), to.point()))
       @world.end_stroke()
       expect @flag is none or @land() == before
       if @land() != before { (@has_worked, @slip) = (true, :stroke(before, @land())) }

@@ -2,13 +2,15 @@
 // event, such as a drag with the right button, which a test's tab can't make.
 import shading { Vec2 }
 import extra/gestures
+import ./garden/brush { Brush, Line }
 import ./viewport { Viewport }
-import ./world/world { Brush }
 
 // A press that lasts longer than this isn't a tap.
 const hold_time = 350ms
 
-pub type Mark = tap(Vec2) | stroke(brush: Brush, from: Vec2, to: Vec2)
+// A `release` is the end of a press, however that came about. Only the world keeps track of whether
+// the press was a stroke.
+pub type Mark = tap(Vec2) | paint(Line?) | release
 
 // A pinch or a pan doesn't count as a press.
 data Press { pointer_id: Int, began_at: Moment }
@@ -32,14 +34,20 @@ fn Hand.is_busy_with_another(self, event: PointerEvent) -> Bool {
   @under_way is some(it) and it.pointer_id != event.id
 }
 
-pub fn Hand.press(edit self, event: PointerEvent, viewport: Viewport, brush: Brush?) -> Mark? {
+pub fn Hand.press(edit self, event: PointerEvent, viewport: Viewport, brush: Brush?) -> List<Mark> {
+  at = viewport.point_under(event.x, event.y)
   @pointers.press(event)
-  counts = event.button == 0 and @pointers.count() == 1
-  @under_way = if counts { Press { pointer_id: event.id, began_at: Clock.now() } } else { none }
-  @pointing_at = none
+  @pointing_at = at
+  var marks = @release()
+  if event.button != 0 or @pointers.count() != 1 { return marks }
+  @under_way = Press { pointer_id: event.id, began_at: Clock.now() }
 
-  // A finger may be the first of a pinch, so it doesn't paint until it moves or lifts.
-  @point(viewport.point_under(event.x, event.y), if event.touch { none } else { brush })
+  // A finger may be the first of a pinch, so it draws nothing until it moves or lifts.
+  if brush is some(held) {
+    marks.push(:paint(if event.touch { none } else { Line(held, at, at) }))
+  }
+
+  marks
 }
 
 pub fn Hand.move(
@@ -48,46 +56,52 @@ pub fn Hand.move(
   is_left_down: Bool,
   edit viewport: Viewport,
   brush: Brush?,
-) -> Mark? {
-  if @is_busy_with_another(event) { return none }
+) -> List<Mark> {
+  if @is_busy_with_another(event) { return [] }
 
   // If the left button is let go while another is down, a browser reports only a move.
   if @is_pressing() and not is_left_down { return @lift(event, viewport, brush) }
   match @pointers.move(event) {
-    some(motion) if @under_way is none => viewport.follow(motion)
-    none if event.touch => return none
+    some(motion) if not @is_pressing() => viewport.follow(motion)
+    none if event.touch => return []
     else => {}
   }
 
-  @point(viewport.point_under(event.x, event.y), brush)
-}
-
-pub fn Hand.lift(edit self, event: PointerEvent, viewport: Viewport, brush: Brush?) -> Mark? {
-  if @is_busy_with_another(event) { return none }
-  went_nowhere = @pointers.lift(event) and @under_way is not none
-  was_holding = @is_holding()
-  @under_way = none
-  if not went_nowhere { return none }
   at = viewport.point_under(event.x, event.y)
-  match brush {
-    none if not was_holding => Mark.tap(at)
-    some(held) if event.touch => Mark.stroke(held, at, at)
-    else => none
-  }
+  from = replace(edit @pointing_at, at) else at
+  if @is_pressing() and brush is some(held) { [:paint(Line(held, from, at))] } else { [] }
 }
 
-pub fn Hand.cancel(edit self, event: PointerEvent) {
-  if @is_busy_with_another(event) { return }
+pub fn Hand.lift(edit self, event: PointerEvent, viewport: Viewport, brush: Brush?) -> List<Mark> {
+  if @is_busy_with_another(event) { return [] }
+  went_nowhere = @pointers.lift(event) and @is_pressing()
+  at = viewport.point_under(event.x, event.y)
+  marks: List<Mark> = match brush {
+    none if went_nowhere and not @is_holding() => [:tap(at)]
+    some(held) if went_nowhere and event.touch => [:paint(Line(held, at, at))]
+    else => []
+  }
+
+  marks + @release()
+}
+
+pub fn Hand.cancel(edit self, event: PointerEvent) -> List<Mark> {
+  if @is_busy_with_another(event) { return [] }
   @pointers.cancel(event)
-  @under_way = none
+  @release()
 }
 
 pub fn Hand.leave(edit self, event: PointerEvent) {
   if not @is_busy_with_another(event) { @pointing_at = none }
 }
 
-fn Hand.point(edit self, at: Vec2, brush: Brush?) -> Mark? {
-  from = replace(edit @pointing_at, at) else at
-  if @under_way is none { return none }
-  Mark.stroke(try brush, from, at)
+// Forgets every pointer, even one that's still down.
+pub fn Hand.let_go(edit self) -> List<Mark> {
+  (@pointers, @pointing_at) = (gestures.Pointers(), none)
+  @release()
+}
+
+// Every press ends here.
+fn Hand.release(edit self) -> List<Mark> {
+  if @under_way.take() is none { [] } else { [:release] }
 }

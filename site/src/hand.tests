@@ -18,9 +18,12 @@ fn Screen.move(edit self, event: PointerEvent, is_left_down: Bool = true) {
 
 fn Screen.lift(edit self, event: PointerEvent) { @note(@hand.lift(event, @viewport, @brush)) }
 
-fn Screen.note(edit self, mark: Mark?) {
-  if mark is some(made) { @marks.push(made) }
-}
+fn Screen.cancel(edit self, event: PointerEvent) { @note(@hand.cancel(event)) }
+
+fn Screen.note(edit self, made: [Mark]) { @marks.extend(made) }
+
+// The marks that a person would see, which are the taps and the lines.
+fn Screen.seen(self) -> List<Mark> { @marks.filter(it => it is :tap(_) | :paint(some(_))) }
 
 fn Screen.middle(self) -> Vec2 { @viewport.point_under(500.0, 200.0) }
 
@@ -40,7 +43,7 @@ fn Screen.click(edit self, time: Duration = 50ms) {
 test "the right button pans with any tool, and neither paints nor taps" {
   var screen = Screen { brush: each<Brush?>(none, Brush.land, Brush.water) }
   screen.drag(2)
-  expect screen.middle() == vec2(-10, -5) and screen.marks == []
+  expect screen.middle() == vec2(-10, -5) and screen.seen() == []
 
   // Once the button is up, the lake stays where it was put.
   screen.move(PointerEvent { x: 0.0, y: 0.0, button: -1 }, is_left_down: false)
@@ -51,18 +54,20 @@ test "a tap after a pan finds the point that was dragged there" {
   var screen = Screen {}
   screen.drag(2)
   screen.click()
-  expect screen.marks == [Mark.tap(vec2(0, 0))]
+  expect screen.seen() == [Mark.tap(vec2(0, 0))]
 }
 
 test "the left button doesn't pan, and it paints if there's a brush" {
   var screen = Screen {}
   screen.drag(0)
-  expect screen.middle() == vec2(0, 0) and screen.marks == []
+  expect screen.middle() == vec2(0, 0) and screen.seen() == []
   screen.brush = :water
   screen.drag(0)
   expect screen.middle() == vec2(0, 0)
-  expect screen.marks
-    == [Mark.stroke(:water, vec2(0, 0), vec2(0, 0)), Mark.stroke(:water, vec2(0, 0), vec2(10, 5))]
+  expect screen.seen() == [
+    Mark.paint(Line(:water, vec2(0, 0), vec2(0, 0))),
+    Mark.paint(Line(:water, vec2(0, 0), vec2(10, 5))),
+  ]
 }
 
 test "a drag that goes on with just the right button is one dab, and the next drag paints" {
@@ -75,21 +80,21 @@ test "a drag that goes on with just the right button is one dab, and the next dr
 
   var world = world_of(:open_water)
   for mark in screen.marks {
-    if mark is :stroke(brush, from, to) { world.paint(brush, from, to) }
+    if mark is :paint(line) { world.paint(line) }
+    if mark is :release { world.end_stroke() }
   }
 
-  world.end_stroke()
   expect world.ground.is_land.count(it => it) == 177
   world.undo()
   expect not world.ground.is_land.has(true)
   screen.drag(0)
-  expect screen.marks.last() == Mark.stroke(:land, vec2(0, 0), vec2(10, 5))
+  expect screen.seen().last() == Mark.paint(Line(:land, vec2(0, 0), vec2(10, 5)))
 }
 
 test "a long press isn't a tap, and only the left button's is a hold" {
   var screen = Screen {}
   screen.click(time: 400ms)
-  expect screen.marks == [] and not screen.hand.is_holding()
+  expect screen.seen() == [] and not screen.hand.is_holding()
   button = each(0, 2)
   screen.press(PointerEvent { button })
   _ = tasks.sleep(400ms)
@@ -107,7 +112,7 @@ test "a pinch leaves no mark with any tool, even if its first finger trembles" {
   screen.lift(finger(2, 800.0))
   screen.move(finger(1, 300.0))
   screen.lift(finger(1, 300.0))
-  expect screen.marks == [] and screen.viewport.camera().size.x < 51
+  expect screen.seen() == [] and screen.viewport.camera().size.x < 51
 }
 
 test "one finger paints from where it came down, or a dab if it goes nowhere" {
@@ -119,8 +124,10 @@ test "one finger paints from where it came down, or a dab if it goes nowhere" {
   screen.press(finger(2, 300.0))
   _ = tasks.sleep(each(50ms, 1s))
   screen.lift(finger(2, 300.0))
-  expect screen.marks
-    == [Mark.stroke(:land, vec2(0, 0), vec2(10, 0)), Mark.stroke(:land, vec2(-20, 0), vec2(-20, 0))]
+  expect screen.seen() == [
+    Mark.paint(Line(:land, vec2(0, 0), vec2(10, 0))),
+    Mark.paint(Line(:land, vec2(-20, 0), vec2(-20, 0))),
+  ]
 }
 
 // ## Several pointers at once
@@ -175,10 +182,14 @@ fn Account.perform(edit self, device: Device, act: Act) {
     }
     :press(button) => {
       @screen.press(event)
+      if @owner is not none { @marks.push(:release) }
       (@owner, @trail) = (if @down.is_empty() and button == :left { device } else { none }, [at])
       @held.add((device, button))
       @down.add(device)
       if @owner == device and not device.is_finger() { @paint_to(at) }
+      if @owner == device and device.is_finger() and @screen.brush is not none {
+        @marks.push(:paint(none))
+      }
     }
     :slide => {
       @move(device, event, at)
@@ -197,7 +208,7 @@ fn Account.perform(edit self, device: Device, act: Act) {
       @release(device)
     }
     :cancel => {
-      @screen.hand.cancel(event)
+      @screen.cancel(event)
       for button in Button.all { _ = @held.swap_remove((device, button)) }
       @release(device)
     }
@@ -212,12 +223,14 @@ fn Account.move(edit self, device: Device, event: PointerEvent, at: Vec2) {
 
 fn Account.paint_to(edit self, at: Vec2) {
   from = @trail.last() else panic("a press has a place")
-  if @screen.brush is some(brush) { @marks.push(:stroke(brush, from, at)) }
+  if @screen.brush is some(brush) { @marks.push(:paint(Line(brush, from, at))) }
 }
 
 fn Account.release(edit self, device: Device) {
   _ = @down.swap_remove(device)
-  if @owner == device { @owner = none }
+  if @owner != device { return }
+  @owner = none
+  @marks.push(:release)
 }
 
 test "a stroke or a hold follows just the pointer that pressed, until its left button is up" (

@@ -1,10 +1,11 @@
 import random
 import shading { vec2 }
+import ./garden/brush { Brush, Line }
 import ./garden/meadows
 import ./places { middle_of }
 import ./rules/grid { Square }
 import ./testing/worlds { run, world_of }
-import ./world/world { Brush, Pointer }
+import ./world/world { Pointer }
 
 const resting = "The gardener is resting. Paint more lawn, or hold to pull the maze."
 
@@ -48,11 +49,8 @@ test "a maze at rest tells of bare lawn just when a meadow is left, however the 
   set_time_limit(120s)
   var world = World(:atoll, vec2(18, 18), seed)
   for (brush, x, y) in strokes {
-    world.paint(
-      brush,
-      middle_of(find_meadow(world) else Square { x: 0, y: 0 }),
-      vec2(F32(x), F32(y)),
-    )
+    from = find_meadow(world) else Square { x: 0, y: 0 }
+    world.paint(Line(brush, middle_of(from), vec2(F32(x), F32(y))))
     expect advice_for(world) != shut_out or find_meadow(world) is not none
     settle(edit world)
     expect advice_for(world) == advice_at_rest(world)
@@ -69,7 +67,7 @@ test "the advice is true after a stroke is undone" (
   settle(edit world)
   for (brush, x, y) in strokes {
     from = find_meadow(world) else Square { x: 0, y: 0 }
-    world.paint(brush, middle_of(from), vec2(F32(x), F32(y)))
+    world.paint(Line(brush, middle_of(from), vec2(F32(x), F32(y))))
     world.end_stroke()
     if has_settled { settle(edit world) }
     world.undo()

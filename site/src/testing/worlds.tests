@@ -1,5 +1,6 @@
 // Worlds for the tests, and ways to move them on.
 import shading { Vec2, vec2 }
+import ../garden/brush { Line }
 import ../garden/garden { Garden }
 import ../garden/shapes { Shape }
 import ../rules/grid { Square }
@@ -32,7 +33,7 @@ pub fn painted(
   seed: Int = 1,
 ) -> World {
   var world = world_of(:open_water, seed: seed)
-  world.paint(:land, from, to)
+  world.paint(Line(:land, from, to))
   expect world.plant(entrance)
   world
 }

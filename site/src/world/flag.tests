@@ -34,8 +34,8 @@ test "a puzzle puts out the lanterns, and then nothing grows, paints, floods or 
   world.start_puzzle()
   expect world.figures() == (-2, 2, 23, "1")
   ground = copy world.ground
-  world.paint(:land, vec2(40, 0), vec2(40, 0))
-  world.paint(:water, vec2(20, 0), vec2(20, 0))
+  world.paint(Line(:land, vec2(40, 0), vec2(40, 0)))
+  world.paint(Line(:water, vec2(20, 0), vec2(20, 0)))
   for second in 0..70 {
     expect world.fleet.lanterns.is_empty()
     run(edit world, 1, pointer: Pointer { at: vec2(-33, 20), is_pulling: second >= 60 })
@@ -79,9 +79,9 @@ test "the flag returns to where it was tapped, with fresh figures, unless Hardes
 test "a painted garden that's been pulled across the water opens as it was, and grows on" {
   set_time_limit(120s)
   var world = world_of(:open_water)
-  world.paint(:land, vec2(-24, -6), vec2(-24, 8))
-  world.paint(:land, vec2(14, -6), vec2(20, 8))
-  world.paint(:water, vec2(18, 4), vec2(18, 4))
+  world.paint(Line(:land, vec2(-24, -6), vec2(-24, 8)))
+  world.paint(Line(:land, vec2(14, -6), vec2(20, 8)))
+  world.paint(Line(:water, vec2(18, 4), vec2(18, 4)))
   expect world.plant(Square { x: -26, y: 1 })
   while not world.paved().any(it => it.x > 8) {
     expect world.time() < 20
@@ -101,7 +101,7 @@ test "a painted garden that's been pulled across the water opens as it was, and 
 
   theirs.end_trial()
   theirs.end_puzzle()
-  theirs.paint(:land, vec2(-24, 8), vec2(-24, 26))
+  theirs.paint(Line(:land, vec2(-24, 8), vec2(-24, 26)))
   run(edit theirs, 10, pointer: Pointer { at: vec2(-24, 26), is_pulling: true })
   expect theirs.paved().any(it => it.y > 20)
   expect theirs.garden?.maze.pile == 1500 - theirs.paved().size

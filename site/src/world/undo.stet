@@ -15,17 +15,16 @@ spec fn World.starts_afresh_at_entrance(self, earlier: World) -> Bool {
 
 // ## Strokes
 
-pub fn World.start_stroke(edit self) {
-  claim @history.stroke is not none
-  claim every square: Square {
-    @found_by_stroke(square) == (old self).found_by_stroke(square)
+pub fn World.is_in_stroke(self) -> Bool { @history.stroke is not none }
+
+// A stroke is everything from the first call of this until `end_stroke`. There's no line if the
+// brush is down, but has yet to draw.
+pub fn World.paint(edit self, line: Line?) {
+  claim @is_in_stroke()
+  claim if line is none {
+    identical(@ground, old @ground) and @is_worked_on == old @is_worked_on
   }
 
-  if @history.stroke is none { @history.stroke = Stroke() }
-}
-
-// Adds a line to the stroke that's under way, or starts a stroke with it.
-pub fn World.paint(edit self, brush: Brush, from: Vec2, to: Vec2) {
   // A stroke has every square that it changed, as it found it, and no other.
   claim every square: Square {
     was_land = (old @ground).has_land(square)
@@ -37,17 +36,13 @@ pub fn World.paint(edit self, brush: Brush, from: Vec2, to: Vec2) {
     }
   }
 
-  if @puzzle is not none { return }
-  dabs = ((to - from).length() / 2).to_int_clamped(0, 200) + 1
-  var squares = List<Square>()
-  for dab in 0..=dabs {
-    squares.extend(island.disc(square_under(from.mix(to, F32(dab) / F32(dabs))), brush.radius))
+  var stroke = @history.stroke.take() else Stroke()
+  if line is some(drawn) and @puzzle is none {
+    changed = @reshape(drawn.squares(), drawn.brush == :land)
+    if not changed.is_empty() { @is_worked_on = true }
+    stroke.note(changed, drawn.brush == :land)
   }
 
-  changed = @reshape(squares, brush == :land)
-  if not changed.is_empty() { @is_worked_on = true }
-  var stroke = @history.stroke.take() else Stroke()
-  stroke.note(changed, brush == :land)
   @history.stroke = stroke
 }
 
@@ -131,7 +126,7 @@ spec fn World.sends_back_only_orders(self, earlier: World) -> Bool {
 // A stroke goes back wherever the maze doesn't stand on it. An order goes back whole or not at all,
 // so that the stones still add up.
 pub fn World.can_undo(self) -> Bool {
-  if @holds_still() or @history.stroke is not none { return false }
+  if @holds_still() or @is_in_stroke() { return false }
   match @history.last_change {
     none => false
     some(:stroke(stroke)) =>

@@ -13,13 +13,13 @@ test "a stroke is work only if it changes a square" {
     (Brush.water, -2, true),
   )
   var world = world_of(:cloud)
-  world.paint(brush, vec2(F32(x), 0), vec2(F32(x), 0))
+  world.paint(Line(brush, vec2(F32(x), 0), vec2(F32(x), 0)))
   expect world.is_worked_on == is_work
 }
 
 test "a stroke begins with the whole brush, where the finger came down" {
   var world = world_of(:open_water)
-  world.paint(:land, vec2(0, 0), vec2(1.9, 0))
+  world.paint(Line(:land, vec2(0, 0), vec2(1.9, 0)))
   expect [-8, -7, 9, 10].map(x => world.ground.inland_at(Square { x, y: 0 }) > 0)
     == [false, true, true, false]
 }
@@ -30,7 +30,7 @@ test "a stroke covers all that the brush stood on, at both of its ends" (
 ) {
   var world = world_of(if brush == :land { :open_water } else { :cloud })
   spots = ends.map(((x, y)) => Square { x, y })
-  world.paint(brush, middle_of(spots[0]), middle_of(spots[1]))
+  world.paint(Line(brush, middle_of(spots[0]), middle_of(spots[1])))
   for square in spots.flat_map(it => island.disc(it, brush.radius)) {
     if not island.can_be_land(square) or world.garden?.stands_on(square) == true { continue }
     expect (world.ground.inland_at(square) > 0) == (brush == :land)
@@ -95,7 +95,7 @@ test "Undo waits for the end of a trial or a puzzle" {
 }
 
 fn World.dab(edit self, brush: Brush, x: F32, y: F32) {
-  @paint(brush, vec2(x, y), vec2(x, y))
+  @paint(Line(brush, vec2(x, y), vec2(x, y)))
   @end_stroke()
 }
 
@@ -128,14 +128,14 @@ test "Undo does nothing in the middle of a stroke, and then takes back all of it
   var world = world_of(:open_water)
   world.dab(:land, 0, -5)
   first = copy world.ground
-  world.start_stroke()
+  world.paint(none)
   expect not world.can_undo()
-  world.paint(:land, vec2(-20, 0), vec2(0, -10))
+  world.paint(Line(:land, vec2(-20, 0), vec2(0, -10)))
   land = world.land()
   run(edit world, 2)
   world.undo()
   expect world.land() == land > 177
-  world.paint(each(Brush.land, Brush.water), vec2(-10, -5), vec2(20, 0))
+  world.paint(Line(each(Brush.land, Brush.water), vec2(-10, -5), vec2(20, 0)))
   world.end_stroke()
   world.undo()
   expect world.ground == first
@@ -159,7 +159,7 @@ test "Undo takes back the later of a dab and an order, however long ago" {
 test "Undo takes back the whole of a stroke that had an order in the middle of it" {
   var world = world_of(:cloud)
   ground = copy world.ground
-  world.paint(:land, vec2(-34, 22), vec2(-34, 22))
+  world.paint(Line(:land, vec2(-34, 22), vec2(-34, 22)))
   world.order_stones()
   world.dab(:land, 34, 22)
   world.undo()
@@ -177,7 +177,7 @@ test "Undo leaves the lawn that the maze has grown onto, so its link is still so
   world.dab(:land, -13, 9)
   islet = copy world.ground.is_land
   expect world.plant(Square { x: -16, y: 9 })
-  world.paint(:land, vec2(-14, 10), vec2(14, -12))
+  world.paint(Line(:land, vec2(-14, 10), vec2(14, -12)))
   world.end_stroke()
   painted = List.filled_by(islet.size, index => world.ground.is_land[index] and not islet[index])
   run(edit world, each(0, 5))
@@ -227,7 +227,10 @@ test "Undo leaves the land that the gardener raised for a hold" {
 test "after Undo, a maze that had rested grows onto the lawn that comes back" {
   set_time_limit(120s)
   var world = world_of(:cloud)
-  for y in -20..=20 by 4 { world.paint(:water, vec2(12, F32(y)), vec2(32, F32(y))) }
+  for y in -20..=20 by 4 {
+    world.paint(Line(:water, vec2(12, F32(y)), vec2(32, F32(y))))
+  }
+
   world.end_stroke()
   run_to_rest(edit world)
   expect not world.paved().any(it => it.x > 14)
@@ -242,7 +245,10 @@ test "a stroke that fills the lake goes back, from round a maze that has used it
   world.dab(:land, -45, -33)
   islet = copy world.ground.is_land
   expect world.plant(Square { x: -48, y: -35 })
-  for y in -44..=44 by 4 { world.paint(:land, vec2(-60, F32(y)), vec2(60, F32(y))) }
+  for y in -44..=44 by 4 {
+    world.paint(Line(:land, vec2(-60, F32(y)), vec2(60, F32(y))))
+  }
+
   world.end_stroke()
   expect world.land() == 105 * 81
   run_to_rest(edit world)

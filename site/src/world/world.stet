@@ -4,6 +4,7 @@ part undo, walking, flag
 
 import random { Rng }
 import shading { Vec2, vec2 }
+import ../garden/brush { Brush, Line }
 import ../garden/garden { Garden }
 import ../garden/gardener { Gardener }
 import ./growth { Growth, chores_in }
@@ -21,11 +22,6 @@ import ../walkers/lanterns { Sender, find_detour }
 import ../walkers/trial { Trial }
 import ../walkers/visitors { Crowd }
 import ./works { Rejection, Works }
-
-pub table Brush | radius: Int {
-  land          | 7
-  water         | 3
-}
 
 // A pointer that's held down pulls the maze toward it.
 pub data Pointer { at: Vec2, is_pulling: Bool = false, brush: Brush? = none }
@@ -64,7 +60,7 @@ pub type World {
   claim every method except [plant, end_stroke, order_stones, undo] {
     identical(@history.last_change, old @history.last_change)
   }
-  claim every method except [plant, start_stroke, paint, end_stroke] {
+  claim every method except [plant, paint, end_stroke] {
     identical(@history.stroke, old @history.stroke)
   }
   claim every method { @starts_afresh_at_entrance(old self) }

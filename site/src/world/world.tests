@@ -61,7 +61,7 @@ test "an entrance needs land, and there's only ever one" {
   var world = world_of(:open_water)
   spot = Square { x: 10, y: 5 }
   expect not world.plant(spot) and world.growth.phase == :unplanted
-  world.paint(:land, vec2(-20, 5), vec2(20, 5))
+  world.paint(Line(:land, vec2(-20, 5), vec2(20, 5)))
   expect world.plant(spot) and world.growth.phase == :growing
   expect not world.plant(Square { x: -10, y: 5 })
 }
@@ -143,7 +143,7 @@ test "whatever a person does, every path stays, on dry land" (
   for (deed, x, y) in deeds {
     (at, before) = (vec2(F32(x), F32(y)), world.paved())
     match deed {
-      :paint(brush) => world.paint(brush, at, at * -0.5)
+      :paint(brush) => world.paint(Line(brush, at, at * -0.5))
       :order => world.order_stones()
       :pull => {}
     }
