@@ -3,10 +3,10 @@ import browser
 import gpu
 import graphics
 import page
-import router
 import widgets/dialog
 import widgets/toasts
 import widgets/tooltips
+import ./address
 import ./clicks
 import ./controls { Origin, Request }
 import ./garden/garden { Garden }
@@ -16,11 +16,13 @@ import ./keys
 import ./panels { PuzzleBar, Tally, Title, Toolbar, TrialBar, UndoButton }
 import ./picture/picture
 import ./places { square_under }
+import ./question
 import ./rules/grid { Heading, Square }
 import ./rules/maze { Maze }
 import ./share { BrowserCopier, Copier }
 import ./sharing/handout { Handout }
 import ./status { Status }
+import ./viewport { Viewport }
 import ./world/world { World }
 
 with Copier = BrowserCopier {}
@@ -30,7 +32,7 @@ claim never uses Maze.new except [Garden.plant]
 claim never uses Garden.plant except [World.plant, Garden.rebuild]
 claim never uses Garden.rebuild except [Handout.from_link]
 claim never uses World.new except [new_world]
-claim never uses World.open except [open_world]
+claim never uses World.open except [new_world]
 
 // Only a yes to the question asks for a garden that has been worked on to be replaced.
 claim before controls.ask(request) {
@@ -40,14 +42,6 @@ claim before controls.ask(request) {
 var screen: HTMLCanvasElement? = none
 var has_gpu: Bool? = none
 var status = Status {}
-
-// The link that the open garden came from, and the one that's in the address. Each is what follows
-// the #, and is empty if there's none.
-var garden_link = ""
-var shown_link = ""
-
-// What the question is about. This lasts until the frame after it closes.
-var asked_about: Origin? = none
 
 // A browser may take its GPU away, as after a long sleep, and then have none for a while.
 task find_gpu {
@@ -62,43 +56,11 @@ task find_gpu {
   }
 }
 
-// A link that's pasted into an open page doesn't load it again, and may not even change its
-// address.
-task follow_address {
-  loop {
-    @shown_link = router.fragment()
-    if not @shown_link.is_empty() { follow_link(@shown_link) }
-    await Window.wait_for(["popstate"])
-  }
-}
-
-fn follow_link(link: Str) {
-  if Handout.from_link(link) is some(handout) { return controls.ask(:start(:link(link, handout))) }
-
-  toasts.show("That link doesn't hold a sound garden.", kind: :warning, duration: 10s)
-
-  // Any paste closes the question, so one that was about a sound link is asked again.
-  if @asked_about is some(origin) and origin is :link(_, _) {
-    controls.ask(:start(origin))
-  } else if not @status.is_worked_on and @garden_link.is_empty() {
-    controls.ask(:start(:shape(:cloud)))
-  }
-}
-
-// A reload has to open the garden's own link, unless the question is about another.
-fn mend_address() {
-  if not ask_to_start_over.running { @asked_about = none }
-  link = if @asked_about is some(:link(asked, _)) { asked } else { @garden_link }
-  if link == @shown_link { return }
-  router.replace(router.with_current_query(if link.is_empty() { "/" } else { "#{link}" }))
-  @shown_link = link
-}
-
 task play {
   run while @screen is some(canvas)
 
   var last_frame = await Window.next_frame()
-  var world = new_world(:cloud, canvas)
+  var world = start_garden(:shape(:cloud), canvas)
   loop {
     now = await Window.next_frame()
     (width, height) = size_of(canvas)
@@ -110,14 +72,13 @@ task play {
       share.offer(world.handout())
     }
 
-    mend_address()
-
     // The room for a puzzle changes with the window, and with the words that are in it.
     if world.puzzle is not none and controls.viewport.is_fitted { fit_view(world) }
 
     // A hidden tab gets no frames, so the gap is limited.
     world.step(F32(min(now - last_frame, 100.0) / 1000.0), controls.pointer())
     last_frame = now
+    address.keep_up(world.is_worked_on)
     @status = Status.of(world)
     if @has_gpu == true {
       graphics.resize_to_display(canvas, most_pixels: 2_600_000)
@@ -136,25 +97,21 @@ fn fit_view(world: World) {
   controls.fit(garden.bounds(), header.y + header.height, footer.y)
 }
 
-fn new_world(shape: Shape, canvas: HTMLCanvasElement) -> World {
+// Sets the whole page up for a new garden, and returns its world.
+fn start_garden(origin: Origin, canvas: HTMLCanvasElement) -> World {
+  address.note_new_garden(origin)
+  controls.choose(origin.first_tool())
   (width, height) = size_of(canvas)
-  @garden_link = ""
-  controls.reset_view(width, height)
-  controls.choose(if shape == :open_water { :paint } else { :lantern })
-  World(shape, controls.viewport.island_reach(), seed())
-}
-
-fn open_world(link: Str, handout: Handout) -> World {
-  world = World.open(handout, seed())
-  @garden_link = link
-  controls.choose(:lantern)
-  fit_view(world)
+  world = new_world(origin, Viewport(width, height), address.seed())
+  if origin is :shape(_) { controls.reset_view(width, height) } else { fit_view(world) }
   world
 }
 
-// An address that ends in ?seed=7 grows the same maze each time, if it's left alone.
-fn seed() -> Int {
-  (router.query("seed") else "").to_int() else Random.below(1_000_000)
+fn new_world(origin: Origin, viewport: Viewport, seed: Int) -> World {
+  match origin {
+    :shape(shape) => World(shape, viewport.island_reach(), seed)
+    :link(_, handout) => World.open(handout, seed)
+  }
 }
 
 fn obey(edit world: World, request: Request, canvas: HTMLCanvasElement) {
@@ -193,10 +150,8 @@ fn obey(edit world: World, request: Request, canvas: HTMLCanvasElement) {
   }
 
   match request {
-    :start(origin) if world.is_worked_on => ask_to_start_over(origin)
-    :start(:shape(shape)) | :start_over(:shape(shape)) => world = new_world(shape, canvas)
-    :start(:link(link, handout)) | :start_over(:link(link, handout)) =>
-      world = open_world(link, handout)
+    :start(origin) if world.is_worked_on => question.ask(origin)
+    :start(origin) | :start_over(origin) => world = start_garden(origin, canvas)
     :tap(at) => tap(edit world, square_under(at))
     :paint(line) => world.paint(line)
     :end_stroke => world.end_stroke()
@@ -213,22 +168,6 @@ fn obey(edit world: World, request: Request, canvas: HTMLCanvasElement) {
     :choose_hardest => world.choose_hardest()
     :end_puzzle => world.end_puzzle()
   }
-}
-
-action ask_to_start_over(origin: Origin) {
-  restart if running
-
-  @asked_about = origin
-
-  // The question shuts out new presses, but a finger may be down already.
-  controls.let_go()
-  is_sure = await dialog.confirm(
-    "Start a new garden? This one will be lost.",
-    accept: "Start over",
-    decline: "Keep this one",
-    is_destructive: true,
-  )
-  if is_sure { controls.ask(:start_over(origin)) }
 }
 
 fn head(edit world: World, heading: Heading) {
@@ -255,7 +194,7 @@ view Page() {
   <main
     class="dark"
     class.puzzle={@status.has_flag}
-    on.keydown={if not ask_to_start_over.running { keys.press(event, @status.is_in_trial()) }}
+    on.keydown={if not question.is_open() { keys.press(event, @status.is_in_trial()) }}
     on.pointerup={clicks.notice(event)}
   >
     <canvas

@@ -20,6 +20,15 @@ pub table Tool | label: Str | tip: Str                             | brush: Brus
 // A new garden is an island to grow on, or a whole one that came in a link.
 pub type Origin = shape(Shape) | link(text: Text, handout: Handout)
 
+pub fn Origin.link_text(self) -> Text? {
+  if self is :link(text, _) { text } else { none }
+}
+
+// Open water has nothing to tap until it's painted.
+pub fn Origin.first_tool(self) -> Tool {
+  if self is :shape(:open_water) { :paint } else { :lantern }
+}
+
 // `start` spares a garden that has been worked on, and `start_over` doesn't.
 pub type Request =
   | start(Origin)

@@ -18,7 +18,6 @@ pub data Status {
   traps: Int = 0,
   caption: Text? = none,
   has_flag: Bool = false,
-  is_worked_on: Bool = false,
   can_undo: Bool = false,
 }
 
@@ -54,8 +53,8 @@ pub fn Status.of(world: World) -> Status {
     fewest_steps_is_right(it, garden.maze)
   }
 
-  (phase, is_worked_on, can_undo) = (world.growth.phase, world.is_worked_on, world.can_undo())
-  garden = world.garden else return Status { phase, is_worked_on, can_undo }
+  (phase, can_undo) = (world.growth.phase, world.can_undo())
+  garden = world.garden else return Status { phase, can_undo }
   Status {
     mode: match world.trial {
       none => if world.puzzle is none { :gardening } else { :setting }
@@ -68,7 +67,6 @@ pub fn Status.of(world: World) -> Status {
     traps: world.works.traps_refused,
     caption: caption(world),
     has_flag: world.puzzle is not none,
-    is_worked_on,
     can_undo,
   }
 }
