@@ -7,6 +7,15 @@ import ./loops { Loop }
 // A path keeps this far from the shore, so that there's land for a hedge beside it.
 pub const least_clearance: F32 = 2.2
 
+// A path and its hedge need the land within this radius.
+const hedge_radius = 2
+
+// An entrance may be moved this far from where it's asked for, to find room.
+const planting_radius = 7
+
+// The first loop is this many squares each way, with the entrance halfway down its west side.
+const first_loop_side = 6
+
 // `enclosed` has the plots that are inside loops.
 pub type Garden {
   pub readonly maze: Maze,
@@ -31,7 +40,8 @@ pub fn Garden.plant(ground: Island, near: Square, stones: Int) -> Garden? {
     planted.maze.delivered == stones and planted.maze.survey.entrance.heading == :north
   }
 
-  square = try island.disc(near, 7)
+  // An even x and an odd y give the first loop even corners.
+  square = try island.disc(near, planting_radius)
     .filter(it => it.x % 2 == 0 and it.y % 2 != 0)
     .filter(
       it => first_loop(it).is_in_bounds() and first_loop(it).clearance(ground) >= least_clearance
@@ -78,7 +88,8 @@ fn are_well_laid(loops: [Loop], ground: Island) -> Bool {
 }
 
 fn first_loop(entrance: Square) -> Loop {
-  Loop { left: entrance.x, top: entrance.y - 3, right: entrance.x + 6, bottom: entrance.y + 3 }
+  (left, top) = (entrance.x, entrance.y - first_loop_side / 2)
+  Loop { left, top, right: left + first_loop_side, bottom: top + first_loop_side }
 }
 
 // Adds all of these loops, or fails with the maze's refusal.
@@ -124,7 +135,7 @@ pub fn Garden.encloses(self, plot: Square) -> Bool { @enclosed.has(plot) }
 pub fn Garden.stands_on(self, square: Square) -> Bool {
   claim result == @has_path_near(square)
 
-  island.disc(square, 2).any(near => @maze.is_paved(near))
+  island.disc(square, hedge_radius).any(near => @maze.is_paved(near))
 }
 
 pub spec fn Garden.has_path_near(self, square: Square) -> Bool {

@@ -5,8 +5,18 @@ import ../rules/grid { Pose, Square }
 import ../rules/maze { Refusal }
 import ./garden { Garden, least_clearance }
 import ./island { Island }
+import ./loops { bank_radius }
 import ./meadows
 import ./sprouts { Breadth, Sprout }
+
+// A plot and the path beside it take two squares.
+const longest_side_squares = 2 * sprouts.longest_side
+
+// A new sprout may open a way for the buds within this many squares, so they start afresh.
+const waking_distance = 3 * longest_side_squares
+
+// A bud at a corner of the maze waits as if it were this many squares farther off.
+const corner_delay = 12
 
 // A bud gets bolder each time that nothing grows from it. The maze can only widen from its corners,
 // so a corner that reached the shore too soon would shut off the land beyond it. That's why a
@@ -123,7 +133,7 @@ fn Gardener.bud_to_reach(self, goal: Square) -> (Pose, Daring)? {
 fn Gardener.bud_near(self, garden: Garden, focus: Square) -> (Pose, Daring)? {
   @buds_up_to(:shore).min_by(((bud, daring)) => {
     is_corner = not garden.maze.is_paved(bud.square.toward(bud.heading.left()))
-    bud.square.distance_to(focus) + daring.delay + if is_corner { 12 } else { 0 }
+    bud.square.distance_to(focus) + daring.delay + if is_corner { corner_delay } else { 0 }
   })
 }
 
@@ -140,17 +150,17 @@ fn Gardener.buds_up_to(self, boldest: Daring) -> List<(Pose, Daring)> {
 fn faces(bud: Pose, goal: Square) -> Bool {
   (dx, dy) = (goal.x - bud.square.x, goal.y - bud.square.y)
   (ahead, right) = (bud.heading, bud.heading.right())
-  dx * ahead.dx + dy * ahead.dy > 0 and dx * right.dx + dy * right.dy >= -2 * sprouts.longest_side
+  dx * ahead.dx + dy * ahead.dy > 0 and dx * right.dx + dy * right.dy >= -longest_side_squares
 }
 
 fn Gardener.wake_buds_near(edit self, garden: Garden, change: Square) {
   @buds = Map.of(sprouts.find_buds(garden), bud => {
-    is_near = bud.square.distance_to(change) <= 6 * sprouts.longest_side
+    is_near = bud.square.distance_to(change) <= waking_distance
     (bud, if is_near { Daring.inland } else { @buds.get(bud) else Daring.inland })
   })
 }
 
 fn raise_land(edit ground: Island, sprout: Sprout) {
   wet = sprout.loops.flat_map(it => it.path()).filter(it => ground.inland_at(it) < least_clearance)
-  _ = ground.paint(wet.flat_map(square => island.disc(square, 3)), true)
+  _ = ground.paint(wet.flat_map(square => island.disc(square, bank_radius)), true)
 }

@@ -7,8 +7,16 @@ pub const half_height = 44
 pub const width = 2 * half_width + 1
 pub const height = 2 * half_height + 1
 
+// A rim of this many squares is always water, so that the island has a shore all the way round.
+const rim = 4
+pub const land_half_width = half_width - rim
+pub const land_half_height = half_height - rim
+
 // The shore makes no difference to anything that's farther from it than this.
 pub const far: F32 = 9.0
+
+// This is near enough to the square root of two.
+const diagonal_step: F32 = 1.4
 
 // `inland` is how far each square is from the shore, and is negative in the water. Both lists go in
 // rows from the top.
@@ -29,9 +37,9 @@ pub fn square_at(index: Int) -> Square {
   Square { x: index % width - half_width, y: index / width - half_height }
 }
 
-// The edge is always water, so that the island has a shore all the way round.
+// Whether a square is inside the rim, with this many squares to spare.
 pub fn can_be_land(square: Square, margin: Int = 0) -> Bool {
-  square.x.abs() + margin <= half_width - 4 and square.y.abs() + margin <= half_height - 4
+  square.x.abs() + margin <= land_half_width and square.y.abs() + margin <= land_half_height
 }
 
 pub fn Island.new(covers: fn(Square) -> Bool) -> Island {
@@ -39,7 +47,7 @@ pub fn Island.new(covers: fn(Square) -> Bool) -> Island {
   Island { inland: measure_shore(is_land), is_land }
 }
 
-// It's none if there's land at the edge.
+// It's none if there's land on the rim.
 pub fn Island.of(is_land: [Bool]) -> Island? {
   claim if result is some(ground) { ground.is_land == is_land }
 
@@ -107,6 +115,7 @@ pub spec fn is_in_disc(square: Square, center: Square, radius: Int) -> Bool {
   -radius <= x <= radius and -radius <= y <= radius and x * x + y * y <= radius * (radius + 1)
 }
 
+// The shore lies half a square from the middle of the square beside it.
 fn measure_shore(is_land: [Bool]) -> List<F32> {
   (to_water, to_land) = (distances_to(is_land, false), distances_to(is_land, true))
   List.filled_by(is_land.size, i => if is_land[i] { to_water[i] - 0.5 } else { 0.5 - to_land[i] })
@@ -124,6 +133,6 @@ fn distances_to(is_land: [Bool], wanted: Bool) -> List<F32> {
 fn carry(edit distances: [F32], index: Int, side: Int) {
   next_row = index + side * width
   straight = min(distances[index + side], distances[next_row]) + 1.0
-  diagonal = min(distances[next_row - 1], distances[next_row + 1]) + 1.4
+  diagonal = min(distances[next_row - 1], distances[next_row + 1]) + diagonal_step
   distances[index] = min(distances[index], min(straight, diagonal))
 }

@@ -6,6 +6,11 @@
 import ../rules/grid { Pose, Square }
 import ./island { Island }
 
+// Land is raised this far round a path that's laid too near the water. A loop keeps a square
+// farther than that from the lake's rim, where no land can be.
+pub const bank_radius = 3
+const room_for_bank = bank_radius + 1
+
 pub data Loop { left: Int, top: Int, right: Int, bottom: Int }
 
 // The loop that has a corner at this pose, and reaches so many plots ahead and to the right. A
@@ -86,7 +91,7 @@ pub fn Loop.is_well_formed(self) -> Bool {
 
 // Whether it's far enough from the edge of the lake for land to be raised beside it.
 pub fn Loop.is_in_bounds(self) -> Bool {
-  @corners().all(corner => island.can_be_land(corner, margin: 4))
+  @corners().all(corner => island.can_be_land(corner, margin: room_for_bank))
 }
 
 // Whether a square is on its path or inside it.

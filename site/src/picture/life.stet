@@ -45,7 +45,7 @@ pub fn add_person(edit scene: Scene, walk: Walk, coat: Rgb, size: F32) {
 // and is a firefly if that's been painted as land.
 pub fn add_night_lights(edit scene: Scene, tiles: Tiles) {
   if scene.sky.night == 0 { return }
-  spread = vec2(island.half_width - 4, island.half_height - 4)
+  spread = vec2(island.land_half_width, island.land_half_height)
   for i in 0..340 {
     home = (vec2(random(2 * i), random(2 * i + 1)) * 2 - 1.0) * spread
     inland = tiles.at(square_under(home)).inland

@@ -40,8 +40,8 @@ pub fn add_gate(edit scene: Scene, entrance: Square) {
 
 // Trees crowd along the shore, and stand here and there on the lawn until the maze wants the room.
 pub fn add_trees(edit scene: Scene, tiles: Tiles) {
-  for y in 4 - island.half_height..island.half_height - 4 by tree_spacing {
-    for x in 4 - island.half_width..island.half_width - 4 by tree_spacing {
+  for y in -island.land_half_height..island.land_half_height by tree_spacing {
+    for x in -island.land_half_width..island.land_half_width by tree_spacing {
       chance = random(x * 1000 + y)
       at = vec2(F32(x), F32(y)) + vec2(fract(chance * 41), fract(chance * 97)) * 2
       inland = tiles.at(square_under(at)).inland
