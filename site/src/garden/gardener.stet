@@ -18,18 +18,44 @@ const waking_distance = 3 * longest_side_squares
 // A bud at a corner of the maze waits as if it were this many squares farther off.
 const corner_delay = 12
 
-// A bud gets bolder each time that nothing grows from it. The maze can only widen from its corners,
-// so a corner that reached the shore too soon would shut off the land beyond it. That's why a
-// bolder bud has to wait, as if it were `delay` squares farther off.
-table Daring | clearance: F32  | delay: Int | breadth: Breadth {
-  inland     | 5.6             | 0          | :modest
-  nearer     | 3.8             | 30         | :modest
-  shore      | least_clearance | 60         | :modest
-  wading     | 0.4             | 0          | :modest
-  spanning   | 0.4             | 0          | :whole_side
-  afloat     | -island.far     | 0          | :modest
-  bridging   | -island.far     | 0          | :whole_side
-  spent      | 0               | 0          | :modest
+// A loop with this clearance may run along the very shore, and one with this may stand anywhere.
+const waters_edge: F32 = 0.4
+const any_depth: F32 = -island.far
+
+// The ways to try a bud. `clearance` is how far its loops keep from the shore. Once a bud has been
+// tried, it's only tried again with more `boldness`.
+//
+// - `inland`, `nearer` and `shore` are ordinary growth. The maze can only widen from its corners,
+//   so a corner that reached the shore too soon would shut off the land beyond it. That's why a
+//   bolder try has to wait, as if it were `delay` squares farther off.
+// - `wading` gets to a meadow that's shut off, by widening the shore. A long row of narrow loops
+//   can only widen all at once, so `spanning` does that along a whole side of the maze.
+// - `afloat` reaches for a hold, even over the water. A small loop would be a trap on a side that
+//   has no junctions, so `bridging` does that along a whole side.
+table Daring | boldness: Int | clearance: F32  | delay: Int | breadth: Breadth {
+  inland     | 1             | 5.6             | 0          | :modest
+  nearer     | 2             | 3.8             | 30         | :modest
+  shore      | 3             | least_clearance | 60         | :modest
+  wading     | 4             | waters_edge     | 0          | :modest
+  spanning   | 5             | waters_edge     | 0          | :whole_side
+  afloat     | 6             | any_depth       | 0          | :modest
+  bridging   | 7             | any_depth       | 0          | :whole_side
+}
+
+// How a bud was last tried.
+type Progress = fresh | tried(Daring)
+
+fn Progress.allows(self, daring: Daring) -> Bool {
+  if self is :tried(last) { last.boldness < daring.boldness } else { true }
+}
+
+fn Progress.next_ordinary_try(self) -> Daring? {
+  match self {
+    :fresh => Daring.inland
+    :tried(:inland) => Daring.nearer
+    :tried(:nearer) => Daring.shore
+    :tried(_) => none
+  }
 }
 
 // Why the gardener has nothing left to try.
@@ -40,7 +66,7 @@ pub type Work = planning | grew(Sprout) | refused(Sprout, Refusal) | gave_up(Rea
 
 // `untried` has the sprouts that are left to try at one bud, with the best last.
 pub type Gardener {
-  buds: Map<Pose, Daring> = Map(),
+  buds: Map<Pose, Progress> = Map(),
   untried: List<Sprout> = [],
   rng: Rng,
   is_finished: Bool = false,
@@ -51,7 +77,7 @@ pub fn Gardener.new(seed: Int) -> Gardener { Gardener { rng: random.new(seed) } 
 
 // Call this for a new garden, and whenever its island or its pile changes.
 pub fn Gardener.start_over(edit self, garden: Garden) {
-  @buds = Map.of(sprouts.find_buds(garden), bud => (bud, Daring.inland))
+  @buds = Map.of(sprouts.find_buds(garden), bud => (bud, Progress.fresh))
   @untried.clear()
   (@is_finished, @wants_stones) = (false, false)
 }
@@ -102,7 +128,7 @@ fn Gardener.plan(
     edit @rng,
     breadth: daring.breadth,
   ).reversed()
-  @buds[bud] = Daring.all[Int(daring) + 1]
+  @buds[bud] = :tried(daring)
   :planning
 }
 
@@ -112,9 +138,7 @@ table reason_to_give_up(wants_stones: Bool, is_reaching: Bool) -> Reason {
   false | false => :no_room
 }
 
-// When nothing more fits and a whole meadow has been shut off, the gardener widens the shore a
-// little to get there. A long row of narrow loops can only widen all at once, so its last resort is
-// to span a whole side of the maze.
+// The shore is only widened when nothing more fits, and a whole meadow has been shut off.
 fn Gardener.next_bud(self, garden: Garden, ground: Island, focus: Square) -> (Pose, Daring)? {
   if @bud_near(garden, focus) is some(choice) { return choice }
   meadow = try meadows.find_meadow(garden, ground)
@@ -122,7 +146,6 @@ fn Gardener.next_bud(self, garden: Garden, ground: Island, focus: Square) -> (Po
   @bud_facing(meadow, :spanning)
 }
 
-// A small loop would be a trap on a side that has no junctions, so a pull may span the side too.
 fn Gardener.bud_to_reach(self, goal: Square) -> (Pose, Daring)? {
   if @bud_facing(goal, :afloat) is some(choice) { return choice }
   @bud_facing(goal, :bridging)
@@ -131,7 +154,12 @@ fn Gardener.bud_to_reach(self, goal: Square) -> (Pose, Daring)? {
 // A bud where a path meets a side of the maze goes before one at a corner. It makes a crossing,
 // which lets walkers both in and out, and so leaves more ways to grow.
 fn Gardener.bud_near(self, garden: Garden, focus: Square) -> (Pose, Daring)? {
-  @buds_up_to(:shore).min_by(((bud, daring)) => {
+  var choices = List<(Pose, Daring)>()
+  for bud, progress in @buds {
+    if progress.next_ordinary_try() is some(daring) { choices.push((bud, daring)) }
+  }
+
+  choices.min_by(((bud, daring)) => {
     is_corner = not garden.maze.is_paved(bud.square.toward(bud.heading.left()))
     bud.square.distance_to(focus) + daring.delay + if is_corner { corner_delay } else { 0 }
   })
@@ -139,12 +167,12 @@ fn Gardener.bud_near(self, garden: Garden, focus: Square) -> (Pose, Daring)? {
 
 // The maze spreads ahead of a bud and to its right. On the left, it gets only as far as one twin.
 fn Gardener.bud_facing(self, goal: Square, daring: Daring) -> (Pose, Daring)? {
-  facing = @buds_up_to(daring).map(it => it.0).filter(bud => faces(bud, goal))
-  (try facing.min_by(bud => bud.square.distance_to(goal)), daring)
-}
+  var facing = List<Pose>()
+  for bud, progress in @buds {
+    if progress.allows(daring) and faces(bud, goal) { facing.push(bud) }
+  }
 
-fn Gardener.buds_up_to(self, boldest: Daring) -> List<(Pose, Daring)> {
-  @buds.map((bud, daring) => (bud, daring)).filter(it => Int(it.1) <= Int(boldest))
+  (try facing.min_by(bud => bud.square.distance_to(goal)), daring)
 }
 
 fn faces(bud: Pose, goal: Square) -> Bool {
@@ -156,7 +184,7 @@ fn faces(bud: Pose, goal: Square) -> Bool {
 fn Gardener.wake_buds_near(edit self, garden: Garden, change: Square) {
   @buds = Map.of(sprouts.find_buds(garden), bud => {
     is_near = bud.square.distance_to(change) <= waking_distance
-    (bud, if is_near { Daring.inland } else { @buds.get(bud) else Daring.inland })
+    (bud, if is_near { Progress.fresh } else { @buds.get(bud) else Progress.fresh })
   })
 }
 
