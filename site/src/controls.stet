@@ -3,7 +3,7 @@ import browser
 import shading { Vec2 }
 import extra/gestures
 import ./garden/brush { Brush, Line }
-import ./garden/loops { Loop }
+import ./garden/garden { Bounds }
 import ./garden/shapes { Shape }
 import ./hand { Hand, Mark }
 import ./rules/grid { Heading, Step }
@@ -72,7 +72,7 @@ pub fn reset_view(width: F64, height: F64) { @viewport = Viewport(width, height)
 
 pub fn resize(width: F64, height: F64) { @viewport.resize(width, height) }
 
-pub fn fit(bounds: Loop, top: F64, bottom: F64) { @viewport.fit(bounds, top, bottom) }
+pub fn fit(bounds: Bounds, top: F64, bottom: F64) { @viewport.fit(bounds, top, bottom) }
 
 pub fn turn_wheel(event: PointerEvent) {
   @viewport.follow(gestures.wheel(event, always_zooms: true))

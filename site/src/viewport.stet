@@ -2,7 +2,7 @@
 import shading { Camera2d, Vec2, vec2 }
 import extra/gestures { Motion, Placement }
 import ./garden/island
-import ./garden/loops { Loop }
+import ./garden/garden { Bounds }
 
 // The window's size is in CSS pixels. `farthest` is the least scale that can be zoomed out to. A
 // view `is_fitted` from a fit until the next pan or zoom.
@@ -56,7 +56,7 @@ pub fn Viewport.follow(edit self, motion: Motion) {
 
 // Shows all that's within some bounds, between two heights in the window. A large maze in a small
 // window needs smaller squares than a zoom would otherwise allow.
-pub fn Viewport.fit(edit self, bounds: Loop, top: F64, bottom: F64) {
+pub fn Viewport.fit(edit self, bounds: Bounds, top: F64, bottom: F64) {
   across = F64(bounds.right - bounds.left) + 2.0 * fitting_margin
   down = F64(bounds.bottom - bounds.top) + 2.0 * fitting_margin
 

@@ -50,7 +50,7 @@ test "every ready-made island has room for its entrance in any window" (
 
 test "a fitted maze fills the room between the words and the buttons" {
   var viewport = Viewport(1000.0, 400.0)
-  viewport.fit(Loop { left: 10, top: -10, right: 30, bottom: 10 }, 100.0, 350.0)
+  viewport.fit(Bounds { left: 10, top: -10, right: 30, bottom: 10 }, 100.0, 350.0)
   expect viewport.point_under(500.0, 100.0) == vec2(20, -12.5)
   expect viewport.point_under(600.0, 350.0) == vec2(30, 12.5)
 }
@@ -67,7 +67,7 @@ test "any maze fits any window, and stays as small until it's zoomed" (
 ) {
   (across, end) = (F64(width), F64(room) + 100.0)
   var viewport = Viewport(across, end + 80.0)
-  viewport.fit(Loop { left: -left, top: -top, right, bottom }, 100.0, end)
+  viewport.fit(Bounds { left: -left, top: -top, right, bottom }, 100.0, end)
   viewport.resize(across, end + 80.0)
   (first, last) = (viewport.point_under(0.0, 100.0), viewport.point_under(across, end))
   expect first.x < F32(-left - 2) and first.y < F32(-top - 2)

@@ -16,6 +16,9 @@ const planting_radius = 7
 // The first loop is this many squares each way, with the entrance halfway down its west side.
 const first_loop_side = 6
 
+// A rectangle of squares, which takes in its edges.
+pub data Bounds { left: Int, top: Int, right: Int, bottom: Int }
+
 // `enclosed` has the plots that are inside loops.
 pub type Garden {
   pub readonly maze: Maze,
@@ -115,10 +118,11 @@ pub fn Garden.send_back(edit self, stones: u16) {
 }
 
 // The smallest rectangle that has every path on it or inside it.
-pub fn Garden.bounds(self) -> Loop {
-  var bounds = first_loop(@maze.survey.entrance.square)
+pub fn Garden.bounds(self) -> Bounds {
+  gate = @maze.survey.entrance.square
+  var bounds = Bounds { left: gate.x, top: gate.y, right: gate.x, bottom: gate.y }
   for it in @loops {
-    bounds = Loop {
+    bounds = Bounds {
       left: min(bounds.left, it.left),
       top: min(bounds.top, it.top),
       right: max(bounds.right, it.right),

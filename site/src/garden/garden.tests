@@ -22,7 +22,7 @@ expect not planted(0, 3).stands_on(Square { x: 9, y: 2 })
 
 test "a garden's bounds take in each loop that's added" {
   var garden = planted(-4, 3)
-  expect garden.bounds() == Loop { left: -4, top: 0, right: 2, bottom: 6 }
+  expect garden.bounds() == Bounds { left: -4, top: 0, right: 2, bottom: 6 }
   garden.add([Loop { left: -8, top: 0, right: -4, bottom: 6 }])
-  expect garden.bounds() == Loop { left: -8, top: 0, right: 2, bottom: 6 }
+  expect garden.bounds() == Bounds { left: -8, top: 0, right: 2, bottom: 6 }
 }

@@ -1,7 +1,6 @@
 // Sets puzzles on the page.
 import test_tabs { BrowserTab, css, wait }
-import ../garden/garden { Garden }
-import ../garden/loops { Loop }
+import ../garden/garden { Bounds, Garden }
 import ../rules/grid { Pose, Square }
 import ../testing/pixels { Pixel, color_of, fitted, look_after }
 import ../testing/pointers { lift, put_down, tap_on }
@@ -13,7 +12,8 @@ import ../testing/worlds { garden_of, rested_cloud }
 
 with test_tabs
 
-const first_loop = Loop { left: -2, top: -2, right: 4, bottom: 4 }
+// These are the bounds of a maze that has only its first loop.
+const young_maze = Bounds { left: -2, top: -2, right: 4, bottom: 4 }
 
 test "the flag starts on the hardest square, and follows taps anywhere but to the gate" {
   set_time_limit(1200s)
@@ -51,7 +51,7 @@ test "a young maze holds still for a puzzle, which is work only if the flag was 
   expect figure(tab, "paved") == 24
 
   is_tapped = each(false, true)
-  if is_tapped { tap_on(tab, fitted(tab, first_loop, -2, 2)) }
+  if is_tapped { tap_on(tab, fitted(tab, young_maze, -2, 2)) }
   press(tab, "Back")
   expect caption_in(tab).is_empty() != is_tapped and chosen_tool(tab) == ["Lantern"]
   wait(10s)
@@ -122,12 +122,12 @@ test "the flag flies over its square until Back, and follows the fit when the wi
   press(tab, "Puzzle")
   tab.resize(300, 480)
   wait(200ms)
-  pixel = fitted(tab, first_loop, -1.6, 0.2)
+  pixel = fitted(tab, young_maze, -1.6, 0.2)
   expect shows_flag(tab, pixel)
 
   // Neither longer words nor other buttons move the maze.
   press(tab, "Try it")
-  expect fitted(tab, first_loop, -1.6, 0.2) == pixel
+  expect fitted(tab, young_maze, -1.6, 0.2) == pixel
   press(tab, "Leave")
   press(tab, "Back")
   expect not shows_flag(tab, pixel)
@@ -140,10 +140,10 @@ test "a puzzle that's zoomed stays zoomed, until the next is fitted" {
   for _ in 0..4 { tab.scroll_by(css("canvas"), 0.0, -100.0) }
   wait(200ms)
   thirteen = "The shortest way takes 13 steps. No other is as short."
-  tap_on(tab, fitted(tab, first_loop, 4, 2))
+  tap_on(tab, fitted(tab, young_maze, 4, 2))
   expect caption_in(tab) != thirteen
   press(tab, "Back")
   press(tab, "Puzzle")
-  tap_on(tab, fitted(tab, first_loop, 4, 2))
+  tap_on(tab, fitted(tab, young_maze, 4, 2))
   expect caption_in(tab) == thirteen
 }

@@ -1,6 +1,5 @@
 // Draws a puzzle for a book, in black on white, on one A4 page.
-import ../garden/garden { Garden }
-import ../garden/loops { Loop }
+import ../garden/garden { Bounds, Garden }
 import ../rules/grid { Square }
 import ../rules/survey { Survey }
 import ./trail
@@ -60,7 +59,7 @@ fn page(garden: Garden, flag: Square, route: Str, caption: Str) -> Text {
     """
 }
 
-fn placement(bounds: Loop) -> Text {
+fn placement(bounds: Bounds) -> Text {
   border = 2.0 * F64(half_path + wall)
   (across, down) = (F64(bounds.right - bounds.left), F64(bounds.bottom - bounds.top))
   scale = min(min(frame_size.0 / (across + border), frame_size.1 / (down + border)), largest_square)

@@ -29,9 +29,9 @@ test "moving the flag changes nothing else on a sheet, so it has no trace of a r
 }
 
 test placement {
-  Loop { left: -2, top: -2, right: 4, bottom: 4 }     => "translate(105 136) scale(12.000) translate(-1 -1)"
-  Loop { left: -48, top: -36, right: 48, bottom: 36 } => "translate(105 136) scale(1.829) translate(0 0)"
-  Loop { left: 10, top: -36, right: 16, bottom: 30 }  => "translate(105 136) scale(3.450) translate(-13 3)"
+  Bounds { left: -2, top: -2, right: 4, bottom: 4 }     => "translate(105 136) scale(12.000) translate(-1 -1)"
+  Bounds { left: -48, top: -36, right: 48, bottom: 36 } => "translate(105 136) scale(1.829) translate(0 0)"
+  Bounds { left: 10, top: -36, right: 16, bottom: 30 }  => "translate(105 136) scale(3.450) translate(-13 3)"
 }
 
 // ## The answer

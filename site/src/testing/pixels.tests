@@ -1,6 +1,6 @@
 // Finds a place on the lake in the window, and looks at what's drawn there.
 import test_tabs { BrowserTab, TestColor, css, wait }
-import ../garden/loops { Loop }
+import ../garden/garden { Bounds }
 import ../viewport { Viewport }
 
 // It's measured from the window's top left corner. Unless it `is_on_button`, a test fails if a
@@ -12,7 +12,7 @@ pub data Pixel { x: F64, y: F64, is_on_button: Bool = false }
 pub fn at(x: F64, y: F64) -> Pixel { Pixel { x: 360.0 + x * 10.0, y: 260.0 + y * 10.0 } }
 
 // Where a square is in any window, when these bounds have been fitted between the words.
-pub fn fitted(tab: BrowserTab, bounds: Loop, x: F64, y: F64) -> Pixel {
+pub fn fitted(tab: BrowserTab, bounds: Bounds, x: F64, y: F64) -> Pixel {
   (canvas, header) = (tab.bounding_box(css("canvas")), tab.bounding_box(css("header.overlay")))
   var viewport = Viewport(canvas.width, canvas.height)
   viewport.fit(bounds, header.height, tab.bounding_box(css("footer.overlay")).y)
