@@ -3,7 +3,9 @@
 import test_tabs { open_tab, role, wait }
 import ./testing/pixels { at, ground_of, look_after }
 import ./testing/pointers { lift, put_down, slide_fingers }
-import ./testing/tabs { advice_in, figure, open_page }
+import ./testing/tabs {
+  advice_in, caption_in, copy_link, download, figure, figures_in, open_page, press,
+}
 
 with test_tabs
 
@@ -62,4 +64,22 @@ test "a hold that the maze can't get any nearer to is told so, until it's let go
   expect advice_in(tab) == "The maze can't get any nearer. Try holding somewhere else."
   lift(tab, pause: 100ms)
   expect advice_in(tab) == "The gardener is resting. Paint more lawn, or hold to pull the maze."
+}
+
+test "README.md's example goes as it's shown" {
+  set_time_limit(1200s)
+  tab = open_page("/?seed=1")
+  expect figures_in(tab) == [24, 1476, 1, 0]
+  wait(2m)
+  expect advice_in(tab) == "The gardener is resting. Paint more lawn, or hold to pull the maze."
+  expect figures_in(tab)[..3] == [772, 728, 101]
+  press(tab, "Puzzle")
+  caption = "The shortest way takes 80 steps. No other is as short."
+  expect caption_in(tab) == caption
+  expect not download(tab, "Sheet", "puzzle.svg").contains(caption)
+  expect download(tab, "Answer", "answer.svg").contains(caption)
+  copied = copy_link(tab)
+  tab.close()
+  expect caption_in(open_page(copied, width: 1280, height: 800))
+    == "The lantern can be reached in 80 steps. You've taken 3."
 }
