@@ -99,6 +99,9 @@ pub fn Growth.pause(edit self, time: F32, is_pulled: Bool = false) {
 
 // Has the gardener do one piece of work.
 pub fn Growth.tend(edit self, edit garden: Garden, edit ground: Island, is_pulled: Bool) -> Work {
+  claim garden.maze.has_grown_from(old garden.maze)
+  claim garden.maze.delivered == old garden.maze.delivered
+
   is_reaching = @has_to_reach(garden, is_pulled)
   work = @gardener.tend(edit garden, edit ground, @focus, is_reaching: is_reaching)
   match work {
