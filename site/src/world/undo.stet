@@ -20,7 +20,7 @@ pub fn World.is_in_stroke(self) -> Bool { @history.stroke is not none }
 // A stroke is everything from the first call of this until `end_stroke`. There's no line if the
 // brush is down, but has yet to draw.
 pub fn World.paint(edit self, line: Line?) {
-  claim @is_in_stroke()
+  claim @history.stroke is not none
   claim if line is none {
     identical(@ground, old @ground) and @is_worked_on == old @is_worked_on
   }

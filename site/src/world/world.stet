@@ -7,7 +7,6 @@ import shading { Vec2, vec2 }
 import ../garden/brush { Brush, Line }
 import ../garden/garden { Garden }
 import ../garden/gardener { Gardener }
-import ./growth { Growth, chores_in }
 import ../garden/island { Island }
 import ../garden/shapes { Shape }
 import ../garden/stones { first_stones, stones_per_delivery }
@@ -21,6 +20,7 @@ import ../walkers/fleet { Fleet }
 import ../walkers/lanterns { Sender, find_detour }
 import ../walkers/trial { Trial }
 import ../walkers/visitors { Crowd }
+import ./growth { Growth, chores_in }
 import ./works { Rejection, Works }
 
 // A pointer that's held down pulls the maze toward it.
